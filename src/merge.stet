@@ -1,0 +1,71 @@
+// Walks two snapshots in step, and pairs their records by key.
+import ./records { Record, Snapshot }
+
+// `numeric` puts shorter keys first, which is the order of whole numbers.
+pub type KeyOrder = bytewise | numeric
+
+// A record that's `paired` has the same key and shape on both days, and may have changed.
+pub type Pairing = paired(before: Record, after: Record) | removed | arrived(Record)
+
+pub data Unsorted { file: Text, line_number: Int }
+
+// Visits every record of both snapshots once, in order. Their headers are paired like records, but
+// come first whatever their keys are.
+pub inline fn merge<E>(
+  edit before: Snapshot,
+  edit after: Snapshot,
+  order: KeyOrder,
+  visit: fn(Pairing) fails E,
+) {
+  // The merged keys rise exactly when each snapshot's do, so one check covers both.
+  var keys = RisingKeys { order }
+  loop {
+    has_before = before.load()
+
+    // Most records are unchanged, and the new copy of one needn't be split.
+    if has_before and after.skip_copy_of(before.record()) {
+      keys.check(before)
+      visit(:paired(before.record(), before.record()))
+      before.skip()
+      continue
+    }
+
+    has_after = after.load()
+    if not has_before and not has_after { return }
+    is_removal = not has_after or (has_before and order.comes_first(before, after))
+    is_arrival = not has_before or (has_after and order.comes_first(after, before))
+    keys.check(if is_arrival { after } else { before })
+    if not is_removal and not is_arrival and before.record().shape() == after.record().shape() {
+      visit(:paired(before.record(), after.record()))
+    } else {
+      if not is_arrival { visit(:removed) }
+      if not is_removal { visit(:arrived(after.record())) }
+    }
+
+    if not is_arrival { before.skip() }
+    if not is_removal { after.skip() }
+  }
+}
+
+fn KeyOrder.comes_first(self, first: Snapshot, second: Snapshot) -> Bool {
+  first.line_number > 1 and @is_less(first.record().key(), second.record().key())
+}
+
+inline fn KeyOrder.is_less(self, first: [u8], second: [u8]) -> Bool {
+  if self is :numeric and first.size != second.size { return first.size < second.size }
+  first.less(second)
+}
+
+type RisingKeys { order: KeyOrder, last: List<u8> = [] }
+
+// Fails unless the snapshot's next key is above the last one that was checked.
+inline fn RisingKeys.check(edit self, snapshot: Snapshot) {
+  if snapshot.line_number == 1 { return }
+  key = snapshot.record().key()
+  if snapshot.line_number > 2 and not @order.is_less(@last, key) {
+    fail Unsorted { file: snapshot.input.name(), line_number: snapshot.line_number }
+  }
+
+  @last.clear()
+  @last.extend(key)
+}
