@@ -51,7 +51,7 @@ pub fn detect_separator(edit input: Input) -> Separator {
 // A snapshot that's being read. `load` splits the next record, and `skip` moves past it.
 pub program_only unique type Snapshot {
   pub readonly input: Input,
-  separator: Separator,
+  pub readonly separator: Separator,
   bounds: List<Int> = [],
   loaded_size: Size = 0,  // This is 0 if no record is loaded.
   pub readonly line_number: Int = 1,

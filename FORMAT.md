@@ -1,0 +1,21 @@
+# The patch format
+A *number* is an unsigned LEB128. A *checksum* is CRC-64/XZ, in 8 bytes, lowest first. Columns count
+from 0. The header line is a record like any other.
+
+    patch  = "RCS1", separator byte, steps, trailer
+    trailer = checksum of the old snapshot, of the new snapshot, and of all of the patch before it
+
+## Steps
+A step begins with the number `4 * gap + kind`. First `gap` old records are passed on, and then:
+
+| Kind | Meaning | What follows |
+|-|-|-|
+| 0 | The next old record is edited | For each edited field, by rising column: the number `2 * column + is_last`, and a delta from its old value |
+| 1 | The next old record is removed | Nothing |
+| 2 | A record arrives | The number `3 * (fields - 1) + ending`, and for each field, a delta from the latest arrival's value in that column, or from nothing. The endings are LF, CR LF and none |
+| 3 | The end | The trailer |
+
+## Deltas
+The number 0 keeps the base value. Any other is `1 + 4 * size + 2 * has_front + has_back`, and is
+followed by the number `front` if it has one, the number `back` if it has one, and `size` bytes. The
+value is the base's first `front` bytes, those bytes, and the base's last `back` bytes.

@@ -1,0 +1,118 @@
+// The parts of a patch that its writer and its reader share. FORMAT.md describes the whole.
+import crc
+import ./delta { put_delta, read_delta }
+import ./input { Input }
+import ./records { Ending, Record, Separator }
+import ./wire { DamagedPatch, put_number, read_number }
+
+const magic = "RCS1"
+
+pub data NotAPatch {}
+
+pub fn put_header(edit out: List<u8>, separator: Separator) {
+  out.extend(magic)
+  out.push(separator.byte)
+}
+
+pub fn read_header(edit patch: Input) -> Separator {
+  if not patch.fill(magic.size + 1) or not patch.buffered().starts_with(magic) { fail NotAPatch {} }
+  byte = patch.buffered()[magic.size]
+  patch.skip(magic.size + 1)
+  Separator.all.first_where(separator => separator.byte == byte) else fail DamagedPatch {}
+}
+
+pub type StepKind = change | removal | arrival | end
+
+// `gap` is the number of old records that are passed on before the step.
+pub data Step { gap: Int, kind: StepKind }
+
+pub fn Step.put(self, edit out: List<u8>) { put_number(edit out, 4 * @gap + Int(@kind)) }
+
+pub fn read_step(edit patch: Input) -> Step {
+  number = read_number(edit patch)
+  Step { gap: number / 4, kind: StepKind.all[number % 4] }
+}
+
+// The edits to one record's fields, while they're being written.
+pub type FieldEdits { bytes: List<u8> = [], last_start: Size = 0 }
+
+pub fn FieldEdits.new() -> FieldEdits { FieldEdits {} }
+pub fn FieldEdits.is_empty(self) -> Bool { @bytes.is_empty() }
+
+pub fn FieldEdits.add(edit self, column: Int, old_value: [u8], new_value: [u8]) {
+  @last_start = @bytes.size
+  put_number(edit @bytes, 2 * column)
+  put_delta(edit @bytes, old_value, new_value)
+}
+
+// Marks the last edit as the last, and moves them all to `out`.
+pub fn FieldEdits.move_to(edit self, edit out: List<u8>) {
+  @bytes[@last_start] |= 1
+  out.extend(@bytes)
+  @bytes.clear()
+}
+
+// What comes before an edited field's delta.
+pub data FieldTag { column: Int, is_last: Bool }
+
+pub fn read_field_tag(edit patch: Input) -> FieldTag {
+  number = read_number(edit patch)
+  FieldTag { column: number / 2, is_last: number % 2 == 1 }
+}
+
+// Codes each arrival by the fields in which it differs from the one before.
+pub type Arrivals { latest: List<List<u8>> = [] }
+
+pub fn Arrivals.new() -> Arrivals { Arrivals {} }
+
+pub fn Arrivals.put(edit self, edit out: List<u8>, record: Record) {
+  put_number(edit out, 3 * (record.field_count() - 1) + Int(record.shape().ending))
+  for column in 0..record.field_count() {
+    @latest.grow_to(column + 1, [])
+    put_delta(edit out, @latest[column], record.field(column))
+    @remember(column, record.field(column))
+  }
+}
+
+// Reads an arrival, and appends its line to `out`.
+pub fn Arrivals.read(edit self, edit patch: Input, separator: Separator, edit out: List<u8>) {
+  number = read_number(edit patch)
+  for column in 0..=number / 3 {
+    if column > 0 { out.push(separator.byte) }
+    @latest.grow_to(column + 1, [])
+    start = out.size
+    read_delta(edit patch, @latest[column], edit out)
+    @remember(column, out[start..])
+  }
+
+  out.extend(Ending.all[number % 3].bytes)
+}
+
+fn Arrivals.remember(edit self, column: Int, value: [u8]) {
+  @latest[column].clear()
+  @latest[column].extend(value)
+}
+
+pub data Checksums { old_snapshot: u64, new_snapshot: u64 }
+
+pub fn Checksums.put(self, edit out: List<u8>) {
+  out.put_le64(@old_snapshot)
+  out.put_le64(@new_snapshot)
+}
+
+// Reads the rest of the patch, which has to be just the trailer.
+pub fn read_trailer(edit patch: Input) -> Checksums {
+  if not patch.fill(24) or patch.fill(25) { fail DamagedPatch {} }
+  trailer = patch.buffered()
+  checksums = Checksums { old_snapshot: trailer.load_le64(0), new_snapshot: trailer.load_le64(8) }
+  require_intact(edit patch)
+  checksums
+}
+
+// Skips the rest of the patch, and fails unless it ends with its own checksum.
+pub fn require_intact(edit patch: Input) {
+  patch.skip_to_end()
+
+  // Any message that's followed by its CRC has the same CRC, so compare with the empty message's.
+  if patch.checksum != crc.crc64(0, crc.crc64(0, []).le_bytes()) { fail DamagedPatch {} }
+}
