@@ -1,16 +1,8 @@
 import crc
 import system { FakeDisk }
-import ./helpers { snapshot_of }
+import ./helpers { patch_of }
 
 with Fs, Disk, FileInfo, FileControl = FakeDisk.new()
-
-fn patch_of(old_text: Str, new_text: Str) -> List<u8> {
-  var patch = List<u8>()
-  (before, after) = (snapshot_of("old", old_text), snapshot_of("new", new_text))
-  totals = write_patch(before, after, :bytewise, piece => patch.extend(piece))
-  expect totals.patch_size == patch.size
-  patch
-}
 
 test "the format, worked by hand" {
   old_text = "id,a,b\nk1,x,x\nk2,x,x\nk3,x,x\n"

@@ -1,5 +1,7 @@
 // Helpers for tests that have a fake disk.
 import io
+import ./apply
+import ./encode
 import ./input { Input }
 import ./records { Snapshot }
 
@@ -9,3 +11,46 @@ pub fn input_of(name: Str, bytes: [u8]) -> Input {
 }
 
 pub fn snapshot_of(name: Str, bytes: [u8]) -> Snapshot { Snapshot(input_of(name, bytes), :comma) }
+
+pub fn patch_of(old_text: [u8], new_text: [u8]) -> List<u8> {
+  var patch = List<u8>()
+  (before, after) = (snapshot_of("old", old_text), snapshot_of("new", new_text))
+  totals = encode.write_patch(before, after, :bytewise, piece => patch.extend(piece))
+  expect totals.patch_size == patch.size
+  patch
+}
+
+pub fn applied(old_text: [u8], patch: [u8]) -> Text {
+  var out = List<u8>()
+  apply.apply_patch(input_of("old", old_text), input_of("patch", patch), piece => out.extend(piece))
+  out.utf8_lossy()
+}
+
+// With few values, fields often agree. Some of these change how a line is split.
+pub table Value | text: Str {
+  empty         | ""
+  north         | "North Ward"
+  south         | "South Ward"
+  seven         | "7"
+  twelve        | "12"
+  quoted        | "\"a,b\""
+  open_quote    | "\""
+  cr            | "\r"
+}
+
+// One key's fields on each day, or none if it has no record that day.
+pub data Row { before: List<Value>?, after: List<Value>? }
+
+pub fn texts_of(rows: [Row]) -> (Text, Text) {
+  var old_text = "id,a,b\n", new_text = "id,a,b\n"
+  for index, row in rows {
+    if row.before is some(values) { old_text.add(line_of(index, values)) }
+    if row.after is some(values) { new_text.add(line_of(index, values)) }
+  }
+
+  (old_text, new_text)
+}
+
+fn line_of(index: Int, values: [Value]) -> Text {
+  index.zero_pad(4) + values.map(value => ",{value.text}").join("") + "\n"
+}
