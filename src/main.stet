@@ -2,13 +2,32 @@
 import cli
 import io
 import system
+import ./apply
+import ./comparison { Comparison }
+import ./diff
+import ./format
+import ./input { Input }
 import ./invent
+import ./merge
+import ./summary
+import ./wire
 
 // Sends the changes between two snapshots of a register as a small patch.
 data Options { command: Command }
 
 type Command =
+  | diff(Diff)      // write the patch that turns OLD into NEW, and say what it holds
+  | apply(Apply)    // write NEW from OLD and PATCH, either of which may be - for standard input
   | invent(Invent)  // write two days' snapshots of an invented register
+
+data Diff {
+  old_file: cli.File,
+  new_file: cli.File,
+  patch: cli.File,
+  numeric: Bool,  // the keys are whole numbers, in rising order
+}
+
+data Apply { old_file: cli.FileOrDash, patch: cli.FileOrDash, new_file: cli.File }
 
 data Invent {
   old_file: cli.File,
@@ -18,7 +37,40 @@ data Invent {
 }
 
 Options is cli.Cli { command as "COMMAND" }
+Diff is cli.Cli { old_file as "OLD", new_file as "NEW", patch as "PATCH" }
+Apply is cli.Cli { old_file as "OLD", patch as "PATCH", new_file as "NEW" }
 Invent is cli.Cli { old_file as "OLD", new_file as "NEW" }
+
+table BadOperands   | message: Str {
+  patch_is_snapshot | "PATCH can't be the same file as a snapshot"
+  two_from_stdin    | "OLD and PATCH can't both be standard input"
+}
+
+fn run_diff(options: Diff) {
+  (old_path, new_path) = (options.old_file.path(), options.new_file.path())
+  patch_path = options.patch.path()
+  if io.is_same_file(patch_path, old_path) or io.is_same_file(patch_path, new_path) {
+    fail BadOperands.patch_is_snapshot
+  }
+
+  comparison = Comparison(old_path, new_path, if options.numeric { :numeric } else { :bytewise })
+  Console.print(summary.describe(diff.save_patch(comparison, patch_path)))
+}
+
+// NEW may be OLD, since it's only replaced once all of it has been written and checked.
+fn run_apply(options: Apply) {
+  if options.patch.path() is some(patch_path) {
+    if io.is_same_file(patch_path, options.new_file.path()) { fail BadOperands.patch_is_snapshot }
+  } else if options.old_file.path() is none {
+    fail BadOperands.two_from_stdin
+  }
+
+  io.save_with(options.new_file.path(), add => {
+    old_input = Input(io.reader_or_stdin(options.old_file.path()))
+    patch = Input(io.reader_or_stdin(options.patch.path()))
+    apply.apply_patch(old_input, patch, add)
+  })
+}
 
 fn run_invent(options: Invent) {
   io.save_with(options.old_file.path(), add => {
@@ -32,6 +84,8 @@ fn run_invent(options: Invent) {
 
 fn run(command: Command) {
   match command {
+    :diff(options) => run_diff(options)
+    :apply(options) => run_apply(options)
     :invent(options) => run_invent(options)
   }
 }
@@ -42,6 +96,18 @@ fn report(exit_code: u8, message: Str) -> u8 {
 
 fn main() -> u8 {
   options = cli.read<Options>("regdelta") catch e { return cli.report(e) }
-  run(options.command) catch e { return report(2, e.unquoted()) }
+  run(options.command) catch failure {
+    return match failure {
+      merge.Unsorted(e) => {
+        report(1, "{e.file}: line {e.line_number}: the key isn't above the one before it")
+      }
+      apply.WrongSnapshot(_) => report(1, "the patch was made from a different snapshot")
+      wire.DamagedPatch(_) => report(1, "the patch is damaged")
+      format.NotAPatch(_) => report(1, "PATCH isn't a patch")
+      BadOperands(e) => report(2, e.message)
+      io.Error(e) => report(2, e.unquoted())
+    }
+  }
+
   0
 }

@@ -1,7 +1,76 @@
 // These tests run the real main on a simulated machine.
-import server/scenarios { CommandResult, read_file, run_command }
+import server/scenarios {
+  CommandResult, check_all_or_nothing, check_concurrent, read_file, run_command, write_file,
+}
 
-fn with_tool(scene: fn()) { scenarios.run(main, autostart: false, files: [], scene) }
+const monday = "id;name;ward\n1;Ada;North\n2;Bo;North\n3;Cy;South\n"
+const tuesday = "id;name;ward\n1;Ada;South\n3;Cy;South\n4;Di;North\n"
+
+fn with_tool(scene: fn()) {
+  scenarios.run(main, autostart: false, files: [("old", monday), ("new", tuesday)], scene)
+}
+
+fn with_patch(scene: fn()) {
+  with_tool(() => {
+    expect run_command("diff old new patch").exit_code == 0
+    scene()
+  })
+}
+
+fn refusal(exit_code: Int, message: Str) -> CommandResult {
+  CommandResult { exit_code, stderr: "regdelta: {message}\n" }
+}
+
+test "diff and then apply" with scenarios {
+  with_tool(() => {
+    expect run_command("diff old new patch")
+      == CommandResult { stdout: "1 edited record, 1 arrival, 1 removal: 51 bytes\n" }
+    expect run_command("apply old patch out") == CommandResult {}
+    expect run_command("apply - patch piped", input: monday) == CommandResult {}
+    expect run_command("apply old patch old") == CommandResult {}
+    for name in ["out", "piped", "old"] { expect read_file(name) == tuesday }
+  })
+}
+
+test "a refused patch leaves the output as it was" with scenarios {
+  with_patch(() => {
+    expect run_command("apply new patch old")
+      == refusal(1, "the patch was made from a different snapshot")
+    expect run_command("apply old - old", input: "RCS1;x") == refusal(1, "the patch is damaged")
+    expect run_command("apply old new out") == refusal(1, "PATCH isn't a patch")
+    expect read_file("old") == monday and read_file("out") is none
+  })
+}
+
+test "keys have to rise" with scenarios {
+  with_tool(() => {
+    write_file("numbers", "id;name;ward\n9;Ed;North\n10;Flo;North\n")
+    expect run_command("diff old numbers patch")
+      == refusal(1, "numbers: line 3: the key isn't above the one before it")
+    expect read_file("patch") is none
+    expect run_command("diff old numbers patch --numeric").exit_code == 0
+  })
+}
+
+test "operands that can't work" with scenarios {
+  with_patch(() => {
+    same_file = refusal(2, "PATCH can't be the same file as a snapshot")
+    for command in ["diff old new old", "diff old new ./new", "apply old patch patch"] {
+      expect run_command(command) == same_file
+    }
+
+    expect run_command("apply - - out") == refusal(2, "OLD and PATCH can't both be standard input")
+    expect run_command("diff old x out") == refusal(2, "x: no such file or folder")
+  })
+}
+
+test "whatever fails, an output is the old file or the new one" with scenarios {
+  with_patch(() => check_all_or_nothing(each("apply old patch out", "diff new old patch")))
+}
+
+test "two updates of one copy at once give the new snapshot" with scenarios {
+  with_patch(() => check_concurrent("apply old patch out", "apply old patch out"))
+}
 
 test "invent writes two snapshots" with scenarios {
   with_tool(() => {

@@ -1,6 +1,20 @@
 #!/bin/sh
-# Tests the output and exit codes of the built program, $PROGRAM. It runs in an empty folder.
+# Tests the built program, $PROGRAM, with real files and pipes. It runs in an empty folder.
 set -eu
 
 "$PROGRAM" invent old new --people 20000
-test "$(wc -l < old)" = 20001
+"$PROGRAM" diff old new patch
+"$PROGRAM" apply old patch out
+cmp new out
+
+# Pipes can be read only once, and in order.
+mkfifo old_pipe
+cat old > old_pipe &
+gzip < patch | gunzip | "$PROGRAM" apply old_pipe - piped
+cmp new piped
+
+# That's why diff refuses one.
+code=0
+"$PROGRAM" diff old_pipe new refused || code=$?
+test "$code" = 2
+test ! -e refused

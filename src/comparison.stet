@@ -1,0 +1,34 @@
+// Two snapshot files, which can be read as many times as it takes to find and weigh their rules.
+import io
+import ./input { Input }
+import ./merge { KeyOrder }
+import ./records { Separator, Snapshot }
+
+pub program_only unique type Comparison {
+  old_file: io.File,
+  new_file: io.File,
+  separator: Separator,
+  pub readonly order: KeyOrder,
+}
+
+pub fn Comparison.new(old_path: Path, new_path: Path, order: KeyOrder) -> Comparison {
+  (old_file, new_file) = (open_regular_file(old_path), open_regular_file(new_path))
+  var header = Input(new_file.reader())
+  Comparison { old_file, new_file, separator: records.detect_separator(edit header), order }
+}
+
+// A pipe would be empty the second time that it was read.
+fn open_regular_file(path: Path) -> io.File {
+  file = io.open(path)
+  if file.stat().kind is not :file { fail file.error(:not_file) }
+  file
+}
+
+// Returns the old snapshot and the new one, each at its start.
+pub fn Comparison.start(self) -> (Snapshot, Snapshot) {
+  (Snapshot(Input(@old_file.reader()), @separator), Snapshot(Input(@new_file.reader()), @separator))
+}
+
+pub fn Comparison.fail_if_changed<T: Owned, E>(self, f: fn() -> T fails E | io.Error) -> T {
+  @old_file.fail_if_changed(() => @new_file.fail_if_changed(f))
+}
