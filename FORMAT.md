@@ -2,11 +2,23 @@
 A *number* is an unsigned LEB128. A *checksum* is CRC-64/XZ, in 8 bytes, lowest first. Columns count
 from 0. The header line is a record like any other.
 
-    patch  = "RCS1", separator byte, steps, trailer
+    patch   = "RCS1", separator byte, rules, 0, steps, trailer
     trailer = checksum of the old snapshot, of the new snapshot, and of all of the patch before it
 
+## Rules
+A *string* is a number and that many bytes. A rule is a change, the column that it changes, the
+column that it tests, and the string that the tested field has to equal.
+
+| Change | Meaning |
+|-|-|
+| 1, string | The field becomes the string |
+
+Conditions and changes see only the old record. If several rules fit one field, the last decides,
+and an edit overrides them all. So an exception is just an edit, which may keep the old value.
+
 ## Steps
-A step begins with the number `4 * gap + kind`. First `gap` old records are passed on, and then:
+A step begins with the number `4 * gap + kind`. First `gap` old records are passed on, as the rules
+leave them, and then:
 
 | Kind | Meaning | What follows |
 |-|-|-|

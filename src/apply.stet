@@ -4,6 +4,7 @@ import ./format { Arrivals, FieldTag }
 import ./input { Input }
 import ./output { Output }
 import ./records { Record, Snapshot }
+import ./rules { Match, RuleBook, read_rules, split_column }
 import ./wire { DamagedPatch }
 
 pub data WrongSnapshot {}
@@ -31,12 +32,19 @@ fn apply_steps<E>(
   edit output: Output,
   add: fn([u8]) fails E,
 ) {
-  var arrivals = Arrivals()
+  book = RuleBook(read_rules(edit patch))
+  var arrivals = Arrivals(), matches = List<Match>()
   loop {
     step = format.read_step(edit patch)
     for _ in 0..step.gap {
       if not before.load() { fail Mismatch {} }
-      output.pending.extend(before.record().line)
+      book.find_matches(before.record(), edit matches)
+      if matches.is_empty() {
+        output.pending.extend(before.record().line)
+      } else {
+        write_record(before.record(), book, matches, none, edit patch, edit output.pending)
+      }
+
       before.skip()
       output.send_if_full(add)
     }
@@ -44,7 +52,9 @@ fn apply_steps<E>(
     match step.kind {
       :change => {
         if not before.load() { fail Mismatch {} }
-        write_edited(before.record(), edit patch, edit output.pending)
+        book.find_matches(before.record(), edit matches)
+        first_edit = format.read_field_tag(edit patch)
+        write_record(before.record(), book, matches, first_edit, edit patch, edit output.pending)
         before.skip()
       }
       :removal => {
@@ -62,19 +72,33 @@ fn apply_steps<E>(
   }
 }
 
-// Appends the record, with the edits that come next in the patch.
-fn write_edited(record: Record, edit patch: Input, edit out: List<u8>) {
-  var copied = 0, first_free_column = 0
-  loop {
-    FieldTag { column, is_last } = format.read_field_tag(edit patch)
-    if column < first_free_column { fail DamagedPatch {} }
-    if column >= record.field_count() { fail Mismatch {} }
+// Appends the record as its rules and its edits leave it. An edit overrides the rules for its
+// field.
+fn write_record(
+  record: Record,
+  book: RuleBook,
+  matches: [Match],
+  first_edit: FieldTag?,
+  edit patch: Input,
+  edit out: List<u8>,
+) {
+  var copied = 0, later_matches = matches, next_edit = first_edit
+  for column in 0..record.field_count() {
+    (field_matches, rest) = split_column(later_matches, column)
+    later_matches = rest
+    is_edited = next_edit?.column == column
+    if not is_edited and field_matches.is_empty() { continue }
     out.extend(record.line[copied..record.start_of(column)])
-    read_delta(edit patch, record.field(column), edit out)
     copied = record.end_of(column)
-    first_free_column = column + 1
-    if is_last { break }
+    if is_edited {
+      read_delta(edit patch, record.field(column), edit out)
+      next_edit = if next_edit?.is_last == true { none } else { format.read_field_tag(edit patch) }
+      if next_edit is some(tag) and tag.column <= column { fail DamagedPatch {} }
+    } else {
+      book.write_field(field_matches, record.field(column), edit out)
+    }
   }
 
+  if next_edit is not none { fail Mismatch {} }
   out.extend(record.line[copied..])
 }

@@ -3,6 +3,7 @@ import ./format { Arrivals, Checksums, FieldEdits, Step, StepKind }
 import ./merge { KeyOrder, merge }
 import ./output { Output }
 import ./records { Record, Snapshot }
+import ./rules
 
 pub data Totals { edits: Int = 0, arrivals: Int = 0, removals: Int = 0, patch_size: Int = 0 }
 
@@ -22,6 +23,7 @@ pub fn write_patch<E>(
 ) -> Totals {
   var encoder = Encoder {}
   format.put_header(edit encoder.output.pending, before.separator)
+  rules.put_rules(edit encoder.output.pending, [])
   merge(edit before, edit after, order, pairing => {
     match pairing {
       :paired(old_record, new_record) => encoder.put_pair(old_record, new_record)

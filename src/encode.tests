@@ -9,6 +9,7 @@ test "the format, worked by hand" {
   new_text = "id,a,b\nk1,y,z\nk3,x,x\nkk4,x\nkk5,x"
   var expected = concat([
     "RCS1,",
+    [0],                                // There are no rules.
     [4, 2, 5, 'y', 5, 5, 'z'],          // Pass the header on, and edit two fields of k1.
     [1],                                // Remove k2.
     [6, 3, 13, 'k', 'k', '4', 5, 'x'],  // Pass k3 on, and add kk4.

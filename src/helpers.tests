@@ -1,9 +1,11 @@
 // Helpers for tests that have a fake disk.
 import io
 import ./apply
+import ./conditions { Condition }
 import ./encode
 import ./input { Input }
 import ./records { Snapshot }
+import ./rules { Rule }
 
 pub fn input_of(name: Str, bytes: [u8]) -> Input {
   io.save("./{name}", bytes, durable: false)
@@ -53,4 +55,10 @@ pub fn texts_of(rows: [Row]) -> (Text, Text) {
 
 fn line_of(index: Int, values: [Value]) -> Text {
   index.zero_pad(4) + values.map(value => ",{value.text}").join("") + "\n"
+}
+
+// If the field in column `tested` is `expected`, the one in `column` becomes `value`.
+pub fn set_rule(tested: Int, expected: Str, column: Int, value: Str) -> Rule {
+  condition = Condition { column: tested, value: expected.bytes }
+  Rule { condition, column, change: :set(value.bytes) }
 }

@@ -24,7 +24,7 @@ fn refusal(exit_code: Int, message: Str) -> CommandResult {
 test "diff and then apply" with scenarios {
   with_tool(() => {
     expect run_command("diff old new patch")
-      == CommandResult { stdout: "1 edited record, 1 arrival, 1 removal: 51 bytes\n" }
+      == CommandResult { stdout: "1 edited record, 1 arrival, 1 removal: 52 bytes\n" }
     expect run_command("apply old patch out") == CommandResult {}
     expect run_command("apply - patch piped", input: monday) == CommandResult {}
     expect run_command("apply old patch old") == CommandResult {}

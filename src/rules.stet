@@ -1,0 +1,75 @@
+// Rules, and which of them apply to a record.
+import ./change { Change, read_change }
+import ./conditions { Condition, ConditionIndex }
+import ./input { Input }
+import ./records { Record }
+import ./wire { put_bytes, put_number, read_bytes, read_number }
+
+// In each old record that meets `condition`, the field in `column` undergoes `change`.
+pub data Rule { condition: Condition, column: Int, change: Change }
+
+pub fn Rule.put(self, edit out: List<u8>) {
+  @change.put(edit out)
+  put_number(edit out, @column)
+  put_number(edit out, @condition.column)
+  put_bytes(edit out, @condition.value)
+}
+
+pub fn put_rules(edit out: List<u8>, rules: [Rule]) {
+  for rule in rules { rule.put(edit out) }
+  put_number(edit out, 0)
+}
+
+pub fn read_rules(edit patch: Input) -> List<Rule> {
+  var rules = List<Rule>()
+  while read_change(edit patch) is some(change) {
+    column = read_number(edit patch)
+    condition = Condition { column: read_number(edit patch), value: read_bytes(edit patch) }
+    rules.push(Rule { condition, column, change })
+  }
+
+  rules
+}
+
+// A patch's rules. Where several fit one field, the last of them decides.
+pub type RuleBook {
+  pub readonly rules: List<Rule>,
+  index: ConditionIndex,
+  by_condition: List<List<Match>>,
+}
+
+// `rule` is a position in the book, and `column` is the one that the rule changes.
+pub data Match { column: Int, rule: Int }
+
+pub fn RuleBook.new(take rules: List<Rule>) -> RuleBook {
+  index = ConditionIndex(rules.map(rule => rule.condition))
+  var by_condition = List.filled(index.size(), List<Match>())
+  for position, rule in rules {
+    by_condition[index.id_of(rule.condition)].push(Match { column: rule.column, rule: position })
+  }
+
+  RuleBook { rules, index, by_condition }
+}
+
+// Lists the rules whose conditions the record meets, by column and then in the book's order.
+// They're all found before any is carried out, which is why no rule can trigger another.
+pub inline fn RuleBook.find_matches(self, old_record: Record, edit matches: List<Match>) {
+  matches.clear()
+  @index.each_met(old_record, id => matches.extend(@by_condition[id]))
+  if matches.size > 1 { matches.sort_by(each => (each.column, each.rule)) }
+}
+
+// Splits off the matches at the front that are for this column.
+pub inline fn split_column(matches: [Match], column: Int) -> ([Match], [Match]) {
+  count = matches.find_where(each => each.column != column) else matches.size
+  (matches[..count], matches[count..])
+}
+
+// Appends what these rules, which are all for one field, make of its old value.
+pub fn RuleBook.write_field(self, matches: [Match], old_value: [u8], edit out: List<u8>) {
+  for each in reverse matches {
+    if @rules[each.rule].change.rewrite(old_value, edit out) { return }
+  }
+
+  out.extend(old_value)
+}

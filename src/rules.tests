@@ -1,0 +1,57 @@
+import crc
+import system { FakeDisk }
+import ./format { Checksums, Step }
+import ./helpers { applied, set_rule }
+
+with Fs, Disk, FileInfo, FileControl = FakeDisk.new()
+
+// Checks that a patch with just these rules, and no edits, turns one text into the other.
+fn expect_rules_give(rules: [Rule], old_text: Str, new_text: Str) {
+  var patch = List<u8>()
+  format.put_header(edit patch, :comma)
+  put_rules(edit patch, rules)
+  Step { gap: old_text.lines().size, kind: :end }.put(edit patch)
+  Checksums { old_snapshot: crc.crc64(0, old_text), new_snapshot: crc.crc64(0, new_text) }.put(
+    edit patch
+  )
+  patch.put_le64(crc.crc64(0, patch))
+  expect applied(old_text, patch) == new_text
+}
+
+test "the format, worked by hand" {
+  var out = List<u8>()
+  put_rules(edit out, [set_rule(2, "ab", 3, "c")])
+  expect out == [1, 1, 'c', 3, 2, 2, 'a', 'b', 0]
+}
+
+test "one rule never triggers another" {
+  swap_names = [set_rule(1, "A", 1, "B"), set_rule(1, "B", 1, "A"), set_rule(1, "B", 2, "was B")]
+  expect_rules_give(swap_names, "1,A,x\n2,B,x\n3,C,x\n", "1,B,x\n2,A,was B\n3,C,x\n")
+}
+
+type Column = Int where 0 <= it < 4
+type Word = a | b | longer_than_eight_bytes
+data SmallRule { tested: Column, expected: Word, column: Column, value: Word }
+
+test "rules act as in a plain model" (
+  small_rules: List<SmallRule>,
+  rows: List<(Word, List<Word>)>,
+) {
+  var old_text = "", new_text = ""
+  for (key, others) in rows {
+    old_fields = [key] + others
+    var new_fields = copy old_fields
+    for rule in small_rules {
+      if old_fields.get(rule.tested) == rule.expected and rule.column < old_fields.size {
+        new_fields[rule.column] = rule.value
+      }
+    }
+
+    old_text.add(old_fields.map(word => word.name).join(",") + "\n")
+    new_text.add(new_fields.map(word => word.name).join(",") + "\n")
+  }
+
+  rules =
+    small_rules.map(each => set_rule(each.tested, each.expected.name, each.column, each.value.name))
+  expect_rules_give(rules, old_text, new_text)
+}
