@@ -8,7 +8,7 @@ pub fn save_patch(comparison: Comparison, path: Path) -> Totals {
   io.save_with(path, add => {
     totals = comparison.fail_if_changed(() => {
       (before, after) = comparison.start()
-      encode.write_patch(before, after, comparison.order, add)
+      encode.write_patch(before, after, comparison.order, [], add)
     })
   })
 

@@ -28,6 +28,19 @@ pub data Step { gap: Int, kind: StepKind }
 
 pub fn Step.put(self, edit out: List<u8>) { put_number(edit out, 4 * @gap + Int(@kind)) }
 
+// Returns how many bytes a step's number takes.
+pub fn step_size(gap: Int) -> Int {
+  require gap >= 0
+
+  var size = 1, rest = gap / 32
+  while rest > 0 {
+    size += 1
+    rest /= 128
+  }
+
+  size
+}
+
 pub fn read_step(edit patch: Input) -> Step {
   number = read_number(edit patch)
   Step { gap: number / 4, kind: StepKind.all[number % 4] }
@@ -41,8 +54,21 @@ pub fn FieldEdits.is_empty(self) -> Bool { @bytes.is_empty() }
 
 pub fn FieldEdits.add(edit self, column: Int, old_value: [u8], new_value: [u8]) {
   @last_start = @bytes.size
-  put_number(edit @bytes, 2 * column)
-  put_delta(edit @bytes, old_value, new_value)
+  put_field_edit(edit @bytes, column, old_value, new_value)
+}
+
+// Returns how many bytes `add` would add, and adds nothing.
+pub fn FieldEdits.measure(edit self, column: Int, old_value: [u8], new_value: [u8]) -> Int {
+  start = @bytes.size
+  put_field_edit(edit @bytes, column, old_value, new_value)
+  size = @bytes.size - start
+  @bytes.truncate(start)
+  size
+}
+
+fn put_field_edit(edit out: List<u8>, column: Int, old_value: [u8], new_value: [u8]) {
+  put_number(edit out, 2 * column)
+  put_delta(edit out, old_value, new_value)
 }
 
 // Marks the last edit as the last, and moves them all to `out`.

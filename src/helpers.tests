@@ -14,12 +14,16 @@ pub fn input_of(name: Str, bytes: [u8]) -> Input {
 
 pub fn snapshot_of(name: Str, bytes: [u8]) -> Snapshot { Snapshot(input_of(name, bytes), :comma) }
 
-pub fn patch_of(old_text: [u8], new_text: [u8]) -> List<u8> {
+pub fn encoded(old_text: [u8], new_text: [u8], rules: [Rule]) -> (List<u8>, encode.Totals) {
   var patch = List<u8>()
   (before, after) = (snapshot_of("old", old_text), snapshot_of("new", new_text))
-  totals = encode.write_patch(before, after, :bytewise, piece => patch.extend(piece))
+  totals = encode.write_patch(before, after, :bytewise, rules, piece => patch.extend(piece))
   expect totals.patch_size == patch.size
-  patch
+  (patch, totals)
+}
+
+pub fn patch_of(old_text: [u8], new_text: [u8], rules: [Rule] = []) -> List<u8> {
+  encoded(old_text, new_text, rules).0
 }
 
 pub fn applied(old_text: [u8], patch: [u8]) -> Text {
@@ -61,4 +65,13 @@ fn line_of(index: Int, values: [Value]) -> Text {
 pub fn set_rule(tested: Int, expected: Str, column: Int, value: Str) -> Rule {
   condition = Condition { column: tested, value: expected.bytes }
   Rule { condition, column, change: :set(value.bytes) }
+}
+
+// Checks the sizes of real patches, with no help from the ledger.
+pub fn expect_rules_pay(old_text: Str, new_text: Str, rules: [Rule]) {
+  size = patch_of(old_text, new_text, rules).size
+  expect rules.is_empty() or size < patch_of(old_text, new_text).size
+  for at in 0..rules.size {
+    expect size < patch_of(old_text, new_text, rules[..at] + rules[at + 1..]).size
+  }
 }

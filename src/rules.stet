@@ -15,6 +15,12 @@ pub fn Rule.put(self, edit out: List<u8>) {
   put_bytes(edit out, @condition.value)
 }
 
+pub fn Rule.size(self) -> Int {
+  var bytes = List<u8>()
+  @put(edit bytes)
+  bytes.size
+}
+
 pub fn put_rules(edit out: List<u8>, rules: [Rule]) {
   for rule in rules { rule.put(edit out) }
   put_number(edit out, 0)
