@@ -30,3 +30,8 @@ pub fn read_change(edit patch: Input) -> Change? {
     else => fail DamagedPatch {}
   }
 }
+
+// Visits changes that would turn one value into the other, and hold at most `max_size` bytes.
+pub inline fn each_change(_old_value: [u8], new_value: [u8], max_size: Size, visit: fn(Change)) {
+  if new_value.size <= max_size { visit(:set(new_value)) }
+}

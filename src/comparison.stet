@@ -32,3 +32,5 @@ pub fn Comparison.start(self) -> (Snapshot, Snapshot) {
 pub fn Comparison.fail_if_changed<T: Owned, E>(self, f: fn() -> T fails E | io.Error) -> T {
   @old_file.fail_if_changed(() => @new_file.fail_if_changed(f))
 }
+
+pub fn Comparison.new_size(self) -> Size { @new_file.size() }

@@ -5,6 +5,7 @@ import system
 import ./apply
 import ./comparison { Comparison }
 import ./diff
+import ./discover
 import ./format
 import ./input { Input }
 import ./invent
@@ -24,7 +25,8 @@ data Diff {
   old_file: cli.File,
   new_file: cli.File,
   patch: cli.File,
-  numeric: Bool,  // the keys are whole numbers, in rising order
+  numeric: Bool,   // the keys are whole numbers, in rising order
+  no_rules: Bool,  // send every change as an edit, which is quicker
 }
 
 data Apply { old_file: cli.FileOrDash, patch: cli.FileOrDash, new_file: cli.File }
@@ -54,7 +56,8 @@ fn run_diff(options: Diff) {
   }
 
   comparison = Comparison(old_path, new_path, if options.numeric { :numeric } else { :bytewise })
-  Console.print(summary.describe(diff.save_patch(comparison, patch_path)))
+  proposed = if options.no_rules { [] } else { discover.propose_rules(comparison) }
+  Console.print(summary.describe(diff.save_patch(comparison, proposed, patch_path)))
 }
 
 // NEW may be OLD, since it's only replaced once all of it has been written and checked.

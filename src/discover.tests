@@ -1,0 +1,74 @@
+import io
+import system { FakeDisk }
+import ./diff
+import ./helpers { Row, applied, expect_rules_pay, set_rule, texts_of }
+
+with Fs, Disk, FileInfo, FileControl = FakeDisk.new()
+
+// Makes a patch as the command does, checks it, and returns its rules.
+fn rules_between(old_text: Str, new_text: Str) -> List<Rule> {
+  io.save("monday", old_text)
+  io.save("tuesday", new_text)
+  comparison = Comparison("monday", "tuesday", :bytewise)
+  totals = diff.save_patch(comparison, propose_rules(comparison), "saved")
+  expect applied(old_text, io.read("saved")) == new_text
+  rules = totals.rules.map(entry => entry.rule)
+  expect_rules_pay(old_text, new_text, rules)
+  rules
+}
+
+// Makes 120 records, of which `fields` gives all but the key.
+fn register(fields: fn(Int) -> Text) -> Text {
+  "id,a,b\n" + List.filled_by(120, i => "{100 + i},{fields(i)}\n").join("")
+}
+
+// Each ward has three zones, which could explain its changes too, but less well.
+fn wards(name: fn(Int) -> Text) -> Text { register(i => "zone {i % 9},{name(i)}") }
+const ward_names: List<Text> = ["Harbour", "Old Town", "Uplands"]
+fn old_wards() -> Text { wards(i => ward_names[i % 3]) }
+
+test "a renamed district is one rule, despite its exceptions" {
+  renamed = wards(i => if i % 3 == 0 and i != 30 { "Quayside" } else { ward_names[i % 3] })
+  expect rules_between(old_wards(), renamed) == [set_rule(2, "Harbour", 2, "Quayside")]
+}
+
+test "districts can pass their names around" {
+  rules = rules_between(old_wards(), wards(i => ward_names[(i + 1) % 3]))
+  expect rules.size == 3
+  for i, name in ward_names {
+    expect rules.has(set_rule(2, name, 2, ward_names[(i + 1) % 3]))
+  }
+}
+
+test "a narrow rule can override a broad one, as when a district is split" {
+  split = wards(i => if i % 9 == 0 {
+    "Docks"
+  } else if i % 3 == 0 {
+    "Quayside"
+  } else {
+    ward_names[i % 3]
+  })
+
+  expect rules_between(old_wards(), split)
+    == [set_rule(2, "Harbour", 2, "Quayside"), set_rule(1, "zone 0", 2, "Docks")]
+}
+
+test "scattered changes are left as edits" {
+  moved = wards(i => if i % 31 == 0 { "Quayside" } else { ward_names[i % 3] })
+  expect rules_between(old_wards(), moved) == [] and rules_between(moved, moved) == []
+}
+
+test "a far column is tested only for its own changes, and a long value not at all" {
+  padding = ",".repeat(70)
+  far = rules_between(register(i => "{i}{padding}Harbour"), register(i => "{i}{padding}Quayside"))
+  expect far.size == 1
+  expect rules_between(register(_ => "a"), register(_ => "b".repeat(256))) == []
+}
+
+type Copies = Int where 1 <= it <= 6
+
+test "whatever changes, the patch is exact and its rules pay" (groups: List<(Row, Copies)>) {
+  rows = groups.first_items(8).flat_map(((row, copies)) => List.filled(copies, row))
+  (old_text, new_text) = texts_of(rows)
+  _ = rules_between(old_text, new_text)
+}
