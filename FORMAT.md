@@ -12,6 +12,8 @@ column that it tests, and the string that the tested field has to equal.
 | Change | Meaning |
 |-|-|
 | 1, string | The field becomes the string |
+| 2, string, string | If the field begins with the first string, that's replaced by the second |
+| 3, zigzag number | If the field is a whole number of up to 18 digits, with no `+` or leading zero, this is added |
 
 Conditions and changes see only the old record. If several rules fit one field, the last decides,
 and an edit overrides them all. So an exception is just an edit, which may keep the old value.

@@ -1,16 +1,55 @@
 // The ways in which a rule can change a field.
+import leb128
 import ./input { Input }
 import ./wire { DamagedPatch, put_bytes, put_number, read_bytes, read_number }
 
-pub type Change = set(List<u8>)
+// Numbers have up to 18 digits, so that their sums and differences fit in an Int.
+const max_number = 999_999_999_999_999_999
+
+type Number = Int where -max_number <= it <= max_number
+pub type Amount = Int where -2 * max_number <= it <= 2 * max_number
+
+pub type Change = set(List<u8>) | replace_prefix(from: List<u8>, to: List<u8>) | add(Amount)
 
 // Appends what `value` becomes. Returns false, and appends nothing, if the change doesn't fit it.
-pub fn Change.rewrite(self, _value: [u8], edit out: List<u8>) -> Bool {
+pub fn Change.rewrite(self, value: [u8], edit out: List<u8>) -> Bool {
   match self {
     :set(new_value) => out.extend(new_value)
+    :replace_prefix(from, to) => {
+      rest = value.strip_prefix(from) else return false
+      out.extend(to)
+      out.extend(rest)
+    }
+    :add(amount) => {
+      number = parse_number(value) else return false
+      out.extend_number(number + amount, 10)
+    }
   }
 
   true
+}
+
+// Accepts a number only as `rewrite` would write it, so 007 is a code and not a number.
+fn parse_number(value: [u8]) -> Number? {
+  digits = value.strip_prefix("-") else value
+  if digits.starts_with("0") and value.size > 1 { return none }
+  magnitude = try digits.parse_digits(10)
+  Number.of(if digits.size < value.size { -magnitude } else { magnitude })
+}
+
+// Visits changes that would turn one value into the other, and whose strings have at most
+// `max_size` bytes.
+pub inline fn each_change(old_value: [u8], new_value: [u8], max_size: Size, visit: fn(Change)) {
+  if new_value.size <= max_size { visit(:set(new_value)) }
+
+  kept = old_value.common_suffix(new_value).size
+  if kept > 0 and max(old_value.size, new_value.size) - kept <= max_size {
+    visit(:replace_prefix(old_value[..old_value.size - kept], new_value[..new_value.size - kept]))
+  }
+
+  if parse_number(old_value) is some(old_number) and parse_number(new_value) is some(new_number) {
+    visit(:add(new_number - old_number))
+  }
 }
 
 // A change begins with its kind, which is never 0, so that a 0 can end a list of rules.
@@ -20,6 +59,15 @@ pub fn Change.put(self, edit out: List<u8>) {
       put_number(edit out, 1)
       put_bytes(edit out, new_value)
     }
+    :replace_prefix(from, to) => {
+      put_number(edit out, 2)
+      put_bytes(edit out, from)
+      put_bytes(edit out, to)
+    }
+    :add(amount) => {
+      put_number(edit out, 3)
+      leb128.put_zigzag(edit out, amount)
+    }
   }
 }
 
@@ -27,11 +75,8 @@ pub fn read_change(edit patch: Input) -> Change? {
   match read_number(edit patch) {
     0 => none
     1 => :set(read_bytes(edit patch))
+    2 => :replace_prefix(read_bytes(edit patch), read_bytes(edit patch))
+    3 => :add(Amount.of(leb128.from_zigzag(u64(read_number(edit patch)))) else fail DamagedPatch {})
     else => fail DamagedPatch {}
   }
-}
-
-// Visits changes that would turn one value into the other, and hold at most `max_size` bytes.
-pub inline fn each_change(_old_value: [u8], new_value: [u8], max_size: Size, visit: fn(Change)) {
-  if new_value.size <= max_size { visit(:set(new_value)) }
 }

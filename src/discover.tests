@@ -72,3 +72,21 @@ test "whatever changes, the patch is exact and its rules pay" (groups: List<(Row
   (old_text, new_text) = texts_of(rows)
   _ = rules_between(old_text, new_text)
 }
+
+test "new postcodes and a raise are one rule each" {
+  before = register(i => "{ward_names[i % 3]},{31_000 + 7 * i}")
+  raised = register(i => "{ward_names[i % 3]},{31_000 + 7 * i + if i % 3 == 1 { 35 } else { 0 }}")
+  expect rules_between(before, raised).map(rule => rule.change) == [:add(35)]
+  lettered =
+    register(i => "{ward_names[i % 3]},{if i % 3 == 1 { "Q" } else { "31" }}{(7 * i).zero_pad(3)}")
+  expect rules_between(before, lettered).map(rule => rule.change)
+    == [:replace_prefix("31".bytes, "Q".bytes)]
+}
+
+test "a rule that doesn't fit a field leaves it to an earlier one" {
+  raise = Rule { ..set_rule(1, "a", 2, ""), change: :add(1) }
+  rules = [set_rule(1, "a", 2, "unknown"), raise]
+  (before, after) = ("id\n1,a,7\n2,a,?\n", "id\n1,a,8\n2,a,unknown\n")
+  (patch, totals) = helpers.encoded(before, after, rules)
+  expect totals.edits == 0 and applied(before, patch) == after
+}
