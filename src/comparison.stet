@@ -34,3 +34,11 @@ pub fn Comparison.fail_if_changed<T: Owned, E>(self, f: fn() -> T fails E | io.E
 }
 
 pub fn Comparison.new_size(self) -> Size { @new_file.size() }
+
+// Returns the fields of the new snapshot's header.
+pub fn Comparison.column_names(self) -> List<List<u8>> {
+  var snapshot = Snapshot(Input(@new_file.reader()), @separator)
+  if not snapshot.load() { return [] }
+  header = snapshot.record()
+  List.filled_by(header.field_count(), column => copy header.field(column))
+}

@@ -57,7 +57,9 @@ fn run_diff(options: Diff) {
 
   comparison = Comparison(old_path, new_path, if options.numeric { :numeric } else { :bytewise })
   proposed = if options.no_rules { [] } else { discover.propose_rules(comparison) }
-  Console.print(summary.describe(diff.save_patch(comparison, proposed, patch_path)))
+  column_names = comparison.column_names()
+  totals = diff.save_patch(comparison, proposed, patch_path)
+  Console.print(summary.describe(totals, column_names))
 }
 
 // NEW may be OLD, since it's only replaced once all of it has been written and checked.

@@ -24,11 +24,38 @@ fn refusal(exit_code: Int, message: Str) -> CommandResult {
 test "diff and then apply" with scenarios {
   with_tool(() => {
     expect run_command("diff old new patch")
-      == CommandResult { stdout: "1 edited record, 1 arrival, 1 removal: 52 bytes\n" }
+      == CommandResult { stdout: "0 rules, 1 edited record, 1 arrival, 1 removal: 52 bytes\n" }
     expect run_command("apply old patch out") == CommandResult {}
     expect run_command("apply - patch piped", input: monday) == CommandResult {}
     expect run_command("apply old patch old") == CommandResult {}
     for name in ["out", "piped", "old"] { expect read_file(name) == tuesday }
+  })
+}
+
+// Makes 60 records, of which `fields` gives all but the key. The last column has no name.
+fn register(fields: fn(Int) -> Text) -> Text {
+  "id,ward,code,\n" + List.filled_by(60, i => "{100 + i},{fields(i)}\n").join("")
+}
+
+test "diff describes each rule" with scenarios {
+  with_tool(() => {
+    write_file("old", register(i => "{["North", "South", "West"][i % 3]},A{100 + i},{100 + i}"))
+    write_file("new", register(i => match i % 3 {
+      0 => "{if i == 3 { "North" } else { "Harbour\t" }},A{100 + i},{100 + i}"
+      1 => "South,BC{100 + i},{100 + i}"
+      else => "West,A{100 + i},{i}"
+    }))
+
+    expect run_command("diff old new patch").stdout.lines() == [
+      `where ward is "North", set ward to "Harbour�" (19 records, 1 exception)`,
+      `where ward is "South", start code with "BC" in place of "A" (20 records, 0 exceptions)`,
+      `where ward is "West", subtract 100 from column 4 (20 records, 0 exceptions)`,
+      "3 rules, 1 edited record, 0 arrivals, 0 removals: 77 bytes",
+    ]
+
+    expect run_command("apply old patch out") == CommandResult {}
+    expect read_file("out") == read_file("new")
+    expect run_command("diff old new patch --no-rules").stdout.starts_with("0 rules, 59 edited")
   })
 }
 
