@@ -90,3 +90,20 @@ test "a rule that doesn't fit a field leaves it to an earlier one" {
   (patch, totals) = helpers.encoded(before, after, rules)
   expect totals.edits == 0 and applied(before, patch) == after
 }
+
+test "a well-known change gets few votes, and the others all of theirs" {
+  var sampler = Sampler { sightings: List.filled(8, 0) }, common_votes = 0
+  (common, rare) =
+    (HashedChange { change: :add(1), hash: 0 }, HashedChange { change: :add(2), hash: 1 })
+  for seen in 0..8 * well_known {
+    var changes: List<HashedChange> = [common]
+    sampler.thin(edit changes)
+    expect seen >= well_known or changes == [common]
+    common_votes += changes.size
+  }
+
+  expect 2 * well_known < common_votes < 4 * well_known
+  var changes: List<HashedChange> = [rare]
+  sampler.thin(edit changes)
+  expect changes == [rare]
+}

@@ -39,7 +39,15 @@ pub fn write_patch<E>(
   put_rules(edit encoder.output.pending, rules)
   merge(edit before, edit after, order, pairing => {
     match pairing {
-      :paired(old_record, new_record) => {
+      :unchanged(record) => {
+        book.find_matches(record, edit matches)
+        if matches.is_empty() {
+          encoder.pass_on()
+        } else {
+          encoder.put_pair(record, record, matches)
+        }
+      }
+      :changed(old_record, new_record) => {
         book.find_matches(old_record, edit matches)
         encoder.put_pair(old_record, new_record, matches)
       }
@@ -75,22 +83,25 @@ fn Encoder.put_arrival(edit self, record: Record) {
   @totals.arrivals += 1
 }
 
+inline fn Encoder.pass_on(edit self) {
+  @position += 1
+  @gap += 1
+}
+
 fn Encoder.put_pair(edit self, before: Record, after: Record, matches: [Match]) {
   @position += 1
-  if not matches.is_empty() or before.line != after.line {
-    var later_matches = matches
-    for column in 0..before.field_count() {
-      (field_matches, rest) = split_column(later_matches, column)
-      later_matches = rest
-      (old_value, new_value) = (before.field(column), after.field(column))
-      is_right = if field_matches.is_empty() {
-        old_value == new_value
-      } else {
-        @try_rules(field_matches, old_value, new_value)
-      }
-
-      if not is_right { @edits.add(column, old_value, new_value) }
+  var later_matches = matches
+  for column in 0..before.field_count() {
+    (field_matches, rest) = split_column(later_matches, column)
+    later_matches = rest
+    (old_value, new_value) = (before.field(column), after.field(column))
+    is_right = if field_matches.is_empty() {
+      old_value == new_value
+    } else {
+      @try_rules(field_matches, old_value, new_value)
     }
+
+    if not is_right { @edits.add(column, old_value, new_value) }
   }
 
   if @edits.is_empty() {

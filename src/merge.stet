@@ -4,8 +4,12 @@ import ./records { Record, Snapshot }
 // `numeric` puts shorter keys first, which is the order of whole numbers.
 pub type KeyOrder = bytewise | numeric
 
-// A record that's `paired` has the same key and shape on both days, and may have changed.
-pub type Pairing = paired(before: Record, after: Record) | removed | arrived(Record)
+// A record that has `changed` has the same key and shape on both days.
+pub type Pairing =
+  | unchanged(Record)
+  | changed(before: Record, after: Record)
+  | removed
+  | arrived(Record)
 
 pub data Unsorted { file: Text, line_number: Int }
 
@@ -25,7 +29,7 @@ pub inline fn merge<E>(
     // Most records are unchanged, and the new copy of one needn't be split.
     if has_before and after.skip_copy_of(before.record()) {
       keys.check(before)
-      visit(:paired(before.record(), before.record()))
+      visit(:unchanged(before.record()))
       before.skip()
       continue
     }
@@ -36,7 +40,9 @@ pub inline fn merge<E>(
     is_arrival = not has_before or (has_after and order.comes_first(after, before))
     keys.check(if is_arrival { after } else { before })
     if not is_removal and not is_arrival and before.record().shape() == after.record().shape() {
-      visit(:paired(before.record(), after.record()))
+      (old_record, new_record) = (before.record(), after.record())
+      is_same = old_record.line == new_record.line
+      visit(if is_same { :unchanged(old_record) } else { :changed(old_record, new_record) })
     } else {
       if not is_arrival { visit(:removed) }
       if not is_removal { visit(:arrived(after.record())) }

@@ -8,7 +8,8 @@ fn story(old_text: Str, new_text: Str, order: KeyOrder = :bytewise) -> Text {
   var steps = List<Text>()
   merge(edit before, edit after, order, pairing => {
     steps.push(match pairing {
-      :paired(_, record) => "={record.key().utf8_lossy()}"
+      :unchanged(record) => "={record.key().utf8_lossy()}"
+      :changed(_, record) => "~{record.key().utf8_lossy()}"
       :removed => "-"
       :arrived(record) => "+{record.key().utf8_lossy()}"
     })
@@ -18,9 +19,9 @@ fn story(old_text: Str, new_text: Str, order: KeyOrder = :bytewise) -> Text {
 }
 
 test "records are paired by key" {
-  expect story("id,x\na,1\nb,1\nd,1\n", "id,x\nb,2\nc,1\nd,1\ne,1\n") == "=id - =b +c =d +e"
+  expect story("id,x\na,1\nb,1\nd,1\n", "id,x\nb,2\nc,1\nd,1\ne,1\n") == "=id - ~b +c =d +e"
   expect story("", "") == "" and story("", "id\na\n") == "+id +a" and story("id\na\n", "") == "- -"
-  expect story("id\na\n", "key\na\n") == "=key =a"
+  expect story("id\na\n", "key\na\n") == "~key =a"
 }
 
 test "a record whose shape changes is removed and arrives again" {
