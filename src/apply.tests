@@ -1,11 +1,23 @@
 import crc
 import system { FakeDisk }
-import ./helpers { Row, applied, patch_of, texts_of }
+import ./helpers { Row, applied, patch_of, set_rule, texts_of }
+import ./rules { Rule }
 
 with Fs, Disk, FileInfo, FileControl = FakeDisk.new()
 
 const old_sample = "id,street,ward\n1,12 Elm Road,North\n2,3 Oak Road,North\n3,,South\n"
 const new_sample = "id,street,ward\n1,12 Ash Road,South\n3,,South\n4,1 Elm Road,North\r\n5"
+
+// This has every kind of rule and of step.
+fn sample_patch() -> List<u8> {
+  rules = [
+    set_rule(2, "North", 2, "South"),
+    Rule { ..set_rule(2, "North", 1, ""), change: :replace_prefix("12 Elm".bytes, "9 Elm".bytes) },
+    Rule { ..set_rule(2, "South", 0, ""), change: :add(1) },
+  ]
+
+  patch_of(old_sample, new_sample, rules)
+}
 
 test "applying a patch gives the new snapshot" (rows: List<Row>, cut_old: Bool, cut_new: Bool) {
   var (old_text, new_text) = texts_of(rows)
@@ -20,8 +32,12 @@ test "empty snapshots, and other headers" {
   expect applied(old_text, patch_of(old_text, new_text)) == new_text
 }
 
+test "rules that are wrong cost bytes, but not exactness" {
+  expect applied(old_sample, sample_patch()) == new_sample
+}
+
 test "a snapshot that differs anywhere is refused" {
-  patch = patch_of(old_sample, new_sample)
+  patch = sample_patch()
   for at in 0..old_sample.size {
     var other = copy old_sample.bytes
     other[at] ^= 1
@@ -33,7 +49,7 @@ test "a snapshot that differs anywhere is refused" {
 }
 
 test "a patch that's changed, cut or extended anywhere is refused as damaged" {
-  patch = patch_of(old_sample, new_sample)
+  patch = sample_patch()
   bit = each(0..8)
   for at in 5..patch.size {
     var other = copy patch
@@ -47,7 +63,7 @@ test "a patch that's changed, cut or extended anywhere is refused as damaged" {
 }
 
 test "an intact patch whose steps give the wrong result is refused" {
-  var patch = patch_of(old_sample, new_sample)
+  var patch = sample_patch()
   patch[patch.find_bytes("Ash") else panic("the edit is missing")] = 'B'
   patch.truncate(patch.size - 8)
   patch.put_le64(crc.crc64(0, patch))
