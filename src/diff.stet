@@ -27,6 +27,8 @@ pub fn save_patch(comparison: Comparison, take proposed: List<Rule>, path: Path)
 }
 
 fn attempt(comparison: Comparison, rules: [Rule], path: Path) -> Totals {
+  claim if succeeds { ledger.rules_to_retry returned none }
+
   var totals = Totals {}
   io.save_with(path, add => {
     totals = comparison.fail_if_changed(() => {

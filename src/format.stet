@@ -28,17 +28,20 @@ pub data Step { gap: Int, kind: StepKind }
 
 pub fn Step.put(self, edit out: List<u8>) { put_number(edit out, 4 * @gap + Int(@kind)) }
 
-// Returns how many bytes a step's number takes.
-pub fn step_size(gap: Int) -> Int {
-  require gap >= 0
+// Returns how many bytes a step's number takes. The first has room for 5 bits of the gap.
+pub fn step_size(gap: Size) -> Int { (u64(gap).bit_width() + 8) / 7 }
 
-  var size = 1, rest = gap / 32
-  while rest > 0 {
-    size += 1
-    rest /= 128
-  }
+// The ledger relies on these two. Dropping a step joins the gaps on either side of it.
+pub proof fn dropping_a_step_never_costs(gap: Size, next_gap: Size, joined: Size) {
+  require joined == gap + 1 + next_gap
 
-  size
+  claim step_size(joined) <= step_size(gap) + step_size(next_gap)
+}
+
+pub proof fn a_shorter_gap_never_costs(shorter: Size, longer: Size) {
+  require shorter <= longer
+
+  claim step_size(shorter) <= step_size(longer)
 }
 
 pub fn read_step(edit patch: Input) -> Step {
