@@ -16,3 +16,21 @@
    The patch would be larger without any one of its rules, and larger with no rules at all.
 5. Memory doesn't grow with the number of records, and applying a patch reads each input once, from
    start to end.
+
+## Other rules
+- A record is one line, so a quoted field can't hold a newline. Its second line would be read as a
+  record, and most likely refused as out of order.
+- Nothing is unquoted or trimmed. A key sorts, and a rule matches, by its bytes as written.
+- A repeated key is refused, like one that's out of order.
+- The separator is whichever of the four comes first in the new snapshot's header, or else a comma.
+- The header may change, and records may have different numbers of fields. A record whose number of
+  fields or line ending changes is sent as a removal and an arrival.
+- `diff` reads its snapshots several times, so it refuses a pipe, and fails if one changes while the
+  patch is being written.
+- A command refuses a PATCH that's the same file as NEW, and `diff` also one that's OLD.
+- `diff` proposes no rule that holds a value of over 255 bytes, or that tests or changes the key. A
+  column after the 64th is tested only by rules that change that same column. Such changes are sent
+  as edits.
+- A rule that would save only a few bytes may be left out, since its cost is never underestimated.
+- In the summary, an exception is a record that a rule decides and gets wrong. It's also counted
+  among the edited records.
