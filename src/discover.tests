@@ -2,6 +2,8 @@ import io
 import system { FakeDisk }
 import ./diff
 import ./helpers { Row, applied, expect_rules_pay, set_rule, texts_of }
+import ./invent
+import ./plain
 
 with Fs, Disk, FileInfo, FileControl = FakeDisk.new()
 
@@ -10,7 +12,10 @@ fn rules_between(old_text: Str, new_text: Str) -> List<Rule> {
   io.save("monday", old_text)
   io.save("tuesday", new_text)
   comparison = Comparison("monday", "tuesday", :bytewise)
-  totals = diff.save_patch(comparison, propose_rules(comparison), "saved")
+  proposed = propose_rules(comparison)
+  expect proposed == plain.propose(old_text, new_text)
+  totals = diff.save_patch(comparison, proposed, "saved")
+  expect io.read("saved") == plain.settle(old_text, new_text, proposed).bytes
   expect applied(old_text, io.read("saved")) == new_text
   rules = totals.rules.map(entry => entry.rule)
   expect_rules_pay(old_text, new_text, rules)
@@ -106,4 +111,27 @@ test "a well-known change gets few votes, and the others all of theirs" {
   var changes: List<HashedChange> = [rare]
   sampler.thin(edit changes)
   expect changes == [rare]
+}
+
+fn invented(day: invent.Day, people: Size) -> Text {
+  var bytes = List<u8>()
+  invent.write_snapshot(day, people, 1, piece => bytes.extend(piece))
+  bytes.utf8_lossy()
+}
+
+test "an invented register gets the plain version's patch" {
+  set_time_limit(120s)
+  expect rules_between(invented(:yesterday, 500), invented(:today, 500)).size == 3
+}
+
+test "changes that become well known are sampled as in the plain version" {
+  set_time_limit(120s)
+  var old_text = "id,a,b\n", new_text = "id,a,b\n"
+  for i in 0..3 * well_known {
+    late = if i > 2 * well_known { i % 40 } else { i % 3 }
+    old_text.add("{10_000 + i},zone {late},{10 + i % 4}\n")
+    new_text.add("{10_000 + i},zone {late},{10 + i % 4 + if i % 50 == 0 { 0 } else { 5 }}\n")
+  }
+
+  expect not rules_between(old_text, new_text).is_empty()
 }

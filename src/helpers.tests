@@ -4,6 +4,8 @@ import ./apply
 import ./conditions { Condition }
 import ./encode
 import ./input { Input }
+import ./ledger
+import ./plain
 import ./records { Snapshot }
 import ./rules { Rule }
 
@@ -19,6 +21,10 @@ pub fn encoded(old_text: [u8], new_text: [u8], rules: [Rule]) -> (List<u8>, enco
   (before, after) = (snapshot_of("old", old_text), snapshot_of("new", new_text))
   totals = encode.write_patch(before, after, :bytewise, rules, piece => patch.extend(piece))
   expect totals.patch_size == patch.size
+  expected = plain.encode(old_text, new_text, rules)
+  expect patch == expected.bytes
+  expect totals.rules.map(entry => (entry.followed, entry.exceptions)) == expected.decided
+  expect (ledger.rules_to_retry(totals.rules) else copy rules) == expected.rules_that_pay
   (patch, totals)
 }
 

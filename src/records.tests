@@ -1,6 +1,7 @@
 import crc
 import system { FakeDisk }
 import ./helpers { input_of, snapshot_of }
+import ./plain
 
 with Fs, Disk, FileInfo, FileControl = FakeDisk.new()
 
@@ -19,25 +20,9 @@ fn split(text: Str) -> List<Split> {
   all
 }
 
-// Splits a byte at a time.
 fn plain_split(text: Str) -> List<Split> {
-  text.bytes.split_inclusive('\n').map(line => {
-    ending: Ending = if line.ends_with("\r\n") {
-      :crlf
-    } else if line.ends_with("\n") {
-      :lf
-    } else {
-      :end_of_file
-    }
-
-    var fields: List<Text> = [""]
-    for byte in line[..line.size - ending.bytes.size] {
-      edit field = fields[fields.size - 1]
-      is_quoted = field.starts_with("\"") and field.count("\"") % 2 == 1
-      if byte == ',' and not is_quoted { fields.push("") } else { field.push_char(Char(byte)) }
-    }
-
-    Split { fields, ending }
+  plain.split(text).map(line => {
+    Split { fields: line.fields.map(field => field.utf8_lossy()), ending: line.ending }
   })
 }
 

@@ -1,0 +1,254 @@
+// A plain version of `diff`, which holds both snapshots in memory and takes one field at a time.
+// The real one has to propose the same rules, and write the same bytes.
+import crc
+import random
+import ./change { Change, each_change }
+import ./conditions { Condition, fingerprint, mix }
+import ./delta { put_delta }
+import ./format { Step, step_size }
+import ./records { Ending }
+import ./rules { Rule, put_rules }
+import ./wire { put_number }
+
+pub data Line { fields: List<List<u8>>, ending: Ending }
+
+pub fn split(text: [u8]) -> List<Line> {
+  text.split_inclusive('\n').map(line => {
+    ending: Ending = if line.ends_with("\r\n") {
+      :crlf
+    } else if line.ends_with("\n") {
+      :lf
+    } else {
+      :end_of_file
+    }
+
+    var fields: List<List<u8>> = [[]]
+    for byte in line[..line.size - ending.bytes.size] {
+      edit field = fields[fields.size - 1]
+      is_quoted = field.starts_with("\"") and field.count(each => each == '"') % 2 == 1
+      if byte == ',' and not is_quoted { fields.push([]) } else { field.push(byte) }
+    }
+
+    Line { fields, ending }
+  })
+}
+
+type Pairing = paired(Line, Line) | removed | arrived(Line)
+
+// The keys have to rise in byte order.
+fn pair(old_lines: [Line], new_lines: [Line]) -> List<Pairing> {
+  var pairings = List<Pairing>(), i = 0, j = 0
+  while i < old_lines.size or j < new_lines.size {
+    is_removal = j == new_lines.size
+      or (0 < i < old_lines.size and old_lines[i].fields[0].less(new_lines[j].fields[0]))
+    is_arrival = i == old_lines.size
+      or (0 < j < new_lines.size and new_lines[j].fields[0].less(old_lines[i].fields[0]))
+    if not is_removal
+        and not is_arrival
+        and old_lines[i].ending == new_lines[j].ending
+        and old_lines[i].fields.size == new_lines[j].fields.size {
+      pairings.push(:paired(old_lines[i], new_lines[j]))
+    } else {
+      if not is_arrival { pairings.push(:removed) }
+      if not is_removal { pairings.push(:arrived(new_lines[j])) }
+    }
+
+    i += Int(not is_arrival)
+    j += Int(not is_removal)
+  }
+
+  pairings
+}
+
+fn edit_of(column: Int, before: Line, after: Line) -> List<u8> {
+  var bytes = List<u8>()
+  put_number(edit bytes, 2 * column)
+  put_delta(edit bytes, before.fields[column], after.fields[column])
+  bytes
+}
+
+fn meets(line: Line, condition: Condition) -> Bool {
+  condition.column < line.fields.size and line.fields[condition.column] == condition.value
+}
+
+fn changes_of(column: Int, before: Line, after: Line) -> List<Change> {
+  var changes = List<Change>()
+  if before.fields[column] == after.fields[column] { return changes }
+  each_change(before.fields[column], after.fields[column], 255, change => changes.push(change))
+  changes
+}
+
+fn hash_of(column: Int, change: Change) -> u64 {
+  var bytes = List<u8>()
+  change.put(edit bytes)
+  fingerprint(~u64(column), bytes)
+}
+
+type Slot { tag: u32 = 0, count: Int = 0, rule: Rule? = none }
+
+fn vote(edit slots: [Slot], rule: Rule) {
+  condition_hash = fingerprint(u64(rule.condition.column), rule.condition.value)
+  hash = mix(condition_hash ^ hash_of(rule.column, rule.change))
+  edit bucket = slots.chunk(Int(u32.wrap(hash)) % (slots.size / 8), 8)
+  tag = u32(hash >> 32)
+  if (bucket.find_where(slot => slot.tag == tag) else bucket.find_where(slot => slot.count == 0))
+      is some(place) {
+    bucket[place] = Slot { tag, count: bucket[place].count + 1, rule }
+  } else {
+    for edit slot in bucket { slot.count -= 1 }
+  }
+}
+
+fn candidates(pairings: [Pairing], new_size: Int) -> List<Rule> {
+  var size = 8
+  while size < min(new_size, 1 << 16) { size *= 2 }
+  var slots = List.filled(size, Slot {}), sightings = List.filled(size, 0), rng = random.new(0)
+  for pairing in pairings {
+    :paired(before, after) = pairing else continue
+    for column in 1..before.fields.size {
+      var changes = changes_of(column, before, after), best_known = 0, most_sightings = 0
+      for position, change in changes {
+        edit count = sightings[Int(u32.wrap(hash_of(column, change))) % size]
+        count += 1
+        if count > most_sightings { (best_known, most_sightings) = (position, count) }
+      }
+
+      if most_sightings > 2048 {
+        changes = if rng.below(most_sightings) < 2048 { [changes[best_known]] } else { [] }
+      }
+
+      var tested_columns = List.filled_by(min(before.fields.size, 64) - 1, i => i + 1)
+      if column >= 64 { tested_columns.insert(0, column) }
+      for tested in tested_columns {
+        condition = Condition { column: tested, value: before.fields[tested] }
+        if condition.value.size > 255 { continue }
+        for change in changes { vote(edit slots, Rule { condition, column, change }) }
+      }
+    }
+  }
+
+  slots.filter_map(slot => if slot.count >= 2 { slot.rule } else { none })
+}
+
+fn saving(rule: Rule, pairings: [Pairing], old_line_count: Int) -> Int {
+  var saved = -rule.size(), misses = 0
+  for pairing in pairings {
+    :paired(before, after) = pairing else continue
+    if not meets(before, rule.condition) { continue }
+    if rule.column < before.fields.size
+        and changes_of(rule.column, before, after).has(rule.change) {
+      saved += edit_of(rule.column, before, after).size
+    } else {
+      misses += 1
+    }
+  }
+
+  if misses == 0 {
+    saved
+  } else {
+    saved - misses * (step_size((old_line_count + 1) / misses) + 2)
+  }
+}
+
+pub fn propose(old_text: [u8], new_text: [u8]) -> List<Rule> {
+  old_lines = split(old_text)
+  pairings = pair(old_lines, split(new_text))
+  candidates(pairings, new_text.size)
+    .map(rule => (saving(rule, pairings, old_lines.size), rule))
+    .filter(each => each.0 > 0)
+    .sorted_by(each => -each.0)
+    .map(each => each.1)
+}
+
+type Account { balance: Int = 0, last_exception: Int = 0 }
+
+fn Account.post(edit self, was_right: Bool, is_right: Bool, edit_size: Int, position: Int) {
+  if is_right and not was_right { @balance += edit_size }
+  if was_right and not is_right {
+    @balance -= edit_size + step_size(position - @last_exception - 1)
+    @last_exception = position
+  }
+}
+
+type Accounts { beside_earlier: Account = Account {}, beside_others: Account = Account {} }
+
+// `decided` has, for each rule, how many records it got right and how many wrong.
+pub data Patch { bytes: List<u8>, decided: List<(Int, Int)>, rules_that_pay: List<Rule> }
+
+pub fn encode(old_text: [u8], new_text: [u8], rules: [Rule]) -> Patch {
+  var bytes = copy "RCS1,".bytes, gap = 0, position = 0, latest = List<List<u8>>()
+  var accounts = List.filled(rules.size, Accounts {}), decided = List.filled(rules.size, (0, 0))
+  put_rules(edit bytes, rules)
+  for pairing in pair(split(old_text), split(new_text)) {
+    match pairing {
+      :removed => Step { gap, kind: :removal }.put(edit bytes)
+      :arrived(line) => {
+        Step { gap, kind: :arrival }.put(edit bytes)
+        put_number(edit bytes, 3 * (line.fields.size - 1) + Int(line.ending))
+        latest.grow_to(line.fields.size, [])
+        for column, field in line.fields {
+          put_delta(edit bytes, latest[column], field)
+          latest[column] = field
+        }
+      }
+      :paired(before, after) => {
+        position += 1
+        var edits = List<List<u8>>()
+        for column, old_value in before.fields {
+          field_edit = edit_of(column, before, after)
+          var is_right = old_value == after.fields[column], decision: (Int, Bool)? = none
+          for at, rule in rules {
+            var value = List<u8>()
+            if rule.column != column or not meets(before, rule.condition) { continue }
+            if not rule.change.rewrite(old_value, edit value) { continue }
+            was_right = replace(edit is_right, value == after.fields[column])
+            accounts[at].beside_earlier.post(was_right, is_right, field_edit.size, position)
+            decision = (at, was_right)
+          }
+
+          if decision is some((at, was_right)) {
+            accounts[at].beside_others.post(was_right, is_right, field_edit.size, position)
+            if is_right { decided[at].0 += 1 } else { decided[at].1 += 1 }
+          }
+
+          if not is_right { edits.push(field_edit) }
+        }
+
+        if edits.is_empty() {
+          gap += 1
+          continue
+        }
+
+        Step { gap, kind: :change }.put(edit bytes)
+        edits[edits.size - 1][0] |= 1
+        bytes.extend(edits.flatten())
+      }
+    }
+
+    gap = 0
+  }
+
+  Step { gap, kind: :end }.put(edit bytes)
+  bytes.put_le64(crc.crc64(0, old_text))
+  bytes.put_le64(crc.crc64(0, new_text))
+  bytes.put_le64(crc.crc64(0, bytes))
+  var kept = List.filled_by(rules.size, at => at)
+  kept.retain(at => accounts[at].beside_earlier.balance > rules[at].size())
+  if kept.size == rules.size {
+    kept.retain(at => accounts[at].beside_others.balance > rules[at].size())
+  }
+
+  Patch { bytes, decided, rules_that_pay: kept.map(at => rules[at]) }
+}
+
+// Drops rules until all that are left pay.
+pub fn settle(old_text: [u8], new_text: [u8], proposed: [Rule]) -> Patch {
+  var rules = copy proposed, attempts = 0
+  loop {
+    patch = encode(old_text, new_text, rules)
+    if patch.rules_that_pay.size == rules.size { return patch }
+    attempts += 1
+    rules = patch.rules_that_pay
+    if attempts >= 6 { rules.truncate(rules.size / 2) }
+  }
+}
