@@ -40,7 +40,7 @@ fn apply_steps<E>(
       if not before.load() { fail Mismatch {} }
       book.find_matches(before.record(), edit matches)
       if matches.is_empty() {
-        output.pending.extend(before.record().line)
+        output.pending.extend(before.record().line())
       } else {
         write_record(before.record(), book, matches, none, edit patch, edit output.pending)
       }
@@ -88,7 +88,7 @@ fn write_record(
     later_matches = rest
     is_edited = next_edit?.column == column
     if not is_edited and field_matches.is_empty() { continue }
-    out.extend(record.line[copied..record.start_of(column)])
+    out.extend(record.text[copied..record.start_of(column)])
     copied = record.end_of(column)
     if is_edited {
       read_delta(edit patch, record.field(column), edit out)
@@ -100,5 +100,5 @@ fn write_record(
   }
 
   if next_edit is not none { fail Mismatch {} }
-  out.extend(record.line[copied..])
+  out.extend(record.text[copied..record.stop])
 }

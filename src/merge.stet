@@ -41,7 +41,7 @@ pub inline fn merge<E>(
     keys.check(if is_arrival { after } else { before })
     if not is_removal and not is_arrival and before.record().shape() == after.record().shape() {
       (old_record, new_record) = (before.record(), after.record())
-      is_same = old_record.line == new_record.line
+      is_same = old_record.line() == new_record.line()
       visit(if is_same { :unchanged(old_record) } else { :changed(old_record, new_record) })
     } else {
       if not is_arrival { visit(:removed) }

@@ -21,18 +21,23 @@ pub table Ending | bytes: Str {
 // Two records can be compared field by field only if they have the same shape.
 pub data Shape { field_count: Int, ending: Ending }
 
-// `line` includes its ending. Field i starts at `bounds[i]`, and stops one byte before the next.
-pub type Record { pub readonly line: [u8], bounds: [Int] }
+// A record is `text[start..stop]`, which includes its ending. Field i stops at `ends[i]`, and the
+// next starts one byte later.
+pub data Record { text: [u8], start: Size, stop: Size, ends: [Size] }
 
-pub inline fn Record.field_count(self) -> Int { @bounds.size - 1 }
-pub inline fn Record.start_of(self, column: Int) -> Int { @bounds[column] }
-pub inline fn Record.end_of(self, column: Int) -> Int { @bounds[column + 1] - 1 }
+pub inline fn Record.line(self) -> [u8] { @text[@start..@stop] }
+pub inline fn Record.field_count(self) -> Int { @ends.size }
+pub inline fn Record.end_of(self, column: Int) -> Int { @ends[column] }
 pub inline fn Record.key(self) -> [u8] { @field(0) }
 
-pub inline fn Record.field(self, column: Int) -> [u8] { @line[@start_of(column)..@end_of(column)] }
+pub inline fn Record.start_of(self, column: Int) -> Int {
+  if column == 0 { @start } else { @ends[column - 1] + 1 }
+}
+
+pub inline fn Record.field(self, column: Int) -> [u8] { @text[@start_of(column)..@end_of(column)] }
 
 pub fn Record.shape(self) -> Shape {
-  ending: Ending = match @line.size - @end_of(@field_count() - 1) {
+  ending: Ending = match @stop - @end_of(@field_count() - 1) {
     0 => :end_of_file
     1 => :lf
     else => :crlf
@@ -52,7 +57,7 @@ pub fn detect_separator(edit input: Input) -> Separator {
 pub program_only unique type Snapshot {
   pub readonly input: Input,
   pub readonly separator: Separator,
-  bounds: List<Int> = [],
+  ends: List<Size> = [],
   loaded_size: Size = 0,  // This is 0 if no record is loaded.
   pub readonly line_number: Int = 1,
 }
@@ -64,10 +69,10 @@ pub fn Snapshot.new(take input: Input, separator: Separator) -> Snapshot {
 // Makes the next record available, if it isn't already. Returns false if there are no more.
 pub inline fn Snapshot.load(edit self) -> Bool {
   if @loaded_size > 0 { return true }
-  @loaded_size = split_line(@input.buffered(), @separator.byte, edit @bounds)
+  @loaded_size = split_line(@input.buffered(), @separator.byte, edit @ends)
   if not @input.buffered()[..@loaded_size].ends_with("\n") {
     @input.fill_line()
-    @loaded_size = split_line(@input.buffered(), @separator.byte, edit @bounds)
+    @loaded_size = split_line(@input.buffered(), @separator.byte, edit @ends)
   }
 
   @loaded_size > 0
@@ -76,7 +81,7 @@ pub inline fn Snapshot.load(edit self) -> Bool {
 pub inline fn Snapshot.record(self) -> Record {
   require @loaded_size > 0
 
-  Record { line: @input.buffered()[..@loaded_size], bounds: @bounds }
+  Record { text: @input.buffered(), start: 0, stop: @loaded_size, ends: @ends }
 }
 
 pub inline fn Snapshot.skip(edit self) {
@@ -87,8 +92,8 @@ pub inline fn Snapshot.skip(edit self) {
 
 // Moves past the next record without splitting it, if it's buffered and is a copy of `record`.
 pub inline fn Snapshot.skip_copy_of(edit self, record: Record) -> Bool {
-  is_copy = record.line.ends_with("\n") and @input.buffered().starts_with(record.line)
-  if is_copy { @skip_line(record.line.size) }
+  is_copy = record.line().ends_with("\n") and @input.buffered().starts_with(record.line())
+  if is_copy { @skip_line(record.line().size) }
   is_copy
 }
 
@@ -98,10 +103,9 @@ inline fn Snapshot.skip_line(edit self, size: Size) {
   @line_number += 1
 }
 
-// Finds the bounds of the fields in the first line of `text`, and returns that line's size.
-simd fn split_line(text: [u8], separator: u8, edit bounds: List<Int>) -> Size {
-  bounds.clear()
-  bounds.push(0)
+// Finds the ends of the fields in the first line of `text`, and returns that line's size.
+simd fn split_line(text: [u8], separator: u8, edit ends: List<Size>) -> Size {
+  ends.clear()
   var field_start = 0, is_quoted = false
   for block in 0..text.size by 64 {
     var marks = marks_in(text[block..], separator)
@@ -111,9 +115,9 @@ simd fn split_line(text: [u8], separator: u8, edit bounds: List<Int>) -> Size {
       if text[at] == separator {
         if is_quoted { continue }
         field_start = at + 1
-        bounds.push(field_start)
+        ends.push(at)
       } else if text[at] == '\n' {
-        bounds.push(if at > 0 and text[at - 1] == '\r' { at } else { at + 1 })
+        ends.push(if at > 0 and text[at - 1] == '\r' { at - 1 } else { at })
         return at + 1
       } else if text[field_start] == '"' {
         is_quoted = not is_quoted
@@ -121,7 +125,7 @@ simd fn split_line(text: [u8], separator: u8, edit bounds: List<Int>) -> Size {
     }
   }
 
-  bounds.push(text.size + 1)
+  ends.push(text.size)
   text.size
 }
 

@@ -1,0 +1,136 @@
+// Splits many lines at once, by finding every separator and newline in 64 bytes at a time.
+import hint
+import masks
+import ./records { Record, Separator }
+
+// A text is followed by this many zeros, so that a word or a vector can be read from anywhere in
+// it.
+pub const padding = 64
+
+// Where a line begins, in the text and in the list of fields.
+pub data Line { start: Size, first_field: Size }
+
+// Whole lines of a snapshot. Its lists only grow, so that it can be used again without allocating.
+pub type Block {
+  pub readonly text: List<u8> = [],
+  pub readonly size: Size = 0,
+  pub readonly line_count: Size = 0,
+  pub readonly lines: List<Line> = [],  // One more than `line_count` are in use.
+  pub readonly ends: List<Size> = [],   // Where each field stops.
+}
+
+pub fn Block.new() -> Block { Block {} }
+
+// Has `read` fill in a new text of this size, which isn't split yet.
+pub inline fn Block.load<E>(edit self, size: Size, read: fn(edit [u8]) fails E) {
+  (@size, @line_count) = (size, 0)
+  @text.grow_to(size + padding, 0)
+  @text[size..size + padding].fill(0)
+  read(edit @text[..size])
+}
+
+pub fn Block.set(edit self, text: [u8]) { @load(text.size, (edit into) => into.copy_from(text)) }
+
+pub fn Block.split(edit self, separator: Separator) {
+  @line_count = split_lines(@text, @size, separator.byte, edit @lines, edit @ends)
+}
+
+pub inline fn Block.field_count(self) -> Size { @lines[@line_count].first_field }
+
+pub inline fn Block.record(self, line: Int) -> Record {
+  (this, next) = (@lines[line], @lines[line + 1])
+  ends = @ends[this.first_field..next.first_field]
+  Record { text: @text, start: this.start, stop: next.start, ends }
+}
+
+// Returns the number of lines. Counts that vary make branches hard to predict, so this writes more
+// items than there are, and then counts only the real ones.
+simd fn split_lines(
+  text: [u8],
+  size: Size,
+  separator: u8,
+  edit lines: List<Line>,
+  edit ends: List<Size>,
+) -> Size {
+  var line_count: Size = 0, field_count: Size = 0, is_quoted = false
+  make_room(edit lines, edit ends, 0, 0)
+  lines[0] = Line { start: 0, first_field: 0 }
+  for at in 0..size by 64 {
+    if lines.size < line_count + room or ends.size < field_count + room {
+      make_room(edit lines, edit ends, line_count, field_count)
+    }
+
+    bytes = text[at..at + 64]
+    var newlines = masks.bitmask_x64(k => bytes[k] == '\n')
+    var marks = newlines | masks.bitmask_x64(k => bytes[k] == separator)
+    quotes = masks.bitmask_x64(k => bytes[k] == '"')
+    if quotes != 0 or is_quoted {
+      field_start = if field_count == 0 { 0 } else { ends[field_count - 1] + 1 }
+      (marks, is_quoted) = without_quoted(text, at, marks | quotes, field_start, is_quoted)
+    }
+
+    loop {
+      fields_in_line = (marks & (newlines ^ (newlines -% 1))).count_ones()
+      start = at + masks.first_set_bit(newlines) + 1
+      lines[line_count + 1] = Line { start, first_field: field_count + fields_in_line }
+      line_count += Int(newlines != 0)
+      newlines = masks.clear_first_set_bit(newlines)
+      if newlines == 0 { break }
+    }
+
+    var next = field_count
+    field_count += marks.count_ones()
+    loop {
+      edit batch = ends[next..next + batch_size]
+      for k in 0..batch_size {
+        batch[k] = at + masks.first_set_bit(marks)
+        marks = masks.clear_first_set_bit(marks)
+      }
+
+      if marks == 0 { break }
+      next += batch_size
+    }
+  }
+
+  for line in lines[1..=line_count] {
+    if line.start >= 2 and text[line.start - 2] == '\r' { ends[line.first_field - 1] -= 1 }
+  }
+
+  if lines[line_count].start == size { return line_count }
+  ends[field_count] = size
+  lines[line_count + 1] = Line { start: size, first_field: field_count + 1 }
+  line_count + 1
+}
+
+const batch_size = 10
+const room = 64 + batch_size  // This is enough for the next 64 bytes, and a line with no ending.
+
+fn make_room(edit lines: List<Line>, edit ends: List<Size>, line_count: Size, field_count: Size) {
+  hint.no_inline()
+  lines.grow_to(line_count + line_count / 8 + 2 * room, Line { start: 0, first_field: 0 })
+  ends.grow_to(field_count + field_count / 8 + 2 * room, 0)
+}
+
+// Takes a bit for each separator, newline and quote in the 64 bytes from `at`. Returns those that
+// end a field, and whether the bytes end between quotes.
+fn without_quoted(
+  text: [u8],
+  at: Size,
+  marks: u64,
+  first_field_start: Int,
+  starts_quoted: Bool,
+) -> (u64, Bool) {
+  var rest = marks, kept = u64(0), field_start = first_field_start, is_quoted = starts_quoted
+  while rest != 0 {
+    bit = masks.first_set_bit(rest)
+    rest = masks.clear_first_set_bit(rest)
+    if text[at + bit] == '"' {
+      if text[field_start] == '"' { is_quoted = not is_quoted }
+    } else if not is_quoted or text[at + bit] == '\n' {
+      kept |= u64(1) << bit
+      (field_start, is_quoted) = (at + bit + 1, false)
+    }
+  }
+
+  (kept, is_quoted)
+}
