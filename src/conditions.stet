@@ -1,82 +1,99 @@
 // Finds which of many conditions a record meets, with one lookup for each column that they test.
+import ./block { Block }
+import ./hashing { Head, Shift, no_head, shift_for, slot_count }
 import ./records { Record }
 
 // A record meets this if its field in `column` is exactly `value`.
 pub data Condition { column: Int, value: List<u8> }
 
-// A quick hash, for short values.
-pub inline fn fingerprint(seed: u64, bytes: [u8]) -> u64 {
-  var hash = mix(seed) +% u64(bytes.size), rest = bytes
-  while rest.size > 8 {
-    hash = mix(hash ^ rest.load_le64(0))
-    rest = rest[8..]
-  }
+// The id that stands for no condition.
+pub const unmet = u32(0)
 
-  mix(hash ^ rest.load_le64_padded())
-}
+// The conditions that test one column. `slots` is an open-addressed table of their ids, by their
+// values' heads. Long values may share a head, and only the first of those is in it.
+type Column { column: Size, shift: Shift, slots: List<u32>, long_values: Map<List<u8>, u32> }
 
-pub inline fn mix(bits: u64) -> u64 {
-  (multiplier, salted) = (u64(0x9e37_79b9_7f4a_7c15), bits ^ 0x2d35_8dcc_aa6c_78a5)
-  (salted *% multiplier) ^ salted.mul_high(multiplier)
-}
-
-// `tag` is the top of the condition's hash, with its lowest bit set. It's 0 in an empty slot.
-type Slot { tag: u32 = 0, id: u32 = 0 }
-
-// Gives each distinct condition an id below `size()`.
-pub type ConditionIndex {
-  conditions: List<Condition> = [],
-  columns: List<Int>,
-  slots: List<Slot>,  // An open-addressed table, which is at most a quarter full.
-}
+// Gives each distinct condition an id below `id_limit()`.
+pub type ConditionIndex { columns: List<Column> = [], heads: List<Head> = [no_head] }
 
 pub fn ConditionIndex.new(conditions: [Condition]) -> ConditionIndex {
-  var columns = conditions.map(condition => condition.column).sorted()
-  columns.dedup()
-  slot_count = 1 << u64(4 * conditions.size).bit_width()
-  var index = ConditionIndex { columns, slots: List.filled(slot_count, Slot {}) }
-  for condition in conditions {
-    (at, tag) = index.probe(condition.column, condition.value)
-    if index.slots[at].tag == 0 {
-      index.slots[at] = Slot { tag, id: u32(index.conditions.size) }
-      index.conditions.push(condition)
-    }
+  var index = ConditionIndex {}, by_column = Map<Int, Set<List<u8>>>()
+  for each in conditions { by_column.get_or_insert(each.column, Set()).add(each.value) }
+  for column in by_column.keys().sorted() {
+    // No record has more fields than a size can count.
+    if Size.of(column) is some(position) { index.add_column(position, by_column[column]) }
   }
 
   index
 }
 
-pub fn ConditionIndex.size(self) -> Size { @conditions.size }
-
-pub fn ConditionIndex.id_of(self, condition: Condition) -> Int {
-  @find(condition.column, condition.value) else panic("the condition wasn't indexed")
-}
-
-pub inline fn ConditionIndex.each_met(self, record: Record, visit: fn(Int)) {
-  for column in @columns {
-    if column >= record.field_count() { break }
-    if @find(column, record.field(column)) is some(id) { visit(id) }
+fn ConditionIndex.add_column(edit self, position: Size, values: Set<List<u8>>) {
+  shift = shift_for(values.size)
+  slots = List.filled(slot_count(shift), unmet)
+  var column = Column { column: position, shift, slots, long_values: Map() }
+  for value in values {
+    (head, id) = (Head.of_value(value), u32(@heads.size))
+    at = column.probe(@heads, head)
+    if column.slots[at] == unmet { column.slots[at] = id }
+    if not head.is_whole() { column.long_values[value] = id }
+    @heads.push(head)
   }
+
+  @columns.push(column)
 }
 
-inline fn ConditionIndex.find(self, column: Int, value: [u8]) -> Int? {
-  slot = @slots[@probe(column, value).0]
-  if slot.tag == 0 { none } else { Int(slot.id) }
+pub fn ConditionIndex.id_limit(self) -> Size { @heads.size }
+
+pub fn ConditionIndex.id_of(self, condition: Condition) -> u32 {
+  column =
+    @columns.get(@columns.partition_point(each => each.column < condition.column)) else return unmet
+  if column.column != condition.column { return unmet }
+  column.find(@heads, Head.of_value(condition.value), () => column.find_long(condition.value))
 }
 
-// Returns where the condition is or would go, and its tag.
-inline fn ConditionIndex.probe(self, column: Int, value: [u8]) -> (Int, u32) {
-  hash = fingerprint(u64(column), value)
-  tag = u32(hash >> 32) | 1
-  var at = Int.wrap(hash) & (@slots.size - 1)
-  while @slots[at].tag != 0 {
-    if @slots[at].tag == tag {
-      condition = @conditions[@slots[at].id]
-      if condition.column == column and condition.value == value { break }
+// Visits each field of the block whose column is tested, in order. Passes its line, its position in
+// the block, and the id of the condition that it meets, or `unmet`.
+pub inline fn ConditionIndex.each_tested(self, block: Block, visit: fn(Size, Size, u32)) {
+  if @columns.is_empty() { return }
+  (text, ends, heads) = (block.text[..], block.ends[..], @heads[..])
+  lines = block.lines[..=block.line_count]
+  for line in 0..lines.size - 1 {
+    first = lines[line].first_field
+    line_ends = ends[first..lines[line + 1].first_field]
+    for column in @columns {
+      if column.column >= line_ends.size { break }
+      start = if column.column == 0 { lines[line].start } else { line_ends[column.column - 1] + 1 }
+      stop = line_ends[column.column]
+      id = column.find(heads, Head.at(text, start, stop), () => column.find_long(text[start..stop]))
+      visit(line, first + column.column, id)
     }
-
-    at = (at + 1) & (@slots.size - 1)
   }
+}
 
-  (at, tag)
+pub inline fn ConditionIndex.each_met(self, record: Record, visit: fn(u32)) {
+  for column in @columns {
+    if column.column >= record.field_count() { break }
+    value = record.field(column.column)
+    id = column.find(@heads, Head.of_value(value), () => column.find_long(value))
+    if id != unmet { visit(id) }
+  }
+}
+
+inline fn Column.find(self, heads: [Head], head: Head, find_long: fn() -> u32) -> u32 {
+  id = @slots[Int(head.hash() >> @shift)]
+
+  // The usual answers are an empty slot and an exact match. They share a branch, since which of
+  // them it will be is hard to predict.
+  doubt = heads[id].difference(head) | u64(not head.is_whole())
+  if min(doubt, u64(id)) == 0 { return id }
+  if head.is_whole() { @slots[@probe(heads, head)] } else { find_long() }
+}
+
+fn Column.find_long(self, value: [u8]) -> u32 { @long_values.get(value) else unmet }
+
+// Returns the slot where this head is or would go.
+fn Column.probe(self, heads: [Head], head: Head) -> Int {
+  var at = Int(head.hash() >> @shift)
+  while @slots[at] != unmet and heads[@slots[at]] != head { at = (at + 1) & (@slots.size - 1) }
+  at
 }

@@ -3,7 +3,8 @@
 import random
 import ./change { Change, each_change }
 import ./comparison { Comparison }
-import ./conditions { Condition, ConditionIndex, fingerprint, mix }
+import ./conditions { Condition, ConditionIndex }
+import ./hashing { fingerprint, mix }
 import ./format { FieldEdits, step_size }
 import ./merge { merge }
 import ./records { Record }
@@ -66,8 +67,8 @@ type Support { fields: Int = 0, edit_size: Int = 0 }
 // condition, to estimate what the rule would save by itself.
 fn Survey.rank(self, comparison: Comparison) -> List<Rule> {
   index = ConditionIndex(@candidates.filter_map(candidate => candidate?.condition))
-  if index.size() == 0 { return [] }
-  var support = List.filled(@candidates.size, Support {}), met = List.filled(index.size(), 0)
+  if index.id_limit() == 1 { return [] }
+  var support = List.filled(@candidates.size, Support {}), met = List.filled(index.id_limit(), 0)
   var ballot = Ballot {}, edits = FieldEdits(), (old_snapshot, new_snapshot) = comparison.start()
   merge(edit old_snapshot, edit new_snapshot, comparison.order, pairing => {
     if pairing is :unchanged(record) | :changed(record, _) {

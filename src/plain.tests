@@ -3,7 +3,8 @@
 import crc
 import random
 import ./change { Change, each_change }
-import ./conditions { Condition, fingerprint, mix }
+import ./conditions { Condition }
+import ./hashing { fingerprint, mix }
 import ./delta { put_delta }
 import ./format { Step, step_size }
 import ./records { Ending }

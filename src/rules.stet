@@ -49,7 +49,7 @@ pub data Match { column: Int, rule: Int }
 
 pub fn RuleBook.new(take rules: List<Rule>) -> RuleBook {
   index = ConditionIndex(rules.map(rule => rule.condition))
-  var by_condition = List.filled(index.size(), List<Match>())
+  var by_condition = List.filled(index.id_limit(), List<Match>())
   for position, rule in rules {
     by_condition[index.id_of(rule.condition)].push(Match { column: rule.column, rule: position })
   }

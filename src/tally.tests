@@ -1,4 +1,4 @@
-import ./conditions { mix }
+import ./hashing { mix }
 
 type Item = Int where 0 <= it < 24
 
