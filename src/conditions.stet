@@ -1,5 +1,7 @@
-// Finds which of many conditions a record meets, with one lookup for each column that they test.
-import ./block { Block }
+// Finds which of many conditions records meet, with one lookup for each column that they test.
+import hint
+import masks
+import ./block { Block, Line }
 import ./hashing { Head, Shift, no_head, shift_for, slot_count }
 import ./records { Record }
 
@@ -10,7 +12,7 @@ pub data Condition { column: Int, value: List<u8> }
 pub const unmet = u32(0)
 
 // The conditions that test one column. `slots` is an open-addressed table of their ids, by their
-// values' heads. Long values may share a head, and only the first of those is in it.
+// values' heads. A value that's longer than its head only makes sure that its slot isn't empty.
 type Column { column: Size, shift: Shift, slots: List<u32>, long_values: Map<List<u8>, u32> }
 
 // Gives each distinct condition an id below `id_limit()`.
@@ -33,10 +35,15 @@ fn ConditionIndex.add_column(edit self, position: Size, values: Set<List<u8>>) {
   var column = Column { column: position, shift, slots, long_values: Map() }
   for value in values {
     (head, id) = (Head.of_value(value), u32(@heads.size))
-    at = column.probe(@heads, head)
-    if column.slots[at] == unmet { column.slots[at] = id }
-    if not head.is_whole() { column.long_values[value] = id }
-    @heads.push(head)
+    if head.is_whole() {
+      column.slots[column.probe(@heads, head)] = id
+      @heads.push(head)
+    } else {
+      edit slot = column.slots[Int(head.hash() >> shift)]
+      if slot == unmet { slot = id }
+      column.long_values[value] = id
+      @heads.push(no_head)
+    }
   }
 
   @columns.push(column)
@@ -44,52 +51,109 @@ fn ConditionIndex.add_column(edit self, position: Size, values: Set<List<u8>>) {
 
 pub fn ConditionIndex.id_limit(self) -> Size { @heads.size }
 
-pub fn ConditionIndex.id_of(self, condition: Condition) -> u32 {
-  column =
-    @columns.get(@columns.partition_point(each => each.column < condition.column)) else return unmet
-  if column.column != condition.column { return unmet }
-  column.find(@heads, Head.of_value(condition.value), () => column.find_long(condition.value))
+// Returns the row of findings that has this column, if it's tested.
+pub fn ConditionIndex.row_of(self, column: Int) -> Size? {
+  row = @columns.partition_point(each => each.column < column)
+  if @columns.get(row)?.column == column { row } else { none }
 }
 
-// Visits each field of the block whose column is tested, in order. Passes its line, its position in
-// the block, and the id of the condition that it meets, or `unmet`.
-pub inline fn ConditionIndex.each_tested(self, block: Block, visit: fn(Size, Size, u32)) {
-  if @columns.is_empty() { return }
-  (text, ends, heads) = (block.text[..], block.ends[..], @heads[..])
-  lines = block.lines[..=block.line_count]
-  for line in 0..lines.size - 1 {
-    first = lines[line].first_field
-    line_ends = ends[first..lines[line + 1].first_field]
-    for column in @columns {
-      if column.column >= line_ends.size { break }
-      start = if column.column == 0 { lines[line].start } else { line_ends[column.column - 1] + 1 }
-      stop = line_ends[column.column]
-      id = column.find(heads, Head.at(text, start, stop), () => column.find_long(text[start..stop]))
-      visit(line, first + column.column, id)
-    }
-  }
+pub fn ConditionIndex.id_of(self, condition: Condition) -> u32 {
+  row = @row_of(condition.column) else return unmet
+  @columns[row].find(@heads, condition.value)
 }
 
 pub inline fn ConditionIndex.each_met(self, record: Record, visit: fn(u32)) {
   for column in @columns {
     if column.column >= record.field_count() { break }
-    value = record.field(column.column)
-    id = column.find(@heads, Head.of_value(value), () => column.find_long(value))
+    id = column.find(@heads, record.field(column.column))
     if id != unmet { visit(id) }
   }
 }
 
-inline fn Column.find(self, heads: [Head], head: Head, find_long: fn() -> u32) -> u32 {
-  id = @slots[Int(head.hash() >> @shift)]
+// Lines are tested in groups, a column at a time, so that much of the work is done in vectors.
+pub const group_size = 64
 
-  // The usual answers are an empty slot and an exact match. They share a branch, since which of
-  // them it will be is hard to predict.
-  doubt = heads[id].difference(head) | u64(not head.is_whole())
-  if min(doubt, u64(id)) == 0 { return id }
-  if head.is_whole() { @slots[@probe(heads, head)] } else { find_long() }
+// For each line of a group, the id of the condition that it meets in one column, or `unmet`.
+pub type Row = [u32; group_size]
+
+// Tests the group that begins at line `first`. Gives `rows` one for each tested column, as far as
+// any of those lines reaches. Returns a bit for each line that meets a condition.
+pub fn ConditionIndex.test_group(self, block: Block, first: Size, edit rows: List<Row>) -> u64 {
+  lines = block.lines[first..=min(first + group_size, block.line_count)]
+  var met = u64(0)
+  for position, column in @columns {
+    rows.grow_to(position + 1, [unmet; group_size])
+    edit row = rows[position]
+    var verdict = column.test_heads(@heads, block.text, block.ends, lines, edit row)
+    if verdict.is_out_of_reach {
+      rows.truncate(position)
+      break
+    }
+
+    met |= verdict.met
+    while verdict.in_doubt != 0 {
+      line = masks.first_set_bit(verdict.in_doubt)
+      verdict.in_doubt = masks.clear_first_set_bit(verdict.in_doubt)
+      row[line] = column.find(@heads, block.record(first + line).field(column.column))
+      met |= u64(row[line] != unmet) << line
+    }
+  }
+
+  met
 }
 
-fn Column.find_long(self, value: [u8]) -> u32 { @long_values.get(value) else unmet }
+// A line is in doubt if its slot belongs to some other head.
+type Verdict { met: u64, in_doubt: u64, is_out_of_reach: Bool }
+
+// The last of `lines` only says where the others end.
+simd fn Column.test_heads(
+  self,
+  heads: [Head],
+  text: [u8],
+  ends: [Size],
+  lines: [Line],
+  edit row: Row,
+) -> Verdict {
+  require 1 <= lines.size <= group_size + 1
+
+  var lows = [u64(0); group_size], highs = [u64(0); group_size], sizes = [-1; group_size]
+  column = @column
+  for k in 0..lines.size - 1 {
+    field = lines[k].first_field + column
+    if field >= lines[k + 1].first_field { continue }
+    start = if column == 0 { lines[k].start } else { ends[field - 1] + 1 }
+    bytes = text[start..start + 16]
+    (lows[k], highs[k], sizes[k]) = (bytes.load_le64(0), bytes.load_le64(8), ends[field] - start)
+  }
+
+  var homes = [u64(0); group_size]
+  (shift, slots) = (@shift, @slots[..])
+  for k in 0..group_size {
+    head = Head.of_words(lows[k], highs[k], sizes[k])
+    (lows[k], highs[k], homes[k]) = (head.low, head.high, head.hash() >> shift)
+  }
+
+  var slot_lows = [u64(0); group_size], slot_highs = [u64(0); group_size]
+  for k in 0..group_size {
+    id = slots[Int(homes[k])]
+    (row[k], slot_lows[k], slot_highs[k]) = (id, heads[id].low, heads[id].high)
+  }
+
+  for k in 0..group_size {
+    row[k] = if sizes[k] < 0 { unmet } else { row[k] }
+  }
+
+  occupied = masks.bitmask_x64(k => row[k] != unmet)
+  same = masks.bitmask_x64(k => ((lows[k] ^ slot_lows[k]) | (highs[k] ^ slot_highs[k])) == 0)
+  reached = masks.bitmask_x64(k => sizes[k] >= 0)
+  Verdict { met: occupied & same, in_doubt: occupied & ~same, is_out_of_reach: reached == 0 }
+}
+
+fn Column.find(self, heads: [Head], value: [u8]) -> u32 {
+  hint.no_inline()
+  head = Head.of_value(value)
+  if head.is_whole() { @slots[@probe(heads, head)] } else { @long_values.get(value) else unmet }
+}
 
 // Returns the slot where this head is or would go.
 fn Column.probe(self, heads: [Head], head: Head) -> Int {

@@ -1,9 +1,9 @@
 type Position = Int where 0 <= it < 4
 
-// These lie on both sides of each word of a head, and the last three have the same one.
+// These lie on both sides of each word of a head, and the last four have the same one.
 const values: List<Text> = [
-  "", "a", "a\0", "b", "12345678", "123456789", "1234567890123456", "1234567890123457",
-  "1234567890123456a", "1234567890123456b", "1234567890123456c",
+  "", "a", "a\0", "b", "12345678", "123456789", "123456789012345", "123456789012346",
+  "1234567890123456", "1234567890123456a", "1234567890123456b", "1234567890123456c",
 ]
 
 type Value = Int where 0 <= it < values.size
@@ -15,7 +15,7 @@ test "a field meets just the condition that has its column and value" (
   conditions = tests.map(((column, value)) => Condition { column, value: values[value].bytes })
   index = ConditionIndex(conditions)
   var block = Block(), expected = List<(Size, u32)>(), found = List<(Size, u32)>(), text = ""
-  for line, (key, others) in rows {
+  for line, (key, others) in rows.repeat(5) {
     fields = ([key] + others).map(value => values[value])
     text.add(fields.join(",") + "\n")
     for column, field in fields {
@@ -29,7 +29,16 @@ test "a field meets just the condition that has its column and value" (
 
   block.set(text)
   block.split(:comma)
-  index.each_tested(block, (line, _, id) => if id != unmet { found.push((line, id)) })
+  var findings = List<Row>()
+  for first in 0..block.line_count by group_size {
+    met = index.test_group(block, first, edit findings)
+    for lane in 0..group_size {
+      ids = findings.map(row => row[lane]).filter(id => id != unmet)
+      expect ids.is_empty() == ((met >> lane) & 1 == 0)
+      for id in ids { found.push((first + lane, id)) }
+    }
+  }
+
   expect found == expected
 }
 

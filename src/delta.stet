@@ -35,19 +35,30 @@ pub fn put_delta(edit out: List<u8>, base: [u8], value: [u8]) {
   out.extend(middle)
 }
 
-// Reads a delta, and appends the value that it stands for.
-pub fn read_delta(edit patch: Input, base: [u8], edit out: List<u8>) {
-  head = read_number(edit patch)
-  if head == 0 {
-    out.extend(base)
-    return
-  }
+// A delta that has been read. The bytes between the two ends are `literals[start..stop]`.
+pub type Delta = keep | splice(front: Int, back: Int, start: Size, stop: Size)
 
+// Reads a delta, and appends the bytes that it holds to `literals`.
+pub fn read_delta(edit patch: Input, edit literals: List<u8>) -> Delta {
+  head = read_number(edit patch)
+  if head == 0 { return :keep }
   code = head - 1
   front = if code & 2 != 0 { read_number(edit patch) } else { 0 }
   back = if code & 1 != 0 { read_number(edit patch) } else { 0 }
-  if front > base.size - back { fail Mismatch {} }
-  out.extend(base[..front])
-  wire.read_exactly(edit patch, code / 4, edit out)
-  out.extend(base[base.size - back..])
+  start = literals.size
+  wire.read_exactly(edit patch, code / 4, edit literals)
+  :splice(front, back, start, literals.size)
+}
+
+// Appends the value that the delta stands for.
+pub fn Delta.apply(self, base: [u8], literals: [u8], edit out: List<u8>) {
+  match self {
+    :keep => out.extend(base)
+    :splice(front, back, start, stop) => {
+      if front > base.size - back { fail Mismatch {} }
+      out.extend(base[..front])
+      out.extend(literals[start..stop])
+      out.extend(base[base.size - back..])
+    }
+  }
 }

@@ -10,8 +10,9 @@ fn encoded(base: [u8], value: [u8]) -> List<u8> {
 }
 
 fn decoded(base: [u8], bytes: [u8]) -> List<u8> {
-  var patch = input_of("patch", bytes), out = List<u8>()
-  read_delta(edit patch, base, edit out)
+  var patch = input_of("patch", bytes), literals = List<u8>(), out = List<u8>()
+  delta = read_delta(edit patch, edit literals)
+  delta.apply(base, literals, edit out)
   expect not patch.fill(1)
   out
 }

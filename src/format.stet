@@ -90,7 +90,7 @@ pub fn read_field_tag(edit patch: Input) -> FieldTag {
 }
 
 // Codes each arrival by the fields in which it differs from the one before.
-pub type Arrivals { latest: List<List<u8>> = [] }
+pub type Arrivals { latest: List<List<u8>> = [], literals: List<u8> = [] }
 
 pub fn Arrivals.new() -> Arrivals { Arrivals {} }
 
@@ -110,7 +110,9 @@ pub fn Arrivals.read(edit self, edit patch: Input, separator: Separator, edit ou
     if column > 0 { out.push(separator.byte) }
     @latest.grow_to(column + 1, [])
     start = out.size
-    read_delta(edit patch, @latest[column], edit out)
+    @literals.clear()
+    delta = read_delta(edit patch, edit @literals)
+    delta.apply(@latest[column], @literals, edit out)
     @remember(column, out[start..])
   }
 

@@ -16,42 +16,40 @@ pub inline fn mix(bits: u64) -> u64 {
   (salted *% multiplier) ^ salted.mul_high(multiplier)
 }
 
-const head_size = 16
+// A value's first 15 bytes, and in the last byte its size, or 16 if it's longer than that. So short
+// values can be compared without a branch.
+pub data Head { low: u64, high: u64 }
 
-// A value's size and its first bytes, which can be read and compared without a branch.
-pub data Head { low: u64, high: u64, size: Int }
+const long_size = 16
 
 // No value has this head.
-pub const no_head = Head { low: 0, high: 0, size: -1 }
+pub const no_head = Head { low: 0, high: 0xff << 56 }
 
-const kept_bits: List<(u64, u64)> = List.filled_by(head_size + 1, size => {
-  bytes = List.filled_by(head_size, at => if at < size { u8(0xff) } else { 0 })
-  (bytes.load_le64(0), bytes.load_le64(8))
-})
+// Takes the 16 bytes where a value begins, and drops those that come after it.
+pub inline fn Head.of_words(low: u64, high: u64, size: Int) -> Head {
+  bits = 8 * size.clamp(0, long_size)
+  kept_low = if bits < 64 { low & ~(u64.max_value() <<% (bits & 63)) } else { low }
+  high_bits = (bits - 64).clamp(0, 56)
+  Head { low: kept_low, high: (high & ~(u64.max_value() <<% high_bits)) | (u64(bits) << 53) }
+}
 
 // Returns the head of `text[start..stop]`. The text has to be padded, as a block's is.
-pub inline fn Head.at(text: [u8], start: Size, stop: Size) -> Head {
-  bytes = text[start..start + head_size]
-  (low, high) = kept_bits[min(stop - start, head_size)]
-  Head { low: bytes.load_le64(0) & low, high: bytes.load_le64(8) & high, size: stop - start }
+pub inline fn Head.at(text: [u8], start: Int, stop: Int) -> Head {
+  bytes = text[start..start + 16]
+  Head.of_words(bytes.load_le64(0), bytes.load_le64(8), stop - start)
 }
 
 pub fn Head.of_value(value: [u8]) -> Head {
   rest = value[min(value.size, 8)..]
-  Head { low: value.load_le64_padded(), high: rest.load_le64_padded(), size: value.size }
+  Head.of_words(value.load_le64_padded(), rest.load_le64_padded(), value.size)
 }
 
 // Whether the head has all of its value.
-pub inline fn Head.is_whole(self) -> Bool { @size <= head_size }
-
-// Returns 0 only if the two are equal.
-pub inline fn Head.difference(self, other: Head) -> u64 {
-  (@low ^ other.low) | (@high ^ other.high) | u64.wrap(@size ^ other.size)
-}
+pub inline fn Head.is_whole(self) -> Bool { @high >> 56 < long_size }
 
 // Only the top bits are well mixed.
 pub inline fn Head.hash(self) -> u64 {
-  (@low ^ (@high *% 0xd6e8_feb8_6659_fd93) ^ u64.wrap(@size)) *% 0x9e37_79b9_7f4a_7c15
+  (@low ^ (@high *% 0xd6e8_feb8_6659_fd93)) *% 0x9e37_79b9_7f4a_7c15
 }
 
 // How far to shift a hash, to get a slot in a table whose size is a power of two.

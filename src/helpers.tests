@@ -32,10 +32,26 @@ pub fn patch_of(old_text: [u8], new_text: [u8], rules: [Rule] = []) -> List<u8> 
   encoded(old_text, new_text, rules).0
 }
 
+// Applies the patch in jobs of several sizes, which have to agree.
 pub fn applied(old_text: [u8], patch: [u8]) -> Text {
+  outcomes = [1, 40, 1 << 17].map(job_size => {
+    applied_in_jobs(old_text, patch, job_size).utf8_lossy() catch e { "{e}" }
+  })
+
+  expect outcomes.all(outcome => outcome == outcomes[0])
+  applied_in_jobs(old_text, patch, 1).utf8_lossy()
+}
+
+fn applied_in_jobs(old_text: [u8], patch: [u8], job_size: Size) -> List<u8> {
   var out = List<u8>()
-  apply.apply_patch(input_of("old", old_text), input_of("patch", patch), piece => out.extend(piece))
-  out.utf8_lossy()
+  io.save("old", old_text, durable: false)
+  apply.apply_patch(
+    io.reader("old"),
+    input_of("patch", patch),
+    job_size,
+    piece => out.extend(piece),
+  )
+  out
 }
 
 // With few values, fields often agree. Some of these change how a line is split.

@@ -71,9 +71,9 @@ fn run_apply(options: Apply) {
   }
 
   io.save_with(options.new_file.path(), add => {
-    old_input = Input(io.reader_or_stdin(options.old_file.path()))
+    before = io.reader_or_stdin(options.old_file.path())
     patch = Input(io.reader_or_stdin(options.patch.path()))
-    apply.apply_patch(old_input, patch, add)
+    apply.apply_patch(before, patch, add)
   })
 }
 

@@ -1,6 +1,8 @@
 // Rules, and which of them apply to a record.
+import masks { Lane64 }
+import ./block { Block }
 import ./change { Change, read_change }
-import ./conditions { Condition, ConditionIndex }
+import ./conditions { Condition, ConditionIndex, Row, unmet }
 import ./input { Input }
 import ./records { Record }
 import ./wire { put_bytes, put_number, read_bytes, read_number }
@@ -54,6 +56,7 @@ pub fn RuleBook.new(take rules: List<Rule>) -> RuleBook {
     by_condition[index.id_of(rule.condition)].push(Match { column: rule.column, rule: position })
   }
 
+  for edit matches in by_condition { matches.sort_by(each => each.column) }
   RuleBook { rules, index, by_condition }
 }
 
@@ -63,6 +66,43 @@ pub inline fn RuleBook.find_matches(self, old_record: Record, edit matches: List
   matches.clear()
   @index.each_met(old_record, id => matches.extend(@by_condition[id]))
   if matches.size > 1 { matches.sort_by(each => (each.column, each.rule)) }
+}
+
+// Finds the rules for a group of lines. They're all found before any is carried out, which is why
+// no rule can trigger another.
+pub type Matcher { rows: List<Row> = [], only: u32 = unmet, merged: List<Match> = [] }
+
+pub fn Matcher.new() -> Matcher { Matcher {} }
+
+// Returns a bit for each line of the group that meets some rule's condition.
+pub inline fn Matcher.test_group(edit self, book: RuleBook, block: Block, first: Size) -> u64 {
+  book.index.test_group(block, first, edit @rows)
+}
+
+// Chooses the line of the group that `matches` is about.
+pub inline fn Matcher.select(edit self, book: RuleBook, line: Lane64) {
+  var count = 0, ids = unmet
+  for row in @rows {
+    count += Int(row[line] != unmet)
+    ids |= row[line]
+  }
+
+  @only = if count == 1 { ids } else { unmet }
+  if count != 1 { @merge(book, line) }
+}
+
+fn Matcher.merge(edit self, book: RuleBook, line: Lane64) {
+  @merged.clear()
+  for row in @rows {
+    if row[line] != unmet { @merged.extend(book.by_condition[row[line]]) }
+  }
+
+  if @merged.size > 1 { @merged.sort_by(each => (each.column, each.rule)) }
+}
+
+// Returns the rules whose conditions the line meets, by column and then in the book's order.
+pub inline fn Matcher.matches(self, book: RuleBook) -> [Match] {
+  if @only == unmet { @merged } else { book.by_condition[@only] }
 }
 
 // Splits off the matches at the front that are for this column.

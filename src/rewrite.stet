@@ -1,0 +1,118 @@
+// Carries out one job of a patch, turning some old lines into new ones.
+import masks
+import ./block { Block }
+import ./conditions { group_size }
+import ./delta { Mismatch }
+import ./records { Record, Separator }
+import ./rules { Match, Matcher, RuleBook, split_column }
+import ./script { Instruction, Job }
+
+// Keeps its memory from one job to the next.
+pub type Rewriter { block: Block = Block(), matcher: Matcher = Matcher() }
+
+pub fn Rewriter.new() -> Rewriter { Rewriter {} }
+
+// `text[..copied]` has been dealt with. What no rule or step touches is copied in long runs.
+type Draft { bytes: List<u8>, copied: Size = 0 }
+
+inline fn Draft.replace(edit self, text: [u8], start: Size, stop: Size) {
+  @bytes.extend(text[@copied..start])
+  @copied = stop
+}
+
+pub simd fn Rewriter.run(
+  edit self,
+  take job: Job,
+  separator: Separator,
+  book: RuleBook,
+) -> List<u8> {
+  @block.set(job.text)
+  @block.split(separator)
+  var draft = Draft { bytes: take job.text }, instructions = job.instructions[..]
+  draft.bytes.clear()
+  for first in 0..@block.line_count by group_size {
+    var busy = @matcher.test_group(book, @block, first)
+    for instruction in instructions {
+      if instruction.line >= min(first + group_size, @block.line_count) { break }
+      busy |= u64(1) << (instruction.line - first)
+    }
+
+    while busy != 0 {
+      lane = masks.first_set_bit(busy)
+      busy = masks.clear_first_set_bit(busy)
+      count = instructions.find_where(each => each.line != first + lane) else instructions.size
+      @matcher.select(book, lane)
+      record = @block.record(first + lane)
+      write_record(
+        record,
+        book,
+        @matcher.matches(book),
+        instructions[..count],
+        job.literals,
+        edit draft,
+      )
+      instructions = instructions[count..]
+    }
+  }
+
+  draft.replace(@block.text, @block.size, @block.size)
+  for instruction in instructions {
+    :insert(start, stop) = instruction.action else panic("only an arrival can follow the last line")
+    draft.bytes.extend(job.literals[start..stop])
+  }
+
+  draft.bytes
+}
+
+// Deals with the arrivals before a record, and then with the record. An edit overrides the rules
+// for its field.
+inline fn write_record(
+  record: Record,
+  book: RuleBook,
+  matches: [Match],
+  instructions: [Instruction],
+  literals: [u8],
+  edit draft: Draft,
+) {
+  var later_matches = matches
+  for instruction in instructions {
+    match instruction.action {
+      :insert(start, stop) => {
+        draft.replace(record.text, record.start, record.start)
+        draft.bytes.extend(literals[start..stop])
+      }
+      :remove => {
+        draft.replace(record.text, record.start, record.stop)
+        return
+      }
+      :edit_field(column, delta) => {
+        if column >= record.field_count() { fail Mismatch {} }
+        later_matches = follow_rules(record, book, later_matches, column, edit draft)
+        later_matches = split_column(later_matches, column).1
+        draft.replace(record.text, record.start_of(column), record.end_of(column))
+        delta.apply(record.field(column), literals, edit draft.bytes)
+      }
+    }
+  }
+
+  _ = follow_rules(record, book, later_matches, record.field_count(), edit draft)
+}
+
+// Follows the matches for the columns before `limit`, and returns the rest.
+inline fn follow_rules(
+  record: Record,
+  book: RuleBook,
+  matches: [Match],
+  limit: Int,
+  edit draft: Draft,
+) -> [Match] {
+  var later_matches = matches
+  while later_matches.first() is some(first) and first.column < limit {
+    (field_matches, rest) = split_column(later_matches, first.column)
+    draft.replace(record.text, record.start_of(first.column), record.end_of(first.column))
+    book.write_field(field_matches, record.field(first.column), edit draft.bytes)
+    later_matches = rest
+  }
+
+  later_matches
+}
