@@ -1,44 +1,65 @@
-// Applies a patch, in one pass over it and the old snapshot.
-import io
-import ./delta { Mismatch }
+// Applies a patch, in one pass over it and the old snapshot. The cores take turns to read a job,
+// carry it out side by side, and write the results in the same order.
+import cores
+import ./baton { Baton, in_turn }
+import ./checksum { Checksum }
 import ./format
 import ./input { Input }
-import ./output { Output }
+import ./records { Separator }
 import ./rewrite { Rewriter }
 import ./rules { RuleBook, read_rules }
-import ./script { Script }
+import ./script { Job, OldSnapshot, Script }
+import ./sink { Sink }
 import ./wire { DamagedPatch }
 
 pub data WrongSnapshot {}
 
-// Passes the new snapshot to `add`. The checksums come last, so if this fails, the caller has to
-// throw away what it was given.
-pub fn apply_patch<E>(
-  take before: io.Reader,
+// `fits` turns false at the first job whose edits don't fit its lines.
+type Results { sink: Sink, old_checksum: Checksum = Checksum {}, fits: Bool = true }
+
+locked port Reading = Baton<Script>
+locked port Writing = Baton<Results>
+
+// Adds the new snapshot to the sink. The checksums come last, so if this fails, the caller has to
+// throw away what was added.
+pub fn apply_patch(
+  take before: OldSnapshot,
   take patch: Input,
-  job_size: Size = 1 << 17,
-  add: fn([u8]) fails E,
-) {
+  take sink: Sink,
+  job_size: Size = 1 << 18,
+) -> Sink {
   separator = format.read_header(edit patch)
   book = RuleBook(read_rules(edit patch))
-  var script = Script(before, patch, separator, job_size), rewriter = Rewriter()
-  var output = Output(), fits = true
-  while script.next() is some(job) {
-    output.pending = rewriter.run(job, separator, book) catch Mismatch(_) {
-      fits = false
-      break
+  core_count = if before.size() is some(size) and size <= job_size { 1 } else { cores.count() }
+  with Reading = Baton(Script(before, patch, separator, job_size)),
+      Writing = Baton(Results { sink }) {
+    cores.each(core_count, _ => run_jobs(separator, book))
+    var script = Reading.finish(), results = Writing.finish()
+    if not results.fits or script.progress is :mismatched {
+      // Either input could be at fault, and only the patch's checksum can tell which.
+      format.require_intact(edit script.patch)
+      fail WrongSnapshot {}
     }
 
-    output.send(add)
+    checksums = format.read_trailer(edit script.patch)
+    if results.old_checksum.crc != checksums.old_snapshot { fail WrongSnapshot {} }
+    if results.sink.written.crc != checksums.new_snapshot { fail DamagedPatch {} }
+    take results.sink
   }
+}
 
-  if not fits or script.progress is :mismatched {
-    // Either input could be at fault, and only the patch's checksum can tell which.
-    format.require_intact(edit script.patch)
-    fail WrongSnapshot {}
+fn run_jobs(separator: Separator, book: RuleBook) {
+  var job = Job {}, rewriter = Rewriter()
+  while in_turn(Reading, none, (edit script, turn) => (script.read_job(edit job), turn))
+      is some((true, turn)) {
+    old_checksum = Checksum.of_bytes(job.block.bytes())
+    job.block.split(separator)
+    fits = rewriter.run(job, book)
+    new_checksum = Checksum.of_bytes(rewriter.lines())
+    _ = in_turn(Writing, turn, (edit results, _) => {
+      results.fits &= fits
+      results.old_checksum.append(old_checksum)
+      if results.fits { results.sink.add_summed(rewriter.lines(), new_checksum) }
+    })
   }
-
-  checksums = format.read_trailer(edit script.patch)
-  if script.old_checksum != checksums.old_snapshot { fail WrongSnapshot {} }
-  if output.sent_checksum != checksums.new_snapshot { fail DamagedPatch {} }
 }

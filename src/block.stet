@@ -12,7 +12,7 @@ pub data Line { start: Size, first_field: Size }
 
 // Whole lines of a snapshot. Its lists only grow, so that it can be used again without allocating.
 pub type Block {
-  pub readonly text: List<u8> = [],
+  pub readonly text: List<u8> = List.filled(padding, 0),
   pub readonly size: Size = 0,
   pub readonly line_count: Size = 0,
   pub readonly lines: List<Line> = [],  // One more than `line_count` are in use.
@@ -21,15 +21,33 @@ pub type Block {
 
 pub fn Block.new() -> Block { Block {} }
 
-// Has `read` fill in a new text of this size, which isn't split yet.
-pub inline fn Block.load<E>(edit self, size: Size, read: fn(edit [u8]) fails E) {
-  (@size, @line_count) = (size, 0)
-  @text.grow_to(size + padding, 0)
-  @text[size..size + padding].fill(0)
-  read(edit @text[..size])
+pub inline fn Block.bytes(self) -> [u8] { @text[..@size] }
+
+// Offers `read` this much space after the text, and keeps as many bytes as it returns.
+pub inline fn Block.read_more<E>(
+  edit self,
+  space: Size,
+  read: fn(edit [u8]) -> Int fails E,
+) -> Int {
+  @text.grow_to(@size + space + padding, 0)
+  count = read(edit @text[@size..@size + space])
+  @truncate(@size + count)
+  count
 }
 
-pub fn Block.set(edit self, text: [u8]) { @load(text.size, (edit into) => into.copy_from(text)) }
+// Like the other changes to the text, this leaves it to be split again.
+pub fn Block.truncate(edit self, size: Size) {
+  (@size, @line_count) = (size, 0)
+  @text[size..size + padding].fill(0)
+}
+
+pub fn Block.set(edit self, text: [u8]) {
+  @size = 0
+  _ = @read_more(text.size, (edit into) => {
+    into.copy_from(text)
+    text.size
+  })
+}
 
 pub fn Block.split(edit self, separator: Separator) {
   @line_count = split_lines(@text, @size, separator.byte, edit @lines, edit @ends)

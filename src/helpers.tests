@@ -8,6 +8,8 @@ import ./ledger
 import ./plain
 import ./records { Snapshot }
 import ./rules { Rule }
+import ./script { OldSnapshot }
+import ./sink
 
 pub fn input_of(name: Str, bytes: [u8]) -> Input {
   io.save("./{name}", bytes, durable: false)
@@ -43,15 +45,12 @@ pub fn applied(old_text: [u8], patch: [u8]) -> Text {
 }
 
 fn applied_in_jobs(old_text: [u8], patch: [u8], job_size: Size) -> List<u8> {
-  var out = List<u8>()
   io.save("old", old_text, durable: false)
-  apply.apply_patch(
-    io.reader("old"),
-    input_of("patch", patch),
-    job_size,
-    piece => out.extend(piece),
-  )
-  out
+  sink.save("out", (take output) => {
+    apply.apply_patch(OldSnapshot.open("old"), input_of("patch", patch), output, job_size)
+  })
+
+  io.read("out")
 }
 
 // With few values, fields often agree. Some of these change how a line is split.

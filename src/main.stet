@@ -10,6 +10,8 @@ import ./format
 import ./input { Input }
 import ./invent
 import ./merge
+import ./script { OldSnapshot }
+import ./sink
 import ./summary
 import ./wire
 
@@ -70,10 +72,10 @@ fn run_apply(options: Apply) {
     fail BadOperands.two_from_stdin
   }
 
-  io.save_with(options.new_file.path(), add => {
-    before = io.reader_or_stdin(options.old_file.path())
+  sink.save(options.new_file.path(), (take output) => {
+    before = OldSnapshot.open(options.old_file.path())
     patch = Input(io.reader_or_stdin(options.patch.path()))
-    apply.apply_patch(before, patch, add)
+    apply.apply_patch(before, patch, output)
   })
 }
 

@@ -1,39 +1,42 @@
 // Carries out one job of a patch, turning some old lines into new ones.
 import masks
-import ./block { Block }
 import ./conditions { group_size }
 import ./delta { Mismatch }
-import ./records { Record, Separator }
+import ./records { Record }
 import ./rules { Match, Matcher, RuleBook, split_column }
 import ./script { Instruction, Job }
 
 // Keeps its memory from one job to the next.
-pub type Rewriter { block: Block = Block(), matcher: Matcher = Matcher() }
+pub type Rewriter { matcher: Matcher = Matcher(), draft: Draft = Draft {} }
 
 pub fn Rewriter.new() -> Rewriter { Rewriter {} }
 
+// Returns the last job's new lines.
+pub fn Rewriter.lines(self) -> [u8] { @draft.bytes }
+
 // `text[..copied]` has been dealt with. What no rule or step touches is copied in long runs.
-type Draft { bytes: List<u8>, copied: Size = 0 }
+type Draft { bytes: List<u8> = [], copied: Size = 0 }
 
 inline fn Draft.replace(edit self, text: [u8], start: Size, stop: Size) {
   @bytes.extend(text[@copied..start])
   @copied = stop
 }
 
-pub simd fn Rewriter.run(
-  edit self,
-  take job: Job,
-  separator: Separator,
-  book: RuleBook,
-) -> List<u8> {
-  @block.set(job.text)
-  @block.split(separator)
-  var draft = Draft { bytes: take job.text }, instructions = job.instructions[..]
-  draft.bytes.clear()
-  for first in 0..@block.line_count by group_size {
-    var busy = @matcher.test_group(book, @block, first)
+// The job's block has to be split. Returns false if its edits don't fit its lines.
+pub fn Rewriter.run(edit self, job: Job, book: RuleBook) -> Bool {
+  @draft.bytes.clear()
+  @draft.copied = 0
+  write_lines(job, book, edit @matcher, edit @draft) catch Mismatch(_) { return false }
+  true
+}
+
+simd fn write_lines(job: Job, book: RuleBook, edit matcher: Matcher, edit draft: Draft) {
+  block = job.block
+  var instructions = job.instructions[..]
+  for first in 0..block.line_count by group_size {
+    var busy = matcher.test_group(book, block, first)
     for instruction in instructions {
-      if instruction.line >= min(first + group_size, @block.line_count) { break }
+      if instruction.line >= min(first + group_size, block.line_count) { break }
       busy |= u64(1) << (instruction.line - first)
     }
 
@@ -41,27 +44,18 @@ pub simd fn Rewriter.run(
       lane = masks.first_set_bit(busy)
       busy = masks.clear_first_set_bit(busy)
       count = instructions.find_where(each => each.line != first + lane) else instructions.size
-      @matcher.select(book, lane)
-      record = @block.record(first + lane)
-      write_record(
-        record,
-        book,
-        @matcher.matches(book),
-        instructions[..count],
-        job.literals,
-        edit draft,
-      )
+      matcher.select(book, lane)
+      (record, matches) = (block.record(first + lane), matcher.matches(book))
+      write_record(record, book, matches, instructions[..count], job.literals, edit draft)
       instructions = instructions[count..]
     }
   }
 
-  draft.replace(@block.text, @block.size, @block.size)
+  draft.replace(block.text, block.size, block.size)
   for instruction in instructions {
     :insert(start, stop) = instruction.action else panic("only an arrival can follow the last line")
     draft.bytes.extend(job.literals[start..stop])
   }
-
-  draft.bytes
 }
 
 // Deals with the arrivals before a record, and then with the record. An edit overrides the rules

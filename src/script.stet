@@ -1,8 +1,8 @@
 // Reads a patch's steps and the old snapshot side by side, once, and cuts them into jobs that can
 // be carried out in any order.
-import crc
 import io
 import masks
+import ./block { Block }
 import ./delta { Delta, Mismatch, read_delta }
 import ./format { Arrivals, Step }
 import ./input { Input }
@@ -16,25 +16,62 @@ pub type Action = edit_field(column: Int, delta: Delta) | remove | insert(start:
 pub data Instruction { line: Size, action: Action }
 
 // Whole lines of the old snapshot, and what the patch's steps do to them, in order.
-pub data Job { text: List<u8> = [], instructions: List<Instruction> = [], literals: List<u8> = [] }
+pub data Job {
+  block: Block = Block(),
+  instructions: List<Instruction> = [],
+  literals: List<u8> = [],
+}
+
+// A file is read straight into a job, and anything else through a buffer.
+pub program_only type OldSnapshot = file(io.File, at: Size) | stream(io.Reader)
+
+// With no path, it's standard input.
+pub fn OldSnapshot.open(path: Path?) -> OldSnapshot {
+  if path is some(name) and io.stat(name)?.kind == :file { return :file(io.open(name), 0) }
+  :stream(io.reader_or_stdin(path))
+}
+
+pub fn OldSnapshot.size(self) -> Size? {
+  match self {
+    :file(file, _) => file.size()
+    :stream(reader) => reader.size()
+  }
+}
+
+// Reads fewer bytes than there's room for only at the end.
+fn OldSnapshot.read(edit self, edit into: [u8]) -> Int {
+  match edit self {
+    :file(file, at) => {
+      count = file.read_at(at, edit into)
+      at += count
+      count
+    }
+    :stream(reader) => {
+      count = min(reader.fill(into.size), into.size)
+      into[..count].copy_from(reader.buffered()[..count])
+      reader.skip(count)
+      count
+    }
+  }
+}
 
 // `mismatched` means that the steps don't fit the snapshot.
 pub type Progress = reading | ended | mismatched
 
 pub program_only unique type Script {
-  before: io.Reader,
+  before: OldSnapshot,
   pub patch: Input,
   separator: Separator,
   job_size: Size,
-  step: Step,  // The next step, with what's left of its gap.
+  step: Step,                // The next step, with what's left of its gap.
+  left_over: List<u8> = [],  // What has been read of the snapshot, but isn't in a job yet.
   arrivals: Arrivals = Arrivals(),
   pub readonly progress: Progress = :reading,
-  pub readonly old_checksum: u64 = 0,
 }
 
 // The patch has to be at its first step. A job holds about `job_size` bytes, or one longer line.
 pub fn Script.new(
-  take before: io.Reader,
+  take before: OldSnapshot,
   take patch: Input,
   separator: Separator,
   job_size: Size,
@@ -45,30 +82,38 @@ pub fn Script.new(
   Script { before, patch, separator, job_size, step }
 }
 
-pub fn Script.next(edit self) -> Job? {
-  if @progress is not :reading { return none }
-  var job = Job {}, size = @buffer_lines()
-  available = count_lines(@before.buffered()[..size])
+// Returns false if there are no more jobs.
+pub fn Script.read_job(edit self, edit job: Job) -> Bool {
+  if @progress is not :reading { return false }
+  job.instructions.clear()
+  job.literals.clear()
+  var size = @read_lines(edit job.block)
+  available = count_lines(job.block.text[..size])
   used = @read_steps(available, edit job) catch Mismatch(_) {
     @progress = :mismatched
-    return none
+    return false
   }
 
-  if used < available { size = size_of_lines(@before.buffered(), used) }
-  job.text.extend(@before.buffered()[..size])
-  @old_checksum = crc.crc64(@old_checksum, job.text)
-  @before.skip(size)
-  job
+  if used < available { size = size_of_lines(job.block.text, used) }
+  @left_over.clear()
+  @left_over.extend(job.block.bytes()[size..])
+  job.block.truncate(size)
+  true
 }
 
-// Reads some whole lines of the old snapshot, and returns their size. That's 0 only at its end.
-fn Script.buffer_lines(edit self) -> Size {
+// Reads some of the old snapshot, and returns the size of its whole lines. That's 0 only at the
+// end.
+fn Script.read_lines(edit self, edit block: Block) -> Size {
+  block.set(@left_over)
   var searched = 0
   loop {
-    wanted = searched + @job_size
-    if @before.fill(wanted) < wanted { return @before.buffered().size }
-    if @before.buffered()[searched..wanted].find_last('\n') is some(at) { return searched + at + 1 }
-    searched = wanted
+    wanted = max(searched + @job_size - block.size, 0)
+    if block.read_more(wanted, (edit into) => @before.read(edit into)) < wanted {
+      return block.size
+    }
+
+    if block.bytes()[searched..].find_last('\n') is some(at) { return searched + at + 1 }
+    searched = block.size
   }
 }
 

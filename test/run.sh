@@ -7,6 +7,13 @@ set -eu
 "$PROGRAM" apply old patch out
 cmp new out
 
+# A patch can be checked without saving anything, and a link stays a link.
+"$PROGRAM" apply old patch /dev/null
+ln -s target link
+"$PROGRAM" apply old patch link
+test -L link
+cmp new target
+
 # Pipes can be read only once, and in order.
 mkfifo old_pipe
 cat old > old_pipe &
