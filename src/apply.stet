@@ -56,10 +56,12 @@ fn run_jobs(separator: Separator, book: RuleBook) {
     job.block.split(separator)
     fits = rewriter.run(job, book)
     new_checksum = Checksum.of_bytes(rewriter.lines())
-    _ = in_turn(Writing, turn, (edit results, _) => {
+    place = in_turn(Writing, turn, (edit results, _) => {
       results.fits &= fits
       results.old_checksum.append(old_checksum)
-      if results.fits { results.sink.add_summed(rewriter.lines(), new_checksum) }
+      if results.fits { results.sink.admit(rewriter.lines(), new_checksum) } else { none }
     })
+
+    if place is some(some(where_to)) { where_to.write(rewriter.lines()) }
   }
 }

@@ -1,19 +1,120 @@
 // Saves a file whole or not at all, from any core, and keeps a checksum and a count of its bytes.
+//
+// `io.save_with` would leave the disk idle until the end, and then wait for all of it. So this
+// takes the same steps itself: it fills a hidden draft, syncs that, renames it and syncs the
+// folder.
 import file_changes { Writer }
 import io
+import system { FileId, OpenFile }
+import tasks
 import ./checksum { Checksum }
 
-type Target = writer(Writer) | nowhere
+// A draft is given disk space, and synced, each time that it has grown by this much.
+const default_stride = 16 << 20
+
+type Stride = Int where 1 <= it <= default_stride
+type Draft { file: FileId, name: Text, stride: Stride, grown: tasks.Notify }
+type Target = draft(Draft) | writer(Writer) | nowhere
 
 pub unique type Sink { target: Target, pub readonly written: Checksum = Checksum {} }
 
-pub fn Sink.add_summed(edit self, bytes: [u8], checksum: Checksum) {
-  if edit @target is :writer(writer) { writer.add(bytes) }
+// Where some bytes still have to be written.
+pub type Place { draft: Draft, at: Size }
+
+// Counts these bytes as the next. If it returns a place, the caller has to write them there, which
+// it can do while others use the sink.
+pub fn Sink.admit(edit self, bytes: [u8], checksum: Checksum) -> Place? {
+  at = @written.size
   @written.append(checksum)
+  match edit @target {
+    :draft(draft) => return Place { draft, at }
+    :writer(writer) => writer.add(bytes)
+    :nowhere => {}
+  }
+
+  none
+}
+
+pub fn Sink.add(edit self, bytes: [u8]) {
+  if @admit(bytes, Checksum.of_bytes(bytes)) is some(place) { place.write(bytes) }
+}
+
+pub fn Place.write(self, bytes: [u8]) {
+  (draft, end) = (@draft, @at + bytes.size)
+  if Disk.write_at(draft.file, @at, bytes) is :failed(reason) {
+    fail io.Error { path: draft.name, reason }
+  }
+
+  if end / draft.stride > @at / draft.stride {
+    // Reserving only makes writes quicker. If there's no space, one of those will say so.
+    _ = Disk.reserve(draft.file, end, 2 * draft.stride)
+    draft.grown.wake_all()
+  }
 }
 
 // Saves what `fill` adds to the sink, which it has to return. If it fails, the old file stays.
-pub fn save<E>(path: Path, fill: fn(take Sink) -> Sink fails E | io.Error) {
+pub fn save<E>(
+  path: Path,
+  stride: Stride = default_stride,
+  fill: fn(take Sink) -> Sink fails E | io.Error,
+) {
+  (file, _folder) = create_draft(path) else return save_plainly(path, fill)
+  {
+    fill_draft(file, stride, fill)
+    publish(file, path)
+  } catch e {
+    _ = Disk.unlink(file.handle)
+    fail e
+  }
+
+  io.sync_parent(path)
+}
+
+// Returns the draft, and its folder, which has to stay open. Returns none for a link, a device or a
+// path that can't be saved.
+fn create_draft(path: Path) -> (io.File, OpenFile)? {
+  (name, text) = (try path.name(), path.display())
+  if not text.bytes.ends_with(name.bytes)
+      or text.starts_with("/dev/")
+      or text.starts_with("/sys/") {
+    return none
+  }
+
+  if Disk.save_target(path) is not :same { return none }
+  :ok(folder) = Disk.open_to_change(:path(path)) else return none
+  :ok(file) = Disk.draft(folder, name.bytes, :writable, none) else return none
+  (io.File.of(file, text), folder)
+}
+
+fn fill_draft<E>(file: io.File, stride: Stride, fill: fn(take Sink) -> Sink fails E | io.Error) {
+  draft = Draft { file: file.handle.id(), name: file.name, stride, grown: tasks.Notify.new() }
+  (size, _) = tasks.all(
+    () => {
+      sink = fill(Sink { target: :draft(draft) })
+      tasks.cancel_siblings()
+      sink.written.size
+    },
+    () => while draft.grown.wait() is :woke { tasks.uncanceled(forever, () => file.sync()) },
+  )
+
+  if size >= stride { file.resize(size) }
+}
+
+fn publish(file: io.File, path: Path) {
+  claim before Disk.publish(_, _, _) { last io.File.sync returned _ }
+
+  file.sync()
+  match Disk.publish(file.handle, false, false) {
+    :done => {}
+    :failed(reason) => fail io.error(path, reason)
+    :timed_out => fail io.error(path, :busy)
+    :canceled => fail io.error(path, :canceled)
+    else => fail io.error(path, :other)
+  }
+}
+
+// The library follows a link, or says what's wrong with the path.
+fn save_plainly<E>(path: Path, fill: fn(take Sink) -> Sink fails E | io.Error) {
   var has_begun = false
   file_changes.save_by_writer(path, (edit writer) => {
     has_begun = true

@@ -14,6 +14,12 @@ ln -s target link
 test -L link
 cmp new target
 
+# A name with a slash after it isn't a file's.
+code=0
+"$PROGRAM" apply old patch folder/ || code=$?
+test "$code" = 2
+test ! -e folder
+
 # Pipes can be read only once, and in order.
 mkfifo old_pipe
 cat old > old_pipe &
