@@ -10,13 +10,17 @@ pub const padding = 64
 // Where a line begins, in the text and in the list of fields.
 pub data Line { start: Size, first_field: Size }
 
+// For 64 bytes of text, a bit for each that ends a line or a field, and how many came before.
+type Strip { newlines: u64 = 0, marks: u64 = 0, line_count: Size = 0, field_count: Size = 0 }
+
 // Whole lines of a snapshot. Its lists only grow, so that it can be used again without allocating.
 pub type Block {
   pub readonly text: List<u8> = List.filled(padding, 0),
   pub readonly size: Size = 0,
   pub readonly line_count: Size = 0,
   pub readonly lines: List<Line> = [],  // One more than `line_count` are in use.
-  pub readonly ends: List<Size> = [],   // Where each field stops.
+  strips: List<Strip> = [],
+  pub readonly ends: List<Size> = [],  // Where each field stops.
 }
 
 pub fn Block.new() -> Block { Block {} }
@@ -50,7 +54,56 @@ pub fn Block.set(edit self, text: [u8]) {
 }
 
 pub fn Block.split(edit self, separator: Separator) {
-  @line_count = split_lines(@text, @size, separator.byte, edit @lines, edit @ends)
+  @strips.grow_to(@size / 64 + 1, Strip {})
+  @line_count = split_lines(@text, @size, separator.byte, edit @lines, edit @ends, edit @strips)
+}
+
+pub fn Block.keep_lines(edit self, count: Size) {
+  require count <= @line_count
+
+  @truncate(@lines[count].start)
+  @line_count = count
+}
+
+// `field` is a position in `ends`.
+pub data Place { line: Size, field: Size }
+
+// Returns the line and the field that a byte is in, or that it ends.
+pub inline fn Block.locate(self, at: Size) -> Place {
+  (strip, earlier) = (@strips[at / 64], (u64(1) << (at % 64)) - 1)
+  Place {
+    line: strip.line_count + (strip.newlines & earlier).count_ones(),
+    field: strip.field_count + (strip.marks & earlier).count_ones(),
+  }
+}
+
+// Returns where the field that begins at `start` stops. The block needn't be split.
+pub inline fn Block.field_end(self, start: Size, separator: Separator) -> Size {
+  var at = if @text[start] == '"' { @quoted_field_end(start, separator) } else { start }
+  byte = separator.byte
+  while at < @size {
+    bytes = @text[at..at + 32]
+    marks = masks.bitmask_x32(k => (bytes[k] == byte) | (bytes[k] == '\n'))
+    if marks != 0 {
+      at += marks.trailing_zeros()
+      return at - Int(at > start and @text[at] == '\n' and @text[at - 1] == '\r')
+    }
+
+    at += 32
+  }
+
+  @size
+}
+
+fn Block.quoted_field_end(self, start: Size, separator: Separator) -> Size {
+  hint.no_inline()
+  var is_quoted = false
+  for at in start..@size {
+    if @text[at] == '"' { is_quoted = not is_quoted }
+    if @text[at] == '\n' or (@text[at] == separator.byte and not is_quoted) { return at }
+  }
+
+  @size
 }
 
 pub inline fn Block.field_count(self) -> Size { @lines[@line_count].first_field }
@@ -69,11 +122,13 @@ simd fn split_lines(
   separator: u8,
   edit lines: List<Line>,
   edit ends: List<Size>,
+  edit strips: [Strip],
 ) -> Size {
   var line_count: Size = 0, field_count: Size = 0, is_quoted = false
   make_room(edit lines, edit ends, 0, 0)
   lines[0] = Line { start: 0, first_field: 0 }
-  for at in 0..size by 64 {
+  for number, edit strip in strips[..=size / 64] {
+    at = 64 * number
     if lines.size < line_count + room or ends.size < field_count + room {
       make_room(edit lines, edit ends, line_count, field_count)
     }
@@ -87,6 +142,7 @@ simd fn split_lines(
       (marks, is_quoted) = without_quoted(text, at, marks | quotes, field_start, is_quoted)
     }
 
+    strip = Strip { newlines, marks, line_count, field_count }
     loop {
       fields_in_line = (marks & (newlines ^ (newlines -% 1))).count_ones()
       start = at + masks.first_set_bit(newlines) + 1

@@ -45,6 +45,16 @@ test "splitting matches a plain version, whatever the block held" (texts: List<L
     block.set(text)
     block.split(:comma)
     expect block.plain_lines() == plain.split(text)
+    for line in 0..block.line_count {
+      record = block.record(line)
+      for column in 0..record.field_count() {
+        expect block.field_end(record.start_of(column), :comma) == record.end_of(column)
+        place = Place { line, field: block.lines[line].first_field + column }
+        for at in record.start_of(column)..=record.end_of(column) {
+          expect block.locate(at) == place
+        }
+      }
+    }
   }
 }
 

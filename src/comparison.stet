@@ -1,20 +1,34 @@
 // Two snapshot files, which can be read as many times as it takes to find and weigh their rules.
 import io
+import system { Stat }
 import ./input { Input }
-import ./merge { KeyOrder }
+import ./keys { KeyOrder }
 import ./records { Separator, Snapshot }
 
+// How many bytes of a snapshot a core is given at once, and how many of those it reads at once.
+pub data Sizes { span: Size = 1 << 20, part: Size = 1 << 17 } where span > 0 and part > 0
+
 pub program_only unique type Comparison {
-  old_file: io.File,
-  new_file: io.File,
-  separator: Separator,
+  pub readonly old_file: io.File,
+  pub readonly new_file: io.File,
+  old_stat: Stat,
+  new_stat: Stat,
+  pub readonly separator: Separator,
   pub readonly order: KeyOrder,
+  pub readonly sizes: Sizes,
 }
 
-pub fn Comparison.new(old_path: Path, new_path: Path, order: KeyOrder) -> Comparison {
+pub fn Comparison.new(
+  old_path: Path,
+  new_path: Path,
+  order: KeyOrder,
+  sizes: Sizes = Sizes {},
+) -> Comparison {
   (old_file, new_file) = (open_regular_file(old_path), open_regular_file(new_path))
   var header = Input(new_file.reader())
-  Comparison { old_file, new_file, separator: records.detect_separator(edit header), order }
+  (old_stat, new_stat) = (old_file.stat(), new_file.stat())
+  separator = records.detect_separator(edit header)
+  Comparison { old_file, new_file, old_stat, new_stat, separator, order, sizes }
 }
 
 // A pipe would be empty the second time that it was read.
@@ -33,7 +47,8 @@ pub fn Comparison.fail_if_changed<T: Owned, E>(self, f: fn() -> T fails E | io.E
   @old_file.fail_if_changed(() => @new_file.fail_if_changed(f))
 }
 
-pub fn Comparison.new_size(self) -> Size { @new_file.size() }
+pub fn Comparison.old_size(self) -> Size { @old_stat.size }
+pub fn Comparison.new_size(self) -> Size { @new_stat.size }
 
 // Returns the fields of the new snapshot's header.
 pub fn Comparison.column_names(self) -> List<List<u8>> {

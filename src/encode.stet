@@ -2,7 +2,8 @@
 // goes.
 import ./format { Arrivals, Checksums, FieldEdits, Step, StepKind }
 import ./ledger { Effect, Entry }
-import ./merge { KeyOrder, merge }
+import ./keys { KeyOrder }
+import ./merge { merge }
 import ./output { Output }
 import ./records { Record, Snapshot }
 import ./rules { Match, Rule, RuleBook, put_rules, split_column }

@@ -1,9 +1,11 @@
 // Helpers for tests that have a fake disk.
 import io
 import ./apply
+import ./comparison { Comparison, Sizes }
 import ./conditions { Condition }
 import ./encode
 import ./input { Input }
+import ./keys { KeyOrder }
 import ./ledger
 import ./plain
 import ./records { Snapshot }
@@ -17,6 +19,24 @@ pub fn input_of(name: Str, bytes: [u8]) -> Input {
 }
 
 pub fn snapshot_of(name: Str, bytes: [u8]) -> Snapshot { Snapshot(input_of(name, bytes), :comma) }
+
+// The smallest make every record a span of its own, and the largest make one part of everything.
+pub const test_sizes: List<Sizes> = [
+  Sizes { span: 1, part: 1 },
+  Sizes { span: 150, part: 40 },
+  Sizes {},
+]
+
+pub fn comparison_of(
+  old_text: [u8],
+  new_text: [u8],
+  sizes: Sizes,
+  order: KeyOrder = :bytewise,
+) -> Comparison {
+  io.save("old", old_text, durable: false)
+  io.save("new", new_text, durable: false)
+  Comparison("old", "new", order, sizes)
+}
 
 pub fn encoded(old_text: [u8], new_text: [u8], rules: [Rule]) -> (List<u8>, encode.Totals) {
   var patch = List<u8>()

@@ -1,8 +1,6 @@
 // Walks two snapshots in step, and pairs their records by key.
+import ./keys { KeyOrder }
 import ./records { Record, Snapshot }
-
-// `numeric` puts shorter keys first, which is the order of whole numbers.
-pub type KeyOrder = bytewise | numeric
 
 // A record that has `changed` has the same key and shape on both days.
 pub type Pairing =
@@ -36,8 +34,8 @@ pub inline fn merge<E>(
 
     has_after = after.load()
     if not has_before and not has_after { return }
-    is_removal = not has_after or (has_before and order.comes_first(before, after))
-    is_arrival = not has_before or (has_after and order.comes_first(after, before))
+    is_removal = not has_after or (has_before and comes_first(order, before, after))
+    is_arrival = not has_before or (has_after and comes_first(order, after, before))
     keys.check(if is_arrival { after } else { before })
     if not is_removal and not is_arrival and before.record().shape() == after.record().shape() {
       (old_record, new_record) = (before.record(), after.record())
@@ -53,13 +51,8 @@ pub inline fn merge<E>(
   }
 }
 
-fn KeyOrder.comes_first(self, first: Snapshot, second: Snapshot) -> Bool {
-  first.line_number > 1 and @is_less(first.record().key(), second.record().key())
-}
-
-inline fn KeyOrder.is_less(self, first: [u8], second: [u8]) -> Bool {
-  if self is :numeric and first.size != second.size { return first.size < second.size }
-  first.less(second)
+fn comes_first(order: KeyOrder, first: Snapshot, second: Snapshot) -> Bool {
+  first.line_number > 1 and order.is_less(first.record().key(), second.record().key())
 }
 
 type RisingKeys { order: KeyOrder, last: List<u8> = [] }

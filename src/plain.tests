@@ -34,10 +34,10 @@ pub fn split(text: [u8]) -> List<Line> {
   })
 }
 
-type Pairing = paired(Line, Line) | removed | arrived(Line)
+pub type Pairing = paired(Line, Line) | removed | arrived(Line)
 
 // The keys have to rise in byte order.
-fn pair(old_lines: [Line], new_lines: [Line]) -> List<Pairing> {
+pub fn pair(old_lines: [Line], new_lines: [Line]) -> List<Pairing> {
   var pairings = List<Pairing>(), i = 0, j = 0
   while i < old_lines.size or j < new_lines.size {
     is_removal = j == new_lines.size

@@ -1,0 +1,205 @@
+// Pairs the records of a span by key, a part at a time.
+//
+// It compares the two texts as plain bytes, and only looks at records and fields where they differ.
+import hint
+import io
+import masks
+import ./block { Block }
+import ./comparison { Comparison }
+import ./conditions { group_size }
+import ./keys { KeyOrder }
+import ./records { Separator }
+import ./spans { Range, Span }
+
+// A field of a paired record that differs. `line` is the old record's, and the new value is
+// `after.text[start..stop]`.
+pub data Difference { line: Size, column: Size, start: Size, stop: Size }
+
+// An old line that has no partner, or a new one that comes before that old line. A record whose
+// number of fields or ending changes is one of each.
+pub type Unpaired = removal(line: Size) | arrival(line: Size, start: Size, stop: Size)
+
+pub inline fn Unpaired.line(self) -> Size {
+  match self {
+    :removal(line) | :arrival(line, _, _) => line
+  }
+}
+
+// Lines of the two snapshots that cover the same keys, and are few enough to stay in a core's
+// cache. Only `before` is split.
+pub type Part {
+  pub readonly before: Block = Block(),
+  pub readonly after: Block = Block(),
+  pub readonly differences: List<Difference> = [],
+  pub readonly unpaired: List<Unpaired> = [],
+  pub readonly has_old_header: Bool = false,
+  pub readonly has_new_header: Bool = false,
+}
+
+pub fn Part.new() -> Part { Part {} }
+
+pub inline fn Part.old_value(self, difference: Difference) -> [u8] {
+  @before.record(difference.line).field(difference.column)
+}
+
+pub inline fn Part.new_value(self, difference: Difference) -> [u8] {
+  @after.text[difference.start..difference.stop]
+}
+
+// Reads and pairs the start of the span, and takes that off it. Returns false if it was empty.
+pub fn Part.read(edit self, comparison: Comparison, edit span: Span) -> Bool {
+  if span.before.start == span.before.stop and span.after.start == span.after.stop { return false }
+  is_last_old = read_lines(comparison.old_file, span.before, comparison.sizes.part, edit @before)
+  is_last_new = read_lines(comparison.new_file, span.after, comparison.sizes.part, edit @after)
+  @has_old_header = span.before.start == 0 and @before.size > 0
+  @has_new_header = span.after.start == 0 and @after.size > 0
+  @before.split(comparison.separator)
+  @differences.clear()
+  @unpaired.clear()
+  var (line, new_at) = @pair(comparison.separator, comparison.order)
+  while is_last_old and line == @before.line_count and new_at < @after.size {
+    new_at = @add_arrival(line, new_at)
+  }
+
+  while is_last_new and new_at == @after.size and line < @before.line_count {
+    @unpaired.push(:removal(line))
+    line += 1
+  }
+
+  // What's left of the other text is read again, with the next part.
+  @before.keep_lines(line)
+  @after.truncate(new_at)
+  span.before.start += @before.size
+  span.after.start += @after.size
+  true
+}
+
+// Reads about `size` bytes of whole lines. Returns whether they're all of the range.
+fn read_lines(file: io.File, range: Range, size: Size, edit block: Block) -> Bool {
+  block.truncate(0)
+  loop {
+    (searched, from) = (block.size, range.start + block.size)
+    wanted = min(max(size, block.size), range.stop - from)
+    count = block.read_more(wanted, (edit into) => file.read_at(from, edit into))
+    if count < wanted { fail file.error(:changed) }
+    if from + count == range.stop { return true }
+    if block.bytes()[searched..].find_last('\n') is some(at) {
+      block.truncate(searched + at + 1)
+      return false
+    }
+  }
+}
+
+// Pairs lines until either text runs out. Returns the next old line, and where the next new one
+// starts.
+simd fn Part.pair(edit self, separator: Separator, order: KeyOrder) -> (Size, Size) {
+  var old_at: Size = 0, new_at: Size = 0
+  loop {
+    same = common_size(
+      @before.text[old_at..],
+      @after.text[new_at..],
+      min(@before.size - old_at, @after.size - new_at),
+    )
+    old_at += same
+    new_at += same
+    if old_at == @before.size or new_at == @after.size {
+      if old_at == @before.size and (new_at == @after.size or is_line_start(@before.text, old_at)) {
+        return (@before.line_count, new_at)
+      }
+
+      if new_at == @after.size and is_line_start(@after.text, new_at) {
+        return (@before.locate(old_at).line, new_at)
+      }
+    }
+
+    place = @before.locate(old_at)
+    column = place.field - @before.lines[place.line].first_field
+    old_start = if column == 0 {
+      @before.lines[place.line].start
+    } else {
+      @before.ends[place.field - 1] + 1
+    }
+
+    old_stop = @before.ends[place.field]
+    start = new_at - (old_at - old_start)
+    stop = @after.field_end(start, separator)
+    is_header = @has_old_header and place.line == 0
+    if (column > 0 or is_header) and @before.text[old_stop] == @after.text[stop] {
+      @differences.push(Difference { line: place.line, column, start, stop })
+      (old_at, new_at) = (old_stop, stop)
+    } else {
+      (line, next_start) = @separate(place.line, start, separator, order)
+      if line == @before.line_count or next_start == @after.size { return (line, next_start) }
+      (old_at, new_at) = (@before.lines[line].start, next_start)
+    }
+  }
+}
+
+// Deals with two records whose keys or shapes differ. Returns where to go on, as `pair` does.
+fn Part.separate(
+  edit self,
+  line: Size,
+  new_at: Size,
+  separator: Separator,
+  order: KeyOrder,
+) -> (Size, Size) {
+  hint.no_inline()
+  while @differences.last()?.line == line { _ = @differences.pop() }
+  new_start = (@after.text[..new_at].find_last('\n') else -1) + 1
+  old_key = @before.record(line).key()
+  new_key = @after.text[new_start..@after.field_end(new_start, separator)]
+  is_header = @has_old_header and line == 0
+  stays = not is_header and order.is_less(new_key, old_key)
+  arrives = is_header or not order.is_less(old_key, new_key)
+  if not stays { @unpaired.push(:removal(line)) }
+  next = line + Int(not stays)
+  (next, if arrives { @add_arrival(next, new_start) } else { new_start })
+}
+
+// Returns where the line stops.
+fn Part.add_arrival(edit self, line: Size, start: Size) -> Size {
+  stop = min(start + @after.bytes()[start..].find_or_end('\n') + 1, @after.size)
+  @unpaired.push(:arrival(line, start, stop))
+  stop
+}
+
+inline fn is_line_start(text: [u8], at: Size) -> Bool { at == 0 or text[at - 1] == '\n' }
+
+// Returns how many bytes are the same at the start of two padded texts, up to `limit`.
+inline fn common_size(first: [u8], second: [u8], limit: Size) -> Size {
+  for at in 0..limit by 64 {
+    (left, right) = (first[at..at + 64], second[at..at + 64])
+    differing = masks.bitmask_x64(k => left[k] != right[k])
+    if differing != 0 { return min(at + masks.first_set_bit(differing), limit) }
+  }
+
+  limit
+}
+
+// Up to 64 old lines, from `first`. `paired` has a bit for each that has a partner. The last
+// group's `unpaired` includes any arrivals after the last line, and it may have no lines.
+pub data Group { first: Size, paired: u64, differences: [Difference], unpaired: [Unpaired] }
+
+pub inline fn Part.each_group(self, visit: fn(Group)) {
+  var differences = @differences[..], unpaired = @unpaired[..]
+  for first in 0..=@before.line_count by group_size {
+    count = min(@before.line_count - first, group_size)
+    var paired = if count == group_size { u64.max_value() } else { (u64(1) << count) - 1 }
+    difference_count =
+      differences.find_where(each => each.line >= first + group_size) else differences.size
+    unpaired_count =
+      unpaired.find_where(each => each.line() >= first + group_size) else unpaired.size
+    for each in unpaired[..unpaired_count] {
+      if each is :removal(line) { paired &= ~(u64(1) << (line - first)) }
+    }
+
+    visit(Group {
+      first,
+      paired,
+      differences: differences[..difference_count],
+      unpaired: unpaired[..unpaired_count],
+    })
+
+    (differences, unpaired) = (differences[difference_count..], unpaired[unpaired_count..])
+  }
+}

@@ -1,0 +1,112 @@
+import arrays
+import system { FakeDisk }
+import ./comparison { Sizes }
+import ./helpers { Row, comparison_of, test_sizes, texts_of }
+import ./plain
+import ./sorting { Disorder, RisingKeys }
+import ./spans { Cutter }
+
+with Fs, Disk, FileInfo, FileControl = FakeDisk.new()
+
+// Rebuilds each pairing from what the parts hold, and checks the keys' order.
+fn pairings(comparison: Comparison) -> List<plain.Pairing> {
+  var cutter = Cutter(comparison), part = Part(), all = List<plain.Pairing>()
+  while cutter.next(comparison) is some(whole) {
+    var span = copy whole, keys = RisingKeys(whole)
+    while part.read(comparison, edit span) {
+      keys.check(comparison, part)
+      part.each_group(
+        group => for lane in 0..group_size { all.append(pairings_at(part, group, lane)) }
+      )
+    }
+  }
+
+  all
+}
+
+fn pairings_at(part: Part, group: Group, lane: Size) -> List<plain.Pairing> {
+  line = group.first + lane
+  var found = group.unpaired.filter(each => each.line() == line).map(each => match each {
+    :removal(_) => plain.Pairing.removed
+    :arrival(_, start, stop) => :arrived(plain.split(part.after.text[start..stop])[0])
+  })
+
+  if (group.paired >> lane) & 1 == 1 {
+    before = plain.split(part.before.record(line).line())[0]
+    var after = copy before
+    for each in group.differences.filter(each => each.line == line) {
+      expect part.old_value(each) != part.new_value(each)
+      after.fields[each.column] = part.new_value(each)
+    }
+
+    found.push(:paired(before, after))
+  }
+
+  found
+}
+
+fn expect_plain_pairings(old_text: Str, new_text: Str) {
+  expected = plain.pair(plain.split(old_text), plain.split(new_text))
+  for sizes in test_sizes {
+    expect pairings(comparison_of(old_text, new_text, sizes)) == expected
+  }
+}
+
+test "records are paired as in the plain version, however they're cut" (
+  groups: List<(Row, u8)>,
+  cut_old: Bool,
+  cut_new: Bool,
+) {
+  rows = groups.first_items(6).flat_map(((row, copies)) => List.filled(copies % 24 + 1, row))
+  var (old_text, new_text) = texts_of(rows)
+  if cut_old { _ = old_text.pop() }
+  if cut_new { _ = new_text.pop() }
+  expect_plain_pairings(old_text, new_text)
+}
+
+const odd_texts: List<Text> = [
+  "", "\n", "id", "z,a\n", "z\n\n", "id,a\nb", "id,a\nb,", "id,a\nb,\r", "id,a\r\nb,\r\n",
+  "b,a\nb,\rx\n", "id,a\nb,x\0", "id,a\nb,x", "id\n\"b,\"\"\",1\nb\n", "id\n\"b,c\",1\nb\r\nbb\n",
+]
+
+test "headers, endings and quoted keys" { expect_plain_pairings(each(odd_texts), each(odd_texts)) }
+
+type Key = Int where 0 <= it < 12
+
+fn text_of(records: [(Key, Bool)]) -> Text {
+  "id\n" + records.map(((key, is_wide)) => "{key}{if is_wide { ",x" } else { "" }}\n").join("")
+}
+
+// Sorted keys with one slip are the hardest to refuse.
+fn nearly_sorted(records: [(Key, Bool)], slip: (u8, Key)?, order: KeyOrder) -> List<(Key, Bool)> {
+  var sorted = records.sorted_by(((key, _)) => (if order is :numeric { key } else { 0 }, "{key}"))
+  sorted.dedup_by(each => each.0)
+  if slip is some((at, key)) { sorted.insert(Int(at) % (sorted.size + 1), (key, at >= 128)) }
+  sorted
+}
+
+test "keys are refused exactly when they don't rise, however they're cut" (
+  days: [(List<(Key, Bool)>, (u8, Key)?); 2],
+  order: KeyOrder,
+  span: u8,
+) {
+  [before, after] = arrays.map(days, ((records, slip)) => nearly_sorted(records, slip, order))
+  do_rise = [before, after].all(records => {
+    every i in 1..records.size { order.is_less("{records[i - 1].0}", "{records[i].0}") }
+  })
+
+  for sizes in test_sizes + [Sizes { span: span % 16 + 1, part: span / 16 + 1 }] {
+    both = comparison_of(text_of(before), text_of(after), sizes, order)
+    if do_rise { _ = pairings(both) } else { expect pairings(both) fails Disorder {} }
+  }
+}
+
+test "a span is small even where one snapshot has far more records" {
+  many = "id\n" + List.filled_by(300, i => "{100 + i}\n").join("") + "9\n"
+  (old_text, new_text) = each((many, "id\n9\n"), ("id\n9\n", many), ("", many))
+  both = comparison_of(old_text, new_text, Sizes { span: 50 })
+  var cutter = Cutter(both)
+  while cutter.next(both) is some(span) {
+    for range in [span.before, span.after] { expect range.stop - range.start <= 2 * 50 + 4 }
+  }
+}

@@ -1,0 +1,119 @@
+// Cuts two snapshots at the same keys, into spans that can be compared by themselves.
+//
+// It reads only a few lines around each cut. If the keys are out of order, the spans still cover
+// both files, and some span will have a key that's out of order or outside its bounds.
+import io
+import ./block { Block }
+import ./comparison { Comparison }
+
+pub data Range { start: Size, stop: Size }
+
+// Whole lines of each file. Apart from the headers, their keys should be at least `floor` and below
+// `ceiling`.
+pub data Span { before: Range, after: Range, floor: List<u8>?, ceiling: List<u8>? }
+
+// Where a line starts, and its key. There's no key at the end of the file.
+type Cut { at: Size, key: List<u8>? }
+
+pub type Cutter { rest: Span, is_done: Bool = false, window: Block = Block() }
+
+pub fn Cutter.new(comparison: Comparison) -> Cutter {
+  before = Range { start: 0, stop: comparison.old_size() }
+  after = Range { start: 0, stop: comparison.new_size() }
+  Cutter { rest: Span { before, after, floor: none, ceiling: none } }
+}
+
+// How many bytes of the two files have been handed out.
+pub fn Cutter.progress(self) -> Int { @rest.before.start + @rest.after.start }
+
+pub fn Cutter.is_done(self) -> Bool { @is_done }
+
+// Neither side of a span is more than a line longer than twice the comparison's `span_size`.
+pub fn Cutter.next(edit self, comparison: Comparison) -> Span? {
+  if @is_done { return none }
+  (before, after, size) = (@rest.before, @rest.after, comparison.sizes.span)
+  var cut = @line_from(comparison, comparison.old_file, before.start + size, before.stop)
+  var old_stop = cut.at, new_stop = after.stop
+  if cut.key is some(key) {
+    new_stop = @search(comparison, comparison.new_file, after, key, cut.at - before.start)
+  }
+
+  // So many records arrive here that the new snapshot has to choose the cut.
+  if new_stop - after.start > 2 * size {
+    sooner = @line_from(comparison, comparison.new_file, after.start + size, new_stop)
+    if sooner.key is some(key) {
+      old_stop =
+        @search(comparison, comparison.old_file, Range { ..before, stop: old_stop }, key, 0)
+      (new_stop, cut) = (sooner.at, sooner)
+    }
+  }
+
+  floor = replace(edit @rest.floor, cut.key)
+  (@rest.before.start, @rest.after.start, @is_done) = (old_stop, new_stop, cut.key is none)
+  Span {
+    before: Range { ..before, stop: old_stop },
+    after: Range { ..after, stop: new_stop },
+    floor,
+    ceiling: cut.key,
+  }
+}
+
+// Returns the start of the first line in the range, other than a header, whose key isn't below
+// `key`. It gallops outward from `guess` bytes into the range, and then bisects.
+fn Cutter.search(
+  edit self,
+  comparison: Comparison,
+  file: io.File,
+  range: Range,
+  key: [u8],
+  guess: Size,
+) -> Size {
+  // Lines that start before `low` are below the key, and the first from `high` on is `found`.
+  var low = max(range.start, 1), high = range.stop, found = range.stop
+  var at = range.start + guess, stride = 128
+  while low < high {
+    if not low <= at < high { at = (low + high) / 2 }
+    line = @line_from(comparison, file, at, high)
+    if line.key is some(other) and comparison.order.is_less(other, key) {
+      low = line.at + 1
+      at = low + stride
+    } else {
+      if line.key is not none { found = line.at }
+      high = at
+      at = high - stride
+    }
+
+    stride = min(2 * stride, range.stop)
+  }
+
+  found
+}
+
+// Returns the first line that starts in `at..limit`, or else `limit`.
+fn Cutter.line_from(
+  edit self,
+  comparison: Comparison,
+  file: io.File,
+  at: Size,
+  limit: Size,
+) -> Cut {
+  require at > 0
+
+  if at >= limit { return Cut { at: limit, key: none } }
+  @window.truncate(0)
+  loop {
+    wanted = max(@window.size, 256)
+    from = at - 1 + @window.size
+    is_at_end = @window.read_more(wanted, (edit into) => file.read_at(from, edit into)) < wanted
+    start = @window.bytes().find_or_end('\n') + 1
+    if at - 1 + start >= limit { return Cut { at: limit, key: none } }
+    if start <= @window.size {
+      stop = @window.field_end(start, comparison.separator)
+      if stop < @window.size or is_at_end {
+        return Cut { at: at - 1 + start, key: @window.text[start..stop] }
+      }
+    }
+
+    if is_at_end { fail file.error(:changed) }
+  }
+}
