@@ -52,6 +52,20 @@ pub inline fn each_change(old_value: [u8], new_value: [u8], max_size: Size, visi
   }
 }
 
+// Gives each distinct change to a column a label, counting from 1.
+pub type ChangeIndex { labels: Map<(Int, Change), u64> = Map() }
+
+pub fn ChangeIndex.new() -> ChangeIndex { ChangeIndex {} }
+
+pub fn ChangeIndex.add(edit self, column: Int, change: Change) -> u64 {
+  @labels.get_or_insert((column, change), u64(@labels.size + 1))
+}
+
+// Returns 0 for a change that wasn't added.
+pub fn ChangeIndex.label_of(self, column: Int, change: Change) -> u64 {
+  @labels.get((column, change)) else 0
+}
+
 // A change begins with its kind, which is never 0, so that a 0 can end a list of rules.
 pub fn Change.put(self, edit out: List<u8>) {
   match self {

@@ -43,8 +43,10 @@ pub fn Comparison.start(self) -> (Snapshot, Snapshot) {
   (Snapshot(Input(@old_file.reader()), @separator), Snapshot(Input(@new_file.reader()), @separator))
 }
 
-pub fn Comparison.fail_if_changed<T: Owned, E>(self, f: fn() -> T fails E | io.Error) -> T {
-  @old_file.fail_if_changed(() => @new_file.fail_if_changed(f))
+// Fails if either file has changed since it was opened, going by its size and time.
+pub fn Comparison.require_unchanged(self) {
+  if @new_file.stat() != @new_stat { fail @new_file.error(:changed) }
+  if @old_file.stat() != @old_stat { fail @old_file.error(:changed) }
 }
 
 pub fn Comparison.old_size(self) -> Size { @old_stat.size }

@@ -1,6 +1,6 @@
 // Codes a field's value as its difference from a base value that the reader already has.
 import ./input { Input }
-import ./wire { put_number, read_number }
+import ./wire { number_size, put_number, read_number }
 
 // The patch doesn't fit the data that it's being applied to.
 pub data Mismatch {}
@@ -33,6 +33,16 @@ pub fn put_delta(edit out: List<u8>, base: [u8], value: [u8]) {
   if front > 0 { put_number(edit out, front) }
   if back > 0 { put_number(edit out, back) }
   out.extend(middle)
+}
+
+// Returns how many bytes `put_delta` would add.
+pub fn delta_size(base: [u8], value: [u8]) -> Int {
+  if value == base { return 1 }
+  (front, back) = shared_ends(base, value)
+  middle = value.size - front - back
+  counts = (if front > 0 { number_size(front) } else { 0 })
+    + (if back > 0 { number_size(back) } else { 0 })
+  number_size(1 + 4 * middle + 2 * Int(front > 0) + Int(back > 0)) + counts + middle
 }
 
 // A delta that has been read. The bytes between the two ends are `literals[start..stop]`.

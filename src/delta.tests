@@ -6,6 +6,7 @@ with Fs, Disk, FileInfo, FileControl = FakeDisk.new()
 fn encoded(base: [u8], value: [u8]) -> List<u8> {
   var out = List<u8>()
   put_delta(edit out, base, value)
+  expect delta_size(base, value) == out.size
   out
 }
 
@@ -32,6 +33,17 @@ test "reading undoes writing" (base_letters: List<Letter>, value_letters: List<L
   base = base_letters.map(letter => u8(letter))
   value = value_letters.map(letter => u8(letter))
   expect decoded(base, encoded(base, value)) == value
+}
+
+test "sizes are right where a number takes a second byte" {
+  (shared, middle) = ("a".repeat(each(0, 127, 128)), "b".repeat(each(31, 32)))
+  for (base, value) in [
+    (shared, shared + middle),
+    (shared, middle + shared),
+    ("{shared}x{shared}", shared + middle + shared),
+  ] {
+    expect decoded(base, encoded(base, value)) == value.bytes
+  }
 }
 
 test "a delta that's cut short, or needs a longer base, is refused" {

@@ -5,7 +5,7 @@ import ./change { Change, each_change }
 import ./comparison { Comparison }
 import ./conditions { Condition, ConditionIndex }
 import ./hashing { fingerprint, mix }
-import ./format { FieldEdits, step_size }
+import ./format { step_size }
 import ./merge { merge }
 import ./records { Record }
 import ./rules { Rule }
@@ -69,7 +69,7 @@ fn Survey.rank(self, comparison: Comparison) -> List<Rule> {
   index = ConditionIndex(@candidates.filter_map(candidate => candidate?.condition))
   if index.id_limit() == 1 { return [] }
   var support = List.filled(@candidates.size, Support {}), met = List.filled(index.id_limit(), 0)
-  var ballot = Ballot {}, edits = FieldEdits(), (old_snapshot, new_snapshot) = comparison.start()
+  var ballot = Ballot {}, (old_snapshot, new_snapshot) = comparison.start()
   merge(edit old_snapshot, edit new_snapshot, comparison.order, pairing => {
     if pairing is :unchanged(record) | :changed(record, _) {
       index.each_met(record, id => met[id] += 1)
@@ -77,7 +77,7 @@ fn Survey.rank(self, comparison: Comparison) -> List<Rule> {
 
     :changed(before, after) = pairing else return
     each_changed_column(before, after, column => {
-      edit_size = edits.measure(column, before.field(column), after.field(column))
+      edit_size = format.edit_size(column, before.field(column), after.field(column))
       ballot.list_changes(column, before.field(column), after.field(column))
       ballot.each_vote(before, column, (hash, _, _) => {
         slot = @tally.find(hash) else return

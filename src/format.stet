@@ -1,9 +1,9 @@
 // The parts of a patch that its writer and its reader share. FORMAT.md describes the whole.
 import crc
-import ./delta { put_delta, read_delta }
+import ./delta { delta_size, put_delta, read_delta }
 import ./input { Input }
 import ./records { Ending, Record, Separator }
-import ./wire { DamagedPatch, put_number, read_number }
+import ./wire { DamagedPatch, number_size, put_number, read_number }
 
 const magic = "RCS1"
 
@@ -57,21 +57,13 @@ pub fn FieldEdits.is_empty(self) -> Bool { @bytes.is_empty() }
 
 pub fn FieldEdits.add(edit self, column: Int, old_value: [u8], new_value: [u8]) {
   @last_start = @bytes.size
-  put_field_edit(edit @bytes, column, old_value, new_value)
+  put_number(edit @bytes, 2 * column)
+  put_delta(edit @bytes, old_value, new_value)
 }
 
-// Returns how many bytes `add` would add, and adds nothing.
-pub fn FieldEdits.measure(edit self, column: Int, old_value: [u8], new_value: [u8]) -> Int {
-  start = @bytes.size
-  put_field_edit(edit @bytes, column, old_value, new_value)
-  size = @bytes.size - start
-  @bytes.truncate(start)
-  size
-}
-
-fn put_field_edit(edit out: List<u8>, column: Int, old_value: [u8], new_value: [u8]) {
-  put_number(edit out, 2 * column)
-  put_delta(edit out, old_value, new_value)
+// Returns how many bytes `FieldEdits.add` would add.
+pub fn edit_size(column: Int, old_value: [u8], new_value: [u8]) -> Int {
+  number_size(2 * column) + delta_size(old_value, new_value)
 }
 
 // Marks the last edit as the last, and moves them all to `out`.

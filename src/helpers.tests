@@ -1,9 +1,10 @@
 // Helpers for tests that have a fake disk.
 import io
 import ./apply
+import ./assemble { Totals }
 import ./comparison { Comparison, Sizes }
 import ./conditions { Condition }
-import ./encode
+import ./diff
 import ./input { Input }
 import ./keys { KeyOrder }
 import ./ledger
@@ -38,16 +39,26 @@ pub fn comparison_of(
   Comparison("old", "new", order, sizes)
 }
 
-pub fn encoded(old_text: [u8], new_text: [u8], rules: [Rule]) -> (List<u8>, encode.Totals) {
-  var patch = List<u8>()
-  (before, after) = (snapshot_of("old", old_text), snapshot_of("new", new_text))
-  totals = encode.write_patch(before, after, :bytewise, rules, piece => patch.extend(piece))
-  expect totals.patch_size == patch.size
+// Encodes with each size of span, and compares the patch and the ledger with the plain version's.
+pub fn encoded(old_text: [u8], new_text: [u8], rules: [Rule]) -> (List<u8>, Totals) {
   expected = plain.encode(old_text, new_text, rules)
-  expect patch == expected.bytes
+  var totals = Totals {}
+  for sizes in test_sizes {
+    comparison = comparison_of(old_text, new_text, sizes)
+    sink.save("patch", (take output) => {
+      (written, patch_totals) = diff.write_patch(comparison, rules, output)
+      expect sizes == test_sizes[0] or patch_totals == totals
+      totals = patch_totals
+      written
+    })
+
+    expect io.read("patch") == expected.bytes
+  }
+
+  expect totals.patch_size == expected.bytes.size
   expect totals.rules.map(entry => (entry.followed, entry.exceptions)) == expected.decided
   expect (ledger.rules_to_retry(totals.rules) else copy rules) == expected.rules_that_pay
-  (patch, totals)
+  (expected.bytes, totals)
 }
 
 pub fn patch_of(old_text: [u8], new_text: [u8], rules: [Rule] = []) -> List<u8> {

@@ -9,18 +9,10 @@ import ./rules { Rule }
 // Compares a patch that has some rule with one that doesn't.
 pub type Account { replaced: Int = 0, exceptions: Int = 0, last_exception: Int = 0 }
 
-// What a rule does to one field of the record at `position`, which counts paired records from 1.
-pub data Effect { was_right: Bool, is_right: Bool, edit_size: Int, position: Int }
-
-fn Account.post(edit self, effect: Effect) {
-  if effect.is_right == effect.was_right { return }
-  if effect.is_right {
-    @replaced += effect.edit_size
-  } else {
-    // The rule's last exception is a step, so the gap before this one can't reach past it.
-    @exceptions += effect.edit_size + step_size(effect.position - @last_exception - 1)
-    @last_exception = effect.position
-  }
+fn Account.charge(edit self, edit_size: Int, position: Int) {
+  // The rule's last exception is a step, so the gap before this one can't reach past it.
+  @exceptions += edit_size + step_size(position - @last_exception - 1)
+  @last_exception = position
 }
 
 fn Account.pays_for(self, rule_size: Int) -> Bool { rule_size + @exceptions < @replaced }
@@ -35,15 +27,86 @@ pub type Entry {
   pub readonly exceptions: Int = 0,  // How many it decided, and got wrong.
 }
 
-pub fn Entry.new(rule: Rule) -> Entry { Entry { rule, size: rule.size() } }
+// What a rule does to one field of the record at `position`, which counts a span's paired records
+// from 1.
+pub data Effect { was_right: Bool, is_right: Bool, edit_size: Int, position: Int }
+
+// The parts of an entry that can be added up in any order.
+pub type Credit {
+  beside_earlier: Int = 0,
+  beside_others: Int = 0,
+  followed: Int = 0,
+  exceptions: Int = 0,
+}
+
+// An edit that a rule makes necessary. Its cost depends on where the one before it was.
+pub type Charge { rule: Int, is_beside_others: Bool, edit_size: Int, position: Int }
+
+// What one core has seen, until it's entered in the ledger.
+pub type Journal { pub readonly credits: List<Credit>, charges: List<Charge> = [] }
+
+pub fn Journal.new(rule_count: Size) -> Journal {
+  Journal { credits: List.filled(rule_count, Credit {}) }
+}
+
+pub fn Journal.take_charges(edit self) -> List<Charge> { @charges.take() }
 
 // Records that the rule fits a field. `was_right` is about the rules before it.
-pub fn Entry.post_fit(edit self, effect: Effect) { @beside_earlier.post(effect) }
+pub fn Journal.post_fit(edit self, rule: Int, effect: Effect) {
+  @credits[rule].beside_earlier += @post(rule, false, effect)
+}
 
 // Records that no later rule fits that field.
-pub fn Entry.post_decision(edit self, effect: Effect) {
-  @beside_others.post(effect)
-  if effect.is_right { @followed += 1 } else { @exceptions += 1 }
+pub fn Journal.post_decision(edit self, rule: Int, effect: Effect) {
+  @credits[rule].beside_others += @post(rule, true, effect)
+  if effect.is_right { @credits[rule].followed += 1 } else { @credits[rule].exceptions += 1 }
+}
+
+// Returns the size of the edit that the rule replaces, if any.
+fn Journal.post(edit self, rule: Int, is_beside_others: Bool, effect: Effect) -> Int {
+  if effect.was_right and not effect.is_right {
+    @charges.push(Charge {
+      rule,
+      is_beside_others,
+      edit_size: effect.edit_size,
+      position: effect.position,
+    })
+  }
+
+  if effect.is_right and not effect.was_right { effect.edit_size } else { 0 }
+}
+
+// Records a field that changes, and that each of its rules gets right, from `first` to `last`.
+pub inline fn Journal.post_agreement(edit self, first: Int, last: Int, edit_size: Int) {
+  @credits[first].beside_earlier += edit_size
+  @credits[last].beside_others += edit_size * Int(first == last)
+  @credits[last].followed += 1
+}
+
+pub type Ledger { pub readonly entries: List<Entry>, paired: Int = 0 }
+
+pub fn Ledger.new(rules: [Rule]) -> Ledger {
+  Ledger { entries: rules.map(rule => Entry { rule, size: rule.size() }) }
+}
+
+// Takes each span's charges in turn, with the number of records that it paired.
+pub fn Ledger.add_charges(edit self, charges: [Charge], paired: Int) {
+  for charge in charges {
+    edit entry = @entries[charge.rule]
+    edit account = if charge.is_beside_others { entry.beside_others } else { entry.beside_earlier }
+    account.charge(charge.edit_size, @paired + charge.position)
+  }
+
+  @paired += paired
+}
+
+pub fn Ledger.add_credits(edit self, credits: [Credit]) {
+  for rule, edit entry in @entries {
+    entry.beside_earlier.replaced += credits[rule].beside_earlier
+    entry.beside_others.replaced += credits[rule].beside_others
+    entry.followed += credits[rule].followed
+    entry.exceptions += credits[rule].exceptions
+  }
 }
 
 // Returns none if every rule pays for itself, or else fewer rules, which have to be weighed again.

@@ -9,9 +9,9 @@ import ./discover
 import ./format
 import ./input { Input }
 import ./invent
-import ./merge
 import ./script { OldSnapshot }
 import ./sink
+import ./sorting
 import ./summary
 import ./wire
 
@@ -105,7 +105,7 @@ fn main() -> u8 {
   options = cli.read<Options>("regdelta") catch e { return cli.report(e) }
   run(options.command) catch failure {
     return match failure {
-      merge.Unsorted(e) => {
+      sorting.Unsorted(e) => {
         report(1, "{e.file}: line {e.line_number}: the key isn't above the one before it")
       }
       apply.WrongSnapshot(_) => report(1, "the patch was made from a different snapshot")

@@ -1,6 +1,7 @@
 // Walks two snapshots in step, and pairs their records by key.
 import ./keys { KeyOrder }
 import ./records { Record, Snapshot }
+import ./sorting { Unsorted }
 
 // A record that has `changed` has the same key and shape on both days.
 pub type Pairing =
@@ -8,8 +9,6 @@ pub type Pairing =
   | changed(before: Record, after: Record)
   | removed
   | arrived(Record)
-
-pub data Unsorted { file: Text, line_number: Int }
 
 // Visits every record of both snapshots once, in order. Their headers are paired like records, but
 // come first whatever their keys are.

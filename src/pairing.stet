@@ -11,9 +11,16 @@ import ./keys { KeyOrder }
 import ./records { Separator }
 import ./spans { Range, Span }
 
-// A field of a paired record that differs. `line` is the old record's, and the new value is
-// `after.text[start..stop]`.
-pub data Difference { line: Size, column: Size, start: Size, stop: Size }
+// A field of a paired record that differs. `line` is the old record's, and `start` and `stop` are
+// the new value's.
+pub data Difference {
+  line: Size,
+  column: Size,
+  old_start: Size,
+  old_stop: Size,
+  start: Size,
+  stop: Size,
+}
 
 // An old line that has no partner, or a new one that comes before that old line. A record whose
 // number of fields or ending changes is one of each.
@@ -39,7 +46,7 @@ pub type Part {
 pub fn Part.new() -> Part { Part {} }
 
 pub inline fn Part.old_value(self, difference: Difference) -> [u8] {
-  @before.record(difference.line).field(difference.column)
+  @before.text[difference.old_start..difference.old_stop]
 }
 
 pub inline fn Part.new_value(self, difference: Difference) -> [u8] {
@@ -125,7 +132,7 @@ simd fn Part.pair(edit self, separator: Separator, order: KeyOrder) -> (Size, Si
     stop = @after.field_end(start, separator)
     is_header = @has_old_header and place.line == 0
     if (column > 0 or is_header) and @before.text[old_stop] == @after.text[stop] {
-      @differences.push(Difference { line: place.line, column, start, stop })
+      @differences.push(Difference { line: place.line, column, old_start, old_stop, start, stop })
       (old_at, new_at) = (old_stop, stop)
     } else {
       (line, next_start) = @separate(place.line, start, separator, order)

@@ -1,10 +1,9 @@
 // Rules, and which of them apply to a record.
 import masks { Lane64 }
 import ./block { Block }
-import ./change { Change, read_change }
+import ./change { Change, ChangeIndex, read_change }
 import ./conditions { Condition, ConditionIndex, Row, unmet }
 import ./input { Input }
-import ./records { Record }
 import ./wire { put_bytes, put_number, read_bytes, read_number }
 
 // In each old record that meets `condition`, the field in `column` undergoes `change`.
@@ -42,30 +41,27 @@ pub fn read_rules(edit patch: Input) -> List<Rule> {
 // A patch's rules. Where several fit one field, the last of them decides.
 pub type RuleBook {
   pub readonly rules: List<Rule>,
+  pub readonly changes: ChangeIndex,
   index: ConditionIndex,
   by_condition: List<List<Match>>,
 }
 
-// `rule` is a position in the book, and `column` is the one that the rule changes.
-pub data Match { column: Int, rule: Int }
+// `rule` is a position in the book. `column` is the one that it changes, and `label` its change's.
+pub data Match { column: Int, rule: Int, label: u64 }
 
 pub fn RuleBook.new(take rules: List<Rule>) -> RuleBook {
   index = ConditionIndex(rules.map(rule => rule.condition))
-  var by_condition = List.filled(index.id_limit(), List<Match>())
+  var changes = ChangeIndex(), by_condition = List.filled(index.id_limit(), List<Match>())
   for position, rule in rules {
-    by_condition[index.id_of(rule.condition)].push(Match { column: rule.column, rule: position })
+    label = changes.add(rule.column, rule.change)
+    id = index.id_of(rule.condition)
+    if id != unmet {
+      by_condition[id].push(Match { column: rule.column, rule: position, label })
+    }
   }
 
   for edit matches in by_condition { matches.sort_by(each => each.column) }
-  RuleBook { rules, index, by_condition }
-}
-
-// Lists the rules whose conditions the record meets, by column and then in the book's order.
-// They're all found before any is carried out, which is why no rule can trigger another.
-pub inline fn RuleBook.find_matches(self, old_record: Record, edit matches: List<Match>) {
-  matches.clear()
-  @index.each_met(old_record, id => matches.extend(@by_condition[id]))
-  if matches.size > 1 { matches.sort_by(each => (each.column, each.rule)) }
+  RuleBook { rules, changes, index, by_condition }
 }
 
 // Finds the rules for a group of lines. They're all found before any is carried out, which is why
@@ -77,6 +73,14 @@ pub fn Matcher.new() -> Matcher { Matcher {} }
 // Returns a bit for each line of the group that meets some rule's condition.
 pub inline fn Matcher.test_group(edit self, book: RuleBook, block: Block, first: Size) -> u64 {
   book.index.test_group(block, first, edit @rows)
+}
+
+// Visits the rules whose conditions a line of the group meets, in no particular order.
+pub inline fn Matcher.each_match(self, book: RuleBook, line: Lane64, visit: fn(Match)) {
+  for row in @rows {
+    if row[line] == unmet { continue }
+    for each in book.by_condition[row[line]] { visit(each) }
+  }
 }
 
 // Chooses the line of the group that `matches` is about.

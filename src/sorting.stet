@@ -1,9 +1,12 @@
 // Checks that the keys of both snapshots rise, a span at a time.
+import io
 import masks
 import ./block { Block }
 import ./comparison { Comparison }
+import ./input { Input }
 import ./keys { KeyOrder }
 import ./pairing { Part }
+import ./records { Separator }
 import ./spans { Span }
 
 // Some key isn't above the one before it. A span can't tell which line that is.
@@ -75,4 +78,57 @@ simd fn old_keys_rise(block: Block, first: Size, order: KeyOrder) -> Bool {
   }
 
   true
+}
+
+pub data Unsorted { file: Text, line_number: Int }
+
+// Merges the keys from the start, to find the first that's out of order.
+pub fn find_unsorted(comparison: Comparison) -> Unsorted {
+  var before = KeyReader(comparison.old_file, comparison.separator)
+  var after = KeyReader(comparison.new_file, comparison.separator)
+  var last = List<u8>()
+  while before.has_key or after.has_key {
+    is_removal =
+      not after.has_key or (before.has_key and comparison.order.is_less(before.key, after.key))
+    is_arrival =
+      not before.has_key or (after.has_key and comparison.order.is_less(after.key, before.key))
+    reader = if is_arrival { after } else { before }
+    if reader.line_number > 2 and not comparison.order.is_less(last, reader.key) {
+      return Unsorted { file: reader.input.name(), line_number: reader.line_number }
+    }
+
+    last.clear()
+    last.extend(reader.key)
+    if not is_arrival { before.advance() }
+    if not is_removal { after.advance() }
+  }
+
+  comparison.require_unchanged()
+  fail comparison.new_file.error(:changed)
+}
+
+program_only unique type KeyReader {
+  input: Input,
+  separator: Separator,
+  line: Block = Block(),
+  has_key: Bool = false,
+  key: List<u8> = [],
+  line_number: Int = 0,
+}
+
+// Starts at the line after the header.
+fn KeyReader.new(file: io.File, separator: Separator) -> KeyReader {
+  var reader = KeyReader { input: Input(file.reader()), separator }
+  for _ in 0..2 { reader.advance() }
+  reader
+}
+
+fn KeyReader.advance(edit self) {
+  @input.fill_line()
+  size = min(@input.buffered().find_or_end('\n') + 1, @input.buffered().size)
+  @line.set(@input.buffered()[..size])
+  @input.skip(size)
+  @key.clear()
+  @key.extend(@line.text[..@line.field_end(0, @separator)])
+  (@has_key, @line_number) = (size > 0, @line_number + 1)
 }

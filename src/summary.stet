@@ -1,6 +1,6 @@
 // Says what a patch holds, for the person who made it.
 import printf
-import ./encode { Totals }
+import ./assemble { Totals }
 import ./ledger { Entry }
 
 // Returns a line for each rule, and one for everything else.

@@ -6,6 +6,8 @@ pub data DamagedPatch {}
 
 pub inline fn put_number(edit out: List<u8>, number: Int) { leb128.put(edit out, u64(number)) }
 
+pub inline fn number_size(number: Int) -> Int { (u64(number | 1).bit_width() + 6) / 7 }
+
 pub fn put_bytes(edit out: List<u8>, bytes: [u8]) {
   put_number(edit out, bytes.size)
   out.extend(bytes)

@@ -1,0 +1,83 @@
+// Joins the pieces of a patch, in order.
+import ./block { Block }
+import ./checksum { Checksum }
+import ./encode { Piece }
+import ./format { Arrivals, Checksums, Step }
+import ./ledger { Entry }
+import ./pairing { Part }
+import ./records { Separator }
+import ./rules { Rule, put_rules }
+import ./sink { Sink }
+
+pub data Totals {
+  rules: List<Entry> = [],
+  edits: Int = 0,
+  arrivals: Int = 0,
+  removals: Int = 0,
+  patch_size: Int = 0,
+}
+
+// The checksums of the two sides of a span.
+pub data Sums { before: Checksum = Checksum {}, after: Checksum = Checksum {} }
+
+pub fn Sums.add(edit self, part: Part) {
+  @before.add(part.before.bytes())
+  @after.add(part.after.bytes())
+}
+
+pub type Assembler {
+  separator: Separator,
+  pending: List<u8> = [],
+  gap: Int = 0,
+  arrivals: Arrivals = Arrivals(),
+  line: Block = Block(),
+  sums: Sums = Sums {},
+  totals: Totals = Totals {},
+}
+
+pub fn Assembler.new(separator: Separator, rules: [Rule]) -> Assembler {
+  var assembler = Assembler { separator }
+  format.put_header(edit assembler.pending, separator)
+  put_rules(edit assembler.pending, rules)
+  assembler
+}
+
+pub fn Assembler.pending_size(self) -> Size { @pending.size }
+
+pub fn Assembler.add(edit self, piece: Piece, sums: Sums) {
+  if piece.first_step is some(step) {
+    Step { ..step, gap: @gap + step.gap }.put(edit @pending)
+    @gap = 0
+  }
+
+  var copied = 0, line_start = 0
+  for arrival in piece.arrivals {
+    @pending.extend(piece.bytes[copied..arrival.at])
+    @line.set(piece.arrived[line_start..arrival.line_end])
+    @line.split(@separator)
+    @arrivals.put(edit @pending, @line.record(0))
+    (copied, line_start) = (arrival.at, arrival.line_end)
+  }
+
+  @pending.extend(piece.bytes[copied..])
+  @gap += piece.gap
+  @sums.before.append(sums.before)
+  @sums.after.append(sums.after)
+  @totals.edits += piece.edits
+  @totals.arrivals += piece.arrivals.size
+  @totals.removals += piece.removals
+}
+
+pub fn Assembler.send(edit self, edit sink: Sink) {
+  sink.add(@pending)
+  @pending.clear()
+}
+
+// Sends the rest of the patch. The totals don't have its rules.
+pub fn Assembler.finish(edit self, edit sink: Sink) -> Totals {
+  Step { gap: @gap, kind: :end }.put(edit @pending)
+  Checksums { old_snapshot: @sums.before.crc, new_snapshot: @sums.after.crc }.put(edit @pending)
+  @send(edit sink)
+  sink.add(sink.written.crc.le_bytes())
+  Totals { ..@totals, patch_size: sink.written.size }
+}
