@@ -1,6 +1,7 @@
 import crc
+import io
 import system { FakeDisk }
-import ./helpers { Row, applied, patch_of, set_rule, texts_of }
+import ./helpers { Row, applied, input_of, patch_of, set_rule, texts_of }
 import ./rules { Rule }
 
 with Fs, Disk, FileInfo, FileControl = FakeDisk.new()
@@ -30,6 +31,17 @@ test "empty snapshots, and other headers" {
   old_text = each("", "\n", "id", "id,a\n", "id,a\r\n1,x\r\n", old_sample)
   new_text = each("", "\n", "id", "key,b\n", "id,a\n1,x\n", new_sample)
   expect applied(old_text, patch_of(old_text, new_text)) == new_text
+}
+
+test "lines may be longer than a job, or than a stream's chunks" {
+  text = "x".repeat(each(4088..4098)) + ",\"a,\"\r\n" + "y,".repeat(7000) + "\nz"
+  patch = patch_of(text, text + "z")
+  expect applied(text, patch) == text + "z"
+  sink.save("streamed", (take output) => {
+    apply_patch(:stream(io.reader("old")), input_of("patch", patch), output, 1000)
+  })
+
+  expect io.read_text("streamed") == text + "z"
 }
 
 test "rules that are wrong cost bytes, but not exactness" {

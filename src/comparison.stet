@@ -1,9 +1,10 @@
 // Two snapshot files, which can be read as many times as it takes to find and weigh their rules.
 import io
 import system { Stat }
+import ./block { Block }
 import ./input { Input }
 import ./keys { KeyOrder }
-import ./records { Separator, Snapshot }
+import ./records { Separator }
 
 // How many bytes of a snapshot a core is given at once, and how many of those it reads at once.
 pub data Sizes { span: Size = 1 << 20, part: Size = 1 << 17 } where span > 0 and part > 0
@@ -38,11 +39,6 @@ fn open_regular_file(path: Path) -> io.File {
   file
 }
 
-// Returns the old snapshot and the new one, each at its start.
-pub fn Comparison.start(self) -> (Snapshot, Snapshot) {
-  (Snapshot(Input(@old_file.reader()), @separator), Snapshot(Input(@new_file.reader()), @separator))
-}
-
 // Fails if either file has changed since it was opened, going by its size and time.
 pub fn Comparison.require_unchanged(self) {
   if @new_file.stat() != @new_stat { fail @new_file.error(:changed) }
@@ -54,8 +50,11 @@ pub fn Comparison.new_size(self) -> Size { @new_stat.size }
 
 // Returns the fields of the new snapshot's header.
 pub fn Comparison.column_names(self) -> List<List<u8>> {
-  var snapshot = Snapshot(Input(@new_file.reader()), @separator)
-  if not snapshot.load() { return [] }
-  header = snapshot.record()
+  var input = Input(@new_file.reader()), block = Block()
+  input.fill_line()
+  block.set(input.buffered_line())
+  block.split(@separator)
+  if block.line_count == 0 { return [] }
+  header = block.record(0)
   List.filled_by(header.field_count(), column => copy header.field(column))
 }

@@ -3,7 +3,6 @@ import hint
 import masks
 import ./block { Block, Line }
 import ./hashing { Head, Shift, no_head, shift_for, slot_count }
-import ./records { Record }
 
 // A record meets this if its field in `column` is exactly `value`.
 pub data Condition { column: Int, value: List<u8> }
@@ -60,14 +59,6 @@ pub fn ConditionIndex.row_of(self, column: Int) -> Size? {
 pub fn ConditionIndex.id_of(self, condition: Condition) -> u32 {
   row = @row_of(condition.column) else return unmet
   @columns[row].find(@heads, condition.value)
-}
-
-pub inline fn ConditionIndex.each_met(self, record: Record, visit: fn(u32)) {
-  for column in @columns {
-    if column.column >= record.field_count() { break }
-    id = column.find(@heads, record.field(column.column))
-    if id != unmet { visit(id) }
-  }
 }
 
 // Lines are tested in groups, a column at a time, so that much of the work is done in vectors.

@@ -1,21 +1,26 @@
 import io
 import system { FakeDisk }
+import ./assemble { Totals }
 import ./diff
-import ./helpers { Row, applied, expect_rules_pay, set_rule, texts_of }
+import ./helpers { Row, applied, comparison_of, expect_rules_pay, set_rule, test_sizes, texts_of }
 import ./invent
 import ./plain
+import ./survey { well_known }
 
 with Fs, Disk, FileInfo, FileControl = FakeDisk.new()
 
 // Makes a patch as the command does, checks it, and returns its rules.
 fn rules_between(old_text: Str, new_text: Str) -> List<Rule> {
-  io.save("monday", old_text)
-  io.save("tuesday", new_text)
-  comparison = Comparison("monday", "tuesday", :bytewise)
-  proposed = propose_rules(comparison)
-  expect proposed == plain.propose(old_text, new_text)
-  totals = diff.save_patch(comparison, proposed, "saved")
-  expect io.read("saved") == plain.settle(old_text, new_text, proposed).bytes
+  proposed = plain.propose(old_text, new_text)
+  expected = plain.settle(old_text, new_text, proposed)
+  var totals = Totals {}
+  for sizes in test_sizes {
+    comparison = comparison_of(old_text, new_text, sizes)
+    expect propose_rules(comparison) == proposed
+    totals = diff.save_patch(comparison, proposed, "saved")
+    expect io.read("saved") == expected.bytes
+  }
+
   expect applied(old_text, io.read("saved")) == new_text
   rules = totals.rules.map(entry => entry.rule)
   expect_rules_pay(old_text, new_text, rules)
@@ -94,23 +99,6 @@ test "a rule that doesn't fit a field leaves it to an earlier one" {
   (before, after) = ("id\n1,a,7\n2,a,?\n", "id\n1,a,8\n2,a,unknown\n")
   (patch, totals) = helpers.encoded(before, after, rules)
   expect totals.edits == 0 and applied(before, patch) == after
-}
-
-test "a well-known change gets few votes, and the others all of theirs" {
-  var sampler = Sampler { sightings: List.filled(8, 0) }, common_votes = 0
-  (common, rare) =
-    (HashedChange { change: :add(1), hash: 0 }, HashedChange { change: :add(2), hash: 1 })
-  for seen in 0..8 * well_known {
-    var changes: List<HashedChange> = [common]
-    sampler.thin(edit changes)
-    expect seen >= well_known or changes == [common]
-    common_votes += changes.size
-  }
-
-  expect 2 * well_known < common_votes < 4 * well_known
-  var changes: List<HashedChange> = [rare]
-  sampler.thin(edit changes)
-  expect changes == [rare]
 }
 
 fn invented(day: invent.Day, people: Size) -> Text {

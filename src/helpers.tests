@@ -9,7 +9,6 @@ import ./input { Input }
 import ./keys { KeyOrder }
 import ./ledger
 import ./plain
-import ./records { Snapshot }
 import ./rules { Rule }
 import ./script { OldSnapshot }
 import ./sink
@@ -18,8 +17,6 @@ pub fn input_of(name: Str, bytes: [u8]) -> Input {
   io.save("./{name}", bytes, durable: false)
   Input(io.reader("./{name}"))
 }
-
-pub fn snapshot_of(name: Str, bytes: [u8]) -> Snapshot { Snapshot(input_of(name, bytes), :comma) }
 
 // The smallest make every record a span of its own, and the largest make one part of everything.
 pub const test_sizes: List<Sizes> = [

@@ -40,6 +40,11 @@ pub fn Input.fill_line(edit self) {
   }
 }
 
+// Returns the buffered bytes up to and including the first newline.
+pub fn Input.buffered_line(self) -> [u8] {
+  @buffered().first_items(@buffered().find_or_end('\n') + 1)
+}
+
 // Skips the rest of the input, so that `checksum` covers all of it.
 pub fn Input.skip_to_end(edit self) {
   loop {

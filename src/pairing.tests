@@ -45,6 +45,33 @@ fn pairings_at(part: Part, group: Group, lane: Size) -> List<plain.Pairing> {
   found
 }
 
+fn story(old_text: Str, new_text: Str, order: KeyOrder = :bytewise) -> Text {
+  pairings(comparison_of(old_text, new_text, Sizes {}, order))
+    .map(pairing => match pairing {
+      :paired(before, after) =>
+        "{if before == after { "=" } else { "~" }}{after.fields[0].utf8_lossy()}"
+      :removed => "-"
+      :arrived(line) => "+{line.fields[0].utf8_lossy()}"
+    })
+    .join(" ")
+}
+
+test "records are paired by key" {
+  expect story("id,x\na,1\nb,1\nd,1\n", "id,x\nb,2\nc,1\nd,1\ne,1\n") == "=id - ~b +c =d +e"
+  expect story("", "") == "" and story("", "id\na\n") == "+id +a" and story("id\na\n", "") == "- -"
+  expect story("id\na\n", "key\na\n") == "~key =a"
+}
+
+test "a record whose shape changes is removed and arrives again" {
+  expect story("id\na,1\nb\nc\n", "id\na\nb\r\nc") == "=id - +a - +b - +c"
+  expect story("id\na", "id\nab\n") == "=id - +ab"
+}
+
+test "numbers of different lengths need the numeric order" {
+  expect story("id\n9\n10\n", "id\n10\n11\n", :numeric) == "=id - =10 +11"
+  expect story("id\n9\n10\n", "id\n9\n10\n") fails Disorder {}
+}
+
 fn expect_plain_pairings(old_text: Str, new_text: Str) {
   expected = plain.pair(plain.split(old_text), plain.split(new_text))
   for sizes in test_sizes {

@@ -125,10 +125,9 @@ fn KeyReader.new(file: io.File, separator: Separator) -> KeyReader {
 
 fn KeyReader.advance(edit self) {
   @input.fill_line()
-  size = min(@input.buffered().find_or_end('\n') + 1, @input.buffered().size)
-  @line.set(@input.buffered()[..size])
-  @input.skip(size)
+  @line.set(@input.buffered_line())
+  @input.skip(@line.size)
   @key.clear()
   @key.extend(@line.text[..@line.field_end(0, @separator)])
-  (@has_key, @line_number) = (size > 0, @line_number + 1)
+  (@has_key, @line_number) = (@line.size > 0, @line_number + 1)
 }
