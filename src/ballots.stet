@@ -3,30 +3,24 @@
 import ./change { Change }
 import ./explain { Explainer, max_value_size }
 import ./hashing { fingerprint }
-import ./pairing { Difference, Part }
+import ./pairing { Part }
 import ./records { Record }
-import ./spans { Range }
 
 // This bounds the work for each changed field. What it leaves out is sent as edits.
 const max_tested_columns = 64
 
-// A field that has changed. `changes[..count]` are the hashes of the changes that would explain it.
-// `text` holds its old record and then, from `value_start`, its new value.
-pub data Ballot {
-  changes: [u64; 3],
-  count: Int,
-  column: Int,
-  record: Range,
-  value: Range,
-  conditions: Range,
-}
+// A changed field, by where its old record and its new value begin in their files.
+pub data Field { record_at: Size, value_at: Size, column: Size }
 
-// A ballot's `record` and `value` are in `text`. Its `conditions` are hashes, unless it's so
-// unlikely to get a vote that they were left out.
-pub data Ballots { ballots: List<Ballot> = [], text: List<u8> = [], conditions: List<u64> = [] }
+// `changes[..change_count]` are the hashes of the changes that would explain the field.
+pub data Ballot { field: Field, changes: [u64; 3], change_count: u8, condition_count: u8 }
+
+// `conditions` has the hashes of each ballot's conditions in turn. They're left out for a field
+// that's unlikely to get a vote.
+pub data Ballots { ballots: List<Ballot> = [], conditions: List<u64> = [] }
 
 // The hash covers the change and its column.
-fn hash_of(column: Int, change: Change) -> u64 {
+pub fn hash_of(column: Int, change: Change) -> u64 {
   var bytes = List<u8>()
   change.put(edit bytes)
   fingerprint(~u64(column), bytes)
@@ -51,46 +45,44 @@ pub inline fn hash_conditions(record: Record, column: Int, edit hashes: List<u64
   )
 }
 
-// Once one core has seen a change this often, few of its fields get a vote.
-const overexposed = 8192
+// Once one core has seen a change this often, so few of its fields get a vote that it's quicker to
+// read those again than to hash them all.
+const overexposed = 1 << 15
+
+const sighting_slots = 1 << 10
 
 // One core's state. `sightings` counts changes by their hashes.
 pub type Canvasser {
   explainer: Explainer = Explainer(),
-  sightings: List<Int> = List.filled(1 << 10, 0),
+  sightings: List<Int> = List.filled(sighting_slots, 0),
 }
 
 pub fn Canvasser.new() -> Canvasser { Canvasser {} }
 
 pub simd fn Canvasser.add_part(edit self, part: Part, edit out: Ballots) {
-  var record = Range { start: 0, stop: 0 }, last_line = -1
+  out.ballots.reserve(part.differences.size)
   for difference in part.differences {
     if difference.column == 0 { continue }
     explanation = @explainer.explain(part, difference, hash_of)
     if explanation.count == 0 { continue }
-    old_record = part.before.record(difference.line)
-    if difference.line != last_line { record = out.keep(old_record.line()) }
-    last_line = difference.line
-    edit sightings = @sightings[Int(explanation.labels[explanation.count - 1] % (1 << 10))]
+    edit sightings = @sightings[Int(explanation.labels[explanation.count - 1] % sighting_slots)]
     sightings += 1
     start = out.conditions.size
     if sightings < overexposed {
-      hash_conditions(old_record, difference.column, edit out.conditions)
+      hash_conditions(part.before.record(difference.line), difference.column, edit out.conditions)
     }
 
-    value = out.keep(part.new_value(difference))
-    out.ballots.push(Ballot {
-      changes: explanation.labels,
-      count: explanation.count,
+    field = Field {
+      record_at: part.old_offset + part.before.lines[difference.line].start,
+      value_at: part.new_offset + difference.start,
       column: difference.column,
-      record,
-      value,
-      conditions: Range { start, stop: out.conditions.size },
+    }
+
+    out.ballots.push(Ballot {
+      field,
+      changes: explanation.labels,
+      change_count: u8(explanation.count),
+      condition_count: u8(out.conditions.size - start),
     })
   }
-}
-
-inline fn Ballots.keep(edit self, bytes: [u8]) -> Range {
-  @text.extend(bytes)
-  Range { start: @text.size - bytes.size, stop: @text.size }
 }

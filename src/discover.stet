@@ -37,13 +37,13 @@ fn find_candidates(comparison: Comparison) -> List<Rule> {
 
       ballots
     },
-    Survey(comparison.separator, min(comparison.new_size(), max_candidates)),
-    (edit survey, take ballots) => survey.add(ballots),
+    Survey(min(comparison.new_size(), max_candidates)),
+    (edit survey, take ballots) => survey.add(comparison, ballots),
   ) catch Disorder(_) {
     fail sorting.find_unsorted(comparison)
   }
 
-  survey.finish()
+  survey.finish(comparison)
 }
 
 // Estimates what each candidate would save by itself, and returns those that would save anything.

@@ -39,8 +39,8 @@ pub type Part {
   pub readonly after: Block = Block(),
   pub readonly differences: List<Difference> = [],
   pub readonly unpaired: List<Unpaired> = [],
-  pub readonly has_old_header: Bool = false,
-  pub readonly has_new_header: Bool = false,
+  pub readonly old_offset: Size = 0,  // Where each text begins in its file.
+  pub readonly new_offset: Size = 0,
 }
 
 pub fn Part.new() -> Part { Part {} }
@@ -58,8 +58,7 @@ pub fn Part.read(edit self, comparison: Comparison, edit span: Span) -> Bool {
   if span.before.start == span.before.stop and span.after.start == span.after.stop { return false }
   is_last_old = read_lines(comparison.old_file, span.before, comparison.sizes.part, edit @before)
   is_last_new = read_lines(comparison.new_file, span.after, comparison.sizes.part, edit @after)
-  @has_old_header = span.before.start == 0 and @before.size > 0
-  @has_new_header = span.after.start == 0 and @after.size > 0
+  (@old_offset, @new_offset) = (span.before.start, span.after.start)
   @before.split(comparison.separator)
   @differences.clear()
   @unpaired.clear()
@@ -82,7 +81,7 @@ pub fn Part.read(edit self, comparison: Comparison, edit span: Span) -> Bool {
 }
 
 // Reads about `size` bytes of whole lines. Returns whether they're all of the range.
-fn read_lines(file: io.File, range: Range, size: Size, edit block: Block) -> Bool {
+pub fn read_lines(file: io.File, range: Range, size: Size, edit block: Block) -> Bool {
   block.truncate(0)
   loop {
     (searched, from) = (block.size, range.start + block.size)
@@ -130,7 +129,7 @@ simd fn Part.pair(edit self, separator: Separator, order: KeyOrder) -> (Size, Si
     old_stop = @before.ends[place.field]
     start = new_at - (old_at - old_start)
     stop = @after.field_end(start, separator)
-    is_header = @has_old_header and place.line == 0
+    is_header = @old_offset == 0 and place.line == 0
     if (column > 0 or is_header) and @before.text[old_stop] == @after.text[stop] {
       @differences.push(Difference { line: place.line, column, old_start, old_stop, start, stop })
       (old_at, new_at) = (old_stop, stop)
@@ -155,7 +154,7 @@ fn Part.separate(
   new_start = (@after.text[..new_at].find_last('\n') else -1) + 1
   old_key = @before.record(line).key()
   new_key = @after.text[new_start..@after.field_end(new_start, separator)]
-  is_header = @has_old_header and line == 0
+  is_header = @old_offset == 0 and line == 0
   stays = not is_header and order.is_less(new_key, old_key)
   arrives = is_header or not order.is_less(old_key, new_key)
   if not stays { @unpaired.push(:removal(line)) }

@@ -23,11 +23,11 @@ pub fn RisingKeys.new(span: Span) -> RisingKeys {
 // Takes each of the span's parts in turn.
 pub fn RisingKeys.check(edit self, comparison: Comparison, part: Part) {
   (order, block) = (comparison.order, part.before)
-  var line: Size = Int(part.has_old_header)
+  var line: Size = Int(part.old_offset == 0 and block.line_count > 0)
   if not old_keys_rise(block, line, order) { fail Disorder {} }
   for at, each in part.unpaired {
     :arrival(next_line, start, _) = each else continue
-    if start == 0 and part.has_new_header { continue }
+    if part.new_offset + start == 0 { continue }
     key = part.after.text[start..part.after.field_end(start, comparison.separator)]
     if line < next_line {
       @pass(order, block.record(line).key(), block.record(next_line - 1).key())

@@ -1,82 +1,71 @@
 // The first pass of discovery. A changed field votes for the rules that would explain it.
-import hint
 import random
-import ./ballots { Ballot, Ballots, each_tested_column, hash_conditions }
-import ./block { Block }
-import ./change { Change, each_change }
-import ./conditions { Condition }
-import ./explain { max_value_size }
+import ./ballots { Ballot, Ballots, Field, hash_conditions }
+import ./comparison { Comparison }
 import ./hashing { mix }
-import ./records { Separator }
 import ./rules { Rule }
 import ./tally { Tally }
+import ./witness { RecordReader, Witness }
 
-// `candidates` has the rule for each of the tally's slots that's recurring, and some that were.
+// `witnesses` has one for each of the tally's slots that's recurring.
 pub type Survey {
-  separator: Separator,
   tally: Tally,
   sampler: Sampler,
-  candidates: List<Box<Rule>?>,
-  line: Block = Block(),
-  hashes: List<u64> = [],
+  witnesses: List<Witness>,
+  reader: RecordReader = RecordReader(),
 }
 
-pub fn Survey.new(separator: Separator, capacity: Size) -> Survey {
+pub fn Survey.new(capacity: Size) -> Survey {
   tally = Tally(capacity)
   sampler = Sampler { sightings: List.filled(tally.slot_count(), 0) }
-  Survey { separator, sampler, candidates: List.filled(tally.slot_count(), none), tally }
+  nobody = Witness {
+    field: Field { record_at: 0, value_at: 0, column: 0 },
+    condition: 0,
+    change: 0,
+  }
+
+  Survey { sampler, witnesses: List.filled(tally.slot_count(), nobody), tally }
 }
 
 // The order of the votes decides what the tally keeps, so spans have to be added in order.
-pub simd fn Survey.add(edit self, box: Ballots) {
+pub fn Survey.add(edit self, comparison: Comparison, box: Ballots) {
+  var next_condition = 0, hashes = List<u64>()
   for ballot in box.ballots {
-    (first, last) = @sampler.thin(ballot.changes, ballot.count)
+    conditions = box.conditions[next_condition..next_condition + ballot.condition_count]
+    next_condition += ballot.condition_count
+    (first, last) = @sampler.thin(ballot.changes, ballot.change_count)
     if first == last { continue }
-    @hashes.clear()
-    @hashes.extend(box.conditions[ballot.conditions.start..ballot.conditions.stop])
-    if @hashes.is_empty() {
-      @split_record(box, ballot)
-      hash_conditions(@line.record(0), ballot.column, edit @hashes)
+    if conditions.is_empty() {
+      hashes.clear()
+      @reader.read(comparison, ballot.field)
+      hash_conditions(@reader.record(), ballot.field.column, edit hashes)
     }
 
-    for condition in 0..@hashes.size {
-      for change in first..last {
-        slot = @tally.vote(mix(@hashes[condition] ^ ballot.changes[change])) else continue
-        @note(slot, box, ballot, condition, change)
+    @vote(ballot, if conditions.is_empty() { hashes } else { conditions }, first, last)
+  }
+}
+
+// Pairs each condition with each of `changes[first..last]`.
+simd fn Survey.vote(edit self, ballot: Ballot, conditions: [u64], first: Int, last: Int) {
+  for position, condition in conditions {
+    for change in first..last {
+      slot = @tally.vote(mix(condition ^ ballot.changes[change])) else continue
+      @witnesses[slot] = Witness {
+        field: ballot.field,
+        condition: u8(position),
+        change: u8(change),
       }
     }
   }
 }
 
-fn Survey.split_record(edit self, box: Ballots, ballot: Ballot) {
-  @line.set(box.text[ballot.record.start..ballot.record.stop])
-  @line.split(@separator)
-}
-
-// Keeps the rule that pairs one of a ballot's conditions with one of its changes.
-fn Survey.note(edit self, slot: Int, box: Ballots, ballot: Ballot, condition: Int, change: Int) {
-  hint.no_inline()
-  @split_record(box, ballot)
-  record = @line.record(0)
-  var tested_columns = List<Int>(), changes = List<Change>()
-  each_tested_column(record, ballot.column, tested => tested_columns.push(tested))
-  value = box.text[ballot.value.start..ballot.value.stop]
-  each_change(record.field(ballot.column), value, max_value_size, each => changes.push(each))
-  tested = tested_columns[condition]
-  @candidates[slot] = Box.of(Rule {
-    condition: Condition { column: tested, value: record.field(tested) },
-    column: ballot.column,
-    change: changes[change],
-  })
-}
-
-pub fn Survey.finish(take self) -> List<Rule> {
-  var rules = List<Rule>()
-  for slot, candidate in @candidates {
-    if candidate is some(rule) and @tally.is_recurring(slot) { rules.push(rule) }
+pub fn Survey.finish(take self, comparison: Comparison) -> List<Rule> {
+  var recurring = List<Witness>()
+  for slot, each in @witnesses {
+    if @tally.is_recurring(slot) { recurring.push(each) }
   }
 
-  rules
+  witness.rules_of(comparison, recurring)
 }
 
 // Once a change has been seen this often, only a sample of the fields that it explains get a vote.

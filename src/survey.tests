@@ -1,3 +1,32 @@
+import system { FakeDisk }
+import ./ballots { Canvasser }
+import ./comparison { Sizes }
+import ./helpers { Row, comparison_of, texts_of }
+import ./pairing { Part }
+import ./spans { Cutter }
+
+with Fs, Disk, FileInfo, FileControl = FakeDisk.new()
+
+fn ballots_of(comparison: Comparison) -> Ballots {
+  var cutter = Cutter(comparison), part = Part(), canvasser = Canvasser(), box = Ballots {}
+  while cutter.next(comparison) is some(whole) {
+    var span = copy whole
+    while part.read(comparison, edit span) { canvasser.add_part(part, edit box) }
+  }
+
+  box
+}
+
+test "a ballot votes the same way if its conditions were left out" (rows: List<Row>) {
+  (old_text, new_text) = texts_of(rows.repeat(3))
+  comparison = comparison_of(old_text, new_text, Sizes {})
+  var box = ballots_of(comparison), surveys = [Survey(64), Survey(64)]
+  surveys[0].add(comparison, box)
+  for edit ballot in box.ballots { ballot.condition_count = 0 }
+  surveys[1].add(comparison, box)
+  expect surveys[0].finish(comparison) == surveys[1].finish(comparison)
+}
+
 test "a well-known change gets few votes, and the others all of theirs" {
   var sampler = Sampler { sightings: List.filled(8, 0) }, common_votes = 0
   (common, rare) = (u64(0), u64(1))

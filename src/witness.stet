@@ -1,0 +1,89 @@
+// The tally knows a rule only by its hash. A witness says where to find it again, which is much
+// quicker to note than the rule itself, and most are never needed.
+import cores
+import ./ballots { Field, each_tested_column }
+import ./block { Block }
+import ./change { Change, each_change }
+import ./comparison { Comparison }
+import ./conditions { Condition }
+import ./explain { max_value_size }
+import ./pairing { read_lines }
+import ./records { Record }
+import ./rules { Rule }
+import ./spans { Range }
+
+// A field that voted, and the positions of the condition and the change on its ballot.
+pub data Witness { field: Field, condition: u8, change: u8 }
+
+// Reads old records by their offsets, and keeps the last, since one may be long and have many
+// fields.
+pub type RecordReader { block: Block = Block(), at: Int = -1 }
+
+pub fn RecordReader.new() -> RecordReader { RecordReader {} }
+pub fn RecordReader.record(self) -> Record { @block.record(0) }
+
+pub fn RecordReader.read(edit self, comparison: Comparison, field: Field) {
+  if @at != field.record_at {
+    range = Range { start: field.record_at, stop: comparison.old_size() }
+    _ = read_lines(comparison.old_file, range, 128, edit @block)
+    @block.split(comparison.separator)
+    @at = field.record_at
+  }
+
+  if field.column >= @record().field_count() { fail comparison.old_file.error(:changed) }
+}
+
+// Returns each witness's rule.
+pub fn rules_of(comparison: Comparison, witnesses: [Witness]) -> List<Rule> {
+  var order = List.filled_by(witnesses.size, position => position)
+  order.sort_by_int(position => witnesses[position].field.value_at)
+  batches = order.chunks(512).list().map(batch => batch.map(position => witnesses[position]))
+  var found = cores.map(batches, batch => read_rules(comparison, batch))
+  var rules = List<Rule?>.filled(witnesses.size, none), next = 0
+  for batch in take found {
+    for rule in take batch {
+      rules[order[next]] = rule
+      next += 1
+    }
+  }
+
+  rules.filter_map(rule => rule)
+}
+
+fn read_rules(comparison: Comparison, witnesses: [Witness]) -> List<Rule> {
+  var reader = RecordReader(), value = Block(), last: Field? = none
+  var tested_columns = List<Int>(), changes = List<Change>()
+  witnesses.map(witness => {
+    field = witness.field
+    if last != field {
+      last = field
+      reader.read(comparison, field)
+      read_value(comparison, field.value_at, edit value)
+      tested_columns.clear()
+      changes.clear()
+      each_tested_column(reader.record(), field.column, tested => tested_columns.push(tested))
+      each_change(
+        reader.record().field(field.column),
+        value.bytes(),
+        max_value_size,
+        change => changes.push(change),
+      )
+    }
+
+    tested = tested_columns.get(witness.condition) else fail comparison.old_file.error(:changed)
+    change = changes.get(witness.change) else fail comparison.new_file.error(:changed)
+    condition = Condition { column: tested, value: reader.record().field(tested) }
+    Rule { condition, column: field.column, change }
+  })
+}
+
+// Reads the new snapshot's field that begins at `at`.
+fn read_value(comparison: Comparison, at: Size, edit value: Block) {
+  value.truncate(0)
+  loop {
+    (from, wanted) = (at + value.size, max(value.size, 64))
+    count = value.read_more(wanted, (edit into) => comparison.new_file.read_at(from, edit into))
+    stop = value.field_end(0, comparison.separator)
+    if stop < value.size or count < wanted { return value.truncate(stop) }
+  }
+}
