@@ -55,9 +55,13 @@ const sighting_slots = 1 << 10
 pub type Canvasser {
   explainer: Explainer = Explainer(),
   sightings: List<Int> = List.filled(sighting_slots, 0),
+  largest_edits: List<Int> = [],  // By column.
 }
 
 pub fn Canvasser.new() -> Canvasser { Canvasser {} }
+
+// Returns 0 if this core has seen no change to the column.
+pub fn Canvasser.largest_edit(self, column: Int) -> Int { @largest_edits.get(column) else 0 }
 
 pub simd fn Canvasser.add_part(edit self, part: Part, edit out: Ballots) {
   out.ballots.reserve(part.differences.size)
@@ -65,6 +69,9 @@ pub simd fn Canvasser.add_part(edit self, part: Part, edit out: Ballots) {
     if difference.column == 0 { continue }
     explanation = @explainer.explain(part, difference, hash_of)
     if explanation.count == 0 { continue }
+    @largest_edits.grow_to(difference.column + 1, 0)
+    edit largest = @largest_edits[difference.column]
+    largest = max(largest, explanation.edit_size)
     edit sightings = @sightings[Int(explanation.labels[explanation.count - 1] % sighting_slots)]
     sightings += 1
     start = out.conditions.size

@@ -22,9 +22,12 @@ pub fn propose_rules(comparison: Comparison) -> List<Rule> {
   rank(comparison, find_candidates(comparison))
 }
 
-fn find_candidates(comparison: Comparison) -> List<Rule> {
+// The edits that `rule` explains take no more than `most_saved` bytes.
+type Candidate { rule: Rule, most_saved: Int, support: Support = Support {} }
+
+fn find_candidates(comparison: Comparison) -> List<Candidate> {
   var cutter = Cutter(comparison)
-  (survey, _) = sweep(
+  (survey, workers) = sweep(
     comparison,
     edit cutter,
     () => (Part(), Canvasser()),
@@ -43,14 +46,46 @@ fn find_candidates(comparison: Comparison) -> List<Rule> {
     fail sorting.find_unsorted(comparison)
   }
 
-  survey.finish(comparison)
+  survey.finish(comparison).map(finding => {
+    largest_edit =
+      workers.map(((_, canvasser)) => canvasser.largest_edit(finding.rule.column)).max() else 0
+    Candidate { rule: finding.rule, most_saved: finding.most_fields * largest_edit }
+  })
 }
 
 // Estimates what each candidate would save by itself, and returns those that would save anything.
-fn rank(comparison: Comparison, candidates: [Rule]) -> List<Rule> {
-  if candidates.is_empty() { return [] }
-  census = Census(candidates)
-  var cutter = Cutter(comparison)
+//
+// Most have far too many exceptions, which a small share of the records is enough to show. So this
+// counts in stages that double, and drops a candidate as soon as it can't come out ahead.
+fn rank(comparison: Comparison, take found: List<Candidate>) -> List<Rule> {
+  var candidates = found, cutter = Cutter(comparison), old_lines = 0
+  first_stage = (comparison.old_size() + comparison.new_size()) / 64 + 1
+  loop {
+    candidates.retain(candidate => candidate.may_save())
+    if candidates.is_empty() or cutter.is_done { break }
+    cutter.pause_after(max(first_stage, cutter.progress()))
+    old_lines += count_support(comparison, edit cutter, edit candidates)
+  }
+
+  var ranked = List<(Int, Rule)>()
+  for candidate in candidates {
+    saving = estimated_saving(candidate.rule, candidate.support, old_lines + 1)
+    if saving > 0 { ranked.push((saving, candidate.rule)) }
+  }
+
+  ranked.sort_by(((saving, _)) => -saving)
+  ranked.map(((_, rule)) => rule)
+}
+
+// Returns false only if `estimated_saving` can't end up above 0, whatever the rest of the records
+// are.
+fn Candidate.may_save(self) -> Bool {
+  (@support.met - @support.fields) * (step_size(0) + kept_field_size) + @rule.size() < @most_saved
+}
+
+// Adds to each candidate's support until the cutter pauses. Returns the number of old lines.
+fn count_support(comparison: Comparison, edit cutter: Cutter, edit candidates: [Candidate]) -> Int {
+  census = Census(candidates.map(candidate => candidate.rule))
   (old_lines, workers) = sweep(
     comparison,
     edit cutter,
@@ -68,16 +103,11 @@ fn rank(comparison: Comparison, candidates: [Rule]) -> List<Rule> {
     (edit total, take lines) => { total += lines },
   )
 
-  var ranked = List<(Int, Rule)>()
-  for position, rule in candidates {
-    var support = Support {}
-    for (_, counter) in workers { support.add(counter.support(census, position)) }
-    saving = estimated_saving(rule, support, old_lines + 1)
-    if saving > 0 { ranked.push((saving, rule)) }
+  for position, edit candidate in candidates {
+    for (_, counter) in workers { candidate.support.add(counter.support(census, position)) }
   }
 
-  ranked.sort_by(((saving, _)) => -saving)
-  ranked.map(((_, rule)) => rule)
+  old_lines
 }
 
 // Charges for every record that the rule doesn't explain, even one that would need an edit anyway,

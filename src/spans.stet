@@ -15,7 +15,12 @@ pub data Span { before: Range, after: Range, floor: List<u8>?, ceiling: List<u8>
 // Where a line starts, and its key. There's no key at the end of the file.
 type Cut { at: Size, key: List<u8>? }
 
-pub type Cutter { rest: Span, is_done: Bool = false, window: Block = Block() }
+pub type Cutter {
+  rest: Span,
+  pub readonly is_done: Bool = false,
+  pause_at: Size? = none,
+  window: Block = Block(),
+}
 
 pub fn Cutter.new(comparison: Comparison) -> Cutter {
   before = Range { start: 0, stop: comparison.old_size() }
@@ -24,13 +29,14 @@ pub fn Cutter.new(comparison: Comparison) -> Cutter {
 }
 
 // How many bytes of the two files have been handed out.
-pub fn Cutter.progress(self) -> Int { @rest.before.start + @rest.after.start }
+pub fn Cutter.progress(self) -> Size { @rest.before.start + @rest.after.start }
 
-pub fn Cutter.is_done(self) -> Bool { @is_done }
+// Makes `next` return none once this many more bytes have been handed out, until it's called again.
+pub fn Cutter.pause_after(edit self, size: Size) { @pause_at = @progress() + size }
 
 // Neither side of a span is more than a line longer than twice the comparison's `span_size`.
 pub fn Cutter.next(edit self, comparison: Comparison) -> Span? {
-  if @is_done { return none }
+  if @is_done or (@pause_at is some(limit) and @progress() >= limit) { return none }
   (before, after, size) = (@rest.before, @rest.after, comparison.sizes.span)
   var cut = @line_from(comparison, comparison.old_file, before.start + size, before.stop)
   var old_stop = cut.at, new_stop = after.stop

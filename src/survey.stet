@@ -1,6 +1,6 @@
 // The first pass of discovery. A changed field votes for the rules that would explain it.
 import random
-import ./ballots { Ballot, Ballots, Field, hash_conditions }
+import ./ballots { Ballot, Ballots, Field, hash_conditions, hash_of }
 import ./comparison { Comparison }
 import ./hashing { mix }
 import ./rules { Rule }
@@ -17,7 +17,7 @@ pub type Survey {
 
 pub fn Survey.new(capacity: Size) -> Survey {
   tally = Tally(capacity)
-  sampler = Sampler { sightings: List.filled(tally.slot_count(), 0) }
+  sampler = Sampler { exposures: List.filled(tally.slot_count(), Exposure {}) }
   nobody = Witness {
     field: Field { record_at: 0, value_at: 0, column: 0 },
     condition: 0,
@@ -59,32 +59,60 @@ simd fn Survey.vote(edit self, ballot: Ballot, conditions: [u64], first: Int, la
   }
 }
 
-pub fn Survey.finish(take self, comparison: Comparison) -> List<Rule> {
-  var recurring = List<Witness>()
-  for slot, each in @witnesses {
-    if @tally.is_recurring(slot) { recurring.push(each) }
+// A rule that has recurred, and that explains at most `most_fields` fields.
+pub data Finding { rule: Rule, most_fields: Int }
+
+pub fn Survey.finish(take self, comparison: Comparison) -> List<Finding> {
+  var slots = List<Int>()
+  for slot in 0..@tally.slot_count() {
+    if @tally.is_recurring(slot) { slots.push(slot) }
   }
 
-  witness.rules_of(comparison, recurring)
+  var findings = List<Finding>()
+  for rule in take witness.rules_of(comparison, slots.map(slot => @witnesses[slot])) {
+    votes = @tally.most_votes(slots[findings.size])
+    unheard = @sampler.votes_withheld(hash_of(rule.column, rule.change))
+    findings.push(Finding { rule, most_fields: votes + unheard })
+  }
+
+  findings
 }
 
 // Once a change has been seen this often, only a sample of the fields that it explains get a vote.
 pub const well_known = 2048
 
-// Keeps one huge change from crowding the smaller ones out of the tally. `sightings` counts changes
-// by their hashes, and its size is a power of two.
-type Sampler { sightings: List<Int>, rng: random.Rng = random.new(0) }
+// How often the changes with one hash have been seen, and how often they've had a vote.
+type Exposure { seen: Int = 0, voted: Int = 0 }
+
+// Keeps one huge change from crowding the smaller ones out of the tally. The size of `exposures` is
+// a power of two.
+type Sampler { exposures: List<Exposure>, rng: random.Rng = random.new(0) }
+
+inline fn Sampler.slot_of(self, change: u64) -> Int {
+  Int(u32.wrap(change)) & (@exposures.size - 1)
+}
 
 // Returns the range of a field's changes that get a vote. If one is well known, that's at most that
 // one, ever more seldom.
 inline fn Sampler.thin(edit self, changes: [u64; 3], count: Int) -> (Int, Int) {
-  var best_known = 0, most_sightings = 0
+  var best_known = 0, most_seen = 0
   for position in 0..count {
-    edit seen = @sightings[Int(u32.wrap(changes[position])) & (@sightings.size - 1)]
-    seen += 1
-    if seen > most_sightings { (best_known, most_sightings) = (position, seen) }
+    edit exposure = @exposures[@slot_of(changes[position])]
+    exposure.seen += 1
+    if exposure.seen > most_seen { (best_known, most_seen) = (position, exposure.seen) }
   }
 
-  if most_sightings <= well_known { return (0, count) }
-  (best_known, best_known + Int(@rng.below(most_sightings) < well_known))
+  (first, last) = if most_seen <= well_known {
+    (0, count)
+  } else {
+    (best_known, best_known + Int(@rng.below(most_seen) < well_known))
+  }
+
+  for position in first..last { @exposures[@slot_of(changes[position])].voted += 1 }
+  (first, last)
+}
+
+fn Sampler.votes_withheld(self, change: u64) -> Int {
+  exposure = @exposures[@slot_of(change)]
+  exposure.seen - exposure.voted
 }

@@ -28,7 +28,7 @@ test "a ballot votes the same way if its conditions were left out" (rows: List<R
 }
 
 test "a well-known change gets few votes, and the others all of theirs" {
-  var sampler = Sampler { sightings: List.filled(8, 0) }, common_votes = 0
+  var sampler = Sampler { exposures: List.filled(8, Exposure {}) }, common_votes = 0
   (common, rare) = (u64(0), u64(1))
   for seen in 0..8 * well_known {
     (first, last) = sampler.thin([common, 0, 0], 1)
@@ -37,5 +37,6 @@ test "a well-known change gets few votes, and the others all of theirs" {
   }
 
   expect 2 * well_known < common_votes < 4 * well_known
-  expect sampler.thin([rare, 0, 0], 1) == (0, 1)
+  expect sampler.votes_withheld(common) == 8 * well_known - common_votes
+  expect sampler.thin([rare, 0, 0], 1) == (0, 1) and sampler.votes_withheld(rare) == 0
 }

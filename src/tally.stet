@@ -12,13 +12,14 @@ type Bucket {
   counts: [u32; bucket_size] = [0; bucket_size],
 }
 
-pub type Tally { buckets: List<Bucket> } where buckets.size.is_power_of_two()
+// `losses` has how often each bucket has been found full.
+pub type Tally { buckets: List<Bucket>, losses: List<Int> } where buckets.size.is_power_of_two()
 
 // Makes a tally with room for at least this many items.
 pub fn Tally.new(capacity: Size) -> Tally {
   var bucket_count = 1
   while bucket_count * bucket_size < capacity { bucket_count *= 2 }
-  Tally { buckets: List.filled(bucket_count, Bucket {}) }
+  Tally { buckets: List.filled(bucket_count, Bucket {}), losses: List.filled(bucket_count, 0) }
 }
 
 pub fn Tally.slot_count(self) -> Size { @buckets.size * bucket_size }
@@ -39,6 +40,7 @@ pub inline fn Tally.vote(edit self, hash: u64) -> Int? {
     bucket.counts[place] = 1
   } else {
     for place in 0..bucket_size { bucket.counts[place] -= 1 }
+    @losses[at] += 1
   }
 
   none
@@ -48,11 +50,9 @@ pub inline fn Tally.is_recurring(self, slot: Int) -> Bool {
   @buckets[slot / bucket_size].counts[slot % bucket_size] >= 2
 }
 
-// Returns the item's slot, if it's recurring.
-pub inline fn Tally.find(self, hash: u64) -> Int? {
-  at = @bucket_of(hash)
-  place = try @buckets[at].place_of(hash)
-  if @buckets[at].counts[place] >= 2 { at * bucket_size + place } else { none }
+// The item in this slot has had no more votes than this.
+pub fn Tally.most_votes(self, slot: Int) -> Int {
+  Int(@buckets[slot / bucket_size].counts[slot % bucket_size]) + @losses[slot / bucket_size]
 }
 
 inline fn Tally.bucket_of(self, hash: u64) -> Int { Int(u32.wrap(hash)) & (@buckets.size - 1) }

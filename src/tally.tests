@@ -1,5 +1,12 @@
 import ./hashing { mix }
 
+// Returns the item's slot, if it's recurring.
+fn Tally.find(self, hash: u64) -> Int? {
+  at = @bucket_of(hash)
+  slot = at * bucket_size + (try @buckets[at].place_of(hash))
+  if @is_recurring(slot) { slot } else { none }
+}
+
 type Item = Int where 0 <= it < 24
 
 test "in one bucket, a frequent item stays, and a recurring one was announced" (votes: List<Item>) {
@@ -12,7 +19,9 @@ test "in one bucket, a frequent item stays, and a recurring one was announced" (
   for item in 0..24 {
     count = votes.count(each => each == item)
     if tally.find(mix(u64(item))) is some(slot) {
-      expect count >= 2 and announced[slot] == item and tally.is_recurring(slot)
+      expect 2 <= count <= tally.most_votes(slot)
+        and announced[slot] == item
+        and tally.is_recurring(slot)
     } else {
       expect count < 2 + votes.size / 9
     }
