@@ -1,87 +1,75 @@
 // Makes the patch between two snapshots, and saves it.
-import ./assemble { Assembler, Sums, Totals }
+import ./assemble { Totals }
 import ./comparison { Comparison }
-import ./encode { Encoder }
-import ./ledger { Ledger }
-import ./pairing { Part }
-import ./rules { Rule, RuleBook }
-import ./sink { Sink }
-import ./sorting { Disorder, RisingKeys }
-import ./spans { Cutter }
-import ./sweep { sweep }
+import ./discover
+import ./forecast
+import ./ledger
+import ./rules { Rule }
+import ./sink
+import ./write { Plan, Written, write_patch }
 
-// Two or three attempts are usual. After this many, each also drops the worse half of the rules, so
-// that no input can make it read the snapshots once for every rule.
-const patient_attempts = 6
+// Two or three weighings are usual. After this many, each also drops the worse half of the rules,
+// so that no input can make it read the snapshots once for every rule.
+const patient_weighings = 6
 
-// Abandons a patch that has a rule which doesn't pay.
-type Retry { rules: List<Rule> }
+// Abandons a patch. `rules` are what `weighings` more trips to the ledger have left.
+type Retry { rules: List<Rule>, weighings: Int }
 
-// Saves a patch with those of the proposed rules that pay for themselves. They're weighed in the
-// same pass that writes them, so the verdict is about the very bytes that are saved.
-pub fn save_patch(comparison: Comparison, take proposed: List<Rule>, path: Path) -> Totals {
-  var rules = proposed, attempts = 0
+pub fn save_edits(comparison: Comparison, path: Path) -> Totals {
+  save_weighed(comparison, Plan { rules: [] }, path)
+}
+
+pub fn save_patch(comparison: Comparison, path: Path) -> Totals {
+  proposed = discover.propose_rules(comparison)
+  save_weighed(comparison, first_plan(proposed, forecast.likely_to_pay(comparison, proposed)), path)
+}
+
+// The first weighing nearly always drops some rules. So the patch is written with those that are
+// likely to be left, and the same pass shows whether they are.
+fn first_plan(proposed: [Rule], likely: [Rule]) -> Plan {
+  on_trial = if likely.size < proposed.size { proposed } else { [] }
+  Plan { rules: likely, on_trial, has_checked_keys: true }
+}
+
+// Saves a patch with those rules that pay for themselves. They're weighed in the same pass that
+// writes them, so the verdict is about the very bytes that are saved.
+fn save_weighed(comparison: Comparison, take first: Plan, path: Path) -> Totals {
+  var plan = first, weighings = 0
   loop {
-    return attempt(comparison, rules, path) catch Retry(retry) {
-      rules = retry.rules
-      attempts += 1
-      if attempts >= patient_attempts { rules.truncate(rules.size / 2) }
+    return attempt(comparison, plan, path) catch Retry(retry) {
+      plan = Plan { ..plan, rules: retry.rules, on_trial: [] }
+      weighings += retry.weighings
+      if weighings >= patient_weighings { plan.rules.truncate(plan.rules.size / 2) }
       continue
     }
   }
 }
 
-fn attempt(comparison: Comparison, rules: [Rule], path: Path) -> Totals {
-  tested claim if succeeds { ledger.rules_to_retry returned none }
+fn attempt(comparison: Comparison, plan: Plan, path: Path) -> Totals {
+  tested claim if succeeds { last ledger.rules_to_retry returned none }
 
   var totals = Totals {}
   sink.save(path, (take output) => {
-    (written, patch_totals) = write_patch(comparison, rules, output)
-    totals = patch_totals
-    if ledger.rules_to_retry(totals.rules) is some(fewer) { fail Retry { rules: fewer } }
-    written
+    (filled, written) = write_patch(comparison, plan, output)
+    comparison.require_unchanged()
+    judge(plan, written)
+    totals = written.totals
+    filled
   })
 
   totals
 }
 
-type Worker { part: Part = Part(), encoder: Encoder }
-type Writing { sink: Sink, assembler: Assembler, ledger: Ledger }
-
-// The patch is written in pieces of at least this size.
-const send_size = 1 << 16
-
-// Writes a patch with these rules, in one pass over both snapshots, and weighs them as it goes.
-pub fn write_patch(comparison: Comparison, rules: [Rule], take sink: Sink) -> (Sink, Totals) {
-  book = RuleBook(rules)
-  var cutter = Cutter(comparison)
-  var (writing, workers) = sweep(
-    comparison,
-    edit cutter,
-    () => Worker { encoder: Encoder(book) },
-    (edit worker, take span) => {
-      var sums = Sums {}, keys = RisingKeys(span)
-      while worker.part.read(comparison, edit span) {
-        keys.check(comparison, worker.part)
-        worker.encoder.add_part(worker.part, book)
-        sums.add(worker.part)
-      }
-
-      (worker.encoder.finish_span(), sums)
-    },
-    Writing { sink, assembler: Assembler(comparison.separator, rules), ledger: Ledger(rules) },
-    (edit writing, take result) => {
-      (piece, sums) = result
-      writing.ledger.add_charges(piece.charges, piece.paired)
-      writing.assembler.add(piece, sums)
-      if writing.assembler.pending_size() >= send_size { writing.assembler.send(edit writing.sink) }
-    },
-  ) catch Disorder(_) {
-    fail sorting.find_unsorted(comparison)
+// Fails unless the patch has the rules that the trial leaves, and they all pay.
+fn judge(plan: Plan, written: Written) {
+  has_trial = not plan.on_trial.is_empty()
+  if has_trial {
+    fewer = ledger.rules_to_retry(written.trial)
+      else fail Retry { rules: plan.on_trial, weighings: 0 }
+    if fewer != plan.rules { fail Retry { rules: fewer, weighings: 1 } }
   }
 
-  comparison.require_unchanged()
-  for worker in workers { writing.ledger.add_credits(worker.encoder.credits()) }
-  totals = Totals { ..writing.assembler.finish(edit writing.sink), rules: writing.ledger.entries }
-  (take writing.sink, totals)
+  if ledger.rules_to_retry(written.totals.rules) is some(fewer) {
+    fail Retry { rules: fewer, weighings: 1 + Int(has_trial) }
+  }
 }

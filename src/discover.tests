@@ -17,7 +17,7 @@ fn rules_between(old_text: Str, new_text: Str) -> List<Rule> {
   for sizes in test_sizes {
     comparison = comparison_of(old_text, new_text, sizes)
     expect propose_rules(comparison) == proposed
-    totals = diff.save_patch(comparison, proposed, "saved")
+    totals = diff.save_patch(comparison, "saved")
     expect io.read("saved") == expected.bytes
   }
 

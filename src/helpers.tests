@@ -4,7 +4,6 @@ import ./apply
 import ./assemble { Totals }
 import ./comparison { Comparison, Sizes }
 import ./conditions { Condition }
-import ./diff
 import ./input { Input }
 import ./keys { KeyOrder }
 import ./ledger
@@ -12,6 +11,7 @@ import ./plain
 import ./rules { Rule }
 import ./script { OldSnapshot }
 import ./sink
+import ./write { Plan, write_patch }
 
 pub fn input_of(name: Str, bytes: [u8]) -> Input {
   io.save("./{name}", bytes, durable: false)
@@ -43,10 +43,11 @@ pub fn encoded(old_text: [u8], new_text: [u8], rules: [Rule]) -> (List<u8>, Tota
   for sizes in test_sizes {
     comparison = comparison_of(old_text, new_text, sizes)
     sink.save("patch", (take output) => {
-      (written, patch_totals) = diff.write_patch(comparison, rules, output)
-      expect sizes == test_sizes[0] or patch_totals == totals
-      totals = patch_totals
-      written
+      (filled, written) = write_patch(comparison, Plan { rules, on_trial: rules }, output)
+      expect sizes == test_sizes[0] or written.totals == totals
+      expect written.trial == written.totals.rules
+      totals = written.totals
+      filled
     })
 
     expect io.read("patch") == expected.bytes

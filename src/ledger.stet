@@ -27,6 +27,10 @@ pub type Entry {
   pub readonly exceptions: Int = 0,  // How many it decided, and got wrong.
 }
 
+// Whether the rule is worth more than its exceptions, which a sample can show, though its own size
+// can't be weighed there.
+pub fn Entry.gains_on_earlier_rules(self) -> Bool { @beside_earlier.pays_for(0) }
+
 // What a rule does to one field of the record at `position`, which counts a span's paired records
 // from 1.
 pub data Effect { was_right: Bool, is_right: Bool, edit_size: Int, position: Int }

@@ -5,7 +5,6 @@ import system
 import ./apply
 import ./comparison { Comparison }
 import ./diff
-import ./discover
 import ./format
 import ./input { Input }
 import ./invent
@@ -58,9 +57,13 @@ fn run_diff(options: Diff) {
   }
 
   comparison = Comparison(old_path, new_path, if options.numeric { :numeric } else { :bytewise })
-  proposed = if options.no_rules { [] } else { discover.propose_rules(comparison) }
   column_names = comparison.column_names()
-  totals = diff.save_patch(comparison, proposed, patch_path)
+  totals = if options.no_rules {
+    diff.save_edits(comparison, patch_path)
+  } else {
+    diff.save_patch(comparison, patch_path)
+  }
+
   Console.print(summary.describe(totals, column_names))
 }
 

@@ -18,14 +18,16 @@ type Cut { at: Size, key: List<u8>? }
 pub type Cutter {
   rest: Span,
   pub readonly is_done: Bool = false,
+  stride: Int,
   pause_at: Size? = none,
   window: Block = Block(),
 }
 
-pub fn Cutter.new(comparison: Comparison) -> Cutter {
+// It hands out one span in every `stride`.
+pub fn Cutter.new(comparison: Comparison, stride: Int = 1) -> Cutter {
   before = Range { start: 0, stop: comparison.old_size() }
   after = Range { start: 0, stop: comparison.new_size() }
-  Cutter { rest: Span { before, after, floor: none, ceiling: none } }
+  Cutter { rest: Span { before, after, floor: none, ceiling: none }, stride }
 }
 
 // How many bytes of the two files have been handed out.
@@ -34,8 +36,14 @@ pub fn Cutter.progress(self) -> Size { @rest.before.start + @rest.after.start }
 // Makes `next` return none once this many more bytes have been handed out, until it's called again.
 pub fn Cutter.pause_after(edit self, size: Size) { @pause_at = @progress() + size }
 
-// Neither side of a span is more than a line longer than twice the comparison's `span_size`.
 pub fn Cutter.next(edit self, comparison: Comparison) -> Span? {
+  span = @cut(comparison)
+  for _ in 1..@stride { _ = @cut(comparison) }
+  span
+}
+
+// Neither side of a span is more than a line longer than twice the comparison's size for one.
+fn Cutter.cut(edit self, comparison: Comparison) -> Span? {
   if @is_done or (@pause_at is some(limit) and @progress() >= limit) { return none }
   (before, after, size) = (@rest.before, @rest.after, comparison.sizes.span)
   var cut = @line_from(comparison, comparison.old_file, before.start + size, before.stop)

@@ -1,0 +1,40 @@
+import io
+import system { FakeDisk }
+import ./comparison { Sizes }
+import ./helpers { comparison_of, set_rule }
+import ./plain
+
+with Fs, Disk, FileInfo, FileControl = FakeDisk.new()
+
+fn register(ward: fn(Int) -> Text) -> Text {
+  "id,zone,ward\n" + List.filled_by(200, i => "{100 + i},zone {i % 4},{ward(i)}\n").join("")
+}
+
+const old_text = register(i => if i % 2 == 0 { "Harbour" } else { "Uplands" })
+const new_text = register(i => if i % 2 == 0 { "Quayside" } else { "Uplands" })
+
+// The first pays until it's weighed beside the second. The third adds nothing, and the last is
+// wrong.
+const sample_rules = [
+  set_rule(1, "zone 0", 2, "Quayside"),
+  set_rule(2, "Harbour", 2, "Quayside"),
+  set_rule(1, "zone 2", 2, "Quayside"),
+  set_rule(1, "zone 1", 2, "Quayside"),
+]
+
+fn some_of(list: [Rule]) -> List<Rule> { list.filter(_ => each(false, true)) }
+
+test "whatever is forecast, the patch is the one that weighing in turn would give" {
+  proposed = some_of(sample_rules)
+  _ = save_weighed(
+    comparison_of(old_text, new_text, Sizes {}),
+    first_plan(proposed, some_of(proposed)),
+    "saved",
+  )
+  expect io.read("saved") == plain.settle(old_text, new_text, proposed).bytes
+}
+
+test "a sample foresees which rules add nothing to the earlier ones" {
+  comparison = comparison_of(old_text, new_text, Sizes { span: 100 })
+  expect forecast.likely_to_pay(comparison, sample_rules) == sample_rules[..2]
+}
