@@ -1,7 +1,7 @@
 // Makes the patch between two snapshots, and saves it.
-import ./assemble { Totals }
+import ./assemble { Assembler, Totals }
 import ./comparison { Comparison }
-import ./discover
+import ./discover { Proposal }
 import ./forecast
 import ./ledger
 import ./rules { Rule }
@@ -20,8 +20,21 @@ pub fn save_edits(comparison: Comparison, path: Path) -> Totals {
 }
 
 pub fn save_patch(comparison: Comparison, path: Path) -> Totals {
-  proposed = discover.propose_rules(comparison)
-  save_weighed(comparison, first_plan(proposed, forecast.likely_to_pay(comparison, proposed)), path)
+  Proposal { rules, patch } = take discover.propose_rules(comparison)
+  if take patch is some(assembler) { return save_ready(comparison, assembler, path) }
+  save_weighed(comparison, first_plan(rules, forecast.likely_to_pay(comparison, rules)), path)
+}
+
+// Saves a patch that has no rules, and so nothing to weigh.
+fn save_ready(comparison: Comparison, take assembler: Assembler, path: Path) -> Totals {
+  comparison.require_unchanged()
+  var totals = Totals {}, patch = assembler
+  sink.save(path, (take output) => {
+    totals = patch.finish(edit output)
+    output
+  })
+
+  totals
 }
 
 // The first weighing nearly always drops some rules. So the patch is written with those that are

@@ -1,11 +1,13 @@
 // Proposes rules, in two passes over the snapshots. Nothing here has to be right for a patch to be
 // exact or for its rules to pay, since the encoder checks whatever it's given.
+import ./assemble { Assembler }
 import ./ballots { Ballots, Canvasser }
 import ./census { Census, Counter, Support }
 import ./comparison { Comparison }
 import ./format { step_size }
 import ./pairing { Part }
 import ./rules { Rule }
+import ./shortcut { Scribe, Shortcut }
 import ./sorting { Disorder, RisingKeys }
 import ./spans { Cutter }
 import ./survey { Survey }
@@ -17,40 +19,53 @@ const max_candidates = 1 << 16
 // An exception that keeps a field has a tag and an empty delta, after its step.
 const kept_field_size = 2
 
-// Returns the rules that seem worth sending, with the best first.
-pub fn propose_rules(comparison: Comparison) -> List<Rule> {
-  rank(comparison, find_candidates(comparison))
+// `rules` are those that seem worth sending, with the best first. If there are none, `patch` may
+// have all the steps of the patch.
+pub data Proposal { rules: List<Rule>, patch: Assembler? }
+
+// Fails if the keys don't rise.
+pub fn propose_rules(comparison: Comparison) -> Proposal {
+  (candidates, shortcut) = find_candidates(comparison)
+  rules = rank(comparison, candidates)
+  Proposal { patch: if rules.is_empty() { take shortcut.patch } else { none }, rules }
 }
 
 // The edits that `rule` explains take no more than `most_saved` bytes.
 type Candidate { rule: Rule, most_saved: Int, support: Support = Support {} }
 
-fn find_candidates(comparison: Comparison) -> List<Candidate> {
+type Surveyor { part: Part = Part(), canvasser: Canvasser = Canvasser(), scribe: Scribe = Scribe() }
+
+fn find_candidates(comparison: Comparison) -> (List<Candidate>, Shortcut) {
   var cutter = Cutter(comparison)
-  (survey, workers) = sweep(
+  ((survey, shortcut), workers) = sweep(
     comparison,
     edit cutter,
-    () => (Part(), Canvasser()),
+    () => Surveyor {},
     (edit worker, take span) => {
       var ballots = Ballots {}, keys = RisingKeys(span)
-      while worker.0.read(comparison, edit span) {
-        keys.check(comparison, worker.0)
-        worker.1.add_part(worker.0, edit ballots)
+      while worker.part.read(comparison, edit span) {
+        keys.check(comparison, worker.part)
+        worker.canvasser.add_part(worker.part, edit ballots)
+        worker.scribe.add_part(worker.part)
       }
 
-      ballots
+      (ballots, worker.scribe.finish_span())
     },
-    Survey(min(comparison.new_size(), max_candidates)),
-    (edit survey, take ballots) => survey.add(comparison, ballots),
+    (Survey(min(comparison.new_size(), max_candidates)), Shortcut(comparison.separator)),
+    (edit total, take share) => {
+      total.0.add(comparison, share.0)
+      total.1.add(share.1)
+    },
   ) catch Disorder(_) {
     fail sorting.find_unsorted(comparison)
   }
 
-  survey.finish(comparison).map(finding => {
-    largest_edit =
-      workers.map(((_, canvasser)) => canvasser.largest_edit(finding.rule.column)).max() else 0
-    Candidate { rule: finding.rule, most_saved: finding.most_fields * largest_edit }
+  candidates = survey.finish(comparison).map(finding => {
+    largest_edits = workers.map(worker => worker.canvasser.largest_edit(finding.rule.column))
+    Candidate { rule: finding.rule, most_saved: finding.most_fields * (largest_edits.max() else 0) }
   })
+
+  (candidates, shortcut)
 }
 
 // Estimates what each candidate would save by itself, and returns those that would save anything.

@@ -16,7 +16,7 @@ fn rules_between(old_text: Str, new_text: Str) -> List<Rule> {
   var totals = Totals {}
   for sizes in test_sizes {
     comparison = comparison_of(old_text, new_text, sizes)
-    expect propose_rules(comparison) == proposed
+    expect propose_rules(comparison).rules == proposed
     totals = diff.save_patch(comparison, "saved")
     expect io.read("saved") == expected.bytes
   }
@@ -122,4 +122,18 @@ test "changes that become well known are sampled as in the plain version" {
   }
 
   expect not rules_between(old_text, new_text).is_empty()
+}
+
+test "the first pass makes a quiet day's patch, but gives up on a busy one" {
+  set_time_limit(120s)
+  (count, is_quiet) = each((50, true), (5000, false))
+  var old_text = "id,a\n", new_text = "id,a\n"
+  for i in 0..count {
+    old_text.add("{10_000 + i},a{i}\n")
+    new_text.add("{10_000 + i},{7 * i}b\n")
+  }
+
+  proposal = propose_rules(comparison_of(old_text, new_text, test_sizes[2]))
+  expect proposal.rules.is_empty() and (proposal.patch is not none) == is_quiet
+  expect rules_between(old_text, new_text).is_empty()
 }

@@ -1,0 +1,55 @@
+// On a quiet day no rule is proposed, and the patch is small. So the first pass makes a patch with
+// no rules on the side, for as long as that looks likely, to save reading the snapshots again.
+import ./assemble { Assembler, Sums }
+import ./encode { Encoder, Piece }
+import ./pairing { Part }
+import ./records { Separator }
+import ./rules { RuleBook }
+
+// This bounds the memory.
+const max_patch_size = 4 << 20
+
+// A core gives up once it has seen more changed fields than this, beyond one for every 16 records.
+const patience = 4096
+
+// One core's state. `allowance` is how many more changed fields it will put up with, times 16.
+pub type Scribe {
+  book: RuleBook,
+  encoder: Encoder,
+  sums: Sums = Sums {},
+  allowance: Int = 16 * patience,
+}
+
+pub fn Scribe.new() -> Scribe {
+  book = RuleBook([])
+  Scribe { encoder: Encoder(book), book }
+}
+
+pub fn Scribe.add_part(edit self, part: Part) {
+  if @allowance < 0 { return }
+  @allowance += part.before.line_count - 16 * part.differences.size
+  @encoder.add_part(part, @book)
+  @sums.add(part)
+}
+
+// Returns none if it has given up.
+pub fn Scribe.finish_span(edit self) -> (Piece, Sums)? {
+  if @allowance < 0 { return none }
+  (@encoder.finish_span(), replace(edit @sums, Sums {}))
+}
+
+// `patch` is none once it has been given up.
+pub data Shortcut { patch: Assembler? }
+
+pub fn Shortcut.new(separator: Separator) -> Shortcut {
+  Shortcut { patch: Assembler(separator, []) }
+}
+
+pub fn Shortcut.add(edit self, share: (Piece, Sums)?) {
+  if edit @patch is some(patch) and share is some((piece, sums)) {
+    patch.add(piece, sums)
+    if patch.pending_size() <= max_patch_size { return }
+  }
+
+  @patch = none
+}
