@@ -132,13 +132,76 @@ simd fn Part.pair(edit self, separator: Separator, order: KeyOrder) -> (Size, Si
     is_header = @old_offset == 0 and place.line == 0
     if (column > 0 or is_header) and @before.text[old_stop] == @after.text[stop] {
       @differences.push(Difference { line: place.line, column, old_start, old_stop, start, stop })
-      (old_at, new_at) = (old_stop, stop)
+      is_same_size = stop - start == old_stop - old_start
+      passed = if is_same_size { @pair_in_step(old_stop, stop, separator) } else { 0 }
+      (old_at, new_at) = (old_stop + passed, stop + passed)
     } else {
       (line, next_start) = @separate(place.line, start, separator, order)
       if line == @before.line_count or next_start == @after.size { return (line, next_start) }
       (old_at, new_at) = (@before.lines[line].start, next_start)
     }
   }
+}
+
+// Where one field has changed but kept its size, others often follow. Taken one by one, each would
+// wait for the last. So this finds many at once, for as long as the texts stay in step, and returns
+// how many bytes it has dealt with.
+simd fn Part.pair_in_step(edit self, old_at: Size, new_at: Size, separator: Separator) -> Size {
+  var starts = [u16(0); 128]
+  size = min(min(@before.size - old_at, @after.size - new_at), 4096)
+  (count, checked) =
+    find_runs(@before.text[old_at..], @after.text[new_at..], size, separator.byte, edit starts)
+  var last_field = -1
+  for offset in starts[..count] {
+    place = @before.locate(old_at + offset)
+    if place.field == last_field { continue }
+    last_field = place.field
+    column = place.field - @before.lines[place.line].first_field
+    old_stop = @before.ends[place.field]
+
+    // A field's ending may have two bytes, and both have to be known to match.
+    if column == 0 or old_stop + 1 >= old_at + checked { return offset }
+    old_start = @before.ends[place.field - 1] + 1
+    (start, stop) = (old_start - old_at + new_at, old_stop - old_at + new_at)
+    @differences.push(Difference { line: place.line, column, old_start, old_stop, start, stop })
+  }
+
+  checked
+}
+
+// Lists where each run of differing bytes starts, until a byte differs that might end a field or
+// quote one. Returns how many it listed, and how far it went.
+simd fn find_runs(
+  first: [u8],
+  second: [u8],
+  size: Size,
+  separator: u8,
+  edit starts: [u16; 128],
+) -> (Size, Size) {
+  require size <= 4096
+
+  var count: Size = 0, at: Size = 0
+  while at + 64 <= size and count < 128 - 32 {
+    var left = [u8(0); 64], right = [u8(0); 64]
+    for k in 0..64 { (left[k], right[k]) = (first[at + k], second[at + k]) }
+    differing = masks.bitmask_x64(k => left[k] != right[k])
+    special = masks.bitmask_x64(
+      k => (min(left[k], right[k]) <= '"') | (left[k] == separator) | (right[k] == separator)
+    )
+    unsafe = differing & special
+    var runs = differing & ~(differing <<% 1) & ~unsafe & (unsafe -% 1)
+    loop {
+      starts[count] = u16(at + masks.first_set_bit(runs))
+      count += Int(runs != 0)
+      runs = masks.clear_first_set_bit(runs)
+      if runs == 0 { break }
+    }
+
+    if unsafe != 0 { return (count, at + masks.first_set_bit(unsafe)) }
+    at += 64
+  }
+
+  (count, at)
 }
 
 // Deals with two records whose keys or shapes differ. Returns where to go on, as `pair` does.

@@ -91,6 +91,32 @@ test "records are paired as in the plain version, however they're cut" (
   expect_plain_pairings(old_text, new_text)
 }
 
+table Byte | text: Str {
+  a        | "a"
+  b        | "b"
+  space    | " "
+  comma    | ","
+  quote    | "\""
+  cr       | "\r"
+  lf       | "\n"
+}
+
+test "texts that stay in step for long are paired as in the plain version" (
+  edits: List<(u16, Byte)>,
+  has_crlf: Bool,
+) {
+  ending = if has_crlf { "\r\n" } else { "\n" }
+  old_text = "id\n" + List.filled_by(60, i => "{10 + i},aaa,a,\"a,a\",aaaaa{ending}").join("")
+  var bytes = copy old_text.replace("aaa,a,", "bab,b,").bytes
+  for (at, byte) in edits.first_items(8) { bytes[Int(at) % bytes.size] = byte.text[0] }
+  keys = plain.split(bytes)[1..].map(line => line.fields[0])
+  if every i in 1..keys.size { keys[i - 1].less(keys[i]) } {
+    expect_plain_pairings(old_text, bytes.utf8_lossy())
+  } else {
+    expect pairings(comparison_of(old_text, bytes, Sizes {})) fails Disorder {}
+  }
+}
+
 const odd_texts: List<Text> = [
   "", "\n", "id", "z,a\n", "z\n\n", "id,a\nb", "id,a\nb,", "id,a\nb,\r", "id,a\r\nb,\r\n",
   "b,a\nb,\rx\n", "id,a\nb,x\0", "id,a\nb,x", "id\n\"b,\"\"\",1\nb\n", "id\n\"b,c\",1\nb\r\nbb\n",

@@ -47,6 +47,10 @@ pub fn Survey.add(edit self, comparison: Comparison, box: Ballots) {
 
 // Pairs each condition with each of `changes[first..last]`.
 simd fn Survey.vote(edit self, ballot: Ballot, conditions: [u64], first: Int, last: Int) {
+  for condition in conditions {
+    for change in first..last { @tally.prepare(mix(condition ^ ballot.changes[change])) }
+  }
+
   for position, condition in conditions {
     for change in first..last {
       slot = @tally.vote(mix(condition ^ ballot.changes[change])) else continue

@@ -29,22 +29,27 @@ pub fn Tally.slot_count(self) -> Size { @buckets.size * bucket_size }
 pub inline fn Tally.vote(edit self, hash: u64) -> Int? {
   at = @bucket_of(hash)
   edit bucket = @buckets[at]
-  if bucket.place_of(hash) is some(place) {
-    // A count that has reached its limit is still the largest that it could be.
-    bucket.counts[place] = bucket.counts[place].saturating_add(1)
-    return if bucket.counts[place] == 2 { at * bucket_size + place } else { none }
-  }
+  tag = tag_of(hash)
 
-  if first_place(place => bucket.counts[place] == 0) is some(place) {
-    bucket.tags[place] = tag_of(hash)
-    bucket.counts[place] = 1
-  } else {
+  // It's hard to predict whether an item is there already, so both cases take the same steps.
+  same = places_where(place => bucket.tags[place] == tag)
+  free = places_where(place => bucket.counts[place] == 0)
+  chosen = masks.first_set_bit(if same != 0 { same } else { free })
+  if chosen >= bucket_size {
     for place in 0..bucket_size { bucket.counts[place] -= 1 }
     @losses[at] += 1
+    return none
   }
 
+  // A count that has reached its limit is still the largest that it could be.
+  count = bucket.counts[chosen].saturating_add(1)
+  (bucket.tags[chosen], bucket.counts[chosen]) = (tag, count)
+  if count == 2 { return at * bucket_size + chosen }
   none
 }
+
+// Starts to fetch what a vote will need.
+pub inline fn Tally.prepare(self, hash: u64) { @buckets.prefetch(@bucket_of(hash)) }
 
 pub inline fn Tally.is_recurring(self, slot: Int) -> Bool {
   @buckets[slot / bucket_size].counts[slot % bucket_size] >= 2
@@ -58,16 +63,12 @@ pub fn Tally.most_votes(self, slot: Int) -> Int {
 inline fn Tally.bucket_of(self, hash: u64) -> Int { Int(u32.wrap(hash)) & (@buckets.size - 1) }
 inline fn tag_of(hash: u64) -> u32 { u32(hash >> 32) }
 
-inline fn Bucket.place_of(self, hash: u64) -> Int? {
-  first_place(place => @tags[place] == tag_of(hash))
-}
-
-// Tests every place, since a branch for each would be hard to predict.
-inline fn first_place(test: fn(Int) -> Bool) -> Int? {
+// Returns a bit for each place that passes.
+inline fn places_where(test: fn(Int) -> Bool) -> u32 {
   var found = u32(0)
   for place in 0..bucket_size {
     found |= if test(place) { u32(1) << place } else { 0 }
   }
 
-  if found == 0 { none } else { masks.first_set_bit(found) }
+  found
 }

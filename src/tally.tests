@@ -3,7 +3,7 @@ import ./hashing { mix }
 // Returns the item's slot, if it's recurring.
 fn Tally.find(self, hash: u64) -> Int? {
   at = @bucket_of(hash)
-  slot = at * bucket_size + (try @buckets[at].place_of(hash))
+  slot = at * bucket_size + (try @buckets[at].tags.find(tag_of(hash)))
   if @is_recurring(slot) { slot } else { none }
 }
 
