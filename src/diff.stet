@@ -2,11 +2,12 @@
 import ./assemble { Assembler, Totals }
 import ./comparison { Comparison }
 import ./discover { Proposal }
+import ./encode { Docket }
 import ./forecast
 import ./ledger
 import ./rules { Rule }
 import ./sink
-import ./write { Plan, Written, write_patch }
+import ./write { Written, write_patch }
 
 // Two or three weighings are usual. After this many, each also drops the worse half of the rules,
 // so that no input can make it read the snapshots once for every rule.
@@ -16,13 +17,18 @@ const patient_weighings = 6
 type Retry { rules: List<Rule>, weighings: Int }
 
 pub fn save_edits(comparison: Comparison, path: Path) -> Totals {
-  save_weighed(comparison, Plan { rules: [] }, path)
+  attempt(comparison, Docket.sending_all([]), true, path) catch Retry(_) {
+    panic("no rule can fail to pay")
+  }
 }
 
 pub fn save_patch(comparison: Comparison, path: Path) -> Totals {
   Proposal { rules, patch } = take discover.propose_rules(comparison)
   if take patch is some(assembler) { return save_ready(comparison, assembler, path) }
-  save_weighed(comparison, first_plan(rules, forecast.likely_to_pay(comparison, rules)), path)
+
+  // The first weighing nearly always drops some rules. So the patch is written with those that are
+  // likely to be left, and the same pass shows whether they are.
+  save_weighed(comparison, Docket(rules, forecast.likely_to_pay(comparison, rules)), path)
 }
 
 // Saves a patch that has no rules, and so nothing to weigh.
@@ -37,35 +43,28 @@ fn save_ready(comparison: Comparison, take assembler: Assembler, path: Path) -> 
   totals
 }
 
-// The first weighing nearly always drops some rules. So the patch is written with those that are
-// likely to be left, and the same pass shows whether they are.
-fn first_plan(proposed: [Rule], likely: [Rule]) -> Plan {
-  on_trial = if likely.size < proposed.size { proposed } else { [] }
-  Plan { rules: likely, on_trial, has_checked_keys: true }
-}
-
 // Saves a patch with those rules that pay for themselves. They're weighed in the same pass that
 // writes them, so the verdict is about the very bytes that are saved.
-fn save_weighed(comparison: Comparison, take first: Plan, path: Path) -> Totals {
-  var plan = first, weighings = 0
+fn save_weighed(comparison: Comparison, take first: Docket, path: Path) -> Totals {
+  var docket = first, weighings = 0
   loop {
-    return attempt(comparison, plan, path) catch Retry(retry) {
-      plan = Plan { ..plan, rules: retry.rules, on_trial: [] }
+    return attempt(comparison, docket, false, path) catch Retry(retry) {
       weighings += retry.weighings
-      if weighings >= patient_weighings { plan.rules.truncate(plan.rules.size / 2) }
+      count = if weighings >= patient_weighings { retry.rules.size / 2 } else { retry.rules.size }
+      docket = Docket.sending_all(retry.rules[..count])
       continue
     }
   }
 }
 
-fn attempt(comparison: Comparison, plan: Plan, path: Path) -> Totals {
+fn attempt(comparison: Comparison, docket: Docket, checks_keys: Bool, path: Path) -> Totals {
   tested claim if succeeds { last ledger.rules_to_retry returned none }
 
   var totals = Totals {}
   sink.save(path, (take output) => {
-    (filled, written) = write_patch(comparison, plan, output)
+    (filled, written) = write_patch(comparison, docket, checks_keys, output)
     comparison.require_unchanged()
-    judge(plan, written)
+    judge(docket, written)
     totals = written.totals
     filled
   })
@@ -74,15 +73,14 @@ fn attempt(comparison: Comparison, plan: Plan, path: Path) -> Totals {
 }
 
 // Fails unless the patch has the rules that the trial leaves, and they all pay.
-fn judge(plan: Plan, written: Written) {
-  has_trial = not plan.on_trial.is_empty()
-  if has_trial {
-    fewer = ledger.rules_to_retry(written.trial)
-      else fail Retry { rules: plan.on_trial, weighings: 0 }
-    if fewer != plan.rules { fail Retry { rules: fewer, weighings: 1 } }
+fn judge(docket: Docket, written: Written) {
+  if written.trial is some(entries) {
+    rules = docket.book.rules
+    fewer = ledger.rules_to_retry(entries) else fail Retry { rules, weighings: 0 }
+    if fewer != docket.select(rules) { fail Retry { rules: fewer, weighings: 1 } }
   }
 
   if ledger.rules_to_retry(written.totals.rules) is some(fewer) {
-    fail Retry { rules: fewer, weighings: 1 + Int(has_trial) }
+    fail Retry { rules: fewer, weighings: 1 + Int(docket.has_trial) }
   }
 }

@@ -22,19 +22,14 @@ const sample_rules = [
   set_rule(1, "zone 1", 2, "Quayside"),
 ]
 
-fn some_of(list: [Rule]) -> List<Rule> { list.filter(_ => each(false, true)) }
-
 test "whatever is forecast, the patch is the one that weighing in turn would give" {
-  proposed = some_of(sample_rules)
-  _ = save_weighed(
-    comparison_of(old_text, new_text, Sizes {}),
-    first_plan(proposed, some_of(proposed)),
-    "saved",
-  )
+  proposed = sample_rules.filter(_ => each(false, true))
+  docket = Docket(proposed, proposed.map(_ => each(false, true)))
+  _ = save_weighed(comparison_of(old_text, new_text, Sizes {}), docket, "saved")
   expect io.read("saved") == plain.settle(old_text, new_text, proposed).bytes
 }
 
 test "a sample foresees which rules add nothing to the earlier ones" {
   comparison = comparison_of(old_text, new_text, Sizes { span: 100 })
-  expect forecast.likely_to_pay(comparison, sample_rules) == sample_rules[..2]
+  expect forecast.likely_to_pay(comparison, sample_rules) == [true, true, false, false]
 }

@@ -3,9 +3,9 @@ import hint
 import masks { Lane64 }
 import ./explain { Explainer }
 import ./format { FieldEdits, Step, StepKind, edit_size }
-import ./ledger { Charge, Credit, Effect, Journal }
+import ./ledger { Charge, Effect, Journal }
 import ./pairing { Difference, Part, Unpaired }
-import ./rules { Match, Matcher, RuleBook, split_column }
+import ./rules { Match, Matcher, Rule, RuleBook, split_column }
 
 // An arrival is coded from the one before, which may be in another span. So it's left as its line,
 // which stops at `line_end` in the piece's `arrived`, and belongs at `at` in its `bytes`.
@@ -23,6 +23,7 @@ pub data Piece {
   edits: Int = 0,
   removals: Int = 0,
   charges: List<Charge> = [],
+  trial_charges: List<Charge> = [],
 }
 
 fn Piece.put_step(edit self, kind: StepKind) {
@@ -36,29 +37,54 @@ inline fn Piece.pass_on(edit self, count: Int) {
   @paired += count
 }
 
-// One core's state, for one book of rules.
+// The rules to weigh. The patch has those that `is_sent`, and if that isn't all of them, then all
+// are also weighed on trial, as if for another patch.
+pub type Docket {
+  pub readonly book: RuleBook,
+  pub readonly is_sent: List<Bool>,
+  pub readonly has_trial: Bool,
+} where is_sent.size == book.rules.size
+
+pub fn Docket.new(rules: [Rule], is_sent: [Bool]) -> Docket {
+  Docket { book: RuleBook(rules), is_sent, has_trial: is_sent.has(false) }
+}
+
+pub fn Docket.sending_all(rules: [Rule]) -> Docket { Docket(rules, List.filled(rules.size, true)) }
+
+// Keeps the items of the rules that are sent.
+pub fn Docket.select<T: Copy>(self, items: [T]) -> List<T> {
+  var sent = List<T>()
+  for rule, item in items {
+    if @is_sent[rule] { sent.push(item) }
+  }
+
+  sent
+}
+
+// One core's state, for one docket.
 pub type Encoder {
   matcher: Matcher = Matcher(),
   explainer: Explainer = Explainer(),
   predicted: List<u8> = [],
   edits: FieldEdits = FieldEdits(),
-  journal: Journal,
+  pub readonly journal: Journal,
+  pub readonly trial: Journal,
   piece: Piece = Piece {},
 }
 
-pub fn Encoder.new(book: RuleBook) -> Encoder { Encoder { journal: Journal(book.rules.size) } }
-
-// Returns what each rule has earned, in all of this encoder's spans.
-pub fn Encoder.credits(self) -> [Credit] { @journal.credits }
+pub fn Encoder.new(docket: Docket) -> Encoder {
+  Encoder { journal: Journal(docket.is_sent.size), trial: Journal(docket.is_sent.size) }
+}
 
 pub fn Encoder.finish_span(edit self) -> Piece {
   @piece.charges = @journal.take_charges()
+  @piece.trial_charges = @trial.take_charges()
   replace(edit @piece, Piece {})
 }
 
-pub simd fn Encoder.add_part(edit self, part: Part, book: RuleBook) {
+pub simd fn Encoder.add_part(edit self, part: Part, docket: Docket) {
   part.each_group(group => {
-    met = @matcher.test_group(book, part.before, group.first) & group.paired
+    met = @matcher.test_group(docket.book, part.before, group.first) & group.paired
     var busy = met, differences = group.differences, unpaired = group.unpaired, next_lane = 0
     for each in differences { busy |= u64(1) << (each.line - group.first) }
     for each in unpaired { busy |= u64(1) << (each.line() - group.first) }
@@ -75,10 +101,12 @@ pub simd fn Encoder.add_part(edit self, part: Part, book: RuleBook) {
 
       if (group.paired >> lane) & 1 == 0 { continue }
       count = differences.find_where(each => each.line != line) else differences.size
-      if count == 1 and @follows_rules(part, book, lane, differences[0]) {
+      if count == 1
+          and (met >> lane) & 1 == 1
+          and @follows_rules(part, docket, lane, differences[0]) {
         @piece.pass_on(1)
       } else {
-        @put_pair(part, book, group.first, lane, differences[..count])
+        @put_pair(part, docket, group.first, lane, differences[..count])
       }
 
       differences = differences[count..]
@@ -102,42 +130,55 @@ fn Encoder.put_unpaired(edit self, part: Part, unpaired: Unpaired) {
   }
 }
 
+// The first and the last of some rules, if `last` isn't -1.
+type Extent { first: Int = Int.max_value(), last: Int = -1 }
+
+inline fn Extent.add_if(edit self, is_wanted: Bool, rule: Int) {
+  @first = min(@first, if is_wanted { rule } else { Int.max_value() })
+  @last = max(@last, if is_wanted { rule } else { -1 })
+}
+
 // Deals with the usual record of a mass change: one field differs, and every rule that the record
 // meets makes just that change. Returns false, and does nothing, for any other.
 inline fn Encoder.follows_rules(
   edit self,
   part: Part,
-  book: RuleBook,
+  docket: Docket,
   lane: Lane64,
   difference: Difference,
 ) -> Bool {
-  if book.rules.is_empty() { return false }
+  book = docket.book
   explanation =
     @explainer.explain(part, difference, (column, change) => book.changes.label_of(column, change))
-  var first = book.rules.size, last = -1, all_agree = true
+  var all = Extent {}, sent = Extent {}, all_agree = true
   @matcher.each_match(book, lane, each => {
     all_agree &= explanation.has(each.label)
-    (first, last) = (min(first, each.rule), max(last, each.rule))
+    all.add_if(true, each.rule)
+    sent.add_if(docket.is_sent[each.rule], each.rule)
   })
 
-  if not all_agree or last < 0 { return false }
-  @journal.post_agreement(first, last, explanation.edit_size)
+  if not all_agree or sent.last < 0 { return false }
+  @journal.post_agreement(sent.first, sent.last, explanation.edit_size)
+  if docket.has_trial {
+    @trial.post_agreement(all.first, all.last, explanation.edit_size)
+  }
+
   true
 }
 
 fn Encoder.put_pair(
   edit self,
   part: Part,
-  book: RuleBook,
+  docket: Docket,
   first: Size,
   lane: Lane64,
   differences: [Difference],
 ) {
   hint.no_inline()
   @piece.paired += 1
-  @matcher.select(book, lane)
+  @matcher.select(docket.book, lane)
   record = part.before.record(first + lane)
-  var matches = @matcher.matches(book), later = differences
+  var matches = @matcher.matches(docket.book), later = differences
   loop {
     column = min(
       matches.first()?.column else record.field_count(),
@@ -152,17 +193,14 @@ fn Encoder.put_pair(
       (new_value, later) = (part.new_value(difference), later[1..])
     }
 
-    is_right = not field_matches.is_empty()
-      and try_rules(
-        book,
-        field_matches,
-        old_value,
-        new_value,
-        @piece.paired,
-        edit @predicted,
-        edit @journal,
-      )
-    if not is_right { @edits.add(column, old_value, new_value) }
+    field = Field { column, old_value, new_value, position: @piece.paired }
+    if docket.has_trial {
+      _ = try_rules(docket, field_matches, true, field, edit @predicted, edit @trial)
+    }
+
+    if not try_rules(docket, field_matches, false, field, edit @predicted, edit @journal) {
+      @edits.add(column, old_value, new_value)
+    }
   }
 
   if @edits.is_empty() {
@@ -175,30 +213,28 @@ fn Encoder.put_pair(
   @piece.edits += 1
 }
 
-// Returns whether these rules, which are all for one field, leave it with its new value.
+// `position` counts the span's paired records.
+type Field { column: Int, old_value: [u8], new_value: [u8], position: Int }
+
+// Returns whether these rules, which are all for the field, leave it with its new value.
 fn try_rules(
-  book: RuleBook,
+  docket: Docket,
   matches: [Match],
-  old_value: [u8],
-  new_value: [u8],
-  position: Int,
+  is_trial: Bool,
+  field: Field,
   edit predicted: List<u8>,
   edit journal: Journal,
 ) -> Bool {
-  size = edit_size(matches[0].column, old_value, new_value)
-  var is_right = old_value == new_value, decision: (Int, Effect)? = none
+  var is_right = field.old_value == field.new_value, decision: (Int, Effect)? = none
+  if matches.is_empty() { return is_right }
+  size = edit_size(field.column, field.old_value, field.new_value)
   for each in matches {
+    if not is_trial and not docket.is_sent[each.rule] { continue }
     predicted.clear()
-    if not book.rules[each.rule].change.rewrite(old_value, edit predicted) { continue }
-    effect = Effect {
-      was_right: is_right,
-      is_right: predicted == new_value,
-      edit_size: size,
-      position,
-    }
-
+    if not docket.book.rules[each.rule].change.rewrite(field.old_value, edit predicted) { continue }
+    was_right = replace(edit is_right, predicted == field.new_value)
+    effect = Effect { was_right, is_right, edit_size: size, position: field.position }
     journal.post_fit(each.rule, effect)
-    is_right = effect.is_right
     decision = (each.rule, effect)
   }
 

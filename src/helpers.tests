@@ -4,6 +4,7 @@ import ./apply
 import ./assemble { Totals }
 import ./comparison { Comparison, Sizes }
 import ./conditions { Condition }
+import ./encode { Docket }
 import ./input { Input }
 import ./keys { KeyOrder }
 import ./ledger
@@ -11,7 +12,7 @@ import ./plain
 import ./rules { Rule }
 import ./script { OldSnapshot }
 import ./sink
-import ./write { Plan, write_patch }
+import ./write { Written, write_patch }
 
 pub fn input_of(name: Str, bytes: [u8]) -> Input {
   io.save("./{name}", bytes, durable: false)
@@ -41,22 +42,40 @@ pub fn encoded(old_text: [u8], new_text: [u8], rules: [Rule]) -> (List<u8>, Tota
   expected = plain.encode(old_text, new_text, rules)
   var totals = Totals {}
   for sizes in test_sizes {
-    comparison = comparison_of(old_text, new_text, sizes)
-    sink.save("patch", (take output) => {
-      (filled, written) = write_patch(comparison, Plan { rules, on_trial: rules }, output)
-      expect sizes == test_sizes[0] or written.totals == totals
-      expect written.trial == written.totals.rules
-      totals = written.totals
-      filled
-    })
-
+    written = write_file(comparison_of(old_text, new_text, sizes), Docket.sending_all(rules))
     expect io.read("patch") == expected.bytes
+    expect sizes == test_sizes[0] or written.totals == totals
+    totals = written.totals
+  }
+
+  // A trial gives the entries that a patch would, and leaves the patch that's sent as it would be.
+  if rules.size > 1 {
+    docket = Docket(rules, List.filled_by(rules.size, rule => rule % 2 == 1))
+    written = write_file(comparison_of(old_text, new_text, test_sizes[1]), docket)
+    expect written.trial == totals.rules
+    expect io.read("patch") == plain.encode(old_text, new_text, docket.select(rules)).bytes
+    expect written.totals
+      == write_file(
+        comparison_of(old_text, new_text, Sizes {}),
+        Docket.sending_all(docket.select(rules)),
+      ).totals
   }
 
   expect totals.patch_size == expected.bytes.size
   expect totals.rules.map(entry => (entry.followed, entry.exceptions)) == expected.decided
   expect (ledger.rules_to_retry(totals.rules) else copy rules) == expected.rules_that_pay
   (expected.bytes, totals)
+}
+
+fn write_file(comparison: Comparison, docket: Docket) -> Written {
+  var found: Written? = none
+  sink.save("patch", (take output) => {
+    (filled, written) = write_patch(comparison, docket, true, output)
+    found = written
+    filled
+  })
+
+  found else panic("nothing was written")
 }
 
 pub fn patch_of(old_text: [u8], new_text: [u8], rules: [Rule] = []) -> List<u8> {

@@ -1,10 +1,9 @@
 // On a quiet day no rule is proposed, and the patch is small. So the first pass makes a patch with
 // no rules on the side, for as long as that looks likely, to save reading the snapshots again.
 import ./assemble { Assembler, Sums }
-import ./encode { Encoder, Piece }
+import ./encode { Docket, Encoder, Piece }
 import ./pairing { Part }
 import ./records { Separator }
-import ./rules { RuleBook }
 
 // This bounds the memory.
 const max_patch_size = 4 << 20
@@ -14,21 +13,21 @@ const patience = 4096
 
 // One core's state. `allowance` is how many more changed fields it will put up with, times 16.
 pub type Scribe {
-  book: RuleBook,
+  docket: Docket,
   encoder: Encoder,
   sums: Sums = Sums {},
   allowance: Int = 16 * patience,
 }
 
 pub fn Scribe.new() -> Scribe {
-  book = RuleBook([])
-  Scribe { encoder: Encoder(book), book }
+  docket = Docket.sending_all([])
+  Scribe { encoder: Encoder(docket), docket }
 }
 
 pub fn Scribe.add_part(edit self, part: Part) {
   if @allowance < 0 { return }
   @allowance += part.before.line_count - 16 * part.differences.size
-  @encoder.add_part(part, @book)
+  @encoder.add_part(part, @docket)
   @sums.add(part)
 }
 

@@ -2,72 +2,66 @@
 // goes.
 import ./assemble { Assembler, Sums, Totals }
 import ./comparison { Comparison }
-import ./encode { Encoder, Piece }
-import ./ledger { Charge, Entry, Ledger }
+import ./encode { Docket, Encoder, Piece }
+import ./ledger { Entry, Ledger }
 import ./pairing { Part }
-import ./rules { Rule, RuleBook }
 import ./sink { Sink }
 import ./sorting { Disorder, RisingKeys }
 import ./spans { Cutter }
 import ./sweep { sweep }
 
-// The patch has `rules`. Those `on_trial` are only weighed, as if for another patch.
-pub data Plan { rules: List<Rule>, on_trial: List<Rule> = [], has_checked_keys: Bool = false }
+// `trial` has an entry for each of the docket's rules, unless they were all sent.
+pub data Written { totals: Totals, trial: List<Entry>? }
 
-pub data Written { totals: Totals, trial: List<Entry> = [] }
-
-type Worker { part: Part = Part(), encoder: Encoder, trial: Encoder }
-type Share { piece: Piece, sums: Sums, trial_charges: List<Charge> }
 type Progress { sink: Sink, assembler: Assembler, ledger: Ledger, trial: Ledger }
 
 // The patch is written in pieces of at least this size.
 const send_size = 1 << 16
 
-pub fn write_patch(comparison: Comparison, plan: Plan, take sink: Sink) -> (Sink, Written) {
-  (book, trial_book) = (RuleBook(plan.rules), RuleBook(plan.on_trial))
+// `checks_keys` can be false if an earlier pass has found that they rise.
+pub fn write_patch(
+  comparison: Comparison,
+  docket: Docket,
+  checks_keys: Bool,
+  take sink: Sink,
+) -> (Sink, Written) {
+  rules = docket.book.rules
+  assembler = Assembler(comparison.separator, docket.select(rules))
   var cutter = Cutter(comparison)
-  assembler = Assembler(comparison.separator, plan.rules)
   var (progress, workers) = sweep(
     comparison,
     edit cutter,
-    () => Worker { encoder: Encoder(book), trial: Encoder(trial_book) },
+    () => (Part(), Encoder(docket)),
     (edit worker, take span) => {
       var sums = Sums {}, keys = RisingKeys(span)
-      while worker.part.read(comparison, edit span) {
-        if not plan.has_checked_keys { keys.check(comparison, worker.part) }
-        sums.add(worker.part)
-        worker.encoder.add_part(worker.part, book)
-        if not plan.on_trial.is_empty() { worker.trial.add_part(worker.part, trial_book) }
+      while worker.0.read(comparison, edit span) {
+        if checks_keys { keys.check(comparison, worker.0) }
+        sums.add(worker.0)
+        worker.1.add_part(worker.0, docket)
       }
 
-      Share {
-        piece: worker.encoder.finish_span(),
-        sums,
-        trial_charges: worker.trial.finish_span().charges,
-      }
+      (worker.1.finish_span(), sums)
     },
-    Progress { sink, assembler, ledger: Ledger(plan.rules), trial: Ledger(plan.on_trial) },
-    Progress.add,
+    Progress { sink, assembler, ledger: Ledger(rules), trial: Ledger(rules) },
+    (edit progress, take share) => progress.add(share.0, share.1),
   ) catch Disorder(_) {
     fail sorting.find_unsorted(comparison)
   }
 
-  for worker in workers {
-    progress.ledger.add_credits(worker.encoder.credits())
-    progress.trial.add_credits(worker.trial.credits())
+  for (_, encoder) in workers {
+    progress.ledger.add_credits(encoder.journal.credits)
+    progress.trial.add_credits(encoder.trial.credits)
   }
 
-  totals = Totals {
-    ..progress.assembler.finish(edit progress.sink),
-    rules: progress.ledger.entries,
-  }
-
-  (take progress.sink, Written { totals, trial: progress.trial.entries })
+  counts = progress.assembler.finish(edit progress.sink)
+  totals = Totals { ..counts, rules: docket.select(progress.ledger.entries) }
+  trial = if docket.has_trial { some(progress.trial.entries) } else { none }
+  (take progress.sink, Written { totals, trial })
 }
 
-fn Progress.add(edit self, take share: Share) {
-  @ledger.add_charges(share.piece.charges, share.piece.paired)
-  @trial.add_charges(share.trial_charges, share.piece.paired)
-  @assembler.add(share.piece, share.sums)
+fn Progress.add(edit self, piece: Piece, sums: Sums) {
+  @ledger.add_charges(piece.charges, piece.paired)
+  @trial.add_charges(piece.trial_charges, piece.paired)
+  @assembler.add(piece, sums)
   if @assembler.pending_size() >= send_size { @assembler.send(edit @sink) }
 }
