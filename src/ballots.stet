@@ -47,7 +47,7 @@ pub inline fn hash_conditions(record: Record, column: Int, edit hashes: List<u64
 
 // Once one core has seen a change this often, so few of its fields get a vote that it's quicker to
 // read those again than to hash them all.
-const overexposed = 1 << 15
+const overexposed = 1 << 13
 
 const sighting_slots = 1 << 10
 
@@ -56,6 +56,7 @@ pub type Canvasser {
   explainer: Explainer = Explainer(),
   sightings: List<Int> = List.filled(sighting_slots, 0),
   largest_edits: List<Int> = [],  // By column.
+  box: Ballots = Ballots {},
 }
 
 pub fn Canvasser.new() -> Canvasser { Canvasser {} }
@@ -63,8 +64,16 @@ pub fn Canvasser.new() -> Canvasser { Canvasser {} }
 // Returns 0 if this core has seen no change to the column.
 pub fn Canvasser.largest_edit(self, column: Int) -> Int { @largest_edits.get(column) else 0 }
 
-pub simd fn Canvasser.add_part(edit self, part: Part, edit out: Ballots) {
-  out.ballots.reserve(part.differences.size)
+// Many spans' ballots may be waiting at once, so each gets a copy with no room to spare.
+pub fn Canvasser.finish_span(edit self) -> Ballots {
+  ballots = copy @box
+  @box.ballots.clear()
+  @box.conditions.clear()
+  ballots
+}
+
+pub simd fn Canvasser.add_part(edit self, part: Part) {
+  edit out = @box
   for difference in part.differences {
     if difference.column == 0 { continue }
     explanation = @explainer.explain(part, difference, hash_of)

@@ -18,6 +18,9 @@ pub fn Support.add(edit self, other: Support) {
   @edit_size += other.edit_size
 }
 
+// The edits that `rule` explains take no more than `most_saved` bytes.
+pub data Candidate { rule: Rule, most_saved: Int, support: Support = Support {} }
+
 // `key` has a change's label and a condition's id. It's 0 in an empty slot.
 type Slot { key: u64 = 0, candidate: Int = 0 }
 
@@ -31,9 +34,9 @@ pub type Census {
   slots: List<Slot>,
 }
 
-pub fn Census.new(candidates: [Rule]) -> Census {
-  conditions = ConditionIndex(candidates.map(rule => rule.condition))
-  condition_ids = candidates.map(rule => conditions.id_of(rule.condition))
+pub fn Census.new(candidates: [Candidate]) -> Census {
+  conditions = ConditionIndex(candidates.map(each => each.rule.condition))
+  condition_ids = candidates.map(each => conditions.id_of(each.rule.condition))
   shift = shift_for(candidates.size)
   var census = Census {
     conditions,
@@ -42,7 +45,8 @@ pub fn Census.new(candidates: [Rule]) -> Census {
     slots: List.filled(slot_count(shift), Slot {}),
   }
 
-  for candidate, rule in candidates {
+  for candidate, each in candidates {
+    rule = each.rule
     label = census.changes.add(rule.column, rule.change)
     row = census.conditions.row_of(rule.condition.column) else panic("the column wasn't indexed")
     census.rows.grow_to(Int(label) + 1, [])

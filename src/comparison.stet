@@ -7,7 +7,7 @@ import ./keys { KeyOrder }
 import ./records { Separator }
 
 // How many bytes of a snapshot a core is given at once, and how many of those it reads at once.
-pub data Sizes { span: Size = 1 << 20, part: Size = 1 << 17 } where span > 0 and part > 0
+pub data Sizes { span: Size = 1 << 20, part: Size = 1 << 16 } where span > 0 and part > 0
 
 pub program_only unique type Comparison {
   pub readonly old_file: io.File,

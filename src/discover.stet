@@ -1,8 +1,8 @@
 // Proposes rules, in two passes over the snapshots. Nothing here has to be right for a patch to be
 // exact or for its rules to pay, since the encoder checks whatever it's given.
 import ./assemble { Assembler }
-import ./ballots { Ballots, Canvasser }
-import ./census { Census, Counter, Support }
+import ./ballots { Canvasser }
+import ./census { Candidate, Census, Counter, Support }
 import ./comparison { Comparison }
 import ./format { step_size }
 import ./pairing { Part }
@@ -30,9 +30,6 @@ pub fn propose_rules(comparison: Comparison) -> Proposal {
   Proposal { patch: if rules.is_empty() { take shortcut.patch } else { none }, rules }
 }
 
-// The edits that `rule` explains take no more than `most_saved` bytes.
-type Candidate { rule: Rule, most_saved: Int, support: Support = Support {} }
-
 type Surveyor { part: Part = Part(), canvasser: Canvasser = Canvasser(), scribe: Scribe = Scribe() }
 
 fn find_candidates(comparison: Comparison) -> (List<Candidate>, Shortcut) {
@@ -42,14 +39,14 @@ fn find_candidates(comparison: Comparison) -> (List<Candidate>, Shortcut) {
     edit cutter,
     () => Surveyor {},
     (edit worker, take span) => {
-      var ballots = Ballots {}, keys = RisingKeys(span)
+      var keys = RisingKeys(span)
       while worker.part.read(comparison, edit span) {
         keys.check(comparison, worker.part)
-        worker.canvasser.add_part(worker.part, edit ballots)
+        worker.canvasser.add_part(worker.part)
         worker.scribe.add_part(worker.part)
       }
 
-      (ballots, worker.scribe.finish_span())
+      (worker.canvasser.finish_span(), worker.scribe.finish_span())
     },
     (Survey(min(comparison.new_size(), max_candidates)), Shortcut(comparison.separator)),
     (edit total, take share) => {
@@ -60,9 +57,8 @@ fn find_candidates(comparison: Comparison) -> (List<Candidate>, Shortcut) {
     fail sorting.find_unsorted(comparison)
   }
 
-  candidates = survey.finish(comparison).map(finding => {
-    largest_edits = workers.map(worker => worker.canvasser.largest_edit(finding.rule.column))
-    Candidate { rule: finding.rule, most_saved: finding.most_fields * (largest_edits.max() else 0) }
+  candidates = survey.finish(comparison, column => {
+    workers.map(worker => worker.canvasser.largest_edit(column)).max() else 0
   })
 
   (candidates, shortcut)
@@ -76,7 +72,7 @@ fn rank(comparison: Comparison, take found: List<Candidate>) -> List<Rule> {
   var candidates = found, cutter = Cutter(comparison), old_lines = 0
   first_stage = (comparison.old_size() + comparison.new_size()) / 64 + 1
   loop {
-    candidates.retain(candidate => candidate.may_save())
+    candidates.retain(candidate => may_save(candidate))
     if candidates.is_empty() or cutter.is_done { break }
     cutter.pause_after(max(first_stage, cutter.progress()))
     old_lines += count_support(comparison, edit cutter, edit candidates)
@@ -94,13 +90,14 @@ fn rank(comparison: Comparison, take found: List<Candidate>) -> List<Rule> {
 
 // Returns false only if `estimated_saving` can't end up above 0, whatever the rest of the records
 // are.
-fn Candidate.may_save(self) -> Bool {
-  (@support.met - @support.fields) * (step_size(0) + kept_field_size) + @rule.size() < @most_saved
+fn may_save(candidate: Candidate) -> Bool {
+  misses = candidate.support.met - candidate.support.fields
+  misses * (step_size(0) + kept_field_size) + candidate.rule.size() < candidate.most_saved
 }
 
 // Adds to each candidate's support until the cutter pauses. Returns the number of old lines.
 fn count_support(comparison: Comparison, edit cutter: Cutter, edit candidates: [Candidate]) -> Int {
-  census = Census(candidates.map(candidate => candidate.rule))
+  census = Census(candidates)
   (old_lines, workers) = sweep(
     comparison,
     edit cutter,

@@ -1,9 +1,9 @@
 // The first pass of discovery. A changed field votes for the rules that would explain it.
 import random
 import ./ballots { Ballot, Ballots, Field, hash_conditions, hash_of }
+import ./census { Candidate }
 import ./comparison { Comparison }
 import ./hashing { mix }
-import ./rules { Rule }
 import ./tally { Tally }
 import ./witness { RecordReader, Witness }
 
@@ -63,23 +63,35 @@ simd fn Survey.vote(edit self, ballot: Ballot, conditions: [u64], first: Int, la
   }
 }
 
-// A rule that has recurred, and that explains at most `most_fields` fields.
-pub data Finding { rule: Rule, most_fields: Int }
-
-pub fn Survey.finish(take self, comparison: Comparison) -> List<Finding> {
-  var slots = List<Int>()
-  for slot in 0..@tally.slot_count() {
-    if @tally.is_recurring(slot) { slots.push(slot) }
+// Returns the rules that have recurred. `largest_edit` has to bound the size of an edit to a
+// column.
+pub fn Survey.finish(
+  take self,
+  comparison: Comparison,
+  largest_edit: fn(Int) -> Int,
+) -> List<Candidate> {
+  (witnesses, votes) = recurring(take @tally, take @witnesses)
+  var candidates = List<Candidate>()
+  candidates.reserve_exact(votes.size)
+  for rule in take witness.rules_of(comparison, witnesses) {
+    most_fields =
+      votes[candidates.size] + @sampler.votes_withheld(hash_of(rule.column, rule.change))
+    candidates.push(Candidate { most_saved: most_fields * largest_edit(rule.column), rule })
   }
 
-  var findings = List<Finding>()
-  for rule in take witness.rules_of(comparison, slots.map(slot => @witnesses[slot])) {
-    votes = @tally.most_votes(slots[findings.size])
-    unheard = @sampler.votes_withheld(hash_of(rule.column, rule.change))
-    findings.push(Finding { rule, most_fields: votes + unheard })
+  candidates
+}
+
+// Returns the witness of each recurring item, and the most votes that it may have had.
+fn recurring(take tally: Tally, take witnesses: List<Witness>) -> (List<Witness>, List<Int>) {
+  var kept = List<Witness>(), votes = List<Int>()
+  for slot, each in witnesses {
+    if not tally.is_recurring(slot) { continue }
+    kept.push(each)
+    votes.push(tally.most_votes(slot))
   }
 
-  findings
+  (kept, votes)
 }
 
 // Once a change has been seen this often, only a sample of the fields that it explains get a vote.

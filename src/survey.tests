@@ -8,13 +8,13 @@ import ./spans { Cutter }
 with Fs, Disk, FileInfo, FileControl = FakeDisk.new()
 
 fn ballots_of(comparison: Comparison) -> Ballots {
-  var cutter = Cutter(comparison), part = Part(), canvasser = Canvasser(), box = Ballots {}
+  var cutter = Cutter(comparison), part = Part(), canvasser = Canvasser()
   while cutter.next(comparison) is some(whole) {
     var span = copy whole
-    while part.read(comparison, edit span) { canvasser.add_part(part, edit box) }
+    while part.read(comparison, edit span) { canvasser.add_part(part) }
   }
 
-  box
+  canvasser.finish_span()
 }
 
 test "a ballot votes the same way if its conditions were left out" (rows: List<Row>) {
@@ -24,7 +24,7 @@ test "a ballot votes the same way if its conditions were left out" (rows: List<R
   surveys[0].add(comparison, box)
   for edit ballot in box.ballots { ballot.condition_count = 0 }
   surveys[1].add(comparison, box)
-  expect surveys[0].finish(comparison) == surveys[1].finish(comparison)
+  expect surveys[0].finish(comparison, _ => 1) == surveys[1].finish(comparison, _ => 1)
 }
 
 test "a well-known change gets few votes, and the others all of theirs" {

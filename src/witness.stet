@@ -35,19 +35,26 @@ pub fn RecordReader.read(edit self, comparison: Comparison, field: Field) {
 
 // Returns each witness's rule.
 pub fn rules_of(comparison: Comparison, witnesses: [Witness]) -> List<Rule> {
+  // In the order of the files, a long record is read once, however many witnesses it has.
   var order = List.filled_by(witnesses.size, position => position)
   order.sort_by_int(position => witnesses[position].field.value_at)
   batches = order.chunks(512).list().map(batch => batch.map(position => witnesses[position]))
-  var found = cores.map(batches, batch => read_rules(comparison, batch))
-  var rules = List<Rule?>.filled(witnesses.size, none), next = 0
-  for batch in take found {
-    for rule in take batch {
-      rules[order[next]] = rule
-      next += 1
+  var rules = List<Rule>()
+  rules.reserve_exact(witnesses.size)
+  for batch in take cores.map(batches, batch => read_rules(comparison, batch)) {
+    rules.append(batch)
+  }
+
+  // This puts them back in the witnesses' order, without a copy.
+  for at in 0..order.size {
+    while order[at] != at {
+      other = order[at]
+      rules.swap(at, other)
+      order.swap(at, other)
     }
   }
 
-  rules.filter_map(rule => rule)
+  rules
 }
 
 fn read_rules(comparison: Comparison, witnesses: [Witness]) -> List<Rule> {
