@@ -12,12 +12,17 @@ const max_tested_columns = 64
 // A changed field, by where its old record and its new value begin in their files.
 pub data Field { record_at: Size, value_at: Size, column: Size }
 
-// `changes[..change_count]` are the hashes of the changes that would explain the field.
-pub data Ballot { field: Field, changes: [u64; 3], change_count: u8, condition_count: u8 }
+// Where the hashes of a ballot's conditions are. `next(n)` is the next n of its span's. They're
+// left out for a field that's unlikely to get a vote, or that would need a list of its own.
+pub type Conditions = next(u8) | same_as_last | left_out
 
-// `conditions` has the hashes of each ballot's conditions in turn. They're left out for a field
-// that's unlikely to get a vote.
+// `changes[..change_count]` are the hashes of the changes that would explain the field.
+pub data Ballot { field: Field, changes: [u64; 3], change_count: u8, conditions: Conditions }
+
 pub data Ballots { ballots: List<Ballot> = [], conditions: List<u64> = [] }
+
+// Returns about how many bytes they hold.
+pub fn Ballots.weight(self) -> Int { 56 * @ballots.size + 8 * @conditions.size }
 
 // The hash covers the change and its column.
 pub fn hash_of(column: Int, change: Change) -> u64 {
@@ -74,6 +79,7 @@ pub fn Canvasser.finish_span(edit self) -> Ballots {
 
 pub simd fn Canvasser.add_part(edit self, part: Part) {
   edit out = @box
+  var hashed_line = -1
   for difference in part.differences {
     if difference.column == 0 { continue }
     explanation = @explainer.explain(part, difference, hash_of)
@@ -83,9 +89,16 @@ pub simd fn Canvasser.add_part(edit self, part: Part) {
     largest = max(largest, explanation.edit_size)
     edit sightings = @sightings[Int(explanation.labels[explanation.count - 1] % sighting_slots)]
     sightings += 1
-    start = out.conditions.size
-    if sightings < overexposed {
+    conditions: Conditions = if sightings >= overexposed
+        or difference.column >= max_tested_columns {
+      :left_out
+    } else if difference.line == hashed_line {
+      :same_as_last
+    } else {
+      start = out.conditions.size
       hash_conditions(part.before.record(difference.line), difference.column, edit out.conditions)
+      hashed_line = difference.line
+      :next(u8(out.conditions.size - start))
     }
 
     field = Field {
@@ -98,7 +111,7 @@ pub simd fn Canvasser.add_part(edit self, part: Part) {
       field,
       changes: explanation.labels,
       change_count: u8(explanation.count),
-      condition_count: u8(out.conditions.size - start),
+      conditions,
     })
   }
 }

@@ -46,7 +46,9 @@ fn find_candidates(comparison: Comparison) -> (List<Candidate>, Shortcut) {
         worker.scribe.add_part(worker.part)
       }
 
-      (worker.canvasser.finish_span(), worker.scribe.finish_span())
+      (ballots, share) = (worker.canvasser.finish_span(), worker.scribe.finish_span())
+      weight = ballots.weight() + (share.map(each => each.0.weight()) else 0)
+      ((ballots, share), weight)
     },
     (Survey(min(comparison.new_size(), max_candidates)), Shortcut(comparison.separator)),
     (edit total, take share) => {
@@ -109,7 +111,7 @@ fn count_support(comparison: Comparison, edit cutter: Cutter, edit candidates: [
         lines += worker.0.before.line_count
       }
 
-      lines
+      (lines, 0)
     },
     0,
     (edit total, take lines) => { total += lines },

@@ -26,6 +26,11 @@ pub data Piece {
   trial_charges: List<Charge> = [],
 }
 
+// Returns about how many bytes it holds.
+pub fn Piece.weight(self) -> Int {
+  @bytes.size + @arrived.size + 16 * @arrivals.size + 32 * (@charges.size + @trial_charges.size)
+}
+
 fn Piece.put_step(edit self, kind: StepKind) {
   step = Step { gap: @gap, kind }
   if @first_step is none { @first_step = step } else { step.put(edit @bytes) }

@@ -25,7 +25,7 @@ pub fn likely_to_pay(comparison: Comparison, rules: [Rule]) -> List<Bool> {
     () => (Part(), Encoder(docket)),
     (edit worker, take span) => {
       if worker.0.read(comparison, edit span) { worker.1.add_part(worker.0, docket) }
-      worker.1.finish_span()
+      (worker.1.finish_span(), 0)
     },
     Ledger(rules),
     (edit ledger, take piece) => ledger.add_charges(piece.charges, piece.paired),

@@ -11,7 +11,7 @@ with Fs, Disk, FileInfo, FileControl = FakeDisk.new()
 // Rebuilds each pairing from what the parts hold, and checks the keys' order.
 fn pairings(comparison: Comparison) -> List<plain.Pairing> {
   var cutter = Cutter(comparison), part = Part(), all = List<plain.Pairing>()
-  while cutter.next(comparison) is some(whole) {
+  while cutter.next(comparison, comparison.sizes.span) is some(whole) {
     var span = copy whole, keys = RisingKeys(whole)
     while part.read(comparison, edit span) {
       keys.check(comparison, part)
@@ -157,9 +157,9 @@ test "keys are refused exactly when they don't rise, however they're cut" (
 test "a span is small even where one snapshot has far more records" {
   many = "id\n" + List.filled_by(300, i => "{100 + i}\n").join("") + "9\n"
   (old_text, new_text) = each((many, "id\n9\n"), ("id\n9\n", many), ("", many))
-  both = comparison_of(old_text, new_text, Sizes { span: 50 })
+  both = comparison_of(old_text, new_text, Sizes {})
   var cutter = Cutter(both)
-  while cutter.next(both) is some(span) {
+  while cutter.next(both, 50) is some(span) {
     for range in [span.before, span.after] { expect range.stop - range.start <= 2 * 50 + 4 }
   }
 }

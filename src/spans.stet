@@ -12,6 +12,11 @@ pub data Range { start: Size, stop: Size }
 // `ceiling`.
 pub data Span { before: Range, after: Range, floor: List<u8>?, ceiling: List<u8>? }
 
+// Returns the size of its larger side.
+pub fn Span.size(self) -> Int {
+  max(@before.stop - @before.start, @after.stop - @after.start)
+}
+
 // Where a line starts, and its key. There's no key at the end of the file.
 type Cut { at: Size, key: List<u8>? }
 
@@ -36,16 +41,18 @@ pub fn Cutter.progress(self) -> Size { @rest.before.start + @rest.after.start }
 // Makes `next` return none once this many more bytes have been handed out, until it's called again.
 pub fn Cutter.pause_after(edit self, size: Size) { @pause_at = @progress() + size }
 
-pub fn Cutter.next(edit self, comparison: Comparison) -> Span? {
-  span = @cut(comparison)
-  for _ in 1..@stride { _ = @cut(comparison) }
+// Neither side of a span is more than a line longer than twice `size`.
+pub fn Cutter.next(edit self, comparison: Comparison, size: Size) -> Span? {
+  require size > 0
+
+  span = @cut(comparison, size)
+  for _ in 1..@stride { _ = @cut(comparison, size) }
   span
 }
 
-// Neither side of a span is more than a line longer than twice the comparison's size for one.
-fn Cutter.cut(edit self, comparison: Comparison) -> Span? {
+fn Cutter.cut(edit self, comparison: Comparison, size: Size) -> Span? {
   if @is_done or (@pause_at is some(limit) and @progress() >= limit) { return none }
-  (before, after, size) = (@rest.before, @rest.after, comparison.sizes.span)
+  (before, after) = (@rest.before, @rest.after)
   var cut = @line_from(comparison, comparison.old_file, before.start + size, before.stop)
   var old_stop = cut.at, new_stop = after.stop
   if cut.key is some(key) {

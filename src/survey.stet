@@ -29,19 +29,19 @@ pub fn Survey.new(capacity: Size) -> Survey {
 
 // The order of the votes decides what the tally keeps, so spans have to be added in order.
 pub fn Survey.add(edit self, comparison: Comparison, box: Ballots) {
-  var next_condition = 0, hashes = List<u64>()
+  var start = 0, stop = 0, hashes = List<u64>()
   for ballot in box.ballots {
-    conditions = box.conditions[next_condition..next_condition + ballot.condition_count]
-    next_condition += ballot.condition_count
+    if ballot.conditions is :next(count) { (start, stop) = (stop, stop + count) }
     (first, last) = @sampler.thin(ballot.changes, ballot.change_count)
     if first == last { continue }
-    if conditions.is_empty() {
+    if ballot.conditions is :left_out {
       hashes.clear()
       @reader.read(comparison, ballot.field)
       hash_conditions(@reader.record(), ballot.field.column, edit hashes)
+      @vote(ballot, hashes, first, last)
+    } else {
+      @vote(ballot, box.conditions[start..stop], first, last)
     }
-
-    @vote(ballot, if conditions.is_empty() { hashes } else { conditions }, first, last)
   }
 }
 

@@ -9,7 +9,7 @@ with Fs, Disk, FileInfo, FileControl = FakeDisk.new()
 
 fn ballots_of(comparison: Comparison) -> Ballots {
   var cutter = Cutter(comparison), part = Part(), canvasser = Canvasser()
-  while cutter.next(comparison) is some(whole) {
+  while cutter.next(comparison, comparison.sizes.span) is some(whole) {
     var span = copy whole
     while part.read(comparison, edit span) { canvasser.add_part(part) }
   }
@@ -22,7 +22,7 @@ test "a ballot votes the same way if its conditions were left out" (rows: List<R
   comparison = comparison_of(old_text, new_text, Sizes {})
   var box = ballots_of(comparison), surveys = [Survey(64), Survey(64)]
   surveys[0].add(comparison, box)
-  for edit ballot in box.ballots { ballot.condition_count = 0 }
+  for edit ballot in box.ballots { ballot.conditions = :left_out }
   surveys[1].add(comparison, box)
   expect surveys[0].finish(comparison, _ => 1) == surveys[1].finish(comparison, _ => 1)
 }

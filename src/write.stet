@@ -40,7 +40,9 @@ pub fn write_patch(
         worker.1.add_part(worker.0, docket)
       }
 
-      (worker.1.finish_span(), sums)
+      piece = worker.1.finish_span()
+      weight = piece.weight()
+      ((piece, sums), weight)
     },
     Progress { sink, assembler, ledger: Ledger(rules), trial: Ledger(rules) },
     (edit progress, take share) => progress.add(share.0, share.1),
