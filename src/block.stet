@@ -1,5 +1,4 @@
 // Splits many lines at once, by finding every separator and newline in 64 bytes at a time.
-import hint
 import masks
 import ./records { Record, Separator }
 
@@ -96,7 +95,6 @@ pub inline fn Block.field_end(self, start: Size, separator: Separator) -> Size {
 }
 
 fn Block.quoted_field_end(self, start: Size, separator: Separator) -> Size {
-  hint.no_inline()
   var is_quoted = false
   for at in start..@size {
     if @text[at] == '"' { is_quoted = not is_quoted }
@@ -180,7 +178,6 @@ const batch_size = 10
 const room = 64 + batch_size  // This is enough for the next 64 bytes, and a line with no ending.
 
 fn make_room(edit lines: List<Line>, edit ends: List<Size>, line_count: Size, field_count: Size) {
-  hint.no_inline()
   lines.grow_to(line_count + line_count / 8 + 2 * room, Line { start: 0, first_field: 0 })
   ends.grow_to(field_count + field_count / 8 + 2 * room, 0)
 }

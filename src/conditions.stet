@@ -1,5 +1,4 @@
 // Finds which of many conditions records meet, with one lookup for each column that they test.
-import hint
 import masks
 import ./block { Block, Line }
 import ./hashing { Head, Shift, no_head, shift_for, slot_count }
@@ -141,7 +140,6 @@ simd fn Column.test_heads(
 }
 
 fn Column.find(self, heads: [Head], value: [u8]) -> u32 {
-  hint.no_inline()
   head = Head.of_value(value)
   if head.is_whole() { @slots[@probe(heads, head)] } else { @long_values.get(value) else unmet }
 }

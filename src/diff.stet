@@ -58,7 +58,7 @@ fn save_weighed(comparison: Comparison, take first: Docket, path: Path) -> Total
 }
 
 fn attempt(comparison: Comparison, docket: Docket, checks_keys: Bool, path: Path) -> Totals {
-  tested claim if succeeds { last ledger.rules_to_retry returned none }
+  claim if succeeds { last ledger.rules_to_retry returned none }
 
   var totals = Totals {}
   sink.save(path, (take output) => {

@@ -1,5 +1,4 @@
 // Writes the steps for one span with given rules, and weighs the rules as it goes.
-import hint
 import masks { Lane64 }
 import ./explain { Explainer }
 import ./format { FieldEdits, Step, StepKind, edit_size }
@@ -179,7 +178,6 @@ fn Encoder.put_pair(
   lane: Lane64,
   differences: [Difference],
 ) {
-  hint.no_inline()
   @piece.paired += 1
   @matcher.select(docket.book, lane)
   record = part.before.record(first + lane)

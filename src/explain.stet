@@ -1,6 +1,5 @@
 // Says which changes would explain a field that differs, and remembers the answers. In a mass
 // change, the same old and new values come up again and again.
-import hint
 import ./change { Change, each_change }
 import ./format { edit_size }
 import ./hashing { Head, no_head }
@@ -67,7 +66,6 @@ fn work_out(
   new_value: [u8],
   label: fn(Int, Change) -> u64,
 ) -> Explanation {
-  hint.no_inline()
   var explanation = Explanation { edit_size: edit_size(column, old_value, new_value) }
   each_change(old_value, new_value, max_value_size, change => {
     explanation.labels[explanation.count] = label(column, change)

@@ -1,7 +1,6 @@
 // Pairs the records of a span by key, a part at a time.
 //
 // It compares the two texts as plain bytes, and only looks at records and fields where they differ.
-import hint
 import io
 import masks
 import ./block { Block }
@@ -212,7 +211,6 @@ fn Part.separate(
   separator: Separator,
   order: KeyOrder,
 ) -> (Size, Size) {
-  hint.no_inline()
   while @differences.last()?.line == line { _ = @differences.pop() }
   new_start = (@after.text[..new_at].find_last('\n') else -1) + 1
   old_key = @before.record(line).key()

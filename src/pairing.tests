@@ -1,4 +1,3 @@
-import arrays
 import system { FakeDisk }
 import ./comparison { Sizes }
 import ./helpers { Row, comparison_of, test_sizes, texts_of }
@@ -143,7 +142,8 @@ test "keys are refused exactly when they don't rise, however they're cut" (
   order: KeyOrder,
   span: u8,
 ) {
-  [before, after] = arrays.map(days, ((records, slip)) => nearly_sorted(records, slip, order))
+  before = nearly_sorted(days[0].0, days[0].1, order)
+  after = nearly_sorted(days[1].0, days[1].1, order)
   do_rise = [before, after].all(records => {
     every i in 1..records.size { order.is_less("{records[i - 1].0}", "{records[i].0}") }
   })
