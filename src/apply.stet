@@ -17,6 +17,10 @@ pub data WrongSnapshot {}
 // `fits` turns false at the first job whose edits don't fit its lines.
 type Results { sink: Sink, old_checksum: Checksum = Checksum {}, fits: Bool = true }
 
+// The system takes one write to a file at a time, so more cores would only get in the way of the
+// sync.
+const max_cores = 3
+
 locked port Reading = Baton<Script>
 locked port Writing = Baton<Results>
 
@@ -30,7 +34,8 @@ pub fn apply_patch(
 ) -> Sink {
   separator = format.read_header(edit patch)
   book = RuleBook(read_rules(edit patch))
-  core_count = if before.size() is some(size) and size <= job_size { 1 } else { cores.count() }
+  is_one_job = before.size() is some(size) and size <= job_size
+  core_count = if is_one_job { 1 } else { min(cores.count(), max_cores) }
   with Reading = Baton(Script(before, patch, separator, job_size)),
       Writing = Baton(Results { sink }) {
     cores.each(core_count, _ => run_jobs(separator, book))
