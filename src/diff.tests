@@ -1,7 +1,7 @@
 import io
 import system { FakeDisk }
 import ./comparison { Sizes }
-import ./helpers { comparison_of, set_rule }
+import ./helpers { comparison_of, set_rule, test_sizes }
 import ./plain
 
 with Fs, Disk, FileInfo, FileControl = FakeDisk.new()
@@ -32,4 +32,13 @@ test "whatever is forecast, the patch is the one that weighing in turn would giv
 test "a sample foresees which rules add nothing to the earlier ones" {
   comparison = comparison_of(old_text, new_text, Sizes { span: 100 })
   expect forecast.likely_to_pay(comparison, sample_rules) == [true, true, false, false]
+}
+
+test "a snapshot that changes after it's opened is refused" {
+  comparison = comparison_of(old_text, new_text, each(test_sizes))
+  (name, text) = each(("old", old_text), ("new", new_text))
+  io.open_to_write("./{name}").resize(text.size + each(-100, 1))
+  expect save_patch(comparison, "saved") fails io.Error { reason: :changed, .. }
+  expect save_edits(comparison, "saved") fails io.Error { reason: :changed, .. }
+  expect not io.exists("saved")
 }

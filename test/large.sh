@@ -12,6 +12,11 @@ expect_line() {
   grep -q -- "$1" summary || { echo "expected '$1' in: $(head summary)"; exit 1; }
 }
 
+# The sums are of the patches that the untuned program wrote, on one core and a record at a time.
+expect_sum() {
+  test "$(cksum < "$1")" = "$2" || { echo "$1 isn't the patch that it was before tuning"; exit 1; }
+}
+
 # The invented register's three mass changes are found, and nothing else is.
 "$PROGRAM" invent old new --people 2000000
 round_trip
@@ -21,6 +26,32 @@ expect_line 'where district is "Elmwick", add 53000 to postcode'
 expect_line '^3 rules'
 "$PROGRAM" diff old new edits_only --no-rules > /dev/null
 test "$(($(wc -c < patch) * 15))" -lt "$(wc -c < edits_only)"
+expect_sum patch '333302746 228702'
+expect_sum edits_only '3767425935 4947297'
+
+# The number of cores makes no difference, and a copy can be updated in place.
+for cores in 1 7; do
+  STET_CORES=$cores "$PROGRAM" diff old new again > /dev/null
+  cmp patch again
+done
+STET_CORES=1 "$PROGRAM" apply old edits_only old
+cmp new old
+
+# 125 of 997 postcodes each get an unrelated new one, apart from one record in 199.
+awk 'BEGIN {
+  print "id,ward,postcode" > "old"
+  print "id,ward,postcode" > "new"
+  for (i = 0; i < 2000000; i++) {
+    code = i * 7919 % 997
+    printf "%07d,Ward %d,%d\n", i, code % 30, 10000 + code > "old"
+    is_reformed = code % 8 == 0 && i % 199
+    printf "%07d,Ward %d,%d\n", i, code % 30,
+      is_reformed ? 20000 + code * code % 7001 : 10000 + code > "new"
+  }
+}'
+round_trip
+expect_line '^125 rules'
+expect_sum patch '2150781138 6571'
 
 # 100 villages of 50 people are renamed, while every record's date and every fifth name change too.
 awk 'BEGIN {
@@ -36,6 +67,7 @@ awk 'BEGIN {
 }'
 round_trip
 expect_line '^101 rules'
+expect_sum patch '1376685759 878514'
 
 # Records with 20,000 fields, most of which change.
 wide() {
