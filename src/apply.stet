@@ -38,7 +38,7 @@ pub fn apply_patch(
   core_count = if is_one_job { 1 } else { min(cores.count(), max_cores) }
   with Reading = Baton(Script(before, patch, separator, job_size)),
       Writing = Baton(Results { sink }) {
-    cores.each(core_count, _ => run_jobs(separator, book))
+    cores.each(core_count, core => run_jobs(separator, book, core > 0))
     var script = Reading.finish(), results = Writing.finish()
     if not results.fits or script.progress is :mismatched {
       // Either input could be at fault, and only the patch's checksum can tell which.
@@ -53,20 +53,30 @@ pub fn apply_patch(
   }
 }
 
-fn run_jobs(separator: Separator, book: RuleBook) {
-  var job = Job {}, rewriter = Rewriter()
+fn run_jobs(separator: Separator, book: RuleBook, is_helper: Bool) {
+  var job = Job {}, rewriter = Rewriter(), working = 0s
+  started = Clock.monotonic()
   while in_turn(Reading, none, (edit script, turn) => (script.read_job(edit job), turn))
       is some((true, turn)) {
+    job_started = Clock.monotonic()
     old_checksum = Checksum.of_bytes(job.block.bytes())
     job.block.split(separator)
     fits = rewriter.run(job, book)
     new_checksum = Checksum.of_bytes(rewriter.lines())
+    now = Clock.monotonic()
+    working += now - job_started
     place = in_turn(Writing, turn, (edit results, _) => {
       results.fits &= fits
       results.old_checksum.append(old_checksum)
       if results.fits { results.sink.admit(rewriter.lines(), new_checksum) } else { none }
-    })
+    }) else return
 
-    if place is some(some(where_to)) { where_to.write(rewriter.lines()) }
+    if place is some(where_to) { where_to.write(rewriter.lines()) }
+    if is_helper and is_in_the_way(now - started, working) { return }
   }
 }
+
+// On an overloaded machine, each turn waits for a core that isn't running, and one core alone is
+// quicker. So a helper leaves once it has spent nearly all of its time waiting, as it also does for
+// a slow pipe or disk.
+fn is_in_the_way(elapsed: Duration, working: Duration) -> Bool { elapsed > 50ms + working * 5 }

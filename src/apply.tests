@@ -81,3 +81,8 @@ test "an intact patch whose steps give the wrong result is refused" {
   patch.put_le64(crc.crc64(0, patch))
   expect applied(old_sample, patch) fails DamagedPatch {}
 }
+
+test "a helper leaves for constant waiting, but not for one stall" {
+  expect not is_in_the_way(40ms, 1ms) and not is_in_the_way(3s, 1s)
+  expect is_in_the_way(100ms, 5ms)
+}
