@@ -25,8 +25,9 @@
 - The separator is whichever of the four comes first in the new snapshot's header, or else a comma.
 - The header may change, and records may have different numbers of fields. A record whose number of
   fields or line ending changes is sent as a removal and an arrival.
-- `diff` reads its snapshots several times, so it refuses a pipe, and fails if one changes while the
-  patch is being written.
+- `diff` reads its snapshots several times, so it refuses a pipe, and fails if one changes while it
+  runs.
+- The same snapshots give the same patch, on any number of cores.
 - A command refuses a PATCH that's the same file as NEW, and `diff` also one that's OLD.
 - `diff` proposes no rule that holds a value of over 255 bytes, or that tests or changes the key. A
   column after the 64th is tested only by rules that change that same column. Such changes are sent
