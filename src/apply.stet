@@ -71,7 +71,7 @@ fn run_jobs(separator: Separator, book: RuleBook, is_helper: Bool) {
       if results.fits { results.sink.admit(rewriter.lines(), new_checksum) } else { none }
     }) else return
 
-    if place is some(where_to) { where_to.write(rewriter.lines()) }
+    if take place is some(where_to) { where_to.write(rewriter.lines()) }
     if is_helper and is_in_the_way(now - started, working) { return }
   }
 }

@@ -27,7 +27,7 @@ pub fn Baton.finish(edit self) -> S { @value.take() else panic("a core still has
 
 // Waits for this turn, or with none for the next that's free, and passes `f` the value and the
 // turn. Returns none if the task is canceled first, as when another core has failed.
-pub inline fn in_turn<S: Owned, R: Owned, E>(
+pub inline fn in_turn<S: Owned, R: Any, E>(
   baton: port Baton<S>,
   turn: Int?,
   f: fn(edit S, Int) -> R fails E,

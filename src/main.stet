@@ -1,5 +1,6 @@
 // The regdelta command, which reads the arguments, opens the files and reports failures.
 import cli
+import file_changes
 import io
 import system
 import ./apply
@@ -48,6 +49,15 @@ table BadOperands   | message: Str {
   patch_is_snapshot | "PATCH can't be the same file as a snapshot"
   two_from_stdin    | "OLD and PATCH can't both be standard input"
 }
+
+// Nothing is written to a file once the sink has begun its draft's last sync.
+claim before Disk.write_at(_, _, _) { sink.publish never called }
+claim before Disk.reserve(_, _, _) { sink.publish never called }
+claim before Disk.resize(_, _) { sink.publish never called }
+
+// Only the sink and Stet's own saves change files.
+claim never uses Disk.publish except [sink.publish, file_changes.save_by_writer, io.save_with]
+claim never uses files except [files.read, sink.save, sink.Sink.admit, sink.Place.write, run_invent]
 
 fn run_diff(options: Diff) {
   (old_path, new_path) = (options.old_file.path(), options.new_file.path())

@@ -1,4 +1,5 @@
 // These tests run the real main on a simulated machine.
+import file_details
 import server/scenarios {
   CommandResult, check_all_or_nothing, check_concurrent, read_file, run_command, write_file,
 }
@@ -93,6 +94,19 @@ test "operands that can't work" with scenarios {
 
 test "whatever fails, an output is the old file or the new one" with scenarios {
   with_patch(() => check_all_or_nothing(each("apply old patch out", "diff new old patch")))
+}
+
+test "whatever fails, a link's target is the old file or the new one" with scenarios {
+  with_patch(() => {
+    write_file("target", "earlier")
+    scenarios.main_host().edit_disk(disk => with Fs, Disk, FileInfo, FileControl = edit disk {
+      file_details.make_symlink("target", "link")
+    })
+
+    check_all_or_nothing(each("apply old patch link", "diff old new link"))
+    expect run_command("apply old patch link") == CommandResult {}
+      and read_file("target") == tuesday
+  })
 }
 
 test "two updates of one copy at once give the new snapshot" with scenarios {

@@ -18,8 +18,9 @@ type Target = draft(Draft) | writer(Writer) | nowhere
 
 pub unique type Sink { target: Target, pub readonly written: Checksum = Checksum {} }
 
-// Where some bytes still have to be written.
-pub type Place { draft: Draft, at: Size }
+// Where some bytes still have to be written. They're in the checksum already, so nothing would
+// notice the hole that a dropped place left.
+pub unique type Place { draft: Draft, at: Size } must finish
 
 // Counts these bytes as the next. If it returns a place, the caller has to write them there, which
 // it can do while others use the sink.
@@ -39,13 +40,14 @@ pub fn Sink.add(edit self, bytes: [u8]) {
   if @admit(bytes, Checksum.of_bytes(bytes)) is some(place) { place.write(bytes) }
 }
 
-pub fn Place.write(self, bytes: [u8]) {
-  (draft, end) = (@draft, @at + bytes.size)
-  if Disk.write_at(draft.file, @at, bytes) is :failed(reason) {
+pub fn Place.write(take self, bytes: [u8]) {
+  Place { draft, at } = take self
+  end = at + bytes.size
+  if Disk.write_at(draft.file, at, bytes) is :failed(reason) {
     fail io.Error { path: draft.name, reason }
   }
 
-  if end / draft.stride > @at / draft.stride {
+  if end / draft.stride > at / draft.stride {
     // Reserving only makes writes quicker. If there's no space, one of those will say so.
     _ = Disk.reserve(draft.file, end, 2 * draft.stride)
     draft.grown.wake_all()
@@ -58,6 +60,11 @@ pub fn save<E>(
   stride: Stride = default_stride,
   fill: fn(take Sink) -> Sink fails E | io.Error,
 ) {
+  // A draft only gets its name once it has been filled, and every task that wrote it has ended.
+  claim before publish(file, _) {
+    any fill_draft(filled, _, _) returned _ { filled.handle == file.handle }
+  }
+
   (file, _folder) = create_draft(path) else return save_plainly(path, fill)
   {
     fill_draft(file, stride, fill)
@@ -101,7 +108,13 @@ fn fill_draft<E>(file: io.File, stride: Stride, fill: fn(take Sink) -> Sink fail
 }
 
 fn publish(file: io.File, path: Path) {
-  claim before Disk.publish(_, _, _) { last io.File.sync returned _ }
+  // The file that gets the name is the one that was synced, and nothing touches it in between.
+  claim before Disk.publish(draft, _, _) {
+    draft == file.handle and last io.File.sync(synced) returned _ and synced.handle == draft
+  }
+
+  claim never uses files except [io.File.sync, Disk.publish]
+  claim succeeds == (Disk.publish returned :done)
 
   file.sync()
   match Disk.publish(file.handle, false, false) {

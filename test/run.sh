@@ -2,6 +2,14 @@
 # Tests the built program, $PROGRAM, with real files and pipes. It runs in an empty folder.
 set -eu
 
+expect_exit() {
+  expected=$1
+  shift
+  code=0
+  "$PROGRAM" "$@" || code=$?
+  test "$code" = "$expected" || { echo "'$*' exited with $code, and not $expected"; exit 1; }
+}
+
 "$PROGRAM" invent old new --people 20000
 "$PROGRAM" diff old new patch
 "$PROGRAM" apply old patch out
@@ -14,10 +22,38 @@ ln -s target link
 test -L link
 cmp new target
 
+# These commands fail only after most of their output has been written. They leave a link and its
+# target alone, make no target for a link that has none, and leave no draft behind.
+{ cat patch; printf x; } > damaged
+{ cat new; echo 0; } > unsorted
+sed '$s/Road/Lane/' old > other
+ln -s nowhere dangling
+names=$(ls -A)
+for output in target link dangling; do
+  expect_exit 1 apply other patch $output
+  expect_exit 1 apply old damaged $output
+  expect_exit 1 diff old unsorted $output --no-rules
+  test -L link
+  test -L dangling
+  cmp new target
+  test "$(ls -A)" = "$names"
+done
+
+# A private copy stays private, whether it's updated in place or through a link.
+umask 022
+ln -s private private_link
+for output in private private_link; do
+  cp old private
+  chmod 600 private
+  "$PROGRAM" apply $output patch $output
+  cmp new private
+  test -n "$(find private -perm 600)"
+  "$PROGRAM" diff old new $output
+  test -n "$(find private -perm 600)"
+done
+
 # A name with a slash after it isn't a file's.
-code=0
-"$PROGRAM" apply old patch folder/ || code=$?
-test "$code" = 2
+expect_exit 2 apply old patch folder/
 test ! -e folder
 
 # Pipes can be read only once, and in order.
@@ -27,7 +63,5 @@ gzip < patch | gunzip | "$PROGRAM" apply old_pipe - piped
 cmp new piped
 
 # That's why diff refuses one.
-code=0
-"$PROGRAM" diff old_pipe new refused || code=$?
-test "$code" = 2
+expect_exit 2 diff old_pipe new refused
 test ! -e refused
