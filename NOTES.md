@@ -5,6 +5,9 @@
   line, one record on each line and the key in the first field. Is that what the register exports?
 - SPEC.md doesn't say what "smaller than the edits it replaces" means where rules overlap. Both
   readings are kept to: see rule 4.
+- Rule 2 can't be kept if the disk fails after an output has been renamed into place: while its
+  folder is synced, or between `invent`'s two files. The command then exits with 2, and that output
+  is the whole new file. Would a warning and exit code 0 serve better?
 
 ## Rules that must always hold
 1. Applying a patch to the snapshot that it was made from gives exactly the new snapshot, byte for
@@ -33,5 +36,7 @@
   column after the 64th is tested only by rules that change that same column. Such changes are sent
   as edits.
 - A rule that would save only a few bytes may be left out, since its cost is never underestimated.
+- If `diff` can't print its summary, it still exits with 0, since the patch has been saved by then.
+  It says so on standard error, unless the reader just closed the pipe.
 - In the summary, an exception is a record that a rule decides and gets wrong. It's also counted
   among the edited records.

@@ -74,7 +74,16 @@ fn run_diff(options: Diff) {
     diff.save_patch(comparison, patch_path)
   }
 
-  Console.print(summary.describe(totals, column_names))
+  print_summary(summary.describe(totals, column_names))
+}
+
+// The patch has replaced the old file by now, so it's too late for the command to fail.
+fn print_summary(text: Str) {
+  io.write_stdout("{text}\n") catch e {
+    if e.reason is not :closed {
+      _ = report(0, "the patch was saved, but its summary was lost")
+    }
+  }
 }
 
 // NEW may be OLD, since it's only replaced once all of it has been written and checked.
@@ -92,13 +101,13 @@ fn run_apply(options: Apply) {
   })
 }
 
+// One save is inside the other, so that neither file is replaced until both have been written.
 fn run_invent(options: Invent) {
-  io.save_with(options.old_file.path(), add => {
-    invent.write_snapshot(:yesterday, options.people, options.seed, add)
-  })
-
-  io.save_with(options.new_file.path(), add => {
-    invent.write_snapshot(:today, options.people, options.seed, add)
+  io.save_with(options.new_file.path(), add_new => {
+    invent.write_snapshot(:today, options.people, options.seed, add_new)
+    io.save_with(options.old_file.path(), add_old => {
+      invent.write_snapshot(:yesterday, options.people, options.seed, add_old)
+    })
   })
 }
 

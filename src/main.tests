@@ -120,3 +120,11 @@ test "invent writes two snapshots" with scenarios {
     expect read_file("new") != read_file("old")
   })
 }
+
+test "invent replaces neither snapshot if it can't write one" with scenarios {
+  with_tool(() => {
+    expect run_command("invent {each("old missing/x", "missing/x new")} --people 20")
+      == refusal(2, "missing/x: no such file or folder")
+    expect read_file("old") == monday and read_file("new") == tuesday
+  })
+}

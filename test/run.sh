@@ -39,6 +39,13 @@ for output in target link dangling; do
   test "$(ls -A)" = "$names"
 done
 
+# Once a patch has been saved, it isn't a failure that its summary can't be printed.
+if [ -c /dev/full ]; then
+  "$PROGRAM" diff old new again > /dev/full 2> warning
+  grep -q 'its summary was lost' warning
+  cmp patch again
+fi
+
 # A private copy stays private, whether it's updated in place or through a link.
 umask 022
 ln -s private private_link
