@@ -32,6 +32,16 @@ pub fn apply_patch(
   take sink: Sink,
   job_size: Size = 1 << 18,
 ) -> Sink {
+  // All three checksums have matched. `read_trailer` answers for the patch's own.
+  claim if succeeds {
+    any format.read_trailer(_) returned trailer {
+      result.written.crc == trailer.new_snapshot
+        and any Baton<Results>.finish(_) returned results {
+          results.old_checksum.crc == trailer.old_snapshot
+        }
+    }
+  }
+
   separator = format.read_header(edit patch)
   book = RuleBook(read_rules(edit patch))
   is_one_job = before.size() is some(size) and size <= job_size

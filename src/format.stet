@@ -1,5 +1,6 @@
 // The parts of a patch that its writer and its reader share. FORMAT.md describes the whole.
 import crc
+import io
 import ./delta { delta_size, put_delta, read_delta }
 import ./input { Input }
 import ./records { Ending, Record, Separator }
@@ -123,8 +124,33 @@ pub fn Checksums.put(self, edit out: List<u8>) {
   out.put_le64(@new_snapshot)
 }
 
+// Whether these are the checksums in a whole patch's trailer.
+pub spec fn Checksums.are_in(self, patch: [u8]) -> Bool {
+  patch.size >= 24
+    and @old_snapshot == little_endian(patch[patch.size - 24..patch.size - 16])
+    and @new_snapshot == little_endian(patch[patch.size - 16..patch.size - 8])
+}
+
+// Any message that's followed by its CRC has the same CRC, so this is the empty message's.
+const intact_crc = crc.crc64(0, crc.crc64(0, []).le_bytes())
+
+pub spec fn is_intact(patch: [u8]) -> Bool { crc.crc64_of(0, patch) == intact_crc }
+
+pub proof fn a_changed_byte_is_noticed(patch: [u8], at: Size, byte: u8) {
+  require is_intact(patch), at < patch.size, byte != patch[at]
+
+  claim not is_intact(patch.with_item_at(at, byte))
+
+  crc.crc64_shows_change(0, patch, at, byte)
+}
+
 // Reads the rest of the patch, which has to be just the trailer.
 pub fn read_trailer(edit patch: Input) -> Checksums {
+  claim patch.seen.follows(old patch.seen)
+  claim every whole: List<u8> {
+    if succeeds and patch.seen.fits(whole) { is_intact(whole) and result.are_in(whole) }
+  }
+
   if not patch.fill(24) or patch.fill(25) { fail DamagedPatch {} }
   trailer = patch.buffered()
   checksums = Checksums { old_snapshot: trailer.load_le64(0), new_snapshot: trailer.load_le64(8) }
@@ -134,8 +160,11 @@ pub fn read_trailer(edit patch: Input) -> Checksums {
 
 // Skips the rest of the patch, and fails unless it ends with its own checksum.
 pub fn require_intact(edit patch: Input) {
-  patch.skip_to_end()
+  claim patch.seen.follows(old patch.seen)
+  claim every whole: List<u8> {
+    if patch.seen.fits(whole) { fails io.Error or succeeds == is_intact(whole) }
+  }
 
-  // Any message that's followed by its CRC has the same CRC, so compare with the empty message's.
-  if patch.checksum != crc.crc64(0, crc.crc64(0, []).le_bytes()) { fail DamagedPatch {} }
+  patch.skip_to_end()
+  if patch.checksum != intact_crc { fail DamagedPatch {} }
 }

@@ -7,9 +7,33 @@ pub program_only unique type Input {
   buffer: List<u8> = [],
   at: Size = 0,
   pub readonly checksum: u64 = 0,  // The CRC-64 of all that has been read, even if it's buffered.
+  pub readonly seen: ProofOnly<Seen> = proof_only(Seen { bytes: [], end: none }),
+}
+  claim @at <= @buffer.size <= @seen.bytes.size
+  claim @buffer == @seen.bytes[@seen.bytes.size - @buffer.size..]
+  claim @checksum == crc.crc64_of(0, @seen.bytes)
+  claim if @seen.end is some(end) { end <= @seen.bytes.size }
+
+// All that the reader has given, and how much it had given when it first said that it had ended.
+pub spec data Seen { bytes: List<u8>, end: Int? }
+
+// Whether `whole` could be all of the input, going by what has been seen.
+pub spec fn Seen.fits(self, whole: [u8]) -> Bool {
+  @bytes.is_prefix_of(whole) and if @end is some(end) { whole.size <= end }
 }
 
-pub fn Input.new(take reader: io.Reader) -> Input { Input { reader } }
+pub spec fn Seen.follows(self, earlier: Seen) -> Bool {
+  earlier.bytes.is_prefix_of(@bytes) and (earlier.end is none or @end == earlier.end)
+}
+
+// How many bytes have been skipped.
+pub spec fn Input.position(self) -> Int { @seen.bytes.size - @buffer.size + @at }
+
+pub fn Input.new(take reader: io.Reader) -> Input {
+  claim result.position() == 0 and result.seen == Seen { bytes: [], end: none }
+
+  Input { reader }
+}
 
 pub fn Input.name(self) -> Str { @reader.name }
 
@@ -24,6 +48,11 @@ pub inline fn Input.skip(edit self, count: Int) {
 
 // Reads until `count` bytes are buffered. Returns false if the input ends first.
 pub fn Input.fill(edit self, count: Int) -> Bool {
+  claim @seen.follows(old @seen) and @position() == (old self).position()
+  claim if succeeds {
+    result == (@buffered().size >= count) and (result or @seen.end is not none)
+  }
+
   while @buffered().size < count {
     if not @read_more() { return false }
   }
@@ -47,6 +76,9 @@ pub fn Input.buffered_line(self) -> [u8] {
 
 // Skips the rest of the input, so that `checksum` covers all of it.
 pub fn Input.skip_to_end(edit self) {
+  claim @seen.follows(old @seen)
+  claim if succeeds { @seen.end is not none }
+
   loop {
     @at = @buffer.size
     if not @read_more() { return }
@@ -54,12 +86,35 @@ pub fn Input.skip_to_end(edit self) {
 }
 
 fn Input.read_more(edit self) -> Bool {
+  claim @seen.follows(old @seen) and @position() == (old self).position()
+  claim if succeeds and not result { @seen.end is not none }
+
+  // What's seen is just what the reader gave.
+  claim if succeeds {
+    any io.Reader.fill(reader, _) returned size {
+      @seen.bytes == old @seen.bytes + reader.buffered()
+        and (size == 0 or @seen.end == old @seen.end)
+    }
+  }
+
   size = @reader.fill(1)
-  if size == 0 { return false }
+  if size == 0 {
+    @seen = proof_only(Seen { bytes: @seen.bytes, end: @seen.end else @seen.bytes.size })
+    return false
+  }
+
+  proof crc_continues(@seen.bytes, @reader.buffered())
+  @seen = proof_only(Seen { bytes: @seen.bytes + @reader.buffered(), end: @seen.end })
   @buffer.remove_range(0, @at)
   @at = 0
   @buffer.extend(@reader.buffered())
   @checksum = crc.crc64(@checksum, @reader.buffered())
   @reader.skip(size)
   true
+}
+
+proof fn crc_continues(first: [u8], second: [u8]) {
+  claim crc.crc64_of(crc.crc64_of(0, first), second) == crc.crc64_of(0, first + second)
+
+  if not second.is_empty() { crc_continues(first, second[..second.size - 1]) }
 }

@@ -51,8 +51,7 @@ table BadOperands   | message: Str {
 }
 
 // Nothing is written to a file once the sink has begun its draft's last sync.
-claim before Disk.write_at(_, _, _) { sink.publish never called }
-claim before Disk.reserve(_, _, _) { sink.publish never called }
+claim before sink.Place.write(_, _) { sink.publish never called }
 claim before Disk.resize(_, _) { sink.publish never called }
 
 // Only the sink and Stet's own saves change files.
@@ -88,6 +87,9 @@ fn print_summary(text: Str) {
 
 // NEW may be OLD, since it's only replaced once all of it has been written and checked.
 fn run_apply(options: Apply) {
+  // NEW is only replaced after the checksums have matched, even if it's a link.
+  claim before Disk.publish(_, _, _) { apply.apply_patch returned _ }
+
   if options.patch.path() is some(patch_path) {
     if io.is_same_file(patch_path, options.new_file.path()) { fail BadOperands.patch_is_snapshot }
   } else if options.old_file.path() is none {

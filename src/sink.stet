@@ -3,6 +3,7 @@
 // `io.save_with` would leave the disk idle until the end, and then wait for all of it. So this
 // takes the same steps itself: it fills a hidden draft, syncs that, renames it and syncs the
 // folder.
+import crc
 import file_changes { Writer }
 import io
 import system { FileId, OpenFile }
@@ -20,15 +21,29 @@ pub unique type Sink { target: Target, pub readonly written: Checksum = Checksum
 
 // Where some bytes still have to be written. They're in the checksum already, so nothing would
 // notice the hole that a dropped place left.
-pub unique type Place { draft: Draft, at: Size } must finish
+pub unique type Place {
+  draft: Draft,
+  at: Size,
+  pub readonly bytes: ProofOnly<List<u8>>,
+} must finish
 
 // Counts these bytes as the next. If it returns a place, the caller has to write them there, which
 // it can do while others use the sink.
 pub fn Sink.admit(edit self, bytes: [u8], checksum: Checksum) -> Place? {
+  proved require checksum.crc == crc.crc64_of(0, bytes) and checksum.size == bytes.size
+
+  // The places follow each other, with no gap or overlap.
+  claim @written.size == old @written.size + bytes.size
+  claim if succeeds and old @target is :draft(_) {
+    result is some(place) and place.at == old @written.size
+  }
+
+  claim if succeeds and result is some(place) { place.bytes == bytes }
+
   at = @written.size
   @written.append(checksum)
   match edit @target {
-    :draft(draft) => return Place { draft, at }
+    :draft(draft) => return Place { draft, at, bytes: proof_only(bytes) }
     :writer(writer) => writer.add(bytes)
     :nowhere => {}
   }
@@ -41,7 +56,11 @@ pub fn Sink.add(edit self, bytes: [u8]) {
 }
 
 pub fn Place.write(take self, bytes: [u8]) {
-  Place { draft, at } = take self
+  proved require bytes == @bytes
+
+  claim if succeeds { Disk.write_at(@draft.file, @at, bytes) returned :done }
+
+  Place { draft, at, .. } = take self
   end = at + bytes.size
   if Disk.write_at(draft.file, at, bytes) is :failed(reason) {
     fail io.Error { path: draft.name, reason }
@@ -64,6 +83,18 @@ pub fn save<E>(
   claim before publish(file, _) {
     any fill_draft(filled, _, _) returned _ { filled.handle == file.handle }
   }
+
+  claim never uses files except [
+    files.read,
+    fill,
+    create_draft,
+    io.File.sync,
+    io.File.resize,
+    publish,
+    Disk.unlink,
+    io.sync_parent,
+    save_plainly,
+  ]
 
   (file, _folder) = create_draft(path) else return save_plainly(path, fill)
   {
