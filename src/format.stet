@@ -4,7 +4,7 @@ import io
 import ./delta { delta_size, put_delta, read_delta }
 import ./input { Input }
 import ./records { Ending, Record, Separator }
-import ./wire { DamagedPatch, number_size, put_number, read_number }
+import ./wire { DamagedPatch, number_bytes, number_size, put_number, read_number }
 
 const magic = "RCS1"
 
@@ -24,13 +24,26 @@ pub fn read_header(edit patch: Input) -> Separator {
 
 pub type StepKind = change | removal | arrival | end
 
-// `gap` is the number of old records that are passed on before the step.
-pub data Step { gap: Int, kind: StepKind }
+// A step's number has to fit in an Int.
+type Gap = Int where 0 <= it <= Int.max_value() / 4
 
-pub fn Step.put(self, edit out: List<u8>) { put_number(edit out, 4 * @gap + Int(@kind)) }
+// `gap` is the number of old records that are passed on before the step.
+pub data Step { gap: Gap, kind: StepKind }
+
+pub spec fn Step.bytes(self) -> List<u8> { number_bytes(4 * @gap + Int(@kind)) }
+
+pub fn Step.put(self, edit out: List<u8>) {
+  claim out == old out + @bytes()
+
+  put_number(edit out, 4 * @gap + Int(@kind))
+}
 
 // Returns how many bytes a step's number takes. The first has room for 5 bits of the gap.
-pub fn step_size(gap: Size) -> Int { (u64(gap).bit_width() + 8) / 7 }
+pub fn step_size(gap: Size) -> Int {
+  claim every kind: StepKind { result == Step { gap, kind }.bytes().size }
+
+  (u64(gap).bit_width() + 8) / 7
+}
 
 // The ledger relies on these two. Dropping a step joins the gaps on either side of it.
 pub proof fn dropping_a_step_never_costs(gap: Size, next_gap: Size, joined: Size) {
@@ -46,6 +59,15 @@ pub proof fn a_shorter_gap_never_costs(shorter: Size, longer: Size) {
 }
 
 pub fn read_step(edit patch: Input) -> Step {
+  claim patch.seen.follows(old patch.seen)
+  claim every whole: List<u8> {
+    every step: Step {
+      if patch.came_to(old patch, whole, step.bytes()) {
+        fails io.Error or (succeeds and result == step and patch.went_past(old patch, step.bytes()))
+      }
+    }
+  }
+
   number = read_number(edit patch)
   Step { gap: number / 4, kind: StepKind.all[number % 4] }
 }

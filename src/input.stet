@@ -29,6 +29,15 @@ pub spec fn Seen.follows(self, earlier: Seen) -> Bool {
 // How many bytes have been skipped.
 pub spec fn Input.position(self) -> Int { @seen.bytes.size - @buffer.size + @at }
 
+// Whether `whole` could be all of the input, and has `bytes` where the `earlier` input had got to.
+pub spec fn Input.came_to(self, earlier: Input, whole: [u8], bytes: [u8]) -> Bool {
+  @seen.fits(whole) and appears_at(whole, bytes, earlier.position())
+}
+
+pub spec fn Input.went_past(self, earlier: Input, bytes: [u8]) -> Bool {
+  @position() == earlier.position() + bytes.size
+}
+
 pub fn Input.new(take reader: io.Reader) -> Input {
   claim result.position() == 0 and result.seen == Seen { bytes: [], end: none }
 
