@@ -1,7 +1,10 @@
 // The ways in which a rule can change a field.
+import io
 import leb128
 import ./input { Input }
-import ./wire { DamagedPatch, put_bytes, put_number, read_bytes, read_number }
+import ./wire {
+  DamagedPatch, number_bytes, put_bytes, put_number, read_bytes, read_number, string_bytes,
+}
 
 // Numbers have up to 18 digits, so that their sums and differences fit in an Int.
 const max_number = 999_999_999_999_999_999
@@ -67,7 +70,18 @@ pub fn ChangeIndex.label_of(self, column: Int, change: Change) -> u64 {
 }
 
 // A change begins with its kind, which is never 0, so that a 0 can end a list of rules.
+pub spec fn Change.bytes(self) -> List<u8> {
+  match self {
+    :set(new_value) => number_bytes(1) + string_bytes(new_value)
+    :replace_prefix(from, to) => number_bytes(2) + string_bytes(from) + string_bytes(to)
+    :add(amount) =>
+      number_bytes(3) + number_bytes(if amount < 0 { -2 * amount - 1 } else { 2 * amount })
+  }
+}
+
 pub fn Change.put(self, edit out: List<u8>) {
+  claim out == old out + @bytes()
+
   match self {
     :set(new_value) => {
       put_number(edit out, 1)
@@ -86,6 +100,23 @@ pub fn Change.put(self, edit out: List<u8>) {
 }
 
 pub fn read_change(edit patch: Input) -> Change? {
+  claim patch.seen.follows(old patch.seen)
+  claim every whole: List<u8> {
+    every change: Change {
+      if patch.came_to(old patch, whole, change.bytes()) {
+        fails io.Error
+          or (succeeds and result == change and patch.went_past(old patch, change.bytes()))
+      }
+    }
+  }
+
+  claim every whole: List<u8> {
+    if patch.came_to(old patch, whole, number_bytes(0)) {
+      fails io.Error
+        or (succeeds and result is none and patch.went_past(old patch, number_bytes(0)))
+    }
+  }
+
   match read_number(edit patch) {
     0 => none
     1 => :set(read_bytes(edit patch))

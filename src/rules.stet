@@ -1,15 +1,27 @@
 // Rules, and which of them apply to a record.
+import io
 import masks { Lane64 }
 import ./block { Block }
 import ./change { Change, ChangeIndex, read_change }
 import ./conditions { Condition, ConditionIndex, Row, unmet }
 import ./input { Input }
-import ./wire { put_bytes, put_number, read_bytes, read_number }
+import ./wire { number_bytes, put_bytes, put_number, read_bytes, read_number, string_bytes }
 
 // In each old record that meets `condition`, the field in `column` undergoes `change`.
 pub data Rule { condition: Condition, column: Int, change: Change }
 
+pub spec fn Rule.bytes(self) -> List<u8> {
+  @change.bytes()
+    + number_bytes(@column)
+    + number_bytes(@condition.column)
+    + string_bytes(@condition.value)
+}
+
+pub spec fn Rule.can_be_written(self) -> Bool { @column >= 0 and @condition.column >= 0 }
+
 pub fn Rule.put(self, edit out: List<u8>) {
+  claim @can_be_written() and out == old out + @bytes()
+
   @change.put(edit out)
   put_number(edit out, @column)
   put_number(edit out, @condition.column)
@@ -17,25 +29,91 @@ pub fn Rule.put(self, edit out: List<u8>) {
 }
 
 pub fn Rule.size(self) -> Int {
+  claim result == @bytes().size
+
   var bytes = List<u8>()
   @put(edit bytes)
   bytes.size
 }
 
+// Returns none at the end of the rules.
+fn read_rule(edit patch: Input) -> Rule? {
+  claim patch.seen.follows(old patch.seen)
+  claim every whole: List<u8> {
+    every rule: Rule {
+      if rule.can_be_written() and patch.came_to(old patch, whole, rule.bytes()) {
+        fails io.Error or (succeeds and result == rule and patch.went_past(old patch, rule.bytes()))
+      }
+    }
+  }
+
+  claim every whole: List<u8> {
+    if patch.came_to(old patch, whole, number_bytes(0)) {
+      fails io.Error
+        or (succeeds and result is none and patch.went_past(old patch, number_bytes(0)))
+    }
+  }
+
+  change = try read_change(edit patch)
+  column = read_number(edit patch)
+  condition = Condition { column: read_number(edit patch), value: read_bytes(edit patch) }
+  Rule { condition, column, change }
+}
+
+pub spec fn rules_bytes(rules: [Rule]) -> List<u8> {
+  rules.flat_map(rule => rule.bytes()) + number_bytes(0)
+}
+
 pub fn put_rules(edit out: List<u8>, rules: [Rule]) {
-  for rule in rules { rule.put(edit out) }
+  claim every rule in rules { rule.can_be_written() }
+  claim out == old out + rules_bytes(rules)
+
+  for at, rule in rules {
+    invariant every each in rules[..at] { each.can_be_written() }
+    invariant out == old out + rules[..at].flat_map(each => each.bytes())
+
+    rule.put(edit out)
+  }
+
   put_number(edit out, 0)
 }
 
 pub fn read_rules(edit patch: Input) -> List<Rule> {
-  var rules = List<Rule>()
-  while read_change(edit patch) is some(change) {
-    column = read_number(edit patch)
-    condition = Condition { column: read_number(edit patch), value: read_bytes(edit patch) }
-    rules.push(Rule { condition, column, change })
+  claim patch.seen.follows(old patch.seen)
+  claim every whole: List<u8> {
+    every written: List<Rule> {
+      if written.all(rule => rule.can_be_written())
+          and patch.came_to(old patch, whole, rules_bytes(written)) {
+        fails io.Error
+          or (succeeds and result == written and patch.went_past(old patch, rules_bytes(written)))
+      }
+    }
   }
 
-  rules
+  var rules = List<Rule>()
+  loop {
+    invariant patch.seen.follows(old patch.seen)
+    invariant every whole: List<u8> {
+      every written: List<Rule> {
+        if written.all(rule => rule.can_be_written())
+            and patch.came_to(old patch, whole, rules_bytes(written)) {
+          rules.is_prefix_of(written)
+            and appears_at(whole, rules_bytes(written[rules.size..]), patch.position())
+            and patch.position() + rules_bytes(written[rules.size..]).size
+              == (old patch).position() + rules_bytes(written).size
+        }
+      }
+    }
+
+    prove every written: List<Rule> {
+      if rules.size < written.size {
+        rules_bytes(written[rules.size..])
+          == written[rules.size].bytes() + rules_bytes(written[rules.size + 1..])
+      }
+    }
+
+    rules.push(read_rule(edit patch) else return rules)
+  }
 }
 
 // A patch's rules. Where several fit one field, the last of them decides.
