@@ -3,10 +3,10 @@ import ./block { Block }
 import ./checksum { Checksum }
 import ./encode { Piece }
 import ./format { Arrivals, Checksums, Step }
-import ./ledger { Entry }
+import ./ledger { Entry, rules_of }
 import ./pairing { Part }
 import ./records { Separator }
-import ./rules { Rule, put_rules }
+import ./rules { Rule, put_rules, rules_bytes }
 import ./sink { Sink }
 
 pub data Totals {
@@ -33,10 +33,15 @@ pub type Assembler {
   line: Block = Block(),
   sums: Sums = Sums {},
   totals: Totals = Totals {},
+  pub readonly rules: ProofOnly<List<Rule>>,  // Those that the patch began with.
 }
+  claim every method { @rules == old @rules }
 
 pub fn Assembler.new(separator: Separator, rules: [Rule]) -> Assembler {
-  var assembler = Assembler { separator }
+  claim result.rules == rules
+    and result.pending == format.header_bytes(separator) + rules_bytes(rules)
+
+  var assembler = Assembler { separator, rules: proof_only(rules) }
   format.put_header(edit assembler.pending, separator)
   put_rules(edit assembler.pending, rules)
   assembler
@@ -73,11 +78,15 @@ pub fn Assembler.send(edit self, edit sink: Sink) {
   @pending.clear()
 }
 
-// Sends the rest of the patch. The totals don't have its rules.
-pub fn Assembler.finish(edit self, edit sink: Sink) -> Totals {
+// Sends the rest of the patch. It takes the ledger's entry for each of the patch's rules.
+pub fn Assembler.finish(edit self, take entries: List<Entry>, edit sink: Sink) -> Totals {
+  proved require rules_of(entries) == @rules
+
+  claim if succeeds { result.rules == entries }
+
   Step { gap: @gap, kind: :end }.put(edit @pending)
   Checksums { old_snapshot: @sums.before.crc, new_snapshot: @sums.after.crc }.put(edit @pending)
   @send(edit sink)
   sink.add(sink.written.crc.le_bytes())
-  Totals { ..@totals, patch_size: sink.written.size }
+  Totals { ..@totals, rules: entries, patch_size: sink.written.size }
 }

@@ -1,11 +1,12 @@
 // Makes the patch between two snapshots, and saves it.
-import ./assemble { Assembler, Totals }
+import ./assemble { Totals }
 import ./comparison { Comparison }
 import ./discover { Proposal }
 import ./encode { Docket }
 import ./forecast
 import ./ledger
 import ./rules { Rule }
+import ./shortcut { ReadyPatch }
 import ./sink
 import ./write { Written, write_patch }
 
@@ -24,17 +25,16 @@ pub fn save_edits(comparison: Comparison, path: Path) -> Totals {
 
 pub fn save_patch(comparison: Comparison, path: Path) -> Totals {
   Proposal { rules, patch } = take discover.propose_rules(comparison)
-  if take patch is some(assembler) { return save_ready(comparison, assembler, path) }
+  if take patch is some(ready) { return save_ready(comparison, ready, path) }
 
   // The first weighing nearly always drops some rules. So the patch is written with those that are
   // likely to be left, and the same pass shows whether they are.
   save_weighed(comparison, Docket(rules, forecast.likely_to_pay(comparison, rules)), path)
 }
 
-// Saves a patch that has no rules, and so nothing to weigh.
-fn save_ready(comparison: Comparison, take assembler: Assembler, path: Path) -> Totals {
+fn save_ready(comparison: Comparison, take patch: ReadyPatch, path: Path) -> Totals {
   comparison.require_unchanged()
-  var totals = Totals {}, patch = assembler
+  var totals = Totals {}
   sink.save(path, (take output) => {
     totals = patch.finish(edit output)
     output
@@ -59,6 +59,11 @@ fn save_weighed(comparison: Comparison, take first: Docket, path: Path) -> Total
 
 fn attempt(comparison: Comparison, docket: Docket, checks_keys: Bool, path: Path) -> Totals {
   claim if succeeds { last ledger.rules_to_retry returned none }
+
+  // That verdict was on the rules that were sent, and not on those on trial.
+  claim if succeeds {
+    last ledger.rules_to_retry(entries) returned none and entries == result.rules
+  }
 
   var totals = Totals {}
   sink.save(path, (take output) => {

@@ -1,13 +1,12 @@
 // Proposes rules, in two passes over the snapshots. Nothing here has to be right for a patch to be
 // exact or for its rules to pay, since the encoder checks whatever it's given.
-import ./assemble { Assembler }
 import ./ballots { Canvasser }
 import ./census { Candidate, Census, Counter, Support }
 import ./comparison { Comparison }
 import ./format { step_size }
 import ./pairing { Part }
 import ./rules { Rule }
-import ./shortcut { Scribe, Shortcut }
+import ./shortcut { ReadyPatch, Scribe, Shortcut }
 import ./sorting { Disorder, RisingKeys }
 import ./spans { Cutter }
 import ./survey { Survey }
@@ -21,7 +20,7 @@ const kept_field_size = 2
 
 // `rules` are those that seem worth sending, with the best first. If there are none, `patch` may
 // have all the steps of the patch.
-pub data Proposal { rules: List<Rule>, patch: Assembler? }
+pub data Proposal { rules: List<Rule>, patch: ReadyPatch? }
 
 // Fails if the keys don't rise.
 pub fn propose_rules(comparison: Comparison) -> Proposal {

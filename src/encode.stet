@@ -56,13 +56,25 @@ pub fn Docket.new(rules: [Rule], is_sent: [Bool]) -> Docket {
 pub fn Docket.sending_all(rules: [Rule]) -> Docket { Docket(rules, List.filled(rules.size, true)) }
 
 // Keeps the items of the rules that are sent.
-pub fn Docket.select<T: Copy>(self, items: [T]) -> List<T> {
+pub fn Docket.select<T: Copy>(self, items: [T]) -> List<T> { select(@is_sent, items) }
+
+pub fn select<T: Copy>(is_sent: [Bool], items: [T]) -> List<T> {
+  claim result == selected(is_sent, items)
+
   var sent = List<T>()
   for rule, item in items {
-    if @is_sent[rule] { sent.push(item) }
+    invariant sent == selected(is_sent, items[..rule])
+
+    if is_sent[rule] { sent.push(item) }
   }
 
   sent
+}
+
+pub spec fn selected<T: Exact>(is_sent: [Bool], items: [T]) -> List<T> {
+  last = items.last() else return []
+  earlier = selected(is_sent, items[..items.size - 1])
+  if is_sent.get(items.size - 1) == true { earlier + [last] } else { earlier }
 }
 
 // One core's state, for one docket.

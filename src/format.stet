@@ -10,7 +10,11 @@ const magic = "RCS1"
 
 pub data NotAPatch {}
 
+pub spec fn header_bytes(separator: Separator) -> List<u8> { magic.bytes + [separator.byte] }
+
 pub fn put_header(edit out: List<u8>, separator: Separator) {
+  claim out == old out + header_bytes(separator)
+
   out.extend(magic)
   out.push(separator.byte)
 }

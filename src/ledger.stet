@@ -26,6 +26,15 @@ pub type Entry {
   pub readonly followed: Int = 0,    // How many records it decided, and got right.
   pub readonly exceptions: Int = 0,  // How many it decided, and got wrong.
 }
+  claim @size == @rule.bytes().size
+
+// Whether the rule and its exceptions are smaller than the edits that it replaces, both ways.
+pub spec fn Entry.pays(self) -> Bool {
+  @rule.bytes().size + @beside_earlier.exceptions < @beside_earlier.replaced
+    and @rule.bytes().size + @beside_others.exceptions < @beside_others.replaced
+}
+
+pub spec fn rules_of(entries: [Entry]) -> List<Rule> { entries.map(entry => entry.rule) }
 
 // Whether the rule is worth more than its exceptions, which a sample can show, though its own size
 // can't be weighed there.
@@ -88,8 +97,11 @@ pub inline fn Journal.post_agreement(edit self, first: Int, last: Int, edit_size
 }
 
 pub type Ledger { pub readonly entries: List<Entry>, paired: Int = 0 }
+  claim every method { rules_of(@entries) == rules_of(old @entries) }
 
 pub fn Ledger.new(rules: [Rule]) -> Ledger {
+  claim rules_of(result.entries) == rules
+
   Ledger { entries: rules.map(rule => Entry { rule, size: rule.size() }) }
 }
 
@@ -115,11 +127,7 @@ pub fn Ledger.add_credits(edit self, credits: [Credit]) {
 
 // Returns none if every rule pays for itself, or else fewer rules, which have to be weighed again.
 pub fn rules_to_retry(entries: [Entry]) -> List<Rule>? {
-  claim (result is none) == every entry in entries {
-    entry.size + entry.beside_earlier.exceptions < entry.beside_earlier.replaced
-      and entry.size + entry.beside_others.exceptions < entry.beside_others.replaced
-  }
-
+  claim (result is none) == every entry in entries { entry.pays() }
   claim if result is some(rules) { rules.size < entries.size }
 
   // Of two rules that do the same work, neither pays beside the other. So first drop just the

@@ -4,6 +4,7 @@ import file_changes
 import io
 import system
 import ./apply
+import ./assemble
 import ./comparison { Comparison }
 import ./diff
 import ./format
@@ -59,6 +60,11 @@ claim never uses Disk.publish except [sink.publish, file_changes.save_by_writer,
 claim never uses files except [files.read, sink.save, sink.Sink.admit, sink.Place.write, run_invent]
 
 fn run_diff(options: Diff) {
+  // However the patch was made, it's only saved if each of its rules pays for itself.
+  claim before Disk.publish(_, _, _) {
+    last assemble.Assembler.finish returned totals and every entry in totals.rules { entry.pays() }
+  }
+
   (old_path, new_path) = (options.old_file.path(), options.new_file.path())
   patch_path = options.patch.path()
   if io.is_same_file(patch_path, old_path) or io.is_same_file(patch_path, new_path) {

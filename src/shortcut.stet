@@ -1,9 +1,10 @@
 // On a quiet day no rule is proposed, and the patch is small. So the first pass makes a patch with
 // no rules on the side, for as long as that looks likely, to save reading the snapshots again.
-import ./assemble { Assembler, Sums }
+import ./assemble { Assembler, Sums, Totals }
 import ./encode { Docket, Encoder, Piece }
 import ./pairing { Part }
 import ./records { Separator }
+import ./sink { Sink }
 
 // This bounds the memory.
 const max_patch_size = 4 << 20
@@ -37,17 +38,27 @@ pub fn Scribe.finish_span(edit self) -> (Piece, Sums)? {
   (@encoder.finish_span(), replace(edit @sums, Sums {}))
 }
 
+// A patch that needn't be weighed, since it has no rules.
+pub type ReadyPatch { assembler: Assembler }
+  claim @assembler.rules.is_empty()
+
+pub fn ReadyPatch.finish(edit self, edit sink: Sink) -> Totals {
+  claim if succeeds { result.rules.is_empty() }
+
+  @assembler.finish([], edit sink)
+}
+
 // `patch` is none once it has been given up.
-pub data Shortcut { patch: Assembler? }
+pub data Shortcut { patch: ReadyPatch? }
 
 pub fn Shortcut.new(separator: Separator) -> Shortcut {
-  Shortcut { patch: Assembler(separator, []) }
+  Shortcut { patch: ReadyPatch { assembler: Assembler(separator, []) } }
 }
 
 pub fn Shortcut.add(edit self, share: (Piece, Sums)?) {
   if edit @patch is some(patch) and share is some((piece, sums)) {
-    patch.add(piece, sums)
-    if patch.pending_size() <= max_patch_size { return }
+    patch.assembler.add(piece, sums)
+    if patch.assembler.pending_size() <= max_patch_size { return }
   }
 
   @patch = none

@@ -2,8 +2,8 @@
 // goes.
 import ./assemble { Assembler, Sums, Totals }
 import ./comparison { Comparison }
-import ./encode { Docket, Encoder, Piece }
-import ./ledger { Entry, Ledger }
+import ./encode { Docket, Encoder, Piece, select, selected }
+import ./ledger { Entry, Ledger, rules_of }
 import ./pairing { Part }
 import ./sink { Sink }
 import ./sorting { Disorder, RisingKeys }
@@ -13,7 +13,14 @@ import ./sweep { sweep }
 // `trial` has an entry for each of the docket's rules, unless they were all sent.
 pub data Written { totals: Totals, trial: List<Entry>? }
 
-type Progress { sink: Sink, assembler: Assembler, ledger: Ledger, trial: Ledger }
+type Progress {
+  sink: Sink,
+  assembler: Assembler,
+  is_sent: List<Bool>,
+  ledger: Ledger,
+  trial: Ledger,
+}
+  claim @assembler.rules == selected(@is_sent, rules_of(@ledger.entries))
 
 // The patch is written in pieces of at least this size.
 const send_size = 1 << 16
@@ -44,7 +51,13 @@ pub fn write_patch(
       weight = piece.weight()
       ((piece, sums), weight)
     },
-    Progress { sink, assembler, ledger: Ledger(rules), trial: Ledger(rules) },
+    Progress {
+      sink,
+      assembler,
+      is_sent: docket.is_sent,
+      ledger: Ledger(rules),
+      trial: Ledger(rules),
+    },
     (edit progress, take share) => progress.add(share.0, share.1),
   ) catch Disorder(_) {
     fail sorting.find_unsorted(comparison)
@@ -55,8 +68,9 @@ pub fn write_patch(
     progress.trial.add_credits(encoder.trial.credits)
   }
 
-  counts = progress.assembler.finish(edit progress.sink)
-  totals = Totals { ..counts, rules: docket.select(progress.ledger.entries) }
+  proof selecting_keeps_rules(progress.is_sent, progress.ledger.entries)
+  sent = select(progress.is_sent, progress.ledger.entries)
+  totals = progress.assembler.finish(sent, edit progress.sink)
   trial = if docket.has_trial { some(progress.trial.entries) } else { none }
   (take progress.sink, Written { totals, trial })
 }
@@ -66,4 +80,10 @@ fn Progress.add(edit self, piece: Piece, sums: Sums) {
   @trial.add_charges(piece.trial_charges, piece.paired)
   @assembler.add(piece, sums)
   if @assembler.pending_size() >= send_size { @assembler.send(edit @sink) }
+}
+
+proof fn selecting_keeps_rules(is_sent: [Bool], entries: [Entry]) {
+  claim rules_of(selected(is_sent, entries)) == selected(is_sent, rules_of(entries))
+
+  if not entries.is_empty() { selecting_keeps_rules(is_sent, entries[..entries.size - 1]) }
 }
