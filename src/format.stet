@@ -44,6 +44,7 @@ pub fn Step.put(self, edit out: List<u8>) {
 
 // Returns how many bytes a step's number takes. The first has room for 5 bits of the gap.
 pub fn step_size(gap: Size) -> Int {
+  claim result == number_bytes(4 * gap).size
   claim every kind: StepKind { result == Step { gap, kind }.bytes().size }
 
   (u64(gap).bit_width() + 8) / 7

@@ -5,6 +5,9 @@
 // credits nothing for a step that a rule removes, and charges each exception for a step of its own.
 import ./format { step_size }
 import ./rules { Rule }
+import ./wire
+
+part proofs/ledger
 
 // Compares a patch that has some rule with one that doesn't.
 pub type Account { replaced: Int = 0, exceptions: Int = 0, last_exception: Int = 0 }
@@ -107,7 +110,22 @@ pub fn Ledger.new(rules: [Rule]) -> Ledger {
 
 // Takes each span's charges in turn, with the number of records that it paired.
 pub fn Ledger.add_charges(edit self, charges: [Charge], paired: Int) {
-  for charge in charges {
+  claim every rule in 0..@entries.size {
+    every side: Bool {
+      @debt_after([], rule, side) == (old self).debt_after(charges, rule, side)
+    }
+  }
+
+  for at, charge in charges {
+    invariant @entries.size == old @entries.size
+    invariant every rule in 0..@entries.size {
+      every side: Bool {
+        @debt_after([], rule, side) == (old self).debt_after(charges[..at], rule, side)
+          and @entries[rule].account(side).replaced == (old @entries)[rule].account(side).replaced
+      }
+    }
+
+    prove charges[..at + 1][..at] == charges[..at]
     edit entry = @entries[charge.rule]
     edit account = if charge.is_beside_others { entry.beside_others } else { entry.beside_earlier }
     account.charge(charge.edit_size, @paired + charge.position)
