@@ -74,6 +74,18 @@ test "a patch that's changed, cut or extended anywhere is refused as damaged" {
   expect applied(old_sample, old_sample) fails format.NotAPatch {}
 }
 
+test "a patch whose header is changed or cut is refused" {
+  (at, bit) = (each(0..5), each(0..8))
+  var patch = sample_patch()
+  expect applied(old_sample, patch[..at]) fails format.NotAPatch {}
+  patch[at] ^= u8(1) << bit
+  if at < 4 {
+    expect applied(old_sample, patch) fails format.NotAPatch {}
+  } else {
+    expect applied(old_sample, patch) fails DamagedPatch {}
+  }
+}
+
 test "an intact patch whose steps give the wrong result is refused" {
   var patch = sample_patch()
   patch[patch.find_bytes("Ash") else panic("the edit is missing")] = 'B'

@@ -1,7 +1,7 @@
 // The parts of a patch that its writer and its reader share. FORMAT.md describes the whole.
 import crc
 import io
-import ./delta { delta_size, put_delta, read_delta }
+import ./delta { Recipe, delta_size, put_delta, read_delta }
 import ./input { Input }
 import ./records { Ending, Record, Separator }
 import ./wire { DamagedPatch, number_bytes, number_size, put_number, read_number }
@@ -20,6 +20,16 @@ pub fn put_header(edit out: List<u8>, separator: Separator) {
 }
 
 pub fn read_header(edit patch: Input) -> Separator {
+  claim patch.seen.follows(old patch.seen)
+  claim every whole: List<u8> {
+    every written: Separator {
+      if patch.came_to(old patch, whole, header_bytes(written)) {
+        fails io.Error
+          or (succeeds and result == written and patch.went_past(old patch, header_bytes(written)))
+      }
+    }
+  }
+
   if not patch.fill(magic.size + 1) or not patch.buffered().starts_with(magic) { fail NotAPatch {} }
   byte = patch.buffered()[magic.size]
   patch.skip(magic.size + 1)
@@ -78,15 +88,42 @@ pub fn read_step(edit patch: Input) -> Step {
 }
 
 // The edits to one record's fields, while they're being written.
-pub type FieldEdits { bytes: List<u8> = [], last_start: Size = 0 }
+pub type FieldEdits {
+  bytes: List<u8> = [],
+  last_start: Size = 0,
+  pub readonly added: ProofOnly<List<FieldEdit>> = proof_only([]),
+}
+  claim @bytes == unmarked(@added)
+  claim every each in @added { each.column >= 0 }
+  claim @added.is_empty() or @last_start == unmarked(@added[..@added.size - 1]).size
+
+// `delta` is as it's written.
+pub spec data FieldEdit { column: Int, delta: List<u8> }
+
+spec fn tag_bytes(column: Int, is_last: Bool) -> List<u8> {
+  number_bytes(2 * column + Int(is_last))
+}
+
+spec fn unmarked(edits: [FieldEdit]) -> List<u8> {
+  edits.flat_map(each => tag_bytes(each.column, false) + each.delta)
+}
 
 pub fn FieldEdits.new() -> FieldEdits { FieldEdits {} }
 pub fn FieldEdits.is_empty(self) -> Bool { @bytes.is_empty() }
 
 pub fn FieldEdits.add(edit self, column: Int, old_value: [u8], new_value: [u8]) {
+  claim any recipe: Recipe {
+    recipe.turns(old_value, new_value)
+      and @added == old @added + [FieldEdit { column, delta: recipe.bytes() }]
+  }
+
+  claim @bytes.size == old @bytes.size + edit_size(column, old_value, new_value)
+
   @last_start = @bytes.size
   put_number(edit @bytes, 2 * column)
+  spec delta_start = @bytes.size
   put_delta(edit @bytes, old_value, new_value)
+  @added = proof_only(@added + [FieldEdit { column, delta: @bytes[delta_start..] }])
 }
 
 // Returns how many bytes `FieldEdits.add` would add.
@@ -96,15 +133,47 @@ pub fn edit_size(column: Int, old_value: [u8], new_value: [u8]) -> Int {
 
 // Marks the last edit as the last, and moves them all to `out`.
 pub fn FieldEdits.move_to(edit self, edit out: List<u8>) {
+  claim if (old @added).last() is some(last) {
+    out
+      == old out
+        + unmarked((old @added)[..old @added.size - 1])
+        + tag_bytes(last.column, true)
+        + last.delta
+  }
+
+  claim out.size == old out.size + old @bytes.size and @added.is_empty()
+
+  prove not @added.is_empty() or @bytes.is_empty()
   @bytes[@last_start] |= 1
+  spec last = @added[@added.size - 1]
+  prove @added == @added[..@added.size - 1] + [last]
+  proof the_mark_is_the_lowest_bit(last.column)
   out.extend(@bytes)
   @bytes.clear()
+  @added = proof_only([])
+}
+
+proof fn the_mark_is_the_lowest_bit(column: Int) {
+  require column >= 0
+
+  claim tag_bytes(column, true)
+    == tag_bytes(column, false).with_item_at(0, tag_bytes(column, false)[0] | 1)
 }
 
 // What comes before an edited field's delta.
 pub data FieldTag { column: Int, is_last: Bool }
 
 pub fn read_field_tag(edit patch: Input) -> FieldTag {
+  claim patch.seen.follows(old patch.seen)
+  claim every whole: List<u8> {
+    every tag: FieldTag {
+      bytes = tag_bytes(tag.column, tag.is_last)
+      if 0 <= tag.column <= Size.largest() and patch.came_to(old patch, whole, bytes) {
+        fails io.Error or (succeeds and result == tag and patch.went_past(old patch, bytes))
+      }
+    }
+  }
+
   number = read_number(edit patch)
   FieldTag { column: number / 2, is_last: number % 2 == 1 }
 }
@@ -147,6 +216,9 @@ fn Arrivals.remember(edit self, column: Int, value: [u8]) {
 pub data Checksums { old_snapshot: u64, new_snapshot: u64 }
 
 pub fn Checksums.put(self, edit out: List<u8>) {
+  claim (old out).is_prefix_of(out) and out.size == old out.size + 16
+  claim every own_checksum: [u8; 8] { @are_in(out + own_checksum) }
+
   out.put_le64(@old_snapshot)
   out.put_le64(@new_snapshot)
 }
