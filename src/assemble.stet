@@ -1,8 +1,9 @@
 // Joins the pieces of a patch, in order.
+import ./arrivals { Arrivals }
 import ./block { Block }
 import ./checksum { Checksum }
 import ./encode { Piece }
-import ./format { Arrivals, Checksums, Step }
+import ./format { Checksums, Step }
 import ./ledger { Entry, rules_of }
 import ./pairing { Part }
 import ./records { Separator }

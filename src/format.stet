@@ -1,9 +1,9 @@
 // The parts of a patch that its writer and its reader share. FORMAT.md describes the whole.
 import crc
 import io
-import ./delta { Recipe, delta_size, put_delta, read_delta }
+import ./delta { Recipe, delta_size, put_delta }
 import ./input { Input }
-import ./records { Ending, Record, Separator }
+import ./records { Separator }
 import ./wire { DamagedPatch, number_bytes, number_size, put_number, read_number }
 
 const magic = "RCS1"
@@ -176,41 +176,6 @@ pub fn read_field_tag(edit patch: Input) -> FieldTag {
 
   number = read_number(edit patch)
   FieldTag { column: number / 2, is_last: number % 2 == 1 }
-}
-
-// Codes each arrival by the fields in which it differs from the one before.
-pub type Arrivals { latest: List<List<u8>> = [], literals: List<u8> = [] }
-
-pub fn Arrivals.new() -> Arrivals { Arrivals {} }
-
-pub fn Arrivals.put(edit self, edit out: List<u8>, record: Record) {
-  put_number(edit out, 3 * (record.field_count() - 1) + Int(record.shape().ending))
-  for column in 0..record.field_count() {
-    @latest.grow_to(column + 1, [])
-    put_delta(edit out, @latest[column], record.field(column))
-    @remember(column, record.field(column))
-  }
-}
-
-// Reads an arrival, and appends its line to `out`.
-pub fn Arrivals.read(edit self, edit patch: Input, separator: Separator, edit out: List<u8>) {
-  number = read_number(edit patch)
-  for column in 0..=number / 3 {
-    if column > 0 { out.push(separator.byte) }
-    @latest.grow_to(column + 1, [])
-    start = out.size
-    @literals.clear()
-    delta = read_delta(edit patch, edit @literals)
-    delta.apply(@latest[column], @literals, edit out)
-    @remember(column, out[start..])
-  }
-
-  out.extend(Ending.all[number % 3].bytes)
-}
-
-fn Arrivals.remember(edit self, column: Int, value: [u8]) {
-  @latest[column].clear()
-  @latest[column].extend(value)
 }
 
 pub data Checksums { old_snapshot: u64, new_snapshot: u64 }

@@ -2,9 +2,10 @@
 // be carried out in any order.
 import io
 import masks
+import ./arrivals { Arrivals }
 import ./block { Block }
 import ./delta { Delta, Mismatch, read_delta }
-import ./format { Arrivals, Step }
+import ./format { Step }
 import ./input { Input }
 import ./records { Separator }
 import ./wire { DamagedPatch }
