@@ -106,7 +106,29 @@ fn Block.quoted_field_end(self, start: Size, separator: Separator) -> Size {
 
 pub inline fn Block.field_count(self) -> Size { @lines[@line_count].first_field }
 
+// The same as `Record.has_field`, for one of a block's lines.
+pub spec fn has_field(
+  text: [u8],
+  ends: [Size],
+  lines: [Line],
+  line: Int,
+  column: Int,
+  value: [u8],
+) -> Bool {
+  if column < 0 or not 0 <= line < lines.size - 1 { return false }
+  field = lines[line].first_field + column
+  if field >= min(lines[line + 1].first_field, ends.size) { return false }
+  start = if column == 0 { lines[line].start } else { ends[field - 1] + 1 }
+  start + value.size == ends[field] and appears_at(text, value, start)
+}
+
 pub inline fn Block.record(self, line: Int) -> Record {
+  claim every column: Int {
+    every value: List<u8> {
+      result.has_field(column, value) == has_field(@text, @ends, @lines, line, column, value)
+    }
+  }
+
   (this, next) = (@lines[line], @lines[line + 1])
   ends = @ends[this.first_field..next.first_field]
   Record { text: @text, start: this.start, stop: next.start, ends }

@@ -25,8 +25,28 @@ const long_size = 16
 // No value has this head.
 pub const no_head = Head { low: 0, high: 0xff << 56 }
 
+spec fn Head.byte(self, at: Int) -> u8 {
+  u8.wrap((if at < 8 { @low } else { @high }) >> (8 * at.floor_mod(8)))
+}
+
+// Whether the head has all of this value. It can hold no other then.
+pub spec fn Head.holds(self, value: [u8]) -> Bool {
+  Int(@high >> 56) == value.size
+    and value.size < long_size
+    and every at, byte in value { @byte(at) == byte }
+}
+
+pub proof fn a_head_holds_one_value(head: Head, first: [u8], second: [u8]) {
+  about head.holds(first), head.holds(second)
+
+  claim if head.holds(first) and head.holds(second) { first == second }
+}
+
 // Takes the 16 bytes where a value begins, and drops those that come after it.
 pub inline fn Head.of_words(low: u64, high: u64, size: Int) -> Head {
+  claim Int(result.high >> 56) == size.clamp(0, long_size)
+  claim every at in 0..15 { at >= size or result.byte(at) == Head { low, high }.byte(at) }
+
   bits = 8 * size.clamp(0, long_size)
   kept_low = if bits < 64 { low & ~(u64.max_value() <<% (bits & 63)) } else { low }
   high_bits = (bits - 64).clamp(0, 56)
@@ -35,11 +55,17 @@ pub inline fn Head.of_words(low: u64, high: u64, size: Int) -> Head {
 
 // Returns the head of `text[start..stop]`. The text has to be padded, as a block's is.
 pub inline fn Head.at(text: [u8], start: Int, stop: Int) -> Head {
+  claim if start <= stop and result.is_whole() {
+    stop <= text.size and result.holds(text[start..stop])
+  }
+
   bytes = text[start..start + 16]
   Head.of_words(bytes.load_le64(0), bytes.load_le64(8), stop - start)
 }
 
 pub fn Head.of_value(value: [u8]) -> Head {
+  claim if result.is_whole() { result.holds(value) }
+
   rest = value[min(value.size, 8)..]
   Head.of_words(value.load_le64_padded(), rest.load_le64_padded(), value.size)
 }

@@ -35,6 +35,13 @@ pub inline fn Record.start_of(self, column: Int) -> Int {
 
 pub inline fn Record.field(self, column: Int) -> [u8] { @text[@start_of(column)..@end_of(column)] }
 
+// Whether the record has a field in `column`, and that's exactly `value`.
+pub spec fn Record.has_field(self, column: Int, value: [u8]) -> Bool {
+  stop = @ends.get(column) else return false
+  start = if column == 0 { @start } else { @ends[column - 1] + 1 }
+  start + value.size == stop and appears_at(@text, value, start)
+}
+
 pub fn Record.shape(self) -> Shape {
   ending: Ending = match @stop - @end_of(@field_count() - 1) {
     0 => :end_of_file
