@@ -1,5 +1,6 @@
 // Writes the steps for one span with given rules, and weighs the rules as it goes.
 import masks { Lane64 }
+import ./change { Change }
 import ./explain { Explainer }
 import ./format { FieldEdits, Step, StepKind, edit_size }
 import ./ledger { Charge, Effect, Journal }
@@ -99,12 +100,19 @@ pub fn Encoder.finish_span(edit self) -> Piece {
 }
 
 pub simd fn Encoder.add_part(edit self, part: Part, docket: Docket) {
+  // A rule only acts on a field's old value, and only if the old record meets its condition.
+  claim before Change.rewrite(change, value, _) {
+    docket.book.calls_for(change, value, part.before)
+  }
+
   part.each_group(group => {
     met = @matcher.test_group(docket.book, part.before, group.first) & group.paired
     var busy = met, differences = group.differences, unpaired = group.unpaired, next_lane = 0
     for each in differences { busy |= u64(1) << (each.line - group.first) }
     for each in unpaired { busy |= u64(1) << (each.line() - group.first) }
     while busy != 0 {
+      invariant @matcher.is_about(docket.book, part.before, group.first)
+
       lane = masks.first_set_bit(busy)
       busy = masks.clear_first_set_bit(busy)
       line = group.first + lane
@@ -195,6 +203,8 @@ fn Encoder.put_pair(
   record = part.before.record(first + lane)
   var matches = @matcher.matches(docket.book), later = differences
   loop {
+    invariant every each in matches { (old @matcher).has_found(docket.book, lane, each) }
+
     column = min(
       matches.first()?.column else record.field_count(),
       later.first()?.column else record.field_count(),

@@ -1,5 +1,6 @@
 // Carries out one job of a patch, turning some old lines into new ones.
 import masks
+import ./change { Change }
 import ./conditions { group_size }
 import ./delta { Mismatch }
 import ./records { Record }
@@ -31,6 +32,9 @@ pub fn Rewriter.run(edit self, job: Job, book: RuleBook) -> Bool {
 }
 
 simd fn write_lines(job: Job, book: RuleBook, edit matcher: Matcher, edit draft: Draft) {
+  // A rule only acts on a field's old value, and only if the old record meets its condition.
+  claim before Change.rewrite(change, value, _) { book.calls_for(change, value, job.block) }
+
   block = job.block
   var instructions = job.instructions[..]
   for first in 0..block.line_count by group_size {
@@ -41,11 +45,14 @@ simd fn write_lines(job: Job, book: RuleBook, edit matcher: Matcher, edit draft:
     }
 
     while busy != 0 {
+      invariant matcher.is_about(book, block, first)
+
       lane = masks.first_set_bit(busy)
       busy = masks.clear_first_set_bit(busy)
       count = instructions.find_where(each => each.line != first + lane) else instructions.size
       matcher.select(book, lane)
       (record, matches) = (block.record(first + lane), matcher.matches(book))
+      prove every each in matches { matcher.has_found(book, lane, each) }
       write_record(record, book, matches, instructions[..count], job.literals, edit draft)
       instructions = instructions[count..]
     }
@@ -70,6 +77,8 @@ inline fn write_record(
 ) {
   var later_matches = matches
   for instruction in instructions {
+    invariant every each in later_matches { matches.has(each) }
+
     match instruction.action {
       :insert(start, stop) => {
         draft.replace(record.text, record.start, record.start)
@@ -102,6 +111,8 @@ inline fn follow_rules(
 ) -> [Match] {
   var later_matches = matches
   while later_matches.first() is some(first) and first.column < limit {
+    invariant every each in later_matches { matches.has(each) }
+
     (field_matches, rest) = split_column(later_matches, first.column)
     draft.replace(record.text, record.start_of(first.column), record.end_of(first.column))
     book.write_field(field_matches, record.field(first.column), edit draft.bytes)

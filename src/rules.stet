@@ -1,7 +1,7 @@
 // Rules, and which of them apply to a record.
 import io
 import masks { Lane64 }
-import ./block { Block }
+import ./block { Block, has_field }
 import ./change { Change, ChangeIndex, read_change }
 import ./conditions { Condition, ConditionIndex, Row, unmet }
 import ./input { Input }
@@ -123,6 +123,34 @@ pub type RuleBook {
   index: ConditionIndex,
   by_condition: List<List<Match>>,
 }
+  claim are_filed_rightly(@by_condition, @rules, @index.by_id)
+
+spec fn are_filed_rightly(by_condition: [List<Match>], rules: [Rule], by_id: [Condition]) -> Bool {
+  every id, matches in by_condition {
+    every each in matches {
+      rules.get(each.rule) is some(rule)
+        and rule.column == each.column
+        and by_id.get(id) == rule.condition
+    }
+  }
+}
+
+pub spec fn RuleBook.is_met(self, each: Match, block: Block, line: Int) -> Bool {
+  @rules.get(each.rule) is some(rule)
+    and rule.column == each.column
+    and rule.condition.is_met(block, line)
+}
+
+// Whether one of the block's lines meets a rule with this change, and has `value` in its column.
+pub spec fn RuleBook.calls_for(self, change: Change, value: [u8], block: Block) -> Bool {
+  any line: Int {
+    any rule in @rules {
+      rule.change == change
+        and rule.condition.is_met(block, line)
+        and has_field(block.text, block.ends, block.lines, line, rule.column, value)
+    }
+  }
+}
 
 // `rule` is a position in the book. `column` is the one that it changes, and `label` its change's.
 pub data Match { column: Int, rule: Int, label: u64 }
@@ -131,6 +159,8 @@ pub fn RuleBook.new(take rules: List<Rule>) -> RuleBook {
   index = ConditionIndex(rules.map(rule => rule.condition))
   var changes = ChangeIndex(), by_condition = List.filled(index.id_limit(), List<Match>())
   for position, rule in rules {
+    invariant are_filed_rightly(by_condition, rules, index.by_id)
+
     label = changes.add(rule.column, rule.change)
     id = index.id_of(rule.condition)
     if id != unmet {
@@ -148,8 +178,25 @@ pub type Matcher { rows: List<Row> = [], only: u32 = unmet, merged: List<Match> 
 
 pub fn Matcher.new() -> Matcher { Matcher {} }
 
+pub spec fn Matcher.has_found(self, book: RuleBook, line: Lane64, each: Match) -> Bool {
+  any row in @rows {
+    row[line] != unmet and (book.by_condition.get(row[line]) else []).has(each)
+  }
+}
+
+// Whether each line of the group meets the rules that were found for it.
+pub spec fn Matcher.is_about(self, book: RuleBook, block: Block, first: Int) -> Bool {
+  every line: Lane64 {
+    every each: Match {
+      if @has_found(book, line, each) { book.is_met(each, block, first + line) }
+    }
+  }
+}
+
 // Returns a bit for each line of the group that meets some rule's condition.
 pub inline fn Matcher.test_group(edit self, book: RuleBook, block: Block, first: Size) -> u64 {
+  claim @is_about(book, block, first)
+
   book.index.test_group(block, first, edit @rows)
 }
 
@@ -163,8 +210,18 @@ pub inline fn Matcher.each_match(self, book: RuleBook, line: Lane64, visit: fn(M
 
 // Chooses the line of the group that `matches` is about.
 pub inline fn Matcher.select(edit self, book: RuleBook, line: Lane64) {
+  claim @rows == old @rows
+  claim if @only == unmet {
+    every each in @merged { @has_found(book, line, each) }
+  } else {
+    any row in @rows { row[line] == @only }
+  }
+
   var count = 0, ids = unmet
   for row in @rows {
+    invariant count >= 0 and (count > 0 or ids == unmet)
+    invariant count != 1 or (ids != unmet and any other in @rows { other[line] == ids })
+
     count += Int(row[line] != unmet)
     ids |= row[line]
   }
@@ -174,6 +231,8 @@ pub inline fn Matcher.select(edit self, book: RuleBook, line: Lane64) {
 }
 
 fn Matcher.merge(edit self, book: RuleBook, line: Lane64) {
+  claim every each in @merged { @has_found(book, line, each) }
+
   @merged.clear()
   for row in @rows {
     if row[line] != unmet { @merged.extend(book.by_condition[row[line]]) }

@@ -1,12 +1,13 @@
 import crc
 import system { FakeDisk }
 import ./format { Checksums, Step }
-import ./helpers { applied, set_rule }
+import ./helpers { applied, patch_of, set_rule }
 
 with Fs, Disk, FileInfo, FileControl = FakeDisk.new()
 
-// Checks that a patch with just these rules, and no edits, turns one text into the other.
-fn expect_rules_give(rules: [Rule], old_text: Str, new_text: Str) {
+// Checks that a patch with just these rules, and no edits, turns one text into the other. Returns
+// that patch.
+fn expect_rules_give(rules: [Rule], old_text: Str, new_text: Str) -> List<u8> {
   var patch = List<u8>()
   format.put_header(edit patch, :comma)
   put_rules(edit patch, rules)
@@ -16,6 +17,7 @@ fn expect_rules_give(rules: [Rule], old_text: Str, new_text: Str) {
   )
   patch.put_le64(crc.crc64(0, patch))
   expect applied(old_text, patch) == new_text
+  patch
 }
 
 test "the format, worked by hand" {
@@ -26,7 +28,7 @@ test "the format, worked by hand" {
 
 test "one rule never triggers another" {
   swap_names = [set_rule(1, "A", 1, "B"), set_rule(1, "B", 1, "A"), set_rule(1, "B", 2, "was B")]
-  expect_rules_give(swap_names, "1,A,x\n2,B,x\n3,C,x\n", "1,B,x\n2,A,was B\n3,C,x\n")
+  _ = expect_rules_give(swap_names, "1,A,x\n2,B,x\n3,C,x\n", "1,B,x\n2,A,was B\n3,C,x\n")
 }
 
 type Column = Int where 0 <= it < 4
@@ -53,5 +55,50 @@ test "rules act as in a plain model" (
 
   rules =
     small_rules.map(each => set_rule(each.tested, each.expected.name, each.column, each.value.name))
-  expect_rules_give(rules, old_text, new_text)
+  _ = expect_rules_give(rules, old_text, new_text)
+}
+
+// Each kind of change turns one of these codes into another, which other rules test for.
+const codes: List<Text> = ["11", "12", "21", "22", "x1"]
+type Code = Int where 0 <= it < codes.size
+type Field = Int where 0 <= it < 3
+type Kind = set_to_11 | two_for_one | add_one
+data ChainRule { tested: Field, expected: Code, field: Field, kind: Kind }
+
+table change_of(kind: Kind) -> Change {
+  :set_to_11   => :set("11".bytes)
+  :two_for_one => :replace_prefix("1".bytes, "2".bytes)
+  :add_one     => :add(1)
+}
+
+fn changed(kind: Kind, code: Str) -> Text? {
+  match kind {
+    :set_to_11 => "11"
+    :two_for_one => "2{try code.strip_prefix("1")}"
+    :add_one => "{(try code.to_int()) + 1}"
+  }
+}
+
+test "diff and apply both keep to old values, where rules of every kind could chain" (
+  chain: List<ChainRule>,
+) {
+  var old_text = "id\n", new_text = "id\n"
+  for key in 0..codes.size.pow(3) {
+    old_fields = [key, key / 5, key / 25].map(digit => codes[digit % 5])
+    var new_fields = copy old_fields
+    for rule in chain {
+      if old_fields[rule.tested] != codes[rule.expected] { continue }
+      new_fields[rule.field] = changed(rule.kind, old_fields[rule.field]) else continue
+    }
+
+    old_text.add("{100 + key},{old_fields.join(",")}\n")
+    new_text.add("{100 + key},{new_fields.join(",")}\n")
+  }
+
+  rules = chain.map(each => Rule {
+    ..set_rule(each.tested + 1, codes[each.expected], each.field + 1, ""),
+    change: change_of(each.kind),
+  })
+
+  expect expect_rules_give(rules, old_text, new_text) == patch_of(old_text, new_text, rules)
 }
