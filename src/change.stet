@@ -14,8 +14,32 @@ pub type Amount = Int where -2 * max_number <= it <= 2 * max_number
 
 pub type Change = set(List<u8>) | replace_prefix(from: List<u8>, to: List<u8>) | add(Amount)
 
+// What the change makes of a value, as FORMAT.md has it, or none if it doesn't fit.
+pub spec fn Change.applied(self, value: [u8]) -> List<u8>? {
+  match self {
+    :set(new_value) => new_value
+    :replace_prefix(from, to) => if from.is_prefix_of(value) {
+      to + value[from.size..]
+    } else {
+      none
+    }
+    :add(amount) => signed_decimal((try number_in(value)) + amount)
+  }
+}
+
+spec fn number_in(value: [u8]) -> Int? {
+  number = try parsed_int(value)
+  if -max_number <= number <= max_number and value == signed_decimal(number) {
+    number
+  } else {
+    none
+  }
+}
+
 // Appends what `value` becomes. Returns false, and appends nothing, if the change doesn't fit it.
 pub fn Change.rewrite(self, value: [u8], edit out: List<u8>) -> Bool {
+  claim result == (@applied(value) is not none) and out == old out + (@applied(value) else [])
+
   match self {
     :set(new_value) => out.extend(new_value)
     :replace_prefix(from, to) => {
@@ -34,7 +58,10 @@ pub fn Change.rewrite(self, value: [u8], edit out: List<u8>) -> Bool {
 
 // Accepts a number only as `rewrite` would write it, so 007 is a code and not a number.
 fn parse_number(value: [u8]) -> Number? {
+  claim if result is some(number) { number_in(value) == number } else { number_in(value) is none }
+
   digits = value.strip_prefix("-") else value
+  proof one_decimal(digits)
   if digits.starts_with("0") and value.size > 1 { return none }
   magnitude = try digits.parse_digits(10)
   Number.of(if digits.size < value.size { -magnitude } else { magnitude })
@@ -43,16 +70,24 @@ fn parse_number(value: [u8]) -> Number? {
 // Visits changes that would turn one value into the other, and whose strings have at most
 // `max_size` bytes.
 pub inline fn each_change(old_value: [u8], new_value: [u8], max_size: Size, visit: fn(Change)) {
-  if new_value.size <= max_size { visit(:set(new_value)) }
+  if new_value.size <= max_size { visit(exact(:set(new_value), old_value, new_value)) }
 
   kept = old_value.common_suffix(new_value).size
   if kept > 0 and max(old_value.size, new_value.size) - kept <= max_size {
-    visit(:replace_prefix(old_value[..old_value.size - kept], new_value[..new_value.size - kept]))
+    (from, to) = (old_value[..old_value.size - kept], new_value[..new_value.size - kept])
+    visit(exact(:replace_prefix(from, to), old_value, new_value))
   }
 
   if parse_number(old_value) is some(old_number) and parse_number(new_value) is some(new_number) {
-    visit(:add(new_number - old_number))
+    visit(exact(:add(new_number - old_number), old_value, new_value))
   }
+}
+
+// The encoder sends no edit where a rule has such a change, without trying it on the field.
+inline fn exact(take change: Change, old_value: [u8], new_value: [u8]) -> Change {
+  proved require change.applied(old_value) == new_value
+
+  change
 }
 
 // Gives each distinct change to a column a label, counting from 1.

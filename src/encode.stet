@@ -241,6 +241,10 @@ fn Encoder.put_pair(
 // `position` counts the span's paired records.
 type Field { column: Int, old_value: [u8], new_value: [u8], position: Int }
 
+spec fn Docket.that_count(self, matches: [Match], is_trial: Bool) -> List<Match> {
+  matches.filter(each => is_trial or @is_sent.get(each.rule) == true)
+}
+
 // Returns whether these rules, which are all for the field, leave it with its new value.
 fn try_rules(
   docket: Docket,
@@ -250,10 +254,19 @@ fn try_rules(
   edit predicted: List<u8>,
   edit journal: Journal,
 ) -> Bool {
+  // It foresees just what `apply` will write, given the rules that count.
+  claim result
+    == (docket.book.outcome(docket.that_count(matches, is_trial), field.old_value)
+      == field.new_value)
+
   var is_right = field.old_value == field.new_value, decision: (Int, Effect)? = none
   if matches.is_empty() { return is_right }
   size = edit_size(field.column, field.old_value, field.new_value)
-  for each in matches {
+  for at, each in matches {
+    invariant is_right
+      == (docket.book.outcome(docket.that_count(matches[..at], is_trial), field.old_value)
+        == field.new_value)
+
     if not is_trial and not docket.is_sent[each.rule] { continue }
     predicted.clear()
     if not docket.book.rules[each.rule].change.rewrite(field.old_value, edit predicted) { continue }

@@ -252,9 +252,23 @@ pub inline fn split_column(matches: [Match], column: Int) -> ([Match], [Match]) 
   (matches[..count], matches[count..])
 }
 
+// The last rule that fits decides, and each is tried on the old value.
+pub spec fn RuleBook.outcome(self, matches: [Match], old_value: [u8]) -> List<u8> {
+  last = matches.last() else return old_value
+  if @rules.get(last.rule) is some(rule) and rule.change.applied(old_value) is some(value) {
+    return value
+  }
+
+  @outcome(matches[..matches.size - 1], old_value)
+}
+
 // Appends what these rules, which are all for one field, make of its old value.
 pub fn RuleBook.write_field(self, matches: [Match], old_value: [u8], edit out: List<u8>) {
-  for each in reverse matches {
+  claim out == old out + @outcome(matches, old_value)
+
+  for at, each in reverse matches {
+    invariant out == old out and @outcome(matches, old_value) == @outcome(matches[..at], old_value)
+
     if @rules[each.rule].change.rewrite(old_value, edit out) { return }
   }
 
