@@ -2,6 +2,7 @@
 import ./arrivals { Arrivals }
 import ./block { Block }
 import ./checksum { Checksum }
+import ./comparison { Comparison }
 import ./encode { Piece }
 import ./format { Checksums, Step }
 import ./ledger { Entry, rules_of }
@@ -80,10 +81,20 @@ pub fn Assembler.send(edit self, edit sink: Sink) {
 }
 
 // Sends the rest of the patch. It takes the ledger's entry for each of the patch's rules.
-pub fn Assembler.finish(edit self, take entries: List<Entry>, edit sink: Sink) -> Totals {
+pub fn Assembler.finish(
+  edit self,
+  comparison: Comparison,
+  take entries: List<Entry>,
+  edit sink: Sink,
+) -> Totals {
   proved require rules_of(entries) == @rules
 
   claim if succeeds { result.rules == entries }
+
+  // A lost arrival would be missing from the checksum too, so `apply` couldn't notice it.
+  if @sums.before.size != comparison.old_size() or @sums.after.size != comparison.new_size() {
+    panic("the patch doesn't cover both snapshots")
+  }
 
   Step { gap: @gap, kind: :end }.put(edit @pending)
   Checksums { old_snapshot: @sums.before.crc, new_snapshot: @sums.after.crc }.put(edit @pending)

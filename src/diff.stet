@@ -36,7 +36,7 @@ fn save_ready(comparison: Comparison, take patch: ReadyPatch, path: Path) -> Tot
   comparison.require_unchanged()
   var totals = Totals {}
   sink.save(path, (take output) => {
-    totals = patch.finish(edit output)
+    totals = patch.finish(comparison, edit output)
     output
   })
 

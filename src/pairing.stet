@@ -54,6 +54,18 @@ pub inline fn Part.new_value(self, difference: Difference) -> [u8] {
 
 // Reads and pairs the start of the span, and takes that off it. Returns false if it was empty.
 pub fn Part.read(edit self, comparison: Comparison, edit span: Span) -> Bool {
+  claim span.before.stop == old span.before.stop and span.after.stop == old span.after.stop
+  claim if succeeds and result {
+    span.before.start == old span.before.start + @before.size
+      and span.after.start == old span.after.start + @after.size
+  }
+
+  claim if succeeds and not result {
+    span == old span
+      and span.before.start == span.before.stop
+      and span.after.start == span.after.stop
+  }
+
   if span.before.start == span.before.stop and span.after.start == span.after.stop { return false }
   is_last_old = read_lines(comparison.old_file, span.before, comparison.sizes.part, edit @before)
   is_last_new = read_lines(comparison.new_file, span.after, comparison.sizes.part, edit @after)

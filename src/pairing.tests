@@ -163,3 +163,21 @@ test "a span is small even where one snapshot has far more records" {
     for range in [span.before, span.after] { expect range.stop - range.start <= 2 * 50 + 4 }
   }
 }
+
+test "spans are whole lines that cover both files, whatever those hold" (
+  days: [List<Byte>; 2],
+  size: u8,
+) {
+  texts = days.map(bytes => bytes.map(byte => byte.text).join("").repeat(3))
+  both = comparison_of(texts[0], texts[1], Sizes {})
+  var cutter = Cutter(both), covered = [0, 0]
+  while cutter.next(both, size % 16 + 1) is some(span) {
+    for day, range in [span.before, span.after] {
+      expect range.start == covered[day]
+      expect range.stop == texts[day].size or is_line_start(texts[day], range.stop)
+      covered[day] = range.stop
+    }
+  }
+
+  expect covered == [texts[0].size, texts[1].size]
+}

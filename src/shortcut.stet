@@ -1,6 +1,7 @@
 // On a quiet day no rule is proposed, and the patch is small. So the first pass makes a patch with
 // no rules on the side, for as long as that looks likely, to save reading the snapshots again.
 import ./assemble { Assembler, Sums, Totals }
+import ./comparison { Comparison }
 import ./encode { Docket, Encoder, Piece }
 import ./pairing { Part }
 import ./records { Separator }
@@ -42,10 +43,10 @@ pub fn Scribe.finish_span(edit self) -> (Piece, Sums)? {
 pub type ReadyPatch { assembler: Assembler }
   claim @assembler.rules.is_empty()
 
-pub fn ReadyPatch.finish(edit self, edit sink: Sink) -> Totals {
+pub fn ReadyPatch.finish(edit self, comparison: Comparison, edit sink: Sink) -> Totals {
   claim if succeeds { result.rules.is_empty() }
 
-  @assembler.finish([], edit sink)
+  @assembler.finish(comparison, [], edit sink)
 }
 
 // `patch` is none once it has been given up.

@@ -27,9 +27,29 @@ pub type Cutter {
   pause_at: Size? = none,
   window: Block = Block(),
 }
+  claim @rest.before.start <= @rest.before.stop and @rest.after.start <= @rest.after.stop
+  claim if @is_done { @rest.size() == 0 }
+
+// Whether the range is `first` followed by `second`, with no gap or overlap.
+spec fn Range.splits_into(self, first: Range, second: Range) -> Bool {
+  @start == first.start
+    and first.start <= first.stop
+    and first.stop == second.start
+    and second.stop == @stop
+}
+
+// Whether `span` has been taken off the front of what was left of both files.
+spec fn Cutter.has_cut(self, earlier: Cutter, span: Span) -> Bool {
+  earlier.rest.before.splits_into(span.before, @rest.before)
+    and earlier.rest.after.splits_into(span.after, @rest.after)
+    and (@is_done or span.size() > 0)
+}
 
 // It hands out one span in every `stride`.
 pub fn Cutter.new(comparison: Comparison, stride: Int = 1) -> Cutter {
+  claim result.rest.before == Range { start: 0, stop: comparison.old_size() }
+  claim result.rest.after == Range { start: 0, stop: comparison.new_size() }
+
   before = Range { start: 0, stop: comparison.old_size() }
   after = Range { start: 0, stop: comparison.new_size() }
   Cutter { rest: Span { before, after, floor: none, ceiling: none }, stride }
@@ -45,12 +65,20 @@ pub fn Cutter.pause_after(edit self, size: Size) { @pause_at = @progress() + siz
 pub fn Cutter.next(edit self, comparison: Comparison, size: Size) -> Span? {
   require size > 0
 
+  // Unless it samples or pauses, its spans cover both files exactly, even if keys are out of order.
+  claim if succeeds and @stride == 1 and @pause_at is none {
+    if result is some(span) { @has_cut(old self, span) } else { (old @rest).size() == 0 }
+  }
+
   span = @cut(comparison, size)
   for _ in 1..@stride { _ = @cut(comparison, size) }
   span
 }
 
 fn Cutter.cut(edit self, comparison: Comparison, size: Size) -> Span? {
+  claim if succeeds and result is some(span) { size == 0 or @has_cut(old self, span) }
+  claim if succeeds and result is none { old @is_done or @pause_at is not none }
+
   if @is_done or (@pause_at is some(limit) and @progress() >= limit) { return none }
   (before, after) = (@rest.before, @rest.after)
   var cut = @line_from(comparison, comparison.old_file, before.start + size, before.stop)
@@ -89,6 +117,8 @@ fn Cutter.search(
   key: [u8],
   guess: Size,
 ) -> Size {
+  claim if succeeds and range.start <= range.stop { range.start <= result <= range.stop }
+
   // Lines that start before `low` are below the key, and the first from `high` on is `found`.
   var low = max(range.start, 1), high = range.stop, found = range.stop
   var at = range.start + guess, stride = 128
@@ -119,6 +149,10 @@ fn Cutter.line_from(
   limit: Size,
 ) -> Cut {
   require at > 0
+
+  claim if succeeds {
+    if result.key is none { result.at == limit } else { at <= result.at < limit }
+  }
 
   if at >= limit { return Cut { at: limit, key: none } }
   @window.truncate(0)

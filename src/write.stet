@@ -70,7 +70,7 @@ pub fn write_patch(
 
   proof selecting_keeps_rules(progress.is_sent, progress.ledger.entries)
   sent = select(progress.is_sent, progress.ledger.entries)
-  totals = progress.assembler.finish(sent, edit progress.sink)
+  totals = progress.assembler.finish(comparison, sent, edit progress.sink)
   trial = if docket.has_trial { some(progress.trial.entries) } else { none }
   (take progress.sink, Written { totals, trial })
 }
