@@ -1,6 +1,7 @@
 // Applies a patch, in one pass over it and the old snapshot. The cores take turns to read a job,
 // carry it out side by side, and write the results in the same order.
 import cores
+import io
 import ./baton { Baton, in_turn }
 import ./checksum { Checksum }
 import ./format
@@ -9,7 +10,7 @@ import ./records { Separator }
 import ./rewrite { Rewriter }
 import ./rules { RuleBook, read_rules }
 import ./script { Job, OldSnapshot, Script }
-import ./sink { Sink }
+import ./sink { Place, Sink }
 import ./wire { DamagedPatch }
 
 pub data WrongSnapshot {}
@@ -41,6 +42,15 @@ pub fn apply_patch(
         }
     }
   }
+
+  // It can only read on from where it has got to.
+  claim never uses files except [
+    io.Reader.fill,
+    OldSnapshot.read,
+    OldSnapshot.size,
+    Sink.admit,
+    Place.write,
+  ]
 
   separator = format.read_header(edit patch)
   book = RuleBook(read_rules(edit patch))

@@ -28,6 +28,7 @@ pub type Explainer {
     Memo { before: no_head, after: no_head, column: 0, explanation: Explanation {} },
   ],
 }
+  claim @slots.size == 1 << slot_bits and @memos.size <= capacity + 1
 
 pub fn Explainer.new() -> Explainer { Explainer {} }
 

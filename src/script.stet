@@ -41,6 +41,10 @@ pub fn OldSnapshot.size(self) -> Size? {
 
 // Reads fewer bytes than there's room for only at the end.
 fn OldSnapshot.read(edit self, edit into: [u8]) -> Int {
+  // Each read of a file begins where the last one ended.
+  claim before io.File.read_at(_, from, _) { old self is :file(_, at) and from == at }
+  claim if succeeds and old self is :file(_, from) { self is :file(_, at) and at == from + result }
+
   match edit self {
     :file(file, at) => {
       count = file.read_at(at, edit into)

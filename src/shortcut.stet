@@ -57,6 +57,8 @@ pub fn Shortcut.new(separator: Separator) -> Shortcut {
 }
 
 pub fn Shortcut.add(edit self, share: (Piece, Sums)?) {
+  claim if @patch is some(patch) { patch.assembler.pending_size() <= max_patch_size }
+
   if edit @patch is some(patch) and share is some((piece, sums)) {
     patch.assembler.add(piece, sums)
     if patch.assembler.pending_size() <= max_patch_size { return }

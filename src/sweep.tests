@@ -38,3 +38,24 @@ test "heavy results make spans smaller, within limits" {
   expect advice(Sizes {}, 1 << 19, 0) == Sizes {}.span
   expect advice(Sizes {}, 1, Int.max_value()) == Sizes {}.span / 64
 }
+
+test "few spans wait behind one that's slow" {
+  long_text = "id\n" + List.filled_by(900, i => "{100 + i}\n").join("")
+  comparison = comparison_of(long_text, long_text, Sizes { span: 8 })
+  var cutter = Cutter(comparison)
+  started = Clock.monotonic()
+  (were_early, _) = sweep(
+    comparison,
+    edit cutter,
+    () => 0,
+    (edit _worker, take span) => {
+      if span.before.start == 0 { _ = tasks.sleep(1s) }
+      (Clock.monotonic() - started < 1s, 0)
+    },
+    List<Bool>(),
+    (edit all, take was_early) => all.push(was_early),
+  )
+
+  expect were_early.size > 100 * cores.count()
+  expect 0 < were_early.count(was_early => was_early) <= 4 * cores.count()
+}

@@ -14,6 +14,9 @@ type Bucket {
 
 // `losses` has how often each bucket has been found full.
 pub type Tally { buckets: List<Bucket>, losses: List<Int> } where buckets.size.is_power_of_two()
+  claim every method {
+    @buckets.size == old @buckets.size and @losses.size == old @losses.size
+  }
 
 // Makes a tally with room for at least this many items.
 pub fn Tally.new(capacity: Size) -> Tally {

@@ -76,6 +76,9 @@ pub fn write_patch(
 }
 
 fn Progress.add(edit self, piece: Piece, sums: Sums) {
+  // The patch doesn't pile up in memory.
+  claim if succeeds { @assembler.pending_size() < send_size }
+
   @ledger.add_charges(piece.charges, piece.paired)
   @trial.add_charges(piece.trial_charges, piece.paired)
   @assembler.add(piece, sums)

@@ -1,0 +1,111 @@
+// Weighs what a pass keeps from one span or job to the next. These snapshots repeat themselves,
+// so anything that goes on growing would grow with the number of records.
+import bytes
+import io
+import system { FakeDisk }
+import ./assemble { Assembler, Sums }
+import ./ballots { Canvasser }
+import ./census { Candidate, Census, Counter }
+import ./comparison { Sizes }
+import ./encode { Docket, Encoder }
+import ./format
+import ./helpers { comparison_of, input_of, set_rule }
+import ./ledger { Ledger }
+import ./pairing { Part }
+import ./plain
+import ./rewrite { Rewriter }
+import ./rules { RuleBook, read_rules }
+import ./script { Job, OldSnapshot, Script }
+import ./shortcut { Scribe }
+import ./sink
+import ./spans { Cutter }
+import ./survey { Survey }
+
+with Fs, Disk, FileInfo, FileControl = FakeDisk.new()
+
+type Day = quiet | arrivals | removals | edits | mass_change
+
+const record_count = 8000
+const renaming = set_rule(1, "Harbour", 1, "Quayside")
+
+fn snapshots(day: Day) -> (Text, Text) {
+  var old_text = "id,ward,note\n", new_text = "id,ward,note\n"
+  for key in 10_000..10_000 + record_count {
+    ward = if day is :mass_change and key % 5 > 0 { "Quayside" } else { "Harbour" }
+    if day is not :arrivals { old_text.add("{key},Harbour,{key % 3}\n") }
+    if day is not :removals {
+      new_text.add("{key},{ward},{(key + Int(day is :edits)) % 3}\n")
+    }
+  }
+
+  (old_text, new_text)
+}
+
+fn size_of<T: Owned>(value: T) -> Int { bytes.memory_size(value) else panic("it can't be weighed") }
+
+// Buffers vary a little, but a byte for each record, or a word for each span, would be too much.
+fn expect_no_growth(sizes: [Int]) {
+  (early, late) = (sizes[..sizes.size / 4], sizes[sizes.size / 4..])
+  expect late.size >= 100
+  expect (late.max() else 0) <= (early.max() else 0) + 512
+}
+
+test "what diff keeps doesn't grow" {
+  set_time_limit(120s)
+  (old_text, new_text) = snapshots(each(Day.all))
+  comparison = comparison_of(old_text, new_text, Sizes { span: 480, part: 240 })
+  docket = Docket([renaming, renaming], [true, false])
+  census = Census([Candidate { rule: renaming, most_saved: 0 }])
+  var cutter = Cutter(comparison), part = Part(), sizes = List<Int>()
+  var canvasser = Canvasser(), scribe = Scribe(), survey = Survey(64), counter = Counter(census)
+  var encoder = Encoder(docket)
+  var ledger = Ledger(docket.book.rules)
+  var assembler = Assembler(:comma, [])
+  sink.save("patch", (take output) => {
+    while cutter.next(comparison, comparison.sizes.span) is some(whole) {
+      var span = copy whole
+      while part.read(comparison, edit span) {
+        canvasser.add_part(part)
+        scribe.add_part(part)
+        counter.add_part(part, census)
+        encoder.add_part(part, docket)
+      }
+
+      (ballots, piece) = (canvasser.finish_span(), encoder.finish_span())
+      _ = scribe.finish_span()
+      survey.add(comparison, ballots)
+      ledger.add_charges(piece.charges, piece.paired)
+      assembler.add(piece, Sums {})
+      assembler.send(edit output)
+      workers = (part, canvasser, scribe, counter, encoder)
+      sizes.push(size_of(workers) + size_of((cutter, survey, ledger, assembler)))
+
+      // Results wait for their turn, and only their weights keep them small.
+      expect size_of(ballots) <= ballots.weight() * 3 / 2 + 512
+      expect size_of(piece) <= piece.weight() * 3 / 2 + 512
+    }
+
+    output
+  })
+
+  expect_no_growth(sizes)
+}
+
+test "what apply keeps doesn't grow" {
+  set_time_limit(120s)
+  (old_text, new_text) = snapshots(each(Day.all))
+  io.save("old", old_text, durable: false)
+  var patch = input_of("patch", plain.encode(old_text, new_text, [renaming]).bytes)
+  separator = format.read_header(edit patch)
+  book = RuleBook(read_rules(edit patch))
+  var script = Script(OldSnapshot.open("old"), patch, separator, 240)
+  var job = Job {}, rewriter = Rewriter(), sizes = List<Int>()
+  while script.read_job(edit job) {
+    job.block.split(separator)
+    expect rewriter.run(job, book)
+    sizes.push(size_of(job) + size_of(rewriter))
+  }
+
+  expect script.progress is :ended
+  expect_no_growth(sizes)
+}
