@@ -2,6 +2,7 @@ import crc
 import io
 import system { FakeDisk }
 import ./helpers { Row, applied, input_of, patch_of, set_rule, texts_of }
+import ./plain
 import ./rules { Rule }
 
 with Fs, Disk, FileInfo, FileControl = FakeDisk.new()
@@ -97,4 +98,37 @@ test "an intact patch whose steps give the wrong result is refused" {
 test "a helper leaves for constant waiting, but not for one stall" {
   expect not is_in_the_way(40ms, 1ms) and not is_in_the_way(3s, 1s)
   expect is_in_the_way(100ms, 5ms)
+}
+
+// Its own checksum no longer protects such a patch, so the damage reaches the steps.
+test "a patch that's altered and sealed again gives the new snapshot or none" (
+  edits: List<(u8, u8)>,
+) {
+  var patch = sample_patch()
+  patch.truncate(patch.size - 8)
+  for (at, byte) in edits.first_items(3) { patch[Int(at) % patch.size] = byte }
+  patch.put_le64(crc.crc64(0, patch))
+  result = applied(old_sample, patch) catch _ {
+    expect not io.exists("out")
+    return
+  }
+
+  expect result == new_sample
+}
+
+test "cores that share an apply save all of it or none, whatever the disk does" {
+  Fs.files["old"] = old_sample.bytes
+  Fs.files["patch"] = plain.encode(old_sample, new_sample, [set_rule(2, "North", 2, "South")]).bytes
+  Fs.files["out"] = "earlier".bytes
+  var has_failed = false
+  simulate(() => {
+    sink.save("out", 16, (take output) => {
+      apply_patch(OldSnapshot.open("old"), Input(io.reader("patch")), output, 20)
+    }) catch io.Error(_) {
+      has_failed = true
+    }
+  })
+
+  expect io.read_text("out")
+    == if has_failed and Disk.publish never returned :done { "earlier" } else { new_sample }
 }

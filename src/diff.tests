@@ -1,8 +1,10 @@
 import io
 import system { FakeDisk }
 import ./comparison { Sizes }
-import ./helpers { comparison_of, set_rule, test_sizes }
+import ./helpers { Row, applied, comparison_of, set_rule, test_sizes, texts_of }
+import ./keys { KeyOrder }
 import ./plain
+import ./records { Separator }
 
 with Fs, Disk, FileInfo, FileControl = FakeDisk.new()
 
@@ -41,4 +43,34 @@ test "a snapshot that changes after it's opened is refused" {
   expect save_patch(comparison, "saved") fails io.Error { reason: :changed, .. }
   expect save_edits(comparison, "saved") fails io.Error { reason: :changed, .. }
   expect not io.exists("saved")
+}
+
+// The plain version knows only commas and the byte order, so this compares with the same snapshots
+// in that form.
+test "any separator and either order give an exact patch, with the same steps" (
+  rows: List<Row>,
+  separator: Separator,
+  order: KeyOrder,
+) {
+  (with_commas, changed) = texts_of(rows.first_items(6).repeat(5))
+  expected = save_edits(comparison_of(with_commas, changed, Sizes {}), "saved")
+  texts = [with_commas, changed].map(text => {
+    unpadded = if order is :numeric {
+      text.replace("\n000", "\n").replace("\n00", "\n")
+    } else {
+      text
+    }
+
+    unpadded.replace(",", "{Char(separator.byte)}")
+  })
+
+  for sizes in test_sizes {
+    comparison = comparison_of(texts[0], texts[1], sizes, order)
+    totals = save_edits(comparison, "edits")
+    expect Totals { ..totals, patch_size: expected.patch_size } == expected
+    expect save_patch(comparison, "saved").patch_size <= totals.patch_size
+    for patch in [io.read("edits"), io.read("saved")] {
+      expect applied(texts[0], patch) == texts[1]
+    }
+  }
 }

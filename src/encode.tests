@@ -1,6 +1,6 @@
 import crc
 import system { FakeDisk }
-import ./helpers { patch_of }
+import ./helpers { applied, encoded, patch_of, set_rule }
 
 with Fs, Disk, FileInfo, FileControl = FakeDisk.new()
 
@@ -21,4 +21,20 @@ test "the format, worked by hand" {
 
   expected.put_le64(crc.crc64(0, expected))
   expect patch_of(old_text, new_text) == expected
+}
+
+// A wrong memory would leave out an exception. Each of these differs from a field that follows the
+// rule in just one way: its old value, its new value, its column, or what's past the 15th byte.
+test "what's remembered of one field isn't taken for another's" {
+  set_time_limit(120s)
+  base = each(0, 10_000_000_000_000_000)
+  var old_text = "id,a,b,c\n", new_text = "id,a,b,c\n"
+  for n in base + 1000..base + 1600 {
+    old_text.add("{n}a,x,{n},{n}\n{n}b,x,{n - 1},{n}\n{n}c,x,{n},{n}\n{n}d,x,{n},{n}\n")
+    new_text.add("{n}a,x,{n + 1},{n}\n{n}b,x,{n + 1},{n}\n{n}c,x,{n + 2},{n}\n{n}d,x,{n},{n + 1}\n")
+  }
+
+  (patch, totals) =
+    encoded(old_text, new_text, [Rule { ..set_rule(1, "x", 2, ""), change: :add(1) }])
+  expect totals.edits == 3 * 600 and applied(old_text, patch) == new_text
 }

@@ -128,3 +128,13 @@ test "invent replaces neither snapshot if it can't write one" with scenarios {
     expect read_file("old") == monday and read_file("new") == tuesday
   })
 }
+
+test "a register can be emptied, filled again, and have its key renamed" with scenarios {
+  with_tool(() => {
+    for text in ["", tuesday, tuesday.replace("id;", "number;")] {
+      write_file("new", text)
+      expect run_command("diff old new patch").exit_code == 0
+      expect run_command("apply old patch old") == CommandResult {} and read_file("old") == text
+    }
+  })
+}
