@@ -57,9 +57,7 @@ pub fn Arrivals.put(edit self, edit out: List<u8>, record: Record) {
 
     @latest.grow_to(column + 1, [])
     spec start = out.size
-    prove @latest[column] == base_of(old @latest, column)
     put_delta(edit out, @latest[column], record.field(column))
-    prove is_delta(out[start..], @latest[column], record.field(column))
     @remember(column, record.field(column))
     spec done += [Field { value: record.field(column), delta: out[start..] }]
   }

@@ -60,7 +60,6 @@ fn ConditionIndex.add_column(edit self, position: Size, values: Set<List<u8>>) {
     invariant are_heads_of(@heads, @by_id)
       and column.has_ids_from(@by_id)
       and column.column == position
-    invariant every earlier in @columns { earlier.has_ids_from(@by_id) }
 
     @by_id = proof_only(@by_id + [Condition { column: position, value }])
     (head, id) = (Head.of_value(value), u32(@heads.size))
@@ -188,25 +187,12 @@ simd fn Column.test_heads(
   var lows = [u64(0); group_size], highs = [u64(0); group_size], sizes = [-1; group_size]
   column = @column
   for k in 0..lines.size - 1 {
-    invariant every j in 0..group_size {
-      sizes[j] < 0
-        or is_head_of_field(
-          Head.of_words(lows[j], highs[j], sizes[j]),
-          text,
-          ends,
-          lines,
-          j,
-          column,
-        )
-    }
-
     field = lines[k].first_field + column
     if field >= lines[k + 1].first_field { continue }
     start = if column == 0 { lines[k].start } else { ends[field - 1] + 1 }
     bytes = text[start..start + 16]
     (lows[k], highs[k], sizes[k]) = (bytes.load_le64(0), bytes.load_le64(8), ends[field] - start)
     spec head = Head.of_words(lows[k], highs[k], sizes[k])
-    prove head != no_head
     prove if 0 <= sizes[k] < 16 { head.holds(text[start..ends[field]]) }
     prove sizes[k] < 0 or is_head_of_field(head, text, ends, lines, k, column)
   }
@@ -245,12 +231,7 @@ simd fn Column.test_heads(
     (row[k], slot_lows[k], slot_highs[k]) = (id, heads[id].low, heads[id].high)
   }
 
-  spec found = row
   for k in 0..group_size {
-    invariant every j in 0..group_size {
-      row[j] == if j < k and sizes[j] < 0 { unmet } else { found[j] }
-    }
-
     row[k] = if sizes[k] < 0 { unmet } else { row[k] }
   }
 
@@ -262,9 +243,6 @@ simd fn Column.test_heads(
       heads.get(row[k]) == Head { low: lows[k], high: highs[k] }
     }
   } by {
-    prove (occupied >> k) & 1 == 1
-    prove (same >> k) & 1 == 1
-    prove ((lows[k] ^ slot_lows[k]) | (highs[k] ^ slot_highs[k])) == 0
     prove lows[k] == slot_lows[k] and highs[k] == slot_highs[k]
   }
 

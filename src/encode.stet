@@ -64,8 +64,6 @@ pub fn select<T: Copy>(is_sent: [Bool], items: [T]) -> List<T> {
 
   var sent = List<T>()
   for rule, item in items {
-    invariant sent == selected(is_sent, items[..rule])
-
     if is_sent[rule] { sent.push(item) }
   }
 

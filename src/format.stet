@@ -143,10 +143,8 @@ pub fn FieldEdits.move_to(edit self, edit out: List<u8>) {
 
   claim out.size == old out.size + old @bytes.size and @added.is_empty()
 
-  prove not @added.is_empty() or @bytes.is_empty()
   @bytes[@last_start] |= 1
   spec last = @added[@added.size - 1]
-  prove @added == @added[..@added.size - 1] + [last]
   proof the_mark_is_the_lowest_bit(last.column)
   out.extend(@bytes)
   @bytes.clear()
@@ -204,8 +202,6 @@ pub proof fn a_changed_byte_is_noticed(patch: [u8], at: Size, byte: u8) {
   require is_intact(patch), at < patch.size, byte != patch[at]
 
   claim not is_intact(patch.with_item_at(at, byte))
-
-  crc.crc64_shows_change(0, patch, at, byte)
 }
 
 // Reads the rest of the patch, which has to be just the trailer.

@@ -112,7 +112,6 @@ fn Input.read_more(edit self) -> Bool {
     return false
   }
 
-  proof crc_continues(@seen.bytes, @reader.buffered())
   @seen = proof_only(Seen { bytes: @seen.bytes + @reader.buffered(), end: @seen.end })
   @buffer.remove_range(0, @at)
   @at = 0
@@ -120,10 +119,4 @@ fn Input.read_more(edit self) -> Bool {
   @checksum = crc.crc64(@checksum, @reader.buffered())
   @reader.skip(size)
   true
-}
-
-proof fn crc_continues(first: [u8], second: [u8]) {
-  claim crc.crc64_of(crc.crc64_of(0, first), second) == crc.crc64_of(0, first + second)
-
-  if not second.is_empty() { crc_continues(first, second[..second.size - 1]) }
 }

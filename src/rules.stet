@@ -68,13 +68,7 @@ pub fn put_rules(edit out: List<u8>, rules: [Rule]) {
   claim every rule in rules { rule.can_be_written() }
   claim out == old out + rules_bytes(rules)
 
-  for at, rule in rules {
-    invariant every each in rules[..at] { each.can_be_written() }
-    invariant out == old out + rules[..at].flat_map(each => each.bytes())
-
-    rule.put(edit out)
-  }
-
+  for rule in rules { rule.put(edit out) }
   put_number(edit out, 0)
 }
 
@@ -92,7 +86,6 @@ pub fn read_rules(edit patch: Input) -> List<Rule> {
 
   var rules = List<Rule>()
   loop {
-    invariant patch.seen.follows(old patch.seen)
     invariant every whole: List<u8> {
       every written: List<Rule> {
         if written.all(rule => rule.can_be_written())
@@ -220,7 +213,6 @@ pub inline fn Matcher.select(edit self, book: RuleBook, line: Lane64) {
   var count = 0, ids = unmet
   for row in @rows {
     invariant count >= 0 and (count > 0 or ids == unmet)
-    invariant count != 1 or (ids != unmet and any other in @rows { other[line] == ids })
 
     count += Int(row[line] != unmet)
     ids |= row[line]

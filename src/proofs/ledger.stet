@@ -135,11 +135,9 @@ proof fn gaps_add_up(gap: Int, more: Int) {
   claim gap_size(gap) <= gap_size(gap + more)
   claim gap_size(more) <= gap_size(gap + 1 + more) <= gap_size(gap) + gap_size(more)
 
-  prove every each: Size { gap_size(each) == step_size(each) } by {
-    prove step_size(each) == format.Step { gap: each, kind: :change }.bytes().size
-  }
-
-  format.a_shorter_gap_never_costs(gap, gap + more)
+  // An exception's step shortens the next gap, so that one needs no charge.
   format.a_shorter_gap_never_costs(more, gap + 1 + more)
+
+  // A step that the rule removes makes the next gap longer, but by no more than it took itself.
   format.dropping_a_step_never_costs(gap, more, gap + 1 + more)
 }
