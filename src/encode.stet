@@ -4,7 +4,7 @@ import ./change { Change }
 import ./explain { Explainer }
 import ./format { FieldEdits, Step, StepKind, edit_size }
 import ./ledger { Charge, Effect, Journal }
-import ./pairing { Difference, Part, Unpaired }
+import ./pairing { Difference, Group, Part, Unpaired }
 import ./rules { Match, Matcher, Rule, RuleBook, split_column }
 
 // An arrival is coded from the one before, which may be in another span. So it's left as its line,
@@ -103,39 +103,41 @@ pub simd fn Encoder.add_part(edit self, part: Part, docket: Docket) {
     docket.book.calls_for(change, value, part.before)
   }
 
-  part.each_group(group => {
-    met = @matcher.test_group(docket.book, part.before, group.first) & group.paired
-    var busy = met, differences = group.differences, unpaired = group.unpaired, next_lane = 0
-    for each in differences { busy |= u64(1) << (each.line - group.first) }
-    for each in unpaired { busy |= u64(1) << (each.line() - group.first) }
-    while busy != 0 {
-      invariant @matcher.is_about(docket.book, part.before, group.first)
+  part.each_group(group => @add_group(part, docket, group))
+}
 
-      lane = masks.first_set_bit(busy)
-      busy = masks.clear_first_set_bit(busy)
-      line = group.first + lane
-      @piece.pass_on(lane - next_lane)
-      next_lane = lane + 1
-      while unpaired.first() is some(each) and each.line() == line {
-        @put_unpaired(part, each)
-        unpaired = unpaired[1..]
-      }
+inline fn Encoder.add_group(edit self, part: Part, docket: Docket, group: Group) {
+  met = @matcher.test_group(docket.book, part.before, group.first) & group.paired
+  var busy = met, differences = group.differences, unpaired = group.unpaired, next_lane = 0
+  for each in differences { busy |= u64(1) << (each.line - group.first) }
+  for each in unpaired { busy |= u64(1) << (each.line() - group.first) }
+  while busy != 0 {
+    invariant @matcher.is_about(docket.book, part.before, group.first)
 
-      if (group.paired >> lane) & 1 == 0 { continue }
-      count = differences.find_where(each => each.line != line) else differences.size
-      if count == 1
-          and (met >> lane) & 1 == 1
-          and @follows_rules(part, docket, lane, differences[0]) {
-        @piece.pass_on(1)
-      } else {
-        @put_pair(part, docket, group.first, lane, differences[..count])
-      }
-
-      differences = differences[count..]
+    lane = masks.first_set_bit(busy)
+    busy = masks.clear_first_set_bit(busy)
+    line = group.first + lane
+    @piece.pass_on(lane - next_lane)
+    next_lane = lane + 1
+    while unpaired.first() is some(each) and each.line() == line {
+      @put_unpaired(part, each)
+      unpaired = unpaired[1..]
     }
 
-    @piece.pass_on(max(group.paired.bit_width() - next_lane, 0))
-  })
+    if (group.paired >> lane) & 1 == 0 { continue }
+    count = differences.find_where(each => each.line != line) else differences.size
+    if count == 1
+        and (met >> lane) & 1 == 1
+        and @follows_rules(part, docket, lane, differences[0]) {
+      @piece.pass_on(1)
+    } else {
+      @put_pair(part, docket, group.first, lane, differences[..count])
+    }
+
+    differences = differences[count..]
+  }
+
+  @piece.pass_on(max(group.paired.bit_width() - next_lane, 0))
 }
 
 fn Encoder.put_unpaired(edit self, part: Part, unpaired: Unpaired) {
