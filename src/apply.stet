@@ -44,6 +44,7 @@ pub fn apply_patch(
   }
 
   // It can only read on from where it has got to.
+  claim never uses io.Reader.seek
   claim never uses files except [
     io.Reader.fill,
     OldSnapshot.read,
