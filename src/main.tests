@@ -129,6 +129,18 @@ test "invent replaces neither snapshot if it can't write one" with scenarios {
   })
 }
 
+fn set_free_space(size: Int) {
+  scenarios.main_host().edit_disk(disk => { disk.free_bytes = size })
+}
+
+test "invent replaces neither snapshot if the disk has room for only one" with scenarios {
+  with_tool(() => {
+    set_free_space(2000)
+    expect run_command("invent old new --people 20").exit_code == 2
+    expect read_file("old") == monday and read_file("new") == tuesday
+  })
+}
+
 test "a register can be emptied, filled again, and have its key renamed" with scenarios {
   with_tool(() => {
     for text in ["", tuesday, tuesday.replace("id;", "number;")] {
