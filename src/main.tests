@@ -141,6 +141,38 @@ test "invent replaces neither snapshot if the disk has room for only one" with s
   })
 }
 
+fn contents() -> List<List<u8>?> {
+  ["old", "new", "patch", "out"].map(name => scenarios.read_file_bytes(name))
+}
+
+test "however little room there is, a command does all of its work or none" with scenarios {
+  with_patch(() => {
+    command = each(
+      "invent old new --people 2",
+      "invent out old --people 2",
+      "diff new old patch",
+      "diff new old patch --no-rules",
+      "apply old patch old",
+    )
+
+    // Each run has a little more room than the last, until there's enough.
+    earlier = contents()
+    for room in 0..=1000 by 10 {
+      set_free_space(room)
+      result = run_command(command)
+      if result.exit_code == 0 {
+        expect room > 0 and contents() != earlier
+        return
+      }
+
+      expect result.exit_code == 2 and result.stderr.ends_with("the disk is full\n")
+      expect contents() == earlier
+    }
+
+    panic("there was never enough room")
+  })
+}
+
 test "a register can be emptied, filled again, and have its key renamed" with scenarios {
   with_tool(() => {
     for text in ["", tuesday, tuesday.replace("id;", "number;")] {
