@@ -1,6 +1,6 @@
 // The regdelta command, which reads the arguments, opens the files and reports failures.
 import cli
-import file_changes
+import file_changes { Writer }
 import io
 import system
 import ./apply
@@ -109,13 +109,23 @@ fn run_apply(options: Apply) {
   })
 }
 
-// One save is inside the other, so that neither file is replaced until both have been written.
+// One save is inside the other, so that neither file is replaced until both are on the disk.
 fn run_invent(options: Invent) {
-  io.save_with(options.new_file.path(), add_new => {
-    invent.write_snapshot(:today, options.people, options.seed, add_new)
-    io.save_with(options.old_file.path(), add_old => {
-      invent.write_snapshot(:yesterday, options.people, options.seed, add_old)
-    })
+  claim before save_yesterday(_) { sink.is_null returned true or Writer.sync returned _ }
+  claim before Writer.add(_, _) { Writer.sync never called }
+
+  new_path = options.new_file.path()
+  if sink.is_null(new_path) { return save_yesterday(options) }
+  file_changes.save_by_writer(new_path, (edit writer) => {
+    invent.write_snapshot(:today, options.people, options.seed, bytes => writer.add(bytes))
+    writer.sync()
+    save_yesterday(options)
+  })
+}
+
+fn save_yesterday(options: Invent) {
+  io.save_with(options.old_file.path(), add => {
+    invent.write_snapshot(:yesterday, options.people, options.seed, add)
   })
 }
 

@@ -118,6 +118,11 @@ test "invent writes two snapshots" with scenarios {
     expect run_command("invent old new --people 20") == CommandResult {}
     expect read_file("old")?.lines().size == 21
     expect read_file("new") != read_file("old")
+    for command in ["invent /dev/null only_new", "invent only_old /dev/null"] {
+      expect run_command("{command} --people 20") == CommandResult {}
+    }
+
+    expect read_file("only_old") == read_file("old") and read_file("only_new") == read_file("new")
   })
 }
 

@@ -108,6 +108,9 @@ pub fn save<E>(
   io.sync_parent(path)
 }
 
+// Whether what's saved there is meant to be thrown away. A Writer refuses this path.
+pub fn is_null(path: Path) -> Bool { path.display() == "/dev/null" }
+
 // Returns the draft, and its folder, which has to stay open. Returns none for a link, a device or a
 // path that can't be saved.
 fn create_draft(path: Path) -> (io.File, OpenFile)? {
