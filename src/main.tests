@@ -134,6 +134,14 @@ test "invent replaces neither snapshot if it can't write one" with scenarios {
   })
 }
 
+test "invent refuses to put both days in one file" with scenarios {
+  with_tool(() => {
+    expect run_command("invent {each("old old", "old ./old", "out out", "out ./out")} --people 20")
+      == refusal(2, "OLD and NEW can't be the same file")
+    expect read_file("old") == monday and read_file("out") is none
+  })
+}
+
 fn set_free_space(size: Int) {
   scenarios.main_host().edit_disk(disk => { disk.free_bytes = size })
 }
