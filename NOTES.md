@@ -31,7 +31,9 @@
 - `diff` reads its snapshots several times, so it refuses a pipe, and fails if one changes while it
   runs.
 - The same snapshots give the same patch, on any number of cores.
-- A command refuses a PATCH that's the same file as NEW, and `diff` also one that's OLD.
+- A command refuses a PATCH that names the same file as NEW, and `diff` also one that names OLD.
+  `invent` refuses one file for both days. Neither check sees through `-`, or through a link to a
+  file that doesn't exist yet.
 - `diff` proposes no rule that holds a value of over 255 bytes, or that tests or changes the key. A
   column after the 64th is tested only by rules that change that same column. Such changes are sent
   as edits.

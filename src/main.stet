@@ -48,6 +48,7 @@ Invent is cli.Cli { old_file as "OLD", new_file as "NEW" }
 
 table BadOperands   | message: Str {
   patch_is_snapshot | "PATCH can't be the same file as a snapshot"
+  one_for_both_days | "OLD and NEW can't be the same file"
   two_from_stdin    | "OLD and PATCH can't both be standard input"
 }
 
@@ -114,8 +115,14 @@ fn run_invent(options: Invent) {
   claim before save_yesterday(_) { sink.is_null returned true or Writer.sync returned _ }
   claim before Writer.add(_, _) { Writer.sync never called }
 
-  new_path = options.new_file.path()
+  (old_path, new_path) = (options.old_file.path(), options.new_file.path())
   if sink.is_null(new_path) { return save_yesterday(options) }
+
+  // Unlike `io.is_same_file`, this works for a file that doesn't exist yet.
+  if io.is_within(old_path, new_path) and io.is_within(new_path, old_path) {
+    fail BadOperands.one_for_both_days
+  }
+
   file_changes.save_by_writer(new_path, (edit writer) => {
     invent.write_snapshot(:today, options.people, options.seed, bytes => writer.add(bytes))
     writer.sync()
