@@ -52,6 +52,19 @@ test "a save that's abandoned leaves every file and link as it was"
   expect io.read_text("file") == "old" and file_details.link_target("link") == "file".bytes
 }
 
+test "a path that's refused once isn't taken for /dev/null"
+    with Fs, Disk, FileInfo, FileControl = FakeDisk.new() {
+  io.save("file", "old")
+  file_details.make_symlink("file", "link")
+  Disk.draft.answer_next(:failed(:invalid))
+  save("link", fill: add_pieces) catch io.Error(_) {
+    expect io.read_text("file") == "old"
+    return
+  }
+
+  expect io.read_text("file") == "one two three"
+}
+
 test "nobody else can read the draft of a private file"
     with Fs, Disk, FileInfo, FileControl = FakeDisk.new() {
   io.save_private("file", "old")
