@@ -84,6 +84,9 @@ pub fn save<E>(
     any fill_draft(filled, _, _) returned _ { filled.handle == file.handle }
   }
 
+  // The bytes are only thrown away if the user asked for that.
+  claim before discard(_) { is_null(path) }
+
   claim never uses files except [
     files.read,
     fill,
@@ -171,6 +174,10 @@ fn save_plainly<E>(path: Path, fill: fn(take Sink) -> Sink fails E | io.Error) {
     if has_begun or e.reason is not :invalid { fail e }
 
     // A Writer can't have /dev/null. That's the only such path that this doesn't refuse too.
-    io.save_with(path, _ => { _ = fill(Sink { target: :nowhere }) })
+    io.save_with(path, _ => discard(fill))
   }
+}
+
+fn discard<E>(fill: fn(take Sink) -> Sink fails E | io.Error) {
+  _ = fill(Sink { target: :nowhere })
 }
