@@ -57,7 +57,7 @@ claim before sink.Place.write(_, _) { sink.publish never called }
 claim before Disk.resize(_, _) { sink.publish never called }
 
 // Only the sink and Stet's own saves change files.
-claim never uses Disk.publish except [sink.publish, file_changes.save_by_writer, io.save_with]
+claim never uses Disk.publish except [sink.publish, file_changes.save_by_writer, save_yesterday]
 claim never uses files except [files.read, sink.save, sink.Sink.admit, sink.Place.write, run_invent]
 
 fn run_diff(options: Diff) {

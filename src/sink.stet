@@ -165,17 +165,12 @@ fn publish(file: io.File, path: Path) {
 
 // The library follows a link, or says what's wrong with the path.
 fn save_plainly<E>(path: Path, fill: fn(take Sink) -> Sink fails E | io.Error) {
-  var has_begun = false
+  if is_null(path) { return discard(fill) }
   file_changes.save_by_writer(path, (edit writer) => {
-    has_begun = true
     sink = fill(Sink { target: :writer(writer.take()) })
-    if take sink.target is :writer(returned) { writer = returned }
-  }) catch io.Error(e) {
-    if has_begun or e.reason is not :invalid { fail e }
-
-    // A Writer can't have /dev/null. That's the only such path that this doesn't refuse too.
-    io.save_with(path, _ => discard(fill))
-  }
+    :writer(returned) = take sink.target else panic("that's another sink")
+    writer = returned
+  })
 }
 
 fn discard<E>(fill: fn(take Sink) -> Sink fails E | io.Error) {

@@ -57,12 +57,8 @@ test "a path that's refused once isn't taken for /dev/null"
   io.save("file", "old")
   file_details.make_symlink("file", "link")
   Disk.draft.answer_next(:failed(:invalid))
-  save("link", fill: add_pieces) catch io.Error(_) {
-    expect io.read_text("file") == "old"
-    return
-  }
-
-  expect io.read_text("file") == "one two three"
+  expect save("link", fill: add_pieces) fails io.Error { reason: :invalid, .. }
+  expect io.read_text("file") == "old"
 }
 
 test "nobody else can read the draft of a private file"
