@@ -195,3 +195,13 @@ test "a register can be emptied, filled again, and have its key renamed" with sc
     }
   })
 }
+
+test "sorted keys are accepted, whatever the new header is like" with scenarios {
+  with_tool(() => {
+    write_file("old", "id;name\n1;Ada\n10;Bo\n2;Cy\n")
+    text = each("", "id\n", "\"id, old\";name\n1;Ada\n10;Bo\n", "id,name\n1,Ada\n10,Bo\n2,Cy\n")
+    write_file("new", text)
+    expect run_command("diff old new patch").stderr == ""
+    expect run_command("apply old patch out") == CommandResult {} and read_file("out") == text
+  })
+}
