@@ -74,3 +74,33 @@ test "any separator and either order give an exact patch, with the same steps" (
     }
   }
 }
+
+// `title` is the header's first field, in quotes. With no header, the file is empty.
+data Export { separator: Separator, header: Header?, records: List<(u8, Bool)> }
+type Header = plain | quoted(title: List<Separator>)
+
+fn Export.text(self, order: KeyOrder) -> Text {
+  header = @header else return ""
+  title = match header {
+    :plain => "id"
+    :quoted(marks) => "\"{marks.map(mark => "a\"\"{Char(mark.byte)}").join("")}\""
+  }
+
+  var records = @records.sorted_by(((key, _)) => (if order is :numeric { key } else { 0 }, "{key}"))
+  records.dedup_by(each => each.0)
+  separator = "{Char(@separator.byte)}"
+  lines =
+    records.map(((key, is_long)) => "{key}{separator}{if is_long { "a,b;c|d" } else { "" }}\n")
+  "{title}{separator}name\n{lines.join("")}"
+}
+
+test "any two snapshots that are each in order give an exact patch" (
+  days: [Export; 2],
+  order: KeyOrder,
+) {
+  (before, after) = (days[0].text(order), days[1].text(order))
+  for sizes in test_sizes {
+    _ = save_patch(comparison_of(before, after, sizes, order), "saved")
+    expect applied(before, io.read("saved")) == after
+  }
+}
