@@ -25,9 +25,10 @@
   record, and most likely refused as out of order.
 - Nothing is unquoted or trimmed. A key sorts, and a rule matches, by its bytes as written.
 - A repeated key is refused, like one that's out of order.
-- The separator is whichever of the four comes first in the new snapshot's header, or else a comma.
+- A snapshot's separator is whichever of the four comes first in its header, outside a quoted name.
+  If it has none, it's the other snapshot's, or else a comma.
 - The header may change, and records may have different numbers of fields. A record whose number of
-  fields or line ending changes is sent as a removal and an arrival.
+  fields, separator or line ending changes is sent as a removal and an arrival.
 - `diff` reads its snapshots several times, so it refuses a pipe, and fails if one changes while it
   runs.
 - The same snapshots give the same patch, on any number of cores.

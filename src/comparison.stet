@@ -14,7 +14,8 @@ pub program_only unique type Comparison {
   pub readonly new_file: io.File,
   old_stat: Stat,
   new_stat: Stat,
-  pub readonly separator: Separator,
+  pub readonly old_separator: Separator,
+  pub readonly new_separator: Separator,  // The patch has this one.
   pub readonly order: KeyOrder,
   pub readonly sizes: Sizes,
 }
@@ -26,10 +27,16 @@ pub fn Comparison.new(
   sizes: Sizes = Sizes {},
 ) -> Comparison {
   (old_file, new_file) = (open_regular_file(old_path), open_regular_file(new_path))
-  var header = Input(new_file.reader())
   (old_stat, new_stat) = (old_file.stat(), new_file.stat())
-  separator = records.detect_separator(edit header)
-  Comparison { old_file, new_file, old_stat, new_stat, separator, order, sizes }
+  (in_old, in_new) = (separator_in(old_file), separator_in(new_file))
+  new_separator = in_new else in_old else Separator.comma
+  old_separator = in_old else new_separator
+  Comparison { old_file, new_file, old_stat, new_stat, old_separator, new_separator, order, sizes }
+}
+
+fn separator_in(file: io.File) -> Separator? {
+  var header = Input(file.reader())
+  records.detect_separator(edit header)
 }
 
 // A pipe would be empty the second time that it was read.
@@ -53,7 +60,7 @@ pub fn Comparison.column_names(self) -> List<List<u8>> {
   var input = Input(@new_file.reader()), block = Block()
   input.fill_line()
   block.set(input.buffered_line())
-  block.split(@separator)
+  block.split(@new_separator)
   if block.line_count == 0 { return [] }
   header = block.record(0)
   List.filled_by(header.field_count(), column => copy header.field(column))

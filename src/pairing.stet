@@ -22,7 +22,7 @@ pub data Difference {
 }
 
 // An old line that has no partner, or a new one that comes before that old line. A record whose
-// number of fields or ending changes is one of each.
+// number of fields, separator or ending changes is one of each.
 pub type Unpaired = removal(line: Size) | arrival(line: Size, start: Size, stop: Size)
 
 pub inline fn Unpaired.line(self) -> Size {
@@ -70,10 +70,10 @@ pub fn Part.read(edit self, comparison: Comparison, edit span: Span) -> Bool {
   is_last_old = read_lines(comparison.old_file, span.before, comparison.sizes.part, edit @before)
   is_last_new = read_lines(comparison.new_file, span.after, comparison.sizes.part, edit @after)
   (@old_offset, @new_offset) = (span.before.start, span.after.start)
-  @before.split(comparison.separator)
+  @before.split(comparison.old_separator)
   @differences.clear()
   @unpaired.clear()
-  var (line, new_at) = @pair(comparison.separator, comparison.order)
+  var (line, new_at) = @pair(comparison)
   while is_last_old and line == @before.line_count and new_at < @after.size {
     new_at = @add_arrival(line, new_at)
   }
@@ -109,7 +109,11 @@ pub fn read_lines(file: io.File, range: Range, size: Size, edit block: Block) ->
 
 // Pairs lines until either text runs out. Returns the next old line, and where the next new one
 // starts.
-simd fn Part.pair(edit self, separator: Separator, order: KeyOrder) -> (Size, Size) {
+simd fn Part.pair(edit self, comparison: Comparison) -> (Size, Size) {
+  (separator, order) = (comparison.new_separator, comparison.order)
+
+  // `apply` finds the old fields by the new separator.
+  can_edit = comparison.old_separator == separator
   var old_at: Size = 0, new_at: Size = 0
   loop {
     same = common_size(
@@ -141,7 +145,7 @@ simd fn Part.pair(edit self, separator: Separator, order: KeyOrder) -> (Size, Si
     start = new_at - (old_at - old_start)
     stop = @after.field_end(start, separator)
     is_header = @old_offset == 0 and place.line == 0
-    if (column > 0 or is_header) and @before.text[old_stop] == @after.text[stop] {
+    if can_edit and (column > 0 or is_header) and @before.text[old_stop] == @after.text[stop] {
       @differences.push(Difference { line: place.line, column, old_start, old_stop, start, stop })
       is_same_size = stop - start == old_stop - old_start
       passed = if is_same_size { @pair_in_step(old_stop, stop, separator) } else { 0 }

@@ -52,9 +52,21 @@ pub fn Record.shape(self) -> Shape {
   Shape { field_count: @field_count(), ending }
 }
 
-// Returns the separator that comes first in the header, or a comma if it has none.
-pub fn detect_separator(edit input: Input) -> Separator {
+const byte_order_mark = "\u{feff}"
+
+// Returns the separator that ends the header's first field, if it has more than one.
+pub fn detect_separator(edit input: Input) -> Separator? {
   input.fill_line()
-  (header, _) = input.buffered().cut('\n')
-  Separator.all.min_by(separator => header.find_or_end(separator.byte)) else panic("no separators")
+  header = input.buffered_line().strip_prefix(byte_order_mark) else input.buffered_line()
+  var is_quoted = false
+  for byte in header {
+    if byte == '"' and header.starts_with("\"") { is_quoted = not is_quoted }
+    if not is_quoted and Separator.of_byte(byte) is some(separator) { return separator }
+  }
+
+  none
+}
+
+fn Separator.of_byte(byte: u8) -> Separator? {
+  Separator.all.first_where(each => each.byte == byte)
 }

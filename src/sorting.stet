@@ -28,7 +28,7 @@ pub fn RisingKeys.check(edit self, comparison: Comparison, part: Part) {
   for at, each in part.unpaired {
     :arrival(next_line, start, _) = each else continue
     if part.new_offset + start == 0 { continue }
-    key = part.after.text[start..part.after.field_end(start, comparison.separator)]
+    key = part.after.text[start..part.after.field_end(start, comparison.new_separator)]
     if line < next_line {
       @pass(order, block.record(line).key(), block.record(next_line - 1).key())
       line = next_line
@@ -84,8 +84,8 @@ pub data Unsorted { file: Text, line_number: Int }
 
 // Merges the keys from the start, to find the first that's out of order.
 pub fn find_unsorted(comparison: Comparison) -> Unsorted {
-  var before = KeyReader(comparison.old_file, comparison.separator)
-  var after = KeyReader(comparison.new_file, comparison.separator)
+  var before = KeyReader(comparison.old_file, comparison.old_separator)
+  var after = KeyReader(comparison.new_file, comparison.new_separator)
   var last = List<u8>()
   while before.has_key or after.has_key {
     is_removal =

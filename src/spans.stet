@@ -2,7 +2,6 @@
 //
 // It reads only a few lines around each cut. If the keys are out of order, the spans still cover
 // both files, and some span will have a key that's out of order or outside its bounds.
-import io
 import ./block { Block }
 import ./comparison { Comparison }
 
@@ -16,6 +15,8 @@ pub data Span { before: Range, after: Range, floor: List<u8>?, ceiling: List<u8>
 pub fn Span.size(self) -> Int {
   max(@before.stop - @before.start, @after.stop - @after.start)
 }
+
+type Side = before | after
 
 // Where a line starts, and its key. There's no key at the end of the file.
 type Cut { at: Size, key: List<u8>? }
@@ -81,18 +82,17 @@ fn Cutter.cut(edit self, comparison: Comparison, size: Size) -> Span? {
 
   if @is_done or (@pause_at is some(limit) and @progress() >= limit) { return none }
   (before, after) = (@rest.before, @rest.after)
-  var cut = @line_from(comparison, comparison.old_file, before.start + size, before.stop)
+  var cut = @line_from(comparison, :before, before.start + size, before.stop)
   var old_stop = cut.at, new_stop = after.stop
   if cut.key is some(key) {
-    new_stop = @search(comparison, comparison.new_file, after, key, cut.at - before.start)
+    new_stop = @search(comparison, :after, after, key, cut.at - before.start)
   }
 
   // So many records arrive here that the new snapshot has to choose the cut.
   if new_stop - after.start > 2 * size {
-    sooner = @line_from(comparison, comparison.new_file, after.start + size, new_stop)
+    sooner = @line_from(comparison, :after, after.start + size, new_stop)
     if sooner.key is some(key) {
-      old_stop =
-        @search(comparison, comparison.old_file, Range { ..before, stop: old_stop }, key, 0)
+      old_stop = @search(comparison, :before, Range { ..before, stop: old_stop }, key, 0)
       (new_stop, cut) = (sooner.at, sooner)
     }
   }
@@ -112,7 +112,7 @@ fn Cutter.cut(edit self, comparison: Comparison, size: Size) -> Span? {
 fn Cutter.search(
   edit self,
   comparison: Comparison,
-  file: io.File,
+  side: Side,
   range: Range,
   key: [u8],
   guess: Size,
@@ -124,7 +124,7 @@ fn Cutter.search(
   var at = range.start + guess, stride = 128
   while low < high {
     if not low <= at < high { at = (low + high) / 2 }
-    line = @line_from(comparison, file, at, high)
+    line = @line_from(comparison, side, at, high)
     if line.key is some(other) and comparison.order.is_less(other, key) {
       low = line.at + 1
       at = low + stride
@@ -141,13 +141,7 @@ fn Cutter.search(
 }
 
 // Returns the first line that starts in `at..limit`, or else `limit`.
-fn Cutter.line_from(
-  edit self,
-  comparison: Comparison,
-  file: io.File,
-  at: Size,
-  limit: Size,
-) -> Cut {
+fn Cutter.line_from(edit self, comparison: Comparison, side: Side, at: Size, limit: Size) -> Cut {
   require at > 0
 
   claim if succeeds {
@@ -155,6 +149,8 @@ fn Cutter.line_from(
   }
 
   if at >= limit { return Cut { at: limit, key: none } }
+  file = if side is :before { comparison.old_file } else { comparison.new_file }
+  separator = if side is :before { comparison.old_separator } else { comparison.new_separator }
   @window.truncate(0)
   loop {
     wanted = max(@window.size, 256)
@@ -163,7 +159,7 @@ fn Cutter.line_from(
     start = @window.bytes().find_or_end('\n') + 1
     if at - 1 + start >= limit { return Cut { at: limit, key: none } }
     if start <= @window.size {
-      stop = @window.field_end(start, comparison.separator)
+      stop = @window.field_end(start, separator)
       if stop < @window.size or is_at_end {
         return Cut { at: at - 1 + start, key: @window.text[start..stop] }
       }

@@ -26,7 +26,7 @@ pub fn RecordReader.read(edit self, comparison: Comparison, field: Field) {
   if @at != field.record_at {
     range = Range { start: field.record_at, stop: comparison.old_size() }
     _ = read_lines(comparison.old_file, range, 128, edit @block)
-    @block.split(comparison.separator)
+    @block.split(comparison.old_separator)
     @at = field.record_at
   }
 
@@ -90,7 +90,7 @@ fn read_value(comparison: Comparison, at: Size, edit value: Block) {
   loop {
     (from, wanted) = (at + value.size, max(value.size, 64))
     count = value.read_more(wanted, (edit into) => comparison.new_file.read_at(from, edit into))
-    stop = value.field_end(0, comparison.separator)
+    stop = value.field_end(0, comparison.new_separator)
     if stop < value.size or count < wanted { return value.truncate(stop) }
   }
 }
