@@ -45,6 +45,12 @@ test "a snapshot that changes after it's opened is refused" {
   expect not io.exists("saved")
 }
 
+test "a snapshot that's still being written isn't called unsorted" {
+  comparison = comparison_of(old_text, new_text + "300,zone 0,Harbour\n30", Sizes {})
+  io.open_to_write("new").add("1,zone 1,Uplands\n30")
+  expect save_patch(comparison, "saved") fails io.Error { reason: :changed, .. }
+}
+
 // The plain version knows only commas and the byte order, so this compares with the same snapshots
 // in that form.
 test "any separator and either order give an exact patch, with the same steps" (
