@@ -1,7 +1,7 @@
 import io
 import system { FakeDisk }
 import ./comparison { Sizes }
-import ./helpers { Row, applied, comparison_of, set_rule, test_sizes, texts_of }
+import ./helpers { Row, Value, applied, comparison_of, set_rule, test_sizes, texts_of }
 import ./keys { KeyOrder }
 import ./plain
 import ./records { Separator }
@@ -49,6 +49,19 @@ test "a snapshot that's still being written isn't called unsorted" {
   comparison = comparison_of(old_text, new_text + "300,zone 0,Harbour\n30", Sizes {})
   io.open_to_write("new").add("1,zone 1,Uplands\n30")
   expect save_patch(comparison, "saved") fails io.Error { reason: :changed, .. }
+}
+
+// The last write changes the size, since these may all come within one tick of the disk's clock.
+test "whatever is written over an open snapshot, the failure says that it changed" (
+  writes: List<(u16, Value)>,
+  is_old: Bool,
+) {
+  comparison = comparison_of(old_text, new_text, each(test_sizes[1..]))
+  file = io.open_to_write(if is_old { "old" } else { "new" })
+  for (at, value) in writes { file.write_at(Int(at) % file.size(), value.text) }
+  file.add("\n")
+  expect save_patch(comparison, "saved") fails io.Error { reason: :changed, .. }
+  expect save_edits(comparison, "saved") fails io.Error { reason: :changed, .. }
 }
 
 // The plain version knows only commas and the byte order, so this compares with the same snapshots
