@@ -82,7 +82,8 @@ simd fn old_keys_rise(block: Block, first: Size, order: KeyOrder) -> Bool {
 
 pub data Unsorted { file: Text, line_number: Int }
 
-// Merges the keys from the start, to find the first that's out of order.
+// Merges the keys from the start, to find the first that's out of order. A file that has changed
+// may only be half written, so that fails instead.
 pub fn find_unsorted(comparison: Comparison) -> Unsorted {
   var before = KeyReader(comparison.old_file, comparison.old_separator)
   var after = KeyReader(comparison.new_file, comparison.new_separator)
@@ -94,6 +95,7 @@ pub fn find_unsorted(comparison: Comparison) -> Unsorted {
       not before.has_key or (after.has_key and comparison.order.is_less(after.key, before.key))
     reader = if is_arrival { after } else { before }
     if reader.line_number > 2 and not comparison.order.is_less(last, reader.key) {
+      comparison.require_unchanged()
       return Unsorted { file: reader.input.name(), line_number: reader.line_number }
     }
 
