@@ -93,6 +93,28 @@ test "new postcodes and a raise are one rule each" {
     == [:replace_prefix("31".bytes, "Q".bytes)]
 }
 
+// Makes 240 records in two wards. A quarter of each have an allowance, which `amount` gives.
+fn allowances(others: Str, amount: fn(Int) -> Text) -> Text {
+  lines = List.filled_by(240, i => {
+    "{100 + i},{ward_names[i % 2]},{if i % 8 < 2 { amount(i) } else { others }}\n"
+  })
+
+  "id,ward,allowance\n" + lines.join("")
+}
+
+test "a raise is one rule, though most in the ward have no allowance" {
+  before = allowances("", i => "{1100 + 7 * i}")
+  raised = allowances("", i => "{1100 + 7 * i + if i % 2 == 0 { 35 } else { 0 }}")
+  expect rules_between(before, raised)
+    == [Rule { ..set_rule(1, "Harbour", 2, ""), change: :add(35) }]
+}
+
+test "an allowance that's stopped is one rule, though most in the ward are at 0 already" {
+  before = allowances("0", i => "{1100 + 7 * i}")
+  stopped = allowances("0", i => if i % 2 == 0 { "0" } else { "{1100 + 7 * i}" })
+  expect rules_between(before, stopped) == [set_rule(1, "Harbour", 2, "0")]
+}
+
 test "a rule that doesn't fit a field leaves it to an earlier one" {
   raise = Rule { ..set_rule(1, "a", 2, ""), change: :add(1) }
   rules = [set_rule(1, "a", 2, "unknown"), raise]
