@@ -115,6 +115,44 @@ test "an allowance that's stopped is one rule, though most in the ward are at 0 
   expect rules_between(before, stopped) == [set_rule(1, "Harbour", 2, "0")]
 }
 
+type Reform = set | new_prefix | raise
+
+// A value that the reform changes, what that becomes, and a value that it leaves as it is.
+fn Reform.values(self, i: Int) -> (Text, Text, Text) {
+  number = 1000 + 7 * i
+  match self {
+    :set => ("{number}", "none", "none")
+    :new_prefix => ("AB{number}", "CD{number}", "EF{number}")
+    :raise => ("{number}", "{number + 35}", "n/a")
+  }
+}
+
+type Spacing = Int where 1 <= it <= 12
+type Exceptions = Int where 0 <= it <= 2
+
+// This judges by the patch alone, and not by the plain version, which shares discovery's estimates.
+test "many records that change alike are one rule, however many others meet its condition" (
+  reform: Reform,
+  spacing: Spacing,
+  exceptions: Exceptions,
+  has_zones: Bool,
+) {
+  var old_text = "id,ward,zone,value\n", new_text = "id,ward,zone,value\n"
+  for i in 0..2 * 30 * spacing {
+    (ward, turn) = (i % 2, i / 2)
+    (affected, changed, unaffected) = reform.values(i)
+    before = if turn % spacing == 0 { affected } else { unaffected }
+    is_changed = ward == 0 and turn % spacing == 0 and turn / spacing >= exceptions
+    start = "{1000 + i},{ward_names[ward]},{if has_zones { turn % 7 } else { 0 }}"
+    old_text.add("{start},{before}\n")
+    new_text.add("{start},{if is_changed { changed } else { before }}\n")
+  }
+
+  totals = diff.save_patch(comparison_of(old_text, new_text, test_sizes[2]), "saved")
+  expect totals.rules.size == 1 and totals.edits == exceptions
+  expect applied(old_text, io.read("saved")) == new_text
+}
+
 test "a rule that doesn't fit a field leaves it to an earlier one" {
   raise = Rule { ..set_rule(1, "a", 2, ""), change: :add(1) }
   rules = [set_rule(1, "a", 2, "unknown"), raise]
