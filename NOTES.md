@@ -38,6 +38,8 @@
 - `diff` proposes no rule that holds a value of over 255 bytes, or that tests or changes the key. A
   column after the 64th is tested only by rules that change that same column. Such changes are sent
   as edits.
+- A rule that would leave most of the records that meet it alone, as a raise does where most have no
+  allowance, is looked for only if it changes at least 16, and only among the 256 likeliest.
 - A rule that would save only a few bytes may be left out, since its cost is never underestimated.
 - If `diff` can't print its summary, it still exits with 0, since the patch has been saved by then.
   It says so on standard error, unless the reader just closed the pipe.

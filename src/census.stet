@@ -8,18 +8,29 @@ import ./hashing { Shift, shift_for, slot_count }
 import ./pairing { Part }
 import ./rules { Rule }
 
-// For one candidate: how many records meet its condition, how many fields it explains, and the size
-// of their edits.
-pub data Support { met: Int = 0, fields: Int = 0, edit_size: Int = 0 }
+// A rough look counts every record that meets a candidate's condition as within its reach. A close
+// one tries the change on each, and counts only those that it would alter, which is much slower.
+pub type Look = rough | close
+
+// For one candidate: how many records it reaches, how many fields it explains, and the size of
+// their edits.
+pub data Support { reached: Int = 0, fields: Int = 0, edit_size: Int = 0 }
 
 pub fn Support.add(edit self, other: Support) {
-  @met += other.met
+  @reached += other.reached
   @fields += other.fields
   @edit_size += other.edit_size
 }
 
-// The edits that `rule` explains take no more than `most_saved` bytes.
-pub data Candidate { rule: Rule, most_saved: Int, support: Support = Support {} }
+// What the first pass knows of a rule.
+pub data Candidate {
+  rule: Rule,
+  votes: Int = 0,         // It explains at least this many fields.
+  most_fields: Int = 0,   // It can save the edits of no more than this many.
+  sightings: Int = 0,     // Nor can its change explain more than this many, under any condition.
+  largest_edit: Int = 0,  // No edit to its column takes more bytes than this.
+  support: Support = Support {},
+}
 
 // `key` has a change's label and a condition's id. It's 0 in an empty slot.
 type Slot { key: u64 = 0, candidate: Int = 0 }
@@ -32,9 +43,10 @@ pub type Census {
   rows: List<List<Size>> = [[]],  // For each label, the rows of findings that its candidates test.
   shift: Shift,
   slots: List<Slot>,
+  to_try: List<List<(Int, Rule)>> = [],  // For a close look, the candidates of each condition.
 }
 
-pub fn Census.new(candidates: [Candidate]) -> Census {
+pub fn Census.new(candidates: [Candidate], look: Look) -> Census {
   conditions = ConditionIndex(candidates.map(each => each.rule.condition))
   condition_ids = candidates.map(each => conditions.id_of(each.rule.condition))
   shift = shift_for(candidates.size)
@@ -53,6 +65,10 @@ pub fn Census.new(candidates: [Candidate]) -> Census {
     census.rows[Int(label)].push_unique(row)
     key = key_of(label, census.condition_ids[candidate])
     census.slots[census.probe(key)] = Slot { key, candidate }
+    if look is :close {
+      census.to_try.grow_to(census.conditions.id_limit(), [])
+      census.to_try[census.condition_ids[candidate]].push((candidate, rule))
+    }
   }
 
   census
@@ -67,7 +83,8 @@ inline fn Census.probe(self, key: u64) -> Int {
   at
 }
 
-type Explained { fields: Int = 0, edit_size: Int = 0 }
+// `spared` counts records that meet the condition, and that a close look found it wouldn't alter.
+type Explained { fields: Int = 0, edit_size: Int = 0, spared: Int = 0 }
 
 // One core's counts.
 pub type Counter {
@@ -95,6 +112,10 @@ pub simd fn Counter.add_part(edit self, part: Part, census: Census) {
       }
     }
 
+    if not census.to_try.is_empty() {
+      @count_spared(part, census, group.first, busy & group.paired)
+    }
+
     for difference in group.differences {
       lane = difference.line - group.first
       if (busy >> lane) & 1 == 0 { continue }
@@ -116,7 +137,24 @@ pub simd fn Counter.add_part(edit self, part: Part, census: Census) {
   })
 }
 
+// `lanes` has a bit for each line of the group to try.
+fn Counter.count_spared(edit self, part: Part, census: Census, first: Size, lanes: u64) {
+  var rest = lanes
+  while rest != 0 {
+    lane = masks.first_set_bit(rest)
+    rest = masks.clear_first_set_bit(rest)
+    record = part.before.record(first + lane)
+    for row in @findings {
+      for (candidate, rule) in census.to_try[row[lane]] {
+        is_altered =
+          rule.column < record.field_count() and rule.change.alters(record.field(rule.column))
+        @explained[candidate].spared += Int(not is_altered)
+      }
+    }
+  }
+}
+
 pub fn Counter.support(self, census: Census, candidate: Int) -> Support {
-  Explained { fields, edit_size } = @explained[candidate]
-  Support { met: @met[census.condition_ids[candidate]], fields, edit_size }
+  Explained { fields, edit_size, spared } = @explained[candidate]
+  Support { reached: @met[census.condition_ids[candidate]] - spared, fields, edit_size }
 }

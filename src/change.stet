@@ -56,6 +56,17 @@ pub fn Change.rewrite(self, value: [u8], edit out: List<u8>) -> Bool {
   true
 }
 
+// Whether the change would make something else of `value`.
+pub fn Change.alters(self, value: [u8]) -> Bool {
+  claim result == (@applied(value) is some(new_value) and new_value != value)
+
+  match self {
+    :set(new_value) => value != new_value
+    :replace_prefix(from, to) => value.starts_with(from) and from != to
+    :add(amount) => amount != 0 and parse_number(value) is not none
+  }
+}
+
 // Accepts a number only as `rewrite` would write it, so 007 is a code and not a number.
 fn parse_number(value: [u8]) -> Number? {
   claim if result is some(number) { number_in(value) == number } else { number_in(value) is none }

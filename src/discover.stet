@@ -1,7 +1,8 @@
-// Proposes rules, in two passes over the snapshots. Nothing here has to be right for a patch to be
-// exact or for its rules to pay, since the encoder checks whatever it's given.
+// Proposes rules, in two or three passes over the snapshots. Nothing here has to be right for a
+// patch to be exact or for its rules to pay, since the encoder checks whatever it's given.
 import ./ballots { Canvasser }
-import ./census { Candidate, Census, Counter, Support }
+import ./census { Candidate, Census, Counter, Look, Support }
+import ./change { Change }
 import ./comparison { Comparison }
 import ./format { step_size }
 import ./pairing { Part }
@@ -14,6 +15,10 @@ import ./sweep { sweep }
 
 // This bounds the memory. What it leaves out is sent as edits.
 const max_candidates = 1 << 16
+
+// A close look is only for candidates that explain many fields, and these bound the time it takes.
+const many_fields = 16
+const max_runners_up = 256
 
 // An exception that keeps a field has a tag and an empty delta, after its step.
 const kept_field_size = 2
@@ -65,40 +70,92 @@ fn find_candidates(comparison: Comparison) -> (List<Candidate>, Shortcut) {
   (candidates, shortcut)
 }
 
+// A candidate that would save something by itself.
+type Prospect { saving: Int, rule: Rule, fields: Int }
+
+// Returns the rules that would save anything, with the best first.
+//
+// A rough look refuses a rule that leaves most of its records alone, as a raise does where most
+// have no allowance. So the likeliest of those that it refuses get a close one.
+fn rank(comparison: Comparison, take candidates: List<Candidate>) -> List<Rule> {
+  popular = candidates.filter(candidate => candidate.votes >= many_fields)
+  var prospects = appraise(comparison, candidates, :rough)
+  prospects.append(appraise(comparison, runners_up(popular, prospects), :close))
+  prospects.sort_by(prospect => -prospect.saving)
+  prospects.map(prospect => prospect.rule)
+}
+
+// Returns the refused candidates that may explain the most fields, beyond those that some prospect
+// already explains by the same change. Only those further fields count toward their exceptions.
+fn runners_up(take candidates: List<Candidate>, prospects: [Prospect]) -> List<Candidate> {
+  var accepted = Set<Rule>(), explained = Map<(Int, Change), Int>()
+  for prospect in prospects {
+    accepted.add(prospect.rule)
+    edit most = explained.get_or_insert((prospect.rule.column, prospect.rule.change), 0)
+    most = max(most, prospect.fields)
+  }
+
+  for edit candidate in candidates {
+    rule = candidate.rule
+    unexplained = candidate.sightings - (explained.get((rule.column, rule.change)) else 0)
+    candidate.most_fields = min(candidate.most_fields, unexplained)
+    candidate.votes = min(candidate.votes, unexplained)
+  }
+
+  candidates.retain(each => each.votes >= many_fields and not accepted.has(each.rule))
+  candidates.sort_by(each => -each.votes)
+  candidates.truncate(max_runners_up)
+  candidates
+}
+
+// The share of the records that's counted first is one in this many.
+table first_share(look: Look) -> Int {
+  :rough => 64
+  :close => 1024
+}
+
 // Estimates what each candidate would save by itself, and returns those that would save anything.
 //
 // Most have far too many exceptions, which a small share of the records is enough to show. So this
 // counts in stages that double, and drops a candidate as soon as it can't come out ahead.
-fn rank(comparison: Comparison, take found: List<Candidate>) -> List<Rule> {
+fn appraise(comparison: Comparison, take found: List<Candidate>, look: Look) -> List<Prospect> {
   var candidates = found, cutter = Cutter(comparison), old_lines = 0
-  first_stage = (comparison.old_size() + comparison.new_size()) / 64 + 1
+  first_stage = (comparison.old_size() + comparison.new_size()) / first_share(look) + 1
   loop {
     candidates.retain(candidate => may_save(candidate))
     if candidates.is_empty() or cutter.is_done { break }
     cutter.pause_after(max(first_stage, cutter.progress()))
-    old_lines += count_support(comparison, edit cutter, edit candidates)
+    old_lines += count_support(comparison, edit cutter, edit candidates, look)
   }
 
-  var ranked = List<(Int, Rule)>()
+  var prospects = List<Prospect>()
   for candidate in candidates {
-    saving = estimated_saving(candidate.rule, candidate.support, old_lines + 1)
-    if saving > 0 { ranked.push((saving, candidate.rule)) }
+    (rule, support) = (candidate.rule, candidate.support)
+    saving = estimated_saving(rule, support, old_lines + 1)
+    if saving > 0 {
+      prospects.push(Prospect { saving, rule, fields: support.fields })
+    }
   }
 
-  ranked.sort_by(((saving, _)) => -saving)
-  ranked.map(((_, rule)) => rule)
+  prospects
 }
 
-// Returns false only if `estimated_saving` can't end up above 0, whatever the rest of the records
-// are.
+// Returns false only if the edits that it can save won't make up for it and its exceptions,
+// whatever the rest of the records are.
 fn may_save(candidate: Candidate) -> Bool {
-  misses = candidate.support.met - candidate.support.fields
-  misses * (step_size(0) + kept_field_size) + candidate.rule.size() < candidate.most_saved
+  misses = candidate.support.reached - candidate.support.fields
+  misses * (step_size(0) + kept_field_size) + candidate.rule.size()
+    < candidate.most_fields * candidate.largest_edit
 }
 
 // Adds to each candidate's support until the cutter pauses. Returns the number of old lines.
-fn count_support(comparison: Comparison, edit cutter: Cutter, edit candidates: [Candidate]) -> Int {
-  census = Census(candidates)
+fn count_support(
+  comparison: Comparison,
+  edit cutter: Cutter,
+  edit candidates: [Candidate],
+  look: Look,
+) -> Int {
+  census = Census(candidates, look)
   (old_lines, workers) = sweep(
     comparison,
     edit cutter,
@@ -123,10 +180,10 @@ fn count_support(comparison: Comparison, edit cutter: Cutter, edit candidates: [
   old_lines
 }
 
-// Charges for every record that the rule doesn't explain, even one that would need an edit anyway,
-// so that of two conditions which explain the same changes, the narrower wins.
+// Charges for every record that the rule reaches and doesn't explain, even one that would need an
+// edit anyway, so that of two conditions which explain the same changes, the narrower wins.
 fn estimated_saving(rule: Rule, support: Support, records: Int) -> Int {
-  misses = support.met - support.fields
+  misses = support.reached - support.fields
   exceptions = if misses > 0 { misses * (step_size(records / misses) + kept_field_size) } else { 0 }
   support.edit_size - exceptions - rule.size()
 }

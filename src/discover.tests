@@ -115,6 +115,18 @@ test "an allowance that's stopped is one rule, though most in the ward are at 0 
   expect rules_between(before, stopped) == [set_rule(1, "Harbour", 2, "0")]
 }
 
+fn two_wards(base: Int) -> Text {
+  register(
+    i => "{ward_names[i % 2]},{if i % 2 == 0 or i % 6 == 1 { "{base + 7 * i}" } else { "" }}"
+  )
+}
+
+test "a rule for one ward doesn't hide the same change in another, where few have an allowance" {
+  (before, raised) = (two_wards(1100), two_wards(1135))
+  expect rules_between(before, raised).map(rule => (rule.condition.value.utf8_lossy(), rule.change))
+    == [("Harbour", :add(35)), ("Old Town", :add(35))]
+}
+
 type Reform = set | new_prefix | raise
 
 // A value that the reform changes, what that becomes, and a value that it leaves as it is.

@@ -55,7 +55,7 @@ test "what diff keeps doesn't grow" {
   (old_text, new_text) = snapshots(each(Day.all))
   comparison = comparison_of(old_text, new_text, Sizes { span: 480, part: 240 })
   docket = Docket([renaming, renaming], [true, false])
-  census = Census([Candidate { rule: renaming, most_saved: 0 }])
+  census = Census([Candidate { rule: renaming }], :close)
   var cutter = Cutter(comparison), part = Part(), sizes = List<Int>()
   var canvasser = Canvasser(), scribe = Scribe(), survey = Survey(64), counter = Counter(census)
   var encoder = Encoder(docket)

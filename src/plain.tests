@@ -100,7 +100,9 @@ fn vote(edit slots: [Slot], rule: Rule) {
   }
 }
 
-fn candidates(pairings: [Pairing], new_size: Int) -> List<Rule> {
+type Candidate { rule: Rule, votes: Int, sightings: Int }
+
+fn candidates(pairings: [Pairing], new_size: Int) -> List<Candidate> {
   var size = 8
   while size < min(new_size, 1 << 16) { size *= 2 }
   var slots = List.filled(size, Slot {}), sightings = List.filled(size, 0), rng = random.new(0)
@@ -128,37 +130,78 @@ fn candidates(pairings: [Pairing], new_size: Int) -> List<Rule> {
     }
   }
 
-  slots.filter_map(slot => if slot.count >= 2 { slot.rule } else { none })
+  slots.filter(slot => slot.count >= 2).filter_map(slot => {
+    rule = try slot.rule
+    seen = sightings[Int(u32.wrap(hash_of(rule.column, rule.change))) % size]
+    Candidate { rule, votes: slot.count, sightings: seen }
+  })
 }
 
-fn saving(rule: Rule, pairings: [Pairing], old_line_count: Int) -> Int {
-  var saved = -rule.size(), misses = 0
+fn is_altered(line: Line, rule: Rule) -> Bool {
+  var value = List<u8>()
+  old_value = line.fields.get(rule.column) else return false
+  rule.change.rewrite(old_value, edit value) and value != old_value
+}
+
+type Prospect { rule: Rule, saving: Int, fields: Int, misses: Int }
+
+fn appraise(rule: Rule, pairings: [Pairing], old_line_count: Int, is_close: Bool) -> Prospect? {
+  var saving = -rule.size(), fields = 0, misses = 0
   for pairing in pairings {
     :paired(before, after) = pairing else continue
     if not meets(before, rule.condition) { continue }
     if rule.column < before.fields.size
         and changes_of(rule.column, before, after).has(rule.change) {
-      saved += edit_of(rule.column, before, after).size
-    } else {
+      saving += edit_of(rule.column, before, after).size
+      fields += 1
+    } else if not is_close or is_altered(before, rule) {
       misses += 1
     }
   }
 
-  if misses == 0 {
-    saved
-  } else {
-    saved - misses * (step_size((old_line_count + 1) / misses) + 2)
+  if misses > 0 {
+    saving -= misses * (step_size((old_line_count + 1) / misses) + 2)
   }
+
+  if saving > 0 { Prospect { rule, saving, fields, misses } } else { none }
+}
+
+// How many fields its change may explain, beyond those of the best prospect that has that change.
+fn unexplained(candidate: Candidate, prospects: [Prospect]) -> Int {
+  rule = candidate.rule
+  rivals =
+    prospects.filter(each => each.rule.column == rule.column and each.rule.change == rule.change)
+  if rivals.any(each => each.rule == rule) { return 0 }
+  candidate.sightings - (rivals.map(each => each.fields).max() else 0)
+}
+
+fn largest_edit(column: Int, pairings: [Pairing]) -> Int {
+  var largest = 0
+  for pairing in pairings {
+    :paired(before, after) = pairing else continue
+    if column < before.fields.size and not changes_of(column, before, after).is_empty() {
+      largest = max(largest, edit_of(column, before, after).size)
+    }
+  }
+
+  largest
 }
 
 pub fn propose(old_text: [u8], new_text: [u8]) -> List<Rule> {
   old_lines = split(old_text)
   pairings = pair(old_lines, split(new_text))
-  candidates(pairings, new_text.size)
-    .map(rule => (saving(rule, pairings, old_lines.size), rule))
-    .filter(each => each.0 > 0)
-    .sorted_by(each => -each.0)
-    .map(each => each.1)
+  found = candidates(pairings, new_text.size)
+  rough = found.filter_map(each => appraise(each.rule, pairings, old_lines.size, false))
+  runners_up = found
+    .filter(each => each.votes >= 16 and unexplained(each, rough) >= 16)
+    .sorted_by(each => -min(each.votes, unexplained(each, rough)))
+  close = runners_up.first_items(256).filter_map(each => {
+    prospect = try appraise(each.rule, pairings, old_lines.size, true)
+    most_saved = unexplained(each, rough) * largest_edit(each.rule.column, pairings)
+    if 3 * prospect.misses + each.rule.size() < most_saved { prospect } else { none }
+  })
+
+  (rough + close).sorted_by(each => -each.saving).map(each => each.rule)
 }
 
 type Account { balance: Int = 0, last_exception: Int = 0 }

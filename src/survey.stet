@@ -74,21 +74,31 @@ pub fn Survey.finish(
   var candidates = List<Candidate>()
   candidates.reserve_exact(votes.size)
   for rule in take witness.rules_of(comparison, witnesses) {
-    most_fields =
-      votes[candidates.size] + @sampler.votes_withheld(hash_of(rule.column, rule.change))
-    candidates.push(Candidate { most_saved: most_fields * largest_edit(rule.column), rule })
+    (least_votes, most_votes) = votes[candidates.size]
+    change = hash_of(rule.column, rule.change)
+    candidates.push(Candidate {
+      votes: least_votes,
+      most_fields: most_votes + @sampler.votes_withheld(change),
+      sightings: @sampler.sightings(change),
+      largest_edit: largest_edit(rule.column),
+      rule,
+    })
   }
 
   candidates
 }
 
-// Returns the witness of each recurring item, and the most votes that it may have had.
-fn recurring(take tally: Tally, take witnesses: List<Witness>) -> (List<Witness>, List<Int>) {
-  var kept = List<Witness>(), votes = List<Int>()
+// Returns the witness of each recurring item, and the least and the most votes that it may have
+// had.
+fn recurring(
+  take tally: Tally,
+  take witnesses: List<Witness>,
+) -> (List<Witness>, List<(Int, Int)>) {
+  var kept = List<Witness>(), votes = List<(Int, Int)>()
   for slot, each in witnesses {
     if not tally.is_recurring(slot) { continue }
     kept.push(each)
-    votes.push(tally.most_votes(slot))
+    votes.push((tally.least_votes(slot), tally.most_votes(slot)))
   }
 
   (kept, votes)
@@ -127,6 +137,8 @@ inline fn Sampler.thin(edit self, changes: [u64; 3], count: Int) -> (Int, Int) {
   for position in first..last { @exposures[@slot_of(changes[position])].voted += 1 }
   (first, last)
 }
+
+fn Sampler.sightings(self, change: u64) -> Int { @exposures[@slot_of(change)].seen }
 
 fn Sampler.votes_withheld(self, change: u64) -> Int {
   exposure = @exposures[@slot_of(change)]

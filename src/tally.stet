@@ -58,10 +58,13 @@ pub inline fn Tally.is_recurring(self, slot: Int) -> Bool {
   @buckets[slot / bucket_size].counts[slot % bucket_size] >= 2
 }
 
-// The item in this slot has had no more votes than this.
-pub fn Tally.most_votes(self, slot: Int) -> Int {
-  Int(@buckets[slot / bucket_size].counts[slot % bucket_size]) + @losses[slot / bucket_size]
+// The item in this slot has had at least this many votes.
+pub fn Tally.least_votes(self, slot: Int) -> Int {
+  @buckets[slot / bucket_size].counts[slot % bucket_size]
 }
+
+// The item in this slot has had no more votes than this.
+pub fn Tally.most_votes(self, slot: Int) -> Int { @least_votes(slot) + @losses[slot / bucket_size] }
 
 inline fn Tally.bucket_of(self, hash: u64) -> Int { Int(u32.wrap(hash)) & (@buckets.size - 1) }
 inline fn tag_of(hash: u64) -> u32 { u32(hash >> 32) }

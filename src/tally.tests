@@ -19,7 +19,7 @@ test "in one bucket, a frequent item stays, and a recurring one was announced" (
   for item in 0..24 {
     count = votes.count(each => each == item)
     if tally.find(mix(u64(item))) is some(slot) {
-      expect 2 <= count <= tally.most_votes(slot)
+      expect 2 <= tally.least_votes(slot) <= count <= tally.most_votes(slot)
         and announced[slot] == item
         and tally.is_recurring(slot)
     } else {

@@ -69,6 +69,26 @@ round_trip
 expect_line '^101 rules'
 expect_sum patch '1376685759 878514'
 
+# One status gets a raise, though only three in ten have an allowance. One district stops a benefit,
+# which nine in ten didn't have.
+awk 'BEGIN {
+  print "id,status,district,allowance,benefit" > "old"
+  print "id,status,district,allowance,benefit" > "new"
+  for (i = 0; i < 1000000; i++) {
+    allowance = i % 10 < 3 ? i * 7919 % 9973 : ""
+    benefit = i % 10 == 5 ? 100 + i * 31 % 997 : 0
+    printf "%07d,s%d,d%d,%s,%d\n", i, i % 3, i % 47, allowance, benefit > "old"
+    if (i % 3 == 1 && i % 10 < 3) allowance += 35
+    printf "%07d,s%d,d%d,%s,%d\n", i, i % 3, i % 47, allowance, i % 47 == 7 ? 0 : benefit > "new"
+  }
+}'
+round_trip
+expect_line 'where status is "s1", add 35 to allowance'
+expect_line 'where district is "d7", set benefit to "0"'
+expect_line '^2 rules, 0 edited'
+STET_CORES=1 "$PROGRAM" diff old new again > /dev/null
+cmp patch again
+
 # Records with 20,000 fields, most of which change.
 wide() {
   awk -v seed="$1" 'BEGIN {
