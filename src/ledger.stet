@@ -69,11 +69,15 @@ pub fn Journal.take_charges(edit self) -> List<Charge> { @charges.take() }
 
 // Records that the rule fits a field. `was_right` is about the rules before it.
 pub fn Journal.post_fit(edit self, rule: Int, effect: Effect) {
+  claim @has_posted(old self, rule, false, effect)
+
   @credits[rule].beside_earlier += @post(rule, false, effect)
 }
 
 // Records that no later rule fits that field.
 pub fn Journal.post_decision(edit self, rule: Int, effect: Effect) {
+  claim @has_posted(old self, rule, true, effect)
+
   @credits[rule].beside_others += @post(rule, true, effect)
   if effect.is_right { @credits[rule].followed += 1 } else { @credits[rule].exceptions += 1 }
 }
@@ -94,6 +98,13 @@ fn Journal.post(edit self, rule: Int, is_beside_others: Bool, effect: Effect) ->
 
 // Records a field that changes, and that each of its rules gets right, from `first` to `last`.
 pub inline fn Journal.post_agreement(edit self, first: Int, last: Int, edit_size: Int) {
+  // A rule is credited only beside rules that wouldn't get the field right without it.
+  claim @charges == old @charges and @credits.size == old @credits.size
+  claim every rule in 0..@credits.size {
+    @gain(old self, rule, false) == (if rule == first { edit_size } else { 0 })
+      and @gain(old self, rule, true) == (if rule == first == last { edit_size } else { 0 })
+  }
+
   @credits[first].beside_earlier += edit_size
   @credits[last].beside_others += edit_size * Int(first == last)
   @credits[last].followed += 1
@@ -135,6 +146,16 @@ pub fn Ledger.add_charges(edit self, charges: [Charge], paired: Int) {
 }
 
 pub fn Ledger.add_credits(edit self, credits: [Credit]) {
+  claim @entries.size == old @entries.size
+  claim every rule in 0..@entries.size {
+    every side: Bool {
+      (account, earlier) = (@entries[rule].account(side), (old @entries)[rule].account(side))
+      rule < credits.size
+        and account
+          == Account { ..earlier, replaced: earlier.replaced + credits[rule].amount(side) }
+    }
+  }
+
   for rule, edit entry in @entries {
     entry.beside_earlier.replaced += credits[rule].beside_earlier
     entry.beside_others.replaced += credits[rule].beside_others

@@ -113,6 +113,33 @@ spec fn Credit.amount(self, is_beside_others: Bool) -> Int {
   if is_beside_others { @beside_others } else { @beside_earlier }
 }
 
+// How much one of a rule's accounts has been credited since the `earlier` journal.
+spec fn Journal.gain(self, earlier: Journal, rule: Int, is_beside_others: Bool) -> Int {
+  (@credits.get(rule)?.amount(is_beside_others) else 0)
+    - (earlier.credits.get(rule)?.amount(is_beside_others) else 0)
+}
+
+// Whether the effect went to this account of this rule, and to no other. `weigh` has only one rule,
+// so it can't show that.
+spec fn Journal.has_posted(
+  self,
+  earlier: Journal,
+  rule: Int,
+  is_beside_others: Bool,
+  effect: Effect,
+) -> Bool {
+  Effect { was_right, is_right, edit_size, position } = effect
+  charge = Charge { rule, is_beside_others, edit_size, position }
+  @charges == earlier.charges + (if was_right and not is_right { [charge] } else { [] })
+    and @credits.size == earlier.credits.size
+    and every other in 0..@credits.size {
+      every side: Bool {
+        is_credited = other == rule and side == is_beside_others and is_right and not was_right
+        @gain(earlier, other, side) == if is_credited { edit_size } else { 0 }
+      }
+    }
+}
+
 // What an account has been charged for its exceptions.
 spec data Debt { size: Int, last_exception: Int }
 
