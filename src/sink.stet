@@ -39,6 +39,7 @@ pub fn Sink.admit(edit self, bytes: [u8], checksum: Checksum) -> Place? {
   }
 
   claim if succeeds and result is some(place) { place.bytes == bytes }
+  claim if succeeds and old @target is :writer(_) { Writer.add(_, bytes) returned _ }
 
   at = @written.size
   @written.append(checksum)
@@ -131,10 +132,15 @@ fn create_draft(path: Path) -> (io.File, OpenFile)? {
 }
 
 fn fill_draft<E>(file: io.File, stride: Stride, fill: fn(take Sink) -> Sink fails E | io.Error) {
+  // Giving back the space that was reserved cuts off none of the bytes.
+  claim before io.File.resize(_, size) {
+    any run_fill(_, _) returned sink { size == sink.written.size }
+  }
+
   draft = Draft { file: file.handle.id(), name: file.name, stride, grown: tasks.Notify.new() }
   (size, _) = tasks.all(
     () => {
-      sink = fill(Sink { target: :draft(draft) })
+      sink = run_fill(:draft(draft), fill)
       tasks.cancel_siblings()
       sink.written.size
     },
@@ -142,6 +148,10 @@ fn fill_draft<E>(file: io.File, stride: Stride, fill: fn(take Sink) -> Sink fail
   )
 
   if size >= stride { file.resize(size) }
+}
+
+fn run_fill<E>(take target: Target, fill: fn(take Sink) -> Sink fails E | io.Error) -> Sink {
+  fill(Sink { target })
 }
 
 fn publish(file: io.File, path: Path) {
@@ -167,12 +177,10 @@ fn publish(file: io.File, path: Path) {
 fn save_plainly<E>(path: Path, fill: fn(take Sink) -> Sink fails E | io.Error) {
   if is_null(path) { return discard(fill) }
   file_changes.save_by_writer(path, (edit writer) => {
-    sink = fill(Sink { target: :writer(writer.take()) })
+    sink = run_fill(:writer(writer.take()), fill)
     :writer(returned) = take sink.target else panic("that's another sink")
     writer = returned
   })
 }
 
-fn discard<E>(fill: fn(take Sink) -> Sink fails E | io.Error) {
-  _ = fill(Sink { target: :nowhere })
-}
+fn discard<E>(fill: fn(take Sink) -> Sink fails E | io.Error) { _ = run_fill(:nowhere, fill) }
