@@ -104,8 +104,6 @@ fn Block.quoted_field_end(self, start: Size, separator: Separator) -> Size {
   @size
 }
 
-pub inline fn Block.field_count(self) -> Size { @lines[@line_count].first_field }
-
 // The same as `Record.has_field`, for one of a block's lines.
 pub spec fn has_field(
   text: [u8],
