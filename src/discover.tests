@@ -127,6 +127,19 @@ test "a rule for one ward doesn't hide the same change in another, where few hav
     == [("Harbour", :add(35)), ("Old Town", :add(35))]
 }
 
+// A third of each ward are retired, and only they have an allowance.
+fn pensions(raise_in_harbour: Int) -> Text {
+  register(i => {
+    amount = 1100 + 7 * i + if i % 2 == 0 { raise_in_harbour } else { 0 }
+    "{ward_names[i % 2]},{if i % 6 < 2 { "retired,{amount}" } else { "employed," }}"
+  })
+}
+
+test "a rule that has many exceptions doesn't hide one that has none" {
+  expect rules_between(pensions(0), pensions(3535))
+    == [Rule { ..set_rule(1, "Harbour", 3, ""), change: :add(3535) }]
+}
+
 type Reform = set | new_prefix | raise
 
 // A value that the reform changes, what that becomes, and a value that it leaves as it is.
@@ -139,16 +152,11 @@ fn Reform.values(self, i: Int) -> (Text, Text, Text) {
   }
 }
 
-type Spacing = Int where 1 <= it <= 12
-type Exceptions = Int where 0 <= it <= 2
-
 // This judges by the patch alone, and not by the plain version, which shares discovery's estimates.
-test "many records that change alike are one rule, however many others meet its condition" (
-  reform: Reform,
-  spacing: Spacing,
-  exceptions: Exceptions,
-  has_zones: Bool,
-) {
+test "many records that change alike are one rule, however many others meet its condition" {
+  set_time_limit(120s)
+  (reform, spacing, exceptions) = (each(Reform.all), each(1..=12), each(0..=2))
+  has_zones = each(false, true)
   var old_text = "id,ward,zone,value\n", new_text = "id,ward,zone,value\n"
   for i in 0..2 * 30 * spacing {
     (ward, turn) = (i % 2, i / 2)
