@@ -16,6 +16,8 @@ pub type Look = rough | close
 // their edits.
 pub data Support { reached: Int = 0, fields: Int = 0, edit_size: Int = 0 }
 
+pub fn Support.misses(self) -> Int { @reached - @fields }
+
 pub fn Support.add(edit self, other: Support) {
   @reached += other.reached
   @fields += other.fields

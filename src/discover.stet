@@ -71,28 +71,35 @@ fn find_candidates(comparison: Comparison) -> (List<Candidate>, Shortcut) {
 }
 
 // A candidate that would save something by itself.
-type Prospect { saving: Int, rule: Rule, fields: Int }
+type Prospect { saving: Int, rule: Rule, support: Support }
+
+// With more misses than this, its estimate may be far too low, or another condition much better.
+fn Prospect.is_nearly_exact(self) -> Bool { 16 * @support.misses() <= @support.fields }
 
 // Returns the rules that would save anything, with the best first.
 //
-// A rough look refuses a rule that leaves most of its records alone, as a raise does where most
-// have no allowance. So the likeliest of those that it refuses get a close one.
+// A rough look underrates a rule that leaves most of its records alone, as a raise does where most
+// have no allowance. So the likeliest of those get a close one, whose estimate then stands.
 fn rank(comparison: Comparison, take candidates: List<Candidate>) -> List<Rule> {
   popular = candidates.filter(candidate => candidate.votes >= many_fields)
   var prospects = appraise(comparison, candidates, :rough)
-  prospects.append(appraise(comparison, runners_up(popular, prospects), :close))
+  revised = appraise(comparison, runners_up(popular, prospects), :close)
+  revised_rules = Set.of(revised.map(prospect => prospect.rule))
+  prospects.retain(prospect => not revised_rules.has(prospect.rule))
+  prospects.append(revised)
   prospects.sort_by(prospect => -prospect.saving)
   prospects.map(prospect => prospect.rule)
 }
 
-// Returns the refused candidates that may explain the most fields, beyond those that some prospect
-// already explains by the same change. Only those further fields count toward their exceptions.
+// Returns the candidates that may explain the most fields, beyond those that a nearly exact
+// prospect already explains by the same change. Only those further fields can pay for exceptions.
 fn runners_up(take candidates: List<Candidate>, prospects: [Prospect]) -> List<Candidate> {
-  var accepted = Set<Rule>(), explained = Map<(Int, Change), Int>()
+  var settled = Set<Rule>(), explained = Map<(Int, Change), Int>()
   for prospect in prospects {
-    accepted.add(prospect.rule)
+    if not prospect.is_nearly_exact() { continue }
+    settled.add(prospect.rule)
     edit most = explained.get_or_insert((prospect.rule.column, prospect.rule.change), 0)
-    most = max(most, prospect.fields)
+    most = max(most, prospect.support.fields)
   }
 
   for edit candidate in candidates {
@@ -102,7 +109,7 @@ fn runners_up(take candidates: List<Candidate>, prospects: [Prospect]) -> List<C
     candidate.votes = min(candidate.votes, unexplained)
   }
 
-  candidates.retain(each => each.votes >= many_fields and not accepted.has(each.rule))
+  candidates.retain(each => each.votes >= many_fields and not settled.has(each.rule))
   candidates.sort_by(each => -each.votes)
   candidates.truncate(max_runners_up)
   candidates
@@ -132,9 +139,7 @@ fn appraise(comparison: Comparison, take found: List<Candidate>, look: Look) -> 
   for candidate in candidates {
     (rule, support) = (candidate.rule, candidate.support)
     saving = estimated_saving(rule, support, old_lines + 1)
-    if saving > 0 {
-      prospects.push(Prospect { saving, rule, fields: support.fields })
-    }
+    if saving > 0 { prospects.push(Prospect { saving, rule, support }) }
   }
 
   prospects
@@ -143,7 +148,7 @@ fn appraise(comparison: Comparison, take found: List<Candidate>, look: Look) -> 
 // Returns false only if the edits that it can save won't make up for it and its exceptions,
 // whatever the rest of the records are.
 fn may_save(candidate: Candidate) -> Bool {
-  misses = candidate.support.reached - candidate.support.fields
+  misses = candidate.support.misses()
   misses * (step_size(0) + kept_field_size) + candidate.rule.size()
     < candidate.most_fields * candidate.largest_edit
 }
@@ -183,7 +188,7 @@ fn count_support(
 // Charges for every record that the rule reaches and doesn't explain, even one that would need an
 // edit anyway, so that of two conditions which explain the same changes, the narrower wins.
 fn estimated_saving(rule: Rule, support: Support, records: Int) -> Int {
-  misses = support.reached - support.fields
+  misses = support.misses()
   exceptions = if misses > 0 { misses * (step_size(records / misses) + kept_field_size) } else { 0 }
   support.edit_size - exceptions - rule.size()
 }

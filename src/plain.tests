@@ -166,13 +166,14 @@ fn appraise(rule: Rule, pairings: [Pairing], old_line_count: Int, is_close: Bool
   if saving > 0 { Prospect { rule, saving, fields, misses } } else { none }
 }
 
-// How many fields its change may explain, beyond those of the best prospect that has that change.
+// How many fields its change may explain, beyond those of a nearly exact prospect with that change.
 fn unexplained(candidate: Candidate, prospects: [Prospect]) -> Int {
   rule = candidate.rule
   rivals =
     prospects.filter(each => each.rule.column == rule.column and each.rule.change == rule.change)
-  if rivals.any(each => each.rule == rule) { return 0 }
-  candidate.sightings - (rivals.map(each => each.fields).max() else 0)
+  nearly_exact = rivals.filter(each => 16 * each.misses <= each.fields)
+  if nearly_exact.any(each => each.rule == rule) { return 0 }
+  candidate.sightings - (nearly_exact.map(each => each.fields).max() else 0)
 }
 
 fn largest_edit(column: Int, pairings: [Pairing]) -> Int {
@@ -201,7 +202,8 @@ pub fn propose(old_text: [u8], new_text: [u8]) -> List<Rule> {
     if 3 * prospect.misses + each.rule.size() < most_saved { prospect } else { none }
   })
 
-  (rough + close).sorted_by(each => -each.saving).map(each => each.rule)
+  unrevised = rough.filter(each => not close.any(other => other.rule == each.rule))
+  (unrevised + close).sorted_by(each => -each.saving).map(each => each.rule)
 }
 
 type Account { balance: Int = 0, last_exception: Int = 0 }
