@@ -8,6 +8,10 @@
 - Rule 2 can't be kept if the disk fails after an output has been renamed into place: while its
   folder is synced, or between `invent`'s two files. The command then exits with 2, and that output
   is the whole new file. Would a warning and exit code 0 serve better?
+- A command that's interrupted, even by Ctrl-C, leaves a hidden draft beside its output, which holds
+  part of the register. The next save of that name removes it. Should a signal remove it at once?
+- Only a bare whole number can be added to, so a raise to `1180.50` or `"1180"` is sent as edits. Does
+  the register have such amounts? A rule for them would change the patch format.
 
 ## Rules that must always hold
 1. Applying a patch to the snapshot that it was made from gives exactly the new snapshot, byte for
@@ -24,6 +28,8 @@
 - A record is one line, so a quoted field can't hold a newline. Its second line would be read as a
   record, and most likely refused as out of order.
 - Nothing is unquoted or trimmed. A key sorts, and a rule matches, by its bytes as written.
+- `--numeric` puts shorter keys first, and keys of one length in byte order. That's the order of their
+  values only if they have no sign, and are padded with zeros all to one width or not at all.
 - A repeated key is refused, like one that's out of order.
 - A snapshot's separator is whichever of the four comes first in its header, outside a quoted name.
   If it has none, it's the other snapshot's, or else a comma.
@@ -39,7 +45,7 @@
   column after the 64th is tested only by rules that change that same column. Such changes are sent
   as edits.
 - A rule that would leave most of the records that meet it alone, as a raise does where most have no
-  allowance, is looked for only if it changes at least 16, and only among the 256 likeliest.
+  allowance, may be missed if it changes fewer than 16, or isn't among the 256 likeliest.
 - A rule that would save only a few bytes may be left out, since its cost is never underestimated.
 - If `diff` can't print its summary, it still exits with 0, since the patch has been saved by then.
   It says so on standard error, unless the reader just closed the pipe.
