@@ -112,7 +112,10 @@ fn run_apply(options: Apply) {
 
 // One save is inside the other, so that neither file is replaced until both are on the disk.
 fn run_invent(options: Invent) {
-  claim before save_yesterday(_) { sink.is_null returned true or Writer.sync returned _ }
+  claim before save_yesterday(_) {
+    sink.is_null(options.new_file.path()) or Writer.sync returned _
+  }
+
   claim before Writer.add(_, _) { Writer.sync never called }
 
   (old_path, new_path) = (options.old_file.path(), options.new_file.path())
