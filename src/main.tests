@@ -60,6 +60,63 @@ test "diff describes each rule" with scenarios {
   })
 }
 
+// Makes a snapshot with these allowances. All but the people in `employed` are retired.
+fn pensions(separator: Str, employed: [Int], allowances: Str) -> Text {
+  var text = "id{separator}status{separator}allowance\n"
+  for at, allowance in allowances.split(' ').list() {
+    status = if employed.has(at + 1) { "employed" } else { "retired" }
+    text.add("{(at + 1).zero_pad(2)}{separator}{status}{separator}{allowance}\n")
+  }
+
+  text
+}
+
+fn expect_summary(before: Str, after: Str, summary: [Str]) {
+  with_tool(() => {
+    write_file("old", before)
+    write_file("new", after)
+    expect run_command("diff old new patch") == CommandResult { stdout: summary.join("\n") + "\n" }
+    expect run_command("apply old patch out") == CommandResult {} and read_file("out") == after
+    expect run_command("diff new out nothing").stdout
+      == "0 rules, 0 edited records, 0 arrivals, 0 removals: 31 bytes\n"
+  })
+}
+
+test "a raise with cents is one rule" with scenarios {
+  before = "1180.50 210.00 964.75 2263.02 1029.67 88.10 0.00 1777.81 1342.19 1995.94 871.38 1456.66"
+  after =
+    "1216.00 210.00 1000.25 2298.52 1065.17 88.10 35.50 1813.31 1377.69 2031.44 906.88 1492.16"
+  expect_summary(pensions(",", [2, 6], before), pensions(",", [2, 6], after), [
+    `where status is "retired", add 35.50 to allowance (10 records, 0 exceptions)`,
+    "1 rule, 0 edited records, 0 arrivals, 0 removals: 45 bytes",
+  ])
+}
+
+test "a raise to whole amounts is one rule, which takes a byte more if they're quoted"
+    with scenarios {
+  (quote, size) = each(("", 43), ("\"", 44))
+  snapshots = [
+    "1180 210 964 2263 1029 88 0 1777 1342 1995 871 1456",
+    "1215 210 999 2298 1064 88 35 1812 1377 2030 906 1491",
+  ].map(day => pensions(",", [2, 6], day.words().map(each => "{quote}{each}{quote}").join(" ")))
+
+  expect_summary(snapshots[0], snapshots[1], [
+    `where status is "retired", add 35 to allowance (10 records, 0 exceptions)`,
+    "1 rule, 0 edited records, 0 arrivals, 0 removals: {size} bytes",
+  ])
+}
+
+test "a cut keeps a decimal comma, and passes over what isn't such an amount" with scenarios {
+  before = "1180,50 210,00 12,75 12,50 -3,04  1004,31 640,5 777,18 13,03 2263,92 007,50 358,47"
+    + " 1826,69 -0,00 509,86 1411,11 96,34"
+  after = "1167,75 210,00 0,00 -0,25 -15,79  991,56 640,5 777,18 0,28 2251,17 007,50 345,72"
+    + " 1813,94 -0,00 497,11 1398,36 83,59"
+  expect_summary(pensions(";", [2], before), pensions(";", [2], after), [
+    `where status is "retired", subtract 12.75 from allowance (12 records, 1 exception)`,
+    "1 rule, 1 edited record, 0 arrivals, 0 removals: 48 bytes",
+  ])
+}
+
 test "a refused patch leaves the output as it was" with scenarios {
   with_patch(() => {
     expect run_command("apply new patch old")
