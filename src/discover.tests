@@ -1,3 +1,4 @@
+import decimal
 import io
 import system { FakeDisk }
 import ./assemble { Totals }
@@ -170,6 +171,36 @@ test "many records that change alike are one rule, however many others meet its 
 
   totals = diff.save_patch(comparison_of(old_text, new_text, test_sizes[2]), "saved")
   expect totals.rules.size == 1 and totals.edits == exceptions
+  expect applied(old_text, io.read("saved")) == new_text
+}
+
+type DecimalCount = Int where 0 <= it <= 17
+type Money = Int where -400_000_000_000_000_000 <= it <= 400_000_000_000_000_000
+type Quoting = none_of_them | all_of_them | some_of_them
+
+// How an export writes its amounts. With a semicolon between fields, a comma needs no quotes.
+data Style { decimals: DecimalCount, has_comma: Bool, quoting: Quoting }
+
+fn Style.text(self, units: Int, person: Int) -> Text {
+  text = decimal.text(units, @decimals).replace(".", if @has_comma { "," } else { "." })
+  is_quoted = @quoting is :all_of_them or (@quoting is :some_of_them and person % 3 == 0)
+  if is_quoted { "\"{text}\"" } else { text }
+}
+
+test "a raise or a cut is one rule, however the amounts are written" (
+  style: Style,
+  lowest: Money,
+  raise: Money,
+) {
+  var old_text = "id;ward;allowance\n", new_text = "id;ward;allowance\n"
+  for i in 0..60 {
+    (start, before) = ("{100 + i};{ward_names[i % 2]}", lowest + 37 * i * i)
+    old_text.add("{start};{style.text(before, i)}\n")
+    new_text.add("{start};{style.text(if i % 2 == 0 { before + raise } else { before }, i)}\n")
+  }
+
+  totals = diff.save_patch(comparison_of(old_text, new_text, test_sizes[2]), "saved")
+  expect totals.rules.size == Int(raise != 0) and totals.edits == 0
   expect applied(old_text, io.read("saved")) == new_text
 }
 
