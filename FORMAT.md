@@ -14,6 +14,15 @@ column that it tests, and the string that the tested field has to equal.
 | 1, string | The field becomes the string |
 | 2, string, string | If the field begins with the first string, that's replaced by the second |
 | 3, zigzag number | If the field is a whole number of up to 18 digits, with no `+` or leading zero, this is added |
+| 4, number, zigzag number | If the field is an amount with exactly that many decimals, this many units of its last decimal place are added. So 35.50 is 2 and 3550 |
+
+An *amount* is an optional `-`, a whole part with no leading zero (`0` is fine), and optionally a point
+or a comma with one or more decimals. It has at most 18 digits, and may stand inside one pair of double
+quotes. Zero has no sign, so `-0.00` isn't an amount, and nor are `007.50` and `.50`. The result keeps
+the field's decimals, mark and quotes: less 12.75, `12,75` becomes `0,00` and `12,50` becomes `-0,25`.
+
+A patch is damaged if change 4 has more than 17 decimals, or if change 3 or 4 adds more than any two
+numbers of 18 digits can differ by.
 
 Conditions and changes see only the old record. If several rules fit one field, the last decides,
 and an edit overrides them all. So an exception is just an edit, which may keep the old value.

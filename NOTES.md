@@ -10,12 +10,10 @@
   is the whole new file. Would a warning and exit code 0 serve better?
 - A command that's interrupted, even by Ctrl-C, leaves a hidden draft beside its output, which holds
   part of the register. The next save of that name removes it. Should a signal remove it at once?
-- Only a bare whole number can be added to, so a raise to `1180.50` or `"1180"` is sent as edits. Does
-  the register have such amounts? A rule for them would change the patch format.
 
 ## Rules that must always hold
 1. Applying a patch to the snapshot that it was made from gives exactly the new snapshot, byte for
-   byte.
+   byte, down to each amount's quotes, mark and zeros.
 2. A wrong snapshot or a damaged patch never produces a file, and a command that fails leaves the
    file that was there.
 3. Rules test only old values, so one rule never triggers another.
@@ -49,5 +47,7 @@
 - A rule that would save only a few bytes may be left out, since its cost is never underestimated.
 - If `diff` can't print its summary, it still exits with 0, since the patch has been saved by then.
   It says so on standard error, unless the reader just closed the pipe.
+- A raise fits amounts with one number of decimals, so a column that mixes `12.5` and `12.50` needs a
+  rule for each. The summary writes a raise with a point and all of its decimals.
 - In the summary, an exception is a record that a rule decides and gets wrong. It's also counted
   among the edited records.

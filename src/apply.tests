@@ -16,6 +16,7 @@ fn sample_patch() -> List<u8> {
     set_rule(2, "North", 2, "South"),
     Rule { ..set_rule(2, "North", 1, ""), change: :replace_prefix("12 Elm".bytes, "9 Elm".bytes) },
     Rule { ..set_rule(2, "South", 0, ""), change: :add(1) },
+    Rule { ..set_rule(2, "South", 0, ""), change: :add_units(0, 2) },
   ]
 
   patch_of(old_sample, new_sample, rules)

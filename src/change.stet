@@ -1,18 +1,19 @@
 // The ways in which a rule can change a field.
 import io
 import leb128
+import ./amount { Amount, Decimals, Number, max_number }
 import ./input { Input }
 import ./wire {
   DamagedPatch, number_bytes, put_bytes, put_number, read_bytes, read_number, string_bytes,
 }
 
-// Numbers have up to 18 digits, so that their sums and differences fit in an Int.
-const max_number = 999_999_999_999_999_999
+pub type Raise = Int where -2 * max_number <= it <= 2 * max_number
 
-type Number = Int where -max_number <= it <= max_number
-pub type Amount = Int where -2 * max_number <= it <= 2 * max_number
-
-pub type Change = set(List<u8>) | replace_prefix(from: List<u8>, to: List<u8>) | add(Amount)
+pub type Change =
+  | set(List<u8>)
+  | replace_prefix(from: List<u8>, to: List<u8>)
+  | add(Raise)                            // to a bare whole number
+  | add_units(decimals: Decimals, Raise)  // to an amount with that many decimals
 
 // What the change makes of a value, as FORMAT.md has it, or none if it doesn't fit.
 pub spec fn Change.applied(self, value: [u8]) -> List<u8>? {
@@ -23,8 +24,22 @@ pub spec fn Change.applied(self, value: [u8]) -> List<u8>? {
     } else {
       none
     }
-    :add(amount) => signed_decimal((try number_in(value)) + amount)
+    :add(raise) => signed_decimal((try number_in(value)) + raise)
+    :add_units(decimals, raise) => {
+      amount = try amount_in(value)
+      if amount.notation.decimals == decimals {
+        amount.notation.text(amount.units + raise)
+      } else {
+        none
+      }
+    }
   }
+}
+
+// `Amount.parse` is proved to accept just what `Notation.text` gives. No real value is too long for
+// it.
+spec fn amount_in(value: [u8]) -> Amount? {
+  if value.size <= Size.max_items() { Amount.parse(value) } else { none }
 }
 
 spec fn number_in(value: [u8]) -> Int? {
@@ -47,9 +62,14 @@ pub fn Change.rewrite(self, value: [u8], edit out: List<u8>) -> Bool {
       out.extend(to)
       out.extend(rest)
     }
-    :add(amount) => {
+    :add(raise) => {
       number = parse_number(value) else return false
-      out.extend_number(number + amount, 10)
+      out.extend_number(number + raise, 10)
+    }
+    :add_units(decimals, raise) => {
+      amount = Amount.parse(value) else return false
+      if amount.notation.decimals != decimals { return false }
+      amount.notation.write(amount.units + raise, edit out)
     }
   }
 
@@ -63,7 +83,8 @@ pub fn Change.alters(self, value: [u8]) -> Bool {
   match self {
     :set(new_value) => value != new_value
     :replace_prefix(from, to) => value.starts_with(from) and from != to
-    :add(amount) => amount != 0 and parse_number(value) is not none
+    :add(raise) => raise != 0 and parse_number(value) is not none
+    :add_units(decimals, raise) => raise != 0 and Amount.parse(value)?.notation.decimals == decimals
   }
 }
 
@@ -91,6 +112,11 @@ pub inline fn each_change(old_value: [u8], new_value: [u8], max_size: Size, visi
 
   if parse_number(old_value) is some(old_number) and parse_number(new_value) is some(new_number) {
     visit(exact(:add(new_number - old_number), old_value, new_value))
+  } else if Amount.parse(old_value) is some(before)
+      and Amount.parse(new_value) is some(after)
+      and before.notation == after.notation {
+    raise = after.units - before.units
+    visit(exact(:add_units(before.notation.decimals, raise), old_value, new_value))
   }
 }
 
@@ -120,9 +146,13 @@ pub spec fn Change.bytes(self) -> List<u8> {
   match self {
     :set(new_value) => number_bytes(1) + string_bytes(new_value)
     :replace_prefix(from, to) => number_bytes(2) + string_bytes(from) + string_bytes(to)
-    :add(amount) =>
-      number_bytes(3) + number_bytes(if amount < 0 { -2 * amount - 1 } else { 2 * amount })
+    :add(raise) => number_bytes(3) + raise_bytes(raise)
+    :add_units(decimals, raise) => number_bytes(4) + number_bytes(decimals) + raise_bytes(raise)
   }
+}
+
+spec fn raise_bytes(raise: Raise) -> List<u8> {
+  number_bytes(if raise < 0 { -2 * raise - 1 } else { 2 * raise })
 }
 
 pub fn Change.put(self, edit out: List<u8>) {
@@ -138,11 +168,22 @@ pub fn Change.put(self, edit out: List<u8>) {
       put_bytes(edit out, from)
       put_bytes(edit out, to)
     }
-    :add(amount) => {
+    :add(raise) => {
       put_number(edit out, 3)
-      leb128.put_zigzag(edit out, amount)
+      put_raise(edit out, raise)
+    }
+    :add_units(decimals, raise) => {
+      put_number(edit out, 4)
+      put_number(edit out, decimals)
+      put_raise(edit out, raise)
     }
   }
+}
+
+fn put_raise(edit out: List<u8>, raise: Raise) {
+  claim out == old out + raise_bytes(raise)
+
+  leb128.put_zigzag(edit out, raise)
 }
 
 pub fn read_change(edit patch: Input) -> Change? {
@@ -167,7 +208,25 @@ pub fn read_change(edit patch: Input) -> Change? {
     0 => none
     1 => :set(read_bytes(edit patch))
     2 => :replace_prefix(read_bytes(edit patch), read_bytes(edit patch))
-    3 => :add(Amount.of(leb128.from_zigzag(u64(read_number(edit patch)))) else fail DamagedPatch {})
+    3 => :add(read_raise(edit patch))
+    4 => {
+      decimals = Decimals.of(read_number(edit patch)) else fail DamagedPatch {}
+      :add_units(decimals, read_raise(edit patch))
+    }
     else => fail DamagedPatch {}
   }
+}
+
+fn read_raise(edit patch: Input) -> Raise {
+  claim patch.seen.follows(old patch.seen)
+  claim every whole: List<u8> {
+    every raise: Raise {
+      if patch.came_to(old patch, whole, raise_bytes(raise)) {
+        fails io.Error
+          or (succeeds and result == raise and patch.went_past(old patch, raise_bytes(raise)))
+      }
+    }
+  }
+
+  Raise.of(leb128.from_zigzag(u64(read_number(edit patch)))) else fail DamagedPatch {}
 }

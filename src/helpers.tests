@@ -108,6 +108,10 @@ pub table Value | text: Str {
   south         | "South Ward"
   seven         | "7"
   twelve        | "12"
+  quoted_seven  | "\"7\""
+  quoted_twelve | "\"12\""
+  half          | "0.50"
+  debt          | "-1.25"
   quoted        | "\"a,b\""
   open_quote    | "\""
   cr            | "\r"

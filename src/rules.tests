@@ -62,13 +62,14 @@ test "rules act as in a plain model" (
 const codes: List<Text> = ["11", "12", "21", "22", "x1"]
 type Code = Int where 0 <= it < codes.size
 type Field = Int where 0 <= it < 3
-type Kind = set_to_11 | two_for_one | add_one
+type Kind = set_to_11 | two_for_one | add_one | add_ten_units
 data ChainRule { tested: Field, expected: Code, field: Field, kind: Kind }
 
 table change_of(kind: Kind) -> Change {
-  :set_to_11   => :set("11".bytes)
-  :two_for_one => :replace_prefix("1".bytes, "2".bytes)
-  :add_one     => :add(1)
+  :set_to_11     => :set("11".bytes)
+  :two_for_one   => :replace_prefix("1".bytes, "2".bytes)
+  :add_one       => :add(1)
+  :add_ten_units => :add_units(0, 10)
 }
 
 fn changed(kind: Kind, code: Str) -> Text? {
@@ -76,6 +77,7 @@ fn changed(kind: Kind, code: Str) -> Text? {
     :set_to_11 => "11"
     :two_for_one => "2{try code.strip_prefix("1")}"
     :add_one => "{(try code.to_int()) + 1}"
+    :add_ten_units => "{(try code.to_int()) + 10}"
   }
 }
 

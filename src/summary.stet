@@ -1,6 +1,9 @@
 // Says what a patch holds, for the person who made it.
+import decimal
 import printf
+import ./amount { Decimals }
 import ./assemble { Totals }
+import ./change { Raise }
 import ./ledger { Entry }
 
 // Returns a line for each rule, and one for everything else.
@@ -21,12 +24,17 @@ fn describe_rule(entry: Entry, column_names: [List<u8>]) -> Text {
   action = match entry.rule.change {
     :set(value) => "set {column} to {quoted(value)}"
     :replace_prefix(from, to) => "start {column} with {quoted(to)} in place of {quoted(from)}"
-    :add(amount) if amount < 0 => "subtract {-amount} from {column}"
-    :add(amount) => "add {amount} to {column}"
+    :add(raise) => describe_raise(raise, 0, column)
+    :add_units(decimals, raise) => describe_raise(raise, decimals, column)
   }
 
   test = "{name_of(condition.column, column_names)} is {quoted(condition.value)}"
   "where {test}, {action} ({counted(entry.followed, "record")}, {counted(entry.exceptions, "exception")})"
+}
+
+fn describe_raise(raise: Raise, decimals: Decimals, column: Str) -> Text {
+  size = decimal.text(raise.abs(), decimals)
+  if raise < 0 { "subtract {size} from {column}" } else { "add {size} to {column}" }
 }
 
 fn name_of(column: Int, column_names: [List<u8>]) -> Text {
