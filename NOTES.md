@@ -49,5 +49,7 @@
   It says so on standard error, unless the reader just closed the pipe.
 - A raise fits amounts with one number of decimals, so a column that mixes `12.5` and `12.50` needs a
   rule for each. The summary writes a raise with a point and all of its decimals.
+- Where bare and quoted whole numbers get the same raise, it's sent as change 4 only if that rule, taken
+  by itself, is estimated to save more than with change 3. A lone quoted amount is sent as an edit.
 - In the summary, an exception is a record that a rule decides and gets wrong. It's also counted
   among the edited records.

@@ -13,14 +13,15 @@ import ./rules { Rule }
 pub type Look = rough | close
 
 // For one candidate: how many records it reaches, how many fields it explains, and the size of
-// their edits.
-pub data Support { reached: Int = 0, fields: Int = 0, edit_size: Int = 0 }
+// their edits. `bare_fields` are those that its change explains by way of its bare form.
+pub data Support { reached: Int = 0, fields: Int = 0, bare_fields: Int = 0, edit_size: Int = 0 }
 
 pub fn Support.misses(self) -> Int { @reached - @fields }
 
 pub fn Support.add(edit self, other: Support) {
   @reached += other.reached
   @fields += other.fields
+  @bare_fields += other.bare_fields
   @edit_size += other.edit_size
 }
 
@@ -37,12 +38,15 @@ pub data Candidate {
 // `key` has a change's label and a condition's id. It's 0 in an empty slot.
 type Slot { key: u64 = 0, candidate: Int = 0 }
 
+// Where to look for a candidate: by its change's label, and the condition in a row of findings.
+type Lead { label: u64, row: Size }
+
 // Finds candidates by their changes and conditions.
 pub type Census {
   conditions: ConditionIndex,
   condition_ids: List<u32>,  // One for each candidate.
   changes: ChangeIndex = ChangeIndex(),
-  rows: List<List<Size>> = [[]],  // For each label, the rows of findings that its candidates test.
+  leads: List<List<Lead>> = [[]],  // For each label that a field may have.
   shift: Shift,
   slots: List<Slot>,
   to_try: List<List<(Int, Rule)>> = [],  // For a close look, the candidates of each condition.
@@ -63,8 +67,11 @@ pub fn Census.new(candidates: [Candidate], look: Look) -> Census {
     rule = each.rule
     label = census.changes.add(rule.column, rule.change)
     row = census.conditions.row_of(rule.condition.column) else panic("the column wasn't indexed")
-    census.rows.grow_to(Int(label) + 1, [])
-    census.rows[Int(label)].push_unique(row)
+    census.add_lead(label, Lead { label, row })
+    if rule.change.bare_form() is some(bare) {
+      census.add_lead(census.changes.add(rule.column, bare), Lead { label, row })
+    }
+
     key = key_of(label, census.condition_ids[candidate])
     census.slots[census.probe(key)] = Slot { key, candidate }
     if look is :close {
@@ -74,6 +81,11 @@ pub fn Census.new(candidates: [Candidate], look: Look) -> Census {
   }
 
   census
+}
+
+fn Census.add_lead(edit self, label: u64, lead: Lead) {
+  @leads.grow_to(Int(label) + 1, [])
+  @leads[Int(label)].push_unique(lead)
 }
 
 inline fn key_of(label: u64, condition: u32) -> u64 { (label << 32) | u64(condition) }
@@ -86,7 +98,7 @@ inline fn Census.probe(self, key: u64) -> Int {
 }
 
 // `spared` counts records that meet the condition, and that a close look found it wouldn't alter.
-type Explained { fields: Int = 0, edit_size: Int = 0, spared: Int = 0 }
+type Explained { fields: Int = 0, bare_fields: Int = 0, edit_size: Int = 0, spared: Int = 0 }
 
 // One core's counts.
 pub type Counter {
@@ -127,11 +139,12 @@ pub simd fn Counter.add_part(edit self, part: Part, census: Census) {
         (column, change) => census.changes.label_of(column, change),
       )
       for label in explanation.labels {
-        for row in census.rows[Int(label)] {
-          if row >= @findings.size { continue }
-          slot = census.slots[census.probe(key_of(label, @findings[row][lane]))]
+        for lead in census.leads[Int(label)] {
+          if lead.row >= @findings.size { continue }
+          slot = census.slots[census.probe(key_of(lead.label, @findings[lead.row][lane]))]
           if slot.key == 0 { continue }
           @explained[slot.candidate].fields += 1
+          @explained[slot.candidate].bare_fields += Int(lead.label != label)
           @explained[slot.candidate].edit_size += explanation.edit_size
         }
       }
@@ -157,6 +170,11 @@ fn Counter.count_spared(edit self, part: Part, census: Census, first: Size, lane
 }
 
 pub fn Counter.support(self, census: Census, candidate: Int) -> Support {
-  Explained { fields, edit_size, spared } = @explained[candidate]
-  Support { reached: @met[census.condition_ids[candidate]] - spared, fields, edit_size }
+  Explained { fields, bare_fields, edit_size, spared } = @explained[candidate]
+  Support {
+    reached: @met[census.condition_ids[candidate]] - spared,
+    fields,
+    bare_fields,
+    edit_size,
+  }
 }

@@ -88,6 +88,12 @@ pub fn Change.alters(self, value: [u8]) -> Bool {
   }
 }
 
+// A raise with no decimals fits bare numbers as well as quoted ones. This returns the change that
+// `each_change` offers for those, which is a byte shorter, and which older programs can apply.
+pub fn Change.bare_form(self) -> Change? {
+  if self is :add_units(0, raise) { :add(raise) } else { none }
+}
+
 // Accepts a number only as `rewrite` would write it, so 007 is a code and not a number.
 fn parse_number(value: [u8]) -> Number? {
   claim if result is some(number) { number_in(value) == number } else { number_in(value) is none }

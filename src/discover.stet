@@ -1,4 +1,4 @@
-// Proposes rules, in two or three passes over the snapshots. Nothing here has to be right for a
+// Proposes rules, in two to four passes over the snapshots. Nothing here has to be right for a
 // patch to be exact or for its rules to pay, since the encoder checks whatever it's given.
 import ./ballots { Canvasser }
 import ./census { Candidate, Census, Counter, Look, Support }
@@ -83,12 +83,39 @@ fn Prospect.is_nearly_exact(self) -> Bool { 16 * @support.misses() <= @support.f
 fn rank(comparison: Comparison, take candidates: List<Candidate>) -> List<Rule> {
   popular = candidates.filter(candidate => candidate.votes >= many_fields)
   var prospects = appraise(comparison, candidates, :rough)
-  revised = appraise(comparison, runners_up(popular, prospects), :close)
+  revise(comparison, runners_up(popular, prospects), edit prospects)
+  revise(comparison, rivals(prospects), edit prospects)
+  prospects.sort_by(prospect => -prospect.saving)
+  prospects.map(prospect => prospect.rule)
+}
+
+fn revise(
+  comparison: Comparison,
+  take candidates: List<Candidate>,
+  edit prospects: List<Prospect>,
+) {
+  if candidates.is_empty() { return }
+  revised = appraise(comparison, candidates, :close)
   revised_rules = Set.of(revised.map(prospect => prospect.rule))
   prospects.retain(prospect => not revised_rules.has(prospect.rule))
   prospects.append(revised)
-  prospects.sort_by(prospect => -prospect.saving)
-  prospects.map(prospect => prospect.rule)
+}
+
+// Where a raise explains both bare and quoted numbers, its bare form may do as well, since that
+// needs no exception for a quoted one that stays as it was. Only a close look can tell. This
+// returns both forms, with the bare one first, so that it wins a tie.
+fn rivals(prospects: [Prospect]) -> List<Candidate> {
+  var candidates = List<Candidate>()
+  for prospect in prospects {
+    (rule, support) = (prospect.rule, prospect.support)
+    if support.bare_fields > 0 and rule.change.bare_form() is some(change) {
+      candidate = Candidate { rule, most_fields: support.fields, largest_edit: support.edit_size }
+      candidates.push(Candidate { ..candidate, rule: Rule { ..rule, change } })
+      candidates.push(candidate)
+    }
+  }
+
+  candidates
 }
 
 // Returns the candidates that may explain the most fields, beyond those that a nearly exact

@@ -204,6 +204,49 @@ test "a raise or a cut is one rule, however the amounts are written" (
   expect applied(old_text, io.read("saved")) == new_text
 }
 
+// Of one ward's allowances, the first `quoted` are in quotes, and `raised` of those rise by 35, as
+// do all of the rest. The ward also has `without` people who have none.
+fn partly_quoted(quoted: Int, raised: Int, without: Int) -> (Text, Text) {
+  var old_text = "id,ward,allowance\n", new_text = "id,ward,allowance\n"
+  for i in 0..150 + without {
+    (before, quote) = (1100 + 7 * i, if i < quoted { "\"" } else { "" })
+    after = if i < raised or i >= quoted { before + 35 } else { before }
+    old_text.add("{1000 + i},Harbour,{if i < 150 { "{quote}{before}{quote}" } else { "" }}\n")
+    new_text.add("{1000 + i},Harbour,{if i < 150 { "{quote}{after}{quote}" } else { "" }}\n")
+  }
+
+  (old_text, new_text)
+}
+
+test "where some amounts are quoted, a raise is the one rule that gives the smaller patch" {
+  set_time_limit(120s)
+  (quoted, raised, change) = each(
+    (0, 0, Change.add(35)),
+    (7, 0, Change.add(35)),
+    (7, 2, Change.add(35)),
+    (60, 15, Change.add(35)),
+    (60, 20, Change.add_units(0, 35)),
+    (2, 2, Change.add_units(0, 35)),
+    (7, 6, Change.add_units(0, 35)),
+    (75, 75, Change.add_units(0, 35)),
+    (149, 149, Change.add_units(0, 35)),
+  )
+
+  (before, after) = partly_quoted(quoted, raised, each(0, 400))
+  forms = [Change.add(35), :add_units(0, 35)].map(form => Rule {
+    ..set_rule(1, "Harbour", 2, ""),
+    change: form,
+  })
+
+  best =
+    forms.min_by(rule => plain.encode(before, after, [rule]).bytes.size) else panic("there are two")
+  expect best.change == change
+  comparison = comparison_of(before, after, test_sizes[2])
+  expect propose_rules(comparison).rules == plain.propose(before, after)
+  expect diff.save_patch(comparison, "saved").rules.map(entry => entry.rule) == [best]
+  expect applied(before, io.read("saved")) == after
+}
+
 test "a rule that doesn't fit a field leaves it to an earlier one" {
   raise = Rule { ..set_rule(1, "a", 2, ""), change: :add(1) }
   rules = [set_rule(1, "a", 2, "unknown"), raise]

@@ -100,6 +100,11 @@ fn vote(edit slots: [Slot], rule: Rule) {
   }
 }
 
+// Change 4 with no decimals does all that change 3 does.
+fn forms_of(change: Change) -> List<Change> {
+  if change is :add_units(0, raise) { [:add(raise), change] } else { [change] }
+}
+
 type Candidate { rule: Rule, votes: Int, sightings: Int }
 
 fn candidates(pairings: [Pairing], new_size: Int) -> List<Candidate> {
@@ -130,11 +135,27 @@ fn candidates(pairings: [Pairing], new_size: Int) -> List<Candidate> {
     }
   }
 
-  slots.filter(slot => slot.count >= 2).filter_map(slot => {
+  recurring = slots.filter(slot => slot.count >= 2)
+  recurring.filter_map(slot => {
     rule = try slot.rule
-    seen = sightings[Int(u32.wrap(hash_of(rule.column, rule.change))) % size]
-    Candidate { rule, votes: slot.count, sightings: seen }
+    seen = forms_of(rule.change)
+      .sum(change => sightings[Int(u32.wrap(hash_of(rule.column, change))) % size])
+    forms = forms_of(rule.change).map(change => Rule { ..rule, change })
+    votes = if forms.size == 1 {
+      slot.count
+    } else {
+      recurring
+        .filter(each => each.rule is some(other) and forms.has(other))
+        .sum(each => each.count)
+    }
+
+    Candidate { rule, votes, sightings: seen }
   })
+}
+
+fn explains(rule: Rule, before: Line, after: Line) -> Bool {
+  rule.column < before.fields.size
+    and changes_of(rule.column, before, after).any(change => forms_of(rule.change).has(change))
 }
 
 fn is_altered(line: Line, rule: Rule) -> Bool {
@@ -150,8 +171,7 @@ fn appraise(rule: Rule, pairings: [Pairing], old_line_count: Int, is_close: Bool
   for pairing in pairings {
     :paired(before, after) = pairing else continue
     if not meets(before, rule.condition) { continue }
-    if rule.column < before.fields.size
-        and changes_of(rule.column, before, after).has(rule.change) {
+    if explains(rule, before, after) {
       saving += edit_of(rule.column, before, after).size
       fields += 1
     } else if not is_close or is_altered(before, rule) {
@@ -202,8 +222,27 @@ pub fn propose(old_text: [u8], new_text: [u8]) -> List<Rule> {
     if 3 * prospect.misses + each.rule.size() < most_saved { prospect } else { none }
   })
 
-  unrevised = rough.filter(each => not close.any(other => other.rule == each.rule))
-  (unrevised + close).sorted_by(each => -each.saving).map(each => each.rule)
+  prospects = revised(rough, close)
+  rivals = prospects.flat_map(each => rivals_of(each.rule, pairings))
+  revised(prospects, rivals.filter_map(rule => appraise(rule, pairings, old_lines.size, true)))
+    .sorted_by(each => -each.saving)
+    .map(each => each.rule)
+}
+
+fn revised(earlier: [Prospect], later: [Prospect]) -> List<Prospect> {
+  earlier.filter(each => not later.any(other => other.rule == each.rule)) + later
+}
+
+// Returns the rule with change 3 and with change 4, if it has the second and the first would help.
+fn rivals_of(rule: Rule, pairings: [Pairing]) -> List<Rule> {
+  rules = forms_of(rule.change).map(change => Rule { ..rule, change })
+  is_contested = rules.size == 2 and pairings.any(pairing => {
+    pairing is :paired(before, after)
+      and meets(before, rule.condition)
+      and explains(rules[0], before, after)
+  })
+
+  if is_contested { rules } else { [] }
 }
 
 type Account { balance: Int = 0, last_exception: Int = 0 }

@@ -4,6 +4,7 @@ import ./ballots { Ballot, Ballots, Field, hash_conditions, hash_of }
 import ./census { Candidate }
 import ./comparison { Comparison }
 import ./hashing { mix }
+import ./rules { Rule }
 import ./tally { Tally }
 import ./witness { RecordReader, Witness }
 
@@ -85,7 +86,26 @@ pub fn Survey.finish(
     })
   }
 
+  count_bare_forms(@sampler, edit candidates)
   candidates
+}
+
+// A bare number votes only for a change's bare form, though the change explains it too.
+fn count_bare_forms(sampler: Sampler, edit candidates: [Candidate]) {
+  var by_bare_form = Map<Rule, Int>()
+  for position, edit candidate in candidates {
+    change = candidate.rule.change.bare_form() else continue
+    sightings = sampler.sightings(hash_of(candidate.rule.column, change))
+    candidate.most_fields += sightings
+    candidate.sightings += sightings
+    by_bare_form[Rule { ..candidate.rule, change }] = position
+  }
+
+  if by_bare_form.is_empty() { return }
+  for bare in 0..candidates.size {
+    position = by_bare_form.get(candidates[bare].rule) else continue
+    candidates[position].votes += candidates[bare].votes
+  }
 }
 
 // Returns the witness of each recurring item, and the least and the most votes that it may have
