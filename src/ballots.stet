@@ -27,6 +27,7 @@ pub fn Ballots.weight(self) -> Int { 56 * @ballots.size + 8 * @conditions.size }
 // The hash covers the change and its column.
 pub fn hash_of(column: Int, change: Change) -> u64 {
   var bytes = List<u8>()
+  bytes.reserve(32)
   change.put(edit bytes)
   fingerprint(~u64(column), bytes)
 }

@@ -28,10 +28,14 @@ pub fn Survey.new(capacity: Size) -> Survey {
   Survey { sampler, witnesses: List.filled(tally.slot_count(), nobody), tally }
 }
 
+// How many ballots ahead the sampler starts to fetch what it will need.
+const lookahead = 4
+
 // The order of the votes decides what the tally keeps, so spans have to be added in order.
 pub fn Survey.add(edit self, comparison: Comparison, box: Ballots) {
   var start = 0, stop = 0, hashes = List<u64>()
-  for ballot in box.ballots {
+  for at, ballot in box.ballots {
+    if box.ballots.get(at + lookahead) is some(later) { @sampler.prepare(later.changes) }
     if ballot.conditions is :next(count) { (start, stop) = (stop, stop + count) }
     (first, last) = @sampler.thin(ballot.changes, ballot.change_count)
     if first == last { continue }
@@ -136,6 +140,10 @@ type Sampler { exposures: List<Exposure>, rng: random.Rng = random.new(0) }
 
 inline fn Sampler.slot_of(self, change: u64) -> Int {
   Int(u32.wrap(change)) & (@exposures.size - 1)
+}
+
+inline fn Sampler.prepare(self, changes: [u64; 3]) {
+  for change in changes { @exposures.prefetch(@slot_of(change)) }
 }
 
 // Returns the range of a field's changes that get a vote. If one is well known, that's at most that
