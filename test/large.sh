@@ -89,6 +89,25 @@ expect_line '^2 rules, 0 edited'
 STET_CORES=1 "$PROGRAM" diff old new again > /dev/null
 cmp patch again
 
+# One status gets a raise with cents, and one to a column in which every other amount is quoted.
+awk 'BEGIN {
+  print "id,status,allowance,rent" > "old"
+  print "id,status,allowance,rent" > "new"
+  for (i = 0; i < 200000; i++) {
+    cents = i * 7919 % 299993
+    rent = i * 31 % 997
+    quote = i % 2 ? "\"" : ""
+    line = "%06d,s%d,%d.%02d," quote "%d" quote "\n"
+    printf line, i, i % 3, cents / 100, cents % 100, rent > "old"
+    if (i % 3 == 1) { cents += 3550; rent += 35 }
+    printf line, i, i % 3, cents / 100, cents % 100, rent > "new"
+  }
+}'
+round_trip
+expect_line 'where status is "s1", add 35.50 to allowance'
+expect_line 'where status is "s1", add 35 to rent'
+expect_line '^2 rules, 0 edited'
+
 # Records with 20,000 fields, most of which change.
 wide() {
   awk -v seed="$1" 'BEGIN {
