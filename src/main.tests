@@ -1,5 +1,6 @@
 // These tests run the real main on a simulated machine.
 import file_details
+import unix { SignalKind }
 import server/scenarios {
   CommandResult, check_all_or_nothing, check_concurrent, read_file, run_command, write_file,
 }
@@ -260,5 +261,77 @@ test "sorted keys are accepted, whatever the new header is like" with scenarios 
     write_file("new", text)
     expect run_command("diff old new patch").stderr == ""
     expect run_command("apply old patch out") == CommandResult {} and read_file("out") == text
+  })
+}
+
+// Every file on the disk, hidden or not, with its contents.
+fn all_files() -> Map<Text, List<u8>> { scenarios.main_host().edit_disk(disk => copy disk.files) }
+
+fn restore(files: Map<Text, List<u8>>) {
+  for name, bytes in files { write_file(name, bytes) }
+}
+
+// Each of these replaces `out`, `target` or both, and changes no other file.
+const saving_commands: List<Text> = [
+  "apply old patch out",
+  "apply old patch link",
+  "diff old new out",
+  "diff old new link --no-rules",
+  "invent out link --people 3",
+  "invent link out --people 3",
+  "invent /dev/null out --people 3",
+]
+
+fn with_outputs(scene: fn()) {
+  with_patch(() => {
+    for name in ["out", "target"] { write_file(name, "earlier") }
+    scenarios.main_host().edit_disk(disk => with Fs, Disk, FileInfo, FileControl = edit disk {
+      file_details.make_symlink("target", "link")
+    })
+
+    scene()
+  })
+}
+
+const stop_signals: List<(SignalKind, Int)> = [(:hup, 129), (:int, 130), (:term, 143)]
+
+test "whenever a command is stopped, it ends by that signal, and leaves only whole outputs"
+    with scenarios {
+  with_outputs(() => {
+    (command, (signal, exit_code)) = (each(saving_commands), each(stop_signals))
+    earlier = all_files()
+    expect run_command(command).exit_code == 0
+    finished = all_files()
+
+    // Each run is stopped a little later than the last, until one has ended by then.
+    scenarios.set_disk_fault(:slow(10ms))
+    for step in 0..100 {
+      restore(earlier)
+      process = scenarios.start_command(command)
+      if process.wait_for_exit(3ms * step) is some(code) {
+        expect step > 0 and code == 0
+        return
+      }
+
+      process.signal(signal)
+      expect process.wait_for_exit(1s) == exit_code and process.stderr() == ""
+      for name, bytes in all_files() {
+        expect earlier.get(name) == bytes or finished.get(name) == bytes
+      }
+    }
+
+    panic("it never ended")
+  })
+}
+
+test "a command that's waiting on a pipe can be stopped" with scenarios {
+  with_outputs(() => {
+    earlier = all_files()
+    (signal, exit_code) = each(stop_signals)
+    process = scenarios.start_command("apply {each("- patch", "old -")} {each("out", "link")}")
+    expect process.wait_for_exit(1s) is none and all_files().size == earlier.size + 1
+    process.signal(signal)
+    expect process.wait_for_exit(1s) == exit_code and process.stderr() == ""
+    expect all_files() == earlier
   })
 }
