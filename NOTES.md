@@ -8,8 +8,6 @@
 - Rule 2 can't be kept if the disk fails after an output has been renamed into place: while its
   folder is synced, or between `invent`'s two files. The command then exits with 2, and that output
   is the whole new file. Would a warning and exit code 0 serve better?
-- A command that's interrupted, even by Ctrl-C, leaves a hidden draft beside its output, which holds
-  part of the register. The next save of that name removes it. Should a signal remove it at once?
 
 ## Rules that must always hold
 1. Applying a patch to the snapshot that it was made from gives exactly the new snapshot, byte for
@@ -21,6 +19,8 @@
    The patch would be larger without any one of its rules, and larger with no rules at all.
 5. Memory doesn't grow with the number of records, and applying a patch reads each input once, from
    start to end.
+6. A command that's stopped by SIGINT, SIGTERM or SIGHUP leaves no draft and no partly written output,
+   and ends by that signal within a few seconds.
 
 ## Other rules
 - A record is one line, so a quoted field can't hold a newline. Its second line would be read as a
@@ -51,5 +51,7 @@
   rule for each. The summary writes a raise with a point and all of its decimals.
 - Where bare and quoted whole numbers get the same raise, it's sent as change 4 only if that rule, taken
   by itself, is estimated to save more than with change 3. A lone quoted amount is sent as an edit.
+- A stopped command prints nothing. A stopped `invent` may have replaced OLD and not NEW.
+- A signal that was ignored when the command began, as SIGHUP is under `nohup`, is still ignored.
 - In the summary, an exception is a record that a rule decides and gets wrong. It's also counted
   among the edited records.

@@ -2,7 +2,9 @@
 import cli
 import file_changes { Writer }
 import io
+import sockets
 import system
+import tasks
 import ./apply
 import ./assemble
 import ./comparison { Comparison }
@@ -86,7 +88,7 @@ fn run_diff(options: Diff) {
 // The patch has replaced the old file by now, so it's too late for the command to fail.
 fn print_summary(text: Str) {
   io.write_stdout("{text}\n") catch e {
-    if e.reason is not :closed {
+    if e.reason is not :closed | :canceled {
       _ = report(0, "the patch was saved, but its summary was lost")
     }
   }
@@ -127,15 +129,21 @@ fn run_invent(options: Invent) {
   }
 
   file_changes.save_by_writer(new_path, (edit writer) => {
-    invent.write_snapshot(:today, options.people, options.seed, bytes => writer.add(bytes))
+    write_day(:today, options, bytes => writer.add(bytes))
     writer.sync()
     save_yesterday(options)
   })
 }
 
 fn save_yesterday(options: Invent) {
-  io.save_with(options.old_file.path(), add => {
-    invent.write_snapshot(:yesterday, options.people, options.seed, add)
+  io.save_with(options.old_file.path(), add => write_day(:yesterday, options, add))
+}
+
+// A signal is only noticed at a wait. The other commands wait whenever they read.
+fn write_day(day: invent.Day, options: Invent, add: fn([u8]) fails io.Error) {
+  invent.write_snapshot(day, options.people, options.seed, bytes => {
+    if not tasks.yield_now() { fail io.Error { path: "the register", reason: :canceled } }
+    add(bytes)
   })
 }
 
@@ -147,13 +155,29 @@ fn run(command: Command) {
   }
 }
 
+// A signal ends the program this long after it came, even if that leaves a draft. Cleaning up takes
+// far less, unless the disk has hung.
+const grace = 1m
+
+// A signal cancels the command, which then fails at its next wait, and so removes its drafts.
+fn run_until_stopped(command: Command) {
+  (_, received) = sockets.until_signal([:int, :term, :hup], grace, () => {
+    run(command) catch failure {
+      // After a signal, input that was cut short isn't a wrong snapshot or a damaged patch.
+      if tasks.sleep(0s) is :woke { fail failure }
+    }
+  })
+
+  if received is some(signal) { Signals.exit_with_signal(signal) }
+}
+
 fn report(exit_code: u8, message: Str) -> u8 {
   io.report(exit_code, "regdelta: {system.unquoted_line(message)}")
 }
 
 fn main() -> u8 {
   options = cli.read<Options>("regdelta") catch e { return cli.report(e) }
-  run(options.command) catch failure {
+  run_until_stopped(options.command) catch failure {
     return match failure {
       sorting.Unsorted(e) => {
         report(1, "{e.file}: line {e.line_number}: the key isn't above the one before it")

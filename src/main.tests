@@ -1,5 +1,6 @@
 // These tests run the real main on a simulated machine.
 import file_details
+import io
 import unix { SignalKind }
 import server/scenarios {
   CommandResult, check_all_or_nothing, check_concurrent, read_file, run_command, write_file,
@@ -264,8 +265,14 @@ test "sorted keys are accepted, whatever the new header is like" with scenarios 
   })
 }
 
-// Every file on the disk, hidden or not, with its contents.
-fn all_files() -> Map<Text, List<u8>> { scenarios.main_host().edit_disk(disk => copy disk.files) }
+// Every file in the folder, hidden or not, with its contents. That leaves out the link.
+fn all_files() -> Map<Text, List<u8>> {
+  host = scenarios.main_host()
+  names = host.run_function(() => io.list_names("."))
+  var files = host.edit_disk(disk => copy disk.files)
+  files.retain((name, _) => names.has(name))
+  files
+}
 
 fn restore(files: Map<Text, List<u8>>) {
   for name, bytes in files { write_file(name, bytes) }

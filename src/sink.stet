@@ -131,6 +131,13 @@ fn create_draft(path: Path) -> (io.File, OpenFile)? {
   (io.File.of(file, text), folder)
 }
 
+type Progress = filling | filled
+
+fn Progress.finish(edit self) { self = :filled }
+fn Progress.is_filled(self) -> Bool { self is :filled }
+
+shared port Filling = Progress { finish, is_filled }
+
 fn fill_draft<E>(file: io.File, stride: Stride, fill: fn(take Sink) -> Sink fails E | io.Error) {
   // Giving back the space that was reserved cuts off none of the bytes.
   claim before io.File.resize(_, size) {
@@ -138,14 +145,22 @@ fn fill_draft<E>(file: io.File, stride: Stride, fill: fn(take Sink) -> Sink fail
   }
 
   draft = Draft { file: file.handle.id(), name: file.name, stride, grown: tasks.Notify.new() }
-  (size, _) = tasks.all(
-    () => {
-      sink = run_fill(:draft(draft), fill)
-      tasks.cancel_siblings()
-      sink.written.size
-    },
-    () => while draft.grown.wait() is :woke { tasks.uncanceled(forever, () => file.sync()) },
-  )
+
+  // A disk reports a lost write only once, so a full draft has to wait for the sync that's under
+  // way. One that has failed or been canceled doesn't, and can be removed at once.
+  (size, _) = with Filling = Progress.filling {
+    tasks.all(
+      () => {
+        sink = run_fill(:draft(draft), fill)
+        Filling.finish()
+        draft.grown.wake_all()
+        sink.written.size
+      },
+      () => while not Filling.is_filled() and draft.grown.wait() is :woke {
+        if not Filling.is_filled() { file.sync() }
+      },
+    )
+  }
 
   if size >= stride { file.resize(size) }
 }

@@ -46,6 +46,14 @@ if [ -c /dev/full ]; then
   cmp patch again
 fi
 
+# Nor is it one, or taken for a signal to stop, that its reader has gone.
+mkfifo summary
+exec 3<> summary 4> summary 3>&-
+"$PROGRAM" diff old new unread >&4 2> warning
+exec 4>&-
+test ! -s warning
+cmp patch unread
+
 # A private copy stays private, whether it's updated in place or through a link.
 umask 022
 ln -s private private_link

@@ -34,6 +34,10 @@ stop() {
 
 "$PROGRAM" invent old new --people 100000
 "$PROGRAM" diff old new patch > /dev/null
+
+# diff takes seconds over these, since it reads the long line again for each span of arrivals.
+{ echo id; head -c 40000000 /dev/zero | tr '\0' x; } > long
+{ echo id; seq 1000000 3999999; tail -n 1 long; } > longer
 mkdir saved
 echo earlier > saved/out
 ln -s saved/out link
@@ -45,6 +49,7 @@ for each in 'HUP 1' 'INT 2' 'TERM 15'; do
     exec 3<> pipe
     cat old > pipe 3>&- &
     stop $each apply - patch $output
+    stop $each diff long longer $output --no-rules
     stop $each invent saved/other $output --people 50000000
     exec 3>&-
     wait
