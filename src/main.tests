@@ -342,3 +342,22 @@ test "a command that's waiting on a pipe can be stopped" with scenarios {
     expect all_files() == earlier
   })
 }
+
+// Returns the outputs that the message says were replaced, whatever else it says.
+fn said_to_be_replaced(result: CommandResult) -> List<Text> {
+  result.stderr.split_text(" was replaced")
+    .list()
+    .reversed()[1..]
+    .map(before => "{before.words().last() else ""}")
+    .sorted()
+}
+
+test "if the disk fails after the rename, the message says that the output was replaced"
+    with scenarios {
+  with_outputs(() => {
+    scenarios.set_disk_fault(:error_after(1))
+    result = run_command("apply old patch out")
+    expect result.exit_code == 2 and read_file("out") == tuesday
+    expect said_to_be_replaced(result) == ["out"]
+  })
+}
