@@ -361,3 +361,45 @@ test "if the disk fails after the rename, the message says that the output was r
     expect said_to_be_replaced(result) == ["out"]
   })
 }
+
+type Fault = one_call | one_change | every_sync
+
+// The fault begins after `count` calls of its kind have worked.
+fn set_fault(fault: Fault, count: Int?) {
+  counts: List<Int> = if count is some(passing) { [passing] } else { [] }
+  scenarios.main_host().edit_disk(disk => match fault {
+    :one_call => disk.failing_calls = counts
+    :one_change => disk.failing_changes = counts
+    :every_sync => disk.syncs_before_failure = count
+  })
+}
+
+test "whatever fails, the message names just the outputs that were replaced" with scenarios {
+  with_outputs(() => {
+    (command, fault, is_new) = (each(saving_commands), each(Fault.all), each(false, true))
+    var has_failed_late = false
+    for count in 0..if fault is :one_call { 100 } else { 20 } {
+      for name in ["out", "target"] {
+        write_file(name, "earlier")
+        if is_new { scenarios.remove_file(name) }
+      }
+
+      earlier = all_files()
+      set_fault(fault, count)
+      result = run_command(command)
+      set_fault(fault, none)
+      later = all_files()
+      replaced = [("link", "target"), ("out", "out")]
+        .filter(((_, file)) => later.get(file) != earlier.get(file))
+        .map(((output, _)) => "{output}")
+      if result.exit_code == 0 {
+        expect result.stderr == ""
+      } else {
+        expect result.exit_code == 2 and said_to_be_replaced(result) == replaced
+        has_failed_late |= not replaced.is_empty()
+      }
+    }
+
+    expect has_failed_late
+  })
+}
