@@ -5,15 +5,14 @@
   line, one record on each line and the key in the first field. Is that what the register exports?
 - SPEC.md doesn't say what "smaller than the edits it replaces" means where rules overlap. Both
   readings are kept to: see rule 4.
-- Rule 2 can't be kept if the disk fails after an output has been renamed into place: while its
-  folder is synced, or between `invent`'s two files. The command then exits with 2, and that output
-  is the whole new file. Would a warning and exit code 0 serve better?
 
 ## Rules that must always hold
 1. Applying a patch to the snapshot that it was made from gives exactly the new snapshot, byte for
    byte, down to each amount's quotes, mark and zeros.
 2. A wrong snapshot or a damaged patch never produces a file, and a command that fails leaves the
-   file that was there.
+   file that was there. The exception is a disk that fails after an output has been renamed into
+   place. That output is then the whole new file, though it may not last. The command exits with 2,
+   and its message names each such output and says `was replaced`, as no other failure does.
 3. Rules test only old values, so one rule never triggers another.
 4. A rule is in a patch only if it and its exceptions are smaller than the edits that it replaces.
    The patch would be larger without any one of its rules, and larger with no rules at all.
@@ -51,6 +50,9 @@
   rule for each. The summary writes a raise with a point and all of its decimals.
 - Where bare and quoted whole numbers get the same raise, it's sent as change 4 only if that rule, taken
   by itself, is estimated to save more than with change 3. A lone quoted amount is sent as an edit.
+- An output counts as replaced even if no file had its name before. One that's a link is named as it
+  was given. If a save fails at its last steps, and the disk won't even say which file has the name,
+  the message says `may have been replaced`.
 - A stopped command prints nothing. A stopped `invent` may have replaced OLD and not NEW.
 - A signal that was ignored when the command began, as SIGHUP is under `nohup`, is still ignored.
 - In the summary, an exception is a record that a rule decides and gets wrong. It's also counted

@@ -2,6 +2,7 @@ import crc
 import io
 import system { FakeDisk }
 import ./helpers { Row, applied, input_of, patch_of, set_rule, texts_of }
+import ./outputs { Replaced }
 import ./plain
 import ./rules { Rule }
 
@@ -125,8 +126,15 @@ test "cores that share an apply save all of it or none, whatever the disk does" 
   simulate(() => {
     sink.save("out", 16, (take output) => {
       apply_patch(OldSnapshot.open("old"), Input(io.reader("patch")), output, 20)
-    }) catch io.Error(_) {
+    }) catch failure {
       has_failed = true
+      is_replaced = match failure {
+        io.Error(_) => false
+        Replaced(e) => if e.outputs[0].is_certain { true } else { Disk.publish returned :done }
+        else => fail failure
+      }
+
+      expect Fs.files["out"] == if is_replaced { new_sample.bytes } else { "earlier".bytes }
     }
   })
 

@@ -12,6 +12,7 @@ import ./diff
 import ./format
 import ./input { Input }
 import ./invent
+import ./outputs { Outputs, Replaced }
 import ./script { OldSnapshot }
 import ./sink
 import ./sorting
@@ -112,16 +113,21 @@ fn run_apply(options: Apply) {
   })
 }
 
-// One save is inside the other, so that neither file is replaced until both are on the disk.
 fn run_invent(options: Invent) {
-  claim before save_yesterday(_) {
+  var outputs = Outputs()
+  save_both_days(options, edit outputs) catch io.Error(cause) { outputs.fail_with(cause) }
+}
+
+// One save is inside the other, so that neither file is replaced until both are on the disk.
+fn save_both_days(options: Invent, edit outputs: Outputs) {
+  claim before save_yesterday(_, _) {
     sink.is_null(options.new_file.path()) or Writer.sync returned _
   }
 
   claim before Writer.add(_, _) { Writer.sync never called }
 
   (old_path, new_path) = (options.old_file.path(), options.new_file.path())
-  if sink.is_null(new_path) { return save_yesterday(options) }
+  if sink.is_null(new_path) { return save_yesterday(options, edit outputs) }
 
   // Unlike `io.is_same_file`, this works for a file that doesn't exist yet.
   if io.is_within(old_path, new_path) and io.is_within(new_path, old_path) {
@@ -131,12 +137,16 @@ fn run_invent(options: Invent) {
   file_changes.save_by_writer(new_path, (edit writer) => {
     write_day(:today, options, bytes => writer.add(bytes))
     writer.sync()
-    save_yesterday(options)
+    save_yesterday(options, edit outputs)
+    outputs.add(new_path)
   })
 }
 
-fn save_yesterday(options: Invent) {
-  io.save_with(options.old_file.path(), add => write_day(:yesterday, options, add))
+fn save_yesterday(options: Invent, edit outputs: Outputs) {
+  io.save_with(options.old_file.path(), add => {
+    write_day(:yesterday, options, add)
+    outputs.add(options.old_file.path())
+  })
 }
 
 // A signal is only noticed at a wait. The other commands wait whenever they read.
@@ -186,6 +196,7 @@ fn main() -> u8 {
       wire.DamagedPatch(_) => report(1, "the patch is damaged")
       format.NotAPatch(_) => report(1, "PATCH isn't a patch")
       BadOperands(e) => report(2, e.message)
+      Replaced(e) => report(2, e.message())
       io.Error(e) => report(2, e.unquoted())
     }
   }

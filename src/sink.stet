@@ -9,6 +9,7 @@ import io
 import system { FileId, OpenFile }
 import tasks
 import ./checksum { Checksum }
+import ./outputs { Outputs, Replaced, Replacement }
 
 // A draft is given disk space, and synced, each time that it has grown by this much.
 const default_stride = 16 << 20
@@ -74,7 +75,8 @@ pub fn Place.write(take self, bytes: [u8]) {
   }
 }
 
-// Saves what `fill` adds to the sink, which it has to return. If it fails, the old file stays.
+// Saves what `fill` adds to the sink, which it has to return. If it fails, the old file stays,
+// unless the failure is `Replaced`.
 pub fn save<E>(
   path: Path,
   stride: Stride = default_stride,
@@ -84,6 +86,9 @@ pub fn save<E>(
   claim before publish(file, _) {
     any fill_draft(filled, _, _) returned _ { filled.handle == file.handle }
   }
+
+  // A failure after the draft has its name says so.
+  claim if fails and publish returned _ { fails Replaced }
 
   // The bytes are only thrown away if the user asked for that.
   claim before discard(_) { is_null(path) }
@@ -101,15 +106,23 @@ pub fn save<E>(
   ]
 
   (file, _folder) = create_draft(path) else return save_plainly(path, fill)
+  var outputs = Outputs()
   {
-    fill_draft(file, stride, fill)
-    publish(file, path)
+    {
+      fill_draft(file, stride, fill)
+      outputs.add(path)
+      publish(file, path)
+    } catch io.Error(cause) {
+      outputs.fail_with(cause)
+    }
   } catch e {
     _ = Disk.unlink(file.handle)
     fail e
   }
 
-  io.sync_parent(path)
+  io.sync_parent(path) catch cause {
+    fail Replaced { outputs: [Replacement { name: path.display() }], cause }
+  }
 }
 
 // Whether what's saved there is meant to be thrown away. A Writer refuses this path.
@@ -191,11 +204,15 @@ fn publish(file: io.File, path: Path) {
 // The library follows a link, or says what's wrong with the path.
 fn save_plainly<E>(path: Path, fill: fn(take Sink) -> Sink fails E | io.Error) {
   if is_null(path) { return discard(fill) }
+  var outputs = Outputs()
   file_changes.save_by_writer(path, (edit writer) => {
     sink = run_fill(:writer(writer.take()), fill)
     :writer(returned) = take sink.target else panic("that's another sink")
     writer = returned
-  })
+    outputs.add(path)
+  }) catch io.Error(cause) {
+    outputs.fail_with(cause)
+  }
 }
 
 fn discard<E>(fill: fn(take Sink) -> Sink fails E | io.Error) { _ = run_fill(:nowhere, fill) }
