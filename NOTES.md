@@ -1,11 +1,5 @@
 # Notes
 
-## Open questions
-- SPEC.md gives no file format. A snapshot is taken to be delimited text, such as CSV, with a header
-  line, one record on each line and the key in the first field. Is that what the register exports?
-- SPEC.md doesn't say what "smaller than the edits it replaces" means where rules overlap. Both
-  readings are kept to: see rule 4.
-
 ## Rules that must always hold
 1. Applying a patch to the snapshot that it was made from gives exactly the new snapshot, byte for
    byte, down to each amount's quotes, mark and zeros.
@@ -25,8 +19,7 @@
 - A record is one line, so a quoted field can't hold a newline. Its second line would be read as a
   record, and most likely refused as out of order.
 - Nothing is unquoted or trimmed. A key sorts, and a rule matches, by its bytes as written.
-- `--numeric` puts shorter keys first, and keys of one length in byte order. That's the order of their
-  values only if they have no sign, and are padded with zeros all to one width or not at all.
+- `--numeric` puts shorter keys first, and keys of one length in byte order.
 - A repeated key is refused, like one that's out of order.
 - A snapshot's separator is whichever of the four comes first in its header, outside a quoted name.
   If it has none, it's the other snapshot's, or else a comma.
