@@ -18,7 +18,8 @@
 ## Other rules
 - A record is one line, so a quoted field can't hold a newline. Its second line would be read as a
   record, and most likely refused as out of order.
-- Nothing is unquoted or trimmed. A key sorts, and a rule matches, by its bytes as written.
+- Nothing is trimmed, and only a raise looks inside quotes. A key sorts, and a rule matches, by its
+  bytes as written.
 - `--numeric` puts shorter keys first, and keys of one length in byte order.
 - A repeated key is refused, like one that's out of order.
 - A snapshot's separator is whichever of the four comes first in its header, outside a quoted name.

@@ -44,8 +44,6 @@ pub fn Amount.parse(value: [u8]) -> Amount? {
   claim if result is some(amount) { value == amount.notation.text(amount.units) }
   claim every amount: Amount {
     if value == amount.notation.text(amount.units) { result == amount }
-  } by {
-    padded_digits(amount.units.abs(), amount.notation.decimals + 1)
   }
 
   inside = value.strip_prefix("\"")?.strip_suffix("\"")
@@ -75,6 +73,8 @@ fn parse_unsigned(text: [u8], is_quoted: Bool) -> (Unsigned, Notation)? {
   at = text.find_where(byte => not byte.is_digit()) else text.size
   (whole, fraction) = (text[..at], text[min(at + 1, text.size)..])
   spec digits = whole + fraction
+
+  // What `unsigned_text` gives passes every test below, and its digits spell its units.
   prove every units: Unsigned {
     every notation: Notation {
       if text == notation.unsigned_text(units) {
@@ -90,8 +90,6 @@ fn parse_unsigned(text: [u8], is_quoted: Bool) -> (Unsigned, Notation)? {
           and value_of_digits(digits, 10) == units
       }
     }
-  } by {
-    padded_digits(units, notation.decimals + 1)
   }
 
   if at > 1 and text[0] == '0' { return none }
@@ -106,7 +104,6 @@ fn parse_unsigned(text: [u8], is_quoted: Bool) -> (Unsigned, Notation)? {
     invariant units == value_of_digits(digits[..at + place], 10)
 
     proof valued_on(digits, 10, at + place + 1)
-    prove digits[..at + place + 1][..at + place] == digits[..at + place]
     if not byte.is_digit() or units > max_number / 10 { return none }
     proof one_more_digit(units, place + 1, byte)
     units = 10 * units + Int(byte - '0')
@@ -120,13 +117,4 @@ proof fn one_more_digit(number: Int, width: Int, digit: u8) {
 
   claim zero_padded(10 * number + Int(digit - '0'), width + 1)
     == zero_padded(number, width) + [digit]
-}
-
-proof fn padded_digits(number: Unsigned, width: Int) {
-  spec digits = zero_padded(number, width)
-  claim digits.size >= width and every byte in digits { byte.is_digit() }
-  claim value_of_digits(digits, 10) == number
-  claim width < 1 or digits.size == width or digits[0] != '0'
-
-  number_reads_back(number, width)
 }
