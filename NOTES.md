@@ -2,18 +2,20 @@
 
 ## Rules that must always hold
 1. Applying a patch to the snapshot that it was made from gives exactly the new snapshot, byte for
-   byte, down to each amount's quotes, mark and zeros.
+   byte, down to each amount's quotes, mark and zeros, with a layout or without.
 2. A wrong snapshot or a damaged patch never produces a file, and a command that fails leaves the
    file that was there. The exception is a disk that fails after an output has been renamed into
    place. That output is then the whole new file, though it may not last. The command exits with 2,
    and its message names each such output and says `was replaced`, as no other failure does.
-3. Rules test only old values, so one rule never triggers another.
+3. Rules test only old values, so one rule never triggers another, and none tests a layout's fill.
 4. A rule is in a patch only if it and its exceptions are smaller than the edits that it replaces.
    The patch would be larger without any one of its rules, and larger with no rules at all.
 5. Memory doesn't grow with the number of records, and applying a patch reads each input once, from
    start to end.
 6. A command that's stopped by SIGINT, SIGTERM or SIGHUP leaves no draft and no partly written output,
    and ends by that signal within a few seconds.
+7. A patch has a layout just when, with no rules either way, it's smaller with the layout than without,
+   unless `--no-layout` forbids one. A patch without one is byte for byte what `--no-layout` gives.
 
 ## Other rules
 - A record is one line, so a quoted field can't hold a newline. Its second line would be read as a
@@ -25,7 +27,12 @@
 - A snapshot's separator is whichever of the four comes first in its header, outside a quoted name.
   If it has none, it's the other snapshot's, or else a comma.
 - The header may change, and records may have different numbers of fields. A record whose number of
-  fields, separator or line ending changes is sent as a removal and an arrival.
+  fields, separator or line ending changes is sent as a removal and an arrival. Where there's a layout,
+  its fields are counted as that leaves them.
+- There's no layout if either snapshot is empty, or if their separators differ, since a patch has only
+  the new one. A column that has the key's old name isn't matched with the key.
+- Towards a fill, each of NEW's records counts for its field in that position, even if it has more or
+  fewer fields than the header. One that's too short to have such a field counts against every value.
 - `diff` reads its snapshots several times, so it refuses a pipe, and fails if one changes while it
   runs.
 - The same snapshots give the same patch, on any number of cores.
@@ -33,8 +40,8 @@
   `invent` refuses one file for both days. Neither check sees through `-`, or through a link to a
   file that doesn't exist yet.
 - `diff` proposes no rule that holds a value of over 255 bytes, or that tests or changes the key. A
-  column after the 64th is tested only by rules that change that same column. Such changes are sent
-  as edits.
+  column after the old header's 64th is tested only by rules that change that same column, wherever
+  a layout has put it. Such changes are sent as edits.
 - A rule that would leave most of the records that meet it alone, as a raise does where most have no
   allowance, may be missed if it changes fewer than 16, or isn't among the 256 likeliest.
 - A rule that would save only a few bytes may be left out, since its cost is never underestimated.
@@ -49,5 +56,7 @@
   the message says `may have been replaced`.
 - A stopped command prints nothing. A stopped `invent` may have replaced OLD and not NEW.
 - A signal that was ignored when the command began, as SIGHUP is under `nohup`, is still ignored.
+- The summary calls a column with no name by its position, from 1, as in `drop column 4`. Without a
+  layout, a rule's line takes both of its names from the new header.
 - In the summary, an exception is a record that a rule decides and gets wrong. It's also counted
   among the edited records.
