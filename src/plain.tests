@@ -7,6 +7,7 @@ import ./conditions { Condition }
 import ./hashing { fingerprint, mix }
 import ./delta { put_delta }
 import ./format { Step, step_size }
+import ./layout { Layout, Source }
 import ./records { Ending }
 import ./rules { Rule, put_rules }
 import ./wire { put_number }
@@ -32,6 +33,25 @@ pub fn split(text: [u8]) -> List<Line> {
 
     Line { fields, ending }
   })
+}
+
+// The nth column that has some name is the old header's nth with that name. Fills are left empty.
+pub fn match_columns(old_names: [List<u8>], new_names: [List<u8>]) -> Layout {
+  by_name = List.filled_by(new_names.size - 1, at => {
+    name = new_names[at + 1]
+    namesakes = List.filled_by(old_names.size, i => i).filter(i => i > 0 and old_names[i] == name)
+    namesakes.get(new_names[1..at + 1].count(each => each == name)) else 0
+  })
+
+  sources = List.filled_by(by_name.size, at => if by_name[at] > 0 {
+    Source.kept(by_name[at])
+  } else if at + 1 < old_names.size and not by_name.has(at + 1) {
+    Source.kept(at + 1)
+  } else {
+    Source.added([])
+  })
+
+  Layout { old_count: old_names.size, sources }
 }
 
 pub type Pairing = paired(Line, Line) | removed | arrived(Line)
