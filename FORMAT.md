@@ -1,13 +1,27 @@
 # The patch format
-A *number* is an unsigned LEB128. A *checksum* is CRC-64/XZ, in 8 bytes, lowest first. Columns count
-from 0. The header line is a record like any other.
+A *number* is an unsigned LEB128, and a *string* is a number and that many bytes. A *checksum* is
+CRC-64/XZ, in 8 bytes, lowest first. Columns count from 0. The header line is a record like any other.
 
     patch   = "RCS1", separator byte, rules, 0, steps, trailer
+            | "RCS2", separator byte, layout, rules, 0, steps, trailer
     trailer = checksum of the old snapshot, of the new snapshot, and of all of the patch before it
 
+## Layout
+A layout is the old header's number of columns, the new header's, and for each new column after the
+key, either its old column's number, or 0 and its *fill*, as a string. A patch is damaged if either
+header has no columns, or if an old column is out of range or used twice.
+
+The layout puts each old record's fields in the new order, with the fills, and keeps its ending. Rules
+and then edits work on those fields, which aren't split again. So below, a field's old value is its
+laid-out value, and columns are numbered as in the new header. But a rule's condition is about the
+record as it was: its column is numbered as in the old header, and may be one that's dropped.
+
+An old record with more or fewer fields than the old header is left alone by the layout and by the
+rules. An edit's columns are then that record's own.
+
 ## Rules
-A *string* is a number and that many bytes. A rule is a change, the column that it changes, the
-column that it tests, and the string that the tested field has to equal.
+A rule is a change, the column that it changes, the column that it tests, and the string that the
+tested field has to equal.
 
 | Change | Meaning |
 |-|-|

@@ -4,9 +4,8 @@ import cores
 import io
 import ./baton { Baton, in_turn }
 import ./checksum { Checksum }
-import ./format
+import ./format { Header }
 import ./input { Input }
-import ./records { Separator }
 import ./rewrite { Rewriter }
 import ./rules { RuleBook, read_rules }
 import ./script { Job, OldSnapshot, Script }
@@ -53,13 +52,14 @@ pub fn apply_patch(
     Place.write,
   ]
 
-  separator = format.read_header(edit patch)
+  header = format.read_header(edit patch)
   book = RuleBook(read_rules(edit patch))
   is_one_job = before.size() is some(size) and size <= job_size
   core_count = if is_one_job { 1 } else { min(cores.count(), max_cores) }
-  with Reading = Baton(Script(before, patch, separator, job_size)),
+  old_share = header.layout.map(layout => layout.old_share(job_size)) else job_size
+  with Reading = Baton(Script(before, patch, header.separator, old_share)),
       Writing = Baton(Results { sink }) {
-    cores.each(core_count, core => run_jobs(separator, book, core > 0))
+    cores.each(core_count, core => run_jobs(header, book, core > 0))
     var script = Reading.finish(), results = Writing.finish()
     if not results.fits or script.progress is :mismatched {
       // Either input could be at fault, and only the patch's checksum can tell which.
@@ -74,15 +74,15 @@ pub fn apply_patch(
   }
 }
 
-fn run_jobs(separator: Separator, book: RuleBook, is_helper: Bool) {
+fn run_jobs(header: Header, book: RuleBook, is_helper: Bool) {
   var job = Job {}, rewriter = Rewriter(), working = 0s
   started = Clock.monotonic()
   while in_turn(Reading, none, (edit script, turn) => (script.read_job(edit job), turn))
       is some((true, turn)) {
     job_started = Clock.monotonic()
     old_checksum = Checksum.of_bytes(job.block.bytes())
-    job.block.split(separator)
-    fits = rewriter.run(job, book)
+    job.block.split(header.separator)
+    fits = rewriter.run(job, header, book)
     new_checksum = Checksum.of_bytes(rewriter.lines())
     now = Clock.monotonic()
     working += now - job_started

@@ -141,3 +141,81 @@ test "cores that share an apply save all of it or none, whatever the disk does" 
   expect io.read_text("out")
     == if has_failed and Disk.publish never returned :done { "earlier" } else { new_sample }
 }
+
+// Adds the trailer to a patch that was written by hand.
+fn sealed(start: [u8], old_text: Str, new_text: Str) -> List<u8> {
+  var patch = copy start
+  patch.put_le64(crc.crc64(0, old_text))
+  patch.put_le64(crc.crc64(0, new_text))
+  patch.put_le64(crc.crc64(0, patch))
+  patch
+}
+
+const old_columns = "id,a,b,c\n1,x,p,10\r\n2,y,q,20\n3,y\n4,y,r,30,?\n5,F,s,40\n6,y,t,50\n8,x,u,60"
+const new_columns = "id,c,b,d\n1,11,p,F\r\n2,20,q,G\n3,y\n4,y,R,30,?\n5,40,s,F\n7\n8,60,u,F"
+
+fn layout_patch() -> List<u8> {
+  start = concat([
+    "RCS2,",
+    [4, 4, 3, 2, 0, 1, 'F'],       // Drop a, swap b and c, and add a column that's filled with F.
+    [1, 1, 'G', 3, 1, 1, 'y'],     // Where a is y, set the added column to G.
+    [3, 2, 1, 1, 1, 'x'],          // Where a is x, add 1 to c.
+    [1, 1, '!', 2, 3, 1, 'F', 0],  // No old record has F in column 3, so this does nothing.
+    [0, 7, 5, 'd'],                // Name the added column.
+    [12, 5, 5, 'R'],               // Edit record 4, which is left as it was, by its own columns.
+    [5, 2, 0, 5, '7'],             // Remove record 6, and add 7.
+    [0, 3, 0],                     // Record 8 keeps its c.
+    [3],
+  ])
+
+  sealed(start, old_columns, new_columns)
+}
+
+test "a layout, worked by hand" { expect applied(old_columns, layout_patch()) == new_columns }
+
+test "a layout has columns in both headers, and no old one that's out of range or used twice" {
+  (text, rest) = ("id,a,b\n", [u8(0), 7])
+  expect applied(text, sealed(concat(["RCS2,", [3, 3, 1, 2], rest]), text, text)) == text
+
+  // None of these fits the record, so only the layout is at fault.
+  layouts: List<List<u8>> = [[0, 1], [4, 0], [4, 2, 4], [1, 2, 1], [4, 4, 1, 2, 1]]
+  expect applied(
+    text,
+    sealed(concat(["RCS2,", each(layouts), rest]), text, text),
+  ) fails DamagedPatch {}
+}
+
+test "an edit can't be to a column that the layout doesn't have" {
+  patch = sealed(concat(["RCS2,", [3, 2, 1, 0, 0, 5, 0, 3]]), "id,a,b\n", "id,a\n")
+  expect applied("id,a,b\n", patch) fails WrongSnapshot {}
+}
+
+test "a patch with a layout is refused if it or its snapshot is changed or cut anywhere" {
+  patch = layout_patch()
+  bit = u8(1) << each(0..8)
+  for at in 5..patch.size {
+    var other = copy patch
+    other[at] ^= bit
+    expect applied(old_columns, other) fails DamagedPatch {}
+    expect applied(old_columns, patch[..at]) fails DamagedPatch {}
+  }
+
+  for at in 0..old_columns.size {
+    var other = copy old_columns.bytes
+    other[at] ^= bit
+    expect applied(other, patch) fails WrongSnapshot {}
+  }
+}
+
+test "a layout that's altered and sealed again gives the new snapshot or none" (
+  edits: List<(u8, u8)>,
+) {
+  var start = copy layout_patch()[..layout_patch().size - 24]
+  for (at, byte) in edits.first_items(2) { start[Int(at) % start.size] = byte }
+  result = applied(old_columns, sealed(start, old_columns, new_columns)) catch _ {
+    expect not io.exists("out")
+    return
+  }
+
+  expect result == new_columns
+}

@@ -4,7 +4,7 @@ import ./block { Block }
 import ./checksum { Checksum }
 import ./comparison { Comparison }
 import ./encode { Piece }
-import ./format { Checksums, Step }
+import ./format { Checksums, Header, Step }
 import ./ledger { Entry, rules_of }
 import ./pairing { Part }
 import ./records { Separator }
@@ -39,12 +39,11 @@ pub type Assembler {
 }
   claim every method { @rules == old @rules }
 
-pub fn Assembler.new(separator: Separator, rules: [Rule]) -> Assembler {
-  claim result.rules == rules
-    and result.pending == format.header_bytes(separator) + rules_bytes(rules)
+pub fn Assembler.new(header: Header, rules: [Rule]) -> Assembler {
+  claim result.rules == rules and result.pending == header.bytes() + rules_bytes(rules)
 
-  var assembler = Assembler { separator, rules: proof_only(rules) }
-  format.put_header(edit assembler.pending, separator)
+  var assembler = Assembler { separator: header.separator, rules: proof_only(rules) }
+  header.put(edit assembler.pending)
   put_rules(edit assembler.pending, rules)
   assembler
 }

@@ -2,6 +2,7 @@
 import io
 import system { Stat }
 import ./block { Block }
+import ./format { Header }
 import ./input { Input }
 import ./keys { KeyOrder }
 import ./records { Separator }
@@ -54,6 +55,8 @@ pub fn Comparison.require_unchanged(self) {
 
 pub fn Comparison.old_size(self) -> Size { @old_stat.size }
 pub fn Comparison.new_size(self) -> Size { @new_stat.size }
+
+pub fn Comparison.patch_header(self) -> Header { Header { separator: @new_separator } }
 
 // Returns the fields of the new snapshot's header.
 pub fn Comparison.column_names(self) -> List<List<u8>> {

@@ -54,7 +54,7 @@ fn find_candidates(comparison: Comparison) -> (List<Candidate>, Shortcut) {
       weight = ballots.weight() + (share.map(each => each.0.weight()) else 0)
       ((ballots, share), weight)
     },
-    (Survey(min(comparison.new_size(), max_candidates)), Shortcut(comparison.new_separator)),
+    (Survey(min(comparison.new_size(), max_candidates)), Shortcut(comparison.patch_header())),
     (edit total, take share) => {
       total.0.add(comparison, share.0)
       total.1.add(share.1)

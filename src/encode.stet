@@ -100,7 +100,7 @@ pub fn Encoder.finish_span(edit self) -> Piece {
 pub simd fn Encoder.add_part(edit self, part: Part, docket: Docket) {
   // A rule only acts on a field's old value, and only if the old record meets its condition.
   claim before Change.rewrite(change, value, _) {
-    docket.book.calls_for(change, value, part.before)
+    docket.book.calls_for(change, value, part.before, none)
   }
 
   part.each_group(group => @add_group(part, docket, group))

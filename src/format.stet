@@ -3,37 +3,49 @@ import crc
 import io
 import ./delta { Recipe, delta_size, put_delta }
 import ./input { Input }
+import ./layout { Layout, read_layout }
 import ./records { Separator }
 import ./wire { DamagedPatch, number_bytes, number_size, put_number, read_number }
 
 const magic = "RCS1"
+const layout_magic = "RCS2"
 
 pub data NotAPatch {}
 
-pub spec fn header_bytes(separator: Separator) -> List<u8> { magic.bytes + [separator.byte] }
+// What a patch has before its rules.
+pub data Header { separator: Separator, layout: Layout? = none }
 
-pub fn put_header(edit out: List<u8>, separator: Separator) {
-  claim out == old out + header_bytes(separator)
-
-  out.extend(magic)
-  out.push(separator.byte)
+pub spec fn Header.bytes(self) -> List<u8> {
+  layout = @layout else return magic.bytes + [@separator.byte]
+  layout_magic.bytes + [@separator.byte] + layout.bytes()
 }
 
-pub fn read_header(edit patch: Input) -> Separator {
+pub fn Header.put(self, edit out: List<u8>) {
+  claim out == old out + @bytes()
+
+  out.extend(if @layout is none { magic } else { layout_magic })
+  out.push(@separator.byte)
+  if @layout is some(layout) { layout.put(edit out) }
+}
+
+pub fn read_header(edit patch: Input) -> Header {
   claim patch.seen.follows(old patch.seen)
   claim every whole: List<u8> {
-    every written: Separator {
-      if patch.came_to(old patch, whole, header_bytes(written)) {
+    every written: Header {
+      if patch.came_to(old patch, whole, written.bytes()) {
         fails io.Error
-          or (succeeds and result == written and patch.went_past(old patch, header_bytes(written)))
+          or (succeeds and result == written and patch.went_past(old patch, written.bytes()))
       }
     }
   }
 
-  if not patch.fill(magic.size + 1) or not patch.buffered().starts_with(magic) { fail NotAPatch {} }
+  if not patch.fill(magic.size + 1) { fail NotAPatch {} }
+  has_layout = patch.buffered().starts_with(layout_magic)
+  if not has_layout and not patch.buffered().starts_with(magic) { fail NotAPatch {} }
   byte = patch.buffered()[magic.size]
   patch.skip(magic.size + 1)
-  Separator.all.first_where(separator => separator.byte == byte) else fail DamagedPatch {}
+  separator = Separator.all.first_where(each => each.byte == byte) else fail DamagedPatch {}
+  Header { separator, layout: if has_layout { read_layout(edit patch) } else { none } }
 }
 
 pub type StepKind = change | removal | arrival | end

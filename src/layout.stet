@@ -1,4 +1,10 @@
 // Says where each of the new header's columns comes from, when columns are added, dropped or moved.
+import io
+import ./input { Input }
+import ./records { Record }
+import ./wire {
+  DamagedPatch, number_bytes, put_bytes, put_number, read_bytes, read_number, string_bytes,
+}
 
 // A column of the old header, other than the key.
 pub type OldColumn = Int where it >= 1
@@ -58,3 +64,75 @@ pub fn Layout.dropped(self) -> List<OldColumn> {
 
 // Whether the kept columns have changed order.
 pub fn Layout.reorders(self) -> Bool { not kept_columns(@sources).is_sorted() }
+
+// Returns how much of the old snapshot the layout can't make much longer than `size`. Each field of
+// a record that it fits has at least a separator or an ending.
+pub fn Layout.old_share(self, size: Size) -> Size {
+  growth = @sources.sum(source => if source is :added(fill) { 1 + fill.size } else { 0 })
+  size.ceil_div(1 + growth / @old_count)
+}
+
+// A record with more or fewer fields than the old header is left alone, even by the rules.
+pub inline fn Layout.fits(self, record: Record) -> Bool { record.field_count() == @old_count }
+
+// Returns a new column's field, for an old record that the layout fits.
+pub inline fn Layout.field(self, record: Record, column: Int) -> [u8] {
+  if column == 0 { return record.key() }
+  match @sources[column - 1] {
+    :kept(old_column) => record.field(old_column)
+    :added(fill) => fill
+  }
+}
+
+spec fn Source.bytes(self) -> List<u8> {
+  match self {
+    :kept(column) => number_bytes(column)
+    :added(fill) => number_bytes(0) + string_bytes(fill)
+  }
+}
+
+spec fn sources_bytes(sources: [Source]) -> List<u8> { sources.flat_map(source => source.bytes()) }
+
+pub spec fn Layout.bytes(self) -> List<u8> {
+  number_bytes(@old_count) + number_bytes(1 + @sources.size) + sources_bytes(@sources)
+}
+
+pub fn Layout.put(self, edit out: List<u8>) {
+  claim out == old out + @bytes()
+
+  put_number(edit out, @old_count)
+  put_number(edit out, @new_count())
+  for source in @sources {
+    match source {
+      :kept(column) => put_number(edit out, column)
+      :added(fill) => {
+        put_number(edit out, 0)
+        put_bytes(edit out, fill)
+      }
+    }
+  }
+}
+
+pub fn read_layout(edit patch: Input) -> Layout {
+  claim patch.seen.follows(old patch.seen)
+  claim every whole: List<u8> {
+    every layout: Layout {
+      if patch.came_to(old patch, whole, layout.bytes()) {
+        fails io.Error
+          or (succeeds and result == layout and patch.went_past(old patch, layout.bytes()))
+      }
+    }
+  }
+
+  old_count = read_number(edit patch)
+  new_count = read_number(edit patch)
+  if new_count == 0 { fail DamagedPatch {} }
+  var sources = List<Source>()
+  for _ in 1..new_count {
+    column = read_number(edit patch)
+    sources.push(if column > 0 { :kept(column) } else { :added(read_bytes(edit patch)) })
+  }
+
+  if not is_sound(old_count, sources) { fail DamagedPatch {} }
+  Layout { old_count, sources }
+}

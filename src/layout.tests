@@ -38,6 +38,12 @@ test "dropping or adding a column doesn't reorder the others" {
   expect Layout { old_count: 3, sources: [:kept(2), :added([]), :kept(1)] }.reorders()
 }
 
+test "a job takes less of the old snapshot where the fills are long" {
+  expect Layout { old_count: 9, sources: [:added("SE".bytes)] }.old_share(1000) == 1000
+  long = Layout { old_count: 2, sources: List.filled(2, Source.added(List.filled(99, 'x'))) }
+  expect long.old_share(1000) == 10 and long.old_share(1) == 1
+}
+
 type Name = a | b | c | d | e
 
 test "columns are matched as in the plain version" (headers: [(Name, List<Name>); 2]) {

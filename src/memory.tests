@@ -60,7 +60,7 @@ test "what diff keeps doesn't grow" {
   var canvasser = Canvasser(), scribe = Scribe(), survey = Survey(64), counter = Counter(census)
   var encoder = Encoder(docket)
   var ledger = Ledger(docket.book.rules)
-  var assembler = Assembler(:comma, [])
+  var assembler = Assembler(comparison.patch_header(), [])
   sink.save("patch", (take output) => {
     while cutter.next(comparison, comparison.sizes.span) is some(whole) {
       var span = copy whole
@@ -96,13 +96,13 @@ test "what apply keeps doesn't grow" {
   (old_text, new_text) = snapshots(each(Day.all))
   io.save("old", old_text, durable: false)
   var patch = input_of("patch", plain.encode(old_text, new_text, [renaming]).bytes)
-  separator = format.read_header(edit patch)
+  header = format.read_header(edit patch)
   book = RuleBook(read_rules(edit patch))
-  var script = Script(OldSnapshot.open("old"), patch, separator, 240)
+  var script = Script(OldSnapshot.open("old"), patch, header.separator, 240)
   var job = Job {}, rewriter = Rewriter(), sizes = List<Int>()
   while script.read_job(edit job) {
-    job.block.split(separator)
-    expect rewriter.run(job, book)
+    job.block.split(header.separator)
+    expect rewriter.run(job, header, book)
     sizes.push(size_of(job) + size_of(rewriter))
   }
 

@@ -3,7 +3,9 @@ import masks
 import ./change { Change }
 import ./conditions { group_size }
 import ./delta { Mismatch }
-import ./records { Record }
+import ./format { Header }
+import ./layout { Layout }
+import ./records { Record, Separator }
 import ./rules { Match, Matcher, RuleBook, split_column }
 import ./script { Instruction, Job }
 
@@ -24,21 +26,33 @@ inline fn Draft.replace(edit self, text: [u8], start: Size, stop: Size) {
 }
 
 // The job's block has to be split. Returns false if its edits don't fit its lines.
-pub fn Rewriter.run(edit self, job: Job, book: RuleBook) -> Bool {
+pub fn Rewriter.run(edit self, job: Job, header: Header, book: RuleBook) -> Bool {
   @draft.bytes.clear()
   @draft.copied = 0
-  write_lines(job, book, edit @matcher, edit @draft) catch Mismatch(_) { return false }
+  write_lines(job, header, book, edit @matcher, edit @draft) catch Mismatch(_) { return false }
   true
 }
 
-simd fn write_lines(job: Job, book: RuleBook, edit matcher: Matcher, edit draft: Draft) {
+simd fn write_lines(
+  job: Job,
+  header: Header,
+  book: RuleBook,
+  edit matcher: Matcher,
+  edit draft: Draft,
+) {
   // A rule only acts on a field's old value, and only if the old record meets its condition.
-  claim before Change.rewrite(change, value, _) { book.calls_for(change, value, job.block) }
+  claim before Change.rewrite(change, value, _) {
+    book.calls_for(change, value, job.block, header.layout)
+  }
 
   block = job.block
   var instructions = job.instructions[..]
   for first in 0..block.line_count by group_size {
     var busy = matcher.test_group(book, block, first)
+    if header.layout is not none {
+      busy = u64.max_value() >> (group_size - min(block.line_count - first, group_size))
+    }
+
     for instruction in instructions {
       if instruction.line >= min(first + group_size, block.line_count) { break }
       busy |= u64(1) << (instruction.line - first)
@@ -53,7 +67,22 @@ simd fn write_lines(job: Job, book: RuleBook, edit matcher: Matcher, edit draft:
       matcher.select(book, lane)
       (record, matches) = (block.record(first + lane), matcher.matches(book))
       prove every each in matches { matcher.has_found(book, lane, each) }
-      write_record(record, book, matches, instructions[..count], job.literals, edit draft)
+      own = instructions[..count]
+      match header.layout {
+        none => write_record(record, book, matches, own, job.literals, edit draft)
+        some(layout) if layout.fits(record) => write_laid_out(
+          record,
+          layout,
+          header.separator,
+          book,
+          matches,
+          own,
+          job.literals,
+          edit draft,
+        )
+        else => write_record(record, book, [], own, job.literals, edit draft)
+      }
+
       instructions = instructions[count..]
     }
   }
@@ -99,6 +128,47 @@ inline fn write_record(
   }
 
   _ = follow_rules(record, book, later_matches, record.field_count(), edit draft)
+}
+
+// Does the same for a record that the layout fits, all of whose fields have to be written again.
+fn write_laid_out(
+  record: Record,
+  layout: Layout,
+  separator: Separator,
+  book: RuleBook,
+  matches: [Match],
+  instructions: [Instruction],
+  literals: [u8],
+  edit draft: Draft,
+) {
+  var later_matches = matches, later = instructions
+  draft.replace(record.text, record.start, record.end_of(record.field_count() - 1))
+  while later.first()?.action is some(:insert(start, stop)) {
+    draft.bytes.extend(literals[start..stop])
+    later = later[1..]
+  }
+
+  if later.first()?.action is some(:remove) {
+    draft.copied = record.stop
+    return
+  }
+
+  for column in 0..layout.new_count() {
+    invariant every each in later_matches { matches.has(each) }
+
+    if column > 0 { draft.bytes.push(separator.byte) }
+    (field_matches, rest) = split_column(later_matches, column)
+    later_matches = rest
+    value = layout.field(record, column)
+    if later.first()?.action is some(:edit_field(edited, delta)) and edited == column {
+      delta.apply(value, literals, edit draft.bytes)
+      later = later[1..]
+    } else {
+      book.write_field(field_matches, value, edit draft.bytes)
+    }
+  }
+
+  if not later.is_empty() { fail Mismatch {} }
 }
 
 // Follows the matches for the columns before `limit`, and returns the rest.

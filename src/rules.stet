@@ -5,9 +5,11 @@ import ./block { Block, has_field }
 import ./change { Change, ChangeIndex, read_change }
 import ./conditions { Condition, ConditionIndex, Row, unmet }
 import ./input { Input }
+import ./layout { Layout }
 import ./wire { number_bytes, put_bytes, put_number, read_bytes, read_number, string_bytes }
 
-// In each old record that meets `condition`, the field in `column` undergoes `change`.
+// In each old record that meets `condition`, the field in `column` undergoes `change`. With a
+// layout, the condition's column is the old header's, and `column` is the new one's.
 pub data Rule { condition: Condition, column: Int, change: Change }
 
 pub spec fn Rule.bytes(self) -> List<u8> {
@@ -134,14 +136,40 @@ pub spec fn RuleBook.is_met(self, each: Match, block: Block, line: Int) -> Bool 
     and rule.condition.is_met(block, line)
 }
 
-// Whether one of the block's lines meets a rule with this change, and has `value` in its column.
-pub spec fn RuleBook.calls_for(self, change: Change, value: [u8], block: Block) -> Bool {
+// Whether one of the block's lines meets a rule with this change, and once it's laid out, has
+// `value` in the rule's column.
+pub spec fn RuleBook.calls_for(
+  self,
+  change: Change,
+  value: [u8],
+  block: Block,
+  layout: Layout?,
+) -> Bool {
   any line: Int {
     any rule in @rules {
       rule.change == change
         and rule.condition.is_met(block, line)
-        and has_field(block.text, block.ends, block.lines, line, rule.column, value)
+        and is_laid_out_with(block, line, layout, rule.column, value)
     }
+  }
+}
+
+// It's false for a line that the layout doesn't fit.
+spec fn is_laid_out_with(
+  block: Block,
+  line: Int,
+  given: Layout?,
+  column: Int,
+  value: [u8],
+) -> Bool {
+  (text, ends, lines) = (block.text, block.ends, block.lines)
+  layout = given else return has_field(text, ends, lines, line, column, value)
+  if not 0 <= line < lines.size - 1 { return false }
+  if lines[line + 1].first_field - lines[line].first_field != layout.old_count { return false }
+  match layout.sources.get(column - 1) {
+    some(:kept(old_column)) => has_field(text, ends, lines, line, old_column, value)
+    some(:added(fill)) => value == fill
+    none => column == 0 and has_field(text, ends, lines, line, 0, value)
   }
 }
 

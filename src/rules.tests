@@ -1,6 +1,6 @@
 import crc
 import system { FakeDisk }
-import ./format { Checksums, Step }
+import ./format { Checksums, Header, Step }
 import ./helpers { applied, patch_of, set_rule }
 
 with Fs, Disk, FileInfo, FileControl = FakeDisk.new()
@@ -9,7 +9,7 @@ with Fs, Disk, FileInfo, FileControl = FakeDisk.new()
 // that patch.
 fn expect_rules_give(rules: [Rule], old_text: Str, new_text: Str) -> List<u8> {
   var patch = List<u8>()
-  format.put_header(edit patch, :comma)
+  Header { separator: :comma }.put(edit patch)
   put_rules(edit patch, rules)
   Step { gap: old_text.lines().size, kind: :end }.put(edit patch)
   Checksums { old_snapshot: crc.crc64(0, old_text), new_snapshot: crc.crc64(0, new_text) }.put(

@@ -3,8 +3,8 @@
 import ./assemble { Assembler, Sums, Totals }
 import ./comparison { Comparison }
 import ./encode { Docket, Encoder, Piece }
+import ./format { Header }
 import ./pairing { Part }
-import ./records { Separator }
 import ./sink { Sink }
 
 // This bounds the memory.
@@ -52,8 +52,8 @@ pub fn ReadyPatch.finish(edit self, comparison: Comparison, edit sink: Sink) -> 
 // `patch` is none once it has been given up.
 pub data Shortcut { patch: ReadyPatch? }
 
-pub fn Shortcut.new(separator: Separator) -> Shortcut {
-  Shortcut { patch: ReadyPatch { assembler: Assembler(separator, []) } }
+pub fn Shortcut.new(header: Header) -> Shortcut {
+  Shortcut { patch: ReadyPatch { assembler: Assembler(header, []) } }
 }
 
 pub fn Shortcut.add(edit self, share: (Piece, Sums)?) {

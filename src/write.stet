@@ -33,7 +33,7 @@ pub fn write_patch(
   take sink: Sink,
 ) -> (Sink, Written) {
   rules = docket.book.rules
-  assembler = Assembler(comparison.new_separator, docket.select(rules))
+  assembler = Assembler(comparison.patch_header(), docket.select(rules))
   var cutter = Cutter(comparison)
   var (progress, workers) = sweep(
     comparison,
