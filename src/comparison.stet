@@ -5,6 +5,7 @@ import ./block { Block }
 import ./format { Header }
 import ./input { Input }
 import ./keys { KeyOrder }
+import ./layout { Layout }
 import ./records { Separator }
 
 // How many bytes of a snapshot a core is given at once, and how many of those it reads at once.
@@ -19,6 +20,7 @@ pub program_only unique type Comparison {
   pub readonly new_separator: Separator,  // The patch has this one.
   pub readonly order: KeyOrder,
   pub readonly sizes: Sizes,
+  pub layout: Layout? = none,  // The old records are compared as this leaves them.
 }
 
 pub fn Comparison.new(
@@ -56,7 +58,9 @@ pub fn Comparison.require_unchanged(self) {
 pub fn Comparison.old_size(self) -> Size { @old_stat.size }
 pub fn Comparison.new_size(self) -> Size { @new_stat.size }
 
-pub fn Comparison.patch_header(self) -> Header { Header { separator: @new_separator } }
+pub fn Comparison.patch_header(self) -> Header {
+  Header { separator: @new_separator, layout: @layout }
+}
 
 // Returns the fields of the new snapshot's header.
 pub fn Comparison.column_names(self) -> List<List<u8>> {

@@ -3,7 +3,9 @@ import io
 import system { FakeDisk }
 import ./assemble { Totals }
 import ./diff
-import ./helpers { Row, applied, comparison_of, expect_rules_pay, set_rule, test_sizes, texts_of }
+import ./helpers {
+  Copies, Row, applied, comparison_of, expect_rules_pay, set_rule, test_sizes, texts_of,
+}
 import ./invent
 import ./plain
 import ./survey { well_known }
@@ -75,8 +77,6 @@ test "a far column is tested only for its own changes, and a long value not at a
   expect far.size == 1
   expect rules_between(register(_ => "a"), register(_ => "b".repeat(256))) == []
 }
-
-type Copies = Int where 1 <= it <= 6
 
 test "whatever changes, the patch is exact and its rules pay" (groups: List<(Row, Copies)>) {
   rows = groups.first_items(8).flat_map(((row, copies)) => List.filled(copies, row))

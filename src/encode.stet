@@ -3,6 +3,7 @@ import masks { Lane64 }
 import ./change { Change }
 import ./explain { Explainer }
 import ./format { FieldEdits, Step, StepKind, edit_size }
+import ./layout { laid_out_count, laid_out_field, takes_rules }
 import ./ledger { Charge, Effect, Journal }
 import ./pairing { Difference, Group, Part, Unpaired }
 import ./rules { Match, Matcher, Rule, RuleBook, split_column }
@@ -100,14 +101,14 @@ pub fn Encoder.finish_span(edit self) -> Piece {
 pub simd fn Encoder.add_part(edit self, part: Part, docket: Docket) {
   // A rule only acts on a field's old value, and only if the old record meets its condition.
   claim before Change.rewrite(change, value, _) {
-    docket.book.calls_for(change, value, part.before, none)
+    docket.book.calls_for(change, value, part.before, part.layout)
   }
 
   part.each_group(group => @add_group(part, docket, group))
 }
 
 inline fn Encoder.add_group(edit self, part: Part, docket: Docket, group: Group) {
-  met = @matcher.test_group(docket.book, part.before, group.first) & group.paired
+  met = @matcher.test_group(docket.book, part.before, group.first) & group.ruled
   var busy = met, differences = group.differences, unpaired = group.unpaired, next_lane = 0
   for each in differences { busy |= u64(1) << (each.line - group.first) }
   for each in unpaired { busy |= u64(1) << (each.line() - group.first) }
@@ -201,18 +202,17 @@ fn Encoder.put_pair(
   @piece.paired += 1
   @matcher.select(docket.book, lane)
   record = part.before.record(first + lane)
+  field_count = laid_out_count(part.layout, record)
   var matches = @matcher.matches(docket.book), later = differences
+  if not takes_rules(part.layout, record) { matches = [] }
   loop {
     invariant every each in matches { (old @matcher).has_found(docket.book, lane, each) }
 
-    column = min(
-      matches.first()?.column else record.field_count(),
-      later.first()?.column else record.field_count(),
-    )
-    if column >= record.field_count() { break }
+    column = min(matches.first()?.column else field_count, later.first()?.column else field_count)
+    if column >= field_count { break }
     (field_matches, rest) = split_column(matches, column)
     matches = rest
-    old_value = record.field(column)
+    old_value = laid_out_field(part.layout, record, column)
     var new_value = old_value
     if later.first() is some(difference) and difference.column == column {
       (new_value, later) = (part.new_value(difference), later[1..])

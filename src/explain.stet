@@ -39,7 +39,12 @@ pub inline fn Explainer.explain(
   difference: Difference,
   label: fn(Int, Change) -> u64,
 ) -> Explanation {
-  before = Head.at(part.before.text, difference.old_start, difference.old_stop)
+  before = if difference.is_fill {
+    Head.of_value(part.old_value(difference))
+  } else {
+    Head.at(part.before.text, difference.old_start, difference.old_stop)
+  }
+
   after = Head.at(part.after.text, difference.start, difference.stop)
   mixed = Head { low: before.hash() ^ after.low ^ u64(difference.column), high: after.high }
   var at = Int(mixed.hash() >> (64 - slot_bits))

@@ -7,6 +7,7 @@ import ./conditions { Condition }
 import ./encode { Docket }
 import ./input { Input }
 import ./keys { KeyOrder }
+import ./layout { Layout }
 import ./ledger
 import ./plain
 import ./rules { Rule }
@@ -31,18 +32,29 @@ pub fn comparison_of(
   new_text: [u8],
   sizes: Sizes,
   order: KeyOrder = :bytewise,
+  layout: Layout? = none,
 ) -> Comparison {
   io.save("old", old_text, durable: false)
   io.save("new", new_text, durable: false)
-  Comparison("old", "new", order, sizes)
+  var comparison = Comparison("old", "new", order, sizes)
+  comparison.layout = layout
+  comparison
 }
 
 // Encodes with each size of span, and compares the patch and the ledger with the plain version's.
-pub fn encoded(old_text: [u8], new_text: [u8], rules: [Rule]) -> (List<u8>, Totals) {
-  expected = plain.encode(old_text, new_text, rules)
+pub fn encoded(
+  old_text: [u8],
+  new_text: [u8],
+  rules: [Rule],
+  layout: Layout? = none,
+) -> (List<u8>, Totals) {
+  expected = plain.encode(old_text, new_text, rules, layout)
   var totals = Totals {}
   for sizes in test_sizes {
-    written = write_file(comparison_of(old_text, new_text, sizes), Docket.sending_all(rules))
+    written = write_file(
+      comparison_of(old_text, new_text, sizes, layout: layout),
+      Docket.sending_all(rules),
+    )
     expect io.read("patch") == expected.bytes
     expect sizes == test_sizes[0] or written.totals == totals
     totals = written.totals
@@ -51,12 +63,12 @@ pub fn encoded(old_text: [u8], new_text: [u8], rules: [Rule]) -> (List<u8>, Tota
   // A trial gives the entries that a patch would, and leaves the patch that's sent as it would be.
   if rules.size > 1 {
     docket = Docket(rules, List.filled_by(rules.size, rule => rule % 2 == 1))
-    written = write_file(comparison_of(old_text, new_text, test_sizes[1]), docket)
+    written = write_file(comparison_of(old_text, new_text, test_sizes[1], layout: layout), docket)
     expect written.trial == totals.rules
-    expect io.read("patch") == plain.encode(old_text, new_text, docket.select(rules)).bytes
+    expect io.read("patch") == plain.encode(old_text, new_text, docket.select(rules), layout).bytes
     expect written.totals
       == write_file(
-        comparison_of(old_text, new_text, Sizes {}),
+        comparison_of(old_text, new_text, Sizes {}, layout: layout),
         Docket.sending_all(docket.select(rules)),
       ).totals
   }
@@ -78,8 +90,13 @@ fn write_file(comparison: Comparison, docket: Docket) -> Written {
   found else panic("nothing was written")
 }
 
-pub fn patch_of(old_text: [u8], new_text: [u8], rules: [Rule] = []) -> List<u8> {
-  encoded(old_text, new_text, rules).0
+pub fn patch_of(
+  old_text: [u8],
+  new_text: [u8],
+  rules: [Rule] = [],
+  layout: Layout? = none,
+) -> List<u8> {
+  encoded(old_text, new_text, rules, layout).0
 }
 
 // Applies the patch in jobs of several sizes, which have to agree.
@@ -134,6 +151,53 @@ fn line_of(index: Int, values: [Value]) -> Text {
   index.zero_pad(4) + values.map(value => ",{value.text}").join("") + "\n"
 }
 
+// With so few names, two headers often share some, or repeat one.
+pub type Name = a | b | c | d
+
+// A record's value for each name, on both days. If it `stays`, its old values are kept. `extra` is
+// how many more fields it has than its header, on each day.
+pub data Resident {
+  values: [[Value; 4]; 2],
+  stays: Bool,
+  extra: [Extra; 2],
+  presence: Presence,
+  copies: Copies,
+}
+
+pub type Copies = Int where 1 <= it <= 6
+
+pub table Extra | count: Int {
+  usual         | 0
+  common        | 0
+  normal        | 0
+  fewer         | -1
+  more          | 1
+}
+
+pub type Presence = both_days | still_here | leaves | arrives
+
+// Two snapshots whose headers may differ in any way.
+pub data Reshaping {
+  headers: [List<Name>; 2],
+  residents: List<Resident>,
+  has_crlf: Bool,
+  is_cut: [Bool; 2],
+}
+
+pub fn Reshaping.text(self, day: Int) -> Text {
+  (names, ending) = (@headers[day].first_items(4), if @has_crlf { "\r\n" } else { "\n" })
+  var text = "id" + names.map(name => ",{name.name}").join(""), key = 100
+  for each in @residents.first_items(8).flat_map(each => List.filled(each.copies, each)) {
+    key += 1
+    if each.presence == (if day == 0 { Presence.arrives } else { Presence.leaves }) { continue }
+    values = each.values[if each.stays { 0 } else { day }]
+    fields = (names + [Name.a]).first_items(max(names.size + each.extra[day].count, 0))
+    text.add("{ending}{key}" + fields.map(name => ",{values[Int(name)].text}").join(""))
+  }
+
+  if @is_cut[day] { text } else { text + ending }
+}
+
 // If the field in column `tested` is `expected`, the one in `column` becomes `value`.
 pub fn set_rule(tested: Int, expected: Str, column: Int, value: Str) -> Rule {
   condition = Condition { column: tested, value: expected.bytes }
@@ -141,10 +205,10 @@ pub fn set_rule(tested: Int, expected: Str, column: Int, value: Str) -> Rule {
 }
 
 // Checks the sizes of real patches, with no help from the ledger.
-pub fn expect_rules_pay(old_text: Str, new_text: Str, rules: [Rule]) {
-  size = patch_of(old_text, new_text, rules).size
-  expect rules.is_empty() or size < patch_of(old_text, new_text).size
+pub fn expect_rules_pay(old_text: Str, new_text: Str, rules: [Rule], layout: Layout? = none) {
+  size = patch_of(old_text, new_text, rules, layout).size
+  expect rules.is_empty() or size < patch_of(old_text, new_text, [], layout).size
   for at in 0..rules.size {
-    expect size < patch_of(old_text, new_text, rules[..at] + rules[at + 1..]).size
+    expect size < patch_of(old_text, new_text, rules[..at] + rules[at + 1..], layout).size
   }
 }

@@ -84,6 +84,33 @@ pub inline fn Layout.field(self, record: Record, column: Int) -> [u8] {
   }
 }
 
+// The next four are for any old record, in a patch that may have no layout.
+pub inline fn takes_rules(layout: Layout?, record: Record) -> Bool {
+  if layout is some(given) { given.fits(record) } else { true }
+}
+
+pub inline fn laid_out_count(layout: Layout?, record: Record) -> Int {
+  if layout is some(given) and given.fits(record) {
+    given.new_count()
+  } else {
+    record.field_count()
+  }
+}
+
+pub inline fn laid_out_field(layout: Layout?, record: Record, column: Int) -> [u8] {
+  if layout is some(given) and given.fits(record) { return given.field(record, column) }
+  record.field(column)
+}
+
+// Returns where a laid-out field is in the old record, or none if it's a fill.
+pub inline fn old_column_of(layout: Layout?, record: Record, column: Int) -> Int? {
+  if layout is some(given) and given.fits(record) and column > 0 {
+    return if given.sources[column - 1] is :kept(old_column) { old_column } else { none }
+  }
+
+  column
+}
+
 spec fn Source.bytes(self) -> List<u8> {
   match self {
     :kept(column) => number_bytes(column)

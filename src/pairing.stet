@@ -1,17 +1,19 @@
 // Pairs the records of a span by key, a part at a time.
 //
 // It compares the two texts as plain bytes, and only looks at records and fields where they differ.
+// With a layout they differ everywhere, so it takes a field at a time.
 import io
 import masks
 import ./block { Block }
 import ./comparison { Comparison }
 import ./conditions { group_size }
 import ./keys { KeyOrder }
-import ./records { Separator }
+import ./layout { Layout, laid_out_count, laid_out_field, old_column_of, takes_rules }
+import ./records { Record, Separator }
 import ./spans { Range, Span }
 
 // A field of a paired record that differs. `line` is the old record's, and `start` and `stop` are
-// the new value's.
+// the new value's. If its old value is a layout's fill, that has no place in the old text.
 pub data Difference {
   line: Size,
   column: Size,
@@ -19,6 +21,7 @@ pub data Difference {
   old_stop: Size,
   start: Size,
   stop: Size,
+  is_fill: Bool = false,
 }
 
 // An old line that has no partner, or a new one that comes before that old line. A record whose
@@ -32,10 +35,11 @@ pub inline fn Unpaired.line(self) -> Size {
 }
 
 // Lines of the two snapshots that cover the same keys, and are few enough to stay in a core's
-// cache. Only `before` is split.
+// cache. `before` is split, and is as it was read, even if there's a layout.
 pub type Part {
   pub readonly before: Block = Block(),
   pub readonly after: Block = Block(),
+  pub readonly layout: Layout? = none,
   pub readonly differences: List<Difference> = [],
   pub readonly unpaired: List<Unpaired> = [],
   pub readonly old_offset: Size = 0,  // Where each text begins in its file.
@@ -45,6 +49,10 @@ pub type Part {
 pub fn Part.new() -> Part { Part {} }
 
 pub inline fn Part.old_value(self, difference: Difference) -> [u8] {
+  if difference.is_fill {
+    return laid_out_field(@layout, @before.record(difference.line), difference.column)
+  }
+
   @before.text[difference.old_start..difference.old_stop]
 }
 
@@ -73,7 +81,8 @@ pub fn Part.read(edit self, comparison: Comparison, edit span: Span) -> Bool {
   @before.split(comparison.old_separator)
   @differences.clear()
   @unpaired.clear()
-  var (line, new_at) = @pair(comparison)
+  @layout = comparison.layout
+  var (line, new_at) = if @layout is none { @pair(comparison) } else { @pair_laid_out(comparison) }
   while is_last_old and line == @before.line_count and new_at < @after.size {
     new_at = @add_arrival(line, new_at)
   }
@@ -219,6 +228,50 @@ simd fn find_runs(
   (count, at)
 }
 
+// Does what `pair` does, where there's a layout. The fields have to be compared, and not the lines
+// that they'd make, since a field that has moved may hold an open quote or end in a CR.
+fn Part.pair_laid_out(edit self, comparison: Comparison) -> (Size, Size) {
+  @after.split(comparison.new_separator)
+  var line: Size = 0, new_line: Size = 0
+  while line < @before.line_count and new_line < @after.line_count {
+    (before, after) = (@before.record(line), @after.record(new_line))
+    is_header = @old_offset == 0 and line == 0
+    if (is_header or before.key() == after.key())
+        and laid_out_count(@layout, before) == after.field_count()
+        and before.shape().ending == after.shape().ending {
+      add_differences(@layout, line, before, after, edit @differences)
+      (line, new_line) = (line + 1, new_line + 1)
+    } else {
+      new_at = after.start
+      (next, next_start) = @separate(line, new_at, comparison.new_separator, comparison.order)
+      (line, new_line) = (next, new_line + Int(next_start > new_at))
+    }
+  }
+
+  (line, @after.lines[new_line].start)
+}
+
+inline fn add_differences(
+  layout: Layout?,
+  line: Size,
+  before: Record,
+  after: Record,
+  edit differences: List<Difference>,
+) {
+  for column in 0..after.field_count() {
+    if laid_out_field(layout, before, column) == after.field(column) { continue }
+    (start, stop) = (after.start_of(column), after.end_of(column))
+    differences.push(
+      if old_column_of(layout, before, column) is some(old_column) {
+        (old_start, old_stop) = (before.start_of(old_column), before.end_of(old_column))
+        Difference { line, column, old_start, old_stop, start, stop }
+      } else {
+        Difference { line, column, old_start: 0, old_stop: 0, start, stop, is_fill: true }
+      }
+    )
+  }
+}
+
 // Deals with two records whose keys or shapes differ. Returns where to go on, as `pair` does.
 fn Part.separate(
   edit self,
@@ -259,9 +312,16 @@ inline fn common_size(first: [u8], second: [u8], limit: Size) -> Size {
   limit
 }
 
-// Up to 64 old lines, from `first`. `paired` has a bit for each that has a partner. The last
-// group's `unpaired` includes any arrivals after the last line, and it may have no lines.
-pub data Group { first: Size, paired: u64, differences: [Difference], unpaired: [Unpaired] }
+// Up to 64 old lines, from `first`. `paired` has a bit for each that has a partner, and `ruled` for
+// those of them that rules may change. The last group's `unpaired` includes any arrivals after the
+// last line, and it may have no lines.
+pub data Group {
+  first: Size,
+  paired: u64,
+  ruled: u64,
+  differences: [Difference],
+  unpaired: [Unpaired],
+}
 
 pub inline fn Part.each_group(self, visit: fn(Group)) {
   var differences = @differences[..], unpaired = @unpaired[..]
@@ -279,10 +339,20 @@ pub inline fn Part.each_group(self, visit: fn(Group)) {
     visit(Group {
       first,
       paired,
+      ruled: if @layout is none { paired } else { paired & @lines_that_take_rules(first, count) },
       differences: differences[..difference_count],
       unpaired: unpaired[..unpaired_count],
     })
 
     (differences, unpaired) = (differences[difference_count..], unpaired[unpaired_count..])
   }
+}
+
+fn Part.lines_that_take_rules(self, first: Size, count: Size) -> u64 {
+  var lanes = u64(0)
+  for lane in 0..count {
+    lanes |= u64(takes_rules(@layout, @before.record(first + lane))) << lane
+  }
+
+  lanes
 }

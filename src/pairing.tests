@@ -1,6 +1,7 @@
 import system { FakeDisk }
 import ./comparison { Sizes }
 import ./helpers { Row, comparison_of, test_sizes, texts_of }
+import ./layout { Source }
 import ./plain
 import ./sorting { Disorder, RisingKeys }
 import ./spans { Cutter }
@@ -31,9 +32,11 @@ fn pairings_at(part: Part, group: Group, lane: Size) -> List<plain.Pairing> {
   })
 
   if (group.paired >> lane) & 1 == 1 {
-    before = plain.split(part.before.record(line).line())[0]
-    var after = copy before
+    before = plain.lay_out(plain.split(part.before.record(line).line())[0], part.layout)
+    expect ((group.ruled >> lane) & 1 == 1) == not before.tested.is_empty()
+    var after = plain.Line { fields: before.fields, ending: before.ending }
     for each in group.differences.filter(each => each.line == line) {
+      expect before.fields[each.column] == part.old_value(each)
       expect part.old_value(each) != part.new_value(each)
       after.fields[each.column] = part.new_value(each)
     }
@@ -48,7 +51,7 @@ fn story(old_text: Str, new_text: Str, order: KeyOrder = :bytewise) -> Text {
   pairings(comparison_of(old_text, new_text, Sizes {}, order))
     .map(pairing => match pairing {
       :paired(before, after) =>
-        "{if before == after { "=" } else { "~" }}{after.fields[0].utf8_lossy()}"
+        "{if before.fields == after.fields { "=" } else { "~" }}{after.fields[0].utf8_lossy()}"
       :removed => "-"
       :arrived(line) => "+{line.fields[0].utf8_lossy()}"
     })
@@ -71,10 +74,10 @@ test "numbers of different lengths need the numeric order" {
   expect story("id\n9\n10\n", "id\n9\n10\n") fails Disorder {}
 }
 
-fn expect_plain_pairings(old_text: Str, new_text: Str) {
-  expected = plain.pair(plain.split(old_text), plain.split(new_text))
+fn expect_plain_pairings(old_text: Str, new_text: Str, layout: Layout? = none) {
+  expected = plain.pair(old_text, new_text, layout)
   for sizes in test_sizes {
-    expect pairings(comparison_of(old_text, new_text, sizes)) == expected
+    expect pairings(comparison_of(old_text, new_text, sizes, :bytewise, layout)) == expected
   }
 }
 
@@ -123,6 +126,14 @@ const odd_texts: List<Text> = [
 
 test "headers, endings and quoted keys" { expect_plain_pairings(each(odd_texts), each(odd_texts)) }
 
+test "headers, endings and quoted keys, with a layout" {
+  sources: List<List<Source>> = [[], [:added("x".bytes)], [:kept(1), :added([])]]
+  expect_plain_pairings(each(odd_texts), each(odd_texts), Layout {
+    old_count: 2,
+    sources: each(sources),
+  })
+}
+
 type Key = Int where 0 <= it < 12
 
 fn text_of(records: [(Key, Bool)]) -> Text {
@@ -141,6 +152,7 @@ test "keys are refused exactly when they don't rise, however they're cut" (
   days: [(List<(Key, Bool)>, (u8, Key)?); 2],
   order: KeyOrder,
   span: u8,
+  drops_column: Bool,
 ) {
   before = nearly_sorted(days[0].0, days[0].1, order)
   after = nearly_sorted(days[1].0, days[1].1, order)
@@ -148,8 +160,9 @@ test "keys are refused exactly when they don't rise, however they're cut" (
     every i in 1..records.size { order.is_less("{records[i - 1].0}", "{records[i].0}") }
   })
 
+  layout: Layout? = if drops_column { Layout { old_count: 2, sources: [] } } else { none }
   for sizes in test_sizes + [Sizes { span: span % 16 + 1, part: span / 16 + 1 }] {
-    both = comparison_of(text_of(before), text_of(after), sizes, order)
+    both = comparison_of(text_of(before), text_of(after), sizes, order, layout)
     if do_rise { _ = pairings(both) } else { expect pairings(both) fails Disorder {} }
   }
 }

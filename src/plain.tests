@@ -10,7 +10,7 @@ import ./format { Step, step_size }
 import ./layout { Layout, Source }
 import ./records { Ending }
 import ./rules { Rule, put_rules }
-import ./wire { put_number }
+import ./wire { put_bytes, put_number }
 
 pub data Line { fields: List<List<u8>>, ending: Ending }
 
@@ -54,10 +54,37 @@ pub fn match_columns(old_names: [List<u8>], new_names: [List<u8>]) -> Layout {
   Layout { old_count: old_names.size, sources }
 }
 
-pub type Pairing = paired(Line, Line) | removed | arrived(Line)
+// An old line as the layout leaves it. `tested` are the fields that a rule may test, and `sources`
+// has each laid-out field's old column, or 0 for a fill.
+pub data OldLine {
+  fields: List<List<u8>>,
+  ending: Ending,
+  tested: List<List<u8>>,
+  sources: List<Int>,
+}
+
+pub fn lay_out(line: Line, layout: Layout?) -> OldLine {
+  sources = List.filled_by(line.fields.size, column => column)
+  var laid = OldLine { fields: line.fields, ending: line.ending, tested: line.fields, sources }
+  given = layout else return laid
+  if line.fields.size != given.old_count { return OldLine { ..laid, tested: [] } }
+  (laid.fields, laid.sources) = ([line.fields[0]], [0])
+  for source in given.sources {
+    laid.sources.push(if source is :kept(column) { column } else { 0 })
+    laid.fields.push(match source {
+      :kept(column) => line.fields[column]
+      :added(fill) => fill
+    })
+  }
+
+  laid
+}
+
+pub type Pairing = paired(OldLine, Line) | removed | arrived(Line)
 
 // The keys have to rise in byte order.
-pub fn pair(old_lines: [Line], new_lines: [Line]) -> List<Pairing> {
+pub fn pair(old_text: [u8], new_text: [u8], layout: Layout?) -> List<Pairing> {
+  (old_lines, new_lines) = (split(old_text).map(line => lay_out(line, layout)), split(new_text))
   var pairings = List<Pairing>(), i = 0, j = 0
   while i < old_lines.size or j < new_lines.size {
     is_removal = j == new_lines.size
@@ -81,18 +108,18 @@ pub fn pair(old_lines: [Line], new_lines: [Line]) -> List<Pairing> {
   pairings
 }
 
-fn edit_of(column: Int, before: Line, after: Line) -> List<u8> {
+fn edit_of(column: Int, before: OldLine, after: Line) -> List<u8> {
   var bytes = List<u8>()
   put_number(edit bytes, 2 * column)
   put_delta(edit bytes, before.fields[column], after.fields[column])
   bytes
 }
 
-fn meets(line: Line, condition: Condition) -> Bool {
-  condition.column < line.fields.size and line.fields[condition.column] == condition.value
+fn meets(line: OldLine, condition: Condition) -> Bool {
+  condition.column < line.tested.size and line.tested[condition.column] == condition.value
 }
 
-fn changes_of(column: Int, before: Line, after: Line) -> List<Change> {
+fn changes_of(column: Int, before: OldLine, after: Line) -> List<Change> {
   var changes = List<Change>()
   if before.fields[column] == after.fields[column] { return changes }
   each_change(before.fields[column], after.fields[column], 255, change => changes.push(change))
@@ -173,12 +200,12 @@ fn candidates(pairings: [Pairing], new_size: Int) -> List<Candidate> {
   })
 }
 
-fn explains(rule: Rule, before: Line, after: Line) -> Bool {
+fn explains(rule: Rule, before: OldLine, after: Line) -> Bool {
   rule.column < before.fields.size
     and changes_of(rule.column, before, after).any(change => forms_of(rule.change).has(change))
 }
 
-fn is_altered(line: Line, rule: Rule) -> Bool {
+fn is_altered(line: OldLine, rule: Rule) -> Bool {
   var value = List<u8>()
   old_value = line.fields.get(rule.column) else return false
   rule.change.rewrite(old_value, edit value) and value != old_value
@@ -230,7 +257,7 @@ fn largest_edit(column: Int, pairings: [Pairing]) -> Int {
 
 pub fn propose(old_text: [u8], new_text: [u8]) -> List<Rule> {
   old_lines = split(old_text)
-  pairings = pair(old_lines, split(new_text))
+  pairings = pair(old_text, new_text, none)
   found = candidates(pairings, new_text.size)
   rough = found.filter_map(each => appraise(each.rule, pairings, old_lines.size, false))
   runners_up = found
@@ -277,14 +304,26 @@ fn Account.post(edit self, was_right: Bool, is_right: Bool, edit_size: Int, posi
 
 type Accounts { beside_earlier: Account = Account {}, beside_others: Account = Account {} }
 
+fn header_of(layout: Layout?) -> List<u8> {
+  given = layout else return copy "RCS1,".bytes
+  var bytes = copy "RCS2,".bytes
+  for count in [given.old_count, given.sources.size + 1] { put_number(edit bytes, count) }
+  for source in given.sources {
+    put_number(edit bytes, if source is :kept(column) { column } else { 0 })
+    if source is :added(fill) { put_bytes(edit bytes, fill) }
+  }
+
+  bytes
+}
+
 // `decided` has, for each rule, how many records it got right and how many wrong.
 pub data Patch { bytes: List<u8>, decided: List<(Int, Int)>, rules_that_pay: List<Rule> }
 
-pub fn encode(old_text: [u8], new_text: [u8], rules: [Rule]) -> Patch {
-  var bytes = copy "RCS1,".bytes, gap = 0, position = 0, latest = List<List<u8>>()
+pub fn encode(old_text: [u8], new_text: [u8], rules: [Rule], layout: Layout? = none) -> Patch {
+  var bytes = header_of(layout), gap = 0, position = 0, latest = List<List<u8>>()
   var accounts = List.filled(rules.size, Accounts {}), decided = List.filled(rules.size, (0, 0))
   put_rules(edit bytes, rules)
-  for pairing in pair(split(old_text), split(new_text)) {
+  for pairing in pair(old_text, new_text, layout) {
     match pairing {
       :removed => Step { gap, kind: :removal }.put(edit bytes)
       :arrived(line) => {
