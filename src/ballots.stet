@@ -3,6 +3,7 @@
 import ./change { Change }
 import ./explain { Explainer, max_value_size }
 import ./hashing { fingerprint }
+import ./layout { Layout, old_column_of, takes_rules }
 import ./pairing { Part }
 import ./records { Record }
 
@@ -32,19 +33,31 @@ pub fn hash_of(column: Int, change: Change) -> u64 {
   fingerprint(~u64(column), bytes)
 }
 
-// Visits the columns that a rule for `column` may test. No two records share a key, so none tests
-// that.
-pub inline fn each_tested_column(record: Record, column: Int, visit: fn(Int)) {
+// Visits the old columns that a rule for a new one may test. No two records share a key, so none
+// tests that.
+pub inline fn each_tested_column(layout: Layout?, record: Record, column: Int, visit: fn(Int)) {
+  far = far_column(layout, record, column)
   for position in 0..min(record.field_count(), max_tested_columns) {
     // The key's turn goes to the changed column, if that would otherwise have none.
-    if position == 0 and column < max_tested_columns { continue }
-    tested = if position == 0 { column } else { position }
+    tested = if position > 0 { position } else { far else continue }
     if record.field(tested).size <= max_value_size { visit(tested) }
   }
 }
 
-pub inline fn hash_conditions(record: Record, column: Int, edit hashes: List<u64>) {
+// Returns the old column that a new one comes from, if that's too far for other columns' rules.
+inline fn far_column(layout: Layout?, record: Record, column: Int) -> Int? {
+  old_column = try old_column_of(layout, record, column)
+  if old_column >= max_tested_columns { old_column } else { none }
+}
+
+pub inline fn hash_conditions(
+  layout: Layout?,
+  record: Record,
+  column: Int,
+  edit hashes: List<u64>,
+) {
   each_tested_column(
+    layout,
     record,
     column,
     tested => hashes.push(fingerprint(u64(tested), record.field(tested))),
@@ -82,7 +95,8 @@ pub simd fn Canvasser.add_part(edit self, part: Part) {
   edit out = @box
   var hashed_line = -1
   for difference in part.differences {
-    if difference.column == 0 { continue }
+    record = part.before.record(difference.line)
+    if difference.column == 0 or not takes_rules(part.layout, record) { continue }
     explanation = @explainer.explain(part, difference, hash_of)
     if explanation.count == 0 { continue }
     @largest_edits.grow_to(difference.column + 1, 0)
@@ -91,19 +105,19 @@ pub simd fn Canvasser.add_part(edit self, part: Part) {
     edit sightings = @sightings[Int(explanation.labels[explanation.count - 1] % sighting_slots)]
     sightings += 1
     conditions: Conditions = if sightings >= overexposed
-        or difference.column >= max_tested_columns {
+        or far_column(part.layout, record, difference.column) is not none {
       :left_out
     } else if difference.line == hashed_line {
       :same_as_last
     } else {
       start = out.conditions.size
-      hash_conditions(part.before.record(difference.line), difference.column, edit out.conditions)
+      hash_conditions(part.layout, record, difference.column, edit out.conditions)
       hashed_line = difference.line
       :next(u8(out.conditions.size - start))
     }
 
     field = Field {
-      record_at: part.old_offset + part.before.lines[difference.line].start,
+      record_at: part.old_offset + record.start,
       value_at: part.new_offset + difference.start,
       column: difference.column,
     }

@@ -5,6 +5,7 @@ import ./change { ChangeIndex }
 import ./conditions { ConditionIndex, Row, unmet }
 import ./explain { Explainer }
 import ./hashing { Shift, shift_for, slot_count }
+import ./layout { laid_out_count, laid_out_field }
 import ./pairing { Part }
 import ./rules { Rule }
 
@@ -117,18 +118,16 @@ pub fn Counter.new(census: Census) -> Counter {
 
 pub simd fn Counter.add_part(edit self, part: Part, census: Census) {
   part.each_group(group => {
-    busy = census.conditions.test_group(part.before, group.first, edit @findings)
+    busy = census.conditions.test_group(part.before, group.first, edit @findings) & group.ruled
     for row in @findings {
-      var hits = masks.bitmask_x64(k => row[k] != unmet) & group.paired
+      var hits = masks.bitmask_x64(k => row[k] != unmet) & group.ruled
       while hits != 0 {
         @met[row[masks.first_set_bit(hits)]] += 1
         hits = masks.clear_first_set_bit(hits)
       }
     }
 
-    if not census.to_try.is_empty() {
-      @count_spared(part, census, group.first, busy & group.paired)
-    }
+    if not census.to_try.is_empty() { @count_spared(part, census, group.first, busy) }
 
     for difference in group.differences {
       lane = difference.line - group.first
@@ -161,8 +160,8 @@ fn Counter.count_spared(edit self, part: Part, census: Census, first: Size, lane
     record = part.before.record(first + lane)
     for row in @findings {
       for (candidate, rule) in census.to_try[row[lane]] {
-        is_altered =
-          rule.column < record.field_count() and rule.change.alters(record.field(rule.column))
+        is_altered = rule.column < laid_out_count(part.layout, record)
+          and rule.change.alters(laid_out_field(part.layout, record, rule.column))
         @explained[candidate].spared += Int(not is_altered)
       }
     }

@@ -4,21 +4,22 @@ import system { FakeDisk }
 import ./assemble { Totals }
 import ./diff
 import ./helpers {
-  Copies, Row, applied, comparison_of, expect_rules_pay, set_rule, test_sizes, texts_of,
+  Copies, Reshaping, Row, applied, comparison_of, expect_rules_pay, set_rule, test_sizes, texts_of,
 }
 import ./invent
+import ./layout { Layout, Source }
 import ./plain
 import ./survey { well_known }
 
 with Fs, Disk, FileInfo, FileControl = FakeDisk.new()
 
 // Makes a patch as the command does, checks it, and returns its rules.
-fn rules_between(old_text: Str, new_text: Str) -> List<Rule> {
-  proposed = plain.propose(old_text, new_text)
-  expected = plain.settle(old_text, new_text, proposed)
+fn rules_between(old_text: Str, new_text: Str, layout: Layout? = none) -> List<Rule> {
+  proposed = plain.propose(old_text, new_text, layout)
+  expected = plain.settle(old_text, new_text, proposed, layout)
   var totals = Totals {}
   for sizes in test_sizes {
-    comparison = comparison_of(old_text, new_text, sizes)
+    comparison = comparison_of(old_text, new_text, sizes, layout: layout)
     expect propose_rules(comparison).rules == proposed
     totals = diff.save_patch(comparison, "saved")
     expect io.read("saved") == expected.bytes
@@ -26,7 +27,7 @@ fn rules_between(old_text: Str, new_text: Str) -> List<Rule> {
 
   expect applied(old_text, io.read("saved")) == new_text
   rules = totals.rules.map(entry => entry.rule)
-  expect_rules_pay(old_text, new_text, rules)
+  expect_rules_pay(old_text, new_text, rules, layout)
   rules
 }
 
@@ -290,4 +291,52 @@ test "the first pass makes a quiet day's patch, but gives up on a busy one" {
   proposal = propose_rules(comparison_of(old_text, new_text, test_sizes[2]))
   expect proposal.rules.is_empty() and (proposal.patch is not none) == is_quiet
   expect rules_between(old_text, new_text).is_empty()
+}
+
+test "with a layout, a rule may test a dropped column, and change an added or a moved one" {
+  var old_text = "id,ward,code,pay\n", new_text = "id,pay,region,code\n"
+  for i in 0..120 {
+    (ward, pay) = (ward_names[i % 3], 1100 + 7 * i)
+    old_text.add("{100 + i},{ward},c{i},{pay}\n")
+    new_text.add(
+      "{100 + i},{pay + 35 * Int(i % 3 == 1)},{if i % 3 == 0 { "coast" } else { "inland" }},c{i}\n"
+    )
+  }
+
+  layout = Layout { old_count: 4, sources: [:kept(3), :added("inland".bytes), :kept(2)] }
+  expect rules_between(old_text, new_text, layout).sorted_by(rule => rule.column) == [
+    Rule { ..set_rule(1, "Old Town", 1, ""), change: :add(35) },
+    set_rule(1, "Harbour", 2, "coast"),
+  ]
+}
+
+test "records that a layout doesn't fit neither suggest a rule nor count against one" {
+  (old_text, new_text) = (
+    register(i => if i % 8 == 0 { "Harbour,{i}" } else { "Harbour,{i},North" }),
+    register(i => if i % 8 == 0 { "{i},Quayside" } else { "Harbour,{i},South" }),
+  )
+
+  swap = Layout { old_count: 3, sources: [:kept(2), :kept(1)] }
+  expect rules_between(old_text, new_text, swap) == [set_rule(1, "Harbour", 2, "Quayside")]
+}
+
+test "a far column is tested for its own changes, wherever a layout has put it" {
+  padding = ",".repeat(70)
+  far = register(i => "{i}{padding}{ward_names[i % 2]}")
+  near = register(i => "{if i % 2 == 0 { "Quayside" } else { ward_names[1] }},{i}")
+  layout = Layout { old_count: 72, sources: [:kept(71), :kept(1)] }
+  expect rules_between(far, near, layout) == [set_rule(71, "Harbour", 1, "Quayside")]
+
+  back = Layout {
+    old_count: 3,
+    sources: [Source.kept(2)] + List.filled(69, Source.added([])) + [Source.kept(1)],
+  }
+
+  expect rules_between(near, far, back) == [set_rule(1, "Quayside", 71, "Harbour")]
+}
+
+test "whatever changes beside a layout, the patch is exact and its rules pay" (days: Reshaping) {
+  (old_text, new_text) = (days.text(0), days.text(1))
+  layout = plain.match_columns(plain.split(old_text)[0].fields, plain.split(new_text)[0].fields)
+  _ = rules_between(old_text, new_text, layout)
 }

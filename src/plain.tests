@@ -160,6 +160,7 @@ fn candidates(pairings: [Pairing], new_size: Int) -> List<Candidate> {
   var slots = List.filled(size, Slot {}), sightings = List.filled(size, 0), rng = random.new(0)
   for pairing in pairings {
     :paired(before, after) = pairing else continue
+    if before.tested.is_empty() { continue }
     for column in 1..before.fields.size {
       var changes = changes_of(column, before, after), best_known = 0, most_sightings = 0
       for position, change in changes {
@@ -172,10 +173,10 @@ fn candidates(pairings: [Pairing], new_size: Int) -> List<Candidate> {
         changes = if rng.below(most_sightings) < 2048 { [changes[best_known]] } else { [] }
       }
 
-      var tested_columns = List.filled_by(min(before.fields.size, 64) - 1, i => i + 1)
-      if column >= 64 { tested_columns.insert(0, column) }
+      var tested_columns = List.filled_by(min(before.tested.size, 64) - 1, i => i + 1)
+      if before.sources[column] >= 64 { tested_columns.insert(0, before.sources[column]) }
       for tested in tested_columns {
-        condition = Condition { column: tested, value: before.fields[tested] }
+        condition = Condition { column: tested, value: before.tested[tested] }
         if condition.value.size > 255 { continue }
         for change in changes { vote(edit slots, Rule { condition, column, change }) }
       }
@@ -247,6 +248,7 @@ fn largest_edit(column: Int, pairings: [Pairing]) -> Int {
   var largest = 0
   for pairing in pairings {
     :paired(before, after) = pairing else continue
+    if before.tested.is_empty() { continue }
     if column < before.fields.size and not changes_of(column, before, after).is_empty() {
       largest = max(largest, edit_of(column, before, after).size)
     }
@@ -255,9 +257,9 @@ fn largest_edit(column: Int, pairings: [Pairing]) -> Int {
   largest
 }
 
-pub fn propose(old_text: [u8], new_text: [u8]) -> List<Rule> {
+pub fn propose(old_text: [u8], new_text: [u8], layout: Layout? = none) -> List<Rule> {
   old_lines = split(old_text)
-  pairings = pair(old_text, new_text, none)
+  pairings = pair(old_text, new_text, layout)
   found = candidates(pairings, new_text.size)
   rough = found.filter_map(each => appraise(each.rule, pairings, old_lines.size, false))
   runners_up = found
@@ -386,10 +388,10 @@ pub fn encode(old_text: [u8], new_text: [u8], rules: [Rule], layout: Layout? = n
 }
 
 // Drops rules until all that are left pay.
-pub fn settle(old_text: [u8], new_text: [u8], proposed: [Rule]) -> Patch {
+pub fn settle(old_text: [u8], new_text: [u8], proposed: [Rule], layout: Layout? = none) -> Patch {
   var rules = copy proposed, attempts = 0
   loop {
-    patch = encode(old_text, new_text, rules)
+    patch = encode(old_text, new_text, rules, layout)
     if patch.rules_that_pay.size == rules.size { return patch }
     attempts += 1
     rules = patch.rules_that_pay

@@ -42,7 +42,7 @@ pub fn Survey.add(edit self, comparison: Comparison, box: Ballots) {
     if ballot.conditions is :left_out {
       hashes.clear()
       @reader.read(comparison, ballot.field)
-      hash_conditions(@reader.record(), ballot.field.column, edit hashes)
+      hash_conditions(comparison.layout, @reader.record(), ballot.field.column, edit hashes)
       @vote(ballot, hashes, first, last)
     } else {
       @vote(ballot, box.conditions[start..stop], first, last)

@@ -7,6 +7,7 @@ import ./change { Change, each_change }
 import ./comparison { Comparison }
 import ./conditions { Condition }
 import ./explain { max_value_size }
+import ./layout { laid_out_count, laid_out_field }
 import ./pairing { read_lines }
 import ./records { Record }
 import ./rules { Rule }
@@ -30,7 +31,9 @@ pub fn RecordReader.read(edit self, comparison: Comparison, field: Field) {
     @at = field.record_at
   }
 
-  if field.column >= @record().field_count() { fail comparison.old_file.error(:changed) }
+  if field.column >= laid_out_count(comparison.layout, @record()) {
+    fail comparison.old_file.error(:changed)
+  }
 }
 
 // Returns each witness's rule.
@@ -68,9 +71,14 @@ fn read_rules(comparison: Comparison, witnesses: [Witness]) -> List<Rule> {
       read_value(comparison, field.value_at, edit value)
       tested_columns.clear()
       changes.clear()
-      each_tested_column(reader.record(), field.column, tested => tested_columns.push(tested))
+      each_tested_column(
+        comparison.layout,
+        reader.record(),
+        field.column,
+        tested => tested_columns.push(tested),
+      )
       each_change(
-        reader.record().field(field.column),
+        laid_out_field(comparison.layout, reader.record(), field.column),
         value.bytes(),
         max_value_size,
         change => changes.push(change),
