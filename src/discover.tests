@@ -337,6 +337,5 @@ test "a far column is tested for its own changes, wherever a layout has put it" 
 
 test "whatever changes beside a layout, the patch is exact and its rules pay" (days: Reshaping) {
   (old_text, new_text) = (days.text(0), days.text(1))
-  layout = plain.match_columns(plain.split(old_text)[0].fields, plain.split(new_text)[0].fields)
-  _ = rules_between(old_text, new_text, layout)
+  _ = rules_between(old_text, new_text, plain.layout_between(old_text, new_text))
 }

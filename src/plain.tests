@@ -54,6 +54,23 @@ pub fn match_columns(old_names: [List<u8>], new_names: [List<u8>]) -> Layout {
   Layout { old_count: old_names.size, sources }
 }
 
+// Both snapshots have to have a header.
+pub fn layout_between(old_text: [u8], new_text: [u8]) -> Layout {
+  new_lines = split(new_text)
+  matched = match_columns(split(old_text)[0].fields, new_lines[0].fields)
+  var sources = matched.sources
+  for at, edit source in sources {
+    if source is :kept(_) { continue }
+    values = new_lines[1..].filter_map(line => line.fields.get(at + 1).map(field => copy field))
+    for value in values {
+      is_majority = 2 * values.count(each => each == value) > new_lines.size - 1
+      if is_majority and value.size <= 255 { source = :added(value) }
+    }
+  }
+
+  Layout { ..matched, sources }
+}
+
 // An old line as the layout leaves it. `tested` are the fields that a rule may test, and `sources`
 // has each laid-out field's old column, or 0 for a fill.
 pub data OldLine {
