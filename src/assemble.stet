@@ -4,7 +4,7 @@ import ./block { Block }
 import ./checksum { Checksum }
 import ./comparison { Comparison }
 import ./encode { Piece }
-import ./format { Checksums, Header, Step }
+import ./format { Checksums, Header, Step, step_size }
 import ./ledger { Entry, rules_of }
 import ./pairing { Part }
 import ./records { Separator }
@@ -78,6 +78,16 @@ pub fn Assembler.send(edit self, edit sink: Sink) {
   sink.add(@pending)
   @pending.clear()
 }
+
+// For a patch that's only being measured. Returns how many bytes it threw away.
+pub fn Assembler.drop_pending(edit self) -> Size {
+  size = @pending.size
+  @pending.clear()
+  size
+}
+
+// Returns how many bytes `finish` would send. The trailer has three checksums.
+pub fn Assembler.size_to_finish(self) -> Int { @pending.size + step_size(@gap) + 3 * 8 }
 
 // Sends the rest of the patch. It takes the ledger's entry for each of the patch's rules.
 pub fn Assembler.finish(

@@ -62,12 +62,21 @@ pub fn Comparison.patch_header(self) -> Header {
   Header { separator: @new_separator, layout: @layout }
 }
 
-// Returns the fields of the new snapshot's header.
-pub fn Comparison.column_names(self) -> List<List<u8>> {
-  var input = Input(@new_file.reader()), block = Block()
+// The fields of each snapshot's header.
+pub data ColumnNames { before: List<List<u8>>, after: List<List<u8>> }
+
+pub fn Comparison.column_names(self) -> ColumnNames {
+  ColumnNames {
+    before: names_in(@old_file, @old_separator),
+    after: names_in(@new_file, @new_separator),
+  }
+}
+
+fn names_in(file: io.File, separator: Separator) -> List<List<u8>> {
+  var input = Input(file.reader()), block = Block()
   input.fill_line()
   block.set(input.buffered_line())
-  block.split(@new_separator)
+  block.split(separator)
   if block.line_count == 0 { return [] }
   header = block.record(0)
   List.filled_by(header.field_count(), column => copy header.field(column))

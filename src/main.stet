@@ -76,7 +76,7 @@ fn run_diff(options: Diff) {
   }
 
   comparison = Comparison(old_path, new_path, if options.numeric { :numeric } else { :bytewise })
-  column_names = comparison.column_names()
+  column_names = comparison.column_names().after
   totals = if options.no_rules {
     diff.save_edits(comparison, patch_path)
   } else {
