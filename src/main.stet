@@ -7,6 +7,7 @@ import system
 import tasks
 import ./apply
 import ./assemble
+import ./choose
 import ./comparison { Comparison }
 import ./diff
 import ./format
@@ -31,8 +32,9 @@ data Diff {
   old_file: cli.File,
   new_file: cli.File,
   patch: cli.File,
-  numeric: Bool,   // the keys are whole numbers, in rising order
-  no_rules: Bool,  // send every change as an edit, which is quicker
+  numeric: Bool,    // the keys are whole numbers, in rising order
+  no_rules: Bool,   // send every change as an edit, which is quicker
+  no_layout: Bool,  // don't follow changes of columns, which an older program can't apply
 }
 
 data Apply { old_file: cli.FileOrDash, patch: cli.FileOrDash, new_file: cli.File }
@@ -75,15 +77,17 @@ fn run_diff(options: Diff) {
     fail BadOperands.patch_is_snapshot
   }
 
-  comparison = Comparison(old_path, new_path, if options.numeric { :numeric } else { :bytewise })
-  column_names = comparison.column_names().after
+  var comparison =
+    Comparison(old_path, new_path, if options.numeric { :numeric } else { :bytewise })
+  column_names = comparison.column_names()
+  if not options.no_layout { choose.choose_layout(edit comparison) }
   totals = if options.no_rules {
     diff.save_edits(comparison, patch_path)
   } else {
     diff.save_patch(comparison, patch_path)
   }
 
-  print_summary(summary.describe(totals, column_names))
+  print_summary(summary.describe(totals, comparison.layout, column_names))
 }
 
 // The patch has replaced the old file by now, so it's too late for the command to fail.

@@ -73,11 +73,12 @@ fn pensions(separator: Str, employed: [Int], allowances: Str) -> Text {
   text
 }
 
-fn expect_summary(before: Str, after: Str, summary: [Str]) {
+fn expect_summary(before: Str, after: Str, summary: [Str], options: Str = "") {
   with_tool(() => {
     write_file("old", before)
     write_file("new", after)
-    expect run_command("diff old new patch") == CommandResult { stdout: summary.join("\n") + "\n" }
+    expect run_command("diff old new patch {options}")
+      == CommandResult { stdout: summary.join("\n") + "\n" }
     expect run_command("apply old patch out") == CommandResult {} and read_file("out") == after
     expect run_command("diff new out nothing").stdout
       == "0 rules, 0 edited records, 0 arrivals, 0 removals: 31 bytes\n"
@@ -117,6 +118,155 @@ test "a cut keeps a decimal comma, and passes over what isn't such an amount" wi
     `where status is "retired", subtract 12.75 from allowance (12 records, 1 exception)`,
     "1 rule, 1 edited record, 0 arrivals, 0 removals: 48 bytes",
   ])
+}
+
+const townsfolk = """
+  id,surname,given,born,town
+  01,Berg,Anna,1961,Northby
+  02,Holm,Erik,1974,Elmwick
+  03,Lind,Sara,1988,Ashford
+  04,Dahl,Omar,1953,Lakeside
+  05,Wall,Tove,1999,Oakham
+  06,Ryd,Nils,2004,Millby
+
+  """
+
+const rearranged = """
+  id,given,surname,town,country
+  01,Anna,Berg,Northby,SE
+  02,Erik,Holm,Elmwick,SE
+  03,Sara,Lind,Ashford,NO
+  04,Omar,Dahl,Lakeside,SE
+  05,Tove,Wall,Oakham,SE
+  06,Nils,Ryd,Millby,SE
+
+  """
+
+test "columns that are dropped, added and moved are one layout" with scenarios {
+  expect_summary(townsfolk, rearranged, [
+    "drop column born",
+    `add column country, filled with "SE"`,
+    "reorder the columns",
+    "0 rules, 2 edited records, 0 arrivals, 0 removals: 55 bytes",
+  ])
+}
+
+test "--no-layout forbids one" with scenarios {
+  summary = "0 rules, 7 edited records, 0 arrivals, 0 removals: 217 bytes"
+  expect_summary(townsfolk, rearranged, [summary], "--no-layout")
+}
+
+test "a rule may test a dropped column, and set an added one" with scenarios {
+  before = """
+    id,town,surname
+    01,Northby,Berg
+    02,Southby,Holm
+    03,Northby,Lind
+    04,Elmwick,Dahl
+    05,Southby,Wall
+    06,Northby,Ryd
+    07,Southby,Ek
+    08,Elmwick,Falk
+    09,Northby,Sand
+    10,Southby,Moberg
+    11,Northby,Tell
+    12,Southby,Varg
+
+    """
+  after = """
+    id,surname,region
+    01,Berg,inland
+    02,Holm,coast
+    03,Lind,inland
+    04,Dahl,inland
+    05,Wall,coast
+    06,Ryd,inland
+    07,Ek,coast
+    08,Falk,inland
+    09,Sand,inland
+    10,Moberg,coast
+    11,Tell,inland
+    12,Varg,coast
+
+    """
+  expect_summary(before, after, [
+    "drop column town",
+    `add column region, filled with "inland"`,
+    `where town is "Southby", set region to "coast" (5 records, 0 exceptions)`,
+    "1 rule, 1 edited record, 0 arrivals, 0 removals: 68 bytes",
+  ])
+}
+
+test "a layout needs no rules, and follows repeated names and a rename" with scenarios {
+  before = """
+    id,phone,phone,town
+    01,555-0101,555-0917,Northby
+    02,555-0234,555-0862,Elmwick
+    03,deceased
+    04,555-0376,555-0743,Ashford
+    05,555-0458,555-0629,Oakham
+    06,555-0582,555-0014,Millby
+
+    """
+  after = """
+    id,phone,phone,city,post
+    01,555-0101,555-0917,Northby,yes
+    02,555-0234,555-0862,Elmwick,
+    03,deceased
+    04,555-0376,555-0743,Ashford,yes
+    05,555-0458,555-0629,Oakham,yes
+    06,555-0582,555-0014,Millby,
+
+    """
+  expect_summary(
+    before,
+    after,
+    [
+      `add column post, filled with ""`,
+      "0 rules, 4 edited records, 0 arrivals, 0 removals: 69 bytes",
+    ],
+    "--no-rules",
+  )
+}
+
+test "correcting two swapped names is one edit" with scenarios {
+  expect_summary(townsfolk, townsfolk.replace("surname,given", "given,surname"), [
+    "0 rules, 1 edited record, 0 arrivals, 0 removals: 48 bytes",
+  ])
+}
+
+// Returns the summary, apart from its last line.
+fn described(before: Str, after: Str) -> List<Text> {
+  write_file("old", before)
+  write_file("new", after)
+  lines = run_command("diff old new patch").stdout.lines().map(line => "{line}")
+  expect run_command("apply old patch out") == CommandResult {} and read_file("out") == after
+  lines[..lines.size - 1]
+}
+
+test "a renamed column is tested by its old name only where there's a layout" with scenarios {
+  with_tool(() => {
+    before = register(i => "{["North", "South"][i % 2]},A{i},x")
+    renamed = before.replace("ward", "area").replace("North", "Harbour")
+    counts = "(30 records, 0 exceptions)"
+    expect described(before, renamed)
+      == ["where area is \"North\", set area to \"Harbour\" {counts}"]
+    expect described(before, renamed.replace(",code,", ",code").replace(",x", ""))
+      == ["drop column 4", "where ward is \"North\", set area to \"Harbour\" {counts}"]
+  })
+}
+
+test "dropped columns are listed in the old order, and added ones in the new" with scenarios {
+  with_tool(() => {
+    before = "id;z;y;a;b\n" + List.filled_by(9, i => "{i};z;y;a{i};b{i}\n").join("")
+    after = "id;a;b;x;w\n" + List.filled_by(9, i => "{i};a{i};b{i};\"1;2\";\t\n").join("")
+    expect described(before, after) == [
+      "drop column z",
+      "drop column y",
+      `add column x, filled with ""1;2""`,
+      `add column w, filled with "�"`,
+    ]
+  })
 }
 
 test "a refused patch leaves the output as it was" with scenarios {

@@ -4,10 +4,12 @@ import printf
 import ./amount { Decimals }
 import ./assemble { Totals }
 import ./change { Raise }
+import ./comparison { ColumnNames }
+import ./layout { Layout }
 import ./ledger { Entry }
 
-// Returns a line for each rule, and one for everything else.
-pub fn describe(totals: Totals, column_names: [List<u8>]) -> Text {
+// Returns any layout's lines, a line for each rule, and one for everything else.
+pub fn describe(totals: Totals, layout: Layout?, names: ColumnNames) -> Text {
   counts = [
     counted(totals.rules.size, "rule"),
     counted(totals.edits, "edited record"),
@@ -15,12 +17,27 @@ pub fn describe(totals: Totals, column_names: [List<u8>]) -> Text {
     counted(totals.removals, "removal"),
   ]
 
-  rule_lines = totals.rules.map(entry => describe_rule(entry, column_names) + "\n")
-  "{rule_lines.join("")}{counts.join(", ")}: {counted(totals.patch_size, "byte")}"
+  var lines: List<Text> = if layout is some(given) { describe_layout(given, names) } else { [] }
+  tested_names = if layout is none { names.after } else { names.before }
+  for entry in totals.rules { lines.push(describe_rule(entry, tested_names, names.after)) }
+  lines.push("{counts.join(", ")}: {counted(totals.patch_size, "byte")}")
+  lines.join("\n")
 }
 
-fn describe_rule(entry: Entry, column_names: [List<u8>]) -> Text {
-  (condition, column) = (entry.rule.condition, name_of(entry.rule.column, column_names))
+fn describe_layout(layout: Layout, names: ColumnNames) -> List<Text> {
+  var lines = layout.dropped().map(column => "drop {title_of(column, names.before)}")
+  for at, source in layout.sources {
+    if source is :added(fill) {
+      lines.push("add {title_of(at + 1, names.after)}, filled with {quoted(fill)}")
+    }
+  }
+
+  if layout.reorders() { lines.push("reorder the columns") }
+  lines
+}
+
+fn describe_rule(entry: Entry, tested_names: [List<u8>], changed_names: [List<u8>]) -> Text {
+  (condition, column) = (entry.rule.condition, name_of(entry.rule.column, changed_names))
   action = match entry.rule.change {
     :set(value) => "set {column} to {quoted(value)}"
     :replace_prefix(from, to) => "start {column} with {quoted(to)} in place of {quoted(from)}"
@@ -28,7 +45,7 @@ fn describe_rule(entry: Entry, column_names: [List<u8>]) -> Text {
     :add_units(decimals, raise) => describe_raise(raise, decimals, column)
   }
 
-  test = "{name_of(condition.column, column_names)} is {quoted(condition.value)}"
+  test = "{name_of(condition.column, tested_names)} is {quoted(condition.value)}"
   "where {test}, {action} ({counted(entry.followed, "record")}, {counted(entry.exceptions, "exception")})"
 }
 
@@ -38,8 +55,17 @@ fn describe_raise(raise: Raise, decimals: Decimals, column: Str) -> Text {
 }
 
 fn name_of(column: Int, column_names: [List<u8>]) -> Text {
-  if column_names.get(column) is some(name) and not name.is_empty() { return printable(name) }
-  "column {column + 1}"
+  given_name(column, column_names) else "column {column + 1}"
+}
+
+// Unlike a name, this always begins with "column".
+fn title_of(column: Int, column_names: [List<u8>]) -> Text {
+  "column {given_name(column, column_names) else "{column + 1}"}"
+}
+
+fn given_name(column: Int, column_names: [List<u8>]) -> Text? {
+  name = try column_names.get(column)
+  if name.is_empty() { none } else { printable(name) }
 }
 
 fn quoted(value: [u8]) -> Text { "\"{printable(value)}\"" }
