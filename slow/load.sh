@@ -1,5 +1,5 @@
 #!/bin/sh
-# Times $PROGRAM on three kinds of day, of $PEOPLE records each. Run it in a folder with 4 GB free,
+# Times $PROGRAM on four kinds of day, of $PEOPLE records each. Run it in a folder with 5 GB free,
 # where it keeps the snapshots for next time. If $REFERENCE names another build, its patches and
 # summaries have to be the same.
 set -eu
@@ -36,7 +36,11 @@ if [ ! -e reform ]; then
   next_day 300 > reform
 fi
 
-for day in quiet mass reform; do
+if [ ! -e column ]; then
+  awk '{ print $0 "," (NR == 1 ? "country" : "SE") }' quiet > column
+fi
+
+for day in quiet mass reform column; do
   rm -f copy
   sync
   env time -f "$day diff: %e s, %M KB" "$PROGRAM" diff yesterday $day patch > summary

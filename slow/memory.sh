@@ -4,11 +4,12 @@
 set -eu
 export STET_CORES=4
 
-# On a late day, every record in the second half is edited, after the spans have grown large.
+# On a late day, every record in the second half is edited, after the spans have grown large. On
+# the last two days there's a new column, which is the same for all, or different for each.
 make_day() {
   awk -v day="$1" -v count="$2" 'BEGIN {
     print "id,ward,note" > "old"
-    print "id,ward,note" > "new"
+    print "id,ward,note" (day ~ /column/ ? ",extra" : "") > "new"
     for (i = 0; i < count; i++) {
       ward = "Ward " i % 7
       note = i * 7919 % 99991 "-" i * 31 % 99989
@@ -17,6 +18,8 @@ make_day() {
       if (day == "edits" || (day == "late" && i > count / 2) || (day == "quiet" && i % 20 == 0)) {
         note = i * 613 % 99991 "+" i * 17 % 99989 "+" i * 1299709 % 99971
       }
+      if (day == "column") note = note ",SE"
+      if (day == "varied_column") note = note "," i * 613 % 9999991
       if (day != "removals") printf "%08d,%s,%s\n", i, ward, note > "new"
     }
   }'
@@ -38,7 +41,7 @@ peaks() {
 
 # The peak depends a little on how many spans happened to wait at once. The allowance for that is
 # less than a byte for each further record.
-for day in quiet arrivals removals exceptions edits late; do
+for day in quiet arrivals removals exceptions edits late column varied_column; do
   peaks $day 4000000 > few
   peaks $day 16000000 > many
   printf '%s\n' 'diff --no-rules' diff apply 'apply from a pipe' | paste - few many |

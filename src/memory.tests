@@ -10,6 +10,7 @@ import ./comparison { Sizes }
 import ./encode { Docket, Encoder }
 import ./format
 import ./helpers { comparison_of, input_of, set_rule }
+import ./layout { Layout }
 import ./ledger { Ledger }
 import ./pairing { Part }
 import ./plain
@@ -23,22 +24,29 @@ import ./survey { Survey }
 
 with Fs, Disk, FileInfo, FileControl = FakeDisk.new()
 
-type Day = quiet | arrivals | removals | edits | mass_change
+type Day = quiet | arrivals | removals | edits | mass_change | new_column
 
 const record_count = 8000
 const renaming = set_rule(1, "Harbour", 1, "Quayside")
 
 fn snapshots(day: Day) -> (Text, Text) {
-  var old_text = "id,ward,note\n", new_text = "id,ward,note\n"
+  var old_text = "id,ward,note\n"
+  var new_text = "id,ward,note{if day is :new_column { ",x" } else { "" }}\n"
   for key in 10_000..10_000 + record_count {
     ward = if day is :mass_change and key % 5 > 0 { "Quayside" } else { "Harbour" }
     if day is not :arrivals { old_text.add("{key},Harbour,{key % 3}\n") }
     if day is not :removals {
-      new_text.add("{key},{ward},{(key + Int(day is :edits)) % 3}\n")
+      added = if day is :new_column { ",{key % 4 / 3}" } else { "" }
+      new_text.add("{key},{ward},{(key + Int(day is :edits)) % 3}{added}\n")
     }
   }
 
   (old_text, new_text)
+}
+
+fn layout_of(day: Day) -> Layout? {
+  if day is not :new_column { return none }
+  Layout { old_count: 3, sources: [:kept(1), :kept(2), :added("0".bytes)] }
 }
 
 fn size_of<T: Owned>(value: T) -> Int { bytes.memory_size(value) else panic("it can't be weighed") }
@@ -52,8 +60,10 @@ fn expect_no_growth(sizes: [Int]) {
 
 test "what diff keeps doesn't grow" {
   set_time_limit(120s)
-  (old_text, new_text) = snapshots(each(Day.all))
-  comparison = comparison_of(old_text, new_text, Sizes { span: 480, part: 240 })
+  day = each(Day.all)
+  (old_text, new_text) = snapshots(day)
+  comparison =
+    comparison_of(old_text, new_text, Sizes { span: 480, part: 240 }, layout: layout_of(day))
   docket = Docket([renaming, renaming], [true, false])
   census = Census([Candidate { rule: renaming }], :close)
   var cutter = Cutter(comparison), part = Part(), sizes = List<Int>()
@@ -93,9 +103,10 @@ test "what diff keeps doesn't grow" {
 
 test "what apply keeps doesn't grow" {
   set_time_limit(120s)
-  (old_text, new_text) = snapshots(each(Day.all))
+  day = each(Day.all)
+  (old_text, new_text) = snapshots(day)
   io.save("old", old_text, durable: false)
-  var patch = input_of("patch", plain.encode(old_text, new_text, [renaming]).bytes)
+  var patch = input_of("patch", plain.encode(old_text, new_text, [renaming], layout_of(day)).bytes)
   header = format.read_header(edit patch)
   book = RuleBook(read_rules(edit patch))
   var script = Script(OldSnapshot.open("old"), patch, header.separator, 240)
