@@ -154,12 +154,59 @@ pub fn read_layout(edit patch: Input) -> Layout {
   old_count = read_number(edit patch)
   new_count = read_number(edit patch)
   if new_count == 0 { fail DamagedPatch {} }
-  var sources = List<Source>()
-  for _ in 1..new_count {
-    column = read_number(edit patch)
-    sources.push(if column > 0 { :kept(column) } else { :added(read_bytes(edit patch)) })
-  }
-
+  sources = read_sources(edit patch, new_count - 1)
   if not is_sound(old_count, sources) { fail DamagedPatch {} }
   Layout { old_count, sources }
+}
+
+// Memory is taken only as bytes arrive, so a damaged count can't ask for more than the patch has.
+fn read_sources(edit patch: Input, count: Int) -> List<Source> {
+  claim patch.seen.follows(old patch.seen)
+  claim every whole: List<u8> {
+    every written: List<Source> {
+      if written.size == count and patch.came_to(old patch, whole, sources_bytes(written)) {
+        fails io.Error
+          or (succeeds and result == written and patch.went_past(old patch, sources_bytes(written)))
+      }
+    }
+  }
+
+  var sources = List<Source>()
+  for at in 0..count {
+    invariant patch.seen.follows(old patch.seen)
+    invariant every whole: List<u8> {
+      every written: List<Source> {
+        if written.size == count and patch.came_to(old patch, whole, sources_bytes(written)) {
+          sources == written[..at] and patch.went_past(old patch, sources_bytes(written[..at]))
+        }
+      }
+    }
+
+    prove every written: List<Source> {
+      if written.size == count {
+        written[..at + 1][..at] == written[..at]
+          and sources_bytes(written[..at + 1]) == sources_bytes(written[..at]) + written[at].bytes()
+          and sources_bytes(written[..at + 1]).is_prefix_of(sources_bytes(written))
+      }
+    }
+
+    sources.push(read_source(edit patch))
+  }
+
+  sources
+}
+
+fn read_source(edit patch: Input) -> Source {
+  claim patch.seen.follows(old patch.seen)
+  claim every whole: List<u8> {
+    every source: Source {
+      if patch.came_to(old patch, whole, source.bytes()) {
+        fails io.Error
+          or (succeeds and result == source and patch.went_past(old patch, source.bytes()))
+      }
+    }
+  }
+
+  column = read_number(edit patch)
+  if column > 0 { :kept(column) } else { :added(read_bytes(edit patch)) }
 }
