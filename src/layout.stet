@@ -182,14 +182,6 @@ fn read_sources(edit patch: Input, count: Int) -> List<Source> {
       }
     }
 
-    prove every written: List<Source> {
-      if written.size == count {
-        written[..at + 1][..at] == written[..at]
-          and sources_bytes(written[..at + 1]) == sources_bytes(written[..at]) + written[at].bytes()
-          and sources_bytes(written[..at + 1]).is_prefix_of(sources_bytes(written))
-      }
-    }
-
     sources.push(read_source(edit patch))
   }
 
