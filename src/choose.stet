@@ -1,6 +1,6 @@
 // Decides whether a patch has a layout, by measuring it both ways with no rules.
 import ./assemble { Assembler, Sums }
-import ./comparison { Comparison }
+import ./comparison { ColumnNames, Comparison }
 import ./encode { Docket, Encoder }
 import ./fills { with_fills }
 import ./layout { Layout }
@@ -11,10 +11,9 @@ import ./sweep { sweep }
 
 // Gives the comparison a layout if that pays. It reads no record unless some column has moved, come
 // or gone.
-pub fn choose_layout(edit comparison: Comparison) {
+pub fn choose_layout(edit comparison: Comparison, names: ColumnNames) {
   // `apply` finds the old fields by the new separator, so it couldn't lay them out.
   if comparison.old_separator != comparison.new_separator { return }
-  names = comparison.column_names()
   matched = Layout.between(names.before, names.after) else return
   comparison.layout = with_fills(comparison, matched)
   size = size_with_no_rules(comparison, Int.max_value()) else panic("no patch is that large")

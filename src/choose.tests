@@ -7,6 +7,11 @@ import ./plain
 
 with Fs, Disk, FileInfo, FileControl = FakeDisk.new()
 
+fn choose_by_headers(edit comparison: Comparison) {
+  names = comparison.column_names()
+  choose_layout(edit comparison, names)
+}
+
 // Checks the choice against the sizes of the plain version's patches, and returns it.
 fn chosen(old_text: Str, new_text: Str) -> Layout? {
   offered = plain.layout_between(old_text, new_text)
@@ -17,7 +22,7 @@ fn chosen(old_text: Str, new_text: Str) -> Layout? {
     var comparison = comparison_of(old_text, new_text, sizes)
     expect size_with_no_rules(comparison, without.size) == without.size
     expect size_with_no_rules(comparison, without.size - 1) is none
-    choose_layout(edit comparison)
+    choose_by_headers(edit comparison)
     _ = diff.save_edits(comparison, "saved")
     expect io.read("saved") == if pays { with_layout } else { without }
   }
@@ -40,7 +45,7 @@ test "there's no layout for an empty snapshot, or for another separator" {
   text = "id,a,b\n1,x,y\n"
   (old_text, new_text) = each(("", text), (text, ""), ("id;b;a\n1;y;x\n", text))
   var comparison = comparison_of(old_text, new_text, Sizes {})
-  choose_layout(edit comparison)
+  choose_by_headers(edit comparison)
   expect comparison.layout is none
 }
 
@@ -57,7 +62,7 @@ const tuesday = register(
 )
 
 fn save_with_layout(edit comparison: Comparison) {
-  choose_layout(edit comparison)
+  choose_by_headers(edit comparison)
   _ = diff.save_patch(comparison, "saved")
 }
 
@@ -73,7 +78,7 @@ test "whatever is written over a snapshot, before or after the choice, the failu
   has_chosen: Bool,
 ) {
   var comparison = comparison_of(monday, tuesday, each(test_sizes[1..]))
-  if has_chosen { choose_layout(edit comparison) }
+  if has_chosen { choose_by_headers(edit comparison) }
   file = io.open_to_write(if is_old { "old" } else { "new" })
   for (at, value) in writes { file.write_at(Int(at) % file.size(), value.text) }
   file.add("\n")

@@ -27,7 +27,7 @@ fn kept_columns(sources: [Source]) -> List<OldColumn> {
 // Matches two headers' columns, and leaves the fills empty. Returns none if a header is missing, or
 // if the layout would change no record.
 pub fn Layout.between(old_names: [List<u8>], new_names: [List<u8>]) -> Layout? {
-  if old_names.is_empty() or new_names.is_empty() { return none }
+  if old_names.is_empty() or new_names.is_empty() or old_names == new_names { return none }
   var by_name = Map<List<u8>, List<OldColumn>>(), sources = List<Source>()
   for column in reverse 1..old_names.size {
     by_name.get_or_insert(old_names[column], []).push(column)

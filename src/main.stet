@@ -80,7 +80,7 @@ fn run_diff(options: Diff) {
   var comparison =
     Comparison(old_path, new_path, if options.numeric { :numeric } else { :bytewise })
   column_names = comparison.column_names()
-  if not options.no_layout { choose.choose_layout(edit comparison) }
+  if not options.no_layout { choose.choose_layout(edit comparison, column_names) }
   totals = if options.no_rules {
     diff.save_edits(comparison, patch_path)
   } else {
