@@ -305,6 +305,16 @@ test "whatever fails, an output is the old file or the new one" with scenarios {
   with_patch(() => check_all_or_nothing(each("apply old patch out", "diff new old patch")))
 }
 
+test "whatever fails on a day with a layout, an output is the old file or the new one"
+    with scenarios {
+  with_tool(() => {
+    write_file("old", townsfolk)
+    write_file("new", rearranged)
+    expect run_command("diff old new patch").exit_code == 0
+    check_all_or_nothing(each("apply old patch out", "diff old new other"))
+  })
+}
+
 test "whatever fails, a link's target is the old file or the new one" with scenarios {
   with_patch(() => {
     write_file("target", "earlier")
