@@ -1,5 +1,10 @@
 # Notes
 
+## Open question
+- Should `apply` refuse to replace a NEW that is itself a patch? If NEW is forgotten, as in
+  `apply register.csv updates/2027-01-*`, the last patch is taken for NEW, and is replaced. Such a line
+  used to have too many operands. The ticket asks for no such refusal, so there's none.
+
 ## Rules that must always hold
 1. Applying a patch to the snapshot that it was made from gives exactly the new snapshot, byte for
    byte, down to each amount's quotes, mark and zeros, with a layout or without.
@@ -16,6 +21,11 @@
    and ends by that signal within a few seconds.
 7. A patch has a layout just when, with no rules either way, it's smaller with the layout than without,
    unless `--no-layout` forbids one. A patch without one is byte for byte what `--no-layout` gives.
+8. Several patches give, byte for byte, the snapshot that applying them one at a time gives, in the
+   order given, with none skipped. NEW is only replaced after the last, so rules 2, 5 and 6 hold for the
+   whole command, and no day in between is left on the disk.
+9. With one patch, `apply` gives the results and refusals that it did before it took several, as fast
+   and in as little memory. With several, it takes no longer than a run for each would.
 
 ## Other rules
 - A record is one line, so a quoted field can't hold a newline. Its second line would be read as a
@@ -36,9 +46,12 @@
 - `diff` reads its snapshots several times, so it refuses a pipe, and fails if one changes while it
   runs.
 - The same snapshots give the same patch, on any number of cores.
-- A command refuses a PATCH that names the same file as NEW, and `diff` also one that names OLD.
+- A command refuses any PATCH that names the same file as NEW, and `diff` also one that names OLD.
   `invent` refuses one file for both days. Neither check sees through `-`, or through a link to a
   file that doesn't exist yet.
+- `apply` opens each patch only when its turn comes, and stops at the first that's damaged, doesn't fit
+  or can't be read. That one decides the exit code. If there are several patches, the message names it
+  as it was given, even if that's `-`. A wrong OLD is reported as a first patch that doesn't fit.
 - `diff` proposes no rule that holds a value of over 255 bytes, or that tests or changes the key. A
   column after the old header's 64th is tested only by rules that change that same column, wherever
   a layout has put it. Such changes are sent as edits.
