@@ -18,6 +18,10 @@ type Stride = Int where 1 <= it <= default_stride
 type Draft { file: FileId, name: Text, stride: Stride, grown: tasks.Notify }
 type Target = draft(Draft) | writer(Writer) | nowhere
 
+fn Draft.new(file: io.File, stride: Stride) -> Draft {
+  Draft { file: file.handle.id(), name: file.name, stride, grown: tasks.Notify.new() }
+}
+
 pub unique type Sink { target: Target, pub readonly written: Checksum = Checksum {} }
 
 // Where some bytes still have to be written. They're in the checksum already, so nothing would
@@ -157,7 +161,7 @@ fn fill_draft<E>(file: io.File, stride: Stride, fill: fn(take Sink) -> Sink fail
     any run_fill(_, _) returned sink { size == sink.written.size }
   }
 
-  draft = Draft { file: file.handle.id(), name: file.name, stride, grown: tasks.Notify.new() }
+  draft = Draft(file, stride)
 
   // A disk reports a lost write only once, so a full draft has to wait for the sync that's under
   // way. One that has failed or been canceled doesn't, and can be removed at once.
@@ -175,6 +179,20 @@ fn fill_draft<E>(file: io.File, stride: Stride, fill: fn(take Sink) -> Sink fail
     )
   }
 
+  if size >= stride { file.resize(size) }
+}
+
+// Writes what `fill` adds to an empty file that needn't outlast the program, and so isn't synced.
+pub fn fill_scratch<E>(
+  file: io.File,
+  stride: Stride = default_stride,
+  fill: fn(take Sink) -> Sink fails E | io.Error,
+) {
+  claim before io.File.resize(_, size) {
+    any run_fill(_, _) returned sink { size == sink.written.size }
+  }
+
+  size = run_fill(:draft(Draft(file, stride)), fill).written.size
   if size >= stride { file.resize(size) }
 }
 
