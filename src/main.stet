@@ -7,14 +7,14 @@ import system
 import tasks
 import ./apply
 import ./assemble
+import ./catch_up
 import ./choose
 import ./comparison { Comparison }
 import ./diff
 import ./format
-import ./input { Input }
 import ./invent
 import ./outputs { Outputs, Replaced }
-import ./script { OldSnapshot }
+import ./scratch
 import ./sink
 import ./sorting
 import ./summary
@@ -24,8 +24,9 @@ import ./wire
 data Options { command: Command }
 
 type Command =
-  | diff(Diff)      // write the patch that turns OLD into NEW, and say what it holds
-  | apply(Apply)    // write NEW from OLD and PATCH, either of which may be - for standard input
+  | diff(Diff)  // write the patch that turns OLD into NEW, and say what it holds
+  // write NEW from OLD and each PATCH in turn. One input may be - for standard input
+  | apply(Apply)
   | invent(Invent)  // write two days' snapshots of an invented register
 
 data Diff {
@@ -37,7 +38,8 @@ data Diff {
   no_layout: Bool,  // don't follow changes of columns, which an older program can't apply
 }
 
-data Apply { old_file: cli.FileOrDash, patch: cli.FileOrDash, new_file: cli.File }
+data Apply { old_file: cli.FileOrDash, patches: Patches, new_file: cli.File }
+type Patches = List<cli.FileOrDash> where it.size > 0
 
 data Invent {
   old_file: cli.File,
@@ -48,13 +50,14 @@ data Invent {
 
 Options is cli.Cli { command as "COMMAND" }
 Diff is cli.Cli { old_file as "OLD", new_file as "NEW", patch as "PATCH" }
-Apply is cli.Cli { old_file as "OLD", patch as "PATCH", new_file as "NEW" }
+Apply is cli.Cli { old_file as "OLD", patches as "PATCH", new_file as "NEW" }
 Invent is cli.Cli { old_file as "OLD", new_file as "NEW" }
 
 table BadOperands   | message: Str {
   patch_is_snapshot | "PATCH can't be the same file as a snapshot"
   one_for_both_days | "OLD and NEW can't be the same file"
   two_from_stdin    | "OLD and PATCH can't both be standard input"
+  many_from_stdin   | "only one of OLD and the patches can be standard input"
 }
 
 // Nothing is written to a file once the sink has begun its draft's last sync.
@@ -63,7 +66,16 @@ claim before Disk.resize(_, _) { sink.publish never called }
 
 // Only the sink and Stet's own saves change files.
 claim never uses Disk.publish except [sink.publish, file_changes.save_by_writer, save_yesterday]
-claim never uses files except [files.read, sink.save, sink.Sink.admit, sink.Place.write, run_invent]
+
+claim never uses files except [
+  files.read,
+  sink.save,
+  sink.Sink.admit,
+  sink.Place.write,
+  sink.fill_scratch,
+  scratch.create,
+  run_invent,
+]
 
 fn run_diff(options: Diff) {
   // However the patch was made, it's only saved if each of its rules pays for itself.
@@ -104,17 +116,17 @@ fn run_apply(options: Apply) {
   // NEW is only replaced after the checksums have matched, even if it's a link.
   claim before Disk.publish(_, _, _) { apply.apply_patch returned _ }
 
-  if options.patch.path() is some(patch_path) {
-    if io.is_same_file(patch_path, options.new_file.path()) { fail BadOperands.patch_is_snapshot }
-  } else if options.old_file.path() is none {
-    fail BadOperands.two_from_stdin
+  (old_path, new_path) = (options.old_file.path(), options.new_file.path())
+  patches = options.patches.map(patch => patch.path())
+  if Int(old_path is none) + patches.count(path => path is none) > 1 {
+    fail if patches.size == 1 { BadOperands.two_from_stdin } else { BadOperands.many_from_stdin }
   }
 
-  sink.save(options.new_file.path(), (take output) => {
-    before = OldSnapshot.open(options.old_file.path())
-    patch = Input(io.reader_or_stdin(options.patch.path()))
-    apply.apply_patch(before, patch, output)
-  })
+  if patches.any(patch => patch is some(path) and io.is_same_file(path, new_path)) {
+    fail BadOperands.patch_is_snapshot
+  }
+
+  sink.save(new_path, (take output) => catch_up.apply_patches(old_path, patches, new_path, output))
 }
 
 fn run_invent(options: Invent) {

@@ -279,6 +279,127 @@ test "a refused patch leaves the output as it was" with scenarios {
   })
 }
 
+const retirees = """
+  id,surname,status,allowance
+  101,Aho,retired,1180
+  102,Berg,retired,1197
+  103,Dahl,retired,1214
+  104,Ek,retired,1231
+  105,Falk,retired,1248
+  106,Gren,retired,1265
+  107,Holm,retired,1282
+  108,Isak,retired,1299
+  109,Jung,retired,1316
+  110,Kvist,retired,1333
+  111,Lind,student,0
+  112,Moen,student,0
+
+  """
+
+const after_raise = """
+  id,surname,status,allowance
+  101,Aho,retired,1215
+  102,Berg,retired,1232
+  103,Dahl,retired,1249
+  104,Ek,retired,1266
+  105,Falk,retired,1283
+  106,Gren,retired,1300
+  107,Holm,retired,1317
+  108,Isak,retired,1334
+  109,Jung,retired,1351
+  110,Kvist,retired,1368
+  111,Lind,student,0
+  112,Moen,student,0
+
+  """
+
+const with_country = """
+  id,surname,status,allowance,country
+  101,Aho,retired,1215,SE
+  102,Berg,retired,1232,SE
+  103,Dahl,retired,1249,SE
+  105,Falk,retired,1283,SE
+  106,Gren,retired,1300,SE
+  107,Holm,retired,1317,SE
+  108,Isak,retired,1334,SE
+  109,Jung,retired,1351,SE
+  110,Kvist,retired,1368,SE
+  111,Lind,student,0,SE
+  112,Moen,student,0,SE
+  113,Nord,student,0,SE
+
+  """
+
+// The snapshots are `mon`, `tue` and `wed`, and the patches `tuesday`, `wednesday` and `nothing`.
+fn with_week(scene: fn()) {
+  scenarios.run(main, autostart: false, () => {
+    write_file("mon", retirees)
+    write_file("tue", after_raise)
+    write_file("wed", with_country)
+    expect run_command("diff mon tue tuesday").stdout.lines() == [
+      `where status is "retired", add 35 to allowance (10 records, 0 exceptions)`,
+      "1 rule, 0 edited records, 0 arrivals, 0 removals: 43 bytes",
+    ]
+
+    expect run_command("diff tue wed wednesday").stdout.lines() == [
+      `add column country, filled with "SE"`,
+      "0 rules, 1 edited record, 1 arrival, 1 removal: 75 bytes",
+    ]
+
+    expect run_command("diff wed wed nothing").stdout
+      == "0 rules, 0 edited records, 0 arrivals, 0 removals: 31 bytes\n"
+    scene()
+  })
+}
+
+fn bytes_of(name: Str) -> List<u8> { scenarios.read_file_bytes(name) else panic("it's missing") }
+
+test "several patches are applied in turn, and leave only the last day" with scenarios {
+  with_week(() => {
+    (operands, input) = each(
+      ("mon tuesday wednesday", "mon"),
+      ("- tuesday wednesday", "mon"),
+      ("mon - wednesday", "tuesday"),
+      ("mon tuesday - nothing", "wednesday"),
+      ("mon tuesday wednesday nothing nothing", "mon"),
+    )
+
+    output = each("copy", "mon", "/dev/null")
+    var expected = all_files()
+    if output != "/dev/null" { expected[output] = with_country.bytes }
+    expect run_command("apply {operands} {output}", input: bytes_of(input)) == CommandResult {}
+    expect all_files() == expected
+  })
+}
+
+test "patches are never reordered or skipped" with scenarios {
+  with_week(() => {
+    earlier = all_files()
+    patches = each("wednesday tuesday", "tuesday tuesday wednesday", "tuesday wednesday wednesday")
+    expect run_command("apply mon {patches} {each("other", "mon", "/dev/null")}").exit_code == 1
+    expect all_files() == earlier
+  })
+}
+
+test "NEW can't be any of the patches, and only one input can be standard input" with scenarios {
+  with_week(() => {
+    earlier = all_files()
+    for output in ["tuesday", "wednesday", "./nothing"] {
+      expect run_command("apply mon tuesday wednesday nothing {output}")
+        == refusal(2, "PATCH can't be the same file as a snapshot")
+    }
+
+    for operands in ["- - wednesday", "- tuesday -", "mon - -", "mon - wednesday -", "- - -"] {
+      expect run_command("apply {operands} out")
+        == refusal(2, "only one of OLD and the patches can be standard input")
+    }
+
+    expect run_command("apply mon out")
+      == refusal(2, "too few arguments for OLD PATCH... NEW: expected at least 3 (see --help)")
+    expect all_files() == earlier
+  })
+}
+
 test "keys have to rise" with scenarios {
   with_tool(() => {
     write_file("numbers", "id;name;ward\n9;Ed;North\n10;Flo;North\n")

@@ -13,7 +13,7 @@ test "a scratch file reads back what was added, and has no name" {
   make_outputs()
   outputs: List<Path> = ["near/file", "near/missing", "near/link", "/dev/null"]
   file = create(outputs[each(0..4)])
-  sink.fill_scratch(file, each(4, 1000), (take output) => {
+  sink.fill_scratch(file, (take output) => {
     for piece in ["one ", "two", "", " three"] { output.add(piece) }
     output
   })

@@ -15,10 +15,12 @@ import ./outputs { Outputs, Replaced, Replacement }
 const default_stride = 16 << 20
 
 type Stride = Int where 1 <= it <= default_stride
-type Draft { file: FileId, name: Text, stride: Stride, grown: tasks.Notify }
+
+// A scratch file has no stride, since reserving its space saves no time.
+type Draft { file: FileId, name: Text, stride: Stride?, grown: tasks.Notify }
 type Target = draft(Draft) | writer(Writer) | nowhere
 
-fn Draft.new(file: io.File, stride: Stride) -> Draft {
+fn Draft.new(file: io.File, stride: Stride?) -> Draft {
   Draft { file: file.handle.id(), name: file.name, stride, grown: tasks.Notify.new() }
 }
 
@@ -72,9 +74,9 @@ pub fn Place.write(take self, bytes: [u8]) {
     fail io.Error { path: draft.name, reason }
   }
 
-  if end / draft.stride > at / draft.stride {
+  if draft.stride is some(stride) and end / stride > at / stride {
     // Reserving only makes writes quicker. If there's no space, one of those will say so.
-    _ = Disk.reserve(draft.file, end, 2 * draft.stride)
+    _ = Disk.reserve(draft.file, end, 2 * stride)
     draft.grown.wake_all()
   }
 }
@@ -183,17 +185,8 @@ fn fill_draft<E>(file: io.File, stride: Stride, fill: fn(take Sink) -> Sink fail
 }
 
 // Writes what `fill` adds to an empty file that needn't outlast the program, and so isn't synced.
-pub fn fill_scratch<E>(
-  file: io.File,
-  stride: Stride = default_stride,
-  fill: fn(take Sink) -> Sink fails E | io.Error,
-) {
-  claim before io.File.resize(_, size) {
-    any run_fill(_, _) returned sink { size == sink.written.size }
-  }
-
-  size = run_fill(:draft(Draft(file, stride)), fill).written.size
-  if size >= stride { file.resize(size) }
+pub fn fill_scratch<E>(file: io.File, fill: fn(take Sink) -> Sink fails E | io.Error) {
+  _ = run_fill(:draft(Draft(file, none)), fill)
 }
 
 fn run_fill<E>(take target: Target, fill: fn(take Sink) -> Sink fails E | io.Error) -> Sink {
