@@ -51,7 +51,8 @@
   file that doesn't exist yet.
 - `apply` opens each patch only when its turn comes, and stops at the first that's damaged, doesn't fit
   or can't be read. That one decides the exit code. If there are several patches, the message names it
-  as it was given, even if that's `-`. A wrong OLD is reported as a first patch that doesn't fit.
+  as it was given, even if that's `-`. A wrong OLD is reported as a first patch that doesn't fit. A patch
+  that can't even be looked up, to tell it from NEW, is reported before any is applied.
 - `diff` proposes no rule that holds a value of over 255 bytes, or that tests or changes the key. A
   column after the old header's 64th is tested only by rules that change that same column, wherever
   a layout has put it. Such changes are sent as edits.

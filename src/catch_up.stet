@@ -2,14 +2,43 @@
 // between goes to a scratch file, so neither memory nor open files grow with the number of patches.
 import io
 import ./apply
+import ./format
 import ./input { Input }
 import ./scratch
 import ./script { OldSnapshot }
 import ./sink { Sink }
+import ./wire
+
+// `path` is none for standard input. `name` is what a message calls the patch, and is none if
+// there's no other to tell it from.
+pub data Patch { path: Path?, name: Text? }
+
+pub fn Patch.is_same_file(self, other: Path) -> Bool {
+  path = @path else return false
+  io.is_same_file(path, other) catch cause { fail @with_name(cause) }
+}
+
+// If the failure is about this patch, it may spell the name differently, as `a/b` for `a/./b`.
+fn Patch.with_name(self, cause: io.Error) -> io.Error {
+  is_own = cause.path == (@path?.display() else "standard input")
+  if is_own and @name is some(name) { io.Error { ..cause, path: name } } else { cause }
+}
+
+pub table Flaw   | message: Str {
+  wrong_snapshot | "the patch was made from a different snapshot"
+  damaged        | "the patch is damaged"
+  not_a_patch    | "PATCH isn't a patch"
+}
+
+pub data Refused { name: Text?, flaw: Flaw }
+
+pub fn Refused.message(self) -> Text {
+  if @name is some(name) { "{name}: {@flaw.message}" } else { @flaw.message }
+}
 
 // Adds the last patch's result to `output`, which will be saved at `new_path`. An input that has no
 // path is standard input.
-pub fn apply_patches(old_path: Path?, patches: [Path?], new_path: Path, take output: Sink) -> Sink {
+pub fn apply_patches(old_path: Path?, patches: [Patch], new_path: Path, take output: Sink) -> Sink {
   require not patches.is_empty()
 
   var latest_day: io.File? = none
@@ -30,6 +59,15 @@ fn snapshot(take latest_day: io.File?, old_path: Path?) -> OldSnapshot {
   if take latest_day is some(file) { :file(file, 0) } else { OldSnapshot.open(old_path) }
 }
 
-fn apply_one(take before: OldSnapshot, patch: Path?, take output: Sink) -> Sink {
-  apply.apply_patch(before, Input(io.reader_or_stdin(patch)), output)
+fn apply_one(take before: OldSnapshot, patch: Patch, take output: Sink) -> Sink {
+  apply.apply_patch(before, Input(io.reader_or_stdin(patch.path)), output) catch failure {
+    flaw: Flaw = match failure {
+      apply.WrongSnapshot(_) => :wrong_snapshot
+      wire.DamagedPatch(_) => :damaged
+      format.NotAPatch(_) => :not_a_patch
+      io.Error(cause) => fail patch.with_name(cause)
+    }
+
+    fail Refused { name: patch.name, flaw }
+  }
 }

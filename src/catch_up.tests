@@ -21,7 +21,7 @@ fn save_patches(days: [Text]) -> List<Path> {
 fn caught_up(first_day: Str, patches: [Path]) -> Text {
   io.save("first", first_day, durable: false)
   sink.save("last", (take output) => {
-    apply_patches("first", patches.map(path => some(path)), "last", output)
+    apply_patches("first", patches.map(path => Patch { path, name: none }), "last", output)
   })
 
   io.read_text("last")

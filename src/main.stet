@@ -7,26 +7,23 @@ import system
 import tasks
 import ./apply
 import ./assemble
-import ./catch_up
+import ./catch_up { Patch }
 import ./choose
 import ./comparison { Comparison }
 import ./diff
-import ./format
 import ./invent
 import ./outputs { Outputs, Replaced }
 import ./scratch
 import ./sink
 import ./sorting
 import ./summary
-import ./wire
 
 // Sends the changes between two snapshots of a register as a small patch.
 data Options { command: Command }
 
 type Command =
-  | diff(Diff)  // write the patch that turns OLD into NEW, and say what it holds
-  // write NEW from OLD and each PATCH in turn. One input may be - for standard input
-  | apply(Apply)
+  | diff(Diff)      // write the patch that turns OLD into NEW, and say what it holds
+  | apply(Apply)    // write NEW from OLD and each PATCH in turn; one may be - for standard input
   | invent(Invent)  // write two days' snapshots of an invented register
 
 data Diff {
@@ -117,14 +114,18 @@ fn run_apply(options: Apply) {
   claim before Disk.publish(_, _, _) { apply.apply_patch returned _ }
 
   (old_path, new_path) = (options.old_file.path(), options.new_file.path())
-  patches = options.patches.map(patch => patch.path())
-  if Int(old_path is none) + patches.count(path => path is none) > 1 {
+  patches = options.patches.map(given => {
+    Patch {
+      path: given.path(),
+      name: if options.patches.size > 1 { "{given.text()}" } else { none },
+    }
+  })
+
+  if Int(old_path is none) + patches.count(patch => patch.path is none) > 1 {
     fail if patches.size == 1 { BadOperands.two_from_stdin } else { BadOperands.many_from_stdin }
   }
 
-  if patches.any(patch => patch is some(path) and io.is_same_file(path, new_path)) {
-    fail BadOperands.patch_is_snapshot
-  }
+  if patches.any(patch => patch.is_same_file(new_path)) { fail BadOperands.patch_is_snapshot }
 
   sink.save(new_path, (take output) => catch_up.apply_patches(old_path, patches, new_path, output))
 }
@@ -208,9 +209,7 @@ fn main() -> u8 {
       sorting.Unsorted(e) => {
         report(1, "{e.file}: line {e.line_number}: the key isn't above the one before it")
       }
-      apply.WrongSnapshot(_) => report(1, "the patch was made from a different snapshot")
-      wire.DamagedPatch(_) => report(1, "the patch is damaged")
-      format.NotAPatch(_) => report(1, "PATCH isn't a patch")
+      catch_up.Refused(e) => report(1, e.message())
       BadOperands(e) => report(2, e.message)
       Replaced(e) => report(2, e.message())
       io.Error(e) => report(2, e.unquoted())
