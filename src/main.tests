@@ -16,6 +16,7 @@ fn with_tool(scene: fn()) {
 fn with_patch(scene: fn()) {
   with_tool(() => {
     expect run_command("diff old new patch").exit_code == 0
+    expect run_command("diff new old undo").exit_code == 0
     scene()
   })
 }
@@ -504,6 +505,19 @@ test "two updates of one copy at once give the new snapshot" with scenarios {
   with_patch(() => check_concurrent("apply old patch out", "apply old patch out"))
 }
 
+test "whatever fails while catching up, an output is the old file or the last day" with scenarios {
+  with_week(() => {
+    write_file("out", "earlier")
+    check_all_or_nothing("apply mon tuesday wednesday nothing out")
+  })
+}
+
+test "two runs that catch up on one copy at once don't share their days in between" with scenarios {
+  with_week(() => {
+    check_concurrent("apply mon tuesday wednesday out", "apply tue wednesday nothing out")
+  })
+}
+
 test "invent writes two snapshots" with scenarios {
   with_tool(() => {
     expect run_command("invent old new --people 20") == CommandResult {}
@@ -557,6 +571,7 @@ test "however little room there is, a command does all of its work or none" with
       "diff new old patch",
       "diff new old patch --no-rules",
       "apply old patch old",
+      "apply old patch undo patch old",
     )
 
     // Each run has a little more room than the last, until there's enough.
@@ -614,6 +629,8 @@ fn restore(files: Map<Text, List<u8>>) {
 const saving_commands: List<Text> = [
   "apply old patch out",
   "apply old patch link",
+  "apply old patch undo patch out",
+  "apply old patch undo patch link",
   "diff old new out",
   "diff old new link --no-rules",
   "invent out link --people 3",
@@ -667,7 +684,8 @@ test "a command that's waiting on a pipe can be stopped" with scenarios {
   with_outputs(() => {
     earlier = all_files()
     (signal, exit_code) = each(stop_signals)
-    process = scenarios.start_command("apply {each("- patch", "old -")} {each("out", "link")}")
+    inputs = each("- patch", "old -", "- patch undo", "old patch - patch", "old patch -")
+    process = scenarios.start_command("apply {inputs} {each("out", "link")}")
     expect process.wait_for_exit(1s) is none and all_files().size == earlier.size + 1
     process.signal(signal)
     expect process.wait_for_exit(1s) == exit_code and process.stderr() == ""
@@ -710,7 +728,7 @@ test "whatever fails, the message names just the outputs that were replaced" wit
   with_outputs(() => {
     (command, fault, is_new) = (each(saving_commands), each(Fault.all), each(false, true))
     var has_failed_late = false
-    for count in 0..if fault is :one_call { 100 } else { 20 } {
+    for count in 0..if fault is :one_call { 200 } else { 30 } {
       for name in ["out", "target"] {
         write_file(name, "earlier")
         if is_new { scenarios.remove_file(name) }
