@@ -1,5 +1,5 @@
 #!/bin/sh
-# Times $PROGRAM on four kinds of day, of $PEOPLE records each. Run it in a folder with 5 GB free,
+# Times $PROGRAM on four kinds of day, of $PEOPLE records each. Run it in a folder with 8 GB free,
 # where it keeps the snapshots for next time. If $REFERENCE names another build, its patches and
 # summaries have to be the same.
 set -eu
@@ -51,3 +51,18 @@ for day in quiet mass reform column; do
     cmp reference_patch patch
   fi
 done
+
+# Nine patches at once have to take no longer than they do one at a time.
+"$PROGRAM" diff yesterday mass forth > /dev/null
+"$PROGRAM" diff mass yesterday back > /dev/null
+days='forth back forth back forth back forth back forth'
+cp yesterday copy
+sync
+env time -f %e -o apart sh -ec 'for day in $1; do "$0" apply copy $day copy; done' \
+  "${REFERENCE:-$PROGRAM}" "$days"
+cp yesterday copy
+sync
+env time -f '%e s, %M KB' -o together "$PROGRAM" apply copy $days copy
+cmp mass copy
+echo "nine patches: $(cat together), against $(cat apart) s one at a time"
+awk -v apart="$(cat apart)" '$1 > apart { exit 1 }' together

@@ -1,6 +1,6 @@
 #!/bin/sh
 # Measures the peak memory of $PROGRAM on awkward days, and fails if four times as many records take
-# much more. Run it by hand, in a folder with 2 GB free. It needs GNU time.
+# much more. Run it by hand, in a folder with 4 GB free. It needs GNU time.
 set -eu
 export STET_CORES=4
 
@@ -37,6 +37,8 @@ peaks() {
   peak diff old new patch
   peak apply old patch /dev/null
   cat old | peak apply - patch /dev/null
+  "$PROGRAM" diff new old undo --no-rules > /dev/null
+  peak apply old patch undo patch out
 }
 
 # The peak depends a little on how many spans happened to wait at once. The allowance for that is
@@ -44,7 +46,8 @@ peaks() {
 for day in quiet arrivals removals exceptions edits late column varied_column; do
   peaks $day 4000000 > few
   peaks $day 16000000 > many
-  printf '%s\n' 'diff --no-rules' diff apply 'apply from a pipe' | paste - few many |
+  printf '%s\n' 'diff --no-rules' diff apply 'apply from a pipe' 'apply three' |
+    paste - few many |
     awk -F '\t' -v day=$day '
       { print day, $1 ": " $2 " KB, and then " $3 " KB" }
       $3 > $2 + 10000 { print "that has grown too much"; exit 1 }'
