@@ -1,5 +1,5 @@
 // Applies patches one after another. Each is opened only when its turn comes, and each day in
-// between goes to a scratch file, so neither memory nor open files grow with the number of patches.
+// between goes to a scratch file, so a year needs no more open files or disk space than three days.
 import io
 import ./apply
 import ./format
@@ -41,8 +41,19 @@ pub fn Refused.message(self) -> Text {
 pub fn apply_patches(old_path: Path?, patches: [Patch], new_path: Path, take output: Sink) -> Sink {
   require not patches.is_empty()
 
+  // Every patch is applied once, in the order given, and passes its checks.
+  claim before apply_one(_, patch, _) {
+    apply_one.calls.size < patches.size and identical(patch, patches[apply_one.calls.size])
+  }
+
+  claim if succeeds {
+    apply_one.calls.size == patches.size and apply_one never failed
+  }
+
   var latest_day: io.File? = none
-  for patch in patches[..patches.size - 1] {
+  for at, patch in patches[..patches.size - 1] {
+    invariant apply_one.calls.size == at and apply_one never failed
+
     next_day = scratch.create(new_path)
     sink.fill_scratch(next_day, (take between) => {
       apply_one(snapshot(latest_day.take(), old_path), patch, between)
@@ -60,6 +71,12 @@ fn snapshot(take latest_day: io.File?, old_path: Path?) -> OldSnapshot {
 }
 
 fn apply_one(take before: OldSnapshot, patch: Patch, take output: Sink) -> Sink {
+  claim if succeeds {
+    any apply.apply_patch(_, _, _, _) returned sink { sink.written == result.written }
+  }
+
+  claim before io.reader_or_stdin(path) { identical(path, patch.path) }
+
   apply.apply_patch(before, Input(io.reader_or_stdin(patch.path)), output) catch failure {
     flaw: Flaw = match failure {
       apply.WrongSnapshot(_) => :wrong_snapshot

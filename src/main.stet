@@ -110,8 +110,14 @@ fn print_summary(text: Str) {
 
 // NEW may be OLD, since it's only replaced once all of it has been written and checked.
 fn run_apply(options: Apply) {
-  // NEW is only replaced after the checksums have matched, even if it's a link.
+  // NEW is only replaced after every patch's checksums have matched, even if it's a link.
   claim before Disk.publish(_, _, _) { apply.apply_patch returned _ }
+  claim before Disk.publish(_, _, _) {
+    any catch_up.apply_patches(_, patches, _, _) returned _ {
+      patches.size == options.patches.size
+        and every at, patch in patches { identical(patch.path, options.patches[at].path()) }
+    }
+  }
 
   (old_path, new_path) = (options.old_file.path(), options.new_file.path())
   patches = options.patches.map(given => {
