@@ -452,6 +452,15 @@ test "NEW can't be any of the patches, and only one input can be standard input"
   })
 }
 
+test "a patch isn't taken for a NEW that was forgotten" with scenarios {
+  with_week(() => {
+    earlier = all_files()
+    expect run_command("apply mon tuesday wednesday")
+      == refusal(2, "wednesday: it holds a patch, so it can't be NEW")
+    expect all_files() == earlier
+  })
+}
+
 test "keys have to rise" with scenarios {
   with_tool(() => {
     write_file("numbers", "id;name;ward\n9;Ed;North\n10;Flo;North\n")
