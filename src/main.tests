@@ -461,6 +461,25 @@ test "a patch isn't taken for a NEW that was forgotten" with scenarios {
   })
 }
 
+// `latest` is a link to `wednesday`, which has a layout. Standard input is `tuesday`.
+const any_operand: List<Text> = ["mon", "tue", "tuesday", "wednesday", "nothing", "latest", "-"]
+
+test "whatever operands apply is given, every patch survives" with scenarios {
+  with_week(() => {
+    scenarios.main_host().edit_disk(disk => with Fs, Disk, FileInfo, FileControl = edit disk {
+      file_details.make_symlink("wednesday", "latest")
+    })
+
+    earlier = all_files()
+    (first, last) = (each(any_operand), each(any_operand))
+    for patches in any_operand + ["tuesday wednesday", "- latest", "wednesday nothing"] {
+      restore(earlier)
+      _ = run_command("apply {first} {patches} {last}", input: bytes_of("tuesday"))
+      for name in ["tuesday", "wednesday", "nothing"] { expect bytes_of(name) == earlier[name] }
+    }
+  })
+}
+
 test "keys have to rise" with scenarios {
   with_tool(() => {
     write_file("numbers", "id;name;ward\n9;Ed;North\n10;Flo;North\n")
