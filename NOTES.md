@@ -1,10 +1,5 @@
 # Notes
 
-## Open question
-- Should `apply` refuse to replace a NEW that is itself a patch? If NEW is forgotten, as in
-  `apply register.csv updates/2027-01-*`, the last patch is taken for NEW, and is replaced. Such a line
-  used to have too many operands. The ticket asks for no such refusal, so there's none.
-
 ## Rules that must always hold
 1. Applying a patch to the snapshot that it was made from gives exactly the new snapshot, byte for
    byte, down to each amount's quotes, mark and zeros, with a layout or without.
@@ -24,8 +19,10 @@
 8. Several patches give, byte for byte, the snapshot that applying them one at a time gives, in the
    order given, with none skipped. NEW is only replaced after the last, so rules 2, 5 and 6 hold for the
    whole command, and no day in between is left on the disk.
-9. With one patch, `apply` gives the results and refusals that it did before it took several, as fast
-   and in as little memory. With several, it takes no longer than a run for each would.
+9. Apart from rule 10, `apply` with one patch gives the results and refusals that it did before it took
+   several, as fast and in as little memory. With several, it takes no longer than a run for each would.
+10. Forgetting NEW never destroys a sound patch. Before it applies anything, `apply` refuses a NEW that's
+    a file, or a link to one, that begins with `RCS1` or `RCS2`, unless NEW is OLD.
 
 ## Other rules
 - A record is one line, so a quoted field can't hold a newline. Its second line would be read as a
@@ -49,6 +46,8 @@
 - A command refuses any PATCH that names the same file as NEW, and `diff` also one that names OLD.
   `invent` refuses one file for both days. Neither check sees through `-`, or through a link to a
   file that doesn't exist yet.
+- `apply` refuses an existing NEW that it can't read, unless that's empty, since it might hold a patch.
+  An OLD that's given as `-` never counts as being NEW.
 - `apply` opens each patch only when its turn comes, and stops at the first that's damaged, doesn't fit
   or can't be read. That one decides the exit code. If there are several patches, the message names it
   as it was given, even if that's `-`. A wrong OLD is reported as a first patch that doesn't fit. A patch

@@ -12,6 +12,12 @@ const layout_magic = "RCS2"
 
 pub data NotAPatch {}
 
+// Whether the file begins as every patch does, sound or not.
+pub fn begins_as_patch(file: io.File) -> Bool {
+  file.read_exact(0, magic.size) is some(start)
+    and (start == magic.bytes or start == layout_magic.bytes)
+}
+
 // What a patch has before its rules.
 pub data Header { separator: Separator, layout: Layout? = none }
 

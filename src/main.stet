@@ -11,6 +11,7 @@ import ./catch_up { Patch }
 import ./choose
 import ./comparison { Comparison }
 import ./diff
+import ./format
 import ./invent
 import ./outputs { Outputs, Replaced }
 import ./scratch
@@ -56,6 +57,9 @@ table BadOperands   | message: Str {
   two_from_stdin    | "OLD and PATCH can't both be standard input"
   many_from_stdin   | "only one of OLD and the patches can be standard input"
 }
+
+// NEW was probably forgotten, so that the last patch was taken for it.
+data NewHoldsPatch { name: Text }
 
 // Nothing is written to a file once the sink has begun its draft's last sync.
 claim before sink.Place.write(_, _) { sink.publish never called }
@@ -119,6 +123,10 @@ fn run_apply(options: Apply) {
     }
   }
 
+  claim before Disk.publish(_, _, _) {
+    any would_replace_patch(_, path) returned false { identical(path, options.new_file.path()) }
+  }
+
   (old_path, new_path) = (options.old_file.path(), options.new_file.path())
   patches = options.patches.map(given => {
     Patch {
@@ -132,8 +140,19 @@ fn run_apply(options: Apply) {
   }
 
   if patches.any(patch => patch.is_same_file(new_path)) { fail BadOperands.patch_is_snapshot }
+  if would_replace_patch(old_path, new_path) {
+    fail NewHoldsPatch { name: options.new_file.text() }
+  }
 
   sink.save(new_path, (take output) => catch_up.apply_patches(old_path, patches, new_path, output))
+}
+
+// OLD is a snapshot, however it begins. A pipe or a device isn't opened, since that could block, or
+// take another reader's bytes.
+fn would_replace_patch(old_path: Path?, new_path: Path) -> Bool {
+  if old_path is some(path) and io.is_same_file(path, new_path) { return false }
+  stat = io.stat(new_path) else return false
+  stat.kind is :file and stat.size > 0 and format.begins_as_patch(io.open(new_path))
 }
 
 fn run_invent(options: Invent) {
@@ -217,6 +236,7 @@ fn main() -> u8 {
       }
       catch_up.Refused(e) => report(1, e.message())
       BadOperands(e) => report(2, e.message)
+      NewHoldsPatch(e) => report(2, "{e.name}: it holds a patch, so it can't be NEW")
       Replaced(e) => report(2, e.message())
       io.Error(e) => report(2, e.unquoted())
     }

@@ -461,6 +461,41 @@ test "a patch isn't taken for a NEW that was forgotten" with scenarios {
   })
 }
 
+test "NEW is refused by how it begins, before any patch is tried" with scenarios {
+  with_week(() => {
+    (text, is_refused) = each(
+      ("RCS1", true),
+      ("RCS2,name\n", true),
+      ("RCS", false),
+      ("RCS3,name\n", false),
+      ("id,RCS1\n", false),
+      ("", false),
+    )
+
+    write_file("out", text)
+    if is_refused {
+      expect run_command("apply {each("mon tuesday", "mon wednesday", "- missing")} ./out")
+        == refusal(2, "./out: it holds a patch, so it can't be NEW")
+      expect read_file("out") == text
+    } else {
+      expect run_command("apply mon tuesday out") == CommandResult {}
+      expect read_file("out") == after_raise
+    }
+  })
+}
+
+test "a snapshot that begins as a patch does can be replaced in place" with scenarios {
+  with_tool(() => {
+    write_file("old", "RCS1,name\n1,Aho\n2,Berg\n")
+    write_file("new", "RCS1,name\n1,Aho\n2,Dahl\n")
+    expect run_command("diff old new update").stdout
+      == "0 rules, 1 edited record, 0 arrivals, 0 removals: 38 bytes\n"
+    expect run_command("apply old update new").exit_code == 2
+    expect run_command("apply old update {each("old", "./old")}") == CommandResult {}
+    expect read_file("old") == read_file("new")
+  })
+}
+
 // `latest` is a link to `wednesday`, which has a layout. Standard input is `tuesday`.
 const any_operand: List<Text> = ["mon", "tue", "tuesday", "wednesday", "nothing", "latest", "-"]
 
@@ -524,6 +559,7 @@ test "whatever fails, a link's target is the old file or the new one" with scena
     })
 
     check_all_or_nothing(each("apply old patch link", "diff old new link"))
+    write_file("target", "earlier")
     expect run_command("apply old patch link") == CommandResult {}
       and read_file("target") == tuesday
   })

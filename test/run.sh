@@ -67,6 +67,18 @@ for output in private private_link; do
   test -n "$(find private -perm 600)"
 done
 
+# A patch isn't taken for NEW, by any name, and a pipe isn't opened to find out.
+cp patch last
+ln -s last last_link
+for output in last last_link; do
+  expect_exit 2 apply old patch $output 2> message
+  grep -q "$output: it holds a patch" message
+  cmp patch last
+done
+mkfifo unopened
+expect_exit 2 apply old patch unopened 2> message
+test -p unopened
+
 # A name with a slash after it isn't a file's.
 expect_exit 2 apply old patch folder/
 test ! -e folder
