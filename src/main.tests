@@ -525,6 +525,21 @@ test "keys have to rise" with scenarios {
   })
 }
 
+test "a blank line, or a newline between quotes, is given as the reason" with scenarios {
+  with_tool(() => {
+    (text, reason) = each(
+      ("id,name\r\n1,Aho\r\n2,Berg\r\n\r\n", "line 4: the line is blank"),
+      (
+        "id,address\n1,\"Storgatan 1\nUppsala\"\n2,Kalmar\n",
+        "line 4: the key isn't above the one before it, and a quoted field can't hold a newline",
+      ),
+    )
+
+    write_file("odd", text)
+    expect run_command("diff {each("odd new", "old odd")} patch") == refusal(1, "odd: {reason}")
+  })
+}
+
 test "operands that can't work" with scenarios {
   with_patch(() => {
     same_file = refusal(2, "PATCH can't be the same file as a snapshot")
