@@ -540,6 +540,40 @@ test "a blank line, or a newline between quotes, is given as the reason" with sc
   })
 }
 
+// Keys are compared as they're written, so these are in order.
+table Line     | text: Str          | rank: Int | has_open_quote: Bool {
+  blank        | ""                 | 0         | false
+  no_key       | ",Aho"             | 0         | false
+  space        | " "                | 1         | false
+  just_a_quote | "\""               | 2         | true
+  bare         | "1,Aho"            | 3         | false
+  quoted       | "2,\"Berg, Bo\""   | 4         | false
+  opens        | "3,\"Storgatan 1"  | 5         | true
+  escapes      | "4,\"The \"\"Elms" | 6         | true
+  closes       | "Uppsala\""        | 7         | true
+}
+
+test "a refusal's reason is true of the line that it names" (lines: List<Line>, has_crlf: Bool)
+    with scenarios {
+  with_tool(() => {
+    ending = if has_crlf { "\r\n" } else { "\n" }
+    write_file("old", "id,name\n")
+    write_file("odd", "id,name{ending}" + lines.map(line => "{line.text}{ending}").join(""))
+    result = run_command("diff {each("odd old", "old odd", "odd odd --no-rules")} patch")
+    for at in 1..lines.size {
+      (previous, line) = (lines[at - 1], lines[at])
+      if previous.rank < line.rank { continue }
+      expect result.exit_code == 1 and result.stderr.starts_with("regdelta: odd: line {at + 2}: ")
+      expect result.stderr.contains("blank") == (line is :blank)
+      expect result.stderr.contains("the key isn't above the one before it") == (line is not :blank)
+      expect result.stderr.contains("newline") == (previous.has_open_quote or line.has_open_quote)
+      return
+    }
+
+    expect result.exit_code == 0
+  })
+}
+
 test "operands that can't work" with scenarios {
   with_patch(() => {
     same_file = refusal(2, "PATCH can't be the same file as a snapshot")
