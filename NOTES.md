@@ -27,6 +27,9 @@
 ## Other rules
 - A record is one line, so a quoted field can't hold a newline. Its second line would be read as a
   record, and most likely refused as out of order.
+- A line that's refused as out of order is called `blank` if it has nothing but its ending. If it or the
+  line before it has an odd number of double quotes, the message adds that a quoted field can't hold a
+  `newline`.
 - Nothing is trimmed, and only a raise looks inside quotes. A key sorts, and a rule matches, by its
   bytes as written.
 - `--numeric` puts shorter keys first, and keys of one length in byte order.

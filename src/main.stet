@@ -231,9 +231,7 @@ fn main() -> u8 {
   options = cli.read<Options>("regdelta") catch e { return cli.report(e) }
   run_until_stopped(options.command) catch failure {
     return match failure {
-      sorting.Unsorted(e) => {
-        report(1, "{e.file}: line {e.line_number}: the key isn't above the one before it")
-      }
+      sorting.Unsorted(e) => report(1, e.message())
       catch_up.Refused(e) => report(1, e.message())
       BadOperands(e) => report(2, e.message)
       NewHoldsPatch(e) => report(2, "{e.name}: it holds a patch, so it can't be NEW")

@@ -80,7 +80,14 @@ simd fn old_keys_rise(block: Block, first: Size, order: KeyOrder) -> Bool {
   true
 }
 
-pub data Unsorted { file: Text, line_number: Int }
+// `is_near_open_quote` is about this line and the one before it.
+pub data Unsorted { file: Text, line_number: Int, is_blank: Bool, is_near_open_quote: Bool }
+
+pub fn Unsorted.message(self) -> Text {
+  reason = if @is_blank { "the line is blank" } else { "the key isn't above the one before it" }
+  hint = if @is_near_open_quote { ", and a quoted field can't hold a newline" } else { "" }
+  "{@file}: line {@line_number}: {reason}{hint}"
+}
 
 // Merges the keys from the start, to find the first that's out of order. A file that has changed
 // may only be half written, so that fails instead.
@@ -96,7 +103,7 @@ pub fn find_unsorted(comparison: Comparison) -> Unsorted {
     reader = if is_arrival { after } else { before }
     if reader.line_number > 2 and not comparison.order.is_less(last, reader.key) {
       comparison.require_unchanged()
-      return Unsorted { file: reader.input.name(), line_number: reader.line_number }
+      return reader.refusal()
     }
 
     last.clear()
@@ -116,6 +123,7 @@ program_only unique type KeyReader {
   has_key: Bool = false,
   key: List<u8> = [],
   line_number: Int = 0,
+  follows_open_quote: Bool = false,
 }
 
 // Starts at the line after the header.
@@ -126,6 +134,7 @@ fn KeyReader.new(file: io.File, separator: Separator) -> KeyReader {
 }
 
 fn KeyReader.advance(edit self) {
+  @follows_open_quote = has_open_quote(@line.bytes())
   @input.fill_line()
   @line.set(@input.buffered_line())
   @input.skip(@line.size)
@@ -133,3 +142,15 @@ fn KeyReader.advance(edit self) {
   @key.extend(@line.text[..@line.field_end(0, @separator)])
   (@has_key, @line_number) = (@line.size > 0, @line_number + 1)
 }
+
+fn KeyReader.refusal(self) -> Unsorted {
+  line = @line.bytes()
+  Unsorted {
+    file: @input.name(),
+    line_number: @line_number,
+    is_blank: line == "\n".bytes or line == "\r\n".bytes,
+    is_near_open_quote: @follows_open_quote or has_open_quote(line),
+  }
+}
+
+fn has_open_quote(line: [u8]) -> Bool { line.count(byte => byte == '"') % 2 == 1 }

@@ -11,10 +11,16 @@ fn compare(old_text: Str, new_text: Str, sizes: Sizes) {
 
 test "the first key that's out of order is the one that's named" {
   sizes = each(test_sizes)
-  expect compare("id\n9\n10\n", "id\n9\n10\n", sizes) fails Unsorted { file: "old", line_number: 3 }
+  expect compare("id\n9\n10\n", "id\n9\n10\n", sizes) fails Unsorted {
+    file: "old",
+    line_number: 3,
+    ..,
+  }
+
   expect compare("id\na\nc\nb\n", "id\na\na\n", sizes) fails Unsorted {
     file: "new",
     line_number: 3,
+    ..,
   }
 }
 
