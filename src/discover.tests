@@ -142,6 +142,33 @@ test "a rule that has many exceptions doesn't hide one that has none" {
     == [Rule { ..set_rule(1, "Harbour", 3, ""), change: :add(3535) }]
 }
 
+// One office and one school each serve all of Elmwick, and a different third of Ashford.
+fn merging_districts(is_merged: Bool) -> Text {
+  lines = List.filled_by(300, i => {
+    k = i % 100
+    district = if k >= 43 {
+      "Oakham"
+    } else if is_merged {
+      "Lakeside"
+    } else if k < 40 {
+      "Elmwick"
+    } else {
+      "Ashford"
+    }
+
+    office = if k <= 40 { "North" } else { "South" }
+    "{100 + i},{district},{office},{if k < 40 or k == 41 { "Hill" } else { "Mill" }}\n"
+  })
+
+  "id,district,office,school\n" + lines.join("")
+}
+
+test "a renamed district gets a rule, though other columns overlap it" {
+  (before, after) = (merging_districts(false), merging_districts(true))
+  rules = rules_between(before, after)
+  expect rules.size == 2 and helpers.encoded(before, after, rules).1.edits == 0
+}
+
 type Reform = set | new_prefix | raise
 
 // A value that the reform changes, what that becomes, and a value that it leaves as it is.
