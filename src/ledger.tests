@@ -79,3 +79,19 @@ test "any rules give an exact patch, and those that are kept make it smaller" (
   while rules_to_retry(encoded(old_text, new_text, rules).1.rules) is some(fewer) { rules = fewer }
   expect_rules_pay(old_text, new_text, rules)
 }
+
+// Three rules test different columns, and do the same. Each bit of a group says whether its records
+// meet one of them, and every choice of groups is tried.
+test "however rules overlap, what they get right isn't left to edits" {
+  groups = [1, 2, 3, 4, 5, 6, 7].filter(_ => each(false, true))
+  var old_text = "id,a,b,c,status\n", new_text = copy old_text
+  for at, group in groups.flat_map(group => List.filled(3, group)) {
+    start = "{100 + at},{group % 2},{group / 2 % 2},{group / 4}"
+    old_text.add("{start},open\n")
+    new_text.add("{start},closed\n")
+  }
+
+  var rules = List.filled_by(3, at => set_rule(at + 1, "1", 4, "closed"))
+  while rules_to_retry(encoded(old_text, new_text, rules).1.rules) is some(fewer) { rules = fewer }
+  expect encoded(old_text, new_text, rules).1.edits == 0
+}
