@@ -10,9 +10,10 @@ import ./shortcut { ReadyPatch }
 import ./sink
 import ./write { Written, write_patch }
 
-// Two or three weighings are usual. After this many, each also drops the worse half of the rules,
-// so that no input can make it read the snapshots once for every rule.
-const patient_weighings = 6
+// Two or three weighings are usual, and one more for each tested column whose rules overlap. After
+// this many, each also drops the worse half of the rules, so that no input can make it read the
+// snapshots once for every rule.
+const patient_weighings = 16
 
 // Abandons a patch. `rules` are what `weighings` more trips to the ledger have left.
 type Retry { rules: List<Rule>, weighings: Int }

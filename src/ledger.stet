@@ -3,6 +3,7 @@
 // A field's edit is coded from its old value, so its size is the same whatever the rules are. Only
 // the gaps between steps depend on other records. An account takes the worst case for those: it
 // credits nothing for a step that a rule removes, and charges each exception for a step of its own.
+import ./conditions { Condition }
 import ./format { step_size }
 import ./rules { Rule }
 import ./wire
@@ -172,9 +173,34 @@ pub fn rules_to_retry(entries: [Entry]) -> List<Rule>? {
   // Of two rules that do the same work, neither pays beside the other. So first drop just the
   // later.
   var kept = entries.filter(entry => entry.beside_earlier.pays_for(entry.size))
-  if kept.size == entries.size {
-    kept.retain(entry => entry.beside_others.pays_for(entry.size))
-  }
+  if kept.size == entries.size { kept = without_needless(entries) }
 
   if kept.size == entries.size { none } else { kept.map(entry => entry.rule) }
+}
+
+// Drops rules that don't pay beside the others, from the last. Two rules may each be needless only
+// because of the other. So of those that change one column, it only drops some that can't meet the
+// same record, since they test one column for different values.
+fn without_needless(entries: [Entry]) -> List<Entry> {
+  claim result.size <= entries.size
+  claim (result.size == entries.size)
+    == every entry in entries { entry.beside_others.pays_for(entry.size) }
+
+  var kept = List<Entry>(), tested = Map<Int, Int>(), dropped = Set<(Int, Condition)>()
+  for at, entry in reverse entries {
+    invariant kept.size <= entries.size - at
+    invariant kept.size < entries.size - at or (tested.is_empty() and dropped.is_empty())
+    invariant (kept.size == entries.size - at) == every later in at..entries.size {
+      entries[later].beside_others.pays_for(entries[later].size)
+    }
+
+    (column, condition) = (entry.rule.column, entry.rule.condition)
+    is_dropped = not entry.beside_others.pays_for(entry.size)
+      and tested.get_or_insert(column, condition.column) == condition.column
+      and dropped.add((column, condition))
+    if not is_dropped { kept.push(entry) }
+  }
+
+  kept.reverse()
+  kept
 }

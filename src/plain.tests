@@ -335,6 +335,11 @@ fn header_of(layout: Layout?) -> List<u8> {
   bytes
 }
 
+fn never_share_a_field(first: Rule, second: Rule) -> Bool {
+  first.column != second.column
+    or (first.condition.column == second.condition.column and first.condition != second.condition)
+}
+
 // `decided` has, for each rule, how many records it got right and how many wrong.
 pub data Patch { bytes: List<u8>, decided: List<(Int, Int)>, rules_that_pay: List<Rule> }
 
@@ -398,7 +403,15 @@ pub fn encode(old_text: [u8], new_text: [u8], rules: [Rule], layout: Layout? = n
   var kept = List.filled_by(rules.size, at => at)
   kept.retain(at => accounts[at].beside_earlier.balance > rules[at].size())
   if kept.size == rules.size {
-    kept.retain(at => accounts[at].beside_others.balance > rules[at].size())
+    var dropped = List<Int>()
+    for at, rule in reverse rules {
+      if accounts[at].beside_others.balance <= rule.size()
+          and dropped.all(other => never_share_a_field(rule, rules[other])) {
+        dropped.push(at)
+      }
+    }
+
+    kept.retain(at => not dropped.has(at))
   }
 
   Patch { bytes, decided, rules_that_pay: kept.map(at => rules[at]) }
@@ -412,6 +425,6 @@ pub fn settle(old_text: [u8], new_text: [u8], proposed: [Rule], layout: Layout? 
     if patch.rules_that_pay.size == rules.size { return patch }
     attempts += 1
     rules = patch.rules_that_pay
-    if attempts >= 6 { rules.truncate(rules.size / 2) }
+    if attempts >= 16 { rules.truncate(rules.size / 2) }
   }
 }
