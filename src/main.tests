@@ -121,6 +121,39 @@ test "a cut keeps a decimal comma, and passes over what isn't such an amount" wi
   ])
 }
 
+// Makes records that repeat these, from the key 101.
+fn repeating(header: Str, records: [Text], count: Int) -> Text {
+  "{header}\n" + List.filled_by(count, i => "{101 + i},{records[i % records.size]}\n").join("")
+}
+
+test "a broad rule doesn't hide exact ones" with scenarios {
+  records: List<Text> = [
+    "A,open", "A,open", "A,open", "B,open", "B,open", "C,open", "D,open", "E,open",
+  ]
+  before = repeating("id,district,status", records, 80)
+  expect_summary(before, before.replace("A,open", "A,closed").replace("B,open", "B,closed"), [
+    `where district is "A", set status to "closed" (30 records, 0 exceptions)`,
+    `where district is "B", set status to "closed" (20 records, 0 exceptions)`,
+    "2 rules, 0 edited records, 0 arrivals, 0 removals: 56 bytes",
+  ])
+}
+
+test "a district's rule isn't hidden by a longer one for its office" with scenarios {
+  var records = List<Text>()
+  records.grow_by(6, "Elmwick,Northgate,Hillcrest")
+  for served_by in ["Northgate,Millbrook", "Southgate,Hillcrest", "Southgate,Millbrook"] {
+    records.push("Ashford,{served_by}")
+  }
+
+  records.grow_by(3, "Oakham,Southgate,Millbrook")
+  before = repeating("id,district,office,school", records, 60)
+  expect_summary(before, before.replace("Elmwick", "Lakeside").replace("Ashford", "Lakeside"), [
+    `where district is "Elmwick", set district to "Lakeside" (30 records, 0 exceptions)`,
+    `where district is "Ashford", set district to "Lakeside" (15 records, 0 exceptions)`,
+    "2 rules, 0 edited records, 0 arrivals, 0 removals: 72 bytes",
+  ])
+}
+
 const townsfolk = """
   id,surname,given,born,town
   01,Berg,Anna,1961,Northby
