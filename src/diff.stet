@@ -1,9 +1,10 @@
 // Makes the patch between two snapshots, and saves it.
 import ./assemble { Totals }
 import ./comparison { Comparison }
-import ./discover { Proposal }
+import ./discover { Proposal, rules_of }
 import ./encode { Docket }
 import ./forecast
+import ./improve
 import ./ledger
 import ./rules { Rule }
 import ./shortcut { ReadyPatch }
@@ -18,19 +19,45 @@ const patient_weighings = 16
 // Abandons a patch. `rules` are what `weighings` more trips to the ledger have left.
 type Retry { rules: List<Rule>, weighings: Int }
 
+// Abandons a patch whose rules all pay, since there may be a smaller one.
+type SetAside { totals: Totals }
+
 pub fn save_edits(comparison: Comparison, path: Path) -> Totals {
-  attempt(comparison, Docket.sending_all([]), true, path) catch Retry(_) {
+  attempt(comparison, Docket.sending_all([]), true, path, _ => {}) catch Retry(_) {
     panic("no rule can fail to pay")
   }
 }
 
 pub fn save_patch(comparison: Comparison, path: Path) -> Totals {
-  Proposal { rules, patch } = take discover.propose_rules(comparison)
+  Proposal { prospects, patch } = take discover.propose_rules(comparison)
   if take patch is some(ready) { return save_ready(comparison, ready, path) }
+  save_weighed(comparison, docket_for(comparison, rules_of(prospects)), path, totals => {
+    if improve.is_worth_trying(prospects, totals) { fail SetAside { totals } }
+  }) catch SetAside(first) {
+    rules = improve.best_rules(prospects, first.totals, tried => measure(comparison, tried))
+    save_weighed(comparison, Docket.sending_all(rules), path, _ => {})
+  }
+}
 
-  // The first weighing nearly always drops some rules. So the patch is written with those that are
-  // likely to be left, and the same pass shows whether they are.
-  save_weighed(comparison, Docket(rules, forecast.likely_to_pay(comparison, rules)), path)
+// The first weighing nearly always drops some rules. So the patch is written with those that are
+// likely to be left, and the same pass shows whether they are.
+fn docket_for(comparison: Comparison, rules: [Rule]) -> Docket {
+  Docket(rules, forecast.likely_to_pay(comparison, rules))
+}
+
+// Describes the patch that `save_weighed` would save.
+fn measure(comparison: Comparison, rules: [Rule]) -> Totals {
+  until_all_pay(docket_for(comparison, rules), docket => {
+    var totals = Totals {}
+    sink.discard((take output) => {
+      (filled, written) = write_patch(comparison, docket, false, output)
+      judge(docket, written)
+      totals = written.totals
+      filled
+    })
+
+    totals
+  })
 }
 
 fn save_ready(comparison: Comparison, take patch: ReadyPatch, path: Path) -> Totals {
@@ -45,11 +72,21 @@ fn save_ready(comparison: Comparison, take patch: ReadyPatch, path: Path) -> Tot
 }
 
 // Saves a patch with those rules that pay for themselves. They're weighed in the same pass that
-// writes them, so the verdict is about the very bytes that are saved.
-fn save_weighed(comparison: Comparison, take first: Docket, path: Path) -> Totals {
+// writes them, so the verdict is about the very bytes that are saved. `approve` has the last
+// word, and fails if the patch shouldn't be saved.
+fn save_weighed<E>(
+  comparison: Comparison,
+  take first: Docket,
+  path: Path,
+  approve: fn(Totals) fails E,
+) -> Totals {
+  until_all_pay(first, docket => attempt(comparison, docket, false, path, approve))
+}
+
+fn until_all_pay<E>(take first: Docket, weigh: fn(Docket) -> Totals fails Retry | E) -> Totals {
   var docket = first, weighings = 0
   loop {
-    return attempt(comparison, docket, false, path) catch Retry(retry) {
+    return weigh(docket) catch Retry(retry) {
       weighings += retry.weighings
       count = if weighings >= patient_weighings { retry.rules.size / 2 } else { retry.rules.size }
       docket = Docket.sending_all(retry.rules[..count])
@@ -58,7 +95,13 @@ fn save_weighed(comparison: Comparison, take first: Docket, path: Path) -> Total
   }
 }
 
-fn attempt(comparison: Comparison, docket: Docket, checks_keys: Bool, path: Path) -> Totals {
+fn attempt<E>(
+  comparison: Comparison,
+  docket: Docket,
+  checks_keys: Bool,
+  path: Path,
+  approve: fn(Totals) fails E,
+) -> Totals {
   claim if succeeds { last ledger.rules_to_retry returned none }
 
   // That verdict was on the rules that were sent, and not on those on trial.
@@ -71,6 +114,7 @@ fn attempt(comparison: Comparison, docket: Docket, checks_keys: Bool, path: Path
     (filled, written) = write_patch(comparison, docket, checks_keys, output)
     comparison.require_unchanged()
     judge(docket, written)
+    approve(written.totals)
     totals = written.totals
     filled
   })

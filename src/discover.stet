@@ -23,15 +23,22 @@ const max_runners_up = 256
 // An exception that keeps a field has a tag and an empty delta, after its step.
 const kept_field_size = 2
 
-// `rules` are those that seem worth sending, with the best first. If there are none, `patch` may
-// have all the steps of the patch.
-pub data Proposal { rules: List<Rule>, patch: ReadyPatch? }
+// A candidate that would save something by itself.
+pub data Prospect { saving: Int, rule: Rule, support: Support }
+
+// With more misses than this, its estimate may be far too low, or another condition much better.
+fn Prospect.is_nearly_exact(self) -> Bool { 16 * @support.misses() <= @support.fields }
+
+pub fn rules_of(prospects: [Prospect]) -> List<Rule> { prospects.map(prospect => prospect.rule) }
+
+// `prospects` has the best first. If there are none, `patch` may have all the steps of the patch.
+pub data Proposal { prospects: List<Prospect>, patch: ReadyPatch? }
 
 // Fails if the keys don't rise.
 pub fn propose_rules(comparison: Comparison) -> Proposal {
   (candidates, shortcut) = find_candidates(comparison)
-  rules = rank(comparison, candidates)
-  Proposal { patch: if rules.is_empty() { take shortcut.patch } else { none }, rules }
+  prospects = rank(comparison, candidates)
+  Proposal { patch: if prospects.is_empty() { take shortcut.patch } else { none }, prospects }
 }
 
 type Surveyor { part: Part = Part(), canvasser: Canvasser = Canvasser(), scribe: Scribe = Scribe() }
@@ -70,23 +77,17 @@ fn find_candidates(comparison: Comparison) -> (List<Candidate>, Shortcut) {
   (candidates, shortcut)
 }
 
-// A candidate that would save something by itself.
-type Prospect { saving: Int, rule: Rule, support: Support }
-
-// With more misses than this, its estimate may be far too low, or another condition much better.
-fn Prospect.is_nearly_exact(self) -> Bool { 16 * @support.misses() <= @support.fields }
-
-// Returns the rules that would save anything, with the best first.
+// Returns the candidates that would save anything, with the best first.
 //
 // A rough look underrates a rule that leaves most of its records alone, as a raise does where most
 // have no allowance. So the likeliest of those get a close one, whose estimate then stands.
-fn rank(comparison: Comparison, take candidates: List<Candidate>) -> List<Rule> {
+fn rank(comparison: Comparison, take candidates: List<Candidate>) -> List<Prospect> {
   popular = candidates.filter(candidate => candidate.votes >= many_fields)
   var prospects = appraise(comparison, candidates, :rough)
   revise(comparison, runners_up(popular, prospects), edit prospects)
   revise(comparison, rivals(prospects), edit prospects)
   prospects.sort_by(prospect => -prospect.saving)
-  prospects.map(prospect => prospect.rule)
+  prospects
 }
 
 fn revise(
@@ -96,7 +97,7 @@ fn revise(
 ) {
   if candidates.is_empty() { return }
   revised = appraise(comparison, candidates, :close)
-  revised_rules = Set.of(revised.map(prospect => prospect.rule))
+  revised_rules = Set.of(rules_of(revised))
   prospects.retain(prospect => not revised_rules.has(prospect.rule))
   prospects.append(revised)
 }

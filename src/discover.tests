@@ -16,11 +16,11 @@ with Fs, Disk, FileInfo, FileControl = FakeDisk.new()
 // Makes a patch as the command does, checks it, and returns its rules.
 fn rules_between(old_text: Str, new_text: Str, layout: Layout? = none) -> List<Rule> {
   proposed = plain.propose(old_text, new_text, layout)
-  expected = plain.settle(old_text, new_text, proposed, layout)
+  expected = plain.diff(old_text, new_text, layout)
   var totals = Totals {}
   for sizes in test_sizes {
     comparison = comparison_of(old_text, new_text, sizes, layout: layout)
-    expect propose_rules(comparison).rules == proposed
+    expect rules_of(propose_rules(comparison).prospects) == proposed
     totals = diff.save_patch(comparison, "saved")
     expect io.read("saved") == expected.bytes
   }
@@ -270,7 +270,7 @@ test "where some amounts are quoted, a raise is the one rule that gives the smal
     forms.min_by(rule => plain.encode(before, after, [rule]).bytes.size) else panic("there are two")
   expect best.change == change
   comparison = comparison_of(before, after, test_sizes[2])
-  expect propose_rules(comparison).rules == plain.propose(before, after)
+  expect rules_of(propose_rules(comparison).prospects) == plain.propose(before, after)
   expect diff.save_patch(comparison, "saved").rules.map(entry => entry.rule) == [best]
   expect applied(before, io.read("saved")) == after
 }
@@ -316,7 +316,7 @@ test "the first pass makes a quiet day's patch, but gives up on a busy one" {
   }
 
   proposal = propose_rules(comparison_of(old_text, new_text, test_sizes[2]))
-  expect proposal.rules.is_empty() and (proposal.patch is not none) == is_quiet
+  expect proposal.prospects.is_empty() and (proposal.patch is not none) == is_quiet
   expect rules_between(old_text, new_text).is_empty()
 }
 
@@ -365,4 +365,17 @@ test "a far column is tested for its own changes, wherever a layout has put it" 
 test "whatever changes beside a layout, the patch is exact and its rules pay" (days: Reshaping) {
   (old_text, new_text) = (days.text(0), days.text(1))
   _ = rules_between(old_text, new_text, plain.layout_between(old_text, new_text))
+}
+
+test "a broad rule with exceptions is sent just where that's smaller than exact ones" {
+  closed_zones = each(1..=9)
+  before = register(i => "zone {i % 9},open")
+  after = register(i => "zone {i % 9},{if i % 9 < closed_zones { "closed" } else { "open" }}")
+  broad: List<Rule> = [set_rule(2, "open", 2, "closed")]
+  exact = List.filled_by(closed_zones, zone => set_rule(1, "zone {zone}", 2, "closed"))
+  sizes = [rules_between(before, after), broad, exact].map(rules => {
+    plain.encode(before, after, rules).bytes.size
+  })
+
+  expect sizes[0] == min(sizes[1], sizes[2])
 }

@@ -44,6 +44,11 @@ pub spec fn rules_of(entries: [Entry]) -> List<Rule> { entries.map(entry => entr
 // can't be weighed there.
 pub fn Entry.gains_on_earlier_rules(self) -> Bool { @beside_earlier.pays_for(0) }
 
+// Beside the earlier rules, the size of the edits that it replaces, and what it saves after its
+// costs. So these add up, over a patch's rules.
+pub fn Entry.replaced(self) -> Int { @beside_earlier.replaced }
+pub fn Entry.saving(self) -> Int { @replaced() - @beside_earlier.exceptions - @size }
+
 // What a rule does to one field of the record at `position`, which counts a span's paired records
 // from 1.
 pub data Effect { was_right: Bool, is_right: Bool, edit_size: Int, position: Int }

@@ -81,8 +81,9 @@ fn expect_summary(before: Str, after: Str, summary: [Str], options: Str = "") {
     expect run_command("diff old new patch {options}")
       == CommandResult { stdout: summary.join("\n") + "\n" }
     expect run_command("apply old patch out") == CommandResult {} and read_file("out") == after
+    size = if after.lines().size < 32 { 31 } else { 32 }
     expect run_command("diff new out nothing").stdout
-      == "0 rules, 0 edited records, 0 arrivals, 0 removals: 31 bytes\n"
+      == "0 rules, 0 edited records, 0 arrivals, 0 removals: {size} bytes\n"
   })
 }
 

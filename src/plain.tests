@@ -229,26 +229,27 @@ fn is_altered(line: OldLine, rule: Rule) -> Bool {
   rule.change.rewrite(old_value, edit value) and value != old_value
 }
 
-type Prospect { rule: Rule, saving: Int, fields: Int, misses: Int }
+type Prospect { rule: Rule, saving: Int, fields: Int, misses: Int, edit_size: Int }
 
 fn appraise(rule: Rule, pairings: [Pairing], old_line_count: Int, is_close: Bool) -> Prospect? {
-  var saving = -rule.size(), fields = 0, misses = 0
+  var edit_size = 0, fields = 0, misses = 0
   for pairing in pairings {
     :paired(before, after) = pairing else continue
     if not meets(before, rule.condition) { continue }
     if explains(rule, before, after) {
-      saving += edit_of(rule.column, before, after).size
+      edit_size += edit_of(rule.column, before, after).size
       fields += 1
     } else if not is_close or is_altered(before, rule) {
       misses += 1
     }
   }
 
+  var saving = edit_size - rule.size()
   if misses > 0 {
     saving -= misses * (step_size((old_line_count + 1) / misses) + 2)
   }
 
-  if saving > 0 { Prospect { rule, saving, fields, misses } } else { none }
+  if saving > 0 { Prospect { rule, saving, fields, misses, edit_size } } else { none }
 }
 
 // How many fields its change may explain, beyond those of a nearly exact prospect with that change.
@@ -275,6 +276,10 @@ fn largest_edit(column: Int, pairings: [Pairing]) -> Int {
 }
 
 pub fn propose(old_text: [u8], new_text: [u8], layout: Layout? = none) -> List<Rule> {
+  prospects_of(old_text, new_text, layout).map(each => each.rule)
+}
+
+fn prospects_of(old_text: [u8], new_text: [u8], layout: Layout?) -> List<Prospect> {
   old_lines = split(old_text)
   pairings = pair(old_text, new_text, layout)
   found = candidates(pairings, new_text.size)
@@ -292,7 +297,6 @@ pub fn propose(old_text: [u8], new_text: [u8], layout: Layout? = none) -> List<R
   rivals = prospects.flat_map(each => rivals_of(each.rule, pairings))
   revised(prospects, rivals.filter_map(rule => appraise(rule, pairings, old_lines.size, true)))
     .sorted_by(each => -each.saving)
-    .map(each => each.rule)
 }
 
 fn revised(earlier: [Prospect], later: [Prospect]) -> List<Prospect> {
@@ -311,10 +315,13 @@ fn rivals_of(rule: Rule, pairings: [Pairing]) -> List<Rule> {
   if is_contested { rules } else { [] }
 }
 
-type Account { balance: Int = 0, last_exception: Int = 0 }
+pub type Account { replaced: Int = 0, balance: Int = 0, last_exception: Int = 0 }
 
 fn Account.post(edit self, was_right: Bool, is_right: Bool, edit_size: Int, position: Int) {
-  if is_right and not was_right { @balance += edit_size }
+  if is_right and not was_right {
+    (@replaced, @balance) = (@replaced + edit_size, @balance + edit_size)
+  }
+
   if was_right and not is_right {
     @balance -= edit_size + step_size(position - @last_exception - 1)
     @last_exception = position
@@ -340,8 +347,14 @@ fn never_share_a_field(first: Rule, second: Rule) -> Bool {
     or (first.condition.column == second.condition.column and first.condition != second.condition)
 }
 
-// `decided` has, for each rule, how many records it got right and how many wrong.
-pub data Patch { bytes: List<u8>, decided: List<(Int, Int)>, rules_that_pay: List<Rule> }
+// `decided` has, for each rule, how many records it got right and how many wrong. `accounts` are
+// beside the earlier rules.
+pub data Patch {
+  bytes: List<u8>,
+  decided: List<(Int, Int)>,
+  rules_that_pay: List<Rule>,
+  accounts: List<Account>,
+}
 
 pub fn encode(old_text: [u8], new_text: [u8], rules: [Rule], layout: Layout? = none) -> Patch {
   var bytes = header_of(layout), gap = 0, position = 0, latest = List<List<u8>>()
@@ -414,7 +427,12 @@ pub fn encode(old_text: [u8], new_text: [u8], rules: [Rule], layout: Layout? = n
     kept.retain(at => not dropped.has(at))
   }
 
-  Patch { bytes, decided, rules_that_pay: kept.map(at => rules[at]) }
+  Patch {
+    bytes,
+    decided,
+    rules_that_pay: kept.map(at => rules[at]),
+    accounts: accounts.map(each => each.beside_earlier),
+  }
 }
 
 // Drops rules until all that are left pay.
@@ -427,4 +445,62 @@ pub fn settle(old_text: [u8], new_text: [u8], proposed: [Rule], layout: Layout? 
     rules = patch.rules_that_pay
     if attempts >= 16 { rules.truncate(rules.size / 2) }
   }
+}
+
+fn family_of(rule: Rule) -> (Int, Int) { (rule.column, rule.condition.column) }
+
+// Each family has its best prospect for each value, and the best family comes first.
+fn families_of(prospects: [Prospect]) -> List<List<Prospect>> {
+  var families = Map<(Int, Int), List<Prospect>>()
+  for prospect in prospects {
+    edit family = families.get_or_insert(family_of(prospect.rule), [])
+    if family.all(each => each.rule.condition != prospect.rule.condition) { family.push(prospect) }
+  }
+
+  families.values().sorted_by(family => -family.sum(each => each.saving))
+}
+
+// Returns what the patch's rules for a column save, and the size of the edits that they replace.
+fn Patch.yield_of(self, column: Int) -> (Int, Int) {
+  var saving = 0, replaced = 0
+  for at, rule in @rules_that_pay {
+    if rule.column != column { continue }
+    saving += @accounts[at].balance - rule.size()
+    replaced += @accounts[at].replaced
+  }
+
+  (saving, replaced)
+}
+
+fn Patch.is_worth(self, gain: Int) -> Bool {
+  128 * gain >= @bytes.size - @rules_that_pay.sum(rule => rule.size())
+}
+
+fn Patch.is_outdone(self, families: [List<Prospect>]) -> Bool {
+  for at, family in families {
+    column = family[0].rule.column
+    if families[..at].any(better => better[0].rule.column == column) { continue }
+    (saving, replaced) = @yield_of(column)
+    is_better = @is_worth(family.sum(each => each.saving) - saving)
+      or @is_worth(family.sum(each => each.edit_size) - replaced)
+    if is_better and not family.all(each => @rules_that_pay.has(each.rule)) { return true }
+  }
+
+  false
+}
+
+pub fn diff(old_text: [u8], new_text: [u8], layout: Layout? = none) -> Patch {
+  prospects = prospects_of(old_text, new_text, layout)
+  rules = prospects.map(each => each.rule)
+  var best = settle(old_text, new_text, rules, layout)
+  families = families_of(prospects)
+  if best.is_outdone(families) {
+    in_order = families.flat_map(
+      family => rules.filter(rule => family_of(rule) == family_of(family[0].rule))
+    )
+    other = settle(old_text, new_text, in_order, layout)
+    if other.bytes.size < best.bytes.size { best = other }
+  }
+
+  best
 }

@@ -226,4 +226,5 @@ fn save_plainly<E>(path: Path, fill: fn(take Sink) -> Sink fails E | io.Error) {
   }
 }
 
-fn discard<E>(fill: fn(take Sink) -> Sink fails E | io.Error) { _ = run_fill(:nowhere, fill) }
+// Counts what `fill` adds to the sink, and saves none of it.
+pub fn discard<E>(fill: fn(take Sink) -> Sink fails E | io.Error) { _ = run_fill(:nowhere, fill) }
