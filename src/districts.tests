@@ -95,3 +95,25 @@ test "a patch is no larger than with a rule for each district, whatever overlaps
 
   expect_a_rule_for_each(districts, reform, 1, is_scattered)
 }
+
+// Each has so many changed fields that only a sample get a vote. One district in `period` is left
+// alone, and one place has more districts than can get a close look at first.
+table Place | first_size: Int | size: Int | count: Int | period: Int {
+  capital   | 6000            | 16        | 60         | 3
+  villages  | 16              | 16        | 600        | 2
+  towns     | 120             | 120       | 40         | 20
+}
+
+test "a patch is no larger than with a rule for each district, however many and wherever they are" {
+  set_time_limit(120s)
+  (place, reform) = (each(Place.all), each(Reform.all))
+  (spacing, is_scattered) = each((1, false), (3, false), (3, true))
+  districts = List.filled_by(place.count, at => District {
+    name: "D{at}",
+    people: if at == 0 { place.first_size } else { place.size },
+    is_reformed: at % place.period != 1,
+    services: [[false; 2]; 3],
+  })
+
+  expect_a_rule_for_each(districts, reform, spacing, is_scattered)
+}
