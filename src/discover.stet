@@ -138,7 +138,7 @@ fn runners_up(take candidates: List<Candidate>, prospects: [Prospect]) -> List<C
   }
 
   candidates.retain(each => each.votes >= many_fields and not settled.has(each.rule))
-  candidates.sort_by(each => -each.votes)
+  candidates.sort_by(each => (-each.votes, each.rule.size()))
   candidates.truncate(max_runners_up)
   candidates
 }

@@ -179,15 +179,17 @@ fn candidates(pairings: [Pairing], new_size: Int) -> List<Candidate> {
     :paired(before, after) = pairing else continue
     if before.tested.is_empty() { continue }
     for column in 1..before.fields.size {
-      var changes = changes_of(column, before, after), best_known = 0, most_sightings = 0
-      for position, change in changes {
+      var changes = changes_of(column, before, after), counts = List<(Change, Int)>()
+      for change in changes {
         edit count = sightings[Int(u32.wrap(hash_of(column, change))) % size]
         count += 1
-        if count > most_sightings { (best_known, most_sightings) = (position, count) }
+        counts.push((change, count))
       }
 
-      if most_sightings > 2048 {
-        changes = if rng.below(most_sightings) < 2048 { [changes[best_known]] } else { [] }
+      most = counts.map(each => each.1).max() else 0
+      if most > 2048 {
+        best_known = counts.filter(each => 16 * each.1 >= 15 * most).map(each => each.0)
+        changes = if rng.below(most) < 2048 { best_known } else { [] }
       }
 
       var tested_columns = List.filled_by(min(before.tested.size, 64) - 1, i => i + 1)
@@ -286,7 +288,7 @@ fn prospects_of(old_text: [u8], new_text: [u8], layout: Layout?) -> List<Prospec
   rough = found.filter_map(each => appraise(each.rule, pairings, old_lines.size, false))
   runners_up = found
     .filter(each => each.votes >= 16 and unexplained(each, rough) >= 16)
-    .sorted_by(each => -min(each.votes, unexplained(each, rough)))
+    .sorted_by(each => (-min(each.votes, unexplained(each, rough)), each.rule.size()))
   close = runners_up.first_items(256).filter_map(each => {
     prospect = try appraise(each.rule, pairings, old_lines.size, true)
     most_saved = unexplained(each, rough) * largest_edit(each.rule.column, pairings)

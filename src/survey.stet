@@ -37,34 +37,34 @@ pub fn Survey.add(edit self, comparison: Comparison, box: Ballots) {
   for at, ballot in box.ballots {
     if box.ballots.get(at + lookahead) is some(later) { @sampler.prepare(later.changes) }
     if ballot.conditions is :next(count) { (start, stop) = (stop, stop + count) }
-    (first, last) = @sampler.thin(ballot.changes, ballot.change_count)
-    if first == last { continue }
+    say = @sampler.thin(ballot.changes[..ballot.change_count])
+    if not say.is_sampled { continue }
     if ballot.conditions is :left_out {
       hashes.clear()
       @reader.read(comparison, ballot.field)
       hash_conditions(comparison.layout, @reader.record(), ballot.field.column, edit hashes)
-      @vote(ballot, hashes, first, last)
+      @vote(ballot, hashes, say)
     } else {
-      @vote(ballot, box.conditions[start..stop], first, last)
+      @vote(ballot, box.conditions[start..stop], say)
     }
   }
 }
 
-// Pairs each condition with each of `changes[first..last]`.
-simd fn Survey.vote(edit self, ballot: Ballot, conditions: [u64], first: Int, last: Int) {
+// Pairs each condition with each change that the field has a say on.
+simd fn Survey.vote(edit self, ballot: Ballot, conditions: [u64], say: Say) {
   for condition in conditions {
-    for change in first..last { @tally.prepare(mix(condition ^ ballot.changes[change])) }
+    say.each_change(change => @tally.prepare(mix(condition ^ ballot.changes[change])))
   }
 
   for position, condition in conditions {
-    for change in first..last {
-      slot = @tally.vote(mix(condition ^ ballot.changes[change])) else continue
+    say.each_change(change => {
+      slot = @tally.vote(mix(condition ^ ballot.changes[change])) else return
       @witnesses[slot] = Witness {
         field: ballot.field,
         condition: u8(position),
         change: u8(change),
       }
-    }
+    })
   }
 }
 
@@ -146,24 +146,34 @@ inline fn Sampler.prepare(self, changes: [u64; 3]) {
   for change in changes { @exposures.prefetch(@slot_of(change)) }
 }
 
-// Returns the range of a field's changes that get a vote. If one is well known, that's at most that
-// one, ever more seldom.
-inline fn Sampler.thin(edit self, changes: [u64; 3], count: Int) -> (Int, Int) {
-  var best_known = 0, most_seen = 0
-  for position in 0..count {
-    edit exposure = @exposures[@slot_of(changes[position])]
+// Whether a field gets a vote, and on which of its changes.
+type Say { is_sampled: Bool, changes: [Bool; 3] }
+
+inline fn Say.each_change(self, visit: fn(Int)) {
+  for position, has_say in @changes {
+    if has_say { visit(position) }
+  }
+}
+
+// If one of a field's changes is well known, it's sampled ever more seldom, and only for those that
+// are about as well known. Where 500 always becomes 0, either a cut or a new value may be the rule.
+inline fn Sampler.thin(edit self, changes: [u64]) -> Say {
+  var seen = [0; 3], most_seen = 0
+  for position, change in changes {
+    edit exposure = @exposures[@slot_of(change)]
     exposure.seen += 1
-    if exposure.seen > most_seen { (best_known, most_seen) = (position, exposure.seen) }
+    seen[position] = exposure.seen
+    most_seen = max(most_seen, exposure.seen)
   }
 
-  (first, last) = if most_seen <= well_known {
-    (0, count)
-  } else {
-    (best_known, best_known + Int(@rng.below(most_seen) < well_known))
+  is_new = most_seen <= well_known
+  var say = Say { is_sampled: is_new or @rng.below(most_seen) < well_known, changes: [false; 3] }
+  for position, change in changes {
+    say.changes[position] = is_new or 16 * seen[position] >= 15 * most_seen
+    if say.is_sampled and say.changes[position] { @exposures[@slot_of(change)].voted += 1 }
   }
 
-  for position in first..last { @exposures[@slot_of(changes[position])].voted += 1 }
-  (first, last)
+  say
 }
 
 fn Sampler.sightings(self, change: u64) -> Int { @exposures[@slot_of(change)].seen }

@@ -31,12 +31,20 @@ test "a well-known change gets few votes, and the others all of theirs" {
   var sampler = Sampler { exposures: List.filled(8, Exposure {}) }, common_votes = 0
   (common, rare) = (u64(0), u64(1))
   for seen in 0..8 * well_known {
-    (first, last) = sampler.thin([common, 0, 0], 1)
-    expect seen >= well_known or (first, last) == (0, 1)
-    common_votes += last - first
+    say = sampler.thin([common])
+    expect (seen >= well_known or say.is_sampled) and say.changes == [true, false, false]
+    common_votes += Int(say.is_sampled)
   }
 
   expect 2 * well_known < common_votes < 4 * well_known
   expect sampler.votes_withheld(common) == 8 * well_known - common_votes
-  expect sampler.thin([rare, 0, 0], 1) == (0, 1) and sampler.votes_withheld(rare) == 0
+  expect sampler.thin([rare]) == Say { is_sampled: true, changes: [true, false, false] }
+  expect sampler.votes_withheld(rare) == 0
+}
+
+test "changes that are as well known as each other share their votes" {
+  var sampler = Sampler { exposures: List.filled(8, Exposure {}) }
+  for _ in 0..2 * well_known { _ = sampler.thin([0, 2]) }
+  _ = sampler.thin([2])
+  expect sampler.thin([0, 1, 2]).changes == [true, false, true]
 }
