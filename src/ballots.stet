@@ -4,6 +4,7 @@ import ./change { Change }
 import ./explain { Explainer, max_value_size }
 import ./hashing { fingerprint }
 import ./layout { Layout, old_column_of, takes_rules }
+import ./leads { Focus, Role }
 import ./pairing { Part }
 import ./records { Record }
 
@@ -18,7 +19,13 @@ pub data Field { record_at: Size, value_at: Size, column: Size }
 pub type Conditions = next(u8) | same_as_last | left_out
 
 // `changes[..change_count]` are the hashes of the changes that would explain the field.
-pub data Ballot { field: Field, changes: [u64; 3], change_count: u8, conditions: Conditions }
+pub data Ballot {
+  field: Field,
+  changes: [u64; 3],
+  change_count: u8,
+  conditions: Conditions,
+  role: Role,
+}
 
 pub data Ballots { ballots: List<Ballot> = [], conditions: List<u64> = [] }
 
@@ -91,7 +98,8 @@ pub fn Canvasser.finish_span(edit self) -> Ballots {
   ballots
 }
 
-pub simd fn Canvasser.add_part(edit self, part: Part) {
+// Only a further survey has a `focus`.
+pub simd fn Canvasser.add_part(edit self, part: Part, focus: Focus? = none) {
   edit out = @box
   var hashed_line = -1
   for difference in part.differences {
@@ -99,12 +107,18 @@ pub simd fn Canvasser.add_part(edit self, part: Part) {
     if difference.column == 0 or not takes_rules(part.layout, record) { continue }
     explanation = @explainer.explain(part, difference, hash_of)
     if explanation.count == 0 { continue }
+    var role = Role {}
+    if focus is some(given) {
+      changes = explanation.labels[..explanation.count]
+      role = given.role(part.layout, record, difference.column, changes) else continue
+    }
+
     @largest_edits.grow_to(difference.column + 1, 0)
     edit largest = @largest_edits[difference.column]
     largest = max(largest, explanation.edit_size)
     edit sightings = @sightings[Int(explanation.labels[explanation.count - 1] % sighting_slots)]
     sightings += 1
-    conditions: Conditions = if sightings >= overexposed
+    conditions: Conditions = if (sightings >= overexposed and not role.is_wanted())
         or far_column(part.layout, record, difference.column) is not none {
       :left_out
     } else if difference.line == hashed_line {
@@ -127,6 +141,7 @@ pub simd fn Canvasser.add_part(edit self, part: Part) {
       changes: explanation.labels,
       change_count: u8(explanation.count),
       conditions,
+      role,
     })
   }
 }

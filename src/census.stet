@@ -13,9 +13,24 @@ import ./rules { Rule }
 // one tries the change on each, and counts only those that it would alter, which is much slower.
 pub type Look = rough | close
 
+// Some changed fields, and the size of their edits.
+pub data Edits { fields: Int = 0, size: Int = 0 }
+
+fn Edits.add(edit self, other: Edits) {
+  @fields += other.fields
+  @size += other.size
+}
+
 // For one candidate: how many records it reaches, how many fields it explains, and the size of
-// their edits. `bare_fields` are those that its change explains by way of its bare form.
-pub data Support { reached: Int = 0, fields: Int = 0, bare_fields: Int = 0, edit_size: Int = 0 }
+// their edits. `bare_fields` are those that its change explains by way of its bare form, and
+// `alike` all that its change explains, under any condition.
+pub data Support {
+  reached: Int = 0,
+  fields: Int = 0,
+  bare_fields: Int = 0,
+  edit_size: Int = 0,
+  alike: Edits = Edits {},
+}
 
 pub fn Support.misses(self) -> Int { @reached - @fields }
 
@@ -24,6 +39,7 @@ pub fn Support.add(edit self, other: Support) {
   @fields += other.fields
   @bare_fields += other.bare_fields
   @edit_size += other.edit_size
+  @alike.add(other.alike)
 }
 
 // What the first pass knows of a rule.
@@ -40,14 +56,15 @@ pub data Candidate {
 type Slot { key: u64 = 0, candidate: Int = 0 }
 
 // Where to look for a candidate: by its change's label, and the condition in a row of findings.
-type Lead { label: u64, row: Size }
+type Pointer { label: u64, row: Size }
 
 // Finds candidates by their changes and conditions.
 pub type Census {
   conditions: ConditionIndex,
   condition_ids: List<u32>,  // One for each candidate.
   changes: ChangeIndex = ChangeIndex(),
-  leads: List<List<Lead>> = [[]],  // For each label that a field may have.
+  is_changed: List<Bool> = [],           // For each column, whether a candidate changes it.
+  pointers: List<List<Pointer>> = [[]],  // For each label that a field may have.
   shift: Shift,
   slots: List<Slot>,
   to_try: List<List<(Int, Rule)>> = [],  // For a close look, the candidates of each condition.
@@ -67,10 +84,12 @@ pub fn Census.new(candidates: [Candidate], look: Look) -> Census {
   for candidate, each in candidates {
     rule = each.rule
     label = census.changes.add(rule.column, rule.change)
+    census.is_changed.grow_to(rule.column + 1, false)
+    census.is_changed[rule.column] = true
     row = census.conditions.row_of(rule.condition.column) else panic("the column wasn't indexed")
-    census.add_lead(label, Lead { label, row })
+    census.add_pointer(label, Pointer { label, row })
     if rule.change.bare_form() is some(bare) {
-      census.add_lead(census.changes.add(rule.column, bare), Lead { label, row })
+      census.add_pointer(census.changes.add(rule.column, bare), Pointer { label, row })
     }
 
     key = key_of(label, census.condition_ids[candidate])
@@ -84,9 +103,9 @@ pub fn Census.new(candidates: [Candidate], look: Look) -> Census {
   census
 }
 
-fn Census.add_lead(edit self, label: u64, lead: Lead) {
-  @leads.grow_to(Int(label) + 1, [])
-  @leads[Int(label)].push_unique(lead)
+fn Census.add_pointer(edit self, label: u64, pointer: Pointer) {
+  @pointers.grow_to(Int(label) + 1, [])
+  @pointers[Int(label)].push_unique(pointer)
 }
 
 inline fn key_of(label: u64, condition: u32) -> u64 { (label << 32) | u64(condition) }
@@ -107,12 +126,14 @@ pub type Counter {
   findings: List<Row> = [],
   met: List<Int>,              // By condition.
   explained: List<Explained>,  // By candidate.
+  alike: List<Edits>,          // By label.
 }
 
 pub fn Counter.new(census: Census) -> Counter {
   Counter {
     met: List.filled(census.conditions.id_limit(), 0),
     explained: List.filled(census.condition_ids.size, Explained {}),
+    alike: List.filled(census.pointers.size, Edits {}),
   }
 }
 
@@ -131,19 +152,24 @@ pub simd fn Counter.add_part(edit self, part: Part, census: Census) {
 
     for difference in group.differences {
       lane = difference.line - group.first
-      if (busy >> lane) & 1 == 0 { continue }
+      if (group.ruled >> lane) & 1 == 0 or census.is_changed.get(difference.column) != true {
+        continue
+      }
+
       explanation = @explainer.explain(
         part,
         difference,
         (column, change) => census.changes.label_of(column, change),
       )
       for label in explanation.labels {
-        for lead in census.leads[Int(label)] {
-          if lead.row >= @findings.size { continue }
-          slot = census.slots[census.probe(key_of(lead.label, @findings[lead.row][lane]))]
+        @alike[Int(label)].add(Edits { fields: 1, size: explanation.edit_size })
+        if (busy >> lane) & 1 == 0 { continue }
+        for pointer in census.pointers[Int(label)] {
+          if pointer.row >= @findings.size { continue }
+          slot = census.slots[census.probe(key_of(pointer.label, @findings[pointer.row][lane]))]
           if slot.key == 0 { continue }
           @explained[slot.candidate].fields += 1
-          @explained[slot.candidate].bare_fields += Int(lead.label != label)
+          @explained[slot.candidate].bare_fields += Int(pointer.label != label)
           @explained[slot.candidate].edit_size += explanation.edit_size
         }
       }
@@ -168,12 +194,18 @@ fn Counter.count_spared(edit self, part: Part, census: Census, first: Size, lane
   }
 }
 
-pub fn Counter.support(self, census: Census, candidate: Int) -> Support {
+pub fn Counter.support(self, census: Census, candidate: Int, rule: Rule) -> Support {
+  var alike = copy @alike[Int(census.changes.label_of(rule.column, rule.change))]
+  if rule.change.bare_form() is some(bare) {
+    alike.add(@alike[Int(census.changes.label_of(rule.column, bare))])
+  }
+
   Explained { fields, bare_fields, edit_size, spared } = @explained[candidate]
   Support {
     reached: @met[census.condition_ids[candidate]] - spared,
     fields,
     bare_fields,
     edit_size,
+    alike,
   }
 }

@@ -88,6 +88,16 @@ pub fn Change.alters(self, value: [u8]) -> Bool {
   }
 }
 
+// Its number in FORMAT.md.
+pub fn Change.kind(self) -> Int {
+  match self {
+    :set(_) => 1
+    :replace_prefix(_, _) => 2
+    :add(_) => 3
+    :add_units(_, _) => 4
+  }
+}
+
 // A raise with no decimals fits bare numbers as well as quoted ones. This returns the change that
 // `each_change` offers for those, which is a byte shorter, and which older programs can apply.
 pub fn Change.bare_form(self) -> Change? {

@@ -34,7 +34,8 @@ pub fn save_patch(comparison: Comparison, path: Path) -> Totals {
   save_weighed(comparison, docket_for(comparison, rules_of(prospects)), path, totals => {
     if improve.is_worth_trying(prospects, totals) { fail SetAside { totals } }
   }) catch SetAside(first) {
-    rules = improve.best_rules(prospects, first.totals, tried => measure(comparison, tried))
+    rules =
+      improve.best_rules(comparison, prospects, first.totals, tried => measure(comparison, tried))
     save_weighed(comparison, Docket.sending_all(rules), path, _ => {})
   }
 }

@@ -1,10 +1,12 @@
-// Proposes rules, in two to four passes over the snapshots. Nothing here has to be right for a
-// patch to be exact or for its rules to pay, since the encoder checks whatever it's given.
+// Proposes rules, in two to four passes over the snapshots, and more to follow leads. Nothing here
+// has to be right for a patch to be exact or for its rules to pay, since the encoder checks
+// whatever it's given.
 import ./ballots { Canvasser }
 import ./census { Candidate, Census, Counter, Look, Support }
 import ./change { Change }
 import ./comparison { Comparison }
 import ./format { step_size }
+import ./leads { Focus, Lead }
 import ./pairing { Part }
 import ./rules { Rule }
 import ./shortcut { ReadyPatch, Scribe, Shortcut }
@@ -20,6 +22,9 @@ const max_candidates = 1 << 16
 const many_fields = 16
 const max_runners_up = 256
 
+// Only a change that's made to this many fields is worth looking for under other conditions.
+pub const widespread = 512
+
 // An exception that keeps a field has a tag and an empty delta, after its step.
 const kept_field_size = 2
 
@@ -27,7 +32,7 @@ const kept_field_size = 2
 pub data Prospect { saving: Int, rule: Rule, support: Support }
 
 // With more misses than this, its estimate may be far too low, or another condition much better.
-fn Prospect.is_nearly_exact(self) -> Bool { 16 * @support.misses() <= @support.fields }
+pub fn Prospect.is_nearly_exact(self) -> Bool { 16 * @support.misses() <= @support.fields }
 
 pub fn rules_of(prospects: [Prospect]) -> List<Rule> { prospects.map(prospect => prospect.rule) }
 
@@ -37,7 +42,7 @@ pub data Proposal { prospects: List<Prospect>, patch: ReadyPatch? }
 // Fails if the keys don't rise.
 pub fn propose_rules(comparison: Comparison) -> Proposal {
   (candidates, shortcut) = find_candidates(comparison)
-  prospects = rank(comparison, candidates)
+  prospects = rank(comparison, candidates, [])
   Proposal { patch: if prospects.is_empty() { take shortcut.patch } else { none }, prospects }
 }
 
@@ -77,16 +82,78 @@ fn find_candidates(comparison: Comparison) -> (List<Candidate>, Shortcut) {
   (candidates, shortcut)
 }
 
-// Returns the candidates that would save anything, with the best first.
+// Surveys the leads' columns again, and returns what that finds, together with what was known.
+//
+// The likeliest rules that a lead lacks all get a close look. However many they are, a record can
+// meet only a few of them.
+pub fn follow(comparison: Comparison, leads: [Lead], take known: List<Prospect>) -> List<Prospect> {
+  var candidates = find_more_candidates(comparison, Focus(leads)), prospects = known
+  families = Set.of(leads.map(lead => (lead.column, lead.tested)))
+  led = most_voted(
+    candidates,
+    each => families.has((each.rule.column, each.rule.condition.column)),
+    rule => (rule.column, copy rule.condition, rule.change.kind()),
+  )
+
+  revise(comparison, led, edit prospects)
+  appraised = Set.of(rules_of(prospects))
+  candidates.retain(candidate => not appraised.has(candidate.rule))
+  rank(comparison, candidates, prospects)
+}
+
+fn find_more_candidates(comparison: Comparison, focus: Focus) -> List<Candidate> {
+  var cutter = Cutter(comparison)
+  (survey, workers) = sweep(
+    comparison,
+    edit cutter,
+    () => (Part(), Canvasser()),
+    (edit worker, take span) => {
+      while worker.0.read(comparison, edit span) { worker.1.add_part(worker.0, focus) }
+      ballots = worker.1.finish_span()
+      weight = ballots.weight()
+      (ballots, weight)
+    },
+    Survey(min(comparison.new_size(), max_candidates)),
+    (edit survey, take ballots) => survey.add(comparison, ballots),
+  )
+
+  survey.finish(comparison, column => {
+    workers.map(worker => worker.1.largest_edit(column)).max() else 0
+  })
+}
+
+// Of the eligible candidates whose rules have one key, returns the first that has the most votes.
+fn most_voted<K: Key + Copy + Owned>(
+  candidates: [Candidate],
+  is_eligible: fn(Candidate) -> Bool,
+  key: fn(Rule) -> K,
+) -> List<Candidate> {
+  var leaders = Map<K, Int>()
+  for position, candidate in candidates {
+    if not is_eligible(candidate) { continue }
+    edit leader = leaders.get_or_insert(key(candidate.rule), position)
+    if candidate.votes > candidates[leader].votes { leader = position }
+  }
+
+  leaders.values().map(position => candidates[position])
+}
+
+// Returns what was known, and the candidates that would save anything, with the best first.
 //
 // A rough look underrates a rule that leaves most of its records alone, as a raise does where most
 // have no allowance. So the likeliest of those get a close one, whose estimate then stands.
-fn rank(comparison: Comparison, take candidates: List<Candidate>) -> List<Prospect> {
+fn rank(
+  comparison: Comparison,
+  take candidates: List<Candidate>,
+  take known: List<Prospect>,
+) -> List<Prospect> {
   popular = candidates.filter(candidate => candidate.votes >= many_fields)
-  var prospects = appraise(comparison, candidates, :rough)
+  var prospects = known
+  prospects.append(appraise(comparison, candidates, :rough))
   revise(comparison, runners_up(popular, prospects), edit prospects)
   revise(comparison, rivals(prospects), edit prospects)
   prospects.sort_by(prospect => -prospect.saving)
+  prospects.truncate(max_candidates)
   prospects
 }
 
@@ -207,7 +274,9 @@ fn count_support(
   )
 
   for position, edit candidate in candidates {
-    for (_, counter) in workers { candidate.support.add(counter.support(census, position)) }
+    for (_, counter) in workers {
+      candidate.support.add(counter.support(census, position, candidate.rule))
+    }
   }
 
   old_lines

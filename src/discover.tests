@@ -306,6 +306,29 @@ test "changes that become well known are sampled as in the plain version" {
   expect not rules_between(old_text, new_text).is_empty()
 }
 
+// The first district makes the change well known, and the small ones after it are seldom sampled.
+// Every other amount is quoted.
+fn late_districts(is_raised: Bool) -> Text {
+  lines = List.filled_by(3 * well_known + 240, i => {
+    district = max(i - 3 * well_known, 0) / 6
+    amount = 1100 + if is_raised and district % 2 == 0 { 12_345 } else { 0 }
+    "{10_000 + i},D{district},{if i % 2 == 0 { "\"{amount}\"" } else { "{amount}" }}\n"
+  })
+
+  "id,district,allowance\n" + lines.join("")
+}
+
+test "rules that the sample missed are found as in the plain version" {
+  set_time_limit(120s)
+  (before, after) = (late_districts(false), late_districts(true))
+  comparison = comparison_of(before, after, test_sizes[1])
+  proposed = rules_of(propose_rules(comparison).prospects)
+  totals = diff.save_patch(comparison, "saved")
+  expect totals.rules.any(entry => not proposed.has(entry.rule))
+  expect io.read("saved") == plain.diff(before, after).bytes
+  expect applied(before, io.read("saved")) == after
+}
+
 test "the first pass makes a quiet day's patch, but gives up on a busy one" {
   set_time_limit(120s)
   (count, is_quiet) = each((50, true), (5000, false))

@@ -1,7 +1,9 @@
 // A family is the rules that change one column, and test one column. Those that test different
 // values never meet the same record, so what they save together is known without another pass.
+import ./change { Change }
 import ./conditions { Condition }
-import ./discover { Prospect, rules_of }
+import ./discover { Prospect, rules_of, widespread }
+import ./leads { Lead }
 import ./rules { Rule }
 
 // `members` has the position of the best prospect for each tested value. The sums are theirs.
@@ -11,6 +13,11 @@ pub data Family {
   members: List<Int> = [],
   saving: Int = 0,
   edit_size: Int = 0,
+}
+
+// Whether it's the same family, with no more members.
+pub fn Family.is_no_larger_than(self, earlier: Family) -> Bool {
+  @column == earlier.column and @tested == earlier.tested and @members.size <= earlier.members.size
 }
 
 // The prospects have to have the best first, and so does the result.
@@ -35,4 +42,34 @@ pub fn in_family_order(prospects: [Prospect], families: [Family]) -> List<Rule> 
   var rules = rules_of(prospects)
   rules.sort_by_int(rule => places[(rule.column, rule.condition.column)])
   rules
+}
+
+// Guesses what the family would save if it had a rule wherever its changes were made.
+pub fn Family.potential(self, prospects: [Prospect]) -> Int {
+  var by_change = Map<Change, List<Int>>()
+  for member in @members {
+    by_change.get_or_insert(prospects[member].rule.change, []).push(member)
+  }
+
+  by_change.values().sum(members => potential_of(members.map(member => prospects[member])))
+}
+
+// These all make one change. It takes the missing rules to cost as much, for each byte of edits, as
+// the nearly exact ones do, and there has to be at least one.
+fn potential_of(members: [Prospect]) -> Int {
+  (saving, alike) = (members.sum(each => each.saving), members[0].support.alike)
+  if alike.fields < widespread { return saving }
+  has_exact = members.any(each => each.is_nearly_exact())
+  models = members.filter(each => each.is_nearly_exact() or not has_exact)
+  edit_size = models.sum(each => each.support.edit_size)
+  cost = edit_size - models.sum(each => each.saving)
+  further_cost =
+    cost.mul_div(alike.size - edit_size, edit_size, :half_even) else panic("it's below the edits")
+  max(saving, alike.size - cost - max(further_cost, models[0].rule.size()))
+}
+
+// A member with many misses may have been underrated, so it's left to be found again.
+pub fn Family.lead(self, prospects: [Prospect]) -> Lead {
+  settled = @members.filter(member => prospects[member].is_nearly_exact())
+  Lead { column: @column, tested: @tested, rules: settled.map(member => prospects[member].rule) }
 }

@@ -2,14 +2,20 @@
 // decide what's tried, and the sizes of real patches decide what's sent.
 //
 // The first patch weighs the rules from the best down, so a broad one can hide exact ones that
-// would do better together. Weighing them a family at a time finds those.
+// would do better together. Weighing them a family at a time finds those. And where one change is
+// sampled, its rules may be missed. A family that would do better if it had them is a lead.
 import ./assemble { Totals }
-import ./discover { Prospect }
+import ./comparison { Comparison }
+import ./discover { Prospect, rules_of }
 import ./families { Family, families_of, in_family_order }
+import ./leads { max_leads }
 import ./rules { Rule }
 
 // More passes are only worth it to save one part in this many of a patch, leaving out its rules.
 const worthwhile = 128
+
+// One further survey is usual. This bounds the time.
+const max_surveys = 4
 
 // What a patch's rules for one column save, and the size of the edits that they replace.
 type Yield { saving: Int = 0, edit_size: Int = 0 }
@@ -48,19 +54,63 @@ fn Benchmark.is_outdone(self, families: [Family], prospects: [Prospect]) -> Bool
   false
 }
 
+// Returns the families with the most potential, of those that might beat the patch with more rules.
+// One that has been `followed` has to have grown since.
+fn Benchmark.leads(
+  self,
+  families: [Family],
+  prospects: [Prospect],
+  followed: [Family],
+) -> List<Family> {
+  var by_column = Map<Int, List<(Int, Family)>>()
+  for family in families {
+    potential = family.potential(prospects)
+    if potential > family.saving
+        and potential - @yield_of(family.column).saving >= @least_gain
+        and not followed.any(earlier => family.is_no_larger_than(earlier)) {
+      by_column.get_or_insert(family.column, []).push((potential, family))
+    }
+  }
+
+  by_column.values().flat_map(hopes => {
+    hopes.sorted_by(each => -each.0).first_items(max_leads).map(each => each.1)
+  })
+}
+
 // `first` is the patch that the prospects gave, in their own order.
 pub fn is_worth_trying(prospects: [Prospect], first: Totals) -> Bool {
-  Benchmark(first).is_outdone(families_of(prospects), prospects)
+  (benchmark, families) = (Benchmark(first), families_of(prospects))
+  benchmark.is_outdone(families, prospects)
+    or not benchmark.leads(families, prospects, []).is_empty()
 }
 
 // Returns the rules of the smallest patch that it finds. `measure` gives the patch that has those
 // of some rules that pay.
 pub fn best_rules<E>(
-  prospects: [Prospect],
+  comparison: Comparison,
+  take found: List<Prospect>,
   take first: Totals,
   measure: fn([Rule]) -> Totals fails E,
 ) -> List<Rule> {
-  best = smaller(first, measure(in_family_order(prospects, families_of(prospects))))
+  var prospects = found, best = first, followed = List<Family>()
+  for surveys in 0..=max_surveys {
+    families = families_of(prospects)
+    if Benchmark(best).is_outdone(families, prospects) {
+      best = smaller(best, measure(in_family_order(prospects, families)))
+    }
+
+    hopeful = Benchmark(best).leads(families, prospects, followed)
+    if hopeful.is_empty() or surveys == max_surveys { break }
+    earlier_savings = prospects.sum(each => each.saving)
+    prospects = discover.follow(comparison, hopeful.map(each => each.lead(prospects)), prospects)
+    followed.append(hopeful)
+
+    // With no edits left, only a whole family is likely to do better.
+    if best.edits > 0 and prospects.sum(each => each.saving) != earlier_savings {
+      best = smaller(best, measure(rules_of(prospects)))
+    }
+  }
+
   best.rules.map(entry => entry.rule)
 }
 

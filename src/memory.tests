@@ -11,6 +11,7 @@ import ./encode { Docket, Encoder }
 import ./format
 import ./helpers { comparison_of, input_of, set_rule }
 import ./layout { Layout }
+import ./leads { Focus, Lead }
 import ./ledger { Ledger }
 import ./pairing { Part }
 import ./plain
@@ -68,7 +69,8 @@ test "what diff keeps doesn't grow" {
   census = Census([Candidate { rule: renaming }], :close)
   var cutter = Cutter(comparison), part = Part(), sizes = List<Int>()
   var canvasser = Canvasser(), scribe = Scribe(), survey = Survey(64), counter = Counter(census)
-  var encoder = Encoder(docket)
+  focus = Focus([Lead { column: 1, tested: 2, rules: [set_rule(2, "0", 1, "Quayside")] }])
+  var encoder = Encoder(docket), follower = Canvasser(), further_survey = Survey(64)
   var ledger = Ledger(docket.book.rules)
   var assembler = Assembler(comparison.patch_header(), [])
   sink.save("patch", (take output) => {
@@ -76,6 +78,7 @@ test "what diff keeps doesn't grow" {
       var span = copy whole
       while part.read(comparison, edit span) {
         canvasser.add_part(part)
+        follower.add_part(part, focus)
         scribe.add_part(part)
         counter.add_part(part, census)
         encoder.add_part(part, docket)
@@ -84,11 +87,12 @@ test "what diff keeps doesn't grow" {
       (ballots, piece) = (canvasser.finish_span(), encoder.finish_span())
       _ = scribe.finish_span()
       survey.add(comparison, ballots)
+      further_survey.add(comparison, follower.finish_span())
       ledger.add_charges(piece.charges, piece.paired)
       assembler.add(piece, Sums {})
       assembler.send(edit output)
-      workers = (part, canvasser, scribe, counter, encoder)
-      sizes.push(size_of(workers) + size_of((cutter, survey, ledger, assembler)))
+      workers = (part, canvasser, follower, scribe, counter, encoder)
+      sizes.push(size_of(workers) + size_of((cutter, survey, further_survey, ledger, assembler)))
 
       // Results wait for their turn, and only their weights keep them small.
       expect size_of(ballots) <= ballots.weight() * 3 / 2 + 512

@@ -171,32 +171,49 @@ fn forms_of(change: Change) -> List<Change> {
 
 type Candidate { rule: Rule, votes: Int, sightings: Int }
 
-fn candidates(pairings: [Pairing], new_size: Int) -> List<Candidate> {
+// A family that a further survey follows, and those of its rules that are nearly exact.
+type Lead { column: Int, tested: Int, rules: List<Rule> }
+
+// The first survey has no leads.
+fn candidates(pairings: [Pairing], new_size: Int, all_leads: [Lead]) -> List<Candidate> {
   var size = 8
   while size < min(new_size, 1 << 16) { size *= 2 }
   var slots = List.filled(size, Slot {}), sightings = List.filled(size, 0), rng = random.new(0)
+  var open_sightings = List.filled(size, 0)
   for pairing in pairings {
     :paired(before, after) = pairing else continue
     if before.tested.is_empty() { continue }
     for column in 1..before.fields.size {
-      var changes = changes_of(column, before, after), counts = List<(Change, Int)>()
+      var changes = changes_of(column, before, after), counts = List<(Change, Int)>(), most_open = 0
+      leads = all_leads.filter(lead => lead.column == column)
+      if changes.is_empty() or (leads.is_empty() and not all_leads.is_empty()) { continue }
+      wanted = leads.filter_map(lead => {
+        is_known =
+          lead.rules.any(rule => meets(before, rule.condition) and explains(rule, before, after))
+        if is_known { none } else { some(lead.tested) }
+      })
+
+      is_open = wanted.size == leads.size
       for change in changes {
-        edit count = sightings[Int(u32.wrap(hash_of(column, change))) % size]
-        count += 1
-        counts.push((change, count))
+        slot = Int(u32.wrap(hash_of(column, change))) % size
+        sightings[slot] += 1
+        open_sightings[slot] += Int(is_open)
+        counts.push((change, sightings[slot]))
+        most_open = max(most_open, open_sightings[slot])
       }
 
-      most = counts.map(each => each.1).max() else 0
-      if most > 2048 {
-        best_known = counts.filter(each => 16 * each.1 >= 15 * most).map(each => each.0)
-        changes = if rng.below(most) < 2048 { best_known } else { [] }
+      var is_sampled = is_open
+      if not is_open or most_open > 2048 {
+        most = counts.map(each => each.1).max() else 0
+        changes = counts.filter(each => 16 * each.1 >= 15 * most).map(each => each.0)
+        is_sampled = is_open and rng.below(most_open) < 2048
       }
 
       var tested_columns = List.filled_by(min(before.tested.size, 64) - 1, i => i + 1)
       if before.sources[column] >= 64 { tested_columns.insert(0, before.sources[column]) }
       for tested in tested_columns {
         condition = Condition { column: tested, value: before.tested[tested] }
-        if condition.value.size > 255 { continue }
+        if condition.value.size > 255 or not (is_sampled or wanted.has(tested)) { continue }
         for change in changes { vote(edit slots, Rule { condition, column, change }) }
       }
     }
@@ -233,6 +250,8 @@ fn is_altered(line: OldLine, rule: Rule) -> Bool {
 
 type Prospect { rule: Rule, saving: Int, fields: Int, misses: Int, edit_size: Int }
 
+fn Prospect.is_nearly_exact(self) -> Bool { 16 * @misses <= @fields }
+
 fn appraise(rule: Rule, pairings: [Pairing], old_line_count: Int, is_close: Bool) -> Prospect? {
   var edit_size = 0, fields = 0, misses = 0
   for pairing in pairings {
@@ -259,7 +278,7 @@ fn unexplained(candidate: Candidate, prospects: [Prospect]) -> Int {
   rule = candidate.rule
   rivals =
     prospects.filter(each => each.rule.column == rule.column and each.rule.change == rule.change)
-  nearly_exact = rivals.filter(each => 16 * each.misses <= each.fields)
+  nearly_exact = rivals.filter(each => each.is_nearly_exact())
   if nearly_exact.any(each => each.rule == rule) { return 0 }
   candidate.sightings - (nearly_exact.map(each => each.fields).max() else 0)
 }
@@ -281,11 +300,24 @@ pub fn propose(old_text: [u8], new_text: [u8], layout: Layout? = none) -> List<R
   prospects_of(old_text, new_text, layout).map(each => each.rule)
 }
 
-fn prospects_of(old_text: [u8], new_text: [u8], layout: Layout?) -> List<Prospect> {
+// A further survey adds to the prospects that are `known`.
+fn prospects_of(
+  old_text: [u8],
+  new_text: [u8],
+  layout: Layout?,
+  leads: [Lead] = [],
+  known: [Prospect] = [],
+) -> List<Prospect> {
   old_lines = split(old_text)
   pairings = pair(old_text, new_text, layout)
-  found = candidates(pairings, new_text.size)
-  rough = found.filter_map(each => appraise(each.rule, pairings, old_lines.size, false))
+  var found = candidates(pairings, new_text.size, leads)
+  led = found
+    .filter(each => leads.any(lead => family_of(each.rule) == (lead.column, lead.tested)))
+    .group_by(each => (each.rule.column, copy each.rule.condition, each.rule.change.kind()))
+    .filter_map((_, rivals) => appraise(most_voted(rivals).rule, pairings, old_lines.size, true))
+  earlier = revised(known, led)
+  found.retain(candidate => not earlier.any(each => each.rule == candidate.rule))
+  rough = earlier + found.filter_map(each => appraise(each.rule, pairings, old_lines.size, false))
   runners_up = found
     .filter(each => each.votes >= 16 and unexplained(each, rough) >= 16)
     .sorted_by(each => (-min(each.votes, unexplained(each, rough)), each.rule.size()))
@@ -300,6 +332,8 @@ fn prospects_of(old_text: [u8], new_text: [u8], layout: Layout?) -> List<Prospec
   revised(prospects, rivals.filter_map(rule => appraise(rule, pairings, old_lines.size, true)))
     .sorted_by(each => -each.saving)
 }
+
+fn most_voted(rivals: [Candidate]) -> Candidate { rivals.sorted_by(each => -each.votes)[0] }
 
 fn revised(earlier: [Prospect], later: [Prospect]) -> List<Prospect> {
   earlier.filter(each => not later.any(other => other.rule == each.rule)) + later
@@ -356,10 +390,11 @@ pub data Patch {
   decided: List<(Int, Int)>,
   rules_that_pay: List<Rule>,
   accounts: List<Account>,
+  edited: Int,
 }
 
 pub fn encode(old_text: [u8], new_text: [u8], rules: [Rule], layout: Layout? = none) -> Patch {
-  var bytes = header_of(layout), gap = 0, position = 0, latest = List<List<u8>>()
+  var bytes = header_of(layout), gap = 0, position = 0, edited = 0, latest = List<List<u8>>()
   var accounts = List.filled(rules.size, Accounts {}), decided = List.filled(rules.size, (0, 0))
   put_rules(edit bytes, rules)
   for pairing in pair(old_text, new_text, layout) {
@@ -402,6 +437,7 @@ pub fn encode(old_text: [u8], new_text: [u8], rules: [Rule], layout: Layout? = n
           continue
         }
 
+        edited += 1
         Step { gap, kind: :change }.put(edit bytes)
         edits[edits.size - 1][0] |= 1
         bytes.extend(edits.flatten())
@@ -434,6 +470,7 @@ pub fn encode(old_text: [u8], new_text: [u8], rules: [Rule], layout: Layout? = n
     decided,
     rules_that_pay: kept.map(at => rules[at]),
     accounts: accounts.map(each => each.beside_earlier),
+    edited,
   }
 }
 
@@ -491,17 +528,74 @@ fn Patch.is_outdone(self, families: [List<Prospect>]) -> Bool {
   false
 }
 
+// What a family would save if it had a rule wherever its widespread changes were made.
+fn potential(family: [Prospect], pairings: [Pairing]) -> Int {
+  family.group_by(each => copy each.rule.change).values().sum(members => {
+    var alike = List<Int>()
+    for pairing in pairings {
+      :paired(before, after) = pairing else continue
+      if not before.tested.is_empty() and explains(members[0].rule, before, after) {
+        alike.push(edit_of(members[0].rule.column, before, after).size)
+      }
+    }
+
+    var models = members.filter(each => each.is_nearly_exact())
+    if models.is_empty() { models = members }
+    covered = models.sum(each => each.edit_size)
+    cost = covered - models.sum(each => each.saving)
+    further = cost.mul_div(alike.sum() - covered, covered, :half_even) else panic("it's small")
+    hope = if alike.size >= 512 {
+      alike.sum() - cost - max(further, models[0].rule.size())
+    } else {
+      0
+    }
+
+    max(members.sum(each => each.saving), hope)
+  })
+}
+
+fn smaller(first: Patch, second: Patch) -> Patch {
+  if second.bytes.size < first.bytes.size { second } else { first }
+}
+
 pub fn diff(old_text: [u8], new_text: [u8], layout: Layout? = none) -> Patch {
-  prospects = prospects_of(old_text, new_text, layout)
-  rules = prospects.map(each => each.rule)
-  var best = settle(old_text, new_text, rules, layout)
-  families = families_of(prospects)
-  if best.is_outdone(families) {
-    in_order = families.flat_map(
-      family => rules.filter(rule => family_of(rule) == family_of(family[0].rule))
-    )
-    other = settle(old_text, new_text, in_order, layout)
-    if other.bytes.size < best.bytes.size { best = other }
+  pairings = pair(old_text, new_text, layout)
+  var prospects = prospects_of(old_text, new_text, layout), followed = Map<(Int, Int), Int>()
+  var best = settle(old_text, new_text, prospects.map(each => each.rule), layout)
+  for surveys in 0..=4 {
+    families = families_of(prospects)
+    if best.is_outdone(families) {
+      in_order = families.flat_map(family => {
+        prospects
+          .map(each => each.rule)
+          .filter(rule => family_of(rule) == family_of(family[0].rule))
+      })
+
+      best = smaller(best, settle(old_text, new_text, in_order, layout))
+    }
+
+    hopeful = families.filter(family => {
+      hope = potential(family, pairings)
+      hope > family.sum(each => each.saving)
+        and best.is_worth(hope - best.yield_of(family[0].rule.column).0)
+        and family.size > (followed.get(family_of(family[0].rule)) else 0)
+    })
+
+    var leads = List<Lead>()
+    for family in hopeful.sorted_by(each => -potential(each, pairings)) {
+      (column, tested) = family_of(family[0].rule)
+      if leads.count(lead => lead.column == column) == 4 { continue }
+      followed[(column, tested)] = family.size
+      rules = family.filter(each => each.is_nearly_exact()).map(each => each.rule)
+      leads.push(Lead { column, tested, rules })
+    }
+
+    if leads.is_empty() or surveys == 4 { break }
+    savings = prospects.sum(each => each.saving)
+    prospects = prospects_of(old_text, new_text, layout, leads, prospects)
+    if best.edited > 0 and prospects.sum(each => each.saving) != savings {
+      best = smaller(best, settle(old_text, new_text, prospects.map(each => each.rule), layout))
+    }
   }
 
   best

@@ -37,8 +37,8 @@ pub fn Survey.add(edit self, comparison: Comparison, box: Ballots) {
   for at, ballot in box.ballots {
     if box.ballots.get(at + lookahead) is some(later) { @sampler.prepare(later.changes) }
     if ballot.conditions is :next(count) { (start, stop) = (stop, stop + count) }
-    say = @sampler.thin(ballot.changes[..ballot.change_count])
-    if not say.is_sampled { continue }
+    say = @sampler.thin(ballot.changes[..ballot.change_count], ballot.role.is_explained)
+    if not say.is_sampled and not ballot.role.is_wanted() { continue }
     if ballot.conditions is :left_out {
       hashes.clear()
       @reader.read(comparison, ballot.field)
@@ -50,13 +50,17 @@ pub fn Survey.add(edit self, comparison: Comparison, box: Ballots) {
   }
 }
 
-// Pairs each condition with each change that the field has a say on.
+// Pairs each condition with each change that the field has a say on. If it isn't in the sample,
+// that's only the conditions that are wanted.
 simd fn Survey.vote(edit self, ballot: Ballot, conditions: [u64], say: Say) {
-  for condition in conditions {
-    say.each_change(change => @tally.prepare(mix(condition ^ ballot.changes[change])))
+  if say.is_sampled {
+    for condition in conditions {
+      say.each_change(change => @tally.prepare(mix(condition ^ ballot.changes[change])))
+    }
   }
 
   for position, condition in conditions {
+    if not say.is_sampled and not ballot.role.wanted.has(u8(position)) { continue }
     say.each_change(change => {
       slot = @tally.vote(mix(condition ^ ballot.changes[change])) else return
       @witnesses[slot] = Witness {
@@ -132,7 +136,8 @@ fn recurring(
 pub const well_known = 2048
 
 // How often the changes with one hash have been seen, and how often they've had a vote.
-type Exposure { seen: Int = 0, voted: Int = 0 }
+// `unexplained` leaves out the sightings that a lead explains.
+type Exposure { seen: Int = 0, unexplained: Int = 0, voted: Int = 0 }
 
 // Keeps one huge change from crowding the smaller ones out of the tally. The size of `exposures` is
 // a power of two.
@@ -157,20 +162,23 @@ inline fn Say.each_change(self, visit: fn(Int)) {
 
 // If one of a field's changes is well known, it's sampled ever more seldom, and only for those that
 // are about as well known. Where 500 always becomes 0, either a cut or a new value may be the rule.
-inline fn Sampler.thin(edit self, changes: [u64]) -> Say {
-  var seen = [0; 3], most_seen = 0
+inline fn Sampler.thin(edit self, changes: [u64], is_explained: Bool = false) -> Say {
+  var seen = [0; 3], most_seen = 0, most_unexplained = 0
   for position, change in changes {
     edit exposure = @exposures[@slot_of(change)]
     exposure.seen += 1
+    exposure.unexplained += Int(not is_explained)
     seen[position] = exposure.seen
     most_seen = max(most_seen, exposure.seen)
+    most_unexplained = max(most_unexplained, exposure.unexplained)
   }
 
-  is_new = most_seen <= well_known
-  var say = Say { is_sampled: is_new or @rng.below(most_seen) < well_known, changes: [false; 3] }
+  is_new = not is_explained and most_unexplained <= well_known
+  is_sampled = is_new or (not is_explained and @rng.below(most_unexplained) < well_known)
+  var say = Say { is_sampled, changes: [false; 3] }
   for position, change in changes {
     say.changes[position] = is_new or 16 * seen[position] >= 15 * most_seen
-    if say.is_sampled and say.changes[position] { @exposures[@slot_of(change)].voted += 1 }
+    if is_sampled and say.changes[position] { @exposures[@slot_of(change)].voted += 1 }
   }
 
   say

@@ -1,0 +1,64 @@
+// Steers a further survey to the rules that sampling missed.
+//
+// A lead is a family that may lack some rules. A field that it doesn't explain always votes for the
+// rule that it lacks, which is too few votes to crowd the tally. A field that no lead explains also
+// votes as usual, and is sampled as if the explained ones weren't there.
+import ./ballots { each_tested_column, hash_of }
+import ./hashing { fingerprint, mix }
+import ./layout { Layout }
+import ./records { Record }
+import ./rules { Rule }
+
+// For one changed column.
+pub const max_leads = 4
+
+// `rules` change `column`, test `tested`, and need no second look.
+pub data Lead { column: Int, tested: Int, rules: List<Rule> }
+
+const no_lead = u8(255)
+
+// What the leads make of a changed field. `wanted` has the positions, among its conditions, of the
+// leads that don't explain it.
+pub data Role { wanted: [u8; max_leads] = [no_lead; max_leads], is_explained: Bool = false }
+
+pub inline fn Role.is_wanted(self) -> Bool { @wanted[0] != no_lead }
+
+// `tested` is by changed column, and `rules` has the hashes by which the tally knows them.
+pub type Focus { tested: Map<Int, List<Int>> = Map(), rules: Set<u64> = Set() }
+
+pub fn Focus.new(leads: [Lead]) -> Focus {
+  var focus = Focus {}
+  for lead in leads {
+    focus.tested.get_or_insert(lead.column, []).push(lead.tested)
+    for rule in lead.rules {
+      condition = fingerprint(u64(lead.tested), rule.condition.value)
+      focus.rules.add(mix(condition ^ hash_of(rule.column, rule.change)))
+      if rule.change.bare_form() is some(bare) {
+        focus.rules.add(mix(condition ^ hash_of(rule.column, bare)))
+      }
+    }
+  }
+
+  focus
+}
+
+// Returns none if the column has no lead. `changes` has the hashes of those that explain the field.
+pub fn Focus.role(self, layout: Layout?, record: Record, column: Int, changes: [u64]) -> Role? {
+  leads = try @tested.get(column)
+  var role = Role {}, position = 0, count = 0
+  each_tested_column(layout, record, column, tested => {
+    if leads.has(tested) {
+      condition = fingerprint(u64(tested), record.field(tested))
+      if changes.any(change => @rules.has(mix(condition ^ change))) {
+        role.is_explained = true
+      } else {
+        role.wanted[count] = u8(position)
+        count += 1
+      }
+    }
+
+    position += 1
+  })
+
+  role
+}
