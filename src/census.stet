@@ -48,8 +48,10 @@ pub data Candidate {
   votes: Int = 0,         // It explains at least this many fields.
   most_fields: Int = 0,   // It can save the edits of no more than this many.
   sightings: Int = 0,     // Nor can its change explain more than this many, under any condition.
+  turnout: Int = 0,       // How many of those fields had a vote.
   largest_edit: Int = 0,  // No edit to its column takes more bytes than this.
   support: Support = Support {},
+  must_be_exact: Bool = false,
 }
 
 // `key` has a change's label and a condition's id. It's 0 in an empty slot.

@@ -148,9 +148,16 @@ fn rank(
   take known: List<Prospect>,
 ) -> List<Prospect> {
   popular = candidates.filter(candidate => candidate.votes >= many_fields)
+  likeliest = most_voted(
+    candidates,
+    each => each.turnout >= widespread,
+    rule => (rule.column, rule.condition.column, rule.change.kind()),
+  )
+
   var prospects = known
   prospects.append(appraise(comparison, candidates, :rough))
-  revise(comparison, runners_up(popular, prospects), edit prospects)
+  chosen = runners_up(popular, prospects)
+  revise(comparison, chosen + scouts(likeliest, prospects, chosen), edit prospects)
   revise(comparison, rivals(prospects), edit prospects)
   prospects.sort_by(prospect => -prospect.saving)
   prospects.truncate(max_candidates)
@@ -210,6 +217,37 @@ fn runners_up(take candidates: List<Candidate>, prospects: [Prospect]) -> List<C
   candidates
 }
 
+// A family can only be followed once one of its rules is a prospect. Those that a rough look
+// underrates may all have too few votes to be runners-up, or seem to add nothing to a broad rule.
+// So this returns each family's likeliest, if enough rules like it would beat the best so far.
+fn scouts(
+  take likeliest: List<Candidate>,
+  prospects: [Prospect],
+  chosen: [Candidate],
+) -> List<Candidate> {
+  var settled = Set.of(chosen.map(each => each.rule)), sizes = Map<(Int, Change), Int>()
+  for prospect in prospects {
+    if not prospect.is_nearly_exact() { continue }
+    settled.add(prospect.rule)
+    size = prospect.support.alike.size - prospect.saving
+    edit least = sizes.get_or_insert((prospect.rule.column, prospect.rule.change), size)
+    least = min(least, size)
+  }
+
+  likeliest.retain(each => {
+    size = each.rule.size() * (each.turnout / each.votes)
+    not settled.has(each.rule)
+      and size < (sizes.get((each.rule.column, each.rule.change)) else Int.max_value())
+  })
+
+  likeliest.sort_by(each => -each.votes)
+  likeliest.truncate(max_runners_up)
+
+  // Nearly all are wrong, and their first miss ends the look at them.
+  for edit scout in likeliest { scout.must_be_exact = true }
+  likeliest
+}
+
 // The share of the records that's counted first is one in this many.
 table first_share(look: Look) -> Int {
   :rough => 64
@@ -241,9 +279,10 @@ fn appraise(comparison: Comparison, take found: List<Candidate>, look: Look) -> 
 }
 
 // Returns false only if the edits that it can save won't make up for it and its exceptions,
-// whatever the rest of the records are.
+// whatever the rest of the records are, or if it had to be exact and isn't.
 fn may_save(candidate: Candidate) -> Bool {
   misses = candidate.support.misses()
+  if candidate.must_be_exact and misses > 0 { return false }
   misses * (step_size(0) + kept_field_size) + candidate.rule.size()
     < candidate.most_fields * candidate.largest_edit
 }

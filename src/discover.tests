@@ -329,6 +329,24 @@ test "rules that the sample missed are found as in the plain version" {
   expect applied(before, io.read("saved")) == after
 }
 
+// One in three is open, and all but one of 18 districts close.
+fn few_open(is_closed: Bool) -> Text {
+  lines = List.filled_by(18 * 3 * 90, i => {
+    is_open = i / 18 % 3 == 0 and (i % 18 == 0 or not is_closed)
+    "{1000 + i},{i % 18},{if is_open { "open" } else { "closed" }}\n"
+  })
+
+  "id,district,status\n" + lines.join("")
+}
+
+test "a nearly exact rule doesn't hide exact ones that leave most of their records alone" {
+  set_time_limit(120s)
+  (before, after) = (few_open(false), few_open(true))
+  totals = diff.save_patch(comparison_of(before, after, test_sizes[1]), "saved")
+  expect totals.rules.size == 17 and totals.edits == 0
+  expect io.read("saved") == plain.diff(before, after).bytes
+}
+
 test "the first pass makes a quiet day's patch, but gives up on a busy one" {
   set_time_limit(120s)
   (count, is_quiet) = each((50, true), (5000, false))

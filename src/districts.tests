@@ -5,7 +5,7 @@ import system { FakeDisk }
 import ./change { Change }
 import ./comparison { Sizes }
 import ./diff
-import ./helpers { applied, comparison_of, set_rule }
+import ./helpers { applied_in_jobs, comparison_of, set_rule }
 import ./plain
 import ./rules { Rule }
 
@@ -76,8 +76,9 @@ fn expect_a_rule_for_each(districts: [District], reform: Reform, spacing: Int, i
     .map(each => Rule { ..set_rule(1, each.name, column, ""), change: reform.change() })
 
   totals = diff.save_patch(comparison_of(old_text, new_text, Sizes {}), "saved")
-  expect totals.patch_size <= plain.encode(old_text, new_text, rules).bytes.size
-  expect applied(old_text, io.read("saved")) == new_text
+  unchanged = plain.encode(old_text, old_text, [])
+  expect totals.patch_size <= unchanged.bytes.size + rules.sum(rule => rule.size())
+  expect applied_in_jobs(old_text, io.read("saved"), 1 << 12) == new_text.bytes
 }
 
 type NameSize = Int where 0 <= it <= 9

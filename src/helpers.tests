@@ -109,7 +109,7 @@ pub fn applied(old_text: [u8], patch: [u8]) -> Text {
   applied_in_jobs(old_text, patch, 1).utf8_lossy()
 }
 
-fn applied_in_jobs(old_text: [u8], patch: [u8], job_size: Size) -> List<u8> {
+pub fn applied_in_jobs(old_text: [u8], patch: [u8], job_size: Size) -> List<u8> {
   io.save("old", old_text, durable: false)
   sink.save("out", (take output) => {
     apply.apply_patch(OldSnapshot.open("old"), input_of("patch", patch), output, job_size)

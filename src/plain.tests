@@ -169,7 +169,7 @@ fn forms_of(change: Change) -> List<Change> {
   if change is :add_units(0, raise) { [:add(raise), change] } else { [change] }
 }
 
-type Candidate { rule: Rule, votes: Int, sightings: Int }
+type Candidate { rule: Rule, votes: Int, sightings: Int, turnout: Int }
 
 // A family that a further survey follows, and those of its rules that are nearly exact.
 type Lead { column: Int, tested: Int, rules: List<Rule> }
@@ -179,7 +179,7 @@ fn candidates(pairings: [Pairing], new_size: Int, all_leads: [Lead]) -> List<Can
   var size = 8
   while size < min(new_size, 1 << 16) { size *= 2 }
   var slots = List.filled(size, Slot {}), sightings = List.filled(size, 0), rng = random.new(0)
-  var open_sightings = List.filled(size, 0)
+  var open_sightings = List.filled(size, 0), turnouts = List.filled(size, 0)
   for pairing in pairings {
     :paired(before, after) = pairing else continue
     if before.tested.is_empty() { continue }
@@ -209,6 +209,10 @@ fn candidates(pairings: [Pairing], new_size: Int, all_leads: [Lead]) -> List<Can
         is_sampled = is_open and rng.below(most_open) < 2048
       }
 
+      for change in changes {
+        turnouts[Int(u32.wrap(hash_of(column, change))) % size] += Int(is_sampled)
+      }
+
       var tested_columns = List.filled_by(min(before.tested.size, 64) - 1, i => i + 1)
       if before.sources[column] >= 64 { tested_columns.insert(0, before.sources[column]) }
       for tested in tested_columns {
@@ -222,8 +226,7 @@ fn candidates(pairings: [Pairing], new_size: Int, all_leads: [Lead]) -> List<Can
   recurring = slots.filter(slot => slot.count >= 2)
   recurring.filter_map(slot => {
     rule = try slot.rule
-    seen = forms_of(rule.change)
-      .sum(change => sightings[Int(u32.wrap(hash_of(rule.column, change))) % size])
+    places = forms_of(rule.change).map(change => Int(u32.wrap(hash_of(rule.column, change))) % size)
     forms = forms_of(rule.change).map(change => Rule { ..rule, change })
     votes = if forms.size == 1 {
       slot.count
@@ -233,7 +236,12 @@ fn candidates(pairings: [Pairing], new_size: Int, all_leads: [Lead]) -> List<Can
         .sum(each => each.count)
     }
 
-    Candidate { rule, votes, sightings: seen }
+    Candidate {
+      rule,
+      votes,
+      sightings: places.sum(at => sightings[at]),
+      turnout: places.sum(at => turnouts[at]),
+    }
   })
 }
 
@@ -283,6 +291,25 @@ fn unexplained(candidate: Candidate, prospects: [Prospect]) -> Int {
   candidate.sightings - (nearly_exact.map(each => each.fields).max() else 0)
 }
 
+// The size of each edit that the rule's change would explain, under any condition.
+fn alike_edits(rule: Rule, pairings: [Pairing]) -> List<Int> {
+  pairings.filter_map(pairing => {
+    :paired(before, after) = pairing else return none
+    if before.tested.is_empty() or not explains(rule, before, after) { return none }
+    edit_of(rule.column, before, after).size
+  })
+}
+
+// Whether enough rules like this would beat each nearly exact prospect with its change.
+fn is_promising(candidate: Candidate, prospects: [Prospect], pairings: [Pairing]) -> Bool {
+  rule = candidate.rule
+  (size, alike) =
+    (rule.size() * (candidate.turnout / candidate.votes), alike_edits(rule, pairings).sum())
+  prospects
+    .filter(each => each.rule.column == rule.column and each.rule.change == rule.change)
+    .all(each => not each.is_nearly_exact() or (each.rule != rule and size < alike - each.saving))
+}
+
 fn largest_edit(column: Int, pairings: [Pairing]) -> Int {
   var largest = 0
   for pairing in pairings {
@@ -321,13 +348,24 @@ fn prospects_of(
   runners_up = found
     .filter(each => each.votes >= 16 and unexplained(each, rough) >= 16)
     .sorted_by(each => (-min(each.votes, unexplained(each, rough)), each.rule.size()))
-  close = runners_up.first_items(256).filter_map(each => {
+    .first_items(256)
+    .map(each => copy each)
+  close = runners_up.filter_map(each => {
     prospect = try appraise(each.rule, pairings, old_lines.size, true)
     most_saved = unexplained(each, rough) * largest_edit(each.rule.column, pairings)
     if 3 * prospect.misses + each.rule.size() < most_saved { prospect } else { none }
   })
 
-  prospects = revised(rough, close)
+  exact_scouts = found
+    .filter(each => each.turnout >= 512)
+    .group_by(each => (family_of(each.rule), each.rule.change.kind()))
+    .map((_, rivals) => most_voted(rivals))
+    .filter(each => not runners_up.has(each) and is_promising(each, rough, pairings))
+    .sorted_by(each => -each.votes)
+    .first_items(256)
+    .filter_map(each => appraise(each.rule, pairings, old_lines.size, true))
+    .filter(each => each.misses == 0)
+  prospects = revised(rough, close + exact_scouts)
   rivals = prospects.flat_map(each => rivals_of(each.rule, pairings))
   revised(prospects, rivals.filter_map(rule => appraise(rule, pairings, old_lines.size, true)))
     .sorted_by(each => -each.saving)
@@ -531,14 +569,7 @@ fn Patch.is_outdone(self, families: [List<Prospect>]) -> Bool {
 // What a family would save if it had a rule wherever its widespread changes were made.
 fn potential(family: [Prospect], pairings: [Pairing]) -> Int {
   family.group_by(each => copy each.rule.change).values().sum(members => {
-    var alike = List<Int>()
-    for pairing in pairings {
-      :paired(before, after) = pairing else continue
-      if not before.tested.is_empty() and explains(members[0].rule, before, after) {
-        alike.push(edit_of(members[0].rule.column, before, after).size)
-      }
-    }
-
+    alike = alike_edits(members[0].rule, pairings)
     var models = members.filter(each => each.is_nearly_exact())
     if models.is_empty() { models = members }
     covered = models.sum(each => each.edit_size)

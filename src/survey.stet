@@ -89,6 +89,7 @@ pub fn Survey.finish(
       votes: least_votes,
       most_fields: most_votes + @sampler.votes_withheld(change),
       sightings: @sampler.sightings(change),
+      turnout: @sampler.turnout(change),
       largest_edit: largest_edit(rule.column),
       rule,
     })
@@ -106,6 +107,7 @@ fn count_bare_forms(sampler: Sampler, edit candidates: [Candidate]) {
     sightings = sampler.sightings(hash_of(candidate.rule.column, change))
     candidate.most_fields += sightings
     candidate.sightings += sightings
+    candidate.turnout += sampler.turnout(hash_of(candidate.rule.column, change))
     by_bare_form[Rule { ..candidate.rule, change }] = position
   }
 
@@ -185,6 +187,7 @@ inline fn Sampler.thin(edit self, changes: [u64], is_explained: Bool = false) ->
 }
 
 fn Sampler.sightings(self, change: u64) -> Int { @exposures[@slot_of(change)].seen }
+fn Sampler.turnout(self, change: u64) -> Int { @exposures[@slot_of(change)].voted }
 
 fn Sampler.votes_withheld(self, change: u64) -> Int {
   exposure = @exposures[@slot_of(change)]
