@@ -196,6 +196,12 @@ pub fn Change.put(self, edit out: List<u8>) {
   }
 }
 
+pub fn Change.size(self) -> Int {
+  var bytes = List<u8>()
+  @put(edit bytes)
+  bytes.size
+}
+
 fn put_raise(edit out: List<u8>, raise: Raise) {
   claim out == old out + raise_bytes(raise)
 

@@ -68,8 +68,12 @@ fn potential_of(members: [Prospect]) -> Int {
   max(saving, alike.size - cost - max(further_cost, models[0].rule.size()))
 }
 
-// A member with many misses may have been underrated, so it's left to be found again.
+// Some members are left to be found again. One with many misses may have been underrated. And one
+// whose change is longer than the usual one, as a new prefix is than a raise, may do with that.
 pub fn Family.lead(self, prospects: [Prospect]) -> Lead {
-  settled = @members.filter(member => prospects[member].is_nearly_exact())
-  Lead { column: @column, tested: @tested, rules: settled.map(member => prospects[member].rule) }
+  var members = @members.map(member => prospects[member])
+  (_, usual_size) = members.map(each => (-each.support.alike.fields, each.rule.change.size())).min()
+    else panic("a family has members")
+  members.retain(each => each.is_nearly_exact() and each.rule.change.size() <= usual_size)
+  Lead { column: @column, tested: @tested, rules: rules_of(members) }
 }

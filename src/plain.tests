@@ -171,7 +171,7 @@ fn forms_of(change: Change) -> List<Change> {
 
 type Candidate { rule: Rule, votes: Int, sightings: Int, turnout: Int }
 
-// A family that a further survey follows, and those of its rules that are nearly exact.
+// A family that a further survey follows, and those of its rules that need no second look.
 type Lead { column: Int, tested: Int, rules: List<Rule> }
 
 // The first survey has no leads.
@@ -617,7 +617,14 @@ pub fn diff(old_text: [u8], new_text: [u8], layout: Layout? = none) -> Patch {
       (column, tested) = family_of(family[0].rule)
       if leads.count(lead => lead.column == column) == 4 { continue }
       followed[(column, tested)] = family.size
-      rules = family.filter(each => each.is_nearly_exact()).map(each => each.rule)
+      usual = family.sorted_by(
+        each => (-alike_edits(each.rule, pairings).size, each.rule.change.size())
+      )[0]
+      rules = family
+        .filter(
+          each => each.is_nearly_exact() and each.rule.change.size() <= usual.rule.change.size()
+        )
+        .map(each => each.rule)
       leads.push(Lead { column, tested, rules })
     }
 
