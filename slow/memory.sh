@@ -5,7 +5,8 @@ set -eu
 export STET_CORES=4
 
 # On a late day, every record in the second half is edited, after the spans have grown large. On
-# the last two days there's a new column, which is the same for all, or different for each.
+# the column days there's a new column, which is the same for all, or different for each. Where
+# half of 4,000 districts get a raise, and their records come in runs, `diff` has to survey again.
 make_day() {
   awk -v day="$1" -v count="$2" 'BEGIN {
     print "id,ward,note" > "old"
@@ -13,7 +14,12 @@ make_day() {
     for (i = 0; i < count; i++) {
       ward = "Ward " i % 7
       note = i * 7919 % 99991 "-" i * 31 % 99989
+      if (day == "districts") {
+        ward = int(i / 1000) % 4000
+        note = i * 7919 % 9001
+      }
       if (day != "arrivals") printf "%08d,%s,%s\n", i, ward, note > "old"
+      if (day == "districts" && ward % 2) note += 35
       if (day == "exceptions" && i % 5) ward = "New " ward
       if (day == "edits" || (day == "late" && i > count / 2) || (day == "quiet" && i % 20 == 0)) {
         note = i * 613 % 99991 "+" i * 17 % 99989 "+" i * 1299709 % 99971
@@ -43,7 +49,7 @@ peaks() {
 
 # The peak depends a little on how many spans happened to wait at once. The allowance for that is
 # less than a byte for each further record.
-for day in quiet arrivals removals exceptions edits late column varied_column; do
+for day in quiet arrivals removals exceptions edits late column varied_column districts; do
   peaks $day 4000000 > few
   peaks $day 16000000 > many
   printf '%s\n' 'diff --no-rules' diff apply 'apply from a pipe' 'apply three' |

@@ -83,11 +83,17 @@ fn find_candidates(comparison: Comparison) -> (List<Candidate>, Shortcut) {
 }
 
 // Surveys the leads' columns again, and returns what that finds, together with what was known.
+// `round` counts these further surveys from 1.
 //
 // The likeliest rules that a lead lacks all get a close look. However many they are, a record can
 // meet only a few of them.
-pub fn follow(comparison: Comparison, leads: [Lead], take known: List<Prospect>) -> List<Prospect> {
-  var candidates = find_more_candidates(comparison, Focus(leads)), prospects = known
+pub fn follow(
+  comparison: Comparison,
+  leads: [Lead],
+  round: Int,
+  take known: List<Prospect>,
+) -> List<Prospect> {
+  var candidates = find_more_candidates(comparison, Focus(leads), round), prospects = known
   families = Set.of(leads.map(lead => (lead.column, lead.tested)))
   led = most_voted(
     candidates,
@@ -101,7 +107,7 @@ pub fn follow(comparison: Comparison, leads: [Lead], take known: List<Prospect>)
   rank(comparison, candidates, prospects)
 }
 
-fn find_more_candidates(comparison: Comparison, focus: Focus) -> List<Candidate> {
+fn find_more_candidates(comparison: Comparison, focus: Focus, round: Int) -> List<Candidate> {
   var cutter = Cutter(comparison)
   (survey, workers) = sweep(
     comparison,
@@ -113,7 +119,7 @@ fn find_more_candidates(comparison: Comparison, focus: Focus) -> List<Candidate>
       weight = ballots.weight()
       (ballots, weight)
     },
-    Survey(min(comparison.new_size(), max_candidates)),
+    Survey(min(comparison.new_size(), max_candidates), u64(round)),
     (edit survey, take ballots) => survey.add(comparison, ballots),
   )
 

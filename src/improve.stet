@@ -102,7 +102,8 @@ pub fn best_rules<E>(
     hopeful = Benchmark(best).leads(families, prospects, followed)
     if hopeful.is_empty() or surveys == max_surveys { break }
     earlier_savings = prospects.sum(each => each.saving)
-    prospects = discover.follow(comparison, hopeful.map(each => each.lead(prospects)), prospects)
+    prospects =
+      discover.follow(comparison, hopeful.map(each => each.lead(prospects)), surveys + 1, prospects)
     followed.append(hopeful)
 
     // With no edits left, only a whole family is likely to do better.

@@ -23,7 +23,7 @@ pub data Role { wanted: [u8; max_leads] = [no_lead; max_leads], is_explained: Bo
 
 pub inline fn Role.is_wanted(self) -> Bool { @wanted[0] != no_lead }
 
-// `tested` is by changed column, and `rules` has the hashes by which the tally knows them.
+// `tested` is by changed column, and `rules` has the hashes of the leads' rules.
 pub type Focus { tested: Map<Int, List<Int>> = Map(), rules: Set<u64> = Set() }
 
 pub fn Focus.new(leads: [Lead]) -> Focus {

@@ -151,9 +151,9 @@ fn hash_of(column: Int, change: Change) -> u64 {
 
 type Slot { tag: u32 = 0, count: Int = 0, rule: Rule? = none }
 
-fn vote(edit slots: [Slot], rule: Rule) {
+fn vote(edit slots: [Slot], rule: Rule, round: Int) {
   condition_hash = fingerprint(u64(rule.condition.column), rule.condition.value)
-  hash = mix(condition_hash ^ hash_of(rule.column, rule.change))
+  hash = mix(condition_hash ^ hash_of(rule.column, rule.change) ^ u64(round))
   edit bucket = slots.chunk(Int(u32.wrap(hash)) % (slots.size / 8), 8)
   tag = u32(hash >> 32)
   if (bucket.find_where(slot => slot.tag == tag) else bucket.find_where(slot => slot.count == 0))
@@ -175,7 +175,12 @@ type Candidate { rule: Rule, votes: Int, sightings: Int, turnout: Int }
 type Lead { column: Int, tested: Int, rules: List<Rule> }
 
 // The first survey has no leads.
-fn candidates(pairings: [Pairing], new_size: Int, all_leads: [Lead]) -> List<Candidate> {
+fn candidates(
+  pairings: [Pairing],
+  new_size: Int,
+  all_leads: [Lead],
+  round: Int,
+) -> List<Candidate> {
   var size = 8
   while size < min(new_size, 1 << 16) { size *= 2 }
   var slots = List.filled(size, Slot {}), sightings = List.filled(size, 0), rng = random.new(0)
@@ -218,7 +223,7 @@ fn candidates(pairings: [Pairing], new_size: Int, all_leads: [Lead]) -> List<Can
       for tested in tested_columns {
         condition = Condition { column: tested, value: before.tested[tested] }
         if condition.value.size > 255 or not (is_sampled or wanted.has(tested)) { continue }
-        for change in changes { vote(edit slots, Rule { condition, column, change }) }
+        for change in changes { vote(edit slots, Rule { condition, column, change }, round) }
       }
     }
   }
@@ -333,11 +338,12 @@ fn prospects_of(
   new_text: [u8],
   layout: Layout?,
   leads: [Lead] = [],
+  round: Int = 0,
   known: [Prospect] = [],
 ) -> List<Prospect> {
   old_lines = split(old_text)
   pairings = pair(old_text, new_text, layout)
-  var found = candidates(pairings, new_text.size, leads)
+  var found = candidates(pairings, new_text.size, leads, round)
   led = found
     .filter(each => leads.any(lead => family_of(each.rule) == (lead.column, lead.tested)))
     .group_by(each => (each.rule.column, copy each.rule.condition, each.rule.change.kind()))
@@ -630,7 +636,7 @@ pub fn diff(old_text: [u8], new_text: [u8], layout: Layout? = none) -> Patch {
 
     if leads.is_empty() or surveys == 4 { break }
     savings = prospects.sum(each => each.saving)
-    prospects = prospects_of(old_text, new_text, layout, leads, prospects)
+    prospects = prospects_of(old_text, new_text, layout, leads, surveys + 1, prospects)
     if best.edited > 0 and prospects.sum(each => each.saving) != savings {
       best = smaller(best, settle(old_text, new_text, prospects.map(each => each.rule), layout))
     }

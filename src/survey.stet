@@ -8,15 +8,17 @@ import ./rules { Rule }
 import ./tally { Tally }
 import ./witness { RecordReader, Witness }
 
-// `witnesses` has one for each of the tally's slots that's recurring.
+// `witnesses` has one for each of the tally's slots that's recurring. `salt` decides which rules
+// share a bucket there, so that those which crowd each other out in one survey don't in the next.
 pub type Survey {
+  salt: u64,
   tally: Tally,
   sampler: Sampler,
   witnesses: List<Witness>,
   reader: RecordReader = RecordReader(),
 }
 
-pub fn Survey.new(capacity: Size) -> Survey {
+pub fn Survey.new(capacity: Size, salt: u64 = 0) -> Survey {
   tally = Tally(capacity)
   sampler = Sampler { exposures: List.filled(tally.slot_count(), Exposure {}) }
   nobody = Witness {
@@ -25,7 +27,7 @@ pub fn Survey.new(capacity: Size) -> Survey {
     change: 0,
   }
 
-  Survey { sampler, witnesses: List.filled(tally.slot_count(), nobody), tally }
+  Survey { salt, sampler, witnesses: List.filled(tally.slot_count(), nobody), tally }
 }
 
 // How many ballots ahead the sampler starts to fetch what it will need.
@@ -55,14 +57,14 @@ pub fn Survey.add(edit self, comparison: Comparison, box: Ballots) {
 simd fn Survey.vote(edit self, ballot: Ballot, conditions: [u64], say: Say) {
   if say.is_sampled {
     for condition in conditions {
-      say.each_change(change => @tally.prepare(mix(condition ^ ballot.changes[change])))
+      say.each_change(change => @tally.prepare(mix(condition ^ ballot.changes[change] ^ @salt)))
     }
   }
 
   for position, condition in conditions {
     if not say.is_sampled and not ballot.role.wanted.has(u8(position)) { continue }
     say.each_change(change => {
-      slot = @tally.vote(mix(condition ^ ballot.changes[change])) else return
+      slot = @tally.vote(mix(condition ^ ballot.changes[change] ^ @salt)) else return
       @witnesses[slot] = Witness {
         field: ballot.field,
         condition: u8(position),

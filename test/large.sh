@@ -138,6 +138,14 @@ expect_line '^2,000 rules, 0 edited records, .*: 20,034 bytes'
 STET_CORES=1 "$PROGRAM" diff old new again > /dev/null
 cmp patch again
 
+# With 20,000 rules, some crowd each other out of the tally, and are left for a later survey.
+make_days 'function fields(i, is_new,  d) {
+  d = int(i / 25)
+  return sprintf("D%05d,%d", d, 1000 + i * 7919 % 9001 + (is_new && d % 2 ? 35 : 0))
+}' district,allowance 1000000
+round_trip
+expect_line '^20,000 rules, 0 edited'
+
 # A small district at the end gets the same new name as a huge one.
 make_days 'function fields(i, is_new) {
   return is_new ? "Lakeside" : i < 2000000 ? "Elmwick" : "Ashford"
