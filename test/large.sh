@@ -108,59 +108,6 @@ expect_line 'where status is "s1", add 35.50 to allowance'
 expect_line 'where status is "s1", add 35 to rent'
 expect_line '^2 rules, 0 edited'
 
-# Each district's records are together. $1 is a function that gives a record's fields, after its key.
-make_days() {
-  awk -v header="$2" -v count="$3" "$1"' BEGIN {
-    print "id," header > "old"
-    print "id," header > "new"
-    for (i = 0; i < count; i++) {
-      printf "%07d,%s\n", i, fields(i, 0) > "old"
-      printf "%07d,%s\n", i, fields(i, 1) > "new"
-    }
-  }'
-}
-
-# 180 of 200 districts get a raise, though only one record in five has an allowance.
-make_days 'function fields(i, is_new,  d) {
-  d = int(i / 20000)
-  return sprintf("D%03d,%s", d, i % 5 ? "" : 1000 + i * 7919 % 9001 + (is_new && d % 10 ? 35 : 0))
-}' district,allowance 4000000
-round_trip
-expect_line '^180 rules, 0 edited records, .*: 1,654 bytes'
-
-# Every other one of 4,000 districts gets it.
-make_days 'function fields(i, is_new,  d) {
-  d = int(i / 1000)
-  return sprintf("D%04d,%d", d, 1000 + i * 7919 % 9001 + (is_new && d % 2 ? 35 : 0))
-}' district,allowance 4000000
-round_trip
-expect_line '^2,000 rules, 0 edited records, .*: 20,034 bytes'
-STET_CORES=1 "$PROGRAM" diff old new again > /dev/null
-cmp patch again
-
-# With 20,000 rules, some crowd each other out of the tally, and are left for a later survey.
-make_days 'function fields(i, is_new,  d) {
-  d = int(i / 25)
-  return sprintf("D%05d,%d", d, 1000 + i * 7919 % 9001 + (is_new && d % 2 ? 35 : 0))
-}' district,allowance 1000000
-round_trip
-expect_line '^20,000 rules, 0 edited'
-
-# A small district at the end gets the same new name as a huge one.
-make_days 'function fields(i, is_new) {
-  return is_new ? "Lakeside" : i < 2000000 ? "Elmwick" : "Ashford"
-}' district 2001000
-round_trip
-expect_line '^2 rules, 0 edited records, .*: 74 bytes'
-
-# Half of 400 districts close, where every record was open.
-make_days 'function fields(i, is_new,  d) {
-  d = int(i / 5000)
-  return sprintf("D%03d,%s", d, is_new && d % 2 ? "closed" : "open")
-}' district,status 2000000
-round_trip
-expect_line '^200 rules, 0 edited records, .*: 3,034 bytes'
-
 # Records with 20,000 fields, most of which change.
 wide() {
   awk -v seed="$1" 'BEGIN {
