@@ -27,9 +27,9 @@
 ## Other rules
 - A record is one line, so a quoted field can't hold a newline. Its second line would be read as a
   record, and most likely refused as out of order.
-- A line that's refused as out of order is called `blank` if it has nothing but its ending. If it or the
-  line before it has an odd number of double quotes, the message adds that a quoted field can't hold a
-  `newline`.
+- A line that's refused as out of order is called `blank` if it has nothing but its ending, and its key
+  isn't mentioned. If it or the line before it has an odd number of double quotes, the message adds that
+  a quoted field can't hold a `newline`.
 - Nothing is trimmed, and only a raise looks inside quotes. A key sorts, and a rule matches, by its
   bytes as written.
 - `--numeric` puts shorter keys first, and keys of one length in byte order.
@@ -58,8 +58,9 @@
 - `diff` proposes no rule that holds a value of over 255 bytes, or that tests or changes the key. A
   column after the old header's 64th is tested only by rules that change that same column, wherever
   a layout has put it. Such changes are sent as edits.
-- A rule that would leave most of the records that meet it alone, as a raise does where most have no
-  allowance, may be missed if it changes fewer than 16, or isn't among the 256 likeliest.
+- Where some values of one column all get the same change, the patch is no larger than with a rule for
+  each, wherever their records are, apart from what README.md says can still be missed. A broad rule with
+  exceptions is sent in their place if that makes the patch smaller, even though it leaves edits.
 - A rule that would save only a few bytes may be left out, since its cost is never underestimated.
 - If `diff` can't print its summary, it still exits with 0, since the patch has been saved by then.
   It says so on standard error, unless the reader just closed the pipe.

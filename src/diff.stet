@@ -73,8 +73,8 @@ fn save_ready(comparison: Comparison, take patch: ReadyPatch, path: Path) -> Tot
 }
 
 // Saves a patch with those rules that pay for themselves. They're weighed in the same pass that
-// writes them, so the verdict is about the very bytes that are saved. `approve` has the last
-// word, and fails if the patch shouldn't be saved.
+// writes them, so the verdict is about the very bytes that are saved. `approve` has the last word,
+// and fails if the patch shouldn't be saved.
 fn save_weighed<E>(
   comparison: Comparison,
   take first: Docket,
