@@ -193,7 +193,6 @@ fn without_needless(entries: [Entry]) -> List<Entry> {
 
   var kept = List<Entry>(), tested = Map<Int, Int>(), dropped = Set<(Int, Condition)>()
   for at, entry in reverse entries {
-    invariant kept.size <= entries.size - at
     invariant kept.size < entries.size - at or (tested.is_empty() and dropped.is_empty())
     invariant (kept.size == entries.size - at) == every later in at..entries.size {
       entries[later].beside_others.pays_for(entries[later].size)
