@@ -36,6 +36,20 @@ test "diff and then apply" with scenarios {
   })
 }
 
+test "tabs and numeric keys, and a patch that's checked without saving anything" with scenarios {
+  with_tool(() => {
+    write_file("old", "id\tname\n8\tAho\n9\tBerg\n10\tDahl\n")
+    write_file("new", "id\tname\n9\tBerg\n10\tDahlin\n11\tEk\n")
+    expect run_command("diff old new patch --numeric")
+      == CommandResult { stdout: "0 rules, 1 edited record, 1 arrival, 1 removal: 46 bytes\n" }
+    earlier = all_files()
+    expect run_command("apply new patch out")
+      == refusal(1, "the patch was made from a different snapshot")
+    expect run_command("apply old patch /dev/null") == CommandResult {}
+    expect all_files() == earlier
+  })
+}
+
 // Makes 60 records, of which `fields` gives all but the key. The last column has no name.
 fn register(fields: fn(Int) -> Text) -> Text {
   "id,ward,code,\n" + List.filled_by(60, i => "{100 + i},{fields(i)}\n").join("")
@@ -119,6 +133,41 @@ test "a cut keeps a decimal comma, and passes over what isn't such an amount" wi
   expect_summary(pensions(";", [2], before), pensions(";", [2], after), [
     `where status is "retired", subtract 12.75 from allowance (12 records, 1 exception)`,
     "1 rule, 1 edited record, 0 arrivals, 0 removals: 48 bytes",
+  ])
+}
+
+// Makes 20 records, in which each run of five has three from the first ward.
+fn two_wards(first: Str, second: Str) -> Text {
+  lines =
+    List.filled_by(20, i => "{(i + 1).zero_pad(2)}|{if i % 5 < 3 { first } else { second }}\n")
+  "id|ward\n" + lines.join("")
+}
+
+test "two wards can swap names, since rules test only old values" with scenarios {
+  expect_summary(two_wards("Harbour", "Uplands"), two_wards("Uplands", "Harbour"), [
+    `where ward is "Harbour", set ward to "Uplands" (12 records, 0 exceptions)`,
+    `where ward is "Uplands", set ward to "Harbour" (8 records, 0 exceptions)`,
+    "2 rules, 0 edited records, 0 arrivals, 0 removals: 69 bytes",
+  ])
+}
+
+test "a new prefix may be longer than the old, in a column that has no name" with scenarios {
+  lines = List.filled_by(16, i => {
+    town = if i % 4 < 3 { "Elmwick" } else { "Oakham" }
+    "{(i + 1).zero_pad(2)},{town},AB{1000 + 613 * i % 9000}\n"
+  })
+
+  before = "id,town,\n" + lines.join("")
+  expect_summary(before, before.replace("Elmwick,AB", "Elmwick,XYZ"), [
+    `where town is "Elmwick", start column 3 with "XYZ" in place of "AB" (12 records, 0 exceptions)`,
+    "1 rule, 0 edited records, 0 arrivals, 0 removals: 49 bytes",
+  ])
+}
+
+test "a record whose ending or number of fields changes leaves and arrives" with scenarios {
+  before = "id,name\n1,Aho\n2,Berg\n3,Dahl\n4,Ek\n"
+  expect_summary(before, "id,name\n1,Aho\r\n2,Berg,Bo\n3,Dahl\n4,Ek", [
+    "0 rules, 0 edited records, 3 arrivals, 3 removals: 61 bytes",
   ])
 }
 
@@ -556,6 +605,15 @@ test "keys have to rise" with scenarios {
       == refusal(1, "numbers: line 3: the key isn't above the one before it")
     expect read_file("patch") is none
     expect run_command("diff old numbers patch --numeric").exit_code == 0
+  })
+}
+
+test "a repeated key is refused" with scenarios {
+  with_tool(() => {
+    write_file("old", "id,name\n1,Aho\n2,Berg\n")
+    write_file("new", "id,name\n1,Aho\n2,Berg\n2,Dahl\n")
+    expect run_command("diff old new patch")
+      == refusal(1, "new: line 4: the key isn't above the one before it")
   })
 }
 
