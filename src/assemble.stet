@@ -3,10 +3,11 @@ import ./arrivals { Arrivals }
 import ./block { Block }
 import ./checksum { Checksum }
 import ./comparison { Comparison }
-import ./encode { Piece }
+import ./encode { Docket, Encoder, Piece }
 import ./format { Checksums, Header, Step, step_size }
 import ./ledger { Entry, rules_of }
 import ./pairing { Part }
+import ./passes { Weighted }
 import ./records { Separator }
 import ./rules { Rule, put_rules, rules_bytes }
 import ./sink { Sink }
@@ -22,9 +23,26 @@ pub data Totals {
 // The checksums of the two sides of a span.
 pub data Sums { before: Checksum = Checksum {}, after: Checksum = Checksum {} }
 
-pub fn Sums.add(edit self, part: Part) {
-  @before.add(part.before.bytes())
-  @after.add(part.after.bytes())
+// All that one span adds to a patch.
+pub data Share { piece: Piece, sums: Sums }
+
+pub Share is Weighted {
+  fn weight(self) -> Int { @piece.weight() }
+}
+
+// One core's state, as it makes shares with one docket.
+pub type Copyist { pub readonly encoder: Encoder, sums: Sums = Sums {} }
+
+pub fn Copyist.new(docket: Docket) -> Copyist { Copyist { encoder: Encoder(docket) } }
+
+pub fn Copyist.add_part(edit self, part: Part, docket: Docket) {
+  @sums.before.add(part.before.bytes())
+  @sums.after.add(part.after.bytes())
+  @encoder.add_part(part, docket)
+}
+
+pub fn Copyist.finish_span(edit self) -> Share {
+  Share { piece: @encoder.finish_span(), sums: replace(edit @sums, Sums {}) }
 }
 
 pub type Assembler {

@@ -126,6 +126,7 @@ type Explained { fields: Int = 0, bare_fields: Int = 0, edit_size: Int = 0, spar
 pub type Counter {
   explainer: Explainer = Explainer(),
   findings: List<Row> = [],
+  pub readonly old_lines: Int = 0,
   met: List<Int>,              // By condition.
   explained: List<Explained>,  // By candidate.
   alike: List<Edits>,          // By label.
@@ -140,6 +141,7 @@ pub fn Counter.new(census: Census) -> Counter {
 }
 
 pub simd fn Counter.add_part(edit self, part: Part, census: Census) {
+  @old_lines += part.before.line_count
   part.each_group(group => {
     busy = census.conditions.test_group(part.before, group.first, edit @findings) & group.ruled
     for row in @findings {

@@ -4,10 +4,8 @@ import ./comparison { ColumnNames, Comparison }
 import ./encode { Docket, Encoder }
 import ./fills { with_fills }
 import ./layout { Layout }
-import ./pairing { Part }
-import ./sorting { Disorder, RisingKeys }
+import ./passes { sweep_parts }
 import ./spans { Cutter }
-import ./sweep { sweep }
 
 // Gives the comparison a layout if that pays. It reads no record unless some column has moved, come
 // or gone.
@@ -23,39 +21,30 @@ pub fn choose_layout(edit comparison: Comparison, names: ColumnNames) {
 
 type OverLimit {}
 
+// A patch that's thrown away as it's made. `dropped` counts its bytes that are gone.
+type Gauge { assembler: Assembler, dropped: Int = 0 }
+
 // Returns none if it's over the limit. That shows early if every record would leave and arrive.
 fn size_with_no_rules(comparison: Comparison, limit: Int) -> Int? {
   docket = Docket.sending_all([])
   var cutter = Cutter(comparison)
-  ((assembler, dropped), _) = sweep(
+  (gauge, _) = sweep_parts(
     comparison,
     edit cutter,
-    () => (Part(), Encoder(docket)),
-    (edit worker, take span) => {
-      var keys = RisingKeys(span)
-      while worker.0.read(comparison, edit span) {
-        keys.check(comparison, worker.0)
-        worker.1.add_part(worker.0, docket)
-      }
-
-      piece = worker.1.finish_span()
-      weight = piece.weight()
-      (piece, weight)
+    :whole(:unchecked),
+    () => Encoder(docket),
+    (edit encoder, part) => encoder.add_part(part, docket),
+    (edit encoder) => encoder.finish_span(),
+    Gauge { assembler: Assembler(comparison.patch_header(), []) },
+    (edit so_far, take piece) => {
+      so_far.assembler.add(piece, Sums {})
+      so_far.dropped += so_far.assembler.drop_pending()
+      if so_far.dropped > limit { fail OverLimit {} }
     },
-    (Assembler(comparison.patch_header(), []), 0),
-    (edit total, take piece) => {
-      total.0.add(piece, Sums {})
-      total.1 += total.0.drop_pending()
-      if total.1 > limit { fail OverLimit {} }
-    },
-  ) catch failure {
-    match failure {
-      OverLimit(_) => return none
-      Disorder(_) => fail sorting.find_unsorted(comparison)
-      else => fail failure
-    }
+  ) catch OverLimit(_) {
+    return none
   }
 
-  size = dropped + assembler.size_to_finish()
+  size = gauge.dropped + gauge.assembler.size_to_finish()
   if size > limit { none } else { size }
 }

@@ -4,6 +4,7 @@ import ./comparison { Sizes }
 import ./diff
 import ./helpers { Reshaping, Value, applied, comparison_of, test_sizes }
 import ./plain
+import ./sorting
 
 with Fs, Disk, FileInfo, FileControl = FakeDisk.new()
 

@@ -6,6 +6,7 @@ import ./encode { Docket }
 import ./forecast
 import ./improve
 import ./ledger
+import ./passes { Keys }
 import ./rules { Rule }
 import ./shortcut { ReadyPatch }
 import ./sink
@@ -23,7 +24,7 @@ type Retry { rules: List<Rule>, weighings: Int }
 type SetAside { totals: Totals }
 
 pub fn save_edits(comparison: Comparison, path: Path) -> Totals {
-  attempt(comparison, Docket.sending_all([]), true, path, _ => {}) catch Retry(_) {
+  attempt(comparison, Docket.sending_all([]), :unchecked, path, _ => {}) catch Retry(_) {
     panic("no rule can fail to pay")
   }
 }
@@ -51,7 +52,7 @@ fn measure(comparison: Comparison, rules: [Rule]) -> Totals {
   until_all_pay(docket_for(comparison, rules), docket => {
     var totals = Totals {}
     sink.discard((take output) => {
-      (filled, written) = write_patch(comparison, docket, false, output)
+      (filled, written) = write_patch(comparison, docket, :known_to_rise, output)
       judge(docket, written)
       totals = written.totals
       filled
@@ -81,7 +82,7 @@ fn save_weighed<E>(
   path: Path,
   approve: fn(Totals) fails E,
 ) -> Totals {
-  until_all_pay(first, docket => attempt(comparison, docket, false, path, approve))
+  until_all_pay(first, docket => attempt(comparison, docket, :known_to_rise, path, approve))
 }
 
 fn until_all_pay<E>(take first: Docket, weigh: fn(Docket) -> Totals fails Retry | E) -> Totals {
@@ -99,7 +100,7 @@ fn until_all_pay<E>(take first: Docket, weigh: fn(Docket) -> Totals fails Retry 
 fn attempt<E>(
   comparison: Comparison,
   docket: Docket,
-  checks_keys: Bool,
+  keys: Keys,
   path: Path,
   approve: fn(Totals) fails E,
 ) -> Totals {
@@ -112,7 +113,7 @@ fn attempt<E>(
 
   var totals = Totals {}
   sink.save(path, (take output) => {
-    (filled, written) = write_patch(comparison, docket, checks_keys, output)
+    (filled, written) = write_patch(comparison, docket, keys, output)
     comparison.require_unchanged()
     judge(docket, written)
     approve(written.totals)

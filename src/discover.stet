@@ -1,19 +1,19 @@
 // Proposes rules, in two to four passes over the snapshots, and more to follow leads. Nothing here
 // has to be right for a patch to be exact or for its rules to pay, since the encoder checks
 // whatever it's given.
-import ./ballots { Canvasser }
+import ./assemble { Share }
+import ./ballots { Ballots, Canvasser }
 import ./census { Candidate, Census, Counter, Look, Support }
 import ./change { Change }
 import ./comparison { Comparison }
 import ./format { step_size }
 import ./leads { Focus, Lead }
 import ./pairing { Part }
+import ./passes { Weighted, sweep_parts, visit_parts }
 import ./rules { Rule }
 import ./shortcut { ReadyPatch, Scribe, Shortcut }
-import ./sorting { Disorder, RisingKeys }
 import ./spans { Cutter }
 import ./survey { Survey }
-import ./sweep { sweep }
 
 // This bounds the memory. What it leaves out is sent as edits.
 const max_candidates = 1 << 16
@@ -41,45 +41,63 @@ pub data Proposal { prospects: List<Prospect>, patch: ReadyPatch? }
 
 // Fails if the keys don't rise.
 pub fn propose_rules(comparison: Comparison) -> Proposal {
-  (candidates, shortcut) = find_candidates(comparison)
+  Findings { candidates, patch } = take find_candidates(comparison, none)
   prospects = rank(comparison, candidates, [])
-  Proposal { patch: if prospects.is_empty() { take shortcut.patch } else { none }, prospects }
+  Proposal { patch: if prospects.is_empty() { patch } else { none }, prospects }
 }
 
-type Surveyor { part: Part = Part(), canvasser: Canvasser = Canvasser(), scribe: Scribe = Scribe() }
+// One core's state. Only the first survey has a scribe.
+type Surveyor { canvasser: Canvasser, scribe: Scribe? }
 
-fn find_candidates(comparison: Comparison) -> (List<Candidate>, Shortcut) {
+// One span's result.
+type Returns { ballots: Ballots, share: Share? }
+
+Returns is Weighted {
+  fn weight(self) -> Int { @ballots.weight() + (@share?.weight() else 0) }
+}
+
+fn Surveyor.add_part(edit self, part: Part, focus: Focus?) {
+  @canvasser.add_part(part, focus)
+  if edit @scribe is some(scribe) { scribe.add_part(part) }
+}
+
+fn Surveyor.finish_span(edit self) -> Returns {
+  share = if edit @scribe is some(scribe) { scribe.finish_span() } else { none }
+  Returns { ballots: @canvasser.finish_span(), share }
+}
+
+type Progress { survey: Survey, shortcut: Shortcut }
+
+// `patch` is the one with no rules, if the shortcut made it.
+data Findings { candidates: List<Candidate>, patch: ReadyPatch? }
+
+// The first survey has no `focus`. It also fails if the keys don't rise, and tries the shortcut.
+fn find_candidates(comparison: Comparison, focus: Focus?) -> Findings {
+  is_first = focus is none
   var cutter = Cutter(comparison)
-  ((survey, shortcut), workers) = sweep(
+  (progress, surveyors) = sweep_parts(
     comparison,
     edit cutter,
-    () => Surveyor {},
-    (edit worker, take span) => {
-      var keys = RisingKeys(span)
-      while worker.part.read(comparison, edit span) {
-        keys.check(comparison, worker.part)
-        worker.canvasser.add_part(worker.part)
-        worker.scribe.add_part(worker.part)
-      }
-
-      (ballots, share) = (worker.canvasser.finish_span(), worker.scribe.finish_span())
-      weight = ballots.weight() + (share.map(each => each.0.weight()) else 0)
-      ((ballots, share), weight)
+    :whole(if is_first { :unchecked } else { :known_to_rise }),
+    () => Surveyor { canvasser: Canvasser(), scribe: if is_first { Scribe() } else { none } },
+    (edit surveyor, part) => surveyor.add_part(part, focus),
+    (edit surveyor) => surveyor.finish_span(),
+    Progress {
+      survey: Survey(min(comparison.new_size(), max_candidates), salt: u64(focus?.round else 0)),
+      shortcut: Shortcut(comparison.patch_header()),
     },
-    (Survey(min(comparison.new_size(), max_candidates)), Shortcut(comparison.patch_header())),
-    (edit total, take share) => {
-      total.0.add(comparison, share.0)
-      total.1.add(share.1)
+    (edit so_far, take returns) => {
+      so_far.survey.add(comparison, returns.ballots)
+      so_far.shortcut.add(returns.share)
     },
-  ) catch Disorder(_) {
-    fail sorting.find_unsorted(comparison)
-  }
+  )
 
+  Progress { survey, shortcut } = take progress
   candidates = survey.finish(comparison, column => {
-    workers.map(worker => worker.canvasser.largest_edit(column)).max() else 0
+    surveyors.map(surveyor => surveyor.canvasser.largest_edit(column)).max() else 0
   })
 
-  (candidates, shortcut)
+  Findings { candidates, patch: take shortcut.patch }
 }
 
 // Surveys the leads' columns again, and returns what that finds, together with what was known.
@@ -93,7 +111,7 @@ pub fn follow(
   round: Int,
   take known: List<Prospect>,
 ) -> List<Prospect> {
-  var candidates = find_more_candidates(comparison, Focus(leads), round), prospects = known
+  var candidates = find_candidates(comparison, Focus(leads, round)).candidates, prospects = known
   families = Set.of(leads.map(lead => (lead.column, lead.tested)))
   led = most_voted(
     candidates,
@@ -105,27 +123,6 @@ pub fn follow(
   appraised = Set.of(rules_of(prospects))
   candidates.retain(candidate => not appraised.has(candidate.rule))
   rank(comparison, candidates, prospects)
-}
-
-fn find_more_candidates(comparison: Comparison, focus: Focus, round: Int) -> List<Candidate> {
-  var cutter = Cutter(comparison)
-  (survey, workers) = sweep(
-    comparison,
-    edit cutter,
-    () => (Part(), Canvasser()),
-    (edit worker, take span) => {
-      while worker.0.read(comparison, edit span) { worker.1.add_part(worker.0, focus) }
-      ballots = worker.1.finish_span()
-      weight = ballots.weight()
-      (ballots, weight)
-    },
-    Survey(min(comparison.new_size(), max_candidates), u64(round)),
-    (edit survey, take ballots) => survey.add(comparison, ballots),
-  )
-
-  survey.finish(comparison, column => {
-    workers.map(worker => worker.1.largest_edit(column)).max() else 0
-  })
 }
 
 // Of the eligible candidates whose rules have one key, returns the first that has the most votes.
@@ -301,30 +298,21 @@ fn count_support(
   look: Look,
 ) -> Int {
   census = Census(candidates, look)
-  (old_lines, workers) = sweep(
+  counters = visit_parts(
     comparison,
     edit cutter,
-    () => (Part(), Counter(census)),
-    (edit worker, take span) => {
-      var lines = 0
-      while worker.0.read(comparison, edit span) {
-        worker.1.add_part(worker.0, census)
-        lines += worker.0.before.line_count
-      }
-
-      (lines, 0)
-    },
-    0,
-    (edit total, take lines) => { total += lines },
+    :whole(:known_to_rise),
+    () => Counter(census),
+    (edit counter, part) => counter.add_part(part, census),
   )
 
   for position, edit candidate in candidates {
-    for (_, counter) in workers {
+    for counter in counters {
       candidate.support.add(counter.support(census, position, candidate.rule))
     }
   }
 
-  old_lines
+  counters.sum(counter => counter.old_lines)
 }
 
 // Charges for every record that the rule reaches and doesn't explain, even one that would need an

@@ -6,6 +6,7 @@ import ./format { FieldEdits, Step, StepKind, edit_size }
 import ./layout { laid_out_count, laid_out_field, takes_rules }
 import ./ledger { Charge, Effect, Journal }
 import ./pairing { Difference, Group, Part, Unpaired }
+import ./passes { Weighted }
 import ./rules { Match, Matcher, Rule, RuleBook, split_column }
 
 // An arrival is coded from the one before, which may be in another span. So it's left as its line,
@@ -27,9 +28,10 @@ pub data Piece {
   trial_charges: List<Charge> = [],
 }
 
-// Returns about how many bytes it holds.
-pub fn Piece.weight(self) -> Int {
-  @bytes.size + @arrived.size + 16 * @arrivals.size + 32 * (@charges.size + @trial_charges.size)
+pub Piece is Weighted {
+  fn weight(self) -> Int {
+    @bytes.size + @arrived.size + 16 * @arrivals.size + 32 * (@charges.size + @trial_charges.size)
+  }
 }
 
 fn Piece.put_step(edit self, kind: StepKind) {

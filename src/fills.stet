@@ -45,9 +45,9 @@ pub fn with_fills(comparison: Comparison, layout: Layout) -> Layout {
 
   if columns.is_empty() { return layout }
   leaders = find_leaders(comparison, columns)
-  (record_count, counts) = count_leaders(comparison, columns, leaders)
+  Recount { records, with_leader } = count_leaders(comparison, columns, leaders)
   for at, column in columns {
-    sources[column - 1] = :added(if 2 * counts[at] > record_count { leaders[at] } else { [] })
+    sources[column - 1] = :added(if 2 * with_leader[at] > records { leaders[at] } else { [] })
   }
 
   Layout { ..layout, sources }
@@ -69,20 +69,27 @@ fn find_leaders(comparison: Comparison, columns: [Int]) -> List<List<u8>> {
   })
 }
 
-// Returns how many records there are, and how many have each column's leader.
-fn count_leaders(comparison: Comparison, columns: [Int], leaders: [List<u8>]) -> (Int, List<Int>) {
-  blank = (0, List.filled(columns.size, 0))
+// How many records there are, and how many have each column's leader.
+type Recount { records: Int = 0, with_leader: List<Int> }
+
+fn count_leaders(comparison: Comparison, columns: [Int], leaders: [List<u8>]) -> Recount {
+  blank = Recount { with_leader: List.filled(columns.size, 0) }
   shares = scan_new_records(comparison, blank, (edit share, record) => {
-    share.0 += 1
+    share.records += 1
     for at, column in columns {
       if column >= record.field_count() { break }
-      share.1[at] += Int(record.field(column) == leaders[at])
+      share.with_leader[at] += Int(record.field(column) == leaders[at])
     }
   })
 
-  counts = List.filled_by(columns.size, at => shares.sum(share => share.1[at]))
-  (shares.sum(share => share.0), counts)
+  Recount {
+    records: shares.sum(share => share.records),
+    with_leader: List.filled_by(columns.size, at => shares.sum(share => share.with_leader[at])),
+  }
 }
+
+// One core's state.
+type Scanner<S> { block: Block, share: S }
 
 // Visits all of the new records but the header. Each core has its own copy of `blank` to change,
 // and those are returned.
@@ -92,20 +99,20 @@ inline fn scan_new_records<S: Copy + Owned>(
   visit: concurrent fn(edit S, Record),
 ) -> List<S> {
   var cutter = Cutter(comparison)
-  (_, workers) = sweep(
+  (_, scanners) = sweep(
     comparison,
     edit cutter,
-    () => (Block(), copy blank),
-    (edit worker, take span) => {
+    () => Scanner { block: Block(), share: blank },
+    (edit scanner, take span) => {
       var rest = copy span.after
       while rest.start < rest.stop {
-        _ = read_lines(comparison.new_file, rest, comparison.sizes.part, edit worker.0)
-        worker.0.split(comparison.new_separator)
-        for line in Int(rest.start == 0)..worker.0.line_count {
-          visit(edit worker.1, worker.0.record(line))
+        _ = read_lines(comparison.new_file, rest, comparison.sizes.part, edit scanner.block)
+        scanner.block.split(comparison.new_separator)
+        for line in Int(rest.start == 0)..scanner.block.line_count {
+          visit(edit scanner.share, scanner.block.record(line))
         }
 
-        rest.start += worker.0.size
+        rest.start += scanner.block.size
       }
 
       (0, 0)
@@ -114,5 +121,5 @@ inline fn scan_new_records<S: Copy + Owned>(
     (edit _total, take _nothing) => {},
   )
 
-  workers.map(worker => worker.1)
+  scanners.map(scanner => scanner.share)
 }

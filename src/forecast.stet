@@ -2,10 +2,9 @@
 import ./comparison { Comparison }
 import ./encode { Docket, Encoder }
 import ./ledger { Ledger }
-import ./pairing { Part }
+import ./passes { sweep_parts }
 import ./rules { Rule }
 import ./spans { Cutter }
-import ./sweep { sweep }
 
 // The sample is the first part of one span in this many.
 const spans_per_sample = 8
@@ -19,18 +18,17 @@ pub fn likely_to_pay(comparison: Comparison, rules: [Rule]) -> List<Bool> {
   if is_small or rules.size < 2 { return List.filled(rules.size, true) }
   docket = Docket.sending_all(rules)
   var cutter = Cutter(comparison, spans_per_sample)
-  var (ledger, workers) = sweep(
+  var (ledger, encoders) = sweep_parts(
     comparison,
     edit cutter,
-    () => (Part(), Encoder(docket)),
-    (edit worker, take span) => {
-      if worker.0.read(comparison, edit span) { worker.1.add_part(worker.0, docket) }
-      (worker.1.finish_span(), 0)
-    },
+    :first_part,
+    () => Encoder(docket),
+    (edit encoder, part) => encoder.add_part(part, docket),
+    (edit encoder) => encoder.finish_span(),
     Ledger(rules),
     (edit ledger, take piece) => ledger.add_charges(piece.charges, piece.paired),
   )
 
-  for (_, encoder) in workers { ledger.add_credits(encoder.journal.credits) }
+  for encoder in encoders { ledger.add_credits(encoder.journal.credits) }
   ledger.entries.map(entry => entry.gains_on_earlier_rules())
 }

@@ -82,7 +82,7 @@ pub fn encoded(
 fn write_file(comparison: Comparison, docket: Docket) -> Written {
   var found: Written? = none
   sink.save("patch", (take output) => {
-    (filled, written) = write_patch(comparison, docket, true, output)
+    (filled, written) = write_patch(comparison, docket, :unchecked, output)
     found = written
     filled
   })

@@ -23,11 +23,16 @@ pub data Role { wanted: [u8; max_leads] = [no_lead; max_leads], is_explained: Bo
 
 pub inline fn Role.is_wanted(self) -> Bool { @wanted[0] != no_lead }
 
-// `tested` is by changed column, and `rules` has the hashes of the leads' rules.
-pub type Focus { tested: Map<Int, List<Int>> = Map(), rules: Set<u64> = Set() }
+// `round` counts the further surveys from 1. `tested` is by changed column, and `rules` has the
+// hashes of the leads' rules.
+pub type Focus {
+  pub readonly round: Int,
+  tested: Map<Int, List<Int>> = Map(),
+  rules: Set<u64> = Set(),
+}
 
-pub fn Focus.new(leads: [Lead]) -> Focus {
-  var focus = Focus {}
+pub fn Focus.new(leads: [Lead], round: Int) -> Focus {
+  var focus = Focus { round }
   for lead in leads {
     focus.tested.get_or_insert(lead.column, []).push(lead.tested)
     for rule in lead.rules {

@@ -69,7 +69,7 @@ test "what diff keeps doesn't grow" {
   census = Census([Candidate { rule: renaming }], :close)
   var cutter = Cutter(comparison), part = Part(), sizes = List<Int>()
   var canvasser = Canvasser(), scribe = Scribe(), survey = Survey(64), counter = Counter(census)
-  focus = Focus([Lead { column: 1, tested: 2, rules: [set_rule(2, "0", 1, "Quayside")] }])
+  focus = Focus([Lead { column: 1, tested: 2, rules: [set_rule(2, "0", 1, "Quayside")] }], 1)
   var encoder = Encoder(docket), follower = Canvasser(), further_survey = Survey(64)
   var ledger = Ledger(docket.book.rules)
   var assembler = Assembler(comparison.patch_header(), [])

@@ -1,14 +1,12 @@
 // Writes a patch with given rules, in one pass over both snapshots, and weighs the rules as it
 // goes.
-import ./assemble { Assembler, Sums, Totals }
+import ./assemble { Assembler, Copyist, Share, Totals }
 import ./comparison { Comparison }
-import ./encode { Docket, Encoder, Piece, select, selected }
+import ./encode { Docket, select, selected }
 import ./ledger { Entry, Ledger, rules_of }
-import ./pairing { Part }
+import ./passes { Keys, sweep_parts }
 import ./sink { Sink }
-import ./sorting { Disorder, RisingKeys }
 import ./spans { Cutter }
-import ./sweep { sweep }
 
 // `trial` has an entry for each of the docket's rules, unless they were all sent.
 pub data Written { totals: Totals, trial: List<Entry>? }
@@ -25,32 +23,22 @@ type Progress {
 // The patch is written in pieces of at least this size.
 const send_size = 1 << 16
 
-// `checks_keys` can be false if an earlier pass has found that they rise.
 pub fn write_patch(
   comparison: Comparison,
   docket: Docket,
-  checks_keys: Bool,
+  keys: Keys,
   take sink: Sink,
 ) -> (Sink, Written) {
   rules = docket.book.rules
   assembler = Assembler(comparison.patch_header(), docket.select(rules))
   var cutter = Cutter(comparison)
-  var (progress, workers) = sweep(
+  var (progress, copyists) = sweep_parts(
     comparison,
     edit cutter,
-    () => (Part(), Encoder(docket)),
-    (edit worker, take span) => {
-      var sums = Sums {}, keys = RisingKeys(span)
-      while worker.0.read(comparison, edit span) {
-        if checks_keys { keys.check(comparison, worker.0) }
-        sums.add(worker.0)
-        worker.1.add_part(worker.0, docket)
-      }
-
-      piece = worker.1.finish_span()
-      weight = piece.weight()
-      ((piece, sums), weight)
-    },
+    :whole(keys),
+    () => Copyist(docket),
+    (edit copyist, part) => copyist.add_part(part, docket),
+    (edit copyist) => copyist.finish_span(),
     Progress {
       sink,
       assembler,
@@ -58,14 +46,12 @@ pub fn write_patch(
       ledger: Ledger(rules),
       trial: Ledger(rules),
     },
-    (edit progress, take share) => progress.add(share.0, share.1),
-  ) catch Disorder(_) {
-    fail sorting.find_unsorted(comparison)
-  }
+    (edit progress, take share) => progress.add(share),
+  )
 
-  for (_, encoder) in workers {
-    progress.ledger.add_credits(encoder.journal.credits)
-    progress.trial.add_credits(encoder.trial.credits)
+  for copyist in copyists {
+    progress.ledger.add_credits(copyist.encoder.journal.credits)
+    progress.trial.add_credits(copyist.encoder.trial.credits)
   }
 
   proof selecting_keeps_rules(progress.is_sent, progress.ledger.entries)
@@ -75,10 +61,11 @@ pub fn write_patch(
   (take progress.sink, Written { totals, trial })
 }
 
-fn Progress.add(edit self, piece: Piece, sums: Sums) {
+fn Progress.add(edit self, share: Share) {
   // The patch doesn't pile up in memory.
   claim if succeeds { @assembler.pending_size() < send_size }
 
+  Share { piece, sums } = share
   @ledger.add_charges(piece.charges, piece.paired)
   @trial.add_charges(piece.trial_charges, piece.paired)
   @assembler.add(piece, sums)
