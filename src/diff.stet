@@ -1,7 +1,7 @@
 // Makes the patch between two snapshots, and saves it.
 import ./assemble { Totals }
 import ./comparison { Comparison }
-import ./discover { Proposal, rules_of }
+import ./discover { Proposal, proposed_rules }
 import ./encode { Docket }
 import ./forecast
 import ./improve
@@ -32,7 +32,7 @@ pub fn save_edits(comparison: Comparison, path: Path) -> Totals {
 pub fn save_patch(comparison: Comparison, path: Path) -> Totals {
   Proposal { prospects, patch } = take discover.propose_rules(comparison)
   if take patch is some(ready) { return save_ready(comparison, ready, path) }
-  save_weighed(comparison, docket_for(comparison, rules_of(prospects)), path, totals => {
+  save_weighed(comparison, docket_for(comparison, proposed_rules(prospects)), path, totals => {
     if improve.is_worth_trying(prospects, totals) { fail SetAside { totals } }
   }) catch SetAside(first) {
     rules =

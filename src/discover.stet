@@ -6,6 +6,7 @@ import ./ballots { Ballots, Canvasser }
 import ./census { Candidate, Census, Counter, Look, Support }
 import ./change { Change }
 import ./comparison { Comparison }
+import ./families { family_of }
 import ./format { step_size }
 import ./leads { Focus, Lead }
 import ./pairing { Part }
@@ -34,7 +35,9 @@ pub data Prospect { saving: Int, rule: Rule, support: Support }
 // With more misses than this, its estimate may be far too low, or another condition much better.
 pub fn Prospect.is_nearly_exact(self) -> Bool { 16 * @support.misses() <= @support.fields }
 
-pub fn rules_of(prospects: [Prospect]) -> List<Rule> { prospects.map(prospect => prospect.rule) }
+pub fn proposed_rules(prospects: [Prospect]) -> List<Rule> {
+  prospects.map(prospect => prospect.rule)
+}
 
 // `prospects` has the best first. If there are none, `patch` may have all the steps of the patch.
 pub data Proposal { prospects: List<Prospect>, patch: ReadyPatch? }
@@ -112,15 +115,15 @@ pub fn follow(
   take known: List<Prospect>,
 ) -> List<Prospect> {
   var candidates = find_candidates(comparison, Focus(leads, round)).candidates, prospects = known
-  families = Set.of(leads.map(lead => (lead.column, lead.tested)))
+  families = Set.of(leads.map(lead => lead.family))
   led = most_voted(
     candidates,
-    each => families.has((each.rule.column, each.rule.condition.column)),
+    each => families.has(family_of(each.rule)),
     rule => (rule.column, copy rule.condition, rule.change.kind()),
   )
 
   revise(comparison, led, edit prospects)
-  appraised = Set.of(rules_of(prospects))
+  appraised = Set.of(proposed_rules(prospects))
   candidates.retain(candidate => not appraised.has(candidate.rule))
   rank(comparison, candidates, prospects)
 }
@@ -154,7 +157,7 @@ fn rank(
   likeliest = most_voted(
     candidates,
     each => each.turnout >= widespread,
-    rule => (rule.column, rule.condition.column, rule.change.kind()),
+    rule => (family_of(rule), rule.change.kind()),
   )
 
   var prospects = known
@@ -174,7 +177,7 @@ fn revise(
 ) {
   if candidates.is_empty() { return }
   revised = appraise(comparison, candidates, :close)
-  revised_rules = Set.of(rules_of(revised))
+  revised_rules = Set.of(proposed_rules(revised))
   prospects.retain(prospect => not revised_rules.has(prospect.rule))
   prospects.append(revised)
 }

@@ -20,7 +20,7 @@ fn rules_between(old_text: Str, new_text: Str, layout: Layout? = none) -> List<R
   var totals = Totals {}
   for sizes in test_sizes {
     comparison = comparison_of(old_text, new_text, sizes, layout: layout)
-    expect rules_of(propose_rules(comparison).prospects) == proposed
+    expect proposed_rules(propose_rules(comparison).prospects) == proposed
     totals = diff.save_patch(comparison, "saved")
     expect io.read("saved") == expected.bytes
   }
@@ -270,7 +270,7 @@ test "where some amounts are quoted, a raise is the one rule that gives the smal
     forms.min_by(rule => plain.encode(before, after, [rule]).bytes.size) else panic("there are two")
   expect best.change == change
   comparison = comparison_of(before, after, test_sizes[2])
-  expect rules_of(propose_rules(comparison).prospects) == plain.propose(before, after)
+  expect proposed_rules(propose_rules(comparison).prospects) == plain.propose(before, after)
   expect diff.save_patch(comparison, "saved").rules.map(entry => entry.rule) == [best]
   expect applied(before, io.read("saved")) == after
 }
@@ -322,7 +322,7 @@ test "rules that the sample missed are found as in the plain version" {
   set_time_limit(120s)
   (before, after) = (late_districts(false), late_districts(true))
   comparison = comparison_of(before, after, test_sizes[1])
-  proposed = rules_of(propose_rules(comparison).prospects)
+  proposed = proposed_rules(propose_rules(comparison).prospects)
   totals = diff.save_patch(comparison, "saved")
   expect totals.rules.any(entry => not proposed.has(entry.rule))
   expect io.read("saved") == plain.diff(before, after).bytes

@@ -2,31 +2,32 @@
 // values never meet the same record, so what they save together is known without another pass.
 import ./change { Change }
 import ./conditions { Condition }
-import ./discover { Prospect, rules_of, widespread }
+import ./discover { Prospect, proposed_rules, widespread }
 import ./leads { Lead }
 import ./rules { Rule }
 
-// `members` has the position of the best prospect for each tested value. The sums are theirs.
-pub data Family {
-  column: Int,
-  tested: Int,
-  members: List<Int> = [],
-  saving: Int = 0,
-  edit_size: Int = 0,
+// Which family a rule is in: the column that it changes, and the one that it tests.
+pub data FamilyId { column: Int, tested: Int }
+
+pub fn family_of(rule: Rule) -> FamilyId {
+  FamilyId { column: rule.column, tested: rule.condition.column }
 }
+
+// `members` has the position of the best prospect for each tested value. The sums are theirs.
+pub data Family { id: FamilyId, members: List<Int> = [], saving: Int = 0, edit_size: Int = 0 }
 
 // Whether it's the same family, with no more members.
 pub fn Family.is_no_larger_than(self, earlier: Family) -> Bool {
-  @column == earlier.column and @tested == earlier.tested and @members.size <= earlier.members.size
+  @id == earlier.id and @members.size <= earlier.members.size
 }
 
 // The prospects have to have the best first, and so does the result.
 pub fn families_of(prospects: [Prospect]) -> List<Family> {
-  var families = Map<(Int, Int), Family>(), taken = Set<(Int, Condition)>()
+  var families = Map<FamilyId, Family>(), taken = Set<(Int, Condition)>()
   for position, prospect in prospects {
-    (column, tested) = (prospect.rule.column, prospect.rule.condition.column)
-    if not taken.add((column, prospect.rule.condition)) { continue }
-    edit family = families.get_or_insert((column, tested), Family { column, tested })
+    id = family_of(prospect.rule)
+    if not taken.add((id.column, prospect.rule.condition)) { continue }
+    edit family = families.get_or_insert(id, Family { id })
     family.members.push(position)
     family.saving += prospect.saving
     family.edit_size += prospect.support.edit_size
@@ -37,10 +38,10 @@ pub fn families_of(prospects: [Prospect]) -> List<Family> {
 
 // Returns the prospects' rules, a family at a time.
 pub fn in_family_order(prospects: [Prospect], families: [Family]) -> List<Rule> {
-  var places = Map<(Int, Int), Int>()
-  for place, family in families { places[(family.column, family.tested)] = place }
-  var rules = rules_of(prospects)
-  rules.sort_by_int(rule => places[(rule.column, rule.condition.column)])
+  var places = Map<FamilyId, Int>()
+  for place, family in families { places[family.id] = place }
+  var rules = proposed_rules(prospects)
+  rules.sort_by_int(rule => places[family_of(rule)])
   rules
 }
 
@@ -75,5 +76,5 @@ pub fn Family.lead(self, prospects: [Prospect]) -> Lead {
   (_, usual_size) = members.map(each => (-each.support.alike.fields, each.rule.change.size())).min()
     else panic("a family has members")
   members.retain(each => each.is_nearly_exact() and each.rule.change.size() <= usual_size)
-  Lead { column: @column, tested: @tested, rules: rules_of(members) }
+  Lead { family: @id, rules: proposed_rules(members) }
 }

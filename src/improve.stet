@@ -6,7 +6,7 @@
 // sampled, its rules may be missed. A family that would do better if it had them is a lead.
 import ./assemble { Totals }
 import ./comparison { Comparison }
-import ./discover { Prospect, rules_of }
+import ./discover { Prospect, proposed_rules }
 import ./families { Family, families_of, in_family_order }
 import ./leads { max_leads }
 import ./rules { Rule }
@@ -43,8 +43,8 @@ fn Benchmark.yield_of(self, column: Int) -> Yield { @by_column.get(column) else 
 fn Benchmark.is_outdone(self, families: [Family], prospects: [Prospect]) -> Bool {
   var columns = Set<Int>()
   for family in families {
-    if not columns.add(family.column) { continue }
-    sent = @yield_of(family.column)
+    if not columns.add(family.id.column) { continue }
+    sent = @yield_of(family.id.column)
     if max(family.saving - sent.saving, family.edit_size - sent.edit_size) >= @least_gain
         and family.members.any(member => not @rules.has(prospects[member].rule)) {
       return true
@@ -66,9 +66,9 @@ fn Benchmark.leads(
   for family in families {
     potential = family.potential(prospects)
     if potential > family.saving
-        and potential - @yield_of(family.column).saving >= @least_gain
+        and potential - @yield_of(family.id.column).saving >= @least_gain
         and not followed.any(earlier => family.is_no_larger_than(earlier)) {
-      by_column.get_or_insert(family.column, []).push((potential, family))
+      by_column.get_or_insert(family.id.column, []).push((potential, family))
     }
   }
 
@@ -108,7 +108,7 @@ pub fn best_rules<E>(
 
     // With no edits left, only a whole family is likely to do better.
     if best.edits > 0 and prospects.sum(each => each.saving) != earlier_savings {
-      best = smaller(best, measure(rules_of(prospects)))
+      best = smaller(best, measure(proposed_rules(prospects)))
     }
   }
 

@@ -4,6 +4,7 @@
 // rule that it lacks, which is too few votes to crowd the tally. A field that no lead explains also
 // votes as usual, and is sampled as if the explained ones weren't there.
 import ./ballots { each_tested_column, hash_of }
+import ./families { FamilyId }
 import ./hashing { fingerprint, mix }
 import ./layout { Layout }
 import ./records { Record }
@@ -12,8 +13,8 @@ import ./rules { Rule }
 // For one changed column.
 pub const max_leads = 4
 
-// `rules` change `column`, test `tested`, and need no second look.
-pub data Lead { column: Int, tested: Int, rules: List<Rule> }
+// `rules` are those of the family's that need no second look.
+pub data Lead { family: FamilyId, rules: List<Rule> }
 
 const no_lead = u8(255)
 
@@ -34,9 +35,9 @@ pub type Focus {
 pub fn Focus.new(leads: [Lead], round: Int) -> Focus {
   var focus = Focus { round }
   for lead in leads {
-    focus.tested.get_or_insert(lead.column, []).push(lead.tested)
+    focus.tested.get_or_insert(lead.family.column, []).push(lead.family.tested)
     for rule in lead.rules {
-      condition = fingerprint(u64(lead.tested), rule.condition.value)
+      condition = fingerprint(u64(lead.family.tested), rule.condition.value)
       focus.rules.add(mix(condition ^ hash_of(rule.column, rule.change)))
       if rule.change.bare_form() is some(bare) {
         focus.rules.add(mix(condition ^ hash_of(rule.column, bare)))

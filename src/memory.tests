@@ -8,6 +8,7 @@ import ./ballots { Canvasser }
 import ./census { Candidate, Census, Counter }
 import ./comparison { Sizes }
 import ./encode { Docket, Encoder }
+import ./families { FamilyId }
 import ./format
 import ./helpers { comparison_of, input_of, set_rule }
 import ./layout { Layout }
@@ -69,7 +70,10 @@ test "what diff keeps doesn't grow" {
   census = Census([Candidate { rule: renaming }], :close)
   var cutter = Cutter(comparison), part = Part(), sizes = List<Int>()
   var canvasser = Canvasser(), scribe = Scribe(), survey = Survey(64), counter = Counter(census)
-  focus = Focus([Lead { column: 1, tested: 2, rules: [set_rule(2, "0", 1, "Quayside")] }], 1)
+  focus = Focus(
+    [Lead { family: FamilyId { column: 1, tested: 2 }, rules: [set_rule(2, "0", 1, "Quayside")] }],
+    1,
+  )
   var encoder = Encoder(docket), follower = Canvasser(), further_survey = Survey(64)
   var ledger = Ledger(docket.book.rules)
   var assembler = Assembler(comparison.patch_header(), [])

@@ -84,7 +84,7 @@ pub fn Survey.finish(
   (witnesses, votes) = recurring(take @tally, take @witnesses)
   var candidates = List<Candidate>()
   candidates.reserve_exact(votes.size)
-  for rule in take witness.rules_of(comparison, witnesses) {
+  for rule in take witness.recover_rules(comparison, witnesses) {
     (least_votes, most_votes) = votes[candidates.size]
     change = hash_of(rule.column, rule.change)
     candidates.push(Candidate {

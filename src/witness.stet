@@ -36,15 +36,15 @@ pub fn RecordReader.read(edit self, comparison: Comparison, field: Field) {
   }
 }
 
-// Returns each witness's rule.
-pub fn rules_of(comparison: Comparison, witnesses: [Witness]) -> List<Rule> {
+// Returns each witness's rule, which it works out by reading both snapshots again.
+pub fn recover_rules(comparison: Comparison, witnesses: [Witness]) -> List<Rule> {
   // In the order of the files, a long record is read once, however many witnesses it has.
   var order = List.filled_by(witnesses.size, position => position)
   order.sort_by_int(position => witnesses[position].field.value_at)
   batches = order.chunks(512).list().map(batch => batch.map(position => witnesses[position]))
   var rules = List<Rule>()
   rules.reserve_exact(witnesses.size)
-  for batch in take cores.map(batches, batch => read_rules(comparison, batch)) {
+  for batch in take cores.map(batches, batch => recover_batch(comparison, batch)) {
     rules.append(batch)
   }
 
@@ -60,7 +60,7 @@ pub fn rules_of(comparison: Comparison, witnesses: [Witness]) -> List<Rule> {
   rules
 }
 
-fn read_rules(comparison: Comparison, witnesses: [Witness]) -> List<Rule> {
+fn recover_batch(comparison: Comparison, witnesses: [Witness]) -> List<Rule> {
   var reader = RecordReader(), value = Block(), last: Field? = none
   var tested_columns = List<Int>(), changes = List<Change>()
   witnesses.map(witness => {
