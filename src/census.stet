@@ -1,6 +1,6 @@
-// The second pass of discovery. It counts the fields that each candidate explains, and the records
-// that meet its condition.
+// Counts the fields that each nominee explains, and the records that meet its condition.
 import masks
+import ./appraise { Nominee }
 import ./change { ChangeIndex }
 import ./conditions { ConditionIndex, Row, unmet }
 import ./explain { Explainer }
@@ -9,7 +9,7 @@ import ./layout { laid_out_count, laid_out_field }
 import ./pairing { Part }
 import ./rules { Rule }
 
-// A rough look counts every record that meets a candidate's condition as within its reach. A close
+// A rough look counts every record that meets a nominee's condition as within its reach. A close
 // one tries the change on each, and counts only those that it would alter, which is much slower.
 pub type Look = rough | close
 
@@ -21,7 +21,7 @@ fn Edits.add(edit self, other: Edits) {
   @size += other.size
 }
 
-// For one candidate: how many records it reaches, how many fields it explains, and the size of
+// For one nominee: how many records it reaches, how many fields it explains, and the size of
 // their edits. `bare_fields` are those that its change explains by way of its bare form, and
 // `alike` all that its change explains, under any condition.
 pub data Support {
@@ -42,40 +42,28 @@ pub fn Support.add(edit self, other: Support) {
   @alike.add(other.alike)
 }
 
-// What the first pass knows of a rule.
-pub data Candidate {
-  rule: Rule,
-  votes: Int = 0,         // It explains at least this many fields.
-  most_fields: Int = 0,   // It can save the edits of no more than this many.
-  sightings: Int = 0,     // Nor can its change explain more than this many, under any condition.
-  turnout: Int = 0,       // How many of those fields had a vote.
-  largest_edit: Int = 0,  // No edit to its column takes more bytes than this.
-  support: Support = Support {},
-  must_be_exact: Bool = false,
-}
-
 // `key` has a change's label and a condition's id. It's 0 in an empty slot.
-type Slot { key: u64 = 0, candidate: Int = 0 }
+type Slot { key: u64 = 0, nominee: Int = 0 }
 
-// Where to look for a candidate: by its change's label, and the condition in a row of findings.
+// Where to look for a nominee: by its change's label, and the condition in a row of findings.
 type Pointer { label: u64, row: Size }
 
-// Finds candidates by their changes and conditions.
+// Finds nominees by their changes and conditions.
 pub type Census {
   conditions: ConditionIndex,
-  condition_ids: List<u32>,  // One for each candidate.
+  condition_ids: List<u32>,  // One for each nominee.
   changes: ChangeIndex = ChangeIndex(),
-  is_changed: List<Bool> = [],           // For each column, whether a candidate changes it.
+  is_changed: List<Bool> = [],           // For each column, whether a nominee changes it.
   pointers: List<List<Pointer>> = [[]],  // For each label that a field may have.
   shift: Shift,
   slots: List<Slot>,
-  to_try: List<List<(Int, Rule)>> = [],  // For a close look, the candidates of each condition.
+  to_try: List<List<(Int, Rule)>> = [],  // For a close look, the nominees of each condition.
 }
 
-pub fn Census.new(candidates: [Candidate], look: Look) -> Census {
-  conditions = ConditionIndex(candidates.map(each => each.rule.condition))
-  condition_ids = candidates.map(each => conditions.id_of(each.rule.condition))
-  shift = shift_for(candidates.size)
+pub fn Census.new(nominees: [Nominee], look: Look) -> Census {
+  conditions = ConditionIndex(nominees.map(each => each.rule.condition))
+  condition_ids = nominees.map(each => conditions.id_of(each.rule.condition))
+  shift = shift_for(nominees.size)
   var census = Census {
     conditions,
     condition_ids,
@@ -83,7 +71,7 @@ pub fn Census.new(candidates: [Candidate], look: Look) -> Census {
     slots: List.filled(slot_count(shift), Slot {}),
   }
 
-  for candidate, each in candidates {
+  for nominee, each in nominees {
     rule = each.rule
     label = census.changes.add(rule.column, rule.change)
     census.is_changed.grow_to(rule.column + 1, false)
@@ -94,11 +82,11 @@ pub fn Census.new(candidates: [Candidate], look: Look) -> Census {
       census.add_pointer(census.changes.add(rule.column, bare), Pointer { label, row })
     }
 
-    key = key_of(label, census.condition_ids[candidate])
-    census.slots[census.probe(key)] = Slot { key, candidate }
+    key = key_of(label, census.condition_ids[nominee])
+    census.slots[census.probe(key)] = Slot { key, nominee }
     if look is :close {
       census.to_try.grow_to(census.conditions.id_limit(), [])
-      census.to_try[census.condition_ids[candidate]].push((candidate, rule))
+      census.to_try[census.condition_ids[nominee]].push((nominee, rule))
     }
   }
 
@@ -128,7 +116,7 @@ pub type Counter {
   findings: List<Row> = [],
   pub readonly old_lines: Int = 0,
   met: List<Int>,              // By condition.
-  explained: List<Explained>,  // By candidate.
+  explained: List<Explained>,  // By nominee.
   alike: List<Edits>,          // By label.
 }
 
@@ -172,9 +160,9 @@ pub simd fn Counter.add_part(edit self, part: Part, census: Census) {
           if pointer.row >= @findings.size { continue }
           slot = census.slots[census.probe(key_of(pointer.label, @findings[pointer.row][lane]))]
           if slot.key == 0 { continue }
-          @explained[slot.candidate].fields += 1
-          @explained[slot.candidate].bare_fields += Int(pointer.label != label)
-          @explained[slot.candidate].edit_size += explanation.edit_size
+          @explained[slot.nominee].fields += 1
+          @explained[slot.nominee].bare_fields += Int(pointer.label != label)
+          @explained[slot.nominee].edit_size += explanation.edit_size
         }
       }
     }
@@ -189,24 +177,24 @@ fn Counter.count_spared(edit self, part: Part, census: Census, first: Size, lane
     rest = masks.clear_first_set_bit(rest)
     record = part.before.record(first + lane)
     for row in @findings {
-      for (candidate, rule) in census.to_try[row[lane]] {
+      for (nominee, rule) in census.to_try[row[lane]] {
         is_altered = rule.column < laid_out_count(part.layout, record)
           and rule.change.alters(laid_out_field(part.layout, record, rule.column))
-        @explained[candidate].spared += Int(not is_altered)
+        @explained[nominee].spared += Int(not is_altered)
       }
     }
   }
 }
 
-pub fn Counter.support(self, census: Census, candidate: Int, rule: Rule) -> Support {
+pub fn Counter.support(self, census: Census, nominee: Int, rule: Rule) -> Support {
   var alike = copy @alike[Int(census.changes.label_of(rule.column, rule.change))]
   if rule.change.bare_form() is some(bare) {
     alike.add(@alike[Int(census.changes.label_of(rule.column, bare))])
   }
 
-  Explained { fields, bare_fields, edit_size, spared } = @explained[candidate]
+  Explained { fields, bare_fields, edit_size, spared } = @explained[nominee]
   Support {
-    reached: @met[census.condition_ids[candidate]] - spared,
+    reached: @met[census.condition_ids[nominee]] - spared,
     fields,
     bare_fields,
     edit_size,

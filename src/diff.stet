@@ -1,7 +1,8 @@
 // Makes the patch between two snapshots, and saves it.
+import ./appraise { proposed_rules }
 import ./assemble { Totals }
 import ./comparison { Comparison }
-import ./discover { Proposal, proposed_rules }
+import ./discover { Proposal }
 import ./encode { Docket }
 import ./forecast
 import ./improve

@@ -2,6 +2,7 @@ import decimal
 import io
 import system { FakeDisk }
 import ./assemble { Totals }
+import ./change { Change }
 import ./diff
 import ./helpers {
   Copies, Reshaping, Row, applied, comparison_of, expect_rules_pay, set_rule, test_sizes, texts_of,
@@ -9,6 +10,7 @@ import ./helpers {
 import ./invent
 import ./layout { Layout, Source }
 import ./plain
+import ./rules { Rule }
 import ./survey { well_known }
 
 with Fs, Disk, FileInfo, FileControl = FakeDisk.new()

@@ -1,10 +1,13 @@
 // A family is the rules that change one column, and test one column. Those that test different
 // values never meet the same record, so what they save together is known without another pass.
+import ./appraise { Prospect, proposed_rules }
 import ./change { Change }
 import ./conditions { Condition }
-import ./discover { Prospect, proposed_rules, widespread }
 import ./leads { Lead }
 import ./rules { Rule }
+
+// Only a change that's made to this many fields is worth looking for under other conditions.
+pub const widespread = 512
 
 // Which family a rule is in: the column that it changes, and the one that it tests.
 pub data FamilyId { column: Int, tested: Int }

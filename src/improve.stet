@@ -4,9 +4,10 @@
 // The first patch weighs the rules from the best down, so a broad one can hide exact ones that
 // would do better together. Weighing them a family at a time finds those. And where one change is
 // sampled, its rules may be missed. A family that would do better if it had them is a lead.
+import ./appraise { Prospect, proposed_rules }
 import ./assemble { Totals }
 import ./comparison { Comparison }
-import ./discover { Prospect, proposed_rules }
+import ./discover
 import ./families { Family, families_of, in_family_order }
 import ./leads { max_leads }
 import ./rules { Rule }

@@ -3,9 +3,10 @@
 import bytes
 import io
 import system { FakeDisk }
+import ./appraise { Nominee }
 import ./assemble { Assembler, Sums }
 import ./ballots { Canvasser }
-import ./census { Candidate, Census, Counter }
+import ./census { Census, Counter }
 import ./comparison { Sizes }
 import ./encode { Docket, Encoder }
 import ./families { FamilyId }
@@ -67,7 +68,7 @@ test "what diff keeps doesn't grow" {
   comparison =
     comparison_of(old_text, new_text, Sizes { span: 480, part: 240 }, layout: layout_of(day))
   docket = Docket([renaming, renaming], [true, false])
-  census = Census([Candidate { rule: renaming }], :close)
+  census = Census([Nominee { rule: renaming, max_misses: 0 }], :close)
   var cutter = Cutter(comparison), part = Part(), sizes = List<Int>()
   var canvasser = Canvasser(), scribe = Scribe(), survey = Survey(64), counter = Counter(census)
   focus = Focus(

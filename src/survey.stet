@@ -1,12 +1,26 @@
 // The first pass of discovery. A changed field votes for the rules that would explain it.
 import random
+import ./appraise { Nominee }
 import ./ballots { Ballot, Ballots, Field, hash_conditions, hash_of }
-import ./census { Candidate }
 import ./comparison { Comparison }
 import ./hashing { mix }
 import ./rules { Rule }
 import ./tally { Tally }
 import ./witness { RecordReader, Witness }
+
+// A rule that has had more than one vote.
+pub data Candidate {
+  rule: Rule,
+  votes: Int,         // It explains at least this many fields.
+  most_fields: Int,   // It can save the edits of no more than this many.
+  sightings: Int,     // Nor can its change explain more than this many, under any condition.
+  turnout: Int,       // How many of those fields had a vote.
+  largest_edit: Int,  // No edit to its column takes more bytes than this.
+}
+
+pub fn nominate(take candidate: Candidate) -> Nominee {
+  Nominee(take candidate.rule, candidate.most_fields, candidate.largest_edit)
+}
 
 // `witnesses` has one for each of the tally's slots that's recurring. `salt` decides which rules
 // share a bucket there, so that those which crowd each other out in one survey don't in the next.
