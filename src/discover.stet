@@ -1,20 +1,34 @@
-// Proposes rules, in two to four passes over the snapshots, and more to follow leads. Nothing here
-// has to be right for a patch to be exact or for its rules to pay, since the encoder checks
-// whatever it's given.
+// Searches for rules. Nothing here has to be right for a patch to be exact or for its rules to pay,
+// since the encoder checks whatever it's given.
+//
+// The whole search goes in this order, with the module for each step in brackets:
+//
+// 1. In a survey, each changed field votes for the rules that would explain it. A rule that keeps
+//    more than one vote is a *candidate*. Only its votes are known, and most are wrong. [canvass]
+// 2. Each candidate gets a rough look, which counts the fields that it explains and the records
+//    that it misses. One that would save something by itself is a *prospect*. A rule that's up for
+//    a look, of either kind, is a *nominee*. [appraise]
+// 3. A few that may have been underrated get a close look, which is slower. A *runner-up* is a
+//    candidate with many votes. A *scout* may have few, but stands for a whole *family*, which is
+//    the rules that change one column and test one column. It has to be exact. [shortlist]
+// 4. A prospect that raises both bare and quoted numbers gets a close look, and so does its
+//    *rival*, which raises only the bare ones. [shortlist]
+// 5. The prospects go into a patch, best first, and those that don't pay are dropped. On most days
+//    that patch is saved, and the search ends. [diff]
+// 6. If one family would do better than that patch's rules, the prospects are tried again, a family
+//    at a time. [improve]
+// 7. A *lead* is a family that might do better if it had rules that the survey missed. A further
+//    survey is steered to those, and its likeliest for the leads, the *recruits*, get a close look.
+//    The search then goes back to step 2, and in the end the smallest patch is saved. [improve]
+//
+// `propose_rules` takes steps 1 to 4. `follow` makes step 7's survey, and takes steps 2 to 4 again.
 import ./appraise { Nominee, Prospect, appraise, proposed_rules }
-import ./assemble { Share }
-import ./ballots { Ballots, Canvasser }
+import ./canvass { Findings, find_candidates, max_candidates }
 import ./comparison { Comparison }
 import ./leads { Focus, Lead }
-import ./pairing { Part }
-import ./passes { Weighted, sweep_parts }
-import ./shortcut { ReadyPatch, Scribe, Shortcut }
+import ./shortcut { ReadyPatch }
 import ./shortlist { Shortlist }
-import ./spans { Cutter }
-import ./survey { Candidate, Survey, nominate }
-
-// This bounds the memory. What it leaves out is sent as edits.
-const max_candidates = 1 << 16
+import ./survey { Candidate, nominate }
 
 // `prospects` has the best first. If there are none, `patch` may have all the steps of the patch.
 pub data Proposal { prospects: List<Prospect>, patch: ReadyPatch? }
@@ -24,60 +38,6 @@ pub fn propose_rules(comparison: Comparison) -> Proposal {
   Findings { candidates, patch } = take find_candidates(comparison, none)
   prospects = rank(comparison, candidates, [])
   Proposal { patch: if prospects.is_empty() { patch } else { none }, prospects }
-}
-
-// One core's state. Only the first survey has a scribe.
-type Surveyor { canvasser: Canvasser, scribe: Scribe? }
-
-// One span's result.
-type Returns { ballots: Ballots, share: Share? }
-
-Returns is Weighted {
-  fn weight(self) -> Int { @ballots.weight() + (@share?.weight() else 0) }
-}
-
-fn Surveyor.add_part(edit self, part: Part, focus: Focus?) {
-  @canvasser.add_part(part, focus)
-  if edit @scribe is some(scribe) { scribe.add_part(part) }
-}
-
-fn Surveyor.finish_span(edit self) -> Returns {
-  share = if edit @scribe is some(scribe) { scribe.finish_span() } else { none }
-  Returns { ballots: @canvasser.finish_span(), share }
-}
-
-type Progress { survey: Survey, shortcut: Shortcut }
-
-// `patch` is the one with no rules, if the shortcut made it.
-data Findings { candidates: List<Candidate>, patch: ReadyPatch? }
-
-// The first survey has no `focus`. It also fails if the keys don't rise, and tries the shortcut.
-fn find_candidates(comparison: Comparison, focus: Focus?) -> Findings {
-  is_first = focus is none
-  var cutter = Cutter(comparison)
-  (progress, surveyors) = sweep_parts(
-    comparison,
-    edit cutter,
-    :whole(if is_first { :unchecked } else { :known_to_rise }),
-    () => Surveyor { canvasser: Canvasser(), scribe: if is_first { Scribe() } else { none } },
-    (edit surveyor, part) => surveyor.add_part(part, focus),
-    (edit surveyor) => surveyor.finish_span(),
-    Progress {
-      survey: Survey(min(comparison.new_size(), max_candidates), salt: u64(focus?.round else 0)),
-      shortcut: Shortcut(comparison.patch_header()),
-    },
-    (edit so_far, take returns) => {
-      so_far.survey.add(comparison, returns.ballots)
-      so_far.shortcut.add(returns.share)
-    },
-  )
-
-  Progress { survey, shortcut } = take progress
-  candidates = survey.finish(comparison, column => {
-    surveyors.map(surveyor => surveyor.canvasser.largest_edit(column)).max() else 0
-  })
-
-  Findings { candidates, patch: take shortcut.patch }
 }
 
 // Surveys the leads' columns again, and returns what that finds, together with what was known.

@@ -1,4 +1,4 @@
-// The first pass of discovery. A changed field votes for the rules that would explain it.
+// Finds the candidates, by letting each changed field vote for the rules that would explain it.
 import random
 import ./appraise { Nominee }
 import ./ballots { Ballot, Ballots, Field, hash_conditions, hash_of }
