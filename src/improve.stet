@@ -78,11 +78,28 @@ fn Benchmark.leads(
   })
 }
 
-// `first` is the patch that the prospects gave, in their own order.
+// What has been tried so far. `has_reordered` is about the latest survey's prospects.
+type History { surveys: Int = 0, followed: List<Family> = [], has_reordered: Bool = false }
+
+// Weigh the rules in the order of these families, or survey again with these as the leads.
+type Move = reorder(List<Family>) | follow(List<Family>)
+
+// Returns none if nothing more is likely to beat `best`.
+fn next_move(prospects: [Prospect], best: Totals, history: History) -> Move? {
+  (benchmark, families) = (Benchmark(best), families_of(prospects))
+  if not history.has_reordered and benchmark.is_outdone(families, prospects) {
+    return :reorder(families)
+  }
+
+  if history.surveys == max_surveys { return none }
+  hopeful = benchmark.leads(families, prospects, history.followed)
+  if hopeful.is_empty() { none } else { :follow(hopeful) }
+}
+
+// Whether `best_rules` would try anything. `first` is the patch that the prospects gave, in their
+// own order.
 pub fn is_worth_trying(prospects: [Prospect], first: Totals) -> Bool {
-  (benchmark, families) = (Benchmark(first), families_of(prospects))
-  benchmark.is_outdone(families, prospects)
-    or not benchmark.leads(families, prospects, []).is_empty()
+  next_move(prospects, first, History {}) is not none
 }
 
 // Returns the rules of the smallest patch that it finds. `measure` gives the patch that has those
@@ -93,23 +110,26 @@ pub fn best_rules<E>(
   take first: Totals,
   measure: fn([Rule]) -> Totals fails E,
 ) -> List<Rule> {
-  var prospects = found, best = first, followed = List<Family>()
-  for surveys in 0..=max_surveys {
-    families = families_of(prospects)
-    if Benchmark(best).is_outdone(families, prospects) {
-      best = smaller(best, measure(in_family_order(prospects, families)))
-    }
+  var prospects = found, best = first, history = History {}
+  while next_move(prospects, best, history) is some(move) {
+    match move {
+      :reorder(families) => {
+        history.has_reordered = true
+        best = smaller(best, measure(in_family_order(prospects, families)))
+      }
+      :follow(hopeful) => {
+        history.surveys += 1
+        history.followed.extend(hopeful)
+        history.has_reordered = false
+        earlier_savings = prospects.sum(each => each.saving)
+        leads = hopeful.map(each => each.lead(prospects))
+        prospects = discover.follow(comparison, leads, history.surveys, prospects)
 
-    hopeful = Benchmark(best).leads(families, prospects, followed)
-    if hopeful.is_empty() or surveys == max_surveys { break }
-    earlier_savings = prospects.sum(each => each.saving)
-    prospects =
-      discover.follow(comparison, hopeful.map(each => each.lead(prospects)), surveys + 1, prospects)
-    followed.append(hopeful)
-
-    // With no edits left, only a whole family is likely to do better.
-    if best.edits > 0 and prospects.sum(each => each.saving) != earlier_savings {
-      best = smaller(best, measure(proposed_rules(prospects)))
+        // With no edits left, only a whole family is likely to do better.
+        if best.edits > 0 and prospects.sum(each => each.saving) != earlier_savings {
+          best = smaller(best, measure(proposed_rules(prospects)))
+        }
+      }
     }
   }
 
