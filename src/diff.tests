@@ -1,4 +1,3 @@
-import io
 import system { FakeDisk }
 import ./comparison { Sizes }
 import ./helpers { Row, Value, applied, comparison_of, set_rule, test_sizes, texts_of }
@@ -27,7 +26,7 @@ const sample_rules = [
 test "whatever is forecast, the patch is the one that weighing in turn would give" {
   proposed = sample_rules.filter(_ => each(false, true))
   docket = Docket(proposed, proposed.map(_ => each(false, true)))
-  _ = save_weighed(comparison_of(old_text, new_text, Sizes {}), docket, "saved", _ => {})
+  _ = save_weighed(comparison_of(old_text, new_text, Sizes {}), docket, :unchecked, "saved")
   expect io.read("saved") == plain.settle(old_text, new_text, proposed).bytes
 }
 

@@ -26,6 +26,9 @@ fn Draft.new(file: io.File, stride: Stride?) -> Draft {
 
 pub unique type Sink { target: Target, pub readonly written: Checksum = Checksum {} }
 
+// Counts what it's given, and saves none of it.
+pub fn Sink.nowhere() -> Sink { Sink { target: :nowhere } }
+
 // Where some bytes still have to be written. They're in the checksum already, so nothing would
 // notice the hole that a dropped place left.
 pub unique type Place {
@@ -226,5 +229,4 @@ fn save_plainly<E>(path: Path, fill: fn(take Sink) -> Sink fails E | io.Error) {
   }
 }
 
-// Counts what `fill` adds to the sink, and saves none of it.
-pub fn discard<E>(fill: fn(take Sink) -> Sink fails E | io.Error) { _ = run_fill(:nowhere, fill) }
+fn discard<E>(fill: fn(take Sink) -> Sink fails E | io.Error) { _ = run_fill(:nowhere, fill) }
