@@ -30,7 +30,7 @@ pub data Ballot {
 pub data Ballots { ballots: List<Ballot> = [], conditions: List<u64> = [] }
 
 // Returns about how many bytes they hold.
-pub fn Ballots.weight(self) -> Int { 56 * @ballots.size + 8 * @conditions.size }
+pub fn Ballots.weight(self) -> Int { 64 * @ballots.size + 8 * @conditions.size }
 
 // The hash covers the change and its column.
 pub fn hash_of(column: Int, change: Change) -> u64 {
@@ -107,7 +107,7 @@ pub simd fn Canvasser.add_part(edit self, part: Part, focus: Focus? = none) {
     if difference.column == 0 or not takes_rules(part.layout, record) { continue }
     explanation = @explainer.explain(part, difference, hash_of)
     if explanation.count == 0 { continue }
-    var role = Role {}
+    var role = Role()
     if focus is some(given) {
       changes = explanation.labels[..explanation.count]
       role = given.role(part.layout, record, difference.column, changes) else continue

@@ -50,7 +50,7 @@ pub fn read_header(edit patch: Input) -> Header {
   if not has_layout and not patch.buffered().starts_with(magic) { fail NotAPatch {} }
   byte = patch.buffered()[magic.size]
   patch.skip(magic.size + 1)
-  separator = Separator.all.first_where(each => each.byte == byte) else fail DamagedPatch {}
+  separator = Separator.of_byte(byte) else fail DamagedPatch {}
   Header { separator, layout: if has_layout { read_layout(edit patch) } else { none } }
 }
 

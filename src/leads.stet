@@ -16,13 +16,17 @@ pub const max_leads = 4
 // `rules` are those of the family's that need no second look.
 pub data Lead { family: FamilyId, rules: List<Rule> }
 
-const no_lead = u8(255)
+// What the leads make of a changed field. `wanted[..wanted_count]` are the positions, among its
+// conditions, of the leads that don't explain it.
+pub type Role {
+  wanted: [u8; max_leads] = [0; max_leads],
+  wanted_count: u8 = 0,
+  pub readonly is_explained: Bool = false,
+}
 
-// What the leads make of a changed field. `wanted` has the positions, among its conditions, of the
-// leads that don't explain it.
-pub data Role { wanted: [u8; max_leads] = [no_lead; max_leads], is_explained: Bool = false }
-
-pub inline fn Role.is_wanted(self) -> Bool { @wanted[0] != no_lead }
+pub inline fn Role.new() -> Role { Role {} }
+pub inline fn Role.is_wanted(self) -> Bool { @wanted_count > 0 }
+pub inline fn Role.wants(self, position: Int) -> Bool { @wanted[..@wanted_count].has(u8(position)) }
 
 // `round` counts the further surveys from 1. `tested` is by changed column, and `rules` has the
 // hashes of the leads' rules.
@@ -51,15 +55,15 @@ pub fn Focus.new(leads: [Lead], round: Int) -> Focus {
 // Returns none if the column has no lead. `changes` has the hashes of those that explain the field.
 pub fn Focus.role(self, layout: Layout?, record: Record, column: Int, changes: [u64]) -> Role? {
   leads = try @tested.get(column)
-  var role = Role {}, position = 0, count = 0
+  var role = Role {}, position = 0
   each_tested_column(layout, record, column, tested => {
     if leads.has(tested) {
       condition = fingerprint(u64(tested), record.field(tested))
       if changes.any(change => @rules.has(mix(condition ^ change))) {
         role.is_explained = true
       } else {
-        role.wanted[count] = u8(position)
-        count += 1
+        role.wanted[role.wanted_count] = u8(position)
+        role.wanted_count += 1
       }
     }
 

@@ -67,6 +67,6 @@ pub fn detect_separator(edit input: Input) -> Separator? {
   none
 }
 
-fn Separator.of_byte(byte: u8) -> Separator? {
+pub fn Separator.of_byte(byte: u8) -> Separator? {
   Separator.all.first_where(each => each.byte == byte)
 }

@@ -76,7 +76,7 @@ simd fn Survey.vote(edit self, ballot: Ballot, conditions: [u64], say: Say) {
   }
 
   for position, condition in conditions {
-    if not say.is_sampled and not ballot.role.wanted.has(u8(position)) { continue }
+    if not say.is_sampled and not ballot.role.wants(position) { continue }
     say.each_change(change => {
       slot = @tally.vote(mix(condition ^ ballot.changes[change] ^ @salt)) else return
       @witnesses[slot] = Witness {
@@ -178,6 +178,11 @@ inline fn Say.each_change(self, visit: fn(Int)) {
   }
 }
 
+// Two changes that explain the same mass change are seldom seen equally often, since one may also
+// explain a few stray edits, or share its slot. So one may trail by a 16th. If it's further behind,
+// it leaves much of the mass change unexplained, and its votes would mostly crowd the tally.
+inline fn is_about_as_well_known(seen: Int, most_seen: Int) -> Bool { 16 * seen >= 15 * most_seen }
+
 // If one of a field's changes is well known, it's sampled ever more seldom, and only for those that
 // are about as well known. Where 500 always becomes 0, either a cut or a new value may be the rule.
 inline fn Sampler.thin(edit self, changes: [u64], is_explained: Bool = false) -> Say {
@@ -195,7 +200,7 @@ inline fn Sampler.thin(edit self, changes: [u64], is_explained: Bool = false) ->
   is_sampled = is_new or (not is_explained and @rng.below(most_unexplained) < well_known)
   var say = Say { is_sampled, changes: [false; 3] }
   for position, change in changes {
-    say.changes[position] = is_new or 16 * seen[position] >= 15 * most_seen
+    say.changes[position] = is_new or is_about_as_well_known(seen[position], most_seen)
     if is_sampled and say.changes[position] { @exposures[@slot_of(change)].voted += 1 }
   }
 
