@@ -1,6 +1,6 @@
 // The regdelta command, which reads the arguments, opens the files and reports failures.
 import cli
-import file_changes { Writer }
+import file_changes
 import io
 import sockets
 import system
@@ -12,12 +12,12 @@ import ./choose
 import ./comparison { Comparison }
 import ./diff
 import ./format
-import ./invent
-import ./outputs { Outputs, Replaced }
+import ./outputs { Replaced }
 import ./scratch
 import ./sink
 import ./sorting
 import ./summary
+import ./two_days { Population }
 
 // Sends the changes between two snapshots of a register as a small patch.
 data Options { command: Command }
@@ -66,7 +66,11 @@ claim before sink.Place.write(_, _) { sink.publish never called }
 claim before Disk.resize(_, _) { sink.publish never called }
 
 // Only the sink and Stet's own saves change files.
-claim never uses Disk.publish except [sink.publish, file_changes.save_by_writer, save_yesterday]
+claim never uses Disk.publish except [
+  sink.publish,
+  file_changes.save_by_writer,
+  two_days.save_yesterday,
+]
 
 claim never uses files except [
   files.read,
@@ -75,7 +79,7 @@ claim never uses files except [
   sink.Place.write,
   sink.fill_scratch,
   scratch.create,
-  run_invent,
+  two_days.save,
 ]
 
 fn run_diff(options: Diff) {
@@ -156,47 +160,16 @@ fn would_replace_patch(old_path: Path?, new_path: Path) -> Bool {
 }
 
 fn run_invent(options: Invent) {
-  var outputs = Outputs()
-  save_both_days(options, edit outputs) catch io.Error(cause) { outputs.fail_with(cause) }
-}
-
-// One save is inside the other, so that neither file is replaced until both are on the disk.
-fn save_both_days(options: Invent, edit outputs: Outputs) {
-  claim before save_yesterday(_, _) {
-    sink.is_null(options.new_file.path()) or Writer.sync returned _
-  }
-
-  claim before Writer.add(_, _) { Writer.sync never called }
-
   (old_path, new_path) = (options.old_file.path(), options.new_file.path())
-  if sink.is_null(new_path) { return save_yesterday(options, edit outputs) }
 
   // Unlike `io.is_same_file`, this works for a file that doesn't exist yet.
-  if io.is_within(old_path, new_path) and io.is_within(new_path, old_path) {
+  if not sink.is_null(new_path)
+      and io.is_within(old_path, new_path)
+      and io.is_within(new_path, old_path) {
     fail BadOperands.one_for_both_days
   }
 
-  file_changes.save_by_writer(new_path, (edit writer) => {
-    write_day(:today, options, bytes => writer.add(bytes))
-    writer.sync()
-    save_yesterday(options, edit outputs)
-    outputs.add(new_path)
-  })
-}
-
-fn save_yesterday(options: Invent, edit outputs: Outputs) {
-  io.save_with(options.old_file.path(), add => {
-    write_day(:yesterday, options, add)
-    outputs.add(options.old_file.path())
-  })
-}
-
-// A signal is only noticed at a wait. The other commands wait whenever they read.
-fn write_day(day: invent.Day, options: Invent, add: fn([u8]) fails io.Error) {
-  invent.write_snapshot(day, options.people, options.seed, bytes => {
-    if not tasks.yield_now() { fail io.Error { path: "the register", reason: :canceled } }
-    add(bytes)
-  })
+  two_days.save(Population { people: options.people, seed: options.seed }, old_path, new_path)
 }
 
 fn run(command: Command) {
