@@ -2,7 +2,7 @@ import io
 import system { FakeDisk }
 import ./comparison { Sizes }
 import ./diff
-import ./helpers { Reshaping, Value, applied, comparison_of, test_sizes }
+import ./helpers { Reshaping, Value, applied, comparison_of, register, test_sizes }
 import ./plain
 import ./sorting
 
@@ -50,17 +50,13 @@ test "there's no layout for an empty snapshot, or for another separator" {
   expect comparison.layout is none
 }
 
-fn register(header: Str, fields: fn(Int) -> Text) -> Text {
-  "{header}\n" + List.filled_by(100, i => "{100 + i},{fields(i)}\n").join("")
-}
+const monday = register("id,zone,ward", 100, i => {
+  "zone {i % 4},{if i % 2 == 0 { "Harbour" } else { "Uplands" }}"
+})
 
-const monday =
-  register("id,zone,ward", i => "zone {i % 4},{if i % 2 == 0 { "Harbour" } else { "Uplands" }}")
-
-const tuesday = register(
-  "id,region,country,zone",
-  i => "{if i % 2 == 0 { "Quayside" } else { "Uplands" }},SE,zone {i % 4}",
-)
+const tuesday = register("id,region,country,zone", 100, i => {
+  "{if i % 2 == 0 { "Quayside" } else { "Uplands" }},SE,zone {i % 4}"
+})
 
 fn save_with_layout(edit comparison: Comparison) {
   choose_by_headers(edit comparison)

@@ -1,18 +1,17 @@
 import system { FakeDisk }
 import ./comparison { Sizes }
-import ./helpers { Row, Value, applied, comparison_of, set_rule, test_sizes, texts_of }
+import ./helpers { Row, Value, applied, comparison_of, register, set_rule, test_sizes, texts_of }
 import ./keys { KeyOrder }
 import ./plain
 import ./records { Separator }
 
 with Fs, Disk, FileInfo, FileControl = FakeDisk.new()
 
-fn register(ward: fn(Int) -> Text) -> Text {
-  "id,zone,ward\n" + List.filled_by(200, i => "{100 + i},zone {i % 4},{ward(i)}\n").join("")
-}
+const old_text = register("id,zone,ward", 200, i => {
+  "zone {i % 4},{if i % 2 == 0 { "Harbour" } else { "Uplands" }}"
+})
 
-const old_text = register(i => if i % 2 == 0 { "Harbour" } else { "Uplands" })
-const new_text = register(i => if i % 2 == 0 { "Quayside" } else { "Uplands" })
+const new_text = old_text.replace("Harbour", "Quayside")
 
 // The first pays until it's weighed beside the second. The third adds nothing, and the last is
 // wrong.

@@ -5,7 +5,8 @@ import ./assemble { Totals }
 import ./change { Change }
 import ./diff
 import ./helpers {
-  Copies, Reshaping, Row, applied, comparison_of, expect_rules_pay, set_rule, test_sizes, texts_of,
+  Copies, Reshaping, Row, applied, comparison_of, expect_rules_pay, register, set_rule, test_sizes,
+  texts_of,
 }
 import ./invent
 import ./layout { Layout, Source }
@@ -33,13 +34,8 @@ fn rules_between(old_text: Str, new_text: Str, layout: Layout? = none) -> List<R
   rules
 }
 
-// Makes 120 records, of which `fields` gives all but the key.
-fn register(fields: fn(Int) -> Text) -> Text {
-  "id,a,b\n" + List.filled_by(120, i => "{100 + i},{fields(i)}\n").join("")
-}
-
 // Each ward has three zones, which could explain its changes too, but less well.
-fn wards(name: fn(Int) -> Text) -> Text { register(i => "zone {i % 9},{name(i)}") }
+fn wards(name: fn(Int) -> Text) -> Text { register("id,a,b", 120, i => "zone {i % 9},{name(i)}") }
 const ward_names: List<Text> = ["Harbour", "Old Town", "Uplands"]
 fn old_wards() -> Text { wards(i => ward_names[i % 3]) }
 
@@ -76,9 +72,15 @@ test "scattered changes are left as edits" {
 
 test "a far column is tested only for its own changes, and a long value not at all" {
   padding = ",".repeat(70)
-  far = rules_between(register(i => "{i}{padding}Harbour"), register(i => "{i}{padding}Quayside"))
+  far = rules_between(
+    register("id,a,b", 120, i => "{i}{padding}Harbour"),
+    register("id,a,b", 120, i => "{i}{padding}Quayside"),
+  )
   expect far.size == 1
-  expect rules_between(register(_ => "a"), register(_ => "b".repeat(256))) == []
+  expect rules_between(
+    register("id,a,b", 120, _ => "a"),
+    register("id,a,b", 120, _ => "b".repeat(256)),
+  ) == []
 }
 
 test "whatever changes, the patch is exact and its rules pay" (groups: List<(Row, Copies)>) {
@@ -88,22 +90,25 @@ test "whatever changes, the patch is exact and its rules pay" (groups: List<(Row
 }
 
 test "new postcodes and a raise are one rule each" {
-  before = register(i => "{ward_names[i % 3]},{31_000 + 7 * i}")
-  raised = register(i => "{ward_names[i % 3]},{31_000 + 7 * i + if i % 3 == 1 { 35 } else { 0 }}")
+  before = register("id,a,b", 120, i => "{ward_names[i % 3]},{31_000 + 7 * i}")
+  raised = register("id,a,b", 120, i => {
+    "{ward_names[i % 3]},{31_000 + 7 * i + if i % 3 == 1 { 35 } else { 0 }}"
+  })
+
   expect rules_between(before, raised).map(rule => rule.change) == [:add(35)]
-  lettered =
-    register(i => "{ward_names[i % 3]},{if i % 3 == 1 { "Q" } else { "31" }}{(7 * i).zero_pad(3)}")
+  lettered = register("id,a,b", 120, i => {
+    "{ward_names[i % 3]},{if i % 3 == 1 { "Q" } else { "31" }}{(7 * i).zero_pad(3)}"
+  })
+
   expect rules_between(before, lettered).map(rule => rule.change)
     == [:replace_prefix("31".bytes, "Q".bytes)]
 }
 
 // Makes 240 records in two wards. A quarter of each have an allowance, which `amount` gives.
 fn allowances(others: Str, amount: fn(Int) -> Text) -> Text {
-  lines = List.filled_by(240, i => {
-    "{100 + i},{ward_names[i % 2]},{if i % 8 < 2 { amount(i) } else { others }}\n"
+  register("id,ward,allowance", 240, i => {
+    "{ward_names[i % 2]},{if i % 8 < 2 { amount(i) } else { others }}"
   })
-
-  "id,ward,allowance\n" + lines.join("")
 }
 
 test "a raise is one rule, though most in the ward have no allowance" {
@@ -120,9 +125,9 @@ test "an allowance that's stopped is one rule, though most in the ward are at 0 
 }
 
 fn two_wards(base: Int) -> Text {
-  register(
-    i => "{ward_names[i % 2]},{if i % 2 == 0 or i % 6 == 1 { "{base + 7 * i}" } else { "" }}"
-  )
+  register("id,a,b", 120, i => {
+    "{ward_names[i % 2]},{if i % 2 == 0 or i % 6 == 1 { "{base + 7 * i}" } else { "" }}"
+  })
 }
 
 test "a rule for one ward doesn't hide the same change in another, where few have an allowance" {
@@ -133,7 +138,7 @@ test "a rule for one ward doesn't hide the same change in another, where few hav
 
 // A third of each ward are retired, and only they have an allowance.
 fn pensions(raise_in_harbour: Int) -> Text {
-  register(i => {
+  register("id,a,b", 120, i => {
     amount = 1100 + 7 * i + if i % 2 == 0 { raise_in_harbour } else { 0 }
     "{ward_names[i % 2]},{if i % 6 < 2 { "retired,{amount}" } else { "employed," }}"
   })
@@ -146,7 +151,7 @@ test "a rule that has many exceptions doesn't hide one that has none" {
 
 // One office and one school each serve all of Elmwick, and a different third of Ashford.
 fn merging_districts(is_merged: Bool) -> Text {
-  lines = List.filled_by(300, i => {
+  register("id,district,office,school", 300, i => {
     k = i % 100
     district = if k >= 43 {
       "Oakham"
@@ -159,10 +164,8 @@ fn merging_districts(is_merged: Bool) -> Text {
     }
 
     office = if k <= 40 { "North" } else { "South" }
-    "{100 + i},{district},{office},{if k < 40 or k == 41 { "Hill" } else { "Mill" }}\n"
+    "{district},{office},{if k < 40 or k == 41 { "Hill" } else { "Mill" }}"
   })
-
-  "id,district,office,school\n" + lines.join("")
 }
 
 test "a renamed district gets a rule, though other columns overlap it" {
@@ -382,8 +385,8 @@ test "with a layout, a rule may test a dropped column, and change an added or a 
 
 test "records that a layout doesn't fit neither suggest a rule nor count against one" {
   (old_text, new_text) = (
-    register(i => if i % 8 == 0 { "Harbour,{i}" } else { "Harbour,{i},North" }),
-    register(i => if i % 8 == 0 { "{i},Quayside" } else { "Harbour,{i},South" }),
+    register("id,a,b", 120, i => if i % 8 == 0 { "Harbour,{i}" } else { "Harbour,{i},North" }),
+    register("id,a,b", 120, i => if i % 8 == 0 { "{i},Quayside" } else { "Harbour,{i},South" }),
   )
 
   swap = Layout { old_count: 3, sources: [:kept(2), :kept(1)] }
@@ -392,8 +395,8 @@ test "records that a layout doesn't fit neither suggest a rule nor count against
 
 test "a far column is tested for its own changes, wherever a layout has put it" {
   padding = ",".repeat(70)
-  far = register(i => "{i}{padding}{ward_names[i % 2]}")
-  near = register(i => "{if i % 2 == 0 { "Quayside" } else { ward_names[1] }},{i}")
+  far = register("id,a,b", 120, i => "{i}{padding}{ward_names[i % 2]}")
+  near = register("id,a,b", 120, i => "{if i % 2 == 0 { "Quayside" } else { ward_names[1] }},{i}")
   layout = Layout { old_count: 72, sources: [:kept(71), :kept(1)] }
   expect rules_between(far, near, layout) == [set_rule(71, "Harbour", 1, "Quayside")]
 
@@ -412,8 +415,11 @@ test "whatever changes beside a layout, the patch is exact and its rules pay" (d
 
 test "a broad rule with exceptions is sent just where that's smaller than exact ones" {
   closed_zones = each(1..=9)
-  before = register(i => "zone {i % 9},open")
-  after = register(i => "zone {i % 9},{if i % 9 < closed_zones { "closed" } else { "open" }}")
+  before = register("id,a,b", 120, i => "zone {i % 9},open")
+  after = register("id,a,b", 120, i => {
+    "zone {i % 9},{if i % 9 < closed_zones { "closed" } else { "open" }}"
+  })
+
   broad: List<Rule> = [set_rule(2, "open", 2, "closed")]
   exact = List.filled_by(closed_zones, zone => set_rule(1, "zone {zone}", 2, "closed"))
   sizes = [rules_between(before, after), broad, exact].map(rules => {

@@ -212,3 +212,8 @@ pub fn expect_rules_pay(old_text: Str, new_text: Str, rules: [Rule], layout: Lay
     expect size < patch_of(old_text, new_text, rules[..at] + rules[at + 1..], layout).size
   }
 }
+
+// Makes `count` records with keys from 100, of which `fields` gives all but the key.
+pub fn register(header: Str, count: Int, fields: fn(Int) -> Text) -> Text {
+  "{header}\n" + List.filled_by(count, i => "{100 + i},{fields(i)}\n").join("")
+}

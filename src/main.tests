@@ -5,6 +5,7 @@ import unix { SignalKind }
 import server/scenarios {
   CommandResult, check_all_or_nothing, check_concurrent, read_file, run_command, write_file,
 }
+import ./helpers { register }
 
 const monday = "id;name;ward\n1;Ada;North\n2;Bo;North\n3;Cy;South\n"
 const tuesday = "id;name;ward\n1;Ada;South\n3;Cy;South\n4;Di;North\n"
@@ -50,15 +51,13 @@ test "tabs and numeric keys, and a patch that's checked without saving anything"
   })
 }
 
-// Makes 60 records, of which `fields` gives all but the key. The last column has no name.
-fn register(fields: fn(Int) -> Text) -> Text {
-  "id,ward,code,\n" + List.filled_by(60, i => "{100 + i},{fields(i)}\n").join("")
-}
-
 test "diff describes each rule" with scenarios {
   with_tool(() => {
-    write_file("old", register(i => "{["North", "South", "West"][i % 3]},A{100 + i},{100 + i}"))
-    write_file("new", register(i => match i % 3 {
+    write_file("old", register("id,ward,code,", 60, i => {
+      "{["North", "South", "West"][i % 3]},A{100 + i},{100 + i}"
+    }))
+
+    write_file("new", register("id,ward,code,", 60, i => match i % 3 {
       0 => "{if i == 3 { "North" } else { "Harbour\t" }},A{100 + i},{100 + i}"
       1 => "South,BC{100 + i},{100 + i}"
       else => "West,A{100 + i},{i}"
@@ -95,6 +94,9 @@ fn expect_summary(before: Str, after: Str, summary: [Str], options: Str = "") {
     expect run_command("diff old new patch {options}")
       == CommandResult { stdout: summary.join("\n") + "\n" }
     expect run_command("apply old patch out") == CommandResult {} and read_file("out") == after
+
+    // A patch with no changes has one step, which passes on every line. Its first byte has room for
+    // a gap of 31.
     size = if after.lines().size < 32 { 31 } else { 32 }
     expect run_command("diff new out nothing").stdout
       == "0 rules, 0 edited records, 0 arrivals, 0 removals: {size} bytes\n"
@@ -171,16 +173,11 @@ test "a record whose ending or number of fields changes leaves and arrives" with
   ])
 }
 
-// Makes records that repeat these, from the key 101.
-fn repeating(header: Str, records: [Text], count: Int) -> Text {
-  "{header}\n" + List.filled_by(count, i => "{101 + i},{records[i % records.size]}\n").join("")
-}
-
 test "a broad rule doesn't hide exact ones" with scenarios {
   records: List<Text> = [
     "A,open", "A,open", "A,open", "B,open", "B,open", "C,open", "D,open", "E,open",
   ]
-  before = repeating("id,district,status", records, 80)
+  before = register("id,district,status", 80, i => records[i % records.size])
   expect_summary(before, before.replace("A,open", "A,closed").replace("B,open", "B,closed"), [
     `where district is "A", set status to "closed" (30 records, 0 exceptions)`,
     `where district is "B", set status to "closed" (20 records, 0 exceptions)`,
@@ -196,7 +193,7 @@ test "a district's rule isn't hidden by a longer one for its office" with scenar
   }
 
   records.grow_by(3, "Oakham,Southgate,Millbrook")
-  before = repeating("id,district,office,school", records, 60)
+  before = register("id,district,office,school", 60, i => records[i % records.size])
   expect_summary(before, before.replace("Elmwick", "Lakeside").replace("Ashford", "Lakeside"), [
     `where district is "Elmwick", set district to "Lakeside" (30 records, 0 exceptions)`,
     `where district is "Ashford", set district to "Lakeside" (15 records, 0 exceptions)`,
@@ -319,38 +316,30 @@ test "correcting two swapped names is one edit" with scenarios {
   ])
 }
 
-// Returns the summary, apart from its last line.
-fn described(before: Str, after: Str) -> List<Text> {
-  write_file("old", before)
-  write_file("new", after)
-  lines = run_command("diff old new patch").stdout.lines().map(line => "{line}")
-  expect run_command("apply old patch out") == CommandResult {} and read_file("out") == after
-  lines[..lines.size - 1]
-}
-
 test "a renamed column is tested by its old name only where there's a layout" with scenarios {
-  with_tool(() => {
-    before = register(i => "{["North", "South"][i % 2]},A{i},x")
-    renamed = before.replace("ward", "area").replace("North", "Harbour")
-    counts = "(30 records, 0 exceptions)"
-    expect described(before, renamed)
-      == ["where area is \"North\", set area to \"Harbour\" {counts}"]
-    expect described(before, renamed.replace(",code,", ",code").replace(",x", ""))
-      == ["drop column 4", "where ward is \"North\", set area to \"Harbour\" {counts}"]
-  })
+  before = register("id,ward,code,", 60, i => "{["North", "South"][i % 2]},A{i},x")
+  renamed = before.replace("ward", "area").replace("North", "Harbour")
+  (after, columns, tested, size) = each(
+    (copy renamed, "", "area", 56),
+    (renamed.replace(",code,", ",code").replace(",x", ""), "drop column 4\n", "ward", 60),
+  )
+
+  expect_summary(before, after, [
+    "{columns}where {tested} is \"North\", set area to \"Harbour\" (30 records, 0 exceptions)",
+    "1 rule, 1 edited record, 0 arrivals, 0 removals: {size} bytes",
+  ])
 }
 
 test "dropped columns are listed in the old order, and added ones in the new" with scenarios {
-  with_tool(() => {
-    before = "id;z;y;a;b\n" + List.filled_by(9, i => "{i};z;y;a{i};b{i}\n").join("")
-    after = "id;a;b;x;w\n" + List.filled_by(9, i => "{i};a{i};b{i};\"1;2\";\t\n").join("")
-    expect described(before, after) == [
-      "drop column z",
-      "drop column y",
-      `add column x, filled with ""1;2""`,
-      `add column w, filled with "�"`,
-    ]
-  })
+  before = "id;z;y;a;b\n" + List.filled_by(9, i => "{i};z;y;a{i};b{i}\n").join("")
+  after = "id;a;b;x;w\n" + List.filled_by(9, i => "{i};a{i};b{i};\"1;2\";\t\n").join("")
+  expect_summary(before, after, [
+    "drop column z",
+    "drop column y",
+    `add column x, filled with ""1;2""`,
+    `add column w, filled with "�"`,
+    "0 rules, 1 edited record, 0 arrivals, 0 removals: 52 bytes",
+  ])
 }
 
 test "a refused patch leaves the output as it was" with scenarios {
@@ -584,10 +573,7 @@ const any_operand: List<Text> = ["mon", "tue", "tuesday", "wednesday", "nothing"
 
 test "whatever operands apply is given, every patch survives" with scenarios {
   with_week(() => {
-    scenarios.main_host().edit_disk(disk => with Fs, Disk, FileInfo, FileControl = edit disk {
-      file_details.make_symlink("wednesday", "latest")
-    })
-
+    make_link("wednesday", "latest")
     earlier = all_files()
     (first, last) = (each(any_operand), each(any_operand))
     for patches in any_operand + ["tuesday wednesday", "- latest", "wednesday nothing"] {
@@ -695,10 +681,7 @@ test "whatever fails on a day with a layout, an output is the old file or the ne
 test "whatever fails, a link's target is the old file or the new one" with scenarios {
   with_patch(() => {
     write_file("target", "earlier")
-    scenarios.main_host().edit_disk(disk => with Fs, Disk, FileInfo, FileControl = edit disk {
-      file_details.make_symlink("target", "link")
-    })
-
+    make_link("target", "link")
     check_all_or_nothing(each("apply old patch link", "diff old new link"))
     write_file("target", "earlier")
     expect run_command("apply old patch link") == CommandResult {}
@@ -764,10 +747,6 @@ test "invent replaces neither snapshot if the disk has room for only one" with s
   })
 }
 
-fn contents() -> List<List<u8>?> {
-  ["old", "new", "patch", "out"].map(name => scenarios.read_file_bytes(name))
-}
-
 test "however little room there is, a command does all of its work or none" with scenarios {
   with_patch(() => {
     command = each(
@@ -780,17 +759,17 @@ test "however little room there is, a command does all of its work or none" with
     )
 
     // Each run has a little more room than the last, until there's enough.
-    earlier = contents()
+    earlier = all_files()
     for room in 0..=1000 by 10 {
       set_free_space(room)
       result = run_command(command)
       if result.exit_code == 0 {
-        expect room > 0 and contents() != earlier
+        expect room > 0 and all_files() != earlier
         return
       }
 
       expect result.exit_code == 2 and result.stderr.ends_with("the disk is full\n")
-      expect contents() == earlier
+      expect all_files() == earlier
     }
 
     panic("there was never enough room")
@@ -846,10 +825,7 @@ const saving_commands: List<Text> = [
 fn with_outputs(scene: fn()) {
   with_patch(() => {
     for name in ["out", "target"] { write_file(name, "earlier") }
-    scenarios.main_host().edit_disk(disk => with Fs, Disk, FileInfo, FileControl = edit disk {
-      file_details.make_symlink("target", "link")
-    })
-
+    make_link("target", "link")
     scene()
   })
 }
@@ -956,5 +932,11 @@ test "whatever fails, the message names just the outputs that were replaced" wit
     }
 
     expect has_failed_late
+  })
+}
+
+fn make_link(target: Path, name: Path) {
+  scenarios.main_host().edit_disk(disk => with Fs, Disk, FileInfo, FileControl = edit disk {
+    file_details.make_symlink(target, name)
   })
 }
