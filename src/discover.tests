@@ -1,12 +1,13 @@
+// The kinds of rule that the search finds, and its limits. src/districts.tests has the choice of
+// a rule's condition.
 import decimal
 import io
 import system { FakeDisk }
-import ./assemble { Totals }
 import ./change { Change }
 import ./diff
 import ./helpers {
-  Copies, Reshaping, Row, applied, comparison_of, expect_rules_pay, register, set_rule, test_sizes,
-  texts_of,
+  Copies, Reshaping, Row, applied, comparison_of, register, rules_between, set_rule, test_sizes,
+  texts_of, ward_names,
 }
 import ./invent
 import ./layout { Layout, Source }
@@ -15,60 +16,6 @@ import ./rules { Rule }
 import ./survey { well_known }
 
 with Fs, Disk, FileInfo, FileControl = FakeDisk.new()
-
-// Makes a patch as the command does, checks it, and returns its rules.
-fn rules_between(old_text: Str, new_text: Str, layout: Layout? = none) -> List<Rule> {
-  proposed = plain.propose(old_text, new_text, layout)
-  expected = plain.diff(old_text, new_text, layout)
-  var totals = Totals {}
-  for sizes in test_sizes {
-    comparison = comparison_of(old_text, new_text, sizes, layout: layout)
-    expect proposed_rules(propose_rules(comparison).prospects) == proposed
-    totals = diff.save_patch(comparison, "saved")
-    expect io.read("saved") == expected.bytes
-  }
-
-  expect applied(old_text, io.read("saved")) == new_text
-  rules = totals.rules.map(entry => entry.rule)
-  expect_rules_pay(old_text, new_text, rules, layout)
-  rules
-}
-
-// Each ward has three zones, which could explain its changes too, but less well.
-fn wards(name: fn(Int) -> Text) -> Text { register("id,a,b", 120, i => "zone {i % 9},{name(i)}") }
-const ward_names: List<Text> = ["Harbour", "Old Town", "Uplands"]
-fn old_wards() -> Text { wards(i => ward_names[i % 3]) }
-
-test "a renamed district is one rule, despite its exceptions" {
-  renamed = wards(i => if i % 3 == 0 and i != 30 { "Quayside" } else { ward_names[i % 3] })
-  expect rules_between(old_wards(), renamed) == [set_rule(2, "Harbour", 2, "Quayside")]
-}
-
-test "districts can pass their names around" {
-  rules = rules_between(old_wards(), wards(i => ward_names[(i + 1) % 3]))
-  expect rules.size == 3
-  for i, name in ward_names {
-    expect rules.has(set_rule(2, name, 2, ward_names[(i + 1) % 3]))
-  }
-}
-
-test "a narrow rule can override a broad one, as when a district is split" {
-  split = wards(i => if i % 9 == 0 {
-    "Docks"
-  } else if i % 3 == 0 {
-    "Quayside"
-  } else {
-    ward_names[i % 3]
-  })
-
-  expect rules_between(old_wards(), split)
-    == [set_rule(2, "Harbour", 2, "Quayside"), set_rule(1, "zone 0", 2, "Docks")]
-}
-
-test "scattered changes are left as edits" {
-  moved = wards(i => if i % 31 == 0 { "Quayside" } else { ward_names[i % 3] })
-  expect rules_between(old_wards(), moved) == [] and rules_between(moved, moved) == []
-}
 
 test "a far column is tested only for its own changes, and a long value not at all" {
   padding = ",".repeat(70)
@@ -122,89 +69,6 @@ test "an allowance that's stopped is one rule, though most in the ward are at 0 
   before = allowances("0", i => "{1100 + 7 * i}")
   stopped = allowances("0", i => if i % 2 == 0 { "0" } else { "{1100 + 7 * i}" })
   expect rules_between(before, stopped) == [set_rule(1, "Harbour", 2, "0")]
-}
-
-fn two_wards(base: Int) -> Text {
-  register("id,a,b", 120, i => {
-    "{ward_names[i % 2]},{if i % 2 == 0 or i % 6 == 1 { "{base + 7 * i}" } else { "" }}"
-  })
-}
-
-test "a rule for one ward doesn't hide the same change in another, where few have an allowance" {
-  (before, raised) = (two_wards(1100), two_wards(1135))
-  expect rules_between(before, raised).map(rule => (rule.condition.value.utf8_lossy(), rule.change))
-    == [("Harbour", :add(35)), ("Old Town", :add(35))]
-}
-
-// A third of each ward are retired, and only they have an allowance.
-fn pensions(raise_in_harbour: Int) -> Text {
-  register("id,a,b", 120, i => {
-    amount = 1100 + 7 * i + if i % 2 == 0 { raise_in_harbour } else { 0 }
-    "{ward_names[i % 2]},{if i % 6 < 2 { "retired,{amount}" } else { "employed," }}"
-  })
-}
-
-test "a rule that has many exceptions doesn't hide one that has none" {
-  expect rules_between(pensions(0), pensions(3535))
-    == [Rule { ..set_rule(1, "Harbour", 3, ""), change: :add(3535) }]
-}
-
-// One office and one school each serve all of Elmwick, and a different third of Ashford.
-fn merging_districts(is_merged: Bool) -> Text {
-  register("id,district,office,school", 300, i => {
-    k = i % 100
-    district = if k >= 43 {
-      "Oakham"
-    } else if is_merged {
-      "Lakeside"
-    } else if k < 40 {
-      "Elmwick"
-    } else {
-      "Ashford"
-    }
-
-    office = if k <= 40 { "North" } else { "South" }
-    "{district},{office},{if k < 40 or k == 41 { "Hill" } else { "Mill" }}"
-  })
-}
-
-test "a renamed district gets a rule, though other columns overlap it" {
-  (before, after) = (merging_districts(false), merging_districts(true))
-  rules = rules_between(before, after)
-  expect rules.size == 2 and helpers.encoded(before, after, rules).1.edits == 0
-}
-
-type Reform = set | new_prefix | raise
-
-// A value that the reform changes, what that becomes, and a value that it leaves as it is.
-fn Reform.values(self, i: Int) -> (Text, Text, Text) {
-  number = 1000 + 7 * i
-  match self {
-    :set => ("{number}", "none", "none")
-    :new_prefix => ("AB{number}", "CD{number}", "EF{number}")
-    :raise => ("{number}", "{number + 35}", "n/a")
-  }
-}
-
-// This judges by the patch alone, and not by the plain version, which shares discovery's estimates.
-test "many records that change alike are one rule, however many others meet its condition" {
-  set_time_limit(120s)
-  (reform, spacing, exceptions) = (each(Reform.all), each(1..=12), each(0..=2))
-  has_zones = each(false, true)
-  var old_text = "id,ward,zone,value\n", new_text = "id,ward,zone,value\n"
-  for i in 0..2 * 30 * spacing {
-    (ward, turn) = (i % 2, i / 2)
-    (affected, changed, unaffected) = reform.values(i)
-    before = if turn % spacing == 0 { affected } else { unaffected }
-    is_changed = ward == 0 and turn % spacing == 0 and turn / spacing >= exceptions
-    start = "{1000 + i},{ward_names[ward]},{if has_zones { turn % 7 } else { 0 }}"
-    old_text.add("{start},{before}\n")
-    new_text.add("{start},{if is_changed { changed } else { before }}\n")
-  }
-
-  totals = diff.save_patch(comparison_of(old_text, new_text, test_sizes[2]), "saved")
-  expect totals.rules.size == 1 and totals.edits == exceptions
-  expect applied(old_text, io.read("saved")) == new_text
 }
 
 type DecimalCount = Int where 0 <= it <= 17
@@ -311,47 +175,6 @@ test "changes that become well known are sampled as in the plain version" {
   expect not rules_between(old_text, new_text).is_empty()
 }
 
-// The first district makes the change well known, and the small ones after it are seldom sampled.
-// Every other amount is quoted.
-fn late_districts(is_raised: Bool) -> Text {
-  lines = List.filled_by(3 * well_known + 240, i => {
-    district = max(i - 3 * well_known, 0) / 6
-    amount = 1100 + if is_raised and district % 2 == 0 { 12_345 } else { 0 }
-    "{10_000 + i},D{district},{if i % 2 == 0 { "\"{amount}\"" } else { "{amount}" }}\n"
-  })
-
-  "id,district,allowance\n" + lines.join("")
-}
-
-test "rules that the sample missed are found as in the plain version" {
-  set_time_limit(120s)
-  (before, after) = (late_districts(false), late_districts(true))
-  comparison = comparison_of(before, after, test_sizes[1])
-  proposed = proposed_rules(propose_rules(comparison).prospects)
-  totals = diff.save_patch(comparison, "saved")
-  expect totals.rules.any(entry => not proposed.has(entry.rule))
-  expect io.read("saved") == plain.diff(before, after).bytes
-  expect applied(before, io.read("saved")) == after
-}
-
-// One in three is open, and all but one of 18 districts close.
-fn few_open(is_closed: Bool) -> Text {
-  lines = List.filled_by(18 * 3 * 90, i => {
-    is_open = i / 18 % 3 == 0 and (i % 18 == 0 or not is_closed)
-    "{1000 + i},{i % 18},{if is_open { "open" } else { "closed" }}\n"
-  })
-
-  "id,district,status\n" + lines.join("")
-}
-
-test "a nearly exact rule doesn't hide exact ones that leave most of their records alone" {
-  set_time_limit(120s)
-  (before, after) = (few_open(false), few_open(true))
-  totals = diff.save_patch(comparison_of(before, after, test_sizes[1]), "saved")
-  expect totals.rules.size == 17 and totals.edits == 0
-  expect io.read("saved") == plain.diff(before, after).bytes
-}
-
 test "the first pass makes a quiet day's patch, but gives up on a busy one" {
   set_time_limit(120s)
   (count, is_quiet) = each((50, true), (5000, false))
@@ -411,20 +234,4 @@ test "a far column is tested for its own changes, wherever a layout has put it" 
 test "whatever changes beside a layout, the patch is exact and its rules pay" (days: Reshaping) {
   (old_text, new_text) = (days.text(0), days.text(1))
   _ = rules_between(old_text, new_text, plain.layout_between(old_text, new_text))
-}
-
-test "a broad rule with exceptions is sent just where that's smaller than exact ones" {
-  closed_zones = each(1..=9)
-  before = register("id,a,b", 120, i => "zone {i % 9},open")
-  after = register("id,a,b", 120, i => {
-    "zone {i % 9},{if i % 9 < closed_zones { "closed" } else { "open" }}"
-  })
-
-  broad: List<Rule> = [set_rule(2, "open", 2, "closed")]
-  exact = List.filled_by(closed_zones, zone => set_rule(1, "zone {zone}", 2, "closed"))
-  sizes = [rules_between(before, after), broad, exact].map(rules => {
-    plain.encode(before, after, rules).bytes.size
-  })
-
-  expect sizes[0] == min(sizes[1], sizes[2])
 }

@@ -1,9 +1,12 @@
 // Helpers for tests that have a fake disk.
 import io
 import ./apply
+import ./appraise { proposed_rules }
 import ./assemble { Totals }
 import ./comparison { Comparison, Sizes }
 import ./conditions { Condition }
+import ./diff
+import ./discover
 import ./encode { Docket }
 import ./input { Input }
 import ./keys { KeyOrder }
@@ -216,4 +219,24 @@ pub fn expect_rules_pay(old_text: Str, new_text: Str, rules: [Rule], layout: Lay
 // Makes `count` records with keys from 100, of which `fields` gives all but the key.
 pub fn register(header: Str, count: Int, fields: fn(Int) -> Text) -> Text {
   "{header}\n" + List.filled_by(count, i => "{100 + i},{fields(i)}\n").join("")
+}
+
+pub const ward_names: List<Text> = ["Harbour", "Old Town", "Uplands"]
+
+// Saves a patch as the command does, in `saved`. Checks it, and returns its rules.
+pub fn rules_between(old_text: Str, new_text: Str, layout: Layout? = none) -> List<Rule> {
+  proposed = plain.propose(old_text, new_text, layout)
+  expected = plain.diff(old_text, new_text, layout)
+  var totals = Totals {}
+  for sizes in test_sizes {
+    comparison = comparison_of(old_text, new_text, sizes, layout: layout)
+    expect proposed_rules(discover.propose_rules(comparison).prospects) == proposed
+    totals = diff.save_patch(comparison, "saved")
+    expect io.read("saved") == expected.bytes
+  }
+
+  expect applied(old_text, io.read("saved")) == new_text
+  rules = totals.rules.map(entry => entry.rule)
+  expect_rules_pay(old_text, new_text, rules, layout)
+  rules
 }

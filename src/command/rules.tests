@@ -101,31 +101,3 @@ test "a new prefix may be longer than the old, in a column that has no name" wit
     "1 rule, 0 edited records, 0 arrivals, 0 removals: 49 bytes",
   ])
 }
-
-test "a broad rule doesn't hide exact ones" with scenarios {
-  records: List<Text> = [
-    "A,open", "A,open", "A,open", "B,open", "B,open", "C,open", "D,open", "E,open",
-  ]
-  before = register("id,district,status", 80, i => records[i % records.size])
-  expect_summary(before, before.replace("A,open", "A,closed").replace("B,open", "B,closed"), [
-    `where district is "A", set status to "closed" (30 records, 0 exceptions)`,
-    `where district is "B", set status to "closed" (20 records, 0 exceptions)`,
-    "2 rules, 0 edited records, 0 arrivals, 0 removals: 56 bytes",
-  ])
-}
-
-test "a district's rule isn't hidden by a longer one for its office" with scenarios {
-  var records = List<Text>()
-  records.grow_by(6, "Elmwick,Northgate,Hillcrest")
-  for served_by in ["Northgate,Millbrook", "Southgate,Hillcrest", "Southgate,Millbrook"] {
-    records.push("Ashford,{served_by}")
-  }
-
-  records.grow_by(3, "Oakham,Southgate,Millbrook")
-  before = register("id,district,office,school", 60, i => records[i % records.size])
-  expect_summary(before, before.replace("Elmwick", "Lakeside").replace("Ashford", "Lakeside"), [
-    `where district is "Elmwick", set district to "Lakeside" (30 records, 0 exceptions)`,
-    `where district is "Ashford", set district to "Lakeside" (15 records, 0 exceptions)`,
-    "2 rules, 0 edited records, 0 arrivals, 0 removals: 72 bytes",
-  ])
-}
