@@ -2,16 +2,7 @@
 # Gives the built program, $PROGRAM, large days on which many districts get the same change. It runs
 # in an empty folder.
 set -eu
-
-round_trip() {
-  "$PROGRAM" diff old new patch > summary
-  "$PROGRAM" apply old patch out
-  cmp new out
-}
-
-expect_line() {
-  grep -q -- "$1" summary || { echo "expected '$1' in: $(head summary)"; exit 1; }
-}
+. "$(dirname "$0")/helpers.sh"
 
 # $1 is a function that gives a record's fields after its key, $2 their names, and $3 the count.
 make_days() {

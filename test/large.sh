@@ -1,21 +1,7 @@
 #!/bin/sh
 # Runs large and awkward inputs through the built program, $PROGRAM. It runs in an empty folder.
 set -eu
-
-round_trip() {
-  "$PROGRAM" diff old new patch > summary
-  "$PROGRAM" apply old patch out
-  cmp new out
-}
-
-expect_line() {
-  grep -q -- "$1" summary || { echo "expected '$1' in: $(head summary)"; exit 1; }
-}
-
-# The sums are of the patches that the untuned program wrote, on one core and a record at a time.
-expect_sum() {
-  test "$(cksum < "$1")" = "$2" || { echo "$1 isn't the patch that it was before tuning"; exit 1; }
-}
+. "$(dirname "$0")/helpers.sh"
 
 # The invented register's three mass changes are found, and nothing else is.
 "$PROGRAM" invent old new --people 2000000

@@ -2,16 +2,7 @@
 # Runs large days on which the columns change through the built program, $PROGRAM. It runs in an
 # empty folder.
 set -eu
-
-round_trip() {
-  "$PROGRAM" diff old new patch > summary
-  "$PROGRAM" apply old patch out
-  cmp new out
-}
-
-expect_line() {
-  grep -q -- "$1" summary || { echo "expected '$1' in: $(head summary)"; exit 1; }
-}
+. "$(dirname "$0")/helpers.sh"
 
 # Beside the three mass changes, a column is dropped, two are swapped and one is added. That costs
 # next to nothing.
@@ -33,9 +24,9 @@ done
 cat old | "$PROGRAM" apply - patch piped
 cmp new piped
 
-# The sum is of the patch that the program wrote before it had layouts.
+# Older programs have to be able to apply this patch, so its bytes mustn't drift.
 "$PROGRAM" diff old new forbidden --no-layout --no-rules > /dev/null
-test "$(cksum < forbidden)" = '3613261725 70402187'
+expect_sum forbidden '3613261725 70402187'
 
 # The 60 districts give way to regions, beside a new column in which every record differs.
 awk -F, -v OFS=, '{
