@@ -12,6 +12,7 @@ import ./helpers {
 import ./invent
 import ./layout { Layout, Source }
 import ./plain
+import ./plain_search
 import ./rules { Rule }
 import ./survey { well_known }
 
@@ -139,7 +140,7 @@ test "where some amounts are quoted, a raise is the one rule that gives the smal
     forms.min_by(rule => plain.encode(before, after, [rule]).bytes.size) else panic("there are two")
   expect best.change == change
   comparison = comparison_of(before, after, test_sizes[2])
-  expect proposed_rules(propose_rules(comparison).prospects) == plain.propose(before, after)
+  expect proposed_rules(propose_rules(comparison).prospects) == plain_search.propose(before, after)
   expect diff.save_patch(comparison, "saved").rules.map(entry => entry.rule) == [best]
   expect applied(before, io.read("saved")) == after
 }

@@ -11,6 +11,7 @@ import ./helpers {
   ward_names,
 }
 import ./plain
+import ./plain_search
 import ./rules { Rule }
 import ./survey { well_known }
 
@@ -160,7 +161,7 @@ test "rules that the sample missed are found as in the plain version" {
   proposed = proposed_rules(propose_rules(comparison).prospects)
   totals = diff.save_patch(comparison, "saved")
   expect totals.rules.any(entry => not proposed.has(entry.rule))
-  expect io.read("saved") == plain.diff(before, after).bytes
+  expect io.read("saved") == plain_search.diff(before, after).bytes
   expect applied(before, io.read("saved")) == after
 }
 
@@ -179,7 +180,7 @@ test "a nearly exact rule doesn't hide exact ones that leave most of their recor
   (before, after) = (few_open(false), few_open(true))
   totals = diff.save_patch(comparison_of(before, after, test_sizes[1]), "saved")
   expect totals.rules.size == 17 and totals.edits == 0
-  expect io.read("saved") == plain.diff(before, after).bytes
+  expect io.read("saved") == plain_search.diff(before, after).bytes
 }
 
 // The plain version searches as the real one does, and so misses the same rules. The tests below

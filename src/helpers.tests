@@ -13,6 +13,7 @@ import ./keys { KeyOrder }
 import ./layout { Layout }
 import ./ledger
 import ./plain
+import ./plain_search
 import ./rules { Rule }
 import ./script { OldSnapshot }
 import ./sink
@@ -225,8 +226,8 @@ pub const ward_names: List<Text> = ["Harbour", "Old Town", "Uplands"]
 
 // Saves a patch as the command does, in `saved`. Checks it, and returns its rules.
 pub fn rules_between(old_text: Str, new_text: Str, layout: Layout? = none) -> List<Rule> {
-  proposed = plain.propose(old_text, new_text, layout)
-  expected = plain.diff(old_text, new_text, layout)
+  proposed = plain_search.propose(old_text, new_text, layout)
+  expected = plain_search.diff(old_text, new_text, layout)
   var totals = Totals {}
   for sizes in test_sizes {
     comparison = comparison_of(old_text, new_text, sizes, layout: layout)
