@@ -10,8 +10,13 @@ import ./records { Ending }
 import ./rules { Rule, put_rules }
 import ./wire { put_bytes, put_number }
 
+// These are written out again here, so that a slip in the real ones is noticed.
+const max_fill_size = 255
+const patient_weighings = 16  // After this many, each also drops the worse half of the rules.
+
 pub data Line { fields: List<List<u8>>, ending: Ending }
 
+// It knows only commas.
 pub fn split(text: [u8]) -> List<Line> {
   text.split_inclusive('\n').map(line => {
     ending: Ending = if line.ends_with("\r\n") {
@@ -52,7 +57,8 @@ pub fn match_columns(old_names: [List<u8>], new_names: [List<u8>]) -> Layout {
   Layout { old_count: old_names.size, sources }
 }
 
-// Both snapshots have to have a header.
+// An added column's fill is the value that more than half of the new records have. Both snapshots
+// have to have a header.
 pub fn layout_between(old_text: [u8], new_text: [u8]) -> Layout {
   new_lines = split(new_text)
   matched = match_columns(split(old_text)[0].fields, new_lines[0].fields)
@@ -62,7 +68,7 @@ pub fn layout_between(old_text: [u8], new_text: [u8]) -> Layout {
     values = new_lines[1..].filter_map(line => line.fields.get(at + 1).map(field => copy field))
     for value in values {
       is_majority = 2 * values.count(each => each == value) > new_lines.size - 1
-      if is_majority and value.size <= 255 { source = :added(value) }
+      if is_majority and value.size <= max_fill_size { source = :added(value) }
     }
   }
 
@@ -123,6 +129,7 @@ pub fn pair(old_text: [u8], new_text: [u8], layout: Layout?) -> List<Pairing> {
   pairings
 }
 
+// Returns a field's edit, which isn't marked as its record's last.
 pub fn edit_of(column: Int, before: OldLine, after: Line) -> List<u8> {
   var bytes = List<u8>()
   put_number(edit bytes, 2 * column)
@@ -134,8 +141,10 @@ pub fn meets(line: OldLine, condition: Condition) -> Bool {
   condition.column < line.tested.size and line.tested[condition.column] == condition.value
 }
 
+// `balance` is the size of the edits that a rule replaces, less that of its exceptions.
 pub data Account { replaced: Int = 0, balance: Int = 0, last_exception: Int = 0 }
 
+// The field `was_right` without the rule, and `is_right` with it.
 fn Account.post(edit self, was_right: Bool, is_right: Bool, edit_size: Int, position: Int) {
   if is_right and not was_right {
     (@replaced, @balance) = (@replaced + edit_size, @balance + edit_size)
@@ -176,43 +185,86 @@ pub data Patch {
   edited: Int,
 }
 
+// For each rule, its accounts, and how many records it got right and how many wrong.
+type Books { rules: List<Rule>, accounts: List<Accounts>, decided: List<(Int, Int)> }
+
+// Tries each rule on a field, and returns whether they leave it with its new value. `position`
+// counts the paired records from 1.
+fn Books.try_rules(edit self, column: Int, before: OldLine, after: Line, position: Int) -> Bool {
+  (old_value, new_value) = (before.fields[column], after.fields[column])
+  edit_size = edit_of(column, before, after).size
+  var is_right = old_value == new_value, decision: (Int, Bool)? = none
+  for at, rule in @rules {
+    var value = List<u8>()
+    if rule.column != column or not meets(before, rule.condition) { continue }
+    if not rule.change.rewrite(old_value, edit value) { continue }
+    was_right = replace(edit is_right, value == new_value)
+    @accounts[at].beside_earlier.post(was_right, is_right, edit_size, position)
+    decision = (at, was_right)
+  }
+
+  if decision is some((at, was_right)) {
+    @accounts[at].beside_others.post(was_right, is_right, edit_size, position)
+    if is_right { @decided[at].0 += 1 } else { @decided[at].1 += 1 }
+  }
+
+  is_right
+}
+
+// Drops the rules that don't pay beside the earlier ones. If they all do, it drops those that don't
+// pay beside the others, from the last, but never two that could share a field.
+fn Books.rules_that_pay(self) -> List<Rule> {
+  var kept = List.filled_by(@rules.size, at => at)
+  kept.retain(at => @accounts[at].beside_earlier.balance > @rules[at].size())
+  if kept.size == @rules.size {
+    var dropped = List<Int>()
+    for at, rule in reverse @rules {
+      if @accounts[at].beside_others.balance <= rule.size()
+          and dropped.all(other => never_share_a_field(rule, @rules[other])) {
+        dropped.push(at)
+      }
+    }
+
+    kept.retain(at => not dropped.has(at))
+  }
+
+  kept.map(at => @rules[at])
+}
+
+// `latest` has the latest arrival's value in each column.
+fn put_arrival(edit bytes: List<u8>, line: Line, edit latest: List<List<u8>>) {
+  put_number(edit bytes, 3 * (line.fields.size - 1) + Int(line.ending))
+  latest.grow_to(line.fields.size, [])
+  for column, field in line.fields {
+    put_delta(edit bytes, latest[column], field)
+    latest[column] = field
+  }
+}
+
+// Writes a patch with all of these rules, as FORMAT.md says, and weighs them.
 pub fn encode(old_text: [u8], new_text: [u8], rules: [Rule], layout: Layout? = none) -> Patch {
   var bytes = header_of(layout), gap = 0, position = 0, edited = 0, latest = List<List<u8>>()
-  var accounts = List.filled(rules.size, Accounts {}), decided = List.filled(rules.size, (0, 0))
+  var books = Books {
+    rules,
+    accounts: List.filled(rules.size, Accounts {}),
+    decided: List.filled(rules.size, (0, 0)),
+  }
+
   put_rules(edit bytes, rules)
   for pairing in pair(old_text, new_text, layout) {
     match pairing {
       :removed => Step { gap, kind: :removal }.put(edit bytes)
       :arrived(line) => {
         Step { gap, kind: :arrival }.put(edit bytes)
-        put_number(edit bytes, 3 * (line.fields.size - 1) + Int(line.ending))
-        latest.grow_to(line.fields.size, [])
-        for column, field in line.fields {
-          put_delta(edit bytes, latest[column], field)
-          latest[column] = field
-        }
+        put_arrival(edit bytes, line, edit latest)
       }
       :paired(before, after) => {
         position += 1
         var edits = List<List<u8>>()
-        for column, old_value in before.fields {
-          field_edit = edit_of(column, before, after)
-          var is_right = old_value == after.fields[column], decision: (Int, Bool)? = none
-          for at, rule in rules {
-            var value = List<u8>()
-            if rule.column != column or not meets(before, rule.condition) { continue }
-            if not rule.change.rewrite(old_value, edit value) { continue }
-            was_right = replace(edit is_right, value == after.fields[column])
-            accounts[at].beside_earlier.post(was_right, is_right, field_edit.size, position)
-            decision = (at, was_right)
+        for column in 0..before.fields.size {
+          if not books.try_rules(column, before, after, position) {
+            edits.push(edit_of(column, before, after))
           }
-
-          if decision is some((at, was_right)) {
-            accounts[at].beside_others.post(was_right, is_right, field_edit.size, position)
-            if is_right { decided[at].0 += 1 } else { decided[at].1 += 1 }
-          }
-
-          if not is_right { edits.push(field_edit) }
         }
 
         if edits.is_empty() {
@@ -222,7 +274,7 @@ pub fn encode(old_text: [u8], new_text: [u8], rules: [Rule], layout: Layout? = n
 
         edited += 1
         Step { gap, kind: :change }.put(edit bytes)
-        edits[edits.size - 1][0] |= 1
+        edits[edits.size - 1][0] |= 1  // This marks the last.
         bytes.extend(edits.flatten())
       }
     }
@@ -234,25 +286,11 @@ pub fn encode(old_text: [u8], new_text: [u8], rules: [Rule], layout: Layout? = n
   bytes.put_le64(crc.crc64(0, old_text))
   bytes.put_le64(crc.crc64(0, new_text))
   bytes.put_le64(crc.crc64(0, bytes))
-  var kept = List.filled_by(rules.size, at => at)
-  kept.retain(at => accounts[at].beside_earlier.balance > rules[at].size())
-  if kept.size == rules.size {
-    var dropped = List<Int>()
-    for at, rule in reverse rules {
-      if accounts[at].beside_others.balance <= rule.size()
-          and dropped.all(other => never_share_a_field(rule, rules[other])) {
-        dropped.push(at)
-      }
-    }
-
-    kept.retain(at => not dropped.has(at))
-  }
-
   Patch {
     bytes,
-    decided,
-    rules_that_pay: kept.map(at => rules[at]),
-    accounts: accounts.map(each => each.beside_earlier),
+    decided: books.decided,
+    rules_that_pay: books.rules_that_pay(),
+    accounts: books.accounts.map(each => each.beside_earlier),
     edited,
   }
 }
@@ -265,6 +303,6 @@ pub fn settle(old_text: [u8], new_text: [u8], proposed: [Rule], layout: Layout? 
     if patch.rules_that_pay.size == rules.size { return patch }
     attempts += 1
     rules = patch.rules_that_pay
-    if attempts >= 16 { rules.truncate(rules.size / 2) }
+    if attempts >= patient_weighings { rules.truncate(rules.size / 2) }
   }
 }
