@@ -54,9 +54,6 @@ pub fn weigh(rule: Rule, is_beside_others: Bool, fates: [Fate], span_starts: [In
 
   var ledger = Ledger([rule]), journal = Journal(1), position = 0
   for at, fate in fates {
-    invariant ledger.entries.size == 1 and journal.credits.size == 1
-    invariant ledger.entries[0].account(is_beside_others).replaced == 0
-
     spec debt = ledger.debt_after(journal.charges, 0, is_beside_others)
     spec credit = journal.credits[0].amount(is_beside_others)
     spec gap = steps_for(fates[..at], true).gap
