@@ -8,7 +8,8 @@ import ./leads { Focus, Role }
 import ./pairing { Part }
 import ./records { Record }
 
-// This bounds the work for each changed field. What it leaves out is sent as edits.
+// This bounds the work for each changed field, and lets a role have a bit for each column. What it
+// leaves out is sent as edits.
 const max_tested_columns = 64
 
 // A changed field, by where its old record and its new value begin in their files.
@@ -24,13 +25,16 @@ pub data Ballot {
   changes: [u64; 3],
   change_count: u8,
   conditions: Conditions,
-  role: Role,
+  is_explained: Bool,  // By some lead.
+  is_wanted: Bool,     // By some lead that doesn't explain it.
 }
 
-pub data Ballots { ballots: List<Ballot> = [], conditions: List<u64> = [] }
+// `wanted` has the role's bits for each ballot that `is_wanted`. Few are, and a ballot's size
+// decides the peak memory of a busy day.
+pub data Ballots { ballots: List<Ballot> = [], conditions: List<u64> = [], wanted: List<u64> = [] }
 
 // Returns about how many bytes they hold.
-pub fn Ballots.weight(self) -> Int { 64 * @ballots.size + 8 * @conditions.size }
+pub fn Ballots.weight(self) -> Int { 56 * @ballots.size + 8 * (@conditions.size + @wanted.size) }
 
 // The hash covers the change and its column.
 pub fn hash_of(column: Int, change: Change) -> u64 {
@@ -95,6 +99,7 @@ pub fn Canvasser.finish_span(edit self) -> Ballots {
   ballots = copy @box
   @box.ballots.clear()
   @box.conditions.clear()
+  @box.wanted.clear()
   ballots
 }
 
@@ -107,18 +112,20 @@ pub simd fn Canvasser.add_part(edit self, part: Part, focus: Focus? = none) {
     if difference.column == 0 or not takes_rules(part.layout, record) { continue }
     explanation = @explainer.explain(part, difference, hash_of)
     if explanation.count == 0 { continue }
-    var role = Role()
+    var role = Role {}
     if focus is some(given) {
       changes = explanation.labels[..explanation.count]
       role = given.role(part.layout, record, difference.column, changes) else continue
     }
 
+    is_wanted = role.wanted != 0
+    if is_wanted { out.wanted.push(role.wanted) }
     @largest_edits.grow_to(difference.column + 1, 0)
     edit largest = @largest_edits[difference.column]
     largest = max(largest, explanation.edit_size)
     edit sightings = @sightings[Int(explanation.labels[explanation.count - 1] % sighting_slots)]
     sightings += 1
-    conditions: Conditions = if (sightings >= overexposed and not role.is_wanted())
+    conditions: Conditions = if (sightings >= overexposed and not is_wanted)
         or far_column(part.layout, record, difference.column) is not none {
       :left_out
     } else if difference.line == hashed_line {
@@ -141,7 +148,8 @@ pub simd fn Canvasser.add_part(edit self, part: Part, focus: Focus? = none) {
       changes: explanation.labels,
       change_count: u8(explanation.count),
       conditions,
-      role,
+      is_explained: role.is_explained,
+      is_wanted,
     })
   }
 }

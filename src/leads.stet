@@ -16,17 +16,9 @@ pub const max_leads = 4
 // `rules` are those of the family's that need no second look.
 pub data Lead { family: FamilyId, rules: List<Rule> }
 
-// What the leads make of a changed field. `wanted[..wanted_count]` are the positions, among its
-// conditions, of the leads that don't explain it.
-pub type Role {
-  wanted: [u8; max_leads] = [0; max_leads],
-  wanted_count: u8 = 0,
-  pub readonly is_explained: Bool = false,
-}
-
-pub inline fn Role.new() -> Role { Role {} }
-pub inline fn Role.is_wanted(self) -> Bool { @wanted_count > 0 }
-pub inline fn Role.wants(self, position: Int) -> Bool { @wanted[..@wanted_count].has(u8(position)) }
+// What the leads make of a changed field. `wanted` has a bit for the position, among its
+// conditions, of each lead that doesn't explain it.
+pub data Role { wanted: u64 = 0, is_explained: Bool = false }
 
 // `round` counts the further surveys from 1. `tested` is by changed column, and `rules` has the
 // hashes of the leads' rules.
@@ -62,8 +54,7 @@ pub fn Focus.role(self, layout: Layout?, record: Record, column: Int, changes: [
       if changes.any(change => @rules.has(mix(condition ^ change))) {
         role.is_explained = true
       } else {
-        role.wanted[role.wanted_count] = u8(position)
-        role.wanted_count += 1
+        role.wanted |= u64(1) << position
       }
     }
 

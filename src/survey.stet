@@ -49,26 +49,31 @@ const lookahead = 4
 
 // The order of the votes decides what the tally keeps, so spans have to be added in order.
 pub fn Survey.add(edit self, comparison: Comparison, box: Ballots) {
-  var start = 0, stop = 0, hashes = List<u64>()
+  var start = 0, stop = 0, hashes = List<u64>(), later_wanted = box.wanted[..]
   for at, ballot in box.ballots {
     if box.ballots.get(at + lookahead) is some(later) { @sampler.prepare(later.changes) }
     if ballot.conditions is :next(count) { (start, stop) = (stop, stop + count) }
-    say = @sampler.thin(ballot.changes[..ballot.change_count], ballot.role.is_explained)
-    if not say.is_sampled and not ballot.role.is_wanted() { continue }
+    say = @sampler.thin(ballot.changes[..ballot.change_count], ballot.is_explained)
+    if not say.is_sampled and not ballot.is_wanted { continue }
+    var wanted = u64(0)
+    if ballot.is_wanted {
+      (wanted, later_wanted) = (later_wanted[0], later_wanted[1..])
+    }
+
     if ballot.conditions is :left_out {
       hashes.clear()
       @reader.read(comparison, ballot.field)
       hash_conditions(comparison.layout, @reader.record(), ballot.field.column, edit hashes)
-      @vote(ballot, hashes, say)
+      @vote(ballot, hashes, say, wanted)
     } else {
-      @vote(ballot, box.conditions[start..stop], say)
+      @vote(ballot, box.conditions[start..stop], say, wanted)
     }
   }
 }
 
 // Pairs each condition with each change that the field has a say on. If it isn't in the sample,
-// that's only the conditions that are wanted.
-simd fn Survey.vote(edit self, ballot: Ballot, conditions: [u64], say: Say) {
+// that's only the conditions that have a bit in `wanted`.
+simd fn Survey.vote(edit self, ballot: Ballot, conditions: [u64], say: Say, wanted: u64) {
   if say.is_sampled {
     for condition in conditions {
       say.each_change(change => @tally.prepare(mix(condition ^ ballot.changes[change] ^ @salt)))
@@ -76,7 +81,7 @@ simd fn Survey.vote(edit self, ballot: Ballot, conditions: [u64], say: Say) {
   }
 
   for position, condition in conditions {
-    if not say.is_sampled and not ballot.role.wants(position) { continue }
+    if not say.is_sampled and (wanted >> position) & 1 == 0 { continue }
     say.each_change(change => {
       slot = @tally.vote(mix(condition ^ ballot.changes[change] ^ @salt)) else return
       @witnesses[slot] = Witness {
