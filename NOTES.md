@@ -60,7 +60,8 @@
 - It calls a column with no name by its position, from 1, as in `drop column 4`. A rule's line takes its
   names from the new header, except that with a layout, the tested column's is from the old.
 - It writes a raise with a point and all of its decimals.
-- An exception is a record that a rule decides and gets wrong. It's also counted among the edited records.
+- An exception is a record that a rule decides and gets wrong. It's also counted among the edited
+  records.
 - If `diff` can't print it, it still exits with 0, since the patch has been saved by then. It says so on
   standard error, unless the reader just closed the pipe.
 
@@ -80,5 +81,5 @@
   was given. If a save fails at its last steps, and the disk won't even say which file has the name,
   the message says `may have been replaced`.
 - A stopped command prints nothing, and a stopped `invent` may have replaced OLD and not NEW. A second
-  Ctrl-C, or a minute's wait, ends it whether or not it has cleaned up. A signal that was ignored when the
-  command began, as SIGHUP is under `nohup`, is still ignored.
+  Ctrl-C, or a minute's wait, ends it whether or not it has cleaned up. A signal that was ignored when
+  the command began, as SIGHUP is under `nohup`, is still ignored.
